@@ -1,0 +1,150 @@
+// A group of companies, and the shares that they hold in each other. A company is known by its
+// position in the group.
+import json { Json }
+import unicode
+
+// The search for the smallest purchase can take twice as long with each company that's added.
+pub const max_companies = 20
+pub const max_shares = 1_000_000_000_000
+pub const max_profit = 1_000_000_000
+pub const max_name_length = 40
+
+pub type Shares = Int where 0 <= it <= max_shares
+pub type Issued = Int where 1 <= it <= max_shares
+
+// This is in millions of yen, and is negative for a loss.
+pub type Profit = Int where -max_profit <= it <= max_profit
+
+// `held_by[owner]` is how many of its shares the company at that position holds. The rest belong to
+// outsiders. Each share has one vote, and an equal part of the profit.
+pub type Company {
+  pub readonly name: Text,
+  pub readonly issued: Issued,
+  pub readonly profit: Profit,
+  pub readonly held_by: List<Shares>,
+}
+  claim @held_by.sum() <= @issued
+
+pub Company is Json
+
+pub type Group { pub readonly companies: List<Company> = [] }
+  claim @companies.size <= max_companies
+  claim every at, company in @companies {
+    company.held_by.size == @companies.size and company.held_by[at] == 0
+  }
+
+pub Group is Json
+
+pub data Holding { owner: Size, company: Size, shares: Shares }
+
+pub type Refusal =
+  | group_is_full
+  | name_is_blank
+  | name_is_too_long
+  | name_is_taken
+  | fewer_than_held(held: Int)
+  | holds_itself
+  | more_than_issued(most: Int)
+
+pub fn Company.outside_shares(self) -> Shares {
+  claim result + @held_by.sum() == @issued
+
+  @issued - @held_by.sum()
+}
+
+pub fn Group.new() -> Group { Group {} }
+
+pub fn Group.size(self) -> Size { @companies.size }
+
+pub fn Group.name(self, company: Size) -> Str { @companies[company].name }
+
+pub fn Group.held(self, owner: Size, company: Size) -> Shares { @companies[company].held_by[owner] }
+
+// The largest holding that `owner` could have, given what the other companies hold.
+pub fn Group.most_for(self, owner: Size, company: Size) -> Int {
+  @held(owner, company) + @companies[company].outside_shares()
+}
+
+pub fn Group.holdings(self) -> List<Holding> {
+  var found = List<Holding>()
+  for owner in 0..@size() {
+    for company in 0..@size() {
+      shares = @held(owner, company)
+      if shares > 0 { found.push(Holding { owner, company, shares }) }
+    }
+  }
+
+  found
+}
+
+// Names that differ only by their case or the width of their letters count as the same.
+fn name_key(name: Str) -> Text { unicode.name_key(unicode.nfkc(name)) }
+
+pub fn Group.find(self, name: Str) -> Size? {
+  wanted = name_key(name)
+  @companies.find_where(company => name_key(company.name) == wanted)
+}
+
+fn Group.check_name(self, name: Str, position: Size) {
+  if name_key(name).is_empty() { fail Refusal.name_is_blank }
+  if name.char_count() > max_name_length { fail Refusal.name_is_too_long }
+  if @find(name) is some(other) and other != position { fail Refusal.name_is_taken }
+}
+
+// The new company goes last, and outsiders have all its shares.
+pub fn Group.add(edit self, name: Str, issued: Issued, profit: Profit) {
+  claim if fails { identical(self, old self) } else { @size() == old @size() + 1 }
+
+  if @size() == max_companies { fail Refusal.group_is_full }
+  @check_name(name, @size())
+  added = Company { name, issued, profit, held_by: List.filled(@size() + 1, 0) }
+  @companies =
+    @companies.map(company => Company { ..company, held_by: company.held_by + [0] }) + [added]
+}
+
+pub fn Group.amend(edit self, company: Size, name: Str, issued: Issued, profit: Profit) {
+  require company < @size()
+  claim if fails { identical(self, old self) } else { @companies[company].issued == issued }
+
+  @check_name(name, company)
+  held_by = copy @companies[company].held_by
+  if issued < held_by.sum() { fail Refusal.fewer_than_held(held_by.sum()) }
+  @companies[company] = Company { name, issued, profit, held_by }
+}
+
+// The shares that the company held go to outsiders.
+pub fn Group.remove(edit self, company: Size) {
+  require company < @size()
+  claim @size() == old @size() - 1
+
+  var others = copy @companies
+  _ = others.remove(company)
+  @companies = others.map(other => other.without_owner(company))
+}
+
+fn Company.without_owner(self, owner: Size) -> Company {
+  require owner < @held_by.size
+
+  var held_by = copy @held_by
+  _ = held_by.remove(owner)
+  Company { ..self, held_by }
+}
+
+// Sets a holding, by buying from outsiders or selling to them.
+pub fn Group.hold(edit self, owner: Size, company: Size, shares: Shares) {
+  require owner < @size() and company < @size()
+  spec held_by_others = old @companies[company].held_by.sum() - old @held(owner, company)
+  claim succeeds == (owner != company and held_by_others + shares <= old @companies[company].issued)
+  claim if fails { identical(self, old self) } else { @held(owner, company) == shares }
+  claim @size() == old @size()
+  claim every other in 0..@size() {
+    @companies[other].issued == (old self).companies[other].issued and every holder in 0..@size() {
+      (holder, other) == (owner, company) or @held(holder, other) == (old self).held(holder, other)
+    }
+  }
+
+  if owner == company { fail Refusal.holds_itself }
+  most = @most_for(owner, company)
+  if shares > most { fail Refusal.more_than_issued(most) }
+  @companies[company].held_by[owner] = shares
+}

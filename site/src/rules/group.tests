@@ -1,0 +1,62 @@
+import json
+import ./helpers { Sketch, group_of }
+
+test "holdings may add up to the issued shares, and no more" {
+  var group = group_of(3, [(0, 2, 60)])
+  expect group.hold(1, 2, 41) fails Refusal.more_than_issued(40)
+  group.hold(1, 2, 40)
+  expect group.companies[2].outside_shares() == 0
+}
+
+test "a changed holding replaces the old one" {
+  var group = group_of(2, [(0, 1, 60)])
+  group.hold(0, 1, 100)
+  expect group.holdings() == [Holding { owner: 0, company: 1, shares: 100 }]
+  group.hold(0, 1, 0)
+  expect group.holdings().is_empty()
+}
+
+test "a company can't hold itself" {
+  var group = group_of(1, [])
+  expect group.hold(0, 0, 1) fails Refusal.holds_itself
+}
+
+test "issued shares can't fall below those that are held" {
+  var group = group_of(3, [(0, 2, 60), (1, 2, 10)])
+  expect group.amend(2, "C", 69, 0) fails Refusal.fewer_than_held(70)
+  group.amend(2, "C", 70, -5)
+  expect group.companies[2] == Company { name: "C", issued: 70, profit: -5, held_by: [60, 10, 0] }
+}
+
+test "each company has a name of its own" {
+  var group = group_of(2, [])
+  expect group.add(" ", 1, 0) fails Refusal.name_is_blank
+  expect group.add("x".repeat(41), 1, 0) fails Refusal.name_is_too_long
+  expect group.add("a", 1, 0) fails Refusal.name_is_taken
+  expect group.amend(1, "Ａ", 100, 0) fails Refusal.name_is_taken
+  group.amend(1, "b", 100, 0)
+  group.add("商".repeat(40), 1, 0)
+}
+
+test "a group has room for twenty companies" {
+  var group = group_of(20, [])
+  expect group.add("One more", 1, 0) fails Refusal.group_is_full
+}
+
+test "removing a company leaves the other holdings with their owners" {
+  var group = group_of(4, [(0, 1, 10), (1, 3, 20), (2, 3, 30), (3, 0, 40)])
+  group.remove(1)
+  listed = group.holdings().map(it => "{group.name(it.owner)}{group.name(it.company)} {it.shares}")
+  expect listed == ["CD 30", "DA 40"]
+}
+
+test "a group reads back as it was saved" (sketch: Sketch) {
+  expect json.decode<Group>(json.encode(sketch.group())) == sketch.group()
+}
+
+test "a saved group that breaks the rules isn't read" {
+  saved = json.encode(group_of(2, [(0, 1, 60)]))
+  for damaged in ["[101,0]", "[60,1]", "[60]", "[-1,0]"] {
+    expect json.try_decode<Group>(saved.replace("[60,0]", damaged)) is none
+  }
+}
