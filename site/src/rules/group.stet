@@ -77,6 +77,12 @@ pub fn Group.holdings(self) -> List<Holding> {
   found
 }
 
+pub fn Group.positions(self) -> List<Size> { List.filled_by(@size(), at => at) }
+
+pub fn Group.holders_of(self, company: Size) -> List<Size> {
+  @positions().filter(owner => @held(owner, company) > 0)
+}
+
 // Names that differ only by their case or the width of their letters count as the same.
 fn name_key(name: Str) -> Text { unicode.name_key(unicode.nfkc(name)) }
 
