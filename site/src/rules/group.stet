@@ -2,6 +2,7 @@
 // position in the group.
 import json { Json }
 import unicode
+import ./fraction { Fraction }
 
 // The search for the smallest purchase can take twice as long with each company that's added.
 pub const max_companies = 20
@@ -60,6 +61,11 @@ pub fn Group.name(self, company: Size) -> Str { @companies[company].name }
 
 pub fn Group.held(self, owner: Size, company: Size) -> Shares { @companies[company].held_by[owner] }
 
+// The part of the company's issued shares that `owner` holds itself.
+pub fn Group.stake(self, owner: Size, company: Size) -> Fraction {
+  Fraction(@held(owner, company), @companies[company].issued)
+}
+
 // The largest holding that `owner` could have, given what the other companies hold.
 pub fn Group.most_for(self, owner: Size, company: Size) -> Int {
   @held(owner, company) + @companies[company].outside_shares()
@@ -81,6 +87,10 @@ pub fn Group.positions(self) -> List<Size> { List.filled_by(@size(), at => at) }
 
 pub fn Group.holders_of(self, company: Size) -> List<Size> {
   @positions().filter(owner => @held(owner, company) > 0)
+}
+
+pub fn Group.investees_of(self, owner: Size) -> List<Size> {
+  @positions().filter(company => @held(owner, company) > 0)
 }
 
 // Names that differ only by their case or the width of their letters count as the same.

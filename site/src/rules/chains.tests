@@ -1,0 +1,53 @@
+import ./effective
+import ./helpers { Position, Sketch, group_of }
+
+fn breakdown_of(group: Group, target: Size) -> Breakdown? {
+  break_down(group, 0, target, (try effective.solve(group, 0)).share_of(target))
+}
+
+test "the largest chain comes first, and a circle's part is left over" {
+  group = group_of(3, [(0, 2, 10), (0, 1, 50), (1, 2, 50), (2, 1, 20)])
+  expect breakdown_of(group, 2) == Breakdown {
+    chains: [
+      Chain { companies: [0, 1, 2], share: Fraction(1, 4) },
+      Chain { companies: [0, 2], share: Fraction(1, 10) },
+    ],
+    rest: Fraction(7, 180),
+    has_every_chain: true,
+  }
+}
+
+test "there are no chains to a company that the parent has no part of" {
+  group = group_of(3, [(1, 2, 50), (2, 0, 50)])
+  expect breakdown_of(group, 2)
+    == Breakdown { chains: [], rest: Fraction(0), has_every_chain: true }
+  expect carriers_of(group, 0, 2).is_empty()
+}
+
+test "a company that only holds the parent, or is only held, carries nothing" {
+  group = group_of(5, [(0, 1, 50), (1, 2, 50), (0, 3, 50), (3, 0, 50), (2, 4, 50)])
+  expect carriers_of(group, 0, 2) == [0, 1, 2]
+}
+
+test "a tangled group lists only its largest chains" {
+  var group = group_of(20, [])
+  for owner in 0..20 {
+    for company in 0..20 {
+      if owner != company { group.hold(owner, company, 4) }
+    }
+  }
+
+  breakdown = breakdown_of(group, 1) else panic("it has outside owners")
+  expect breakdown.chains.map(chain => chain.companies.size) == [2, 3, 3, 3, 3, 3, 3, 3]
+  expect not breakdown.has_every_chain
+}
+
+test "the chains never come to more than the share" (sketch: Sketch, target: Position) {
+  breakdown = breakdown_of(sketch.group(), target) else return
+  expect not breakdown.rest.is_less_than(Fraction(0))
+}
+
+test "with no circles, the chains are the whole share" (sketch: Sketch, target: Position) {
+  downward = Sketch { ..sketch, holdings: sketch.holdings.filter(it => it.0 < it.1) }
+  expect breakdown_of(downward.group(), target)?.rest == Fraction(0)
+}
