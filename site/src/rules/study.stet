@@ -1,0 +1,58 @@
+// A group, with the parent and the target that have been picked from it.
+import json { Json }
+import ./group { Group, Issued, Profit, Shares, max_companies }
+import ./takeover { Purchase, after_buying }
+
+// Until there are two companies, the picks wait at the first two positions.
+pub type Study { pub readonly group: Group, pub readonly parent: Size, pub readonly target: Size }
+  claim @parent != @target and max(@parent, @target) < max(@group.companies.size, 2)
+
+pub Study is Json
+
+pub type Change =
+  | add_company(name: Text, issued: Issued, profit: Profit)
+  | amend_company(company: Size, name: Text, issued: Issued, profit: Profit)
+  | remove_company(company: Size)
+  | hold(owner: Size, company: Size, shares: Shares)
+  | buy(List<Purchase>)
+  | pick_parent(Size)
+  | pick_target(Size)
+
+// A pick that isn't possible is replaced by the first that is.
+pub fn Study.new(group: Group, parent: Size = 0, target: Size = 1) -> Study {
+  count = group.size()
+  if count < 2 { return Study { group, parent: 0, target: 1 } }
+
+  first = if parent < count { parent } else if target == 0 { 1 } else { 0 }
+  second = if target < count and target != first { target } else if first == 0 { 1 } else { 0 }
+  Study { group, parent: first, target: second }
+}
+
+pub fn Study.has_question(self) -> Bool { @group.size() >= 2 }
+
+// Picking the target as the parent, or the parent as the target, swaps the two.
+pub fn Study.after(self, change: Change) -> Study {
+  var group = copy @group, parent = @parent, target = @target
+  match change {
+    :add_company(name, issued, profit) => group.add(name, issued, profit)
+    :amend_company(company, name, issued, profit) => group.amend(company, name, issued, profit)
+    :remove_company(company) => {
+      group.remove(company)
+      return Study(group, renumbered(parent, company), renumbered(target, company))
+    }
+    :hold(owner, company, shares) => group.hold(owner, company, shares)
+    :buy(purchases) => group = after_buying(group, parent, purchases)
+    :pick_parent(company) =>
+      (parent, target) = (company, if company == target { parent } else { target })
+    :pick_target(company) =>
+      (parent, target) = (if company == parent { target } else { parent }, company)
+  }
+
+  Study(group, parent, target)
+}
+
+// The removed company gets a position that no group has.
+fn renumbered(position: Size, removed: Size) -> Size {
+  if position == removed { return max_companies }
+  if position > removed { position - 1 } else { position }
+}

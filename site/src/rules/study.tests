@@ -1,0 +1,28 @@
+import ./helpers { group_of }
+
+fn picks(study: Study) -> Text {
+  study.group.name(study.parent) + study.group.name(study.target)
+}
+
+test "picking the other side's company swaps the two" {
+  study = Study(group_of(3, []), 0, 2)
+  expect picks(study.after(:pick_parent(2))) == "CA"
+  expect picks(study.after(:pick_target(0))) == "CA"
+  expect picks(study.after(:pick_parent(1))) == "BC"
+  expect picks(study.after(:pick_target(1))) == "AB"
+}
+
+test "a pick stays with its company when another is removed" {
+  study = Study(group_of(4, []), 3, 1)
+  after_removing =
+    List.filled_by(4, at => picks(study.after(:remove_company(at)) catch _ { panic("refused") }))
+  expect after_removing == ["DB", "DA", "DB", "AB"]
+}
+
+test "a group can be emptied and filled again" {
+  var study = Study(group_of(2, []), 1, 0)
+  for _ in 0..2 { study = study.after(:remove_company(0)) }
+  expect not study.has_question()
+  for name in ["X", "Y"] { study = study.after(:add_company(name, 1, 0)) }
+  expect picks(study) == "XY"
+}
