@@ -15,8 +15,6 @@ pub type Change =
   | remove_company(company: Size)
   | hold(owner: Size, company: Size, shares: Shares)
   | buy(List<Purchase>)
-  | pick_parent(Size)
-  | pick_target(Size)
 
 // A pick that isn't possible is replaced by the first that is.
 pub fn Study.new(group: Group, parent: Size = 0, target: Size = 1) -> Study {
@@ -30,25 +28,29 @@ pub fn Study.new(group: Group, parent: Size = 0, target: Size = 1) -> Study {
 
 pub fn Study.has_question(self) -> Bool { @group.size() >= 2 }
 
-// Picking the target as the parent, or the parent as the target, swaps the two.
+// Picking the target as the parent swaps the two, and so does picking the parent as the target.
+pub fn Study.with_parent(self, company: Size) -> Study {
+  Study(@group, company, if company == @target { @parent } else { @target })
+}
+
+pub fn Study.with_target(self, company: Size) -> Study {
+  Study(@group, if company == @parent { @target } else { @parent }, company)
+}
+
 pub fn Study.after(self, change: Change) -> Study {
-  var group = copy @group, parent = @parent, target = @target
+  var group = copy @group
   match change {
     :add_company(name, issued, profit) => group.add(name, issued, profit)
     :amend_company(company, name, issued, profit) => group.amend(company, name, issued, profit)
     :remove_company(company) => {
       group.remove(company)
-      return Study(group, renumbered(parent, company), renumbered(target, company))
+      return Study(group, renumbered(@parent, company), renumbered(@target, company))
     }
     :hold(owner, company, shares) => group.hold(owner, company, shares)
-    :buy(purchases) => group = after_buying(group, parent, purchases)
-    :pick_parent(company) =>
-      (parent, target) = (company, if company == target { parent } else { target })
-    :pick_target(company) =>
-      (parent, target) = (if company == parent { target } else { parent }, company)
+    :buy(purchases) => group = after_buying(group, @parent, purchases)
   }
 
-  Study(group, parent, target)
+  Study(group, @parent, @target)
 }
 
 // The removed company gets a position that no group has.

@@ -6,10 +6,10 @@ fn picks(study: Study) -> Text {
 
 test "picking the other side's company swaps the two" {
   study = Study(group_of(3, []), 0, 2)
-  expect picks(study.after(:pick_parent(2))) == "CA"
-  expect picks(study.after(:pick_target(0))) == "CA"
-  expect picks(study.after(:pick_parent(1))) == "BC"
-  expect picks(study.after(:pick_target(1))) == "AB"
+  expect picks(study.with_parent(2)) == "CA"
+  expect picks(study.with_target(0)) == "CA"
+  expect picks(study.with_parent(1)) == "BC"
+  expect picks(study.with_target(1)) == "AB"
 }
 
 test "a pick stays with its company when another is removed" {

@@ -1,0 +1,28 @@
+// The page's state: the study that's open, which is kept in the browser, and what follows from it.
+import storage
+import ./rules/examples { Example }
+import ./rules/report { Report }
+import ./rules/takeover { smallest_plan }
+
+// The question that the diagram and the panel beside it are explaining.
+pub type Lens = profit | votes | takeover
+
+live saved = storage.slot("study", Example.trading_house.study())
+
+pub var lens = Lens.profit
+
+pub live study = @saved.value
+pub live group = @study.group
+pub live report = Report.of(@study)
+
+pub live plan = if @study.has_question() {
+  smallest_plan(@group, @study.parent, @study.target)
+} else {
+  none
+}
+
+pub fn look_at(chosen: Lens) { @lens = chosen }
+
+pub fn pick_parent(company: Size) { @saved.set(@study.with_parent(company)) }
+
+pub fn pick_target(company: Size) { @saved.set(@study.with_target(company)) }

@@ -1,0 +1,94 @@
+// The three answers, each of which is also the tab for its own explanation.
+import widgets/tabs
+import ../desk { Lens }
+import ../rules/report { Report, Standing }
+import ../words
+
+pub view Answers(report: Report) {
+  <tabs.Tabs
+    id="answers"
+    class="answers"
+    aria-label="Answers"
+    items={Lens.all}
+    selected={desk.lens}
+    on.select={desk.look_at(value)}
+  >
+    view label(lens) {
+      match lens {
+        :profit => <ProfitAnswer target={report.target}/>
+        :votes => <VotesAnswer target={report.target}/>
+        :takeover => <TakeoverAnswer report={report}/>
+      }
+    }
+  </tabs.Tabs>
+}
+
+view Answer(lens: Lens, title: Str, figure: Str, note: Str, children: view()) {
+  <span class="answer" data-lens={lens.name}>
+    <span class="title">{title}</span>
+    <span class="line"><strong class="figure">{figure}</strong> children()</span>
+    <span class="note">{note}</span>
+  </span>
+}
+
+view ProfitAnswer(target: Standing) {
+  if target.share is some(share) and target.earnings() is some(earnings) {
+    outcome = if target.company.profit < 0 { "loss" } else { "profit" }
+    <Answer
+      lens={:profit}
+      title="Share of profit"
+      figure={share.percent()}
+      note="{words.yen(earnings.rounded())} of its own {outcome} of {words.yen(target.company.profit)}"
+    >
+      // The panel has room for a longer fraction.
+      if share.text().size <= 13 and share.text().has('/') {
+        <span class="aside">"exactly {share.text()}"</span>
+      }
+    </Answer>
+  } else {
+    <Answer
+      lens={:profit}
+      title="Share of profit"
+      figure="Unsolvable"
+      note="A circle has no outside owner"
+    />
+  }
+}
+
+view VotesAnswer(target: Standing) {
+  <Answer
+    lens={:votes}
+    title="Votes commanded"
+    figure={target.vote_share().percent()}
+    note="{target.votes.with_commas()} of {words.votes(target.company.issued)}"
+  >
+    if target.grip == :controlled {
+      <span class="aside seal">"Control"</span>
+    } else {
+      <span class="aside">"no control"</span>
+    }
+  </Answer>
+}
+
+view TakeoverAnswer(report: Report) {
+  title = "Shares to buy for control"
+
+  match desk.plan {
+    none => <Answer
+      lens={:takeover}
+      title={title}
+      figure="Out of reach"
+      note="Every outside share wouldn’t be enough"
+    />
+    some([]) => <Answer lens={:takeover} title={title} figure="None" note="It has control already"/>
+    some(plan) => {
+      companies = words.names(report.group, plan.map(purchase => Int(purchase.company)))
+      <Answer
+        lens={:takeover}
+        title={title}
+        figure={plan.sum(purchase => Int(purchase.shares)).with_commas()}
+        note="in {companies}"
+      />
+    }
+  }
+}

@@ -1,0 +1,52 @@
+// How figures and findings are put into words.
+import ./rules/fraction { Fraction }
+import ./rules/group { Group }
+import ./rules/report { Report }
+
+pub fn yen(millions: Int) -> Text {
+  if millions < 0 { "−¥{millions.abs().with_commas()}m" } else { "¥{millions.with_commas()}m" }
+}
+
+pub fn shares(count: Int) -> Text { counted(count, "share") }
+
+pub fn votes(count: Int) -> Text { counted(count, "vote") }
+
+fn counted(count: Int, noun: Str) -> Text {
+  if count == 1 { "1 {noun}" } else { "{count.with_commas()} {noun}s" }
+}
+
+// Stands for a figure that an unsolvable group doesn't have.
+pub const no_figure = "—"
+
+pub fn percent(share: Fraction?) -> Text { share?.percent() else no_figure }
+
+pub fn names(group: Group, companies: [Int]) -> Text {
+  listed: List<Text> = companies.map(company => group.name(company))
+  [.., _, last] = listed else return listed.join("")
+  "{listed[..listed.size - 1].join(", ")} and {last}"
+}
+
+// One sentence that sets the parent's profit against its power.
+pub fn finding(report: Report) -> Text {
+  (parent, target) = (report.parent.name(), report.target.name())
+  is_controlled = report.target.grip == :controlled
+  share = report.target.share else {
+    verb = if is_controlled { "controls" } else { "doesn’t control" }
+    return "{parent} {verb} {target}, but its share of the profit can’t be worked out."
+  }
+
+  half = Fraction(1, 2)
+  if is_controlled and share.is_less_than(half) {
+    "{parent} controls {target} while earning less than half of its profit."
+  } else if is_controlled {
+    "{parent} controls {target}, and earns {share.percent()} of its profit."
+  } else if report.target.grip == :half {
+    "{parent} has exactly half of the votes in {target}, and half is not control."
+  } else if half.is_less_than(share) {
+    "{parent} earns most of the profit of {target}, yet doesn’t control it."
+  } else if share.is_zero() {
+    "{parent} owns no part of {target}, by any chain."
+  } else {
+    "{parent} earns {share.percent()} of the profit of {target}, and doesn’t control it."
+  }
+}

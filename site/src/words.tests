@@ -1,0 +1,27 @@
+import ./rules/group { Shares }
+import ./rules/helpers { group_of }
+import ./rules/study { Study }
+
+expect yen(-1200) == "−¥1,200m" and yen(0) == "¥0m"
+expect shares(1) == "1 share" and votes(1000) == "1,000 votes"
+expect names(group_of(3, []), [1]) == "B"
+expect names(group_of(3, []), [0, 1, 2]) == "A, B and C"
+
+fn finding_for(holdings: [(Size, Size, Shares)]) -> Text {
+  finding(Report.of(Study(group_of(3, holdings), 0, 2)) else panic("there are three companies"))
+}
+
+test "the finding fits the share and the votes" {
+  expect finding_for([(0, 1, 51), (1, 2, 51)])
+    == "A controls C while earning less than half of its profit."
+  expect finding_for([(0, 1, 80), (1, 2, 75)]) == "A controls C, and earns 60% of its profit."
+  expect finding_for([(0, 2, 50)])
+    == "A has exactly half of the votes in C, and half is not control."
+  expect finding_for([(0, 1, 50), (1, 2, 60), (0, 2, 40)])
+    == "A earns most of the profit of C, yet doesn’t control it."
+  expect finding_for([(0, 1, 50), (1, 2, 100)])
+    == "A earns 50% of the profit of C, and doesn’t control it."
+  expect finding_for([(2, 0, 50)]) == "A owns no part of C, by any chain."
+  expect finding_for([(1, 2, 100), (2, 1, 100)])
+    == "A doesn’t control C, but its share of the profit can’t be worked out."
+}
