@@ -25,5 +25,13 @@ body { background: var(--paper); font-variant-numeric: tabular-nums }
   border-bottom: 1px solid var(--border);
 }
 
-.masthead h1 { display: flex; align-items: center; gap: 0.6rem; margin-inline-end: auto; font-size: 1.15rem }
+.masthead h1 { display: flex; align-items: center; gap: 0.6rem; margin: 0 auto 0 0; font-size: 1.15rem }
 .masthead img { width: 1.6rem }
+
+.stage { display: grid; grid-template-columns: repeat(3, minmax(0, 1fr)); gap: 0.75rem; align-items: start }
+.stage > :first-child { grid-column: span 2 }
+
+@media (width < 62rem) {
+  .stage { grid-template-columns: minmax(0, 1fr) }
+  .stage > :first-child { grid-column: auto }
+}

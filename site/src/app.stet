@@ -3,6 +3,7 @@
 import widgets/tooltips
 import ./desk
 import ./views/answers { Answers }
+import ./views/diagram { Diagram }
 import ./views/question { Question }
 
 view Page() {
@@ -12,6 +13,7 @@ view Page() {
       if desk.report is some(report) {
         <Question report={report}/>
         <Answers report={report}/>
+        <div class="stage"><Diagram report={report}/></div>
       }
     </main>
     <tooltips.Tooltips/>

@@ -1,5 +1,5 @@
 import test_tabs { css, open_tab }
-import ./page_helpers { figures, open_with }
+import ./page_helpers { arrows, figures, open_with }
 import ./rules/helpers { group_of }
 
 with test_tabs
@@ -51,4 +51,39 @@ test "a share of a loss is a loss" {
 test "a closed circle has no share of profit" {
   tab = open_with(group_of(3, [(1, 2, 100), (2, 1, 100)]))
   expect figures(tab) == ["Unsolvable", "0%", "Out of reach"]
+}
+
+test "the diagram has every holding, and each company's profit and votes" {
+  tab = open_tab("/")
+  expect arrows(tab, ".arrow") == ["55%", "46%", "50%", "18%", "52%", "20%", "45%", "2%", "10%"]
+  expect tab.texts(css(".bar.profit .amount")) == ["55%", "51.2%", "50%", "28.6%", "52.04%"]
+  expect tab.texts(css(".bar.votes .amount")) == ["55%", "46%", "50%", "52%", "38%"]
+  expect tab.texts(css(".company:has(.seal) .name")) == ["Hokuto Steel", "Kita Mining"]
+  expect tab.attribute(css(".target .votes .filled"), "width") == "25.84"
+}
+
+test "each answer lights the holdings that it rests on" {
+  tab = open_tab("/")
+  expect arrows(tab, ".lit") == ["55%", "46%", "18%", "20%", "45%", "10%"]
+  tab.click(css(".answer[data-lens=votes]"))
+  expect arrows(tab, ".lit") == ["55%", "46%", "50%", "18%", "52%", "20%"]
+  tab.click(css(".answer[data-lens=takeover]"))
+  expect arrows(tab, ".lit") == ["55%", "46%", "18%", "20%", "45%"]
+}
+
+test "the diagram marks the holdings of a closed circle" {
+  tab = open_with(group_of(3, [(0, 1, 100), (1, 0, 100), (1, 2, 30)]))
+  expect arrows(tab, ".closed") == ["100%", "100%"]
+  expect tab.texts(css(".bar.profit .amount")) == ["—", "—"]
+}
+
+test "a click or a key on a company makes it the target" {
+  tab = open_tab("/")
+
+  // Measuring moves the test to Chromium, where the frame could swallow the click.
+  expect tab.bounding_box("Make Kita Mining the target").width > 100.0
+  tab.click("Make Kita Mining the target")
+  expect tab.texts(css(".target .name")) == ["Kita Mining"]
+  tab.press_in("Make Sakura Foods the target", "enter")
+  expect figures(tab) == ["50%", "50%", "1"]
 }

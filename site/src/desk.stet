@@ -1,11 +1,10 @@
 // The page's state: the study that's open, which is kept in the browser, and what follows from it.
 import storage
+import ./layout/layout { lay_out }
 import ./rules/examples { Example }
 import ./rules/report { Report }
+import ./rules/spotlight { Lens }
 import ./rules/takeover { smallest_plan }
-
-// The question that the diagram and the panel beside it are explaining.
-pub type Lens = profit | votes | takeover
 
 live saved = storage.slot("study", Example.trading_house.study())
 
@@ -13,6 +12,7 @@ pub var lens = Lens.profit
 
 pub live study = @saved.value
 pub live group = @study.group
+pub live layout = lay_out(@group)
 pub live report = Report.of(@study)
 
 pub live plan = if @study.has_question() {

@@ -14,3 +14,6 @@ pub fn open_with(group: Group) -> BrowserTab {
 
 // The share of profit, the votes and the shares to buy.
 pub fn figures(tab: BrowserTab) -> List<Text> { tab.texts(css(".answer .figure")) }
+
+// The percentages on the arrows that match this selector.
+pub fn arrows(tab: BrowserTab, selector: Str) -> List<Text> { tab.texts(css("{selector} .stake")) }

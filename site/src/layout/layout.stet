@@ -9,11 +9,12 @@ pub const card_height = 72.0
 pub const label_width = 58.0
 pub const label_height = 22.0
 
+const card_spacing = 32.0
 const row_gap = 28.0
 
 pub data Point { x: F64, y: F64 }
 
-// The line runs from the owner to the company, and is upright at each of its points.
+// The line runs from the owner to the company.
 pub data Link { holding: Holding, line: List<Point>, label: Point }
 
 // Cards and labels are given by their middles.
@@ -24,7 +25,7 @@ data Route { holding: Holding, slots: List<Size>, label: Size }
 
 pub fn lay_out(group: Group) -> Layout {
   var grid = Grid(), routes = List<Route>()
-  for level in levels_of(group) { _ = grid.add(2 * level, card_width) }
+  for level in levels_of(group) { _ = grid.add(2 * level, card_width + card_spacing) }
   for holding in group.holdings() { routes.push(add_route(edit grid, holding)) }
   width = grid.arrange()
 

@@ -37,7 +37,7 @@ test "an owner goes above its company, and a circle is cut at its smallest holdi
 
 test "a plain chain is drawn straight down" {
   layout = lay_out(group_of(3, [(0, 1, 60), (1, 2, 60)]))
-  expect layout.links.all(link => link.line.all(point => point.x == card_width / 2.0))
+  expect layout.links.all(link => link.line.all(point => point.x == layout.width / 2.0))
 }
 
 test "cards and labels stay inside the picture, and never overlap" (sketch: Sketch) {

@@ -17,6 +17,11 @@ pub fn Control.has(self, company: Size) -> Bool { @bloc()[company] }
 // This is 0 for the parent, and none for a company that it doesn't control.
 pub fn Control.round_of(self, company: Size) -> Size? { @rounds.find_where(bloc => bloc[company]) }
 
+// Whether both are in the bloc, and the votes of `owner` came in time to help win `company`.
+pub fn Control.comes_before(self, owner: Size, company: Size) -> Bool {
+  (@round_of(owner) else return false) < (@round_of(company) else return false)
+}
+
 pub fn majority_of(company: Company) -> Int {
   claim 2 * result > company.issued and 2 * (result - 1) <= company.issued
 

@@ -1,7 +1,8 @@
 // The three answers, each of which is also the tab for its own explanation.
 import widgets/tabs
-import ../desk { Lens }
+import ../desk
 import ../rules/report { Report, Standing }
+import ../rules/spotlight { Lens }
 import ../words
 
 pub view Answers(report: Report) {

@@ -1,11 +1,10 @@
 h2 {
-  font-size: clamp(1.35rem, 2.5vw, 2rem);
-  font-weight: 400;
-  line-height: 1.5;
+  font: 400 clamp(1.4rem, 2.7vw, 2.15rem) / 1.35 var(--font-heading);
 }
 
 select {
   display: inline-block;
+  vertical-align: baseline;
   field-sizing: content;
   width: auto;
   max-width: 100%;

@@ -1,0 +1,55 @@
+.diagram {
+  --tone: var(--profit);
+  display: grid;
+  grid-template-rows: minmax(0, 1fr) auto;
+  height: clamp(26rem, 100dvh - 19rem, 44rem);
+  margin: 0;
+  overflow: hidden;
+  border: 1px solid var(--border);
+  border-radius: var(--radius);
+  background: var(--card);
+}
+
+.diagram[data-lens="votes"] { --tone: var(--votes) }
+.diagram[data-lens="takeover"] { --tone: var(--buy) }
+
+.key { display: flex; align-items: center; gap: 0.3rem; color: var(--votes) }
+.frame { position: relative; min-height: 0 }
+.frame svg { width: 100%; height: 100% }
+
+figcaption {
+  display: flex;
+  flex-wrap: wrap;
+  justify-content: space-between;
+  column-gap: 1rem;
+  margin: 0;
+  padding: 0.45rem 1rem;
+  border-top: 1px solid var(--border);
+  color: var(--muted-foreground);
+  font-size: 0.8rem;
+}
+
+.arrow { color: light-dark(#b5aea1, #625c53); transition: color 0.2s }
+.arrow.lit { color: var(--tone) }
+.arrow.closed { color: var(--destructive) }
+.closed .line { stroke-dasharray: 7 4 }
+.line { fill: none; stroke: currentColor }
+.head { fill: currentColor }
+
+.stake rect { fill: var(--card); stroke: currentColor }
+.stake text { fill: var(--muted-foreground); font-size: 12px; font-weight: 600; text-anchor: middle }
+.lit .stake text, .closed .stake text { fill: currentColor }
+
+/* Profit travels up to the owners, and votes travel down from them. */
+.flow { display: none; fill: none; stroke: currentColor; stroke-width: 6; stroke-linecap: round; stroke-dasharray: 0 36 }
+
+@media (prefers-reduced-motion: no-preference) {
+  .flow { display: inline; animation: flow 1.6s linear infinite }
+  [data-lens="profit"] .flow { animation-direction: reverse }
+}
+
+@keyframes flow { to { stroke-dashoffset: -36 } }
+
+@media (width < 46rem) {
+  .diagram { height: 21rem }
+}

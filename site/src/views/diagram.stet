@@ -1,0 +1,78 @@
+// The drawing of the group, with a card for each company and an arrow for each holding.
+import icons { Icon }
+import extra/zoomable { Zoomable }
+import ../desk
+import ../layout/curve { curve_through }
+import ../layout/layout { Link, Point, label_height, label_width }
+import ../rules/report { Report }
+import ../rules/spotlight { holdings_that_matter }
+import ./card { Card }
+
+const margin = 32.0
+
+// A small group is drawn in the middle of this much room, so that its cards don't become huge.
+const least_width = 760.0
+const least_height = 440.0
+
+pub view Diagram(report: Report) {
+  live width = max(desk.layout.width + 2.0 * margin, least_width)
+  live height = max(desk.layout.height + 2.0 * margin, least_height)
+  live lit = holdings_that_matter(report, desk.lens, desk.plan)
+
+  <figure class="diagram" data-lens={desk.lens.name}>
+    <div class="frame">
+      <Zoomable label="Diagram of the group" fills>
+        <svg
+          viewBox="{(desk.layout.width - @width) / 2.0} {(desk.layout.height - @height) / 2.0} {@width} {@height}"
+          role="group"
+          aria-label="Companies and holdings"
+        >
+          for link in desk.layout.links key (link.holding.owner, link.holding.company) {
+            <Arrow report={report} link={link} is_lit={@lit.has(link.holding)}/>
+          }
+          for standing in report.standings {
+            <Card
+              standing={standing}
+              middle={desk.layout.cards[standing.position]}
+              is_target={standing.position == report.target.position}
+            />
+          }
+        </svg>
+      </Zoomable>
+    </div>
+    <figcaption>
+      <span>"Arrows point from owner to owned. Click a company to make it the target."</span>
+      <span class="key"><Icon name={icons.circle_check}/>"Controlled by the parent"</span>
+    </figcaption>
+  </figure>
+}
+
+view Arrow(report: Report, link: Link, is_lit: Bool) {
+  (owner, company) = (link.holding.owner, link.holding.company)
+  stake = report.group.stake(owner, company)
+  is_closed = report.circles.any(circle => circle.has(owner) and circle.has(company))
+  (tip, before_tip) = (link.line[link.line.size - 1], link.line[link.line.size - 2])
+  back = if before_tip.y < tip.y { -9.0 } else { 9.0 }
+  curve = curve_through(link.line[..link.line.size - 1] + [Point { ..tip, y: tip.y + back }])
+
+  <g class="arrow" class.lit={is_lit} class.closed={is_closed}>
+    <path class="line" d={curve} stroke-width={1.25 + 3.0 * stake.to_float()}/>
+    if is_lit { <path class="flow" d={curve}/> }
+    <path class="head" d="M {tip.x} {tip.y} l -5.5 {back} h 11 z"/>
+    <g
+      class="stake"
+      transform="translate({link.label.x} {link.label.y})"
+      role="img"
+      aria-label="{report.group.name(owner)} holds {stake.percent()} of {report.group.name(company)}"
+    >
+      <rect
+        x={-label_width / 2.0}
+        y={-label_height / 2.0}
+        width={label_width}
+        height={label_height}
+        rx={label_height / 2.0}
+      />
+      <text y="4.25">{stake.percent()}</text>
+    </g>
+  </g>
+}
