@@ -10,7 +10,12 @@
   --paper: light-dark(#f7f4ed, #171512);
   --font-heading: "Iowan Old Style", Charter, "Palatino Linotype", "Liberation Serif", "Yu Mincho", serif;
   --radius: 10px;
+  --stage-height: clamp(28rem, 100dvh - 19rem, 44rem);
 }
+
+[data-lens="profit"] { --tone: var(--profit) }
+[data-lens="votes"] { --tone: var(--votes) }
+[data-lens="takeover"] { --tone: var(--buy) }
 
 body { background: var(--paper); font-variant-numeric: tabular-nums }
 
@@ -34,4 +39,23 @@ body { background: var(--paper); font-variant-numeric: tabular-nums }
 @media (width < 62rem) {
   .stage { grid-template-columns: minmax(0, 1fr) }
   .stage > :first-child { grid-column: auto }
+}
+
+/* The three panels share these. */
+.panel { margin: 0; padding: 1rem 1.1rem; border: 1px solid var(--border); border-radius: var(--radius); background: var(--card); font-size: 0.9rem; overflow-wrap: anywhere }
+.panel h3 { margin: 1.2rem 0 0.3rem; font: 700 1.1rem var(--font-heading) }
+.panel h3:first-child { margin-top: 0 }
+.panel p { margin: 0.4rem 0 }
+.hint { color: var(--muted-foreground); font-size: 0.8rem }
+
+.ledger { margin: 0; padding: 0; list-style: none }
+.ledger li { display: flex; align-items: center; gap: 0.6rem; margin: 0; padding: 0.3rem 0; line-height: 1.35 }
+.ledger li + li { border-top: 1px solid var(--border) }
+.ledger li.total { border-top-color: var(--foreground); font-weight: 700 }
+.ledger span { flex: 1 }
+.ledger small { display: block; color: var(--muted-foreground); font-size: 0.78rem }
+.ledger b { color: var(--tone); white-space: nowrap }
+
+@media screen and (width >= 62rem) {
+  .panel { height: var(--stage-height); overflow-y: auto }
 }

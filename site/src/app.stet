@@ -4,6 +4,7 @@ import widgets/tooltips
 import ./desk
 import ./views/answers { Answers }
 import ./views/diagram { Diagram }
+import ./views/panel { Panel }
 import ./views/question { Question }
 
 view Page() {
@@ -13,7 +14,10 @@ view Page() {
       if desk.report is some(report) {
         <Question report={report}/>
         <Answers report={report}/>
-        <div class="stage"><Diagram report={report}/></div>
+        <div class="stage">
+          <Diagram report={report}/>
+          <Panel report={report}/>
+        </div>
       }
     </main>
     <tooltips.Tooltips/>

@@ -4,11 +4,15 @@ import ./layout/layout { lay_out }
 import ./rules/examples { Example }
 import ./rules/report { Report }
 import ./rules/spotlight { Lens }
+import ./rules/study { Study }
 import ./rules/takeover { smallest_plan }
 
 live saved = storage.slot("study", Example.trading_house.study())
 
 pub var lens = Lens.profit
+
+// The chain that the pointer or the focus is on, if any.
+pub var followed = List<Size>()
 
 pub live study = @saved.value
 pub live group = @study.group
@@ -21,8 +25,15 @@ pub live plan = if @study.has_question() {
   none
 }
 
-pub fn look_at(chosen: Lens) { @lens = chosen }
+pub fn look_at(chosen: Lens) { (@lens, @followed) = (chosen, []) }
 
-pub fn pick_parent(company: Size) { @saved.set(@study.with_parent(company)) }
+pub fn follow(chain: [Size]) { @followed = chain }
 
-pub fn pick_target(company: Size) { @saved.set(@study.with_target(company)) }
+fn save(next: Study) {
+  @followed = []
+  @saved.set(next)
+}
+
+pub fn pick_parent(company: Size) { save(@study.with_parent(company)) }
+
+pub fn pick_target(company: Size) { save(@study.with_target(company)) }

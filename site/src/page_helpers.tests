@@ -17,3 +17,5 @@ pub fn figures(tab: BrowserTab) -> List<Text> { tab.texts(css(".answer .figure")
 
 // The percentages on the arrows that match this selector.
 pub fn arrows(tab: BrowserTab, selector: Str) -> List<Text> { tab.texts(css("{selector} .stake")) }
+
+pub fn look_at(tab: BrowserTab, lens: Str) { tab.click(css(".answer[data-lens={lens}]")) }

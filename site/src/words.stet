@@ -20,7 +20,7 @@ pub const no_figure = "—"
 
 pub fn percent(share: Fraction?) -> Text { share?.percent() else no_figure }
 
-pub fn names(group: Group, companies: [Int]) -> Text {
+pub fn names(group: Group, companies: [Size]) -> Text {
   listed: List<Text> = companies.map(company => group.name(company))
   [.., _, last] = listed else return listed.join("")
   "{listed[..listed.size - 1].join(", ")} and {last}"

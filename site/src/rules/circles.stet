@@ -35,16 +35,15 @@ fn wholly_held(group: Group, bloc: [Bool]) -> Bloc {
 
 // Lists the members of each circle that has no outside owner. A subsidiary that hangs from such a
 // circle is left out, since it isn't what has to be put right.
-pub fn closed_circles(group: Group) -> List<List<Int>> {
-  everyone = List.filled_by(group.size(), at => at)
-  links = group.holdings().map(holding => (Int(holding.owner), Int(holding.company)))
-  graph.strongly_connected_components(everyone, links)
+pub fn closed_circles(group: Group) -> List<List<Size>> {
+  links = group.holdings().map(holding => (holding.owner, holding.company))
+  graph.strongly_connected_components(group.positions(), links)
     .filter(members => holds_all_of_itself(group, members))
     .map(members => members.sorted())
     .sorted()
 }
 
-fn holds_all_of_itself(group: Group, members: [Int]) -> Bool {
+fn holds_all_of_itself(group: Group, members: [Size]) -> Bool {
   bloc = List.filled_by(group.size(), at => members.has(at))
   wholly_held(group, bloc) == bloc
 }

@@ -24,7 +24,7 @@ pub data Report {
   target: Standing,
   standings: List<Standing>,
   control: Control,
-  circles: List<List<Int>>,
+  circles: List<List<Size>>,
 }
 
 pub fn Report.of(study: Study) -> Report? {

@@ -30,3 +30,9 @@ pub fn holdings_that_matter(report: Report, lens: Lens, plan: [Purchase]?) -> Li
     }
   }
 }
+
+pub fn holdings_along(report: Report, chain: [Size]) -> List<Holding> {
+  report.group.holdings().filter(
+    holding => chain.find(holding.owner) is some(at) and chain.get(at + 1) == holding.company
+  )
+}

@@ -20,7 +20,6 @@
 }
 
 .answer {
-  --tone: var(--profit);
   display: grid;
   align-content: start;
   height: 100%;
@@ -31,8 +30,6 @@
   transition: background-color 0.15s, border-color 0.15s;
 }
 
-.answer[data-lens="votes"] { --tone: var(--votes) }
-.answer[data-lens="takeover"] { --tone: var(--buy) }
 .answer:hover { border-color: var(--tone) }
 
 :global([aria-selected="true"]) .answer {

@@ -83,7 +83,7 @@ view TakeoverAnswer(report: Report) {
     />
     some([]) => <Answer lens={:takeover} title={title} figure="None" note="It has control already"/>
     some(plan) => {
-      companies = words.names(report.group, plan.map(purchase => Int(purchase.company)))
+      companies = words.names(report.group, plan.map(purchase => purchase.company))
       <Answer
         lens={:takeover}
         title={title}

@@ -1,17 +1,13 @@
 .diagram {
-  --tone: var(--profit);
   display: grid;
   grid-template-rows: minmax(0, 1fr) auto;
-  height: clamp(26rem, 100dvh - 19rem, 44rem);
+  height: var(--stage-height);
   margin: 0;
   overflow: hidden;
   border: 1px solid var(--border);
   border-radius: var(--radius);
   background: var(--card);
 }
-
-.diagram[data-lens="votes"] { --tone: var(--votes) }
-.diagram[data-lens="takeover"] { --tone: var(--buy) }
 
 .key { display: flex; align-items: center; gap: 0.3rem; color: var(--votes) }
 .frame { position: relative; min-height: 0 }

@@ -5,7 +5,7 @@ import ../desk
 import ../layout/curve { curve_through }
 import ../layout/layout { Link, Point, label_height, label_width }
 import ../rules/report { Report }
-import ../rules/spotlight { holdings_that_matter }
+import ../rules/spotlight { holdings_along, holdings_that_matter }
 import ./card { Card }
 
 const margin = 32.0
@@ -17,7 +17,11 @@ const least_height = 440.0
 pub view Diagram(report: Report) {
   live width = max(desk.layout.width + 2.0 * margin, least_width)
   live height = max(desk.layout.height + 2.0 * margin, least_height)
-  live lit = holdings_that_matter(report, desk.lens, desk.plan)
+  live lit = if desk.followed.is_empty() {
+    holdings_that_matter(report, desk.lens, desk.plan)
+  } else {
+    holdings_along(report, desk.followed)
+  }
 
   <figure class="diagram" data-lens={desk.lens.name}>
     <div class="frame">

@@ -1,0 +1,15 @@
+// The explanation of the answer that's chosen.
+import widgets/tabs
+import ../desk
+import ../rules/report { Report }
+import ./profit_panel { ProfitPanel }
+import ./votes_panel { VotesPanel }
+
+pub view Panel(report: Report) {
+  <tabs.Panel id="answers" class="panel" data-lens={desk.lens.name} key={desk.lens}>
+    match desk.lens {
+      :profit => <ProfitPanel report={report}/>
+      else => <VotesPanel report={report}/>
+    }
+  </tabs.Panel>
+}
