@@ -22,17 +22,6 @@ body { background: var(--paper); font-variant-numeric: tabular-nums }
 .desk { max-width: 86rem; margin-inline: auto; padding: 0 clamp(0.75rem, 3vw, 2rem) 3rem }
 .desk > main { display: grid; grid-template-columns: minmax(0, 1fr); gap: 1rem; padding: 0.9rem 0 0 }
 
-.masthead {
-  display: flex;
-  align-items: center;
-  gap: 0.25rem;
-  min-height: 3.25rem;
-  border-bottom: 1px solid var(--border);
-}
-
-.masthead h1 { display: flex; align-items: center; gap: 0.6rem; margin: 0 auto 0 0; font-size: 1.15rem }
-.masthead img { width: 1.6rem }
-
 .stage { display: grid; grid-template-columns: repeat(3, minmax(0, 1fr)); gap: 0.75rem; align-items: start }
 .stage > :first-child { grid-column: span 2 }
 

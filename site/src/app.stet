@@ -1,15 +1,35 @@
 // An ownership calculator. The arithmetic is in rules/, the state in desk.stet, and the rest of
 // the page in views/.
+import widgets/shortcuts { Command }
+import widgets/toasts
 import widgets/tooltips
 import ./desk
 import ./views/answers { Answers }
 import ./views/diagram { Diagram }
 import ./views/panel { Panel }
 import ./views/question { Question }
+import ./views/toolbar { Toolbar }
+
+type Shortcut = undo | redo
+
+const commands = [
+  Command { id: Shortcut.undo, label: "Undo", keys: "mod+z" },
+  Command { id: Shortcut.redo, label: "Redo", keys: "mod+shift+z" },
+]
 
 view Page() {
-  <div class="desk">
-    <header class="masthead"><h1><img src="/seal.svg" alt=""/>"Who Owns How Much"</h1></header>
+  var listener = shortcuts.Listener()
+
+  fn press(key: KeyEvent) {
+    shortcut = @listener.press(key, commands) else return
+    match shortcut {
+      :undo => desk.step_back()
+      :redo => desk.step_forward()
+    }
+  }
+
+  <div class="desk" on.keydown={press(event)}>
+    <Toolbar/>
     <main>
       if desk.report is some(report) {
         <Question report={report}/>
@@ -20,6 +40,7 @@ view Page() {
         </div>
       }
     </main>
+    <toasts.ToastList/>
     <tooltips.Tooltips/>
   </div>
 }

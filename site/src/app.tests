@@ -87,3 +87,26 @@ test "a click or a key on a company makes it the target" {
   tab.press_in("Make Sakura Foods the target", "enter")
   expect figures(tab) == ["50%", "50%", "1"]
 }
+
+test "an example replaces the group, and Undo and Redo go back and forth" {
+  tab = open_tab("/")
+  expect tab.is_disabled("Undo")
+  tab.click("Examples")
+  tab.click("A pyramid")
+  expect figures(tab) == ["13.27%", "51%", "None"]
+  tab.click("Undo")
+  expect figures(tab)[0] == "52.04%"
+  tab.press("ctrl+shift+z")
+  expect figures(tab)[0] == "13.27%" and tab.is_disabled("Redo")
+  tab.press("ctrl+z")
+  expect figures(tab)[0] == "52.04%"
+}
+
+test "two tabs show the same study, and neither can undo the other's work" {
+  (first, second) = (open_tab("/"), open_tab("/"))
+  first.click("Examples")
+  first.click("A pyramid")
+  second.click("Examples")
+  second.click("A joint venture")
+  expect figures(first) == ["46%", "50%", "1"] and first.is_disabled("Undo")
+}

@@ -1,13 +1,18 @@
 // The page's state: the study that's open, which is kept in the browser, and what follows from it.
 import storage
+import extra/undo
+import widgets/toasts
 import ./layout/layout { lay_out }
 import ./rules/examples { Example }
 import ./rules/report { Report }
 import ./rules/spotlight { Lens }
-import ./rules/study { Study }
-import ./rules/takeover { smallest_plan }
+import ./rules/study { Change, Study }
+import ./rules/takeover { Purchase, smallest_plan }
+import ./words
 
-live saved = storage.slot("study", Example.trading_house.study())
+live saved = storage.slot("study", Example.trading_house.study(), on.outside_change: start_afresh())
+
+var history = undo.History<Study>.new(max_steps: 200)
 
 pub var lens = Lens.profit
 
@@ -25,15 +30,56 @@ pub live plan = if @study.has_question() {
   none
 }
 
+pub live can_undo = @history.can_undo()
+pub live can_redo = @history.can_redo()
+
 pub fn look_at(chosen: Lens) { (@lens, @followed) = (chosen, []) }
 
 pub fn follow(chain: [Size]) { @followed = chain }
+
+// Asking another question changes no figures, so it isn't a step to undo.
+pub fn pick_parent(company: Size) { save(@study.with_parent(company)) }
+
+pub fn pick_target(company: Size) { save(@study.with_target(company)) }
+
+// Fails with the group's Refusal, and then changes nothing.
+pub fn apply(change: Change) { take_step(@study.after(change)) }
+
+pub fn buy(purchases: [Purchase]) {
+  apply(:buy(purchases))
+  announce("Bought {words.shares(purchases.sum(purchase => Int(purchase.shares)))}.")
+}
+
+pub fn replace_with(next: Study, notice: Str) {
+  take_step(next)
+  announce(notice)
+}
+
+pub fn step_back() {
+  var next = copy @study
+  if @history.undo(edit next) { save(next) }
+}
+
+pub fn step_forward() {
+  var next = copy @study
+  if @history.redo(edit next) { save(next) }
+}
+
+fn announce(notice: Str) { toasts.show("{notice} Undo takes that back.", duration: 3s) }
+
+fn take_step(next: Study) {
+  if next == @study { return }
+  @history.record(@study)
+  save(next)
+}
 
 fn save(next: Study) {
   @followed = []
   @saved.set(next)
 }
 
-pub fn pick_parent(company: Size) { save(@study.with_parent(company)) }
-
-pub fn pick_target(company: Size) { save(@study.with_target(company)) }
+// Another tab has changed the study, and undoing here would erase its work.
+fn start_afresh() {
+  @history.clear()
+  @followed = []
+}

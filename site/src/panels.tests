@@ -1,5 +1,5 @@
 import test_tabs { css, open_tab }
-import ./page_helpers { arrows, look_at, open_with }
+import ./page_helpers { arrows, figures, look_at, open_with }
 import ./rules/helpers { group_of }
 
 with test_tabs
@@ -59,4 +59,52 @@ test "the votes are listed by side, and control by its steps" {
   expect tab.is_visible("Control takes more than half, which is 51 votes.")
   expect tab.texts(css(".spread li"))
     == ["C Step 1, by the votes of A 60%", "D Step 2, by the votes of A and C 51%"]
+}
+
+test "the fewest shares are bought in a holder, and give control" {
+  tab = open_tab("/")
+  look_at(tab, "takeover")
+  expect tab.texts(css(".plan li")) == ["Minato Shipping Outsiders have 11,000,000 1,000,001"]
+  expect tab.texts(css(".company:has(.to-buy) .name")) == ["Minato Shipping"]
+  expect tab.texts(css(".to-buy")) == ["Buy 1,000,001"]
+  expect tab.texts(css(".offer b")) == ["53.93%", "64.61%"]
+  tab.click("Buy these")
+  expect figures(tab) == ["53.93%", "83%", "None"]
+  expect tab.texts(css(".panel h3")) == ["Nothing to buy"]
+}
+
+test "buying directly takes just enough to pass half" {
+  tab = open_tab("/")
+  look_at(tab, "takeover")
+  expect tab.texts(css(".direct li")) == [
+    "A majority of 60,000,000 votes 30,000,001",
+    "Less those commanded 22,800,000",
+    "Shares to buy 7,200,001",
+  ]
+  tab.click("Buy directly")
+
+  // Tsubame's own 10% then tips Minato, whose 45% of Tsubame comes round to the parent as well.
+  expect figures(tab) == ["64.61%", "95%", "None"]
+  look_at(tab, "votes")
+  expect tab.texts(css(".spread b")) == ["55%", "52%", ">50%", "56%"]
+}
+
+test "too few outside shares can't be bought directly" {
+  tab = open_with(group_of(3, [(1, 2, 50)]))
+  look_at(tab, "takeover")
+  expect tab.is_visible("Outsiders have 50 shares, which is 1 too few.")
+  expect figures(tab)[2] == "52" and tab.texts(css(".offer button")) == ["Buy these"]
+}
+
+test "a target that's out of reach offers nothing to buy" {
+  tab = open_with(group_of(3, [(1, 2, 50), (2, 1, 50)]))
+  look_at(tab, "takeover")
+  expect tab.count(css(".offer")) == 0
+  expect tab.has_text(css(".panel"), "A company in the group would have to sell.")
+}
+
+test "a purchase that would close a circle says so first" {
+  tab = open_with(group_of(2, [(0, 1, 1), (1, 0, 2)], issued: 2))
+  look_at(tab, "takeover")
+  expect tab.is_visible("There would be a circle with no outside owner.")
 }

@@ -22,3 +22,6 @@
 
 .seal circle { fill: var(--votes) }
 .seal path { fill: none; stroke: var(--card); stroke-width: 1.8; stroke-linecap: round; stroke-linejoin: round }
+
+.to-buy rect { fill: var(--buy) }
+.to-buy text { fill: var(--card); font-size: 11px; font-weight: 700; text-anchor: middle }

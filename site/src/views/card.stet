@@ -12,7 +12,7 @@ const bar_width = 68.0
 // This counts a Latin letter as one, and a kanji as two.
 const name_room = 18
 
-pub view Card(standing: Standing, middle: Point, is_target: Bool) {
+pub view Card(standing: Standing, middle: Point, is_target: Bool, to_buy: Int?) {
   fn pick() { desk.pick_target(standing.position) }
 
   <g
@@ -42,6 +42,12 @@ pub view Card(standing: Standing, middle: Point, is_target: Bool) {
       <Bar kind="profit" label="Profit" y={39.0} share={standing.share}/>
       <Bar kind="votes" label="Votes" y={57.0} share={standing.vote_share()}/>
       <path class="halfway" d="M {bar_start + bar_width / 2.0} 51 v 12"/>
+    }
+    if to_buy is some(shares) {
+      <g class="to-buy" transform="translate({card_width / 2.0} {card_height + 3.0})">
+        <rect x="-62" y="-9" width="124" height="18" rx="9"/>
+        <text y="4">"Buy {shares.with_commas()}"</text>
+      </g>
     }
     if standing.grip == :controlled {
       <g class="seal" transform="translate({card_width - 16.0} 17)">

@@ -6,6 +6,7 @@ import ../layout/curve { curve_through }
 import ../layout/layout { Link, Point, label_height, label_width }
 import ../rules/report { Report }
 import ../rules/spotlight { holdings_along, holdings_that_matter }
+import ../rules/takeover { Purchase }
 import ./card { Card }
 
 const margin = 32.0
@@ -17,6 +18,7 @@ const least_height = 440.0
 pub view Diagram(report: Report) {
   live width = max(desk.layout.width + 2.0 * margin, least_width)
   live height = max(desk.layout.height + 2.0 * margin, least_height)
+  live purchases: List<Purchase> = if desk.lens == :takeover { desk.plan else [] } else { [] }
   live lit = if desk.followed.is_empty() {
     holdings_that_matter(report, desk.lens, desk.plan)
   } else {
@@ -38,6 +40,7 @@ pub view Diagram(report: Report) {
             <Card
               standing={standing}
               middle={desk.layout.cards[standing.position]}
+              to_buy={@purchases.first_where(it => it.company == standing.position)?.shares}
               is_target={standing.position == report.target.position}
             />
           }

@@ -1,0 +1,40 @@
+// The bar along the top of the page.
+import icons { Icon }
+import widgets/menus
+import ../desk
+import ../rules/examples { Example }
+
+pub view Toolbar() {
+  <header class="masthead">
+    <h1><img src="/seal.svg" alt=""/><span>"Who Owns How Much"</span></h1>
+    <menus.Menu class="ghost">
+      view label() { "Examples" }
+      for example in Example.all {
+        <menus.MenuItem
+          aria-label={example.title}
+          on.click={desk.replace_with(example.study(), "Opened the example.")}
+        >
+          <span class="example">{example.title} <small>{example.lesson}</small></span>
+        </menus.MenuItem>
+      }
+    </menus.Menu>
+    <button
+      class="ghost icon"
+      aria-label="Undo"
+      data-tip="Undo"
+      disabled={not desk.can_undo}
+      on.click={desk.step_back()}
+    >
+      <Icon name={icons.undo_2}/>
+    </button>
+    <button
+      class="ghost icon"
+      aria-label="Redo"
+      data-tip="Redo"
+      disabled={not desk.can_redo}
+      on.click={desk.step_forward()}
+    >
+      <Icon name={icons.redo_2}/>
+    </button>
+  </header>
+}
