@@ -48,3 +48,14 @@ body { background: var(--paper); font-variant-numeric: tabular-nums }
 @media screen and (width >= 62rem) {
   .panel { height: var(--stage-height); overflow-y: auto }
 }
+
+.welcome { padding: 3.5rem 1rem 1rem; text-align: center }
+.welcome h2 { font: 400 2rem var(--font-heading) }
+.welcome p { max-width: 34rem; margin: 0.5rem auto 0; color: var(--muted-foreground) }
+
+.register { display: grid; grid-template-columns: minmax(0, 1fr); gap: 0.6rem; margin-top: 1rem }
+.register > header { display: flex; align-items: center; justify-content: space-between; gap: 1rem }
+.register h2 { margin: 0; font: 700 1.4rem var(--font-heading) }
+
+dialog h2 { font: 700 1.35rem var(--font-heading); overflow-wrap: anywhere }
+dialog .remove { margin-inline-end: auto }

@@ -5,6 +5,8 @@ import widgets/toasts
 import widgets/tooltips
 import ./desk
 import ./views/answers { Answers }
+import ./views/companies { Companies }
+import ./views/company_form { CompanyForm }
 import ./views/diagram { Diagram }
 import ./views/panel { Panel }
 import ./views/question { Question }
@@ -38,9 +40,32 @@ view Page() {
           <Diagram report={report}/>
           <Panel report={report}/>
         </div>
+      } else {
+        <Welcome/>
       }
+      <Companies/>
     </main>
+    match desk.form {
+      some(:new_company) => <CompanyForm position={none} company={none}/>
+      some(:company(at)) => <CompanyForm position={at} company={desk.group.companies.get(at)}/>
+      none => {}
+    }
     <toasts.ToastList/>
     <tooltips.Tooltips/>
   </div>
+}
+
+view Welcome() {
+  <section class="welcome">
+    <h2>
+      if desk.group.size() == 0 {
+        "Start with the parent"
+      } else {
+        "Now add a company that it might own"
+      }
+    </h2>
+    <p>
+      "Enter each company’s issued shares and its own profit, and then who holds what. Or open one of the examples above."
+    </p>
+  </section>
 }

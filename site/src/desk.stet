@@ -10,6 +10,8 @@ import ./rules/study { Change, Study }
 import ./rules/takeover { Purchase, smallest_plan }
 import ./words
 
+pub type Form = new_company | company(Size)
+
 live saved = storage.slot("study", Example.trading_house.study(), on.outside_change: start_afresh())
 
 var history = undo.History<Study>.new(max_steps: 200)
@@ -18,6 +20,9 @@ pub var lens = Lens.profit
 
 // The chain that the pointer or the focus is on, if any.
 pub var followed = List<Size>()
+
+// A form names companies by position, so it's closed whenever the study changes.
+pub var form: Form? = none
 
 pub live study = @saved.value
 pub live group = @study.group
@@ -37,6 +42,10 @@ pub fn look_at(chosen: Lens) { (@lens, @followed) = (chosen, []) }
 
 pub fn follow(chain: [Size]) { @followed = chain }
 
+pub fn open_form(chosen: Form) { @form = chosen }
+
+pub fn close_form() { @form = none }
+
 // Asking another question changes no figures, so it isn't a step to undo.
 pub fn pick_parent(company: Size) { save(@study.with_parent(company)) }
 
@@ -44,6 +53,12 @@ pub fn pick_target(company: Size) { save(@study.with_target(company)) }
 
 // Fails with the group's Refusal, and then changes nothing.
 pub fn apply(change: Change) { take_step(@study.after(change)) }
+
+pub fn remove_company(company: Size) {
+  name = Text(@group.name(company))
+  apply(:remove_company(company))
+  announce("Removed {name} and its holdings.")
+}
 
 pub fn buy(purchases: [Purchase]) {
   apply(:buy(purchases))
@@ -68,18 +83,17 @@ pub fn step_forward() {
 fn announce(notice: Str) { toasts.show("{notice} Undo takes that back.", duration: 3s) }
 
 fn take_step(next: Study) {
-  if next == @study { return }
-  @history.record(@study)
+  if next != @study { @history.record(@study) }
   save(next)
 }
 
 fn save(next: Study) {
-  @followed = []
+  (@followed, @form) = ([], none)
   @saved.set(next)
 }
 
 // Another tab has changed the study, and undoing here would erase its work.
 fn start_afresh() {
   @history.clear()
-  @followed = []
+  (@followed, @form) = ([], none)
 }

@@ -19,3 +19,17 @@ pub fn figures(tab: BrowserTab) -> List<Text> { tab.texts(css(".answer .figure")
 pub fn arrows(tab: BrowserTab, selector: Str) -> List<Text> { tab.texts(css("{selector} .stake")) }
 
 pub fn look_at(tab: BrowserTab, lens: Str) { tab.click(css(".answer[data-lens={lens}]")) }
+
+pub fn fill_company(tab: BrowserTab, name: Str, issued: Str, profit: Str) {
+  tab.type("Name", name)
+  tab.type("Issued shares", issued)
+  tab.type("Own profit, in millions of yen", profit)
+  tab.click("Save")
+}
+
+pub fn add_company(tab: BrowserTab, name: Str, issued: Str, profit: Str) {
+  tab.click(css(".companies header button"))
+  fill_company(tab, name, issued, profit)
+}
+
+pub fn problems(tab: BrowserTab) -> List<Text> { tab.texts(css("dialog .alert")) }

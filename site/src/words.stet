@@ -1,6 +1,6 @@
 // How figures and findings are put into words.
 import ./rules/fraction { Fraction }
-import ./rules/group { Group }
+import ./rules/group { Group, Refusal, max_companies, max_name_length }
 import ./rules/report { Report }
 
 pub fn yen(millions: Int) -> Text {
@@ -24,6 +24,25 @@ pub fn names(group: Group, companies: [Size]) -> Text {
   listed: List<Text> = companies.map(company => group.name(company))
   [.., _, last] = listed else return listed.join("")
   "{listed[..listed.size - 1].join(", ")} and {last}"
+}
+
+pub const unreadable_issued = "Issued shares have to be a whole number, from 1 to a trillion."
+
+pub const unreadable_profit =
+  "Profit has to be a whole number of millions, up to a billion of them."
+
+pub fn refusal(reason: Refusal) -> Text {
+  match reason {
+    :group_is_full => "A group can have {max_companies} companies at most."
+    :name_is_blank => "Give the company a name."
+    :name_is_too_long => "A name can have {max_name_length} characters at most."
+    :name_is_taken => "Another company has that name."
+    :fewer_than_held(held) =>
+      "The group already holds {shares(held)}, so at least that many have to be issued."
+    :holds_itself => "A company can’t hold itself. Leave treasury shares out of its issued shares."
+    :more_than_issued(most) =>
+      "That would exceed the issued shares. This holding can be {shares(most)} at most."
+  }
 }
 
 // One sentence that sets the parent's profit against its power.

@@ -1,0 +1,83 @@
+import test_tabs { css, open_tab }
+import ./page_helpers { add_company, figures, fill_company, open_with, problems }
+import ./rules/helpers { group_of }
+
+with test_tabs
+
+test "the table has each company's figures, and the parent's whole profit" {
+  tab = open_tab("/")
+  expect tab.texts(css(".companies tbody tr")) == [
+    "Kaiyo Trading 200,000,000 196,000,000 ¥48,000m ¥48,000m — — Parent",
+    "Hokuto Steel 40,000,000 18,000,000 ¥12,400m ¥6,820m 55% 55% Controlled",
+    "Minato Shipping 25,000,000 11,000,000 ¥8,600m ¥4,404m 51.2% 46% Minority",
+    "Sakura Foods 8,000,000 4,000,000 −¥900m −¥450m 50% 50% Exactly half",
+    "Kita Mining 10,000,000 4,800,000 ¥3,200m ¥915m 28.6% 52% Controlled",
+    "Tsubame Motors 60,000,000 10,200,000 ¥21,000m ¥10,929m 52.04% 38% Minority",
+  ]
+  expect tab.texts(css(".sum b")) == ["¥70,618m"]
+  expect tab.attribute(css("tr:nth-child(5) circle.profit"), "cx") == "45.76"
+  expect tab.attribute(css("tr:nth-child(5) circle.votes"), "cx") == "83.2"
+}
+
+test "an unsolvable group has no total" {
+  expect open_with(group_of(2, [(0, 1, 100), (1, 0, 100)])).count(css(".sum")) == 0
+}
+
+test "a group is begun from nothing" {
+  tab = open_with(group_of(0, []))
+  expect tab.is_visible("Start with the parent")
+  add_company(tab, " Mori ", "1,000", "")
+  expect tab.is_visible("Now add a company that it might own")
+  add_company(tab, "Hayashi", "400", "▲20")
+  expect tab.is_visible("Mori owns no part of Hayashi, by any chain.")
+  expect figures(tab) == ["0%", "0%", "201"]
+}
+
+test "a mistake is explained, and the form keeps what was typed" {
+  tab = open_with(group_of(2, [(0, 1, 60)]))
+  tab.click("Edit B")
+  fill_company(tab, "B", "59", "7")
+  expect problems(tab)
+    == ["The group already holds 60 shares, so at least that many have to be issued."]
+  expect tab.value("Issued shares") == "59"
+  fill_company(tab, "a", "120", "7")
+  expect problems(tab) == ["Another company has that name."]
+  fill_company(tab, "B", "1.5", "7")
+  expect problems(tab) == ["Issued shares have to be a whole number, from 1 to a trillion."]
+  fill_company(tab, "B", "120", "lots")
+  expect problems(tab) == ["Profit has to be a whole number of millions, up to a billion of them."]
+  fill_company(tab, "B", "120", "7")
+  expect figures(tab) == ["50%", "50%", "1"] and tab.count(css("dialog")) == 0
+}
+
+test "a form that's left half filled, or saved as it was, changes nothing" {
+  tab = open_with(group_of(2, [(0, 1, 60)]))
+  tab.click("Edit B")
+  tab.type("Issued shares", "600")
+  tab.press("escape")
+  tab.click("Edit B")
+  expect tab.value("Issued shares") == "100"
+  tab.click("Save")
+  expect tab.is_disabled("Undo") and tab.count(css("dialog")) == 0
+}
+
+test "a removed company takes its holdings with it, until Undo" {
+  tab = open_tab("/")
+  tab.click("Edit Hokuto Steel")
+  tab.click("Remove")
+  expect figures(tab) == ["40.52%", "18%", "1,000,001"]
+  tab.click("Undo")
+  expect figures(tab)[0] == "52.04%"
+}
+
+test "a form closes if another tab changes the group under it" {
+  (first, second) = (open_tab("/"), open_tab("/"))
+  first.click("Edit Tsubame Motors")
+  second.click("Edit Hokuto Steel")
+  second.click("Remove")
+  expect first.count(css("dialog")) == 0 and figures(first)[0] == "40.52%"
+}
+
+test "a full group takes no more" {
+  expect open_with(group_of(20, [])).is_disabled(css(".companies header button"))
+}
