@@ -6,8 +6,9 @@ import widgets/tooltips
 import ./desk
 import ./views/answers { Answers }
 import ./views/companies { Companies }
-import ./views/company_form { CompanyForm }
 import ./views/diagram { Diagram }
+import ./views/forms { Forms }
+import ./views/holdings { Holdings }
 import ./views/panel { Panel }
 import ./views/question { Question }
 import ./views/toolbar { Toolbar }
@@ -44,12 +45,9 @@ view Page() {
         <Welcome/>
       }
       <Companies/>
+      if desk.report is not none { <Holdings/> }
     </main>
-    match desk.form {
-      some(:new_company) => <CompanyForm position={none} company={none}/>
-      some(:company(at)) => <CompanyForm position={at} company={desk.group.companies.get(at)}/>
-      none => {}
-    }
+    <Forms/>
     <toasts.ToastList/>
     <tooltips.Tooltips/>
   </div>

@@ -10,7 +10,7 @@ import ./rules/study { Change, Study }
 import ./rules/takeover { Purchase, smallest_plan }
 import ./words
 
-pub type Form = new_company | company(Size)
+pub type Form = new_company | company(Size) | new_holding | holding(owner: Size, company: Size)
 
 live saved = storage.slot("study", Example.trading_house.study(), on.outside_change: start_afresh())
 

@@ -13,6 +13,8 @@
 .frame { position: relative; min-height: 0 }
 .frame svg { width: 100%; height: 100% }
 
+.additions { position: absolute; inset: 0.4rem auto auto 0.4rem; display: flex }
+
 figcaption {
   display: flex;
   flex-wrap: wrap;
@@ -32,6 +34,8 @@ figcaption {
 .line { fill: none; stroke: currentColor }
 .head { fill: currentColor }
 
+.stake { cursor: pointer; outline: none }
+.stake:hover rect, .stake:focus-visible rect { stroke: var(--foreground); stroke-width: 2 }
 .stake rect { fill: var(--card); stroke: currentColor }
 .stake text { fill: var(--muted-foreground); font-size: 12px; font-weight: 600; text-anchor: middle }
 .lit .stake text, .closed .stake text { fill: currentColor }

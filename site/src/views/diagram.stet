@@ -8,6 +8,8 @@ import ../rules/report { Report }
 import ../rules/spotlight { holdings_along, holdings_that_matter }
 import ../rules/takeover { Purchase }
 import ./card { Card }
+import ./companies { AddCompany }
+import ./holdings { AddHolding }
 
 const margin = 32.0
 
@@ -46,10 +48,15 @@ pub view Diagram(report: Report) {
           }
         </svg>
       </Zoomable>
+      <div class="additions">
+        <AddCompany class="ghost small"/> <AddHolding class="ghost small"/>
+      </div>
     </div>
     <figcaption>
-      <span>"Arrows point from owner to owned. Click a company to make it the target."</span>
-      <span class="key"><Icon name={icons.circle_check}/>"Controlled by the parent"</span>
+      <span>
+        "Arrows point from owner to owned. Click a company to target it, or a percentage to change it."
+      </span>
+      <span class="key"><Icon name={icons.circle_check}/>"Controlled"</span>
     </figcaption>
   </figure>
 }
@@ -69,8 +76,12 @@ view Arrow(report: Report, link: Link, is_lit: Bool) {
     <g
       class="stake"
       transform="translate({link.label.x} {link.label.y})"
-      role="img"
+      role="button"
+      tabindex="0"
       aria-label="{report.group.name(owner)} holds {stake.percent()} of {report.group.name(company)}"
+      on.click={desk.open_form(:holding(owner, company))}
+      on.keydown.enter.prevent={desk.open_form(:holding(owner, company))}
+      on.keydown.space.prevent={desk.open_form(:holding(owner, company))}
     >
       <rect
         x={-label_width / 2.0}

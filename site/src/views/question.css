@@ -23,6 +23,6 @@ select {
 }
 
 select:hover { background-color: var(--accent) }
-option { font: 1rem var(--font-sans) }
+select :global(option) { font: 1rem var(--font-sans) }
 button { margin-inline-start: 0.5rem; vertical-align: middle }
 .finding { margin-top: 0.25rem; color: var(--muted-foreground); font-size: 1.05rem }

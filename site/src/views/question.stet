@@ -3,6 +3,7 @@ import icons { Icon }
 import ../desk
 import ../rules/report { Report }
 import ../words
+import ./company_options { CompanyOptions }
 
 pub view Question(report: Report) {
   <section class="question" aria-label="The question">
@@ -27,8 +28,6 @@ pub view Question(report: Report) {
 
 view Pick(label: Str, picked: Size, on.pick: Size) {
   <select aria-label={label} value={picked} on.change={on.pick(value)}>
-    for position, company in desk.group.companies key position {
-      <option value={position}>{company.name}</option>
-    }
+    <CompanyOptions/>
   </select>
 }
