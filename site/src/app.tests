@@ -1,4 +1,4 @@
-import test_tabs { css, open_tab }
+import test_tabs { BrowserTab, css, open_tab }
 import ./page_helpers { arrows, figures, open_with }
 import ./rules/helpers { group_of }
 
@@ -109,4 +109,27 @@ test "two tabs show the same study, and neither can undo the other's work" {
   second.click("Examples")
   second.click("A joint venture")
   expect figures(first) == ["46%", "50%", "1"] and first.is_disabled("Undo")
+}
+
+fn open_file(tab: BrowserTab, text: Str) {
+  tab.add_file("group.csv", "text/csv", text.bytes)
+  tab.type(css("input[type=file]"), "group.csv")
+}
+
+test "a group is downloaded, cleared away and opened again" {
+  tab = open_with(group_of(2, [(0, 1, 60)]))
+  tab.click("Download as CSV")
+  text = "\u{feff}Company,Issued shares,Own profit (millions of yen),Held by A,Held by B\r\nA,100,1000,,\r\nB,100,1000,60,\r\n"
+  expect tab.downloads().map(file => file.body.utf8_lossy()) == [text]
+  tab.click("New group")
+  expect tab.is_visible("Start with the parent")
+  open_file(tab, text)
+  expect figures(tab) == ["60%", "60%", "None"]
+}
+
+test "a file that breaks a rule leaves the group as it was" {
+  tab = open_tab("/")
+  open_file(tab, "Company,Issued,Profit,A\nA,10,0\nB,10,0,11")
+  expect tab.has_text(css(".toast"), "group.csv wasn’t opened. A’s holding in B: That would exceed")
+  expect figures(tab)[0] == "52.04%" and tab.is_disabled("Undo")
 }

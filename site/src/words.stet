@@ -31,6 +31,8 @@ pub const unreadable_issued = "Issued shares have to be a whole number, from 1 t
 pub const unreadable_profit =
   "Profit has to be a whole number of millions, up to a billion of them."
 
+pub const unreadable_holding = "Type a whole number of shares, or a percentage such as 25%."
+
 pub fn refusal(reason: Refusal) -> Text {
   match reason {
     :group_is_full => "A group can have {max_companies} companies at most."

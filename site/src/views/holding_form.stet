@@ -78,9 +78,7 @@ pub view HoldingForm(first_owner: Size, first_company: Size, is_new: Bool) {
       if @outcome.problem is some(message) {
         <p class="alert danger" role="alert">{message}</p>
       } else if @shares is none and @was_sent {
-        <p class="alert danger" role="alert">
-          "Type a whole number of shares, or a percentage such as 25%."
-        </p>
+        <p class="alert danger" role="alert">{words.unreadable_holding}</p>
       } else if desk.report is some(now) {
         <Preview now={now} after={@outcome.report else now}/>
       }

@@ -12,7 +12,7 @@ img { width: 1.6rem }
 .example { padding-block: 0.2rem }
 .example small { display: block; color: var(--muted-foreground) }
 
-@media (width < 30rem) {
-  .masthead { gap: 0 }
-  h1 { gap: 0.4rem; font-size: 0.85rem; line-height: 1.05 }
+@media (width < 36rem) {
+  .masthead { flex-wrap: wrap; justify-content: space-between; gap: 0; padding-top: 0.6rem }
+  h1 { width: 100% }
 }

@@ -1,0 +1,98 @@
+// A group as a spreadsheet, with a row for each company and a column for each owner.
+import csv
+import ./rules/entry
+import ./rules/group { Group }
+import ./words
+
+const headings: List<Text> = ["Company", "Issued shares", "Own profit (millions of yen)"]
+const owner_prefix = "Held by "
+
+// Excel needs this to read the file as UTF-8.
+const byte_order_mark = "\u{feff}"
+
+pub data BadSheet { message: Text }
+
+pub fn write(group: Group) -> Text {
+  var out = csv.Writer.for_people(',', [:words])
+  out.write_row(headings + group.companies.map(company => "{owner_prefix}{company.name}"))
+  for company in group.companies {
+    figures: List<Text> = [company.name, "{company.issued}", "{company.profit}"]
+    out.write_row(
+      figures + company.held_by.map(shares => if shares == 0 { "" } else { "{shares}" })
+    )
+  }
+
+  byte_order_mark + out.take_text()
+}
+
+// The owners' columns may be in any order, and a company that owns nothing needs none.
+pub fn read_group(text: Str) -> Group fails BadSheet {
+  rows = rows_of(text)
+  header = rows.first() else fail BadSheet { message: "It’s empty." }
+  if header.size < headings.size or not header[0].trim().equals_no_case_ascii(headings[0]) {
+    fail BadSheet {
+      message: "Its columns have to begin with {headings.join(", ")}. Download a group to see one.",
+    }
+  }
+
+  var group = Group()
+  for row in rows[1..] { add_company(edit group, row) }
+  owners = owners_in(group, header[headings.size..])
+  for company, row in rows[1..] {
+    add_holdings(edit group, company, owners, row[headings.size..])
+  }
+
+  group
+}
+
+// Blank rows are dropped, and short ones are filled out with blank cells.
+fn rows_of(text: Str) -> List<List<Text>> {
+  var rows = csv.rows(text, csv.guess_separator(text)) catch error {
+    fail BadSheet { message: "Line {error.line} isn’t valid CSV." }
+  }
+
+  rows.retain(row => row.any(cell => not cell.is_blank()))
+  for edit row in rows { row.grow_by(max(headings.size - row.size, 0), "") }
+  rows
+}
+
+fn add_company(edit group: Group, row: [Text]) {
+  name = Text(csv.unescape_formula(row[0]).trim())
+  issued = entry.read_issued(row[1]) else fail about(name, words.unreadable_issued)
+  profit = entry.read_profit(row[2]) else fail about(name, words.unreadable_profit)
+  group.add(name, issued, profit) catch refusal { fail about(name, words.refusal(refusal)) }
+}
+
+// A column with no heading has no owner.
+fn owners_in(group: Group, header: [Text]) -> List<Size?> {
+  var owners = List<Size?>()
+  for heading in header {
+    name = Text(csv.unescape_formula(heading.strip_prefix(owner_prefix) else heading))
+    owner = group.find(name)
+    if owner is none and not heading.is_blank() { fail about(name, "It has a column, but no row.") }
+    if owner is not none and owners.has(owner) { fail about(name, "It has two columns.") }
+    owners.push(owner)
+  }
+
+  owners
+}
+
+fn add_holdings(edit group: Group, company: Size, owners: [Size?], cells: [Text]) {
+  name = Text(group.name(company))
+  for column, cell in cells {
+    if cell.is_blank() { continue }
+    some(some(owner)) =
+      owners.get(column) else fail about(name, "One of its holdings has no owner above it.")
+    place = "{group.name(owner)}’s holding in {name}"
+    shares = entry.read_holding(cell, group.companies[company].issued)
+      else fail about(place, words.unreadable_holding)
+    if shares == 0 { continue }
+    group.hold(owner, company, shares) catch refusal { fail about(place, words.refusal(refusal)) }
+  }
+}
+
+fn about(place: Str, problem: Str) -> BadSheet {
+  BadSheet {
+    message: if place.is_blank() { problem } else { "{place.first_bytes(300)}: {problem}" },
+  }
+}

@@ -1,0 +1,42 @@
+import ./rules/helpers { Sketch, group_of }
+
+const header = "Company,Issued,Profit"
+
+fn problem_with(text: Str) -> Text {
+  _ = read_group(text) catch bad { return bad.message }
+  "none"
+}
+
+test "a group reads back as it was written" (sketch: Sketch) {
+  expect read_group(write(sketch.group())) == sketch.group()
+}
+
+test "so do awkward names, and a loss" {
+  var group = Group()
+  for name in ["=1+1", "Mori, \"Ltd\"", "海洋商事", "007", "Held by A", "'Tis", "A, -B", "a;b;c"] {
+    group.add(name, 10, -3)
+  }
+
+  for owner in 1..group.size() { group.hold(owner, 0, 1) }
+  expect read_group(write(group)) == group
+}
+
+test "a sheet made by hand may have percentages, gaps and owners in any order" {
+  text = "company;Issued;Profit;C;A;\nA;100;1,000;0;0\n;;\nB;100;1000;25%;60\nC;100;1000\n"
+  expect read_group(text) == group_of(3, [(2, 1, 25), (0, 1, 60)])
+}
+
+test "a sheet that breaks a rule says where" {
+  expect problem_with("{header},A,B\nA,100,0\nB,100,0\nC,100,0,60,41")
+    == "B’s holding in C: That would exceed the issued shares. This holding can be 40 shares at most."
+  expect problem_with("{header},Z\nA,100,0") == "Z: It has a column, but no row."
+  expect problem_with("{header},A,a\nA,100,0") == "a: It has two columns."
+  expect problem_with("{header}\nA,100,0\nA,5,0") == "A: Another company has that name."
+  expect problem_with("{header}\nA,100,0,5") == "A: One of its holdings has no owner above it."
+  expect problem_with("{header}\nA").starts_with("A: Issued shares")
+  expect problem_with("{header}\n\"A") == "Line 2 isn’t valid CSV."
+  expect problem_with("A,100,0").starts_with("Its columns have to begin with Company")
+  expect problem_with("") == "It’s empty."
+}
+
+test "no text makes the reader panic" (text: Text) { _ = problem_with("{header},A\nA,1,1\n{text}") }
