@@ -94,3 +94,13 @@ test "selling one share makes a closed circle solvable" {
   tab.click("Save")
   expect figures(tab)[0] == "100%"
 }
+
+test "the slider keeps each step, however many shares are issued" {
+  for (issued, shares) in [(7, "3"), (1999, "6")] {
+    tab = open_with(group_of(2, [(0, 1, 1)], issued: issued))
+    tab.click("Edit A’s holding in B")
+    tab.type("Size of the holding", "3")
+    expect (tab.value("Size of the holding"), tab.value(amount)) == ("3", shares)
+    tab.close()
+  }
+}

@@ -8,8 +8,8 @@ import ../rules/report { Report, Standing }
 import ../words
 import ./company_options { CompanyOptions }
 
-// The slider moves by tenths of a percent.
-const slider_steps = 1000
+// The slider moves by tenths of a percent, or by single shares if those are larger.
+const most_slider_steps = 1000
 
 data Outcome { report: Report? = none, problem: Text? = none }
 
@@ -21,12 +21,14 @@ pub view HoldingForm(first_owner: Size, first_company: Size, is_new: Bool) {
   var was_sent = false
 
   live issued = desk.group.companies[@company].issued
+  live slider_steps = min(@issued, most_slider_steps)
   live shares = entry.read_holding(@typed, @issued)
   live outcome = outcome_of(@owner, @company, @shares)
 
+  // Rounding up keeps the thumb on the step that it was moved to.
   fn slide(steps: Int) {
-    @typed =
-      min(@issued * steps / slider_steps, desk.group.most_for(@owner, @company)).with_commas()
+    wanted = (@issued * steps).ceil_div(@slider_steps)
+    @typed = min(wanted, desk.group.most_for(@owner, @company)).with_commas()
   }
 
   fn submit() {
@@ -71,8 +73,8 @@ pub view HoldingForm(first_owner: Size, first_company: Size, is_new: Bool) {
         type="range"
         aria-label="Size of the holding"
         min="0"
-        max={slider_steps}
-        value={min((@shares else 0) * slider_steps / @issued, slider_steps)}
+        max={@slider_steps}
+        value={min((@shares else 0) * @slider_steps / @issued, @slider_steps)}
         on.input={slide(value)}
       />
       if @outcome.problem is some(message) {
