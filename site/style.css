@@ -10,19 +10,26 @@
   --paper: light-dark(#f7f4ed, #171512);
   --font-heading: "Iowan Old Style", Charter, "Palatino Linotype", "Liberation Serif", "Yu Mincho", serif;
   --radius: 10px;
-  --stage-height: clamp(28rem, 100dvh - 19rem, 44rem);
 }
 
 [data-lens="profit"] { --tone: var(--profit) }
 [data-lens="votes"] { --tone: var(--votes) }
 [data-lens="takeover"] { --tone: var(--buy) }
 
-body { background: var(--paper); font-variant-numeric: tabular-nums }
+html, body { background: var(--paper); font-variant-numeric: tabular-nums }
 
 .desk { max-width: 86rem; margin-inline: auto; padding: 0 clamp(0.75rem, 3vw, 2rem) 3rem }
 .desk > main { display: grid; grid-template-columns: minmax(0, 1fr); gap: 1rem; padding: 0.9rem 0 0 }
 
-.stage { display: grid; grid-template-columns: repeat(3, minmax(0, 1fr)); gap: 0.75rem; align-items: start }
+/* The diagram fills the first screen, and goes past it only if it would be too small to read. */
+.stage {
+  --stage-height: clamp(28rem, max(100dvh - 19rem, var(--drawing-height) * 0.85 + 6rem), 54rem);
+  display: grid;
+  grid-template-columns: repeat(3, minmax(0, 1fr));
+  gap: 0.75rem;
+  align-items: start;
+}
+
 .stage > :first-child { grid-column: span 2 }
 
 @media (width < 62rem) {
@@ -51,11 +58,16 @@ body { background: var(--paper); font-variant-numeric: tabular-nums }
 
 .welcome { padding: 3.5rem 1rem 1rem; text-align: center }
 .welcome h2 { font: 400 2rem var(--font-heading) }
-.welcome p { max-width: 34rem; margin: 0.5rem auto 0; color: var(--muted-foreground) }
+.welcome p { max-width: 34rem; margin: 0.5rem auto 1.25rem; color: var(--muted-foreground) }
 
 .register { display: grid; grid-template-columns: minmax(0, 1fr); gap: 0.6rem; margin-top: 1rem }
-.register > header { display: flex; align-items: center; justify-content: space-between; gap: 1rem }
+.register > header { min-height: 2rem; display: flex; align-items: center; justify-content: space-between; gap: 1rem }
 .register h2 { margin: 0; font: 700 1.4rem var(--font-heading) }
+
+.register .sheet { margin: 0; padding: 0.25rem 1.1rem; border: 1px solid var(--border); border-radius: var(--radius); background: var(--card) }
+.register tr { --row-background: var(--card) }
+.register thead th { background: var(--card) }
+.register tbody tr:last-child > * { border-bottom: 0 }
 
 dialog h2 { font: 700 1.35rem var(--font-heading); overflow-wrap: anywhere }
 dialog .remove { margin-inline-end: auto }

@@ -5,10 +5,11 @@ import widgets/toasts
 import widgets/tooltips
 import ./desk
 import ./views/answers { Answers }
-import ./views/companies { Companies }
+import ./views/companies { AddCompany, Companies }
 import ./views/diagram { Diagram }
 import ./views/forms { Forms }
 import ./views/holdings { Holdings }
+import ./views/method { Method }
 import ./views/panel { Panel }
 import ./views/question { Question }
 import ./views/toolbar { Toolbar }
@@ -37,15 +38,17 @@ view Page() {
       if desk.report is some(report) {
         <Question report={report}/>
         <Answers report={report}/>
-        <div class="stage">
+        <div class="stage" style.--drawing-height="{desk.layout.height}px">
           <Diagram report={report}/>
           <Panel report={report}/>
         </div>
       } else {
         <Welcome/>
       }
-      <Companies/>
-      if desk.report is not none { <Holdings/> }
+      if desk.group.size() > 0 { <Companies/> }
+      if desk.report is not none {
+        <div class="stage"><Holdings/> <Method/></div>
+      }
     </main>
     <Forms/>
     <toasts.ToastList/>
@@ -65,5 +68,6 @@ view Welcome() {
     <p>
       "Enter each company’s issued shares and its own profit, and then who holds what. Or open one of the examples above."
     </p>
+    <AddCompany class="primary"/>
   </section>
 }

@@ -1,5 +1,5 @@
 import test_tabs { BrowserTab, css, open_tab }
-import ./page_helpers { arrows, figures, open_with }
+import ./page_helpers { arrows, figures, look_at, open_with }
 import ./rules/helpers { group_of }
 
 with test_tabs
@@ -11,7 +11,7 @@ test "the first screen answers a question about the trading house" {
   expect tab.texts(css(".answer .note")) == [
     "¥10,929m of its own profit of ¥21,000m",
     "22,800,000 of 60,000,000 votes",
-    "in Minato Shipping",
+    "in Minato Shipping, or 7,200,001 directly",
   ]
   expect tab.is_visible(
     "Kaiyo Trading earns most of the profit of Tsubame Motors, yet doesn’t control it."
@@ -65,9 +65,9 @@ test "the diagram has every holding, and each company's profit and votes" {
 test "each answer lights the holdings that it rests on" {
   tab = open_tab("/")
   expect arrows(tab, ".lit") == ["55%", "46%", "18%", "20%", "45%", "10%"]
-  tab.click(css(".answer[data-lens=votes]"))
+  look_at(tab, "votes")
   expect arrows(tab, ".lit") == ["55%", "46%", "50%", "18%", "52%", "20%"]
-  tab.click(css(".answer[data-lens=takeover]"))
+  look_at(tab, "takeover")
   expect arrows(tab, ".lit") == ["55%", "46%", "18%", "20%", "45%"]
 }
 
@@ -132,4 +132,19 @@ test "a file that breaks a rule leaves the group as it was" {
   open_file(tab, "Company,Issued,Profit,A\nA,10,0\nB,10,0,11")
   expect tab.has_text(css(".toast"), "group.csv wasn’t opened. A’s holding in B: That would exceed")
   expect figures(tab)[0] == "52.04%" and tab.is_disabled("Undo")
+}
+
+test "the page fits a phone, even with the longest names and numbers" {
+  var group =
+    group_of(3, [(0, 1, 333_333_333_333), (1, 2, 400_000_000_001)], issued: 999_999_999_999)
+  for at, letter in ["W", "M", "Q"] {
+    group.amend(at, letter.repeat(40), 999_999_999_999, -1_000_000_000)
+  }
+
+  tab = open_with(group)
+  tab.resize(360, 740)
+  for lens in ["profit", "votes", "takeover"] {
+    look_at(tab, lens)
+    expect not tab.overflows_horizontally(css("html"))
+  }
 }

@@ -28,7 +28,7 @@ pub fn fill_company(tab: BrowserTab, name: Str, issued: Str, profit: Str) {
 }
 
 pub fn add_company(tab: BrowserTab, name: Str, issued: Str, profit: Str) {
-  tab.click(css(".companies header button"))
+  tab.click(css(".welcome button"))
   fill_company(tab, name, issued, profit)
 }
 

@@ -93,6 +93,7 @@ test "too few outside shares can't be bought directly" {
   tab = open_with(group_of(3, [(1, 2, 50)]))
   look_at(tab, "takeover")
   expect tab.is_visible("Outsiders have 50 shares, which is 1 too few.")
+  expect tab.texts(css(".answer .note"))[2] == "in B and C"
   expect figures(tab)[2] == "52" and tab.texts(css(".offer button")) == ["Buy these"]
 }
 

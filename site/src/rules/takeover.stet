@@ -46,6 +46,10 @@ pub fn smallest_plan(group: Group, parent: Size, target: Size) -> List<Purchase>
   plan
 }
 
+pub fn is_direct(plan: [Purchase], target: Size) -> Bool {
+  plan.all(purchase => purchase.company == target)
+}
+
 fn wins(group: Group, parent: Size, target: Size, plan: [Purchase]) -> Bool {
   after = after_buying(group, parent, plan) catch _ { return false }
   trace(after, parent).has(target)

@@ -41,8 +41,7 @@
 .title { color: var(--foreground); font-size: 0.85rem; font-weight: 600 }
 .line { display: flex; flex-wrap: wrap; align-items: baseline; column-gap: 0.75rem }
 .figure { color: var(--tone); font: 700 2.2rem/1.2 var(--font-heading) }
-.aside, .note { color: var(--muted-foreground); font-size: 0.875rem }
-.note { overflow: hidden; text-overflow: ellipsis; white-space: nowrap }
+.aside, .note { color: var(--muted-foreground); font-size: 0.875rem; overflow-wrap: anywhere }
 
 .seal {
   align-self: center;

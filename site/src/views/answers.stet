@@ -3,6 +3,7 @@ import widgets/tabs
 import ../desk
 import ../rules/report { Report, Standing }
 import ../rules/spotlight { Lens }
+import ../rules/takeover { Purchase, is_direct, shortfall }
 import ../words
 
 pub view Answers(report: Report) {
@@ -88,8 +89,18 @@ view TakeoverAnswer(report: Report) {
         lens={:takeover}
         title={title}
         figure={plan.sum(purchase => Int(purchase.shares)).with_commas()}
-        note="in {companies}"
+        note="in {companies}{direct_instead(report, plan)}"
       />
     }
   }
+}
+
+// Mentions the target's own shares, if the plan goes another way though there are enough of them.
+fn direct_instead(report: Report, plan: [Purchase]) -> Text {
+  needed = shortfall(report.group, report.parent.position, report.target.position)
+  if is_direct(plan, report.target.position) or needed > report.target.company.outside_shares() {
+    return ""
+  }
+
+  ", or {needed.with_commas()} directly"
 }

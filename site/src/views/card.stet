@@ -39,15 +39,16 @@ pub view Card(standing: Standing, middle: Point, is_target: Bool, to_buy: Int?) 
       <text class="about" x="11" y="42">"Parent"</text>
       <text class="about" x="11" y="59">"Own profit {words.yen(standing.company.profit)}"</text>
     } else {
-      <Bar kind="profit" label="Profit" y={39.0} share={standing.share}/>
+      if to_buy is some(shares) {
+        <g class="to-buy" transform="translate({card_width / 2.0} 39)">
+          <rect x="-78" y="-9" width="156" height="18" rx="5"/>
+          <text y="4">"Buy {shares.with_commas()}"</text>
+        </g>
+      } else {
+        <Bar kind="profit" label="Profit" y={39.0} share={standing.share}/>
+      }
       <Bar kind="votes" label="Votes" y={57.0} share={standing.vote_share()}/>
       <path class="halfway" d="M {bar_start + bar_width / 2.0} 51 v 12"/>
-    }
-    if to_buy is some(shares) {
-      <g class="to-buy" transform="translate({card_width / 2.0} {card_height + 3.0})">
-        <rect x="-62" y="-9" width="124" height="18" rx="9"/>
-        <text y="4">"Buy {shares.with_commas()}"</text>
-      </g>
     }
     if standing.grip == :controlled {
       <g class="seal" transform="translate({card_width - 16.0} 17)">

@@ -10,5 +10,5 @@ circle.votes { fill: var(--card); stroke: currentColor; stroke-width: 2 }
 .grip[data-grip="controlled"] { background: var(--votes); color: var(--card) }
 .grip[data-grip="parent"] { background: var(--foreground); color: var(--card) }
 
-.sum { margin: 0; color: var(--muted-foreground) }
+.sum { margin: 0; overflow-wrap: anywhere; color: var(--muted-foreground) }
 .sum b { color: var(--profit) }

@@ -27,7 +27,7 @@ live columns = [
   column("outside", "Held outside"),
   column("profit", "Own profit"),
   column("earnings", "Parent’s part"),
-  column("share", "Profit"),
+  column("share", "Profit share"),
   column("gap", "Profit against votes", cell_class: "wide-only", has_data: false),
   column("votes", "Votes"),
   column("grip", "Standing", has_data: false),
@@ -65,7 +65,7 @@ pub view Companies() {
       <h2>"Companies"</h2>
       <AddCompany/>
     </header>
-    <data_table.Table table={@table} label="Companies" empty="There are no companies yet.">
+    <data_table.Table table={@table} class="sheet" label="Companies">
       view cell(row, field) { <Cell row={row} field={field}/> }
     </data_table.Table>
     if desk.report is some(report) and report.earnings() is some(earnings) {

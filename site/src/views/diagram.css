@@ -10,8 +10,9 @@
 }
 
 .key { display: flex; align-items: center; gap: 0.3rem; color: var(--votes) }
-.frame { position: relative; min-height: 0 }
-.frame svg { width: 100%; height: 100% }
+.frame { position: relative; container-type: size }
+.canvas { display: flex; justify-content: center; width: 100cqw; height: 100cqh; padding: 1.6rem 0 0.5rem }
+.canvas svg { width: 100%; height: 100% }
 
 .additions { position: absolute; inset: 0.4rem auto auto 0.4rem; display: flex }
 
@@ -31,6 +32,7 @@ figcaption {
 .arrow.lit { color: var(--tone) }
 .arrow.closed { color: var(--destructive) }
 .closed .line { stroke-dasharray: 7 4 }
+.line, .flow { pointer-events: none }
 .line { fill: none; stroke: currentColor }
 .head { fill: currentColor }
 
@@ -51,5 +53,5 @@ figcaption {
 @keyframes flow { to { stroke-dashoffset: -36 } }
 
 @media (width < 46rem) {
-  .diagram { height: 21rem }
+  .diagram { height: clamp(22rem, var(--drawing-height) * 0.6 + 8rem, 40rem) }
 }

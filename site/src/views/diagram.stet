@@ -11,42 +11,16 @@ import ./card { Card }
 import ./companies { AddCompany }
 import ./holdings { AddHolding }
 
-const margin = 32.0
+const margin = 16.0
 
-// A small group is drawn in the middle of this much room, so that its cards don't become huge.
-const least_width = 760.0
-const least_height = 440.0
+// This keeps a small group's cards from becoming huge.
+const most_scale = 1.25
 
 pub view Diagram(report: Report) {
-  live width = max(desk.layout.width + 2.0 * margin, least_width)
-  live height = max(desk.layout.height + 2.0 * margin, least_height)
-  live purchases: List<Purchase> = if desk.lens == :takeover { desk.plan else [] } else { [] }
-  live lit = if desk.followed.is_empty() {
-    holdings_that_matter(report, desk.lens, desk.plan)
-  } else {
-    holdings_along(report, desk.followed)
-  }
-
   <figure class="diagram" data-lens={desk.lens.name}>
     <div class="frame">
       <Zoomable label="Diagram of the group" fills>
-        <svg
-          viewBox="{(desk.layout.width - @width) / 2.0} {(desk.layout.height - @height) / 2.0} {@width} {@height}"
-          role="group"
-          aria-label="Companies and holdings"
-        >
-          for link in desk.layout.links key (link.holding.owner, link.holding.company) {
-            <Arrow report={report} link={link} is_lit={@lit.has(link.holding)}/>
-          }
-          for standing in report.standings {
-            <Card
-              standing={standing}
-              middle={desk.layout.cards[standing.position]}
-              to_buy={@purchases.first_where(it => it.company == standing.position)?.shares}
-              is_target={standing.position == report.target.position}
-            />
-          }
-        </svg>
+        <div class="canvas"><Drawing report={report}/></div>
       </Zoomable>
       <div class="additions">
         <AddCompany class="ghost small"/> <AddHolding class="ghost small"/>
@@ -59,6 +33,36 @@ pub view Diagram(report: Report) {
       <span class="key"><Icon name={icons.circle_check}/>"Controlled"</span>
     </figcaption>
   </figure>
+}
+
+view Drawing(report: Report) {
+  live width = desk.layout.width + 2.0 * margin
+  live height = desk.layout.height + 2.0 * margin
+  live purchases: List<Purchase> = if desk.lens == :takeover { desk.plan else [] } else { [] }
+  live lit = if desk.followed.is_empty() {
+    holdings_that_matter(report, desk.lens, desk.plan)
+  } else {
+    holdings_along(report, desk.followed)
+  }
+
+  <svg
+    viewBox="{-margin} {-margin} {@width} {@height}"
+    style.max-width="{@width * most_scale}px"
+    role="group"
+    aria-label="Companies and holdings"
+  >
+    for link in desk.layout.links key (link.holding.owner, link.holding.company) {
+      <Arrow report={report} link={link} is_lit={@lit.has(link.holding)}/>
+    }
+    for standing in report.standings {
+      <Card
+        standing={standing}
+        middle={desk.layout.cards[standing.position]}
+        to_buy={@purchases.first_where(it => it.company == standing.position)?.shares}
+        is_target={standing.position == report.target.position}
+      />
+    }
+  </svg>
 }
 
 view Arrow(report: Report, link: Link, is_lit: Bool) {

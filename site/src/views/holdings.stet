@@ -43,7 +43,12 @@ pub view Holdings() {
       <h2>"Holdings"</h2>
       <AddHolding/>
     </header>
-    <data_table.Table table={@table} label="Holdings" empty="No company holds another yet.">
+    <data_table.Table
+      table={@table}
+      class="sheet"
+      label="Holdings"
+      empty="No company holds another yet."
+    >
       view cell(row, field) { <Cell row={row} field={field}/> }
     </data_table.Table>
     if @table.page_count > 1 { <data_table.Footer table={@table}/> }

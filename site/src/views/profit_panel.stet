@@ -94,20 +94,25 @@ view Equations(report: Report) {
       share = report.standings[company].share else continue
       terms = terms_of(report, @carriers, company)
       <li>
-        <i>{report.group.name(company)}</i>
-        if terms == share.text() { " = " } else { " = {terms} = " }
-        <b>{share.text()}</b>
+        <span>{report.group.name(company)}</span>
+        if terms != [share.text()] {
+          for at, term in terms key at {
+            " "
+            <span>
+              if at == 0 { "= {term}" } else { "+ {term}" }
+            </span>
+          }
+        }
+        " " <span>"= " <b>{share.text()}</b></span>
       </li>
     }
   </ul>
 }
 
-fn terms_of(report: Report, carriers: [Size], company: Size) -> Text {
+fn terms_of(report: Report, carriers: [Size], company: Size) -> List<Text> {
   owners = report.group.holders_of(company).filter(owner => carriers.has(owner))
-  owners
-    .map(owner => {
-      stake = report.group.stake(owner, company).text()
-      if owner == report.parent.position { stake } else { "{stake} × {report.group.name(owner)}" }
-    })
-    .join(" + ")
+  owners.map(owner => {
+    stake = report.group.stake(owner, company).text()
+    if owner == report.parent.position { stake } else { "{stake} × {report.group.name(owner)}" }
+  })
 }

@@ -25,4 +25,4 @@ select {
 select:hover { background-color: var(--accent) }
 select :global(option) { font: 1rem var(--font-sans) }
 button { margin-inline-start: 0.5rem; vertical-align: middle }
-.finding { margin-top: 0.25rem; color: var(--muted-foreground); font-size: 1.05rem }
+.finding { margin-top: 0.25rem; color: var(--muted-foreground); font-size: 1.05rem; overflow-wrap: anywhere }

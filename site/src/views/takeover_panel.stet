@@ -4,7 +4,7 @@ import ../rules/control { majority_of }
 import ../rules/effective
 import ../rules/fraction { Fraction }
 import ../rules/report { Report }
-import ../rules/takeover { Purchase, after_buying, shortfall }
+import ../rules/takeover { Purchase, after_buying, is_direct, shortfall }
 import ../words
 
 pub view TakeoverPanel(report: Report) {
@@ -19,7 +19,7 @@ pub view TakeoverPanel(report: Report) {
     return
   }
 
-  if desk.plan is some(plan) and plan.any(purchase => purchase.company != target.position) {
+  if desk.plan is some(plan) and not is_direct(plan, target.position) {
     <Roundabout report={report} plan={plan}/>
   }
   <Direct report={report} needed={needed}/>
@@ -77,7 +77,7 @@ view Offer(report: Report, purchases: List<Purchase>, label: Str) {
   <div class="offer">
     <span>
       if share_after(report, purchases) is some(share) {
-        "Its share of the profit would be " <b>{share.percent()}</b> "."
+        "The share of profit would be " <b>{share.percent()}</b> "."
       } else {
         "There would be a circle with no outside owner."
       }
