@@ -58,7 +58,7 @@ fn investee_at(position: Int) -> Standing? {
 }
 
 pub view Companies() {
-  live table = data_table.table(@rows, row => row.name, @columns)
+  live table = data_table.table(@rows, row => "{row.position}", @columns)
 
   <section class="register companies">
     <header>

@@ -1,0 +1,60 @@
+import test_tabs { css, open_tab }
+import ./page_helpers { figures, look_at, open_with }
+import ./rules/group { Group, max_companies }
+import ./rules/helpers { group_of }
+
+with test_tabs
+
+// Each company holds 2% of every other. The target is so large that no set of holders is too dear
+// for the search to try.
+fn tangle() -> Group {
+  var group = group_of(max_companies, [], issued: 1_000_000)
+  group.amend(max_companies - 1, "Giant", 1_000_000_000_000, 1000)
+  for owner in group.positions() {
+    for company in group.positions() {
+      if owner != company {
+        group.hold(owner, company, group.companies[company].issued / 50)
+      }
+    }
+  }
+
+  group
+}
+
+test "the largest and most tangled group is worked out" {
+  set_time_limit(120s)
+  tab = open_with(tangle())
+
+  // By symmetry x = 2% + 18 × 2% × x, which is 1/32. The holders cost 48%, 46%, … 14% of a million
+  // shares, and then the target costs 12% of a trillion, each with one share more.
+  expect figures(tab) == ["3.13%", "2%", "120,005,580,019"]
+  look_at(tab, "takeover")
+  expect tab.count(css(".plan li")) == 19
+  tab.click("Edit A’s holding in B")
+  expect tab.texts(css(".preview b")) == ["3.13%", "2%, no control"]
+  tab.type("Shares, or a percentage", "7")
+  expect tab.count(css(".preview")) == 1
+  tab.click("Save")
+  expect tab.count(css(".holdings tbody tr")) == 25
+}
+
+test "no run of clicks and keys makes the page panic" {
+  set_time_limit(120s)
+  open_tab("/").run_random_steps(100)
+}
+
+test "a saved study that breaks the rules is set aside" {
+  tab = open_with(group_of(2, [(0, 1, 60)]))
+  saved = tab.stored(:local, "study") else panic("it was saved")
+  tab.store(:local, "study", saved.replace("[60,0]", "[160,0]"))
+  tab.reload()
+  expect figures(tab)[0] == "52.04%"
+}
+
+test "the page goes on working if the browser won't save" {
+  tab = open_tab("/")
+  tab.set_storage_full(true)
+  tab.click("Examples")
+  tab.click("A pyramid")
+  expect figures(tab)[0] == "13.27%"
+}
