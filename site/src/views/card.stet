@@ -1,6 +1,6 @@
 // A company's card in the diagram, which sets the parent's profit in it against its votes.
-import unicode
 import ../desk
+import ../layout/fit { shortened }
 import ../layout/layout { Point, card_height, card_width }
 import ../rules/fraction { Fraction }
 import ../rules/report { Standing }
@@ -9,8 +9,7 @@ import ../words
 const bar_start = 48.0
 const bar_width = 68.0
 
-// This counts a Latin letter as one, and a kanji as two.
-const name_room = 18
+const name_width = 140.0
 
 pub view Card(standing: Standing, middle: Point, is_target: Bool, to_buy: Int?) {
   fn pick() { desk.pick_target(standing.position) }
@@ -27,6 +26,7 @@ pub view Card(standing: Standing, middle: Point, is_target: Bool, to_buy: Int?) 
     on.keydown.enter={pick()}
     on.keydown.space.prevent={pick()}
   >
+    <title>{standing.name()}</title>
     if is_target {
       <g class="tab">
         <rect x="-15" y="8" width="22" height={card_height - 16.0} rx="5"/>
@@ -34,7 +34,7 @@ pub view Card(standing: Standing, middle: Point, is_target: Bool, to_buy: Int?) 
       </g>
     }
     <rect class="face" width={card_width} height={card_height} rx="9"/>
-    <text class="name" x="11" y="22">{shortened(standing.name())}</text>
+    <text class="name" x="11" y="22">{shortened(standing.name(), name_width)}</text>
     if standing.grip == :parent {
       <text class="about" x="11" y="42">"Parent"</text>
       <text class="about" x="11" y="59">"Own profit {words.yen(standing.company.profit)}"</text>
@@ -73,19 +73,3 @@ view Bar(kind: Literal, label: Str, y: F64, share: Fraction?) {
     <text class="amount" x={card_width - 9.0} y="4">{words.percent(share)}</text>
   </g>
 }
-
-fn shortened(name: Str) -> Text {
-  if unicode.display_width(name) <= name_room { return name }
-
-  var kept = ""
-  for letter in unicode.graphemes(name) {
-    if unicode.display_width(kept + letter) >= name_room { break }
-    kept.add(letter)
-  }
-
-  "{kept}…"
-}
-
-expect shortened("Kaiyo Trading") == "Kaiyo Trading"
-expect shortened("Kaiyo Trading Company") == "Kaiyo Trading Com…"
-expect shortened("海洋商事株式会社東京本店") == "海洋商事株式会社…"
