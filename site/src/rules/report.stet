@@ -28,6 +28,19 @@ pub data Report {
 }
 
 pub fn Report.of(study: Study) -> Report? {
+  claim (result is none) == (study.group.size() < 2)
+
+  // The rules reach the page unchanged: each standing agrees with the trace and with the solver.
+  claim if result is some(report) {
+    report.standings.size == study.group.size() and every at, standing in report.standings {
+      (standing.grip == :controlled)
+          == (at != study.parent and trace(study.group, study.parent).has(at))
+        and standing.share == effective.solve(study.group, study.parent)?.share_of(at)
+    }
+  }
+
+  claim if result is some(report) { report.target == report.standings[study.target] }
+
   if not study.has_question() { return none }
 
   (group, parent) = (study.group, study.parent)
