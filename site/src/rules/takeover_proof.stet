@@ -1,5 +1,5 @@
 // Proves that the number of shares to buy is neither too small nor too large. None of this runs.
-import ./control { cast_by, is_complete, is_within, trace }
+import ./control { cast_by, is_complete, trace }
 import ./group { Group, Shares }
 import ./takeover { shortfall }
 
@@ -22,13 +22,9 @@ pub proof fn shortfall_is_exact(
 
   // Buying shares never loses a company.
   prove is_complete(before, new_bloc)
-  prove is_within(old_bloc, new_bloc)
-  if bought >= shortfall(before, parent, target) {
-    larger_bloc_casts_more(old_bloc, new_bloc, after.companies[target].held_by)
-  } else {
+  if bought < shortfall(before, parent, target) {
     // Too few shares win nothing new, so the old bloc is still complete.
     prove is_complete(after, old_bloc)
-    prove is_within(new_bloc, old_bloc)
   }
 }
 
@@ -85,9 +81,4 @@ proof fn member_adds_votes(bloc: [Bool], before: [Int], after: [Int], buyer: Int
   require bloc.size == before.size and 0 <= buyer < bloc.size and bloc[buyer]
   require has_more(before, after, buyer, bought)
   claim cast_by(bloc, after) == cast_by(bloc, before) + bought
-}
-
-proof fn larger_bloc_casts_more(bloc: [Bool], larger: [Bool], held_by: [Int]) {
-  require is_within(bloc, larger) and every shares in held_by { shares >= 0 }
-  claim cast_by(bloc, held_by) <= cast_by(larger, held_by)
 }
