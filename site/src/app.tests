@@ -148,3 +148,9 @@ test "the page fits a phone, even with the longest names and numbers" {
     expect not tab.overflows_horizontally(css("html"))
   }
 }
+
+test "an arrow's head points into the company that's held, from above or from below" {
+  tab = open_with(group_of(2, [(0, 1, 60), (1, 0, 5)]))
+  expect tab.attribute(css(".arrow.lit .head"), "d")?.ends_with(" 150 l -5.5 -9 h 11 z") == true
+  expect tab.attribute(css(".arrow:not(.lit) .head"), "d")?.ends_with(" 72 l -5.5 9 h 11 z") == true
+}

@@ -23,10 +23,13 @@ test "the working gives each equation and its exact answer" {
   ]
 }
 
-test "pointing at a chain lights it alone, until the question changes" {
+test "pointing at a chain lights it alone, until the pointer leaves or the question changes" {
   tab = open_tab("/")
   tab.hover(css(".chain:first-child"))
   expect arrows(tab, ".lit") == ["46%", "45%"]
+  tab.hover(css(".finding"))
+  expect arrows(tab, ".lit").size == 6
+  tab.hover(css(".chain:first-child"))
   tab.type("Target", "Kita Mining")
   expect arrows(tab, ".lit") == ["55%", "52%"]
 }
@@ -108,4 +111,19 @@ test "a purchase that would close a circle says so first" {
   tab = open_with(group_of(2, [(0, 1, 1), (1, 0, 2)], issued: 2))
   look_at(tab, "takeover")
   expect tab.is_visible("There would be a circle with no outside owner.")
+}
+
+test "the parent that's picked is the one that buys, down to the last outside share" {
+  tab = open_with(group_of(3, [(0, 2, 49), (1, 0, 45)]))
+  tab.type("Parent", "B")
+  expect tab.texts(css(".answer .note"))[2] == "in A and C, or 51 directly"
+  look_at(tab, "takeover")
+  tab.click("Buy directly")
+  expect tab.texts(css(".holdings tbody tr")) == ["A C 49 49%", "B A 45 45%", "B C 51 51%"]
+}
+
+test "a step names only the votes that came in time for it" {
+  tab = open_with(group_of(3, [(0, 1, 51), (0, 2, 51), (1, 2, 20)]))
+  look_at(tab, "votes")
+  expect tab.texts(css(".spread li"))[1] == "C Step 1, by the votes of A 51%"
 }
