@@ -42,15 +42,19 @@ figcaption {
 .stake text { fill: var(--muted-foreground); font-size: 12px; font-weight: 600; text-anchor: middle }
 .lit .stake text, .closed .stake text { fill: currentColor }
 
-/* Profit travels up to the owners, and votes travel down from them. */
-.flow { display: none; fill: none; stroke: currentColor; stroke-width: 6; stroke-linecap: round; stroke-dasharray: 0 36 }
+/* Profit travels up to the owners, and votes travel down from them. The dots soon fade, so that a
+   page that's left open does no work. */
+.flow { --travel: -180; opacity: 0; fill: none; stroke: currentColor; stroke-width: 6; stroke-linecap: round; stroke-dasharray: 0 36 }
+[data-lens="profit"] .flow { --travel: 180 }
 
 @media (prefers-reduced-motion: no-preference) {
-  .flow { display: inline; animation: flow 1.6s linear infinite }
-  [data-lens="profit"] .flow { animation-direction: reverse }
+  .flow { animation: flow 8s linear }
 }
 
-@keyframes flow { to { stroke-dashoffset: -36 } }
+@keyframes flow {
+  from, 85% { opacity: 1 }
+  to { stroke-dashoffset: var(--travel) }
+}
 
 @media (width < 46rem) {
   .diagram { height: clamp(22rem, var(--drawing-height) * 0.6 + 8rem, 40rem) }

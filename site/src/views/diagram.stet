@@ -75,7 +75,9 @@ view Arrow(report: Report, link: Link, is_lit: Bool) {
 
   <g class="arrow" class.lit={is_lit} class.closed={is_closed}>
     <path class="line" d={curve} stroke-width={1.25 + 3.0 * stake.to_float()}/>
-    if is_lit { <path class="flow" d={curve}/> }
+    if is_lit {
+      <path class="flow" key={(desk.lens, report.target.position)} d={curve}/>
+    }
     <path class="head" d="M {tip.x} {tip.y} l -5.5 {back} h 11 z"/>
     <g
       class="stake"
