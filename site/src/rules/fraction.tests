@@ -25,3 +25,31 @@ test "subtracting undoes adding" (a: i32, b: u16, c: i32, d: u16) {
   (first, second) = (Fraction(a, Int(b) + 1), Fraction(c, Int(d) + 1))
   expect first.plus(second).minus(second) == first
 }
+
+test "a fraction is written in its lowest terms" (top: i8, bottom: u8) {
+  var (least_top, least_bottom) = (Int(top), Int(bottom) + 1)
+  for factor in reverse 2..=256 {
+    if least_top % factor == 0 and least_bottom % factor == 0 {
+      (least_top, least_bottom) = (least_top / factor, least_bottom / factor)
+    }
+  }
+
+  expect Fraction(top, Int(bottom) + 1).text()
+    == if least_bottom == 1 { "{least_top}" } else { "{least_top}/{least_bottom}" }
+}
+
+type TwoDecimals = Decimal(2)
+
+test "every percentage of two decimals is written as it is" {
+  for hundredths in 0..=10_000 {
+    number = Fraction(hundredths, 10_000).percent().strip_suffix("%") else panic("it has no sign")
+    expect TwoDecimals.read(number)?.units == hundredths
+  }
+}
+
+test "any other percentage is rounded to the nearest, and a tie goes up" {
+  shares = [123_449, 123_450, 49, 50, 499_949, 499_950, 500_049, 500_050, 999_949, 999_950]
+  expect shares.map(count => Fraction(count, 1_000_000).percent()) == [
+    "12.34%", "12.35%", "<0.01%", "0.01%", "49.99%", "<50%", ">50%", "50.01%", "99.99%", ">99.99%",
+  ]
+}
