@@ -63,6 +63,9 @@ pub fn Group.held(self, owner: Size, company: Size) -> Shares { @companies[compa
 
 // The part of the company's issued shares that `owner` holds itself.
 pub fn Group.stake(self, owner: Size, company: Size) -> Fraction {
+  require owner < @size() and company < @size()
+  claim result.is_ratio(@held(owner, company), @companies[company].issued)
+
   Fraction(@held(owner, company), @companies[company].issued)
 }
 
@@ -86,6 +89,11 @@ pub fn Group.holdings(self) -> List<Holding> {
 pub fn Group.positions(self) -> List<Size> { List.filled_by(@size(), at => at) }
 
 pub fn Group.holders_of(self, company: Size) -> List<Size> {
+  require company < @size()
+  claim every owner: Size {
+    result.has(owner) == (owner < @size() and @held(owner, company) > 0)
+  }
+
   @positions().filter(owner => @held(owner, company) > 0)
 }
 
@@ -109,7 +117,13 @@ fn Group.check_name(self, name: Str, position: Size) {
 
 // The new company goes last, and outsiders have all its shares.
 pub fn Group.add(edit self, name: Str, issued: Issued, profit: Profit) {
-  claim if fails { identical(self, old self) } else { @size() == old @size() + 1 }
+  claim succeeds
+    == (old @size() < max_companies and (old self).check_name(name, old @size()) succeeds)
+  claim if fails {
+    identical(self, old self)
+  } else {
+    @is_after_adding(old self, name, issued, profit)
+  }
 
   if @size() == max_companies { fail Refusal.group_is_full }
   @check_name(name, @size())
@@ -120,7 +134,14 @@ pub fn Group.add(edit self, name: Str, issued: Issued, profit: Profit) {
 
 pub fn Group.amend(edit self, company: Size, name: Str, issued: Issued, profit: Profit) {
   require company < @size()
-  claim if fails { identical(self, old self) } else { @companies[company].issued == issued }
+  claim succeeds
+    == (issued >= old @companies[company].held_by.sum()
+      and (old self).check_name(name, company) succeeds)
+  claim if fails {
+    identical(self, old self)
+  } else {
+    @is_after_amending(old self, company, name, issued, profit)
+  }
 
   @check_name(name, company)
   held_by = copy @companies[company].held_by
@@ -131,7 +152,7 @@ pub fn Group.amend(edit self, company: Size, name: Str, issued: Issued, profit: 
 // The shares that the company held go to outsiders.
 pub fn Group.remove(edit self, company: Size) {
   require company < @size()
-  claim @size() == old @size() - 1
+  claim @is_after_removing(old self, company)
 
   var others = copy @companies
   _ = others.remove(company)
@@ -151,16 +172,93 @@ pub fn Group.hold(edit self, owner: Size, company: Size, shares: Shares) {
   require owner < @size() and company < @size()
   spec held_by_others = old @companies[company].held_by.sum() - old @held(owner, company)
   claim succeeds == (owner != company and held_by_others + shares <= old @companies[company].issued)
-  claim if fails { identical(self, old self) } else { @held(owner, company) == shares }
-  claim @size() == old @size()
-  claim every other in 0..@size() {
-    @companies[other].issued == (old self).companies[other].issued and every holder in 0..@size() {
-      (holder, other) == (owner, company) or @held(holder, other) == (old self).held(holder, other)
-    }
+  claim if fails {
+    identical(self, old self)
+  } else {
+    @is_after_holding(old self, owner, company, shares)
   }
 
   if owner == company { fail Refusal.holds_itself }
   most = @most_for(owner, company)
   if shares > most { fail Refusal.more_than_issued(most) }
   @companies[company].held_by[owner] = shares
+}
+
+// What each change does. Each of these gives the whole group, so nothing else can have changed.
+
+pub spec fn Group.is_after_adding(
+  self,
+  before: Group,
+  name: Str,
+  issued: Int,
+  profit: Int,
+) -> Bool {
+  last = before.size()
+  @size() == last + 1
+    and @companies[last].has_details(name, issued, profit)
+    and (every at in 0..=last { @held(at, last) == 0 and @held(last, at) == 0 })
+    and every at, company in before.companies {
+      @companies[at].is_like(company)
+        and every owner, shares in company.held_by { @held(owner, at) == shares }
+    }
+}
+
+pub spec fn Group.is_after_amending(
+  self,
+  before: Group,
+  amended: Int,
+  name: Str,
+  issued: Int,
+  profit: Int,
+) -> Bool {
+  @size() == before.size() and every at, company in before.companies {
+    @companies[at].held_by == company.held_by
+      and if at == amended {
+        @companies[at].has_details(name, issued, profit)
+      } else {
+        @companies[at].is_like(company)
+      }
+  }
+}
+
+pub spec fn Group.is_after_removing(self, before: Group, removed: Int) -> Bool {
+  @size() == before.size() - 1 and every at, company in @companies {
+    former = before.companies[position_before(at, removed)]
+    company.is_like(former) and every owner, shares in company.held_by {
+      shares == former.held_by[position_before(owner, removed)]
+    }
+  }
+}
+
+pub spec fn Group.is_after_holding(
+  self,
+  before: Group,
+  owner: Int,
+  company: Int,
+  shares: Int,
+) -> Bool {
+  @has_the_companies_of(before) and every at, former in before.companies {
+    every holder, held in former.held_by {
+      @held(holder, at) == if holder == owner and at == company { shares } else { held }
+    }
+  }
+}
+
+// Where the company at this position was, before another was removed.
+pub spec fn position_before(position: Int, removed: Int) -> Int {
+  if position < removed { position } else { position + 1 }
+}
+
+// The two differ at most in their holdings.
+pub spec fn Group.has_the_companies_of(self, other: Group) -> Bool {
+  @size() == other.size()
+    and every at, company in other.companies { @companies[at].is_like(company) }
+}
+
+pub spec fn Company.is_like(self, other: Company) -> Bool {
+  @has_details(other.name, other.issued, other.profit)
+}
+
+pub spec fn Company.has_details(self, name: Str, issued: Int, profit: Int) -> Bool {
+  @name == name and @issued == issued and @profit == profit
 }
