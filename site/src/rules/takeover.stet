@@ -1,7 +1,8 @@
 // Works backward from control to the outside shares that a parent has to buy.
 import ./control { majority_of, trace, votes_in }
-import ./group { Group, Shares }
+import ./group { Group, Refusal, Shares }
 import ./search
+import ./takeover_proof { buying_is_traced, gives_control, more_never_hurts }
 
 pub data Purchase { company: Size, shares: Shares }
 
@@ -20,11 +21,29 @@ pub fn shortfall(group: Group, parent: Size, target: Size) -> Int {
 
 // Fails if the outsiders don't have that many shares.
 pub fn after_buying(group: Group, parent: Size, purchases: [Purchase]) -> Group {
-  var after = copy group
-  for purchase in purchases {
-    after.hold(parent, purchase.company, after.held(parent, purchase.company) + purchase.shares)
+  require parent < group.size() and purchases.all(purchase => purchase.company < group.size())
+  claim succeeds == is_for_sale(group, parent, purchases)
+  claim if succeeds { is_after_buying(group, result, parent, purchases) }
+  claim if succeeds {
+    every target in 0..group.size() {
+      trace(result, parent).has(target) == gives_control(group, parent, target, purchases)
+    }
   }
 
+  var after = copy group
+  for done, purchase in purchases {
+    invariant is_for_sale(group, parent, purchases[..done])
+    invariant is_after_buying(group, after, parent, purchases[..done])
+    invariant every at, company in group.companies {
+      after.companies[at].held_by.sum() == company.held_by.sum() + bought_in(purchases[..done], at)
+    }
+
+    shares = Shares.of(after.held(parent, purchase.company) + purchase.shares)
+      else fail Refusal.more_than_issued(after.most_for(parent, purchase.company))
+    after.hold(parent, purchase.company, shares)
+  }
+
+  proof buying_is_traced(group, after, parent, purchases)
   after
 }
 
@@ -33,12 +52,14 @@ pub fn after_buying(group: Group, parent: Size, purchases: [Purchase]) -> Group 
 // Returns none if even every outside share wouldn't be enough.
 pub fn smallest_plan(group: Group, parent: Size, target: Size) -> List<Purchase>? {
   require parent < group.size() and target < group.size()
-  claim if result is some(plan) { wins(group, parent, target, plan) }
+  claim if result is some(plan) { gives_control(group, parent, target, plan) }
   claim if result is none {
-    not wins(group, parent, target, every_outside_share(group, parent))
+    every purchases: List<Purchase> { not gives_control(group, parent, target, purchases) }
   }
 
-  if not wins(group, parent, target, every_outside_share(group, parent)) { return none }
+  everything = every_outside_share(group, parent)
+  proof more_never_hurts(group, parent, target, everything)
+  if not wins(group, parent, target, everything) { return none }
 
   // The search isn't proved, so its plan is tried out.
   plan = search.fewest_shares(group, parent, target)
@@ -51,15 +72,63 @@ pub fn is_direct(plan: [Purchase], target: Size) -> Bool {
 }
 
 fn wins(group: Group, parent: Size, target: Size, plan: [Purchase]) -> Bool {
+  require parent < group.size() and target < group.size()
+  claim result == gives_control(group, parent, target, plan)
+
   after = after_buying(group, parent, plan) catch _ { return false }
   trace(after, parent).has(target)
 }
 
 fn every_outside_share(group: Group, parent: Size) -> List<Purchase> {
-  List
-    .filled_by(group.size(), at => Purchase {
-      company: at,
-      shares: group.companies[at].outside_shares(),
-    })
-    .filter(purchase => purchase.company != parent)
+  claim is_for_sale(group, parent, result)
+  claim every at, company in group.companies {
+    at == parent or company.held_by.sum() + bought_in(result, at) == company.issued
+  }
+
+  var purchases = List<Purchase>()
+  for next, company in group.companies {
+    invariant every purchase in purchases { purchase.company < next and purchase.company != parent }
+    invariant every at, each in group.companies {
+      bought_in(purchases, at)
+        == if at < next and at != parent { each.issued - each.held_by.sum() } else { 0 }
+    }
+
+    if next != parent {
+      purchases.push(Purchase { company: next, shares: company.outside_shares() })
+    }
+  }
+
+  purchases
+}
+
+pub spec fn bought_in(purchases: [Purchase], company: Int) -> Int {
+  purchases.sum(purchase => if purchase.company == company { purchase.shares } else { 0 })
+}
+
+// Only outsiders sell, and a company can't hold itself.
+pub spec fn is_for_sale(group: Group, parent: Int, purchases: [Purchase]) -> Bool {
+  (every purchase in purchases {
+    purchase.company < group.size() and purchase.company != parent
+  })
+    and every at, company in group.companies {
+      company.held_by.sum() + bought_in(purchases, at) <= company.issued
+    }
+}
+
+// The parent has the shares that it bought, and nothing else has changed.
+pub spec fn is_after_buying(
+  before: Group,
+  after: Group,
+  parent: Int,
+  purchases: [Purchase],
+) -> Bool {
+  after.has_the_companies_of(before) and every at, company in before.companies {
+    has_more(company.held_by, after.companies[at].held_by, parent, bought_in(purchases, at))
+  }
+}
+
+pub spec fn has_more(before: [Int], after: [Int], buyer: Int, bought: Int) -> Bool {
+  after.size == before.size and every owner, shares in before {
+    after[owner] == if owner == buyer { shares + bought } else { shares }
+  }
 }

@@ -1,4 +1,4 @@
-import ./group { max_companies }
+import ./group { max_companies, max_shares }
 import ./helpers { Position, Sketch, group_of }
 
 fn plan_for(group: Group, target: Size) -> List<(Size, Shares)>? {
@@ -9,6 +9,18 @@ expect shortfall(group_of(2, [(0, 1, 50)]), 0, 1) == 1
 expect shortfall(group_of(2, [(0, 1, 51)]), 0, 1) == 0
 expect shortfall(group_of(2, [], issued: 101), 0, 1) == 51
 expect shortfall(group_of(3, [(0, 1, 51), (1, 2, 30), (0, 2, 5)]), 0, 2) == 16
+
+test "purchases add to what the parent holds, up to the last outside share" {
+  group = group_of(3, [(1, 2, 10), (0, 2, 60)])
+  twice = [Purchase { company: 2, shares: 20 }, Purchase { company: 2, shares: 10 }]
+  expect after_buying(group, 1, twice) == group_of(3, [(1, 2, 40), (0, 2, 60)])
+  expect after_buying(group, 1, [
+    Purchase { company: 2, shares: 31 },
+  ]) fails Refusal.more_than_issued(40)
+  expect after_buying(group, 1, [
+    Purchase { company: 2, shares: max_shares },
+  ]) fails Refusal.more_than_issued(40)
+}
 
 test "there's nothing to buy for a company that's controlled" {
   expect plan_for(group_of(2, [(0, 1, 51)]), 1) == some([])

@@ -1,78 +1,108 @@
-// Proves that the number of shares to buy is neither too small nor too large. None of this runs.
-import ./control { cast_by, is_complete, trace }
+// What it means for purchases to give control, and the proofs about that. None of this runs.
+import ./control { Bloc, cast_by, is_complete, trace }
 import ./group { Group, Shares }
-import ./takeover { shortfall }
+import ./takeover {
+  Purchase, after_buying, bought_in, has_more, is_after_buying, is_for_sale, shortfall,
+}
+
+// The shares are for sale, and with their votes the parent's bloc can't stop short of the target.
+pub spec fn gives_control(group: Group, parent: Int, target: Int, purchases: [Purchase]) -> Bool {
+  0 <= parent < group.size()
+    and 0 <= target < group.size()
+    and is_for_sale(group, parent, purchases)
+    and every bloc: Bloc {
+      if is_complete_with(group, purchases, bloc) and bloc[parent] { bloc[target] }
+    }
+}
+
+// The bloc has every company in which its votes and the bought ones come to more than half.
+pub spec fn is_complete_with(group: Group, purchases: [Purchase], bloc: [Bool]) -> Bool {
+  bloc.size == group.size() and every at, company in group.companies {
+    bloc[at] or 2 * (cast_by(bloc, company.held_by) + bought_in(purchases, at)) <= company.issued
+  }
+}
+
+// The page shows control after some purchases just when they give it.
+pub proof fn buying_is_traced(before: Group, after: Group, parent: Size, purchases: [Purchase]) {
+  require parent < before.size()
+  require is_for_sale(before, parent, purchases)
+    and is_after_buying(before, after, parent, purchases)
+  claim every target in 0..before.size() {
+    trace(after, parent).has(target) == gives_control(before, parent, target, purchases)
+  }
+
+  prove every bloc: Bloc {
+    if bloc.size == before.size() and bloc[parent] {
+      is_complete(after, bloc) == is_complete_with(before, purchases, bloc)
+    }
+  } by {
+    purchases_add_votes(before, after, parent, purchases, bloc)
+  }
+
+  prove is_complete(after, trace(after, parent).bloc())
+}
 
 // Buying the shortfall gives control, and buying any less doesn't.
-pub proof fn shortfall_is_exact(
-  before: Group,
-  after: Group,
-  parent: Size,
-  target: Size,
-  bought: Shares,
-) {
-  require parent < before.size() and target < before.size()
-  require is_after_buying(before, after, parent, target, bought)
-  claim trace(after, parent).has(target) == (bought >= shortfall(before, parent, target))
+pub proof fn shortfall_is_exact(group: Group, parent: Size, target: Size, bought: Shares) {
+  require parent < group.size() and target < group.size()
 
-  old_bloc = trace(before, parent).bloc()
-  new_bloc = trace(after, parent).bloc()
-  purchase_adds_votes(before, after, parent, target, bought, old_bloc)
-  purchase_adds_votes(before, after, parent, target, bought, new_bloc)
+  spec direct = [Purchase { company: target, shares: bought }]
+  claim gives_control(group, parent, target, direct)
+    == (target != parent and shortfall(group, parent, target) <= bought <= group.companies[target].outside_shares())
+  claim if after_buying(group, parent, direct) returns after {
+    trace(after, parent).has(target) == (bought >= shortfall(group, parent, target))
+  }
+
+  old_bloc = trace(group, parent).bloc()
+  prove every at in 0..group.size() {
+    bought_in(direct, at) == if at == target { bought } else { 0 }
+  }
 
   // Buying shares never loses a company.
-  prove is_complete(before, new_bloc)
-  if bought < shortfall(before, parent, target) {
+  prove every bloc: Bloc {
+    if is_complete_with(group, direct, bloc) { is_complete(group, bloc) }
+  }
+
+  if bought < shortfall(group, parent, target) {
     // Too few shares win nothing new, so the old bloc is still complete.
-    prove is_complete(after, old_bloc)
+    prove is_complete_with(group, direct, old_bloc)
   }
 }
 
-// The parent has `bought` more shares of the target, and no other holding has changed.
-spec fn is_after_buying(
-  before: Group,
-  after: Group,
-  parent: Int,
-  target: Int,
-  bought: Int,
-) -> Bool {
-  after.size() == before.size() and every at, company in before.companies {
-    after.companies[at].issued == company.issued
-      and has_more(
-        company.held_by,
-        after.companies[at].held_by,
-        parent,
-        if at == target { bought } else { 0 },
-      )
+// Purchases that give control still do if more is bought.
+pub proof fn more_never_hurts(group: Group, parent: Size, target: Size, more: [Purchase]) {
+  require is_for_sale(group, parent, more)
+  claim every fewer: List<Purchase> {
+    if gives_control(group, parent, target, fewer)
+        and every at in 0..group.size() { bought_in(fewer, at) <= bought_in(more, at) } {
+      gives_control(group, parent, target, more)
+    }
+  } by {
+    prove every bloc: Bloc {
+      if is_complete_with(group, more, bloc) { is_complete_with(group, fewer, bloc) }
+    }
   }
 }
 
-spec fn has_more(before: [Int], after: [Int], buyer: Int, bought: Int) -> Bool {
-  after.size == before.size and every owner, shares in before {
-    after[owner] == if owner == buyer { shares + bought } else { shares }
-  }
-}
-
-proof fn purchase_adds_votes(
+proof fn purchases_add_votes(
   before: Group,
   after: Group,
   parent: Size,
-  target: Size,
-  bought: Shares,
+  purchases: [Purchase],
   bloc: [Bool],
 ) {
   require bloc.size == before.size() and parent < bloc.size and bloc[parent]
-  require is_after_buying(before, after, parent, target, bought)
+  require is_after_buying(before, after, parent, purchases)
   claim every at, company in before.companies {
     cast_by(bloc, after.companies[at].held_by)
-      == cast_by(bloc, company.held_by) + if at == target { bought } else { 0 }
+      == cast_by(bloc, company.held_by) + bought_in(purchases, at)
   } by {
     member_adds_votes(
       bloc,
       company.held_by,
       after.companies[at].held_by,
       parent,
-      if at == target { bought } else { 0 },
+      bought_in(purchases, at),
     )
   }
 }
