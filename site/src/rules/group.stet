@@ -117,8 +117,7 @@ fn Group.check_name(self, name: Str, position: Size) {
 
 // The new company goes last, and outsiders have all its shares.
 pub fn Group.add(edit self, name: Str, issued: Issued, profit: Profit) {
-  claim succeeds
-    == (old @size() < max_companies and (old self).check_name(name, old @size()) succeeds)
+  claim succeeds == (old self).can_add(name)
   claim if fails {
     identical(self, old self)
   } else {
@@ -134,9 +133,7 @@ pub fn Group.add(edit self, name: Str, issued: Issued, profit: Profit) {
 
 pub fn Group.amend(edit self, company: Size, name: Str, issued: Issued, profit: Profit) {
   require company < @size()
-  claim succeeds
-    == (issued >= old @companies[company].held_by.sum()
-      and (old self).check_name(name, company) succeeds)
+  claim succeeds == (old self).can_amend(company, name, issued)
   claim if fails {
     identical(self, old self)
   } else {
@@ -170,8 +167,7 @@ fn Company.without_owner(self, owner: Size) -> Company {
 // Sets a holding, by buying from outsiders or selling to them.
 pub fn Group.hold(edit self, owner: Size, company: Size, shares: Shares) {
   require owner < @size() and company < @size()
-  spec held_by_others = old @companies[company].held_by.sum() - old @held(owner, company)
-  claim succeeds == (owner != company and held_by_others + shares <= old @companies[company].issued)
+  claim succeeds == (old self).can_hold(owner, company, shares)
   claim if fails {
     identical(self, old self)
   } else {
@@ -182,6 +178,22 @@ pub fn Group.hold(edit self, owner: Size, company: Size, shares: Shares) {
   most = @most_for(owner, company)
   if shares > most { fail Refusal.more_than_issued(most) }
   @companies[company].held_by[owner] = shares
+}
+
+pub spec fn Group.can_add(self, name: Str) -> Bool {
+  @size() < max_companies and @check_name(name, @size()) succeeds
+}
+
+pub spec fn Group.can_amend(self, company: Size, name: Str, issued: Int) -> Bool {
+  company < @size()
+    and issued >= @companies[company].held_by.sum()
+    and @check_name(name, company) succeeds
+}
+
+pub spec fn Group.can_hold(self, owner: Size, company: Size, shares: Int) -> Bool {
+  if owner == company or max(owner, company) >= @size() { return false }
+  held_by_others = @companies[company].held_by.sum() - @held(owner, company)
+  held_by_others + shares <= @companies[company].issued
 }
 
 // What each change does. Each of these gives the whole group, so nothing else can have changed.

@@ -1,7 +1,7 @@
 // A group, with the parent and the target that have been picked from it.
 import json { Json }
-import ./group { Group, Issued, Profit, Shares, max_companies }
-import ./takeover { Purchase, after_buying }
+import ./group { Group, Issued, Profit, Shares, max_companies, position_before }
+import ./takeover { Purchase, after_buying, is_after_buying, is_for_sale }
 
 // Until there are two companies, the picks wait at the first two positions.
 pub type Study { pub readonly group: Group, pub readonly parent: Size, pub readonly target: Size }
@@ -18,6 +18,12 @@ pub type Change =
 
 // A pick that isn't possible is replaced by the first that is.
 pub fn Study.new(group: Group, parent: Size = 0, target: Size = 1) -> Study {
+  claim identical(result.group, group)
+  claim if result.has_question() and parent < group.size() { result.parent == parent }
+  claim if result.has_question() and target < group.size() and target != parent {
+    result.target == target
+  }
+
   count = group.size()
   if count < 2 { return Study { group, parent: 0, target: 1 } }
 
@@ -30,14 +36,32 @@ pub fn Study.has_question(self) -> Bool { @group.size() >= 2 }
 
 // Picking the target as the parent swaps the two, and so does picking the parent as the target.
 pub fn Study.with_parent(self, company: Size) -> Study {
+  claim identical(result.group, @group)
+  claim if @has_question() and company < @group.size() {
+    result.parent == company and result.target == if company == @target { @parent } else { @target }
+  }
+
   Study(@group, company, if company == @target { @parent } else { @target })
 }
 
 pub fn Study.with_target(self, company: Size) -> Study {
+  claim identical(result.group, @group)
+  claim if @has_question() and company < @group.size() {
+    result.target == company and result.parent == if company == @parent { @target } else { @parent }
+  }
+
   Study(@group, if company == @parent { @target } else { @parent }, company)
 }
 
 pub fn Study.after(self, change: Change) -> Study {
+  claim succeeds == @allows(change)
+  claim if succeeds { @leads_to(result.group, change) }
+
+  // The question stays about the same two companies, unless one of them is removed.
+  claim if succeeds and result.has_question() {
+    keeps_pick(@parent, result.parent, change) and keeps_pick(@target, result.target, change)
+  }
+
   var group = copy @group
   match change {
     :add_company(name, issued, profit) => group.add(name, issued, profit)
@@ -57,4 +81,33 @@ pub fn Study.after(self, change: Change) -> Study {
 fn renumbered(position: Size, removed: Size) -> Size {
   if position == removed { return max_companies }
   if position > removed { position - 1 } else { position }
+}
+
+spec fn Study.allows(self, change: Change) -> Bool {
+  match change {
+    :add_company(name, _, _) => @group.can_add(name)
+    :amend_company(company, name, issued, _) => @group.can_amend(company, name, issued)
+    :remove_company(_) => true
+    :hold(owner, company, shares) => @group.can_hold(owner, company, shares)
+    :buy(purchases) => is_for_sale(@group, @parent, purchases)
+  }
+}
+
+spec fn Study.leads_to(self, after: Group, change: Change) -> Bool {
+  match change {
+    :add_company(name, issued, profit) => after.is_after_adding(@group, name, issued, profit)
+    :amend_company(company, name, issued, profit) =>
+      after.is_after_amending(@group, company, name, issued, profit)
+    :remove_company(company) => after.is_after_removing(@group, company)
+    :hold(owner, company, shares) => after.is_after_holding(@group, owner, company, shares)
+    :buy(purchases) => is_after_buying(@group, after, @parent, purchases)
+  }
+}
+
+spec fn keeps_pick(before: Int, after: Int, change: Change) -> Bool {
+  if change is :remove_company(removed) {
+    before == removed or before == position_before(after, removed)
+  } else {
+    before == after
+  }
 }

@@ -1,3 +1,4 @@
+import json
 import ./helpers { group_of }
 
 fn picks(study: Study) -> Text {
@@ -19,10 +20,23 @@ test "a pick stays with its company when another is removed" {
   expect after_removing == ["DB", "DA", "DB", "AB"]
 }
 
+test "a removed pick is replaced by a company that isn't the other pick" {
+  expect picks(Study(group_of(3, []), 1, 0).after(:remove_company(1))) == "CA"
+  expect picks(Study(group_of(3, []), 0, 1).after(:remove_company(1))) == "AC"
+}
+
 test "a group can be emptied and filled again" {
   var study = Study(group_of(2, []), 1, 0)
   for _ in 0..2 { study = study.after(:remove_company(0)) }
   expect not study.has_question()
   for name in ["X", "Y"] { study = study.after(:add_company(name, 1, 0)) }
   expect picks(study) == "XY"
+}
+
+test "a saved study needs two different companies of its group" {
+  saved = json.encode(Study(group_of(3, []), 0, 2))
+  expect json.try_decode<Study>(saved) is not none
+  for target in [0, 3, -1] {
+    expect json.try_decode<Study>(saved.replace(`"target":2`, "\"target\":{target}")) is none
+  }
 }

@@ -48,7 +48,8 @@ pub proof fn shortfall_is_exact(group: Group, parent: Size, target: Size, bought
 
   spec direct = [Purchase { company: target, shares: bought }]
   claim gives_control(group, parent, target, direct)
-    == (target != parent and shortfall(group, parent, target) <= bought <= group.companies[target].outside_shares())
+    == (target != parent
+      and shortfall(group, parent, target) <= bought <= group.companies[target].outside_shares())
   claim if after_buying(group, parent, direct) returns after {
     trace(after, parent).has(target) == (bought >= shortfall(group, parent, target))
   }
