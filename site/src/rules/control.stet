@@ -31,6 +31,7 @@ pub fn majority_of(company: Company) -> Int {
 pub fn votes_in(company: Company, bloc: [Bool]) -> Int {
   require bloc.size == company.held_by.size
   claim result == cast_by(bloc, company.held_by)
+  claim 0 <= result <= company.held_by.sum()
 
   var votes = 0
   for owner, shares in company.held_by {

@@ -1,6 +1,6 @@
 // Gathers what the rules say about one parent, for the page to show.
 import ./circles { closed_circles }
-import ./control { Control, majority_of, trace, votes_in }
+import ./control { Control, cast_by, majority_of, trace, votes_in }
 import ./effective
 import ./fraction { Fraction, total }
 import ./group { Company, Group }
@@ -16,16 +16,42 @@ pub table Grip | label: Str {
 
 // How one company stands with the parent. `share` is none if the group is unsolvable, and `votes`
 // counts those of the parent and of the companies that it controls.
-pub data Standing { key position: Size, company: Company, share: Fraction?, votes: Int, grip: Grip }
-
-pub data Report {
-  group: Group,
-  parent: Standing,
-  target: Standing,
-  standings: List<Standing>,
-  control: Control,
-  circles: List<List<Size>>,
+pub type Standing {
+  pub readonly key position: Size,
+  pub readonly company: Company,
+  pub readonly share: Fraction?,
+  pub readonly votes: Int,
+  pub readonly grip: Grip,
 }
+  claim 0 <= @votes <= @company.issued
+  claim match @grip {
+    :parent => true
+    :controlled => 2 * @votes > @company.issued
+    :half => 2 * @votes == @company.issued
+    :minority => 0 < 2 * @votes < @company.issued
+    :no_votes => @votes == 0
+  }
+
+pub type Report {
+  pub readonly group: Group,
+  pub readonly parent: Standing,
+  pub readonly target: Standing,
+  pub readonly standings: List<Standing>,
+  pub readonly control: Control,
+  pub readonly circles: List<List<Size>>,
+}
+  claim @standings.size == @group.size() and @control.bloc().size == @group.size()
+  claim @parent.position != @target.position
+  claim @parent.position < @standings.size and identical(@parent, @standings[@parent.position])
+  claim @target.position < @standings.size and identical(@target, @standings[@target.position])
+  claim every at, standing in @standings {
+    standing.position == at
+      and identical(standing.company, @group.companies[at])
+      and standing.votes == cast_by(@control.bloc(), standing.company.held_by)
+      and (standing.grip == :parent) == (at == @parent.position)
+      and (standing.grip is :parent | :controlled) == @control.has(at)
+      and (standing.share is none) == (@parent.share is none)
+  }
 
 pub fn Report.of(study: Study) -> Report? {
   claim (result is none) == (study.group.size() < 2)
@@ -39,7 +65,15 @@ pub fn Report.of(study: Study) -> Report? {
     }
   }
 
-  claim if result is some(report) { report.target == report.standings[study.target] }
+  claim if result is some(report) {
+    identical(report.group, study.group)
+      and (report.parent.position, report.target.position) == (study.parent, study.target)
+      and identical(report.control, trace(study.group, study.parent))
+      and report.circles == closed_circles(study.group)
+  }
+
+  // All of the parent's own profit is its own.
+  claim if result?.parent.share is some(share) { share.is_ratio(1, 1) }
 
   if not study.has_question() { return none }
 
@@ -74,13 +108,29 @@ fn grip_on(company: Company, votes: Int) -> Grip {
 
 pub fn Standing.name(self) -> Str { @company.name }
 
-pub fn Standing.vote_share(self) -> Fraction { Fraction(@votes, @company.issued) }
+pub fn Standing.vote_share(self) -> Fraction {
+  claim result.is_ratio(@votes, @company.issued)
+
+  Fraction(@votes, @company.issued)
+}
 
 // The parent's part of this company's own profit, in millions of yen.
-pub fn Standing.earnings(self) -> Fraction? { @share?.times(Fraction(@company.profit)) }
+pub fn Standing.earnings(self) -> Fraction? {
+  claim (result is none) == (@share is none)
+  claim if result is some(earnings) and @share is some(share) {
+    earnings.is_ratio(share.top() * @company.profit, share.bottom())
+  }
+
+  @share?.times_whole(@company.profit)
+}
 
 // The parent's own profit, and its part of every other company's.
 pub fn Report.earnings(self) -> Fraction? {
+  claim (result is none) == (@parent.share is none)
+  claim if result is some(sum) {
+    sum.is_total_of(@standings.filter_map(standing => standing.earnings()))
+  }
+
   if @parent.share is none { return none }
   total(@standings.filter_map(standing => standing.earnings()))
 }
