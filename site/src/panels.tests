@@ -64,6 +64,14 @@ test "the votes are listed by side, and control by its steps" {
     == ["C Step 1, by the votes of A 60%", "D Step 2, by the votes of A and C 51%"]
 }
 
+test "a holder's votes don't count at exactly half, and do at one vote more" {
+  tab = open_with(group_of(4, [(0, 1, 50), (0, 2, 51), (1, 3, 60), (2, 3, 40)]))
+  look_at(tab, "votes")
+  expect tab.texts(css(".voters li"))
+    == ["C Controlled, so all its votes count 40%", "B Not controlled, so none count 60%"]
+  expect tab.texts(css(".voters b.ours")) == ["40%"]
+}
+
 test "the fewest shares are bought in a holder, and give control" {
   tab = open_tab("/")
   look_at(tab, "takeover")

@@ -1,62 +1,58 @@
 // Explains the votes: who casts the target's, and how control spreads out from the parent.
+import ../rules/ballot { Voter, voters_of }
 import ../rules/control { majority_of, votes_in }
 import ../rules/fraction { Fraction }
 import ../rules/report { Report }
 import ../words
 
-data Voter { name: Text, note: Text, votes: Int, kind: Literal }
+data Line { name: Text, note: Text, votes: Int, kind: Literal }
 
 pub view VotesPanel(report: Report) {
   company = report.target.company
-  voters = voters_of(report)
+  lines = voters_of(report).map(voter => line_for(report, voter))
 
   <h3>"Who votes in {company.name}"</h3>
   <div class="ballot" aria-hidden="true">
-    for at, voter in voters key at {
-      <span
-        class={voter.kind}
-        style.width="{100.0 * F64(voter.votes) / F64(company.issued)}%"
-      ></span>
+    for at, line in lines key at {
+      <span class={line.kind} style.width="{100.0 * F64(line.votes) / F64(company.issued)}%"></span>
     }
   </div>
   <p class="hint">"Control takes more than half, which is {words.votes(majority_of(company))}."</p>
   <ul class="ledger voters">
-    for at, voter in voters key at {
+    for at, line in lines key at {
       <li>
-        <i class="swatch {voter.kind}"></i>
-        <span>{voter.name} <small>{voter.note}</small></span>
-        <b class={voter.kind}>{Fraction(voter.votes, company.issued).percent()}</b>
+        <i class="swatch {line.kind}"></i>
+        <span>{line.name} <small>{line.note}</small></span>
+        <b class={line.kind}>{Fraction(line.votes, company.issued).percent()}</b>
       </li>
     }
   </ul>
   <Spread report={report}/>
 }
 
-// The parent's side comes first, so that the bar shows whether it passes the halfway line.
-fn voters_of(report: Report) -> List<Voter> {
-  company = report.target.company
-  var voters = report.group.holders_of(report.target.position).map(owner => {
-    holder = report.standings[owner]
-    (name, votes) = (holder.name(), company.held_by[owner])
-    match holder.grip {
-      :parent => Voter { name, note: "The parent", votes, kind: "ours" }
-      :controlled => Voter { name, note: "Controlled, so all its votes count", votes, kind: "ours" }
-      else => Voter { name, note: "Not controlled, so none count", votes, kind: "theirs" }
+fn line_for(report: Report, voter: Voter) -> Line {
+  votes = voter.votes
+  match voter.caster {
+    :parent => Line { name: report.parent.name(), note: "The parent", votes, kind: "ours" }
+    :controlled(holder) => Line {
+      name: report.group.name(holder),
+      note: "Controlled, so all its votes count",
+      votes,
+      kind: "ours",
     }
-  })
-
-  voters.sort_by(voter => voter.kind != "ours")
-  outside = company.outside_shares()
-  if outside > 0 {
-    voters.push(Voter {
+    :independent(holder) => Line {
+      name: report.group.name(holder),
+      note: "Not controlled, so none count",
+      votes,
+      kind: "theirs",
+    }
+    :outsiders => Line {
       name: "Outside shareholders",
-      note: words.shares(outside),
-      votes: outside,
+      note: words.shares(votes),
+      votes,
       kind: "outside",
-    })
+    }
   }
-
-  voters
 }
 
 view Spread(report: Report) {
