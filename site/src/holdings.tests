@@ -68,6 +68,20 @@ test "the slider previews a change, and stops at the last outside share" {
   expect figures(tab) == ["52.04%", "38%", "1,000,001"]
 }
 
+test "the preview calls exactly half no control, and one vote more control" {
+  tab = open_with(group_of(2, [(0, 1, 60)], issued: 1_000_000))
+  tab.click("Edit A’s holding in B")
+  tab.type(amount, "50%")
+  expect tab.texts(css(".preview b")) == ["50%", "50%, no control"]
+  tab.type(amount, "500,001")
+  expect tab.texts(css(".preview b")) == [">50%", ">50%, control"]
+  tab.type(amount, "500,000")
+  tab.click("Save")
+  tab.click("Edit A’s holding in B")
+  tab.type(amount, "499,999")
+  expect tab.texts(css(".preview .votes")) == ["Votes 50%, no control → <50%, no control"]
+}
+
 test "a holding is changed and removed from its row" {
   tab = open_with(group_of(3, [(0, 2, 10), (2, 1, 20)]))
   tab.click("Edit C’s holding in B")

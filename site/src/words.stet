@@ -1,4 +1,5 @@
 // How figures and findings are put into words.
+import ./rules/finding { finding_of }
 import ./rules/fraction { Fraction }
 import ./rules/group { Group, Refusal, max_companies, max_name_length }
 import ./rules/report { Report }
@@ -50,24 +51,34 @@ pub fn refusal(reason: Refusal) -> Text {
 // One sentence that sets the parent's profit against its power.
 pub fn finding(report: Report) -> Text {
   (parent, target) = (report.parent.name(), report.target.name())
-  is_controlled = report.target.grip == :controlled
-  share = report.target.share else {
-    verb = if is_controlled { "controls" } else { "doesn’t control" }
-    return "{parent} {verb} {target}, but its share of the profit can’t be worked out."
+  match finding_of(report) {
+    :unsolvable(is_controlled) => {
+      verb = if is_controlled { "controls" } else { "doesn’t control" }
+      "{parent} {verb} {target}, but its share of the profit can’t be worked out."
+    }
+    :control_on_less_than_half =>
+      "{parent} controls {target} while earning less than half of its profit."
+    :control(share) => "{parent} controls {target}, and earns {share.percent()} of its profit."
+    :half_of_the_votes =>
+      "{parent} has exactly half of the votes in {target}, and half is not control."
+    :most_without_control =>
+      "{parent} earns most of the profit of {target}, yet doesn’t control it."
+    :no_part => "{parent} owns no part of {target}, by any chain."
+    :part(share) =>
+      "{parent} earns {share.percent()} of the profit of {target}, and doesn’t control it."
   }
+}
 
-  half = Fraction(1, 2)
-  if is_controlled and share.is_less_than(half) {
-    "{parent} controls {target} while earning less than half of its profit."
-  } else if is_controlled {
-    "{parent} controls {target}, and earns {share.percent()} of its profit."
-  } else if report.target.grip == :half {
-    "{parent} has exactly half of the votes in {target}, and half is not control."
-  } else if half.is_less_than(share) {
-    "{parent} earns most of the profit of {target}, yet doesn’t control it."
-  } else if share.is_zero() {
-    "{parent} owns no part of {target}, by any chain."
-  } else {
-    "{parent} earns {share.percent()} of the profit of {target}, and doesn’t control it."
-  }
+// The votes that the parent commands in the target, and whether they're enough.
+pub fn votes_and_verdict(report: Report) -> Text {
+  claim result
+    == "{report.target.vote_share().percent()}, "
+      + if 2 * report.target.votes > report.target.company.issued {
+        "control"
+      } else {
+        "no control"
+      }
+
+  verdict = if report.target.grip == :controlled { "control" } else { "no control" }
+  "{report.target.vote_share().percent()}, {verdict}"
 }

@@ -25,3 +25,15 @@ test "the finding fits the share and the votes" {
   expect finding_for([(1, 2, 100), (2, 1, 100)])
     == "A doesn’t control C, but its share of the profit can’t be worked out."
 }
+
+test "half of the profit is neither less than half nor most" {
+  expect finding_for([(0, 1, 80), (1, 2, 60), (0, 2, 2)])
+    == "A controls C, and earns 50% of its profit."
+  expect finding_for([(0, 1, 80), (1, 2, 60), (0, 2, 1)])
+    == "A controls C while earning less than half of its profit."
+}
+
+test "control is still found in an unsolvable group" {
+  expect finding_for([(0, 2, 100), (2, 0, 100)])
+    == "A controls C, but its share of the profit can’t be worked out."
+}

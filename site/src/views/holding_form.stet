@@ -128,7 +128,7 @@ view Preview(now: Report, after: Report) {
       now={profit_of(now.target)}
       after={profit_of(after.target)}
     />
-    <Shift label="Votes" kind="votes" now={votes_of(now.target)} after={votes_of(after.target)}/>
+    <Shift label="Votes" kind="votes" now={words.votes_and_verdict(now)} after={words.votes_and_verdict(after)}/>
   </div>
 }
 
@@ -141,8 +141,3 @@ view Shift(label: Str, kind: Literal, now: Str, after: Str) {
 }
 
 fn profit_of(target: Standing) -> Text { target.share?.percent() else "unsolvable" }
-
-fn votes_of(target: Standing) -> Text {
-  verdict = if target.grip == :controlled { "control" } else { "no control" }
-  "{target.vote_share().percent()}, {verdict}"
-}
