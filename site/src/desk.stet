@@ -7,7 +7,7 @@ import ./rules/examples { Example }
 import ./rules/report { Report }
 import ./rules/spotlight { Lens }
 import ./rules/study { Change, Study }
-import ./rules/takeover { Purchase, smallest_plan }
+import ./rules/takeover { Purchase, shares_in, smallest_plan }
 import ./words
 
 pub type Form = new_company | company(Size) | new_holding | holding(owner: Size, company: Size)
@@ -62,7 +62,7 @@ pub fn remove_company(company: Size) {
 
 pub fn buy(purchases: [Purchase]) {
   apply(:buy(purchases))
-  announce("Bought {words.shares(purchases.sum(purchase => Int(purchase.shares)))}.")
+  announce("Bought {words.shares(shares_in(purchases))}.")
 }
 
 pub fn replace_with(next: Study, notice: Str) {

@@ -130,6 +130,18 @@ test "the parent that's picked is the one that buys, down to the last outside sh
   expect tab.texts(css(".holdings tbody tr")) == ["A C 49 49%", "B A 45 45%", "B C 51 51%"]
 }
 
+test "an offer gives the share that the picked parent would have, and then has" {
+  tab = open_with(group_of(3, [(0, 2, 30), (1, 0, 45), (1, 2, 10)]))
+  tab.type("Parent", "B")
+  look_at(tab, "takeover")
+
+  // That's 51% × 30% + 21% through A, or 45% × 30% + 51% directly.
+  expect tab.texts(css(".offer b")) == ["36.3%", "64.5%"]
+  tab.click("Buy these")
+  expect figures(tab) == ["36.3%", "51%", "None"]
+  expect tab.has_text(css(".toast"), "Bought 17 shares.")
+}
+
 test "a step names only the votes that came in time for it" {
   tab = open_with(group_of(3, [(0, 1, 51), (0, 2, 51), (1, 2, 20)]))
   look_at(tab, "votes")

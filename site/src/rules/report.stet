@@ -5,6 +5,7 @@ import ./effective
 import ./fraction { Fraction, total }
 import ./group { Company, Group }
 import ./study { Study }
+import ./takeover { Purchase, after_buying }
 
 pub table Grip | label: Str {
   parent       | "Parent"
@@ -133,4 +134,18 @@ pub fn Report.earnings(self) -> Fraction? {
 
   if @parent.share is none { return none }
   total(@standings.filter_map(standing => standing.earnings()))
+}
+
+// The parent's share of the target once it has made these purchases, which have to be for sale.
+pub fn Report.share_after(self, purchases: [Purchase]) -> Fraction? {
+  // It's the figure that the page will show if they're made.
+  claim if Study(@group, @parent.position, @target.position).after(:buy(purchases)) returns study {
+    if Report.of(study) returns shown { shown is some(report) and result == report.target.share }
+  }
+
+  after = after_buying(@group, @parent.position, purchases) catch _ {
+    panic("those shares aren't for sale")
+  }
+
+  effective.solve(after, @parent.position)?.share_of(@target.position)
 }

@@ -19,6 +19,28 @@ pub fn shortfall(group: Group, parent: Size, target: Size) -> Int {
   majority_of(company) - votes_in(company, control.bloc())
 }
 
+// The fewest of the target's own shares that give control. Returns none if the outsiders have too
+// few.
+pub fn direct_plan(group: Group, parent: Size, target: Size) -> List<Purchase>? {
+  require parent < group.size() and target < group.size()
+  claim if result is some(plan) {
+    gives_control(group, parent, target, plan)
+      and is_direct(plan, target)
+      and bought_in(plan, target) == shortfall(group, parent, target)
+  }
+
+  claim if result is none {
+    every shares: Shares {
+      not gives_control(group, parent, target, [Purchase { company: target, shares }])
+    }
+  }
+
+  needed = shortfall(group, parent, target)
+  if needed == 0 { return [] }
+  if needed > group.companies[target].outside_shares() { return none }
+  [Purchase { company: target, shares: needed }]
+}
+
 // Fails if the outsiders don't have that many shares.
 pub fn after_buying(group: Group, parent: Size, purchases: [Purchase]) -> Group {
   require parent < group.size() and purchases.all(purchase => purchase.company < group.size())
@@ -66,6 +88,8 @@ pub fn smallest_plan(group: Group, parent: Size, target: Size) -> List<Purchase>
   if not wins(group, parent, target, plan) { panic("the plan doesn't give control") }
   plan
 }
+
+pub fn shares_in(plan: [Purchase]) -> Int { plan.sum(purchase => Int(purchase.shares)) }
 
 pub fn is_direct(plan: [Purchase], target: Size) -> Bool {
   plan.all(purchase => purchase.company == target)

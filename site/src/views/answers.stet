@@ -3,7 +3,7 @@ import widgets/tabs
 import ../desk
 import ../rules/report { Report, Standing }
 import ../rules/spotlight { Lens }
-import ../rules/takeover { Purchase, is_direct, shortfall }
+import ../rules/takeover { Purchase, direct_plan, is_direct, shares_in }
 import ../words
 
 pub view Answers(report: Report) {
@@ -88,7 +88,7 @@ view TakeoverAnswer(report: Report) {
       <Answer
         lens={:takeover}
         title={title}
-        figure={plan.sum(purchase => Int(purchase.shares)).with_commas()}
+        figure={shares_in(plan).with_commas()}
         note="in {companies}{direct_instead(report, plan)}"
       />
     }
@@ -97,10 +97,7 @@ view TakeoverAnswer(report: Report) {
 
 // Mentions the target's own shares, if the plan goes another way though there are enough of them.
 fn direct_instead(report: Report, plan: [Purchase]) -> Text {
-  needed = shortfall(report.group, report.parent.position, report.target.position)
-  if is_direct(plan, report.target.position) or needed > report.target.company.outside_shares() {
-    return ""
-  }
-
-  ", or {needed.with_commas()} directly"
+  if is_direct(plan, report.target.position) { return "" }
+  direct = direct_plan(report.group, report.parent.position, report.target.position) else return ""
+  ", or {shares_in(direct).with_commas()} directly"
 }

@@ -128,7 +128,12 @@ view Preview(now: Report, after: Report) {
       now={profit_of(now.target)}
       after={profit_of(after.target)}
     />
-    <Shift label="Votes" kind="votes" now={words.votes_and_verdict(now)} after={words.votes_and_verdict(after)}/>
+    <Shift
+      label="Votes"
+      kind="votes"
+      now={words.votes_and_verdict(now)}
+      after={words.votes_and_verdict(after)}
+    />
   </div>
 }
 

@@ -1,10 +1,8 @@
 // Works back from a majority to the shares that have to be bought, and offers to buy them.
 import ../desk
 import ../rules/control { majority_of }
-import ../rules/effective
-import ../rules/fraction { Fraction }
 import ../rules/report { Report }
-import ../rules/takeover { Purchase, after_buying, is_direct, shortfall }
+import ../rules/takeover { Purchase, direct_plan, is_direct, shortfall }
 import ../words
 
 pub view TakeoverPanel(report: Report) {
@@ -59,13 +57,9 @@ view Direct(report: Report, needed: Int) {
     <li><span>"Less those commanded"</span> {report.target.votes.with_commas()}</li>
     <li class="total"><span>"Shares to buy"</span> <b>{needed.with_commas()}</b></li>
   </ul>
-  if needed <= outside {
+  if direct_plan(report.group, report.parent.position, report.target.position) is some(plan) {
     <p class="hint">"Outsiders have {words.shares(outside)}."</p>
-    <Offer
-      report={report}
-      purchases={[Purchase { company: report.target.position, shares: needed }]}
-      label="Buy directly"
-    />
+    <Offer report={report} purchases={plan} label="Buy directly"/>
   } else {
     <p class="alert warning">
       "Outsiders have {words.shares(outside)}, which is {(needed - outside).with_commas()} too few."
@@ -76,7 +70,7 @@ view Direct(report: Report, needed: Int) {
 view Offer(report: Report, purchases: List<Purchase>, label: Str) {
   <div class="offer">
     <span>
-      if share_after(report, purchases) is some(share) {
+      if report.share_after(purchases) is some(share) {
         "The share of profit would be " <b>{share.percent()}</b> "."
       } else {
         "There would be a circle with no outside owner."
@@ -84,13 +78,4 @@ view Offer(report: Report, purchases: List<Purchase>, label: Str) {
     </span>
     <button class="small" on.click={desk.buy(purchases)}>{label}</button>
   </div>
-}
-
-fn share_after(report: Report, purchases: [Purchase]) -> Fraction? {
-  parent = report.parent.position
-  after = after_buying(report.group, parent, purchases) catch _ {
-    panic("those shares aren't for sale")
-  }
-
-  effective.solve(after, parent)?.share_of(report.target.position)
 }
