@@ -1,9 +1,12 @@
 // Finds the fewest shares that give a parent control. What a company costs to win depends only on
 // the set of companies that were won before it, so this works out the cheapest way to each set.
 import graph
-import ./control { majority_of, trace, votes_in }
+import ./control { cast_by, majority_of, trace, votes_in }
 import ./group { Group }
-import ./takeover { Purchase }
+import ./takeover { Purchase, bought_in, total_bought }
+import ./takeover_proof { gives_control, is_complete_with }
+
+part search_proof
 
 const unreachable = 1 << 52
 
@@ -16,8 +19,16 @@ data Way { total: Int, last: Size = 0, bought: Int = 0 }
 
 // The caller has to know that control can be won.
 pub fn fewest_shares(group: Group, parent: Size, target: Size) -> List<Purchase> {
+  require parent < group.size() and target < group.size()
+  claim every purchases: List<Purchase> {
+    if gives_control(group, parent, target, purchases) {
+      total_bought(result) <= total_bought(purchases)
+    }
+  }
+
   var prospects = find_prospects(group, parent, target)
   if prospects.is_empty() { return [] }
+  spec start = prospects
 
   // A set is a bit for each prospect. The target has the top bit, and ends the search.
   target_bit = 1 << (prospects.size - 1)
@@ -25,27 +36,37 @@ pub fn fewest_shares(group: Group, parent: Size, target: Size) -> List<Purchase>
   ways[0] = Way { total: 0 }
   var best = target_bit
   for set in 0..target_bit {
-    if set > 0 { move_votes(edit prospects, set) }
+    invariant ways.size == 2 * target_bit
+      and target_bit <= best < ways.size
+      and can_be_followed(ways)
+    invariant are_moved(prospects, start, max(set - 1, 0))
+    invariant has_searched(ways, start, set, ways[best].total)
+
+    proof adding_a_member(set, start.size - 1, start.size - 1)
+    if set > 0 {
+      proof counting_up_moves_gaps(set, start)
+      move_votes(edit prospects, set)
+    }
+
     if ways[set].total >= ways[best].total { continue }
     extend(edit ways, prospects, set)
     if ways[set | target_bit].total < ways[best].total { best = set | target_bit }
   }
 
+  proof nothing_is_cheaper(group, parent, target, start, ways, ways[best].total)
   purchases_for(best, ways, prospects)
 }
 
 // Only the companies that have a chain of holdings to the target can help. The target comes last.
 fn find_prospects(group: Group, parent: Size, target: Size) -> List<Prospect> {
+  require parent < group.size() and target < group.size()
+  claim result.is_empty() == trace(group, parent).has(target)
+  claim result.is_empty() or are_prospects(group, trace(group, parent).bloc(), target, result)
+
   control = trace(group, parent)
   if control.has(target) { return [] }
 
-  companies = graph
-    .reachable([target], company => {
-      group.holders_of(company).filter(holder => not control.has(holder))
-    })
-    .keys()
-    .reversed()
-
+  companies = behind(group, control.bloc(), target)
   companies.map(at => {
     company = group.companies[at]
     Prospect {
@@ -57,8 +78,47 @@ fn find_prospects(group: Group, parent: Size, target: Size) -> List<Prospect> {
   })
 }
 
+// The companies outside the bloc that hold the target, or hold one that does, and then the target.
+fn behind(group: Group, bloc: [Bool], target: Size) -> List<Size> {
+  require target < group.size() and bloc.size == group.size()
+  claim result.last() == target
+  claim every company in result {
+    company < group.size() and every owner, shares in group.companies[company].held_by {
+      shares == 0 or bloc[owner] or result.has(owner)
+    }
+  }
+
+  holders = List.filled_by(
+    group.size(),
+    company => group.holders_of(company).filter(holder => not bloc[holder]),
+  )
+  prove every company, listed in holders {
+    every owner: Size {
+      listed.has(owner)
+        == (owner < group.size() and group.held(owner, company) > 0 and not bloc[owner])
+    }
+  }
+
+  // The proof of `reachable` needs a function that can't panic. The next step shows that every
+  // index is in range.
+  found = graph.reachable([target], company => holders.get(company) else []).keys()
+  prove every company in found { company < group.size() }
+  prove every company in found {
+    every owner in holders[company] { found.has(owner) }
+  }
+
+  found.reversed()
+}
+
 // Changes the gaps from those of `set - 1` to those of `set`, whose lowest bit has just been set.
 fn move_votes(edit prospects: List<Prospect>, set: Int) {
+  claim prospects.size == old prospects.size and every at, before in old prospects {
+    joined = set.trailing_zeros()
+    joined < before.held_by.size
+      and identical(prospects[at], Prospect { ..before, gap: prospects[at].gap })
+      and prospects[at].gap == before.gap + before.held_by[..joined].sum() - before.held_by[joined]
+  }
+
   joined = set.trailing_zeros()
   for edit prospect in prospects {
     prospect.gap += prospect.held_by[..joined].sum() - prospect.held_by[joined]
@@ -66,7 +126,18 @@ fn move_votes(edit prospects: List<Prospect>, set: Int) {
 }
 
 fn extend(edit ways: List<Way>, prospects: [Prospect], set: Int) {
+  proved require 0 < prospects.size <= max_bits and ways.size == 2 * (1 << (prospects.size - 1))
+  proved require 0 <= set < ways.size / 2 and can_be_followed(ways)
+  claim can_be_followed(ways) and is_improved(old ways, ways, set)
+  claim every at, prospect in prospects { has_tried(ways, set, at, prospect.gap, prospect.outside) }
+
   for at, prospect in prospects {
+    invariant can_be_followed(ways) and is_improved(old ways, ways, set)
+    invariant every done in 0..at {
+      has_tried(ways, set, done, prospects[done].gap, prospects[done].outside)
+    }
+
+    proof adding_a_member(set, at, prospects.size - 1)
     larger = set | (1 << at)
     if larger == set or prospect.gap > prospect.outside { continue }
     bought = max(prospect.gap, 0)
@@ -76,8 +147,13 @@ fn extend(edit ways: List<Way>, prospects: [Prospect], set: Int) {
 }
 
 fn purchases_for(won: Int, ways: [Way], prospects: [Prospect]) -> List<Purchase> {
+  proved require 0 <= won < ways.size and can_be_followed(ways)
+  claim total_bought(result) <= ways[won].total
+
   var purchases = List<Purchase>(), set = won
   while set > 0 {
+    invariant 0 <= set <= won and total_bought(purchases) + ways[set].total <= ways[won].total
+
     way = ways[set]
     if way.total == unreachable { panic("control can't be won") }
     if way.bought > 0 {

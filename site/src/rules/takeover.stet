@@ -75,6 +75,14 @@ pub fn after_buying(group: Group, parent: Size, purchases: [Purchase]) -> Group 
 pub fn smallest_plan(group: Group, parent: Size, target: Size) -> List<Purchase>? {
   require parent < group.size() and target < group.size()
   claim if result is some(plan) { gives_control(group, parent, target, plan) }
+  claim if result is some(plan) {
+    every purchases: List<Purchase> {
+      if gives_control(group, parent, target, purchases) {
+        total_bought(plan) <= total_bought(purchases)
+      }
+    }
+  }
+
   claim if result is none {
     every purchases: List<Purchase> { not gives_control(group, parent, target, purchases) }
   }
@@ -83,13 +91,17 @@ pub fn smallest_plan(group: Group, parent: Size, target: Size) -> List<Purchase>
   proof more_never_hurts(group, parent, target, everything)
   if not wins(group, parent, target, everything) { return none }
 
-  // The search isn't proved, so its plan is tried out.
+  // The search is proved not to buy too many. That it buys enough is tried out.
   plan = search.fewest_shares(group, parent, target)
   if not wins(group, parent, target, plan) { panic("the plan doesn't give control") }
   plan
 }
 
-pub fn shares_in(plan: [Purchase]) -> Int { plan.sum(purchase => Int(purchase.shares)) }
+pub fn shares_in(plan: [Purchase]) -> Int {
+  claim result == total_bought(plan)
+
+  plan.sum(purchase => Int(purchase.shares))
+}
 
 pub fn is_direct(plan: [Purchase], target: Size) -> Bool {
   plan.all(purchase => purchase.company == target)
@@ -123,6 +135,10 @@ fn every_outside_share(group: Group, parent: Size) -> List<Purchase> {
   }
 
   purchases
+}
+
+pub spec fn total_bought(purchases: [Purchase]) -> Int {
+  purchases.sum(purchase => purchase.shares)
 }
 
 pub spec fn bought_in(purchases: [Purchase], company: Int) -> Int {
