@@ -1,4 +1,5 @@
 // Small groups for tests, whose companies are named A, B, C and so on.
+import random
 import ./group { Group, Issued, Shares }
 
 pub fn letter(position: Size) -> Text { "{Char(u8(65 + position))}" }
@@ -23,6 +24,22 @@ pub fn Sketch.group(self) -> Group {
   for (owner, company, shares) in @holdings {
     if owner != company {
       group.hold(owner, company, min(shares, group.most_for(owner, company)))
+    }
+  }
+
+  group
+}
+
+// A denser group than a sketch tends to be. Each company has up to three holders, and up to three
+// outside shares, so that control is often a few shares away, by a long road.
+pub fn web_of(size: Size, seed: Int) -> Group {
+  var dice = random.new(seed), group = Group()
+  for position in 0..size { group.add(letter(position), 1 + dice.below(8), dice.below(9000) - 2000) }
+  for company in 0..size {
+    holders = List.filled_by(3, _ => (company + 1 + dice.below(size - 1)) % size)
+    for _ in dice.below(4)..group.companies[company].issued {
+      owner = holders[dice.below(3)]
+      group.hold(owner, company, group.held(owner, company) + 1)
     }
   }
 

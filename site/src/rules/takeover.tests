@@ -1,5 +1,5 @@
 import ./group { max_companies, max_shares }
-import ./helpers { Position, Sketch, group_of }
+import ./helpers { Position, Sketch, group_of, web_of }
 
 fn plan_for(group: Group, target: Size) -> List<(Size, Shares)>? {
   smallest_plan(group, 0, target).map(plan => plan.map(it => (it.company, it.shares)))
@@ -55,23 +55,98 @@ test "the largest search ends, where the target needs most of eighteen holders" 
     == 3 + 4 + 5 + 6 + 7 + 8 + 9 + 10 + 11 + 12
 }
 
-// Tries every number of outside shares in every company from `next` on.
-fn fewest_by_trying_all(group: Group, target: Size, next: Size) -> Int? {
-  if trace(group, 0).has(target) { return 0 }
-  if next == group.size() { return none }
+// Which companies the parent controls once it has bought `bought[at]` shares of each. This shares
+// no code with the rules.
+fn controlled_after(group: Group, parent: Size, bought: [Int]) -> List<Bool> {
+  var won = List.filled_by(group.size(), at => at == parent), has_grown = true
+  while has_grown {
+    has_grown = false
+    for at, company in group.companies {
+      if won[at] { continue }
+      var votes = bought[at]
+      for owner, shares in company.held_by {
+        if won[owner] { votes += shares }
+      }
 
-  var totals = List<Int>()
-  for shares in 0..=group.companies[next].outside_shares() {
-    var after = copy group
-    after.hold(0, next, group.held(0, next) + shares) catch _ { panic("those shares are outside") }
-    if fewest_by_trying_all(after, target, next + 1) is some(rest) { totals.push(shares + rest) }
+      if votes > company.issued - votes { (won[at], has_grown) = (true, true) }
+    }
   }
 
-  totals.min()
+  won
 }
 
-test "no way to control takes fewer shares than the plan" (sketch: Sketch, target: Position) {
-  group = sketch.group()
-  expect plan_for(group, target)?.sum(((_, shares)) => shares)
-    == fewest_by_trying_all(group, target, 1)
+// Tries every number of outside shares in every other company, and gives the fewest for each
+// target.
+fn fewest_by_trying_all(group: Group, parent: Size) -> List<Int?> {
+  var fewest = List<Int?>.filled(group.size(), none), bought = List.filled(group.size(), 0)
+  for_sale = List.filled_by(group.size(), at => if at == parent {
+    0
+  } else {
+    group.companies[at].issued - group.companies[at].held_by.sum()
+  })
+
+  loop {
+    for target, is_won in controlled_after(group, parent, bought) {
+      if is_won {
+        fewest[target] = min(bought.sum(), fewest[target] else bought.sum())
+      }
+    }
+
+    next = group.positions().first_where(at => bought[at] < for_sale[at]) else return fewest
+    bought[..next].fill(0)
+    bought[next] += 1
+  }
+}
+
+// Returns the plans for every target.
+fn expect_fewest(group: Group, parent: Size) -> List<List<Purchase>?> {
+  plans = group.positions().map(target => smallest_plan(group, parent, target))
+  expect plans.map(plan => plan.map(it => shares_in(it))) == fewest_by_trying_all(group, parent)
+  for target, found in plans {
+    plan = found else continue
+    var bought = List.filled(group.size(), 0)
+    for purchase in plan {
+      // The purchases come in the order in which they take effect, and each wins its company.
+      expect not controlled_after(group, parent, bought)[purchase.company]
+      bought[purchase.company] = purchase.shares
+      expect controlled_after(group, parent, bought)[purchase.company]
+    }
+
+    expect controlled_after(group, parent, bought)[target]
+  }
+
+  plans
+}
+
+test "no way to control takes fewer shares than the plan" (sketch: Sketch) {
+  for parent in 0..5 { _ = expect_fewest(sketch.group(), parent) }
+}
+
+test "nor does one in a web of up to ten companies, whichever is the parent" {
+  set_time_limit(120s)
+  var plans = List<List<Purchase>?>()
+  for seed in 0..450 {
+    group = web_of(2 + seed % 9, seed)
+    for parent in group.positions() { plans.append(expect_fewest(group, parent)) }
+  }
+
+  // These webs have to be hard enough to tell something.
+  expect plans.count(plan => plan is none) >= 100
+  expect plans.count(plan => (plan?.size else 0) >= 4) >= 100
+}
+
+test "in the largest groups, the order of the companies makes no difference to the fewest" (
+  seed: u16,
+) {
+  group = web_of(max_companies, seed)
+  last = max_companies - 1
+  var mirrored = Group()
+  for company in group.companies.reversed() {
+    mirrored.add(company.name, company.issued, company.profit)
+  }
+
+  for it in group.holdings() { mirrored.hold(last - it.owner, last - it.company, it.shares) }
+  parent = Int(seed) % last
+  expect smallest_plan(group, parent, last).map(it => shares_in(it))
+    == smallest_plan(mirrored, last - parent, 0).map(it => shares_in(it))
 }
