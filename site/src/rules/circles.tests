@@ -1,4 +1,4 @@
-import ./helpers { Sketch, group_of }
+import ./helpers { Sketch, group_of, web_of }
 
 test "two companies that own all of each other are a closed circle" {
   expect closed_circles(group_of(3, [(1, 2, 100), (2, 1, 100)])) == [[1, 2]]
@@ -26,4 +26,36 @@ test "each of several circles is listed" {
 test "there's a circle to name just when some company has no owner" (sketch: Sketch) {
   group = sketch.group()
   expect closed_circles(group).is_empty() != ownerless(group).has(true)
+}
+
+// Tries every set of companies, and keeps the smallest of those that hold all of each other.
+fn circles_by_trying_all(group: Group) -> List<List<Size>> {
+  closed = List
+    .filled_by(1 << group.size(), set => group.positions().filter(at => (set >> at) & 1 == 1))
+    .filter(
+      members => not members.is_empty()
+        and members.all(
+          at => members.sum(owner => Int(group.held(owner, at))) == group.companies[at].issued
+        )
+    )
+  closed
+    .filter(
+      members => not closed.any(other => other != members and other.all(at => members.has(at)))
+    )
+    .sorted()
+}
+
+test "the circles that are named are the smallest sets that hold all of each other" {
+  var found = 0
+  for seed in 0..1500 {
+    group = web_of(2 + seed % 5, seed)
+    expect closed_circles(group) == circles_by_trying_all(group)
+    found += closed_circles(group).size
+  }
+
+  expect found >= 30
+}
+
+test "and so they are in a sketch" (sketch: Sketch) {
+  expect closed_circles(sketch.group()) == circles_by_trying_all(sketch.group())
 }

@@ -65,6 +65,11 @@ pub fn trace(group: Group, parent: Size) -> Control {
     if is_complete(group, other) and other[parent] { is_within(result.bloc(), other) }
   }
 
+  claim every at, is_member in result.rounds[0] { is_member == (at == parent) }
+  claim every round in 1..result.rounds.size {
+    follows(group, result.rounds[round - 1], result.rounds[round])
+  }
+
   var rounds: List<List<Bool>> = [List.filled_by(group.size(), at => at == parent)]
   loop {
     bloc = rounds[rounds.size - 1]

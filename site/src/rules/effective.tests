@@ -1,5 +1,5 @@
 import ./group { max_companies, max_shares }
-import ./helpers { Position, Sketch, group_of }
+import ./helpers { Position, Sketch, group_of, web_of }
 
 fn shares_of(group: Group, parent: Size) -> List<Text> {
   stakes = solve(group, parent) else panic("it's unsolvable")
@@ -65,4 +65,16 @@ test "a share is what paying the profit round would give" (
   group = sketch.group()
   stakes = solve(group, parent) else return
   expect (stakes.share_of(target).to_float() - paid_to_parent(group, parent, target)).abs() < 1e-9
+}
+
+test "so is every share in a web of any size" {
+  for seed in 0..57 {
+    group = web_of(2 + seed % 19, seed)
+    parent = seed / 3 % group.size()
+    stakes = solve(group, parent) else continue
+    for target in group.positions() {
+      expect (stakes.share_of(target).to_float() - paid_to_parent(group, parent, target)).abs()
+        < 1e-9
+    }
+  }
 }

@@ -26,3 +26,18 @@ test "a number reads back as the page writes it" (issued: Issued, profit: Profit
   expect read_issued(issued.with_commas()) == issued
   expect read_profit(profit.with_commas()) == profit
 }
+
+test "a percentage is rounded down, so that half is never a majority" (
+  issued: Issued,
+  hundredths: u16,
+) {
+  expect read_holding("50%", issued) == issued / 2
+  expect read_holding("100%", issued) == issued
+  expect read_holding("{hundredths % 100}.{(hundredths / 100 % 100).zero_pad(2)}%", issued)
+    == issued * Int(hundredths % 100 * 100 + hundredths / 100 % 100) / 10_000
+}
+
+test "a percentage with too many decimals is refused, and isn't rounded up" {
+  expect read_holding("49.999999%", 1_000_000_000) == 499_999_990
+  expect read_holding("49.9999999%", 1_000_000_000) is none
+}

@@ -34,7 +34,10 @@ pub fn Sketch.group(self) -> Group {
 // outside shares, so that control is often a few shares away, by a long road.
 pub fn web_of(size: Size, seed: Int) -> Group {
   var dice = random.new(seed), group = Group()
-  for position in 0..size { group.add(letter(position), 1 + dice.below(8), dice.below(9000) - 2000) }
+  for position in 0..size {
+    group.add(letter(position), 1 + dice.below(8), dice.below(9000) - 2000)
+  }
+
   for company in 0..size {
     holders = List.filled_by(3, _ => (company + 1 + dice.below(size - 1)) % size)
     for _ in dice.below(4)..group.companies[company].issued {
