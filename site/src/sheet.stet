@@ -45,9 +45,18 @@ pub fn read_group(text: Str) -> Group fails BadSheet {
   group
 }
 
+// It's whichever follows the first heading. Counting them would be misled by the names.
+fn separator_of(text: Str) -> csv.Separator {
+  for byte in text.trim().bytes {
+    if byte is ',' | ';' | '\t' | '|' { return byte }
+  }
+
+  ','
+}
+
 // Blank rows are dropped, and short ones are filled out with blank cells.
 fn rows_of(text: Str) -> List<List<Text>> {
-  var rows = csv.rows(text, csv.guess_separator(text)) catch error {
+  var rows = csv.rows(text, separator_of(text)) catch error {
     fail BadSheet { message: "Line {error.line} isn’t valid CSV." }
   }
 
@@ -67,7 +76,9 @@ fn add_company(edit group: Group, row: [Text]) {
 fn owners_in(group: Group, header: [Text]) -> List<Size?> {
   var owners = List<Size?>()
   for heading in header {
-    name = Text(csv.unescape_formula(heading.strip_prefix(owner_prefix) else heading))
+    // The whole cell was escaped, and not just the name in it.
+    written = csv.unescape_formula(heading)
+    name = Text(written.strip_prefix(owner_prefix) else written)
     owner = group.find(name)
     if owner is none and not heading.is_blank() { fail about(name, "It has a column, but no row.") }
     if owner is not none and owners.has(owner) { fail about(name, "It has two columns.") }

@@ -21,9 +21,55 @@ test "so do awkward names, and a loss" {
   expect read_group(write(group)) == group
 }
 
+table Piece  | text: Str {
+  letter     | "A"
+  digit      | "7"
+  space      | " "
+  wide_space | "\u{3000}"
+  tab        | "\t"
+  comma      | ","
+  semicolon  | ";"
+  bar        | "|"
+  quote      | "\""
+  apostrophe | "'"
+  equals     | "="
+  minus      | "-"
+  at_sign    | "@"
+  prefix     | "Held by "
+  mark       | "\u{feff}"
+}
+
+test "so does any name that's made of three awkward pieces" {
+  for first in Piece.all {
+    for second in Piece.all {
+      for third in Piece.all {
+        var group = group_of(1, [])
+        group.add("{first.text}{second.text}{third.text}".trim(), 10, -3) catch _ { continue }
+        group.hold(1, 0, 60)
+        expect read_group(write(group)) == group
+      }
+    }
+  }
+}
+
+test "names that are full of another separator don't hide the commas" {
+  for separator in [";", "|", "\t"] {
+    var group = Group()
+    for name in ["A B C D", "E F G H"] { group.add(name.replace(" ", separator), 10, 0) }
+    expect read_group(write(group)) == group
+  }
+}
+
 test "a sheet made by hand may have percentages, gaps and owners in any order" {
   text = "company;Issued;Profit;C;A;\nA;100;1,000;0;0\n;;\nB;100;1000;25%;60\nC;100;1000\n"
   expect read_group(text) == group_of(3, [(2, 1, 25), (0, 1, 60)])
+}
+
+test "a sheet may have any usual separator, quotes and blank rows at the top" {
+  for separator in [",", ";", "\t", "|"] {
+    text = "\u{feff},,\n\n\"Company\",Issued,Profit,A\nA,100,1000\nB,100,1000,60\n"
+    expect read_group(text.replace(",", separator)) == group_of(2, [(0, 1, 60)])
+  }
 }
 
 test "a sheet that breaks a rule says where" {
