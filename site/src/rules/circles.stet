@@ -13,6 +13,7 @@ pub spec fn is_closed(group: Group, bloc: [Bool]) -> Bool {
 
 // Flags the companies that no outsider owns any part of, by however long a chain.
 pub fn ownerless(group: Group) -> Bloc {
+  claim terminates
   claim is_closed(group, result)
   claim every other: Bloc {
     if is_closed(group, other) { is_within(other, result) }
@@ -20,6 +21,8 @@ pub fn ownerless(group: Group) -> Bloc {
 
   var bloc = List.filled(group.size(), true)
   loop {
+    decreases bloc.count(is_member => is_member)
+
     narrower = wholly_held(group, bloc)
     if narrower == bloc { return bloc }
     bloc = narrower

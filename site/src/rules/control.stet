@@ -53,6 +53,7 @@ fn widen(group: Group, bloc: [Bool]) -> Bloc {
 
 pub fn trace(group: Group, parent: Size) -> Control {
   require parent < group.size()
+  claim terminates
   claim result.bloc().size == group.size() and result.has(parent)
 
   // Control takes more than half of the votes, so exactly half is never enough.
@@ -72,6 +73,8 @@ pub fn trace(group: Group, parent: Size) -> Control {
 
   var rounds: List<List<Bool>> = [List.filled_by(group.size(), at => at == parent)]
   loop {
+    decreases rounds[rounds.size - 1].count(is_member => not is_member)
+
     bloc = rounds[rounds.size - 1]
     wider = widen(group, bloc)
     if wider == bloc { return Control { rounds } }
