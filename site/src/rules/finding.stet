@@ -1,5 +1,5 @@
 // Sets the parent's share of the target's profit against its power there.
-import ./fraction { Fraction, compares_alike }
+import ./fraction { Fraction }
 import ./report { Report, Standing }
 
 pub type Finding =
@@ -18,7 +18,6 @@ pub fn finding_of(report: Report) -> Finding {
   is_controlled = target.grip == :controlled
   share = target.share else return :unsolvable(is_controlled)
   half = Fraction(1, 2)
-  proof compares_alike(half, 1, 2, share.top(), share.bottom())
   if is_controlled {
     return if share.is_less_than(half) { :control_on_less_than_half } else { :control(share) }
   }

@@ -164,7 +164,7 @@ spec fn unreduced_total(fractions: [Fraction]) -> (Int, Int) {
 }
 
 // Any way of writing a fraction compares with `other_top / other_bottom` as the fraction does.
-pub proof fn compares_alike(
+proof fn compares_alike(
   fraction: Fraction,
   top: Int,
   bottom: Int,
@@ -176,8 +176,6 @@ pub proof fn compares_alike(
   spec gap = fraction.top() * other_bottom - other_top * fraction.bottom()
   spec written_gap = top * other_bottom - other_top * bottom
   claim (gap < 0) == (written_gap < 0) and (gap > 0) == (written_gap > 0)
-
-  prove gap * bottom == written_gap * fraction.bottom()
 }
 
 // A sum is the same, however its first term is written.
@@ -189,6 +187,4 @@ proof fn adds_alike(first: Fraction, top: Int, bottom: Int, second: Fraction, su
   require first.is_ratio(top, bottom) and sum.is_ratio(sum_top, sum_bottom)
 
   claim sum.is_ratio(written_top, bottom * second.bottom())
-
-  compares_alike(sum, sum_top, sum_bottom, written_top, bottom * second.bottom())
 }

@@ -132,11 +132,6 @@ fn extend(edit ways: List<Way>, prospects: [Prospect], set: Int) {
   claim every at, prospect in prospects { has_tried(ways, set, at, prospect.gap, prospect.outside) }
 
   for at, prospect in prospects {
-    invariant can_be_followed(ways) and is_improved(old ways, ways, set)
-    invariant every done in 0..at {
-      has_tried(ways, set, done, prospects[done].gap, prospects[done].outside)
-    }
-
     proof adding_a_member(set, at, prospects.size - 1)
     larger = set | (1 << at)
     if larger == set or prospect.gap > prospect.outside { continue }

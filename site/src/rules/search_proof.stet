@@ -200,10 +200,6 @@ proof fn starts_in_step(group: Group, bloc: [Bool], target: Size, start: [Prospe
   claim every company, is_member in bloc { won[company] or not is_member }
 
   prove every prospect in start { votes_of(0, prospect.held_by) == 0 }
-  prove every prospect in start {
-    held_by = group.companies[prospect.company].held_by
-    cast_by(won, held_by) == cast_by(bloc, held_by)
-  }
 }
 
 spec fn still_to_buy(purchases: [Purchase], won: [Bool]) -> Int {

@@ -54,8 +54,6 @@ pub fn after_buying(group: Group, parent: Size, purchases: [Purchase]) -> Group 
 
   var after = copy group
   for done, purchase in purchases {
-    invariant is_for_sale(group, parent, purchases[..done])
-    invariant is_after_buying(group, after, parent, purchases[..done])
     invariant every at, company in group.companies {
       after.companies[at].held_by.sum() == company.held_by.sum() + bought_in(purchases[..done], at)
     }
@@ -88,6 +86,8 @@ pub fn smallest_plan(group: Group, parent: Size, target: Size) -> List<Purchase>
   }
 
   everything = every_outside_share(group, parent)
+
+  // If buying everything doesn't give control, then nothing does.
   proof more_never_hurts(group, parent, target, everything)
   if not wins(group, parent, target, everything) { return none }
 
@@ -123,7 +123,6 @@ fn every_outside_share(group: Group, parent: Size) -> List<Purchase> {
 
   var purchases = List<Purchase>()
   for next, company in group.companies {
-    invariant every purchase in purchases { purchase.company < next and purchase.company != parent }
     invariant every at, each in group.companies {
       bought_in(purchases, at)
         == if at < next and at != parent { each.issued - each.held_by.sum() } else { 0 }

@@ -38,8 +38,6 @@ pub proof fn buying_is_traced(before: Group, after: Group, parent: Size, purchas
   } by {
     purchases_add_votes(before, after, parent, purchases, bloc)
   }
-
-  prove is_complete(after, trace(after, parent).bloc())
 }
 
 // Buying the shortfall gives control, and buying any less doesn't.
@@ -77,10 +75,6 @@ pub proof fn more_never_hurts(group: Group, parent: Size, target: Size, more: [P
     if gives_control(group, parent, target, fewer)
         and every at in 0..group.size() { bought_in(fewer, at) <= bought_in(more, at) } {
       gives_control(group, parent, target, more)
-    }
-  } by {
-    prove every bloc: Bloc {
-      if is_complete_with(group, more, bloc) { is_complete_with(group, fewer, bloc) }
     }
   }
 }
