@@ -1,8 +1,8 @@
 import ./effective
 import ./helpers { Position, Sketch, group_of }
 
-fn breakdown_of(group: Group, target: Size) -> Breakdown? {
-  break_down(group, 0, target, (try effective.solve(group, 0)).share_of(target))
+fn breakdown_of(group: Group, target: Size, parent: Size = 0) -> Breakdown? {
+  break_down(group, parent, target, (try effective.solve(group, parent)).share_of(target))
 }
 
 test "the largest chain comes first, and a circle's part is left over" {
@@ -42,12 +42,20 @@ test "a tangled group lists only its largest chains" {
   expect not breakdown.has_every_chain
 }
 
-test "the chains never come to more than the share" (sketch: Sketch, target: Position) {
-  breakdown = breakdown_of(sketch.group(), target) else return
+test "the chains never come to more than the share" (
+  sketch: Sketch,
+  parent: Position,
+  target: Position,
+) {
+  breakdown = breakdown_of(sketch.group(), target, parent: parent) else return
   expect not breakdown.rest.is_less_than(Fraction(0))
 }
 
-test "with no circles, the chains are the whole share" (sketch: Sketch, target: Position) {
+test "with no circles, the chains are the whole share" (
+  sketch: Sketch,
+  parent: Position,
+  target: Position,
+) {
   downward = Sketch { ..sketch, holdings: sketch.holdings.filter(it => it.0 < it.1) }
-  expect breakdown_of(downward.group(), target)?.rest == Fraction(0)
+  expect breakdown_of(downward.group(), target, parent: parent)?.rest == Fraction(0)
 }
