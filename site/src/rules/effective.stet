@@ -72,7 +72,7 @@ fn is_in_range(solution: Solution) -> Bool {
 
 fn balances(group: Group, parent: Size, solution: Solution) -> Bool {
   require parent < group.size()
-  claim if result { is_balanced(group, parent, solution) }
+  claim result == is_balanced(group, parent, solution)
 
   parts = solution.parts
   if parts.size != group.size() or parts[parent].compare(solution.whole) != 0 { return false }
