@@ -18,8 +18,8 @@ only been tried in Chromium.
 - Click an answer to see its working: the chains and equations, who casts the votes, or what to buy.
 - Click a percentage in the diagram to change that holding. The form shows the effect before you
   save. You can type shares, or a percentage, which is rounded down to whole shares.
-- **New** starts a group of your own. It's kept in the browser, and Undo reverses each change until
-  you reload or another tab changes it.
+- **New** starts a group of your own. It's kept in the browser, and Undo reverses the last 200
+  changes, until you reload or another tab changes it.
 - **Download** writes a CSV with a row for each company and a column for each owner, and
   **Open CSV** reads one, in UTF-8.
 
@@ -45,36 +45,56 @@ The brief leaves these open, and this is how the page settles them.
 
 ## The rules, and how they're kept
 
-**Proved, for every group:**
+**Proved, for every group, parent and target:**
 
 - Holdings in a company never exceed its issued shares. A holding is refused just when it would, or
   when a company would hold itself. A saved group is checked against this as it's read.
+- Adding, amending or removing a company, setting a holding and buying shares each change just what
+  they say. Every other holding stays with its owner, a refused change changes nothing, and the
+  parent and the target stay the same unless one is removed. Which names are refused is only tested.
 - A company is controlled just when the parent's side has more votes in it than everyone else
   together, so exactly half is never control. Companies in a circle can't vote each other in.
+- Each company's votes and standing, from "Controlled" and "Exactly half" to "No votes", agree with
+  that rule. So do the preview's verdict, the side that each of the target's voters is put on, and
+  the choice of the sentence under the headline.
 - A group is unsolvable just when some of its companies hold every share in each other. Naming the
   members of that circle is only tested.
 - The number of the target's own shares to buy is exact. That many more give control, and any fewer
-  don't.
+  don't. They're offered just when outsiders have that many.
+- No purchases give control with fewer shares than the plan, and "Out of reach" means that none give
+  it at all.
+- The share of profit that an offer promises is the one that's worked out once it's bought.
+- Fractions are added, multiplied and compared exactly. An amount in yen is the share times the
+  profit, the parent's total is the sum of those, and each is rounded once, to the nearest million.
+- A percentage reads "0%", "50%" or "100%" just when it's exactly that.
 
-**Checked on every call,** by checks that are proved, around code that isn't:
+**Checked on every call,** by checks that are proved. If one failed, the page would show an error and
+no figure.
 
 - Effective shares are exact fractions from 0 to 1 that satisfy every company's ownership equation.
-  If the solver's answer didn't, the page would show an error and no figure.
-- A plan that buys into the target's holders does give control.
+  The solver that finds them isn't proved.
+- The plan with the fewest shares is for sale, and does give control.
+
+**Where the proofs stop.** They're about calls that return, so they don't say that nothing panics, or
+that those two checks always pass. They end at the values that the rules give the page. No claim says
+what a view draws, which words stand for a finding or a voter, or what a button passes to a rule.
 
 **Only tested:**
 
-- The solver's answers match paying the profit round and round, on generated groups.
-- No plan takes fewer shares than the one shown, and none exists when it says "Out of reach". This
-  is compared with trying every purchase, on generated groups of five companies.
-- The list of chains, the amounts in yen, rounding, reading numbers and CSV, and the diagram's layout.
-- All that the page shows and does. Page tests read back its figures, lists and drawing.
+- The solver's answers match paying the profit round and round, on groups of up to 20 companies.
+- A plan lists its purchases in the order in which they take effect. Plans are also compared with
+  trying every purchase, for every parent and target, on groups of up to ten companies.
+- The circles that are named match trying every set of companies, on groups of up to six.
+- The list of chains, which holdings are lit, that a fraction is in its lowest terms, the digits of
+  other percentages, reading numbers and CSV, and the diagram's layout.
+- All that the page shows and does, including saving and Undo. Besides examples worked by hand, page
+  tests compare its answers, cards, tables, voters, offers and previews with the rules on 90 groups.
 
 ## The code
 
 | In site/src | |
 |-|-|
-| rules/ | The group, fractions, control, effective shares and purchases, with their claims |
+| rules/ | The group, fractions, control, effective shares and purchases, with their claims. The files named `_proof` never run |
 | layout/ | Where the diagram's cards, lines and labels go |
 | desk.stet | The state, its saving and Undo |
 | views/ | The parts of the page, each beside its own styles |
