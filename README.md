@@ -48,7 +48,7 @@ The brief leaves these open, and this is how the page settles them.
 **Proved, for every group, parent and target:**
 
 - Holdings in a company never exceed its issued shares. A holding is refused just when it would, or
-  when a company would hold itself. A saved group is checked against this as it's read.
+  when a company would hold itself.
 - Adding, amending or removing a company, setting a holding and buying shares each change just what
   they say. Every other holding stays with its owner, a refused change changes nothing, and the
   parent and the target stay the same unless one is removed. Which names are refused is only tested.
@@ -65,7 +65,7 @@ The brief leaves these open, and this is how the page settles them.
   it at all.
 - The share of profit that an offer promises is the one that's worked out once it's bought.
 - Fractions are added, multiplied and compared exactly. An amount in yen is the share times the
-  profit, the parent's total is the sum of those, and each is rounded once, to the nearest million.
+  profit, the parent's total is the sum of those, and rounding gives the nearest million.
 - A percentage reads "0%", "50%" or "100%" just when it's exactly that.
 
 **Checked on every call,** by checks that are proved. If one failed, the page would show an error and
@@ -74,6 +74,8 @@ no figure.
 - Effective shares are exact fractions from 0 to 1 that satisfy every company's ownership equation.
   The solver that finds them isn't proved.
 - The plan with the fewest shares is for sale, and does give control.
+
+A saved study is checked as it's read, and is set aside if its holdings or picks break these rules.
 
 **Where the proofs stop.** They're about calls that return, so they don't say that nothing panics, or
 that those two checks always pass. They end at the values that the rules give the page. No claim says
