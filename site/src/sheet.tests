@@ -86,3 +86,13 @@ test "a sheet that breaks a rule says where" {
 }
 
 test "no text makes the reader panic" (text: Text) { _ = problem_with("{header},A\nA,1,1\n{text}") }
+
+test "a sheet whose figures are under other headings is refused, and isn't misread" {
+  for text in [
+    "Company,Issued shares,Held by A,Held by B\nA,100,,\nB,100,60,",
+    "Company,Own profit (millions of yen),Issued shares,Held by A\nA,900,100\nB,900,100,60",
+    "Company,Issued shares,Own profit (yen)\nA,100,5000000",
+  ] {
+    expect problem_with(text).starts_with("Its columns have to begin with Company")
+  }
+}
