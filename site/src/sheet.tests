@@ -96,3 +96,35 @@ test "a sheet whose figures are under other headings is refused, and isn't misre
     expect problem_with(text).starts_with("Its columns have to begin with Company")
   }
 }
+
+test "whichever columns a sheet has, in any order, each figure is read by its heading or not at all" {
+  // Each column has its heading, and then its cells for A and B. Any of them could pass for
+  // another.
+  columns = [
+    ("Issued shares", "100", "200"),
+    ("Own profit (millions of yen)", "300", "400"),
+    ("Held by A", "", "60"),
+    ("Held by B", "5", ""),
+    ("Revenue", "700", "800"),
+  ]
+
+  var opened = 0
+  for count in 1..=4 {
+    for choice in 0..5.pow(count) {
+      picked = List.filled_by(count, at => choice / 5.pow(at) % 5)
+      text = [
+        "Company,{picked.map(at => Text(columns[at].0)).join(",")}",
+        "A,{picked.map(at => Text(columns[at].1)).join(",")}",
+        "B,{picked.map(at => Text(columns[at].2)).join(",")}",
+      ].join("\n")
+      group = read_group(text) catch _ { continue }
+      expect group.companies.map(it => (it.issued, it.profit)) == [(100, 300), (200, 400)]
+      expect group.held(0, 1) == if picked.has(2) { 60 } else { 0 }
+      expect group.held(1, 0) == if picked.has(3) { 5 } else { 0 }
+      opened += 1
+    }
+  }
+
+  // Those have the two figures first, and then neither owner, either one, or both in either order.
+  expect opened == 5
+}
