@@ -21,7 +21,8 @@ only been tried in Chromium.
 - **New** starts a group of your own. It's kept in the browser, and Undo reverses the last 200
   changes, until you reload or another tab changes it.
 - **Download** writes a CSV with a row for each company and a column for each owner, and
-  **Open CSV** reads one, in UTF-8.
+  **Open CSV** reads one, in UTF-8. Its first three headings have to be those that Download writes,
+  or "Issued" and "Profit" for short.
 
 A group has up to 20 companies, since the search for the fewest shares can double with each one. A
 company has up to a trillion shares, and its profit is in whole millions of yen.

@@ -5,6 +5,7 @@ import ./rules/group { Group }
 import ./words
 
 const headings: List<Text> = ["Company", "Issued shares", "Own profit (millions of yen)"]
+const short_headings: List<List<Text>> = [[], ["Issued"], ["Own profit", "Profit"]]
 const owner_prefix = "Held by "
 
 // Excel needs this to read the file as UTF-8.
@@ -29,7 +30,7 @@ pub fn write(group: Group) -> Text {
 pub fn read_group(text: Str) -> Group fails BadSheet {
   rows = rows_of(text)
   header = rows.first() else fail BadSheet { message: "It’s empty." }
-  if header.size < headings.size or not header[0].trim().equals_no_case_ascii(headings[0]) {
+  if not begins_with_headings(header) {
     fail BadSheet {
       message: "Its columns have to begin with {headings.join(", ")}. Download a group to see one.",
     }
@@ -43,6 +44,16 @@ pub fn read_group(text: Str) -> Group fails BadSheet {
   }
 
   group
+}
+
+// The figures are read by position, and any column of numbers could pass for another.
+fn begins_with_headings(header: [Text]) -> Bool {
+  for column, heading in headings {
+    known = short_headings[column] + [heading]
+    if not known.any(it => header[column].trim().equals_no_case_ascii(it)) { return false }
+  }
+
+  true
 }
 
 // It's whichever follows the first heading. Counting them would be misled by the names.
