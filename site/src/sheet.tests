@@ -128,3 +128,25 @@ test "whichever columns a sheet has, in any order, each figure is read by its he
   // Those have the two figures first, and then neither owner, either one, or both in either order.
   expect opened == 5
 }
+
+// Excel saves a number as it shows it, which is in 11 characters at most (stet doc csv).
+fn saved_by_excel(text: Str) -> Text {
+  var out = csv.Writer.for_programs(',')
+  for row in csv.rows(text, ',') catch _ { panic("it isn't CSV") } {
+    out.write_row(row.map(cell => if cell.size > 11 and cell.to_int() is not none {
+      "{cell.first_bytes(1)}.{cell[1..6]}E+{cell.size - 1}"
+    } else {
+      cell
+    }))
+  }
+
+  out.take_text()
+}
+
+test "figures of any length outlast being saved by Excel" {
+  for digits in 0..=12 {
+    var group = group_of(2, [(0, 1, 10.pow(digits) - 1), (1, 0, 1)], issued: 10.pow(digits))
+    group.amend(0, "A", 10.pow(digits), -(10.pow(min(digits, 9))))
+    expect read_group(saved_by_excel(write(group))) == group
+  }
+}
