@@ -14,7 +14,9 @@ const byte_order_mark = "\u{feff}"
 pub data BadSheet { message: Text }
 
 pub fn write(group: Group) -> Text {
-  var out = csv.Writer.for_people(',', [:words])
+  // As words, counts of 12 digits or more get a ' in front, without which Excel would round them.
+  formats: List<csv.ColumnFormat> = [:words, :words, :general]
+  var out = csv.Writer.for_people(',', formats + List.filled(group.size(), csv.ColumnFormat.words))
   out.write_row(headings + group.companies.map(company => "{owner_prefix}{company.name}"))
   for company in group.companies {
     figures: List<Text> = [company.name, "{company.issued}", "{company.profit}"]
@@ -72,12 +74,16 @@ fn rows_of(text: Str) -> List<List<Text>> {
   }
 
   rows.retain(row => row.any(cell => not cell.is_blank()))
-  for edit row in rows { row.grow_by(max(headings.size - row.size, 0), "") }
+  for edit row in rows {
+    row = row.map(cell => csv.unescape_formula(cell))
+    row.grow_by(max(headings.size - row.size, 0), "")
+  }
+
   rows
 }
 
 fn add_company(edit group: Group, row: [Text]) {
-  name = Text(csv.unescape_formula(row[0]).trim())
+  name = Text(row[0].trim())
   issued = entry.read_issued(row[1]) else fail about(name, words.unreadable_issued)
   profit = entry.read_profit(row[2]) else fail about(name, words.unreadable_profit)
   group.add(name, issued, profit) catch refusal { fail about(name, words.refusal(refusal)) }
@@ -87,9 +93,7 @@ fn add_company(edit group: Group, row: [Text]) {
 fn owners_in(group: Group, header: [Text]) -> List<Size?> {
   var owners = List<Size?>()
   for heading in header {
-    // The whole cell was escaped, and not just the name in it.
-    written = csv.unescape_formula(heading)
-    name = Text(written.strip_prefix(owner_prefix) else written)
+    name = Text(heading.strip_prefix(owner_prefix) else heading)
     owner = group.find(name)
     if owner is none and not heading.is_blank() { fail about(name, "It has a column, but no row.") }
     if owner is not none and owners.has(owner) { fail about(name, "It has two columns.") }
