@@ -42,6 +42,19 @@ test "a tangled group lists only its largest chains" {
   expect not breakdown.has_every_chain
 }
 
+test "the chains to a small holding are found behind a tangle of larger ones" {
+  var group = group_of(17, [(1, 14, 10), (14, 15, 10), (15, 16, 2)])
+  for owner in 0..14 {
+    for company in 0..14 {
+      if owner != company { group.hold(owner, company, 7) }
+    }
+  }
+
+  breakdown = breakdown_of(group, 16) else panic("it has outside owners")
+  expect breakdown.chains.first()?.companies == [0, 1, 14, 15, 16]
+  expect breakdown.chains.size == max_chains
+}
+
 test "the chains never come to more than the share" (
   sketch: Sketch,
   parent: Position,
