@@ -1,5 +1,6 @@
+import random
 import ./effective
-import ./helpers { Position, Sketch, group_of }
+import ./helpers { Position, Sketch, group_of, web_of }
 
 fn breakdown_of(group: Group, target: Size, parent: Size = 0) -> Breakdown? {
   break_down(group, parent, target, (try effective.solve(group, parent)).share_of(target))
@@ -71,4 +72,59 @@ test "with no circles, the chains are the whole share" (
 ) {
   downward = Sketch { ..sketch, holdings: sketch.holdings.filter(it => it.0 < it.1) }
   expect breakdown_of(downward.group(), target, parent: parent)?.rest == Fraction(0)
+}
+
+// The share of every chain that begins with these companies.
+fn every_share(group: Group, start: List<Size>, share: Fraction, target: Size) -> List<Fraction> {
+  last = start[start.size - 1]
+  if last == target { return [share] }
+
+  var shares = List<Fraction>()
+  for next in group.positions() {
+    if group.held(last, next) == 0 or start.has(next) { continue }
+    shares.append(every_share(group, start + [next], share.times(group.stake(last, next)), target))
+  }
+
+  shares
+}
+
+fn expect_largest_chains(group: Group, parent: Size, target: Size) {
+  breakdown = breakdown_of(group, target, parent: parent) else return
+  var shares = every_share(group, [parent], Fraction(1), target)
+  shares.sort_with((first, second) => second.is_less_than(first))
+  expect breakdown.chains.map(chain => chain.share) == shares[..min(shares.size, max_chains)]
+  expect breakdown.has_every_chain == (shares.size <= max_chains)
+  expect Set.of(breakdown.chains.map(chain => chain.companies)).size == breakdown.chains.size
+  for chain in breakdown.chains {
+    expect chain.companies.first() == parent and chain.companies.last() == target
+    expect Set.of(chain.companies).size == chain.companies.size
+  }
+}
+
+test "the chains that are listed are the largest of all, for every parent and target" {
+  for seed in 0..100 {
+    group = web_of(3 + seed % 6, seed)
+    for parent in group.positions() {
+      for target in group.positions() { expect_largest_chains(group, parent, target) }
+    }
+  }
+}
+
+test "and so they are where all hold each other, however little of the target they hold" {
+  set_time_limit(120s)
+  for seed in 0..12 {
+    var dice = random.new(seed), group = group_of(4 + seed % 6, [], issued: 1_000_000_000)
+    target = group.size() - 1
+    for owner in 0..target {
+      for company in 0..target {
+        if owner != company {
+          group.hold(owner, company, 50_000_000 + dice.below(50_000_000))
+        }
+      }
+    }
+
+    group.hold(1, target, if seed < 6 { 1 } else { 400_000_000 })
+    group.hold(2, target, 1)
+    expect_largest_chains(group, 0, target)
+  }
 }
