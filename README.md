@@ -88,8 +88,9 @@ what a view draws, which words stand for a finding or a voter, or what a button 
 - A plan lists its purchases in the order in which they take effect. Plans are also compared with
   trying every purchase, for every parent and target, on groups of up to ten companies.
 - The circles that are named match trying every set of companies, on groups of up to six.
-- The list of chains, which holdings are lit, that a fraction is in its lowest terms, the digits of
-  other percentages, reading numbers and CSV, and the diagram's layout.
+- The chains that are listed match the eight largest of every chain, on groups of up to nine.
+- Which holdings are lit, that a fraction is in its lowest terms, the digits of other percentages,
+  reading numbers and CSV, and the diagram's layout.
 - All that the page shows and does, including saving and Undo. Besides examples worked by hand, page
   tests compare its answers, cards, tables, voters, offers and previews with the rules on 90 groups.
 

@@ -5,9 +5,6 @@ import ./group { Group }
 
 pub const max_chains = 8
 
-// A tangled group has more chains than could ever be listed, so the search gives up after this.
-const max_steps = 5000
-
 // It runs from the parent to the target, and visits no company twice.
 pub data Chain { companies: List<Size>, share: Fraction }
 
@@ -15,30 +12,25 @@ pub data Chain { companies: List<Size>, share: Fraction }
 // comes from going round circles.
 pub data Breakdown { chains: List<Chain>, rest: Fraction, has_every_chain: Bool }
 
-data Path { companies: List<Size>, weight: F64 }
+// A way to the target. It stands for all the chains that begin with its first `shared` companies,
+// and is the heaviest of them.
+data Path { companies: List<Size>, weight: F64, shared: Size = 1 }
 
-// Lists the largest chains first. `share` is the parent's effective share of the target.
+// Lists the largest chains first. `share` is the parent's effective share of the target. A tangled
+// group has far too many to try, so each is found as a turning off one that's already listed.
 pub fn break_down(group: Group, parent: Size, target: Size, share: Fraction) -> Breakdown {
-  carriers = carriers_of(group, parent, target)
-  var paths = Heap<Path>(), chains = List<Chain>(), has_every_chain = false
-  paths.push(Path { companies: [parent], weight: 1.0 }, is_heavier)
-  for _ in 0..max_steps {
-    some(path) = paths.pop(is_heavier) else {
-      has_every_chain = true
-      break
-    }
+  var paths = Heap<Path>(), chains = List<Chain>()
+  for path in heaviest_paths(group, target, []) {
+    if path.start() == parent { paths.push(path, is_heavier) }
+  }
 
-    if path.end() != target {
-      for longer in path.extensions(group, carriers) { paths.push(longer, is_heavier) }
-    } else if chains.size < max_chains {
-      chains.push(chain_along(group, path.companies))
-    } else {
-      break
-    }
+  while chains.size < max_chains and paths.pop(is_heavier) is some(path) {
+    chains.push(chain_along(group, path.companies))
+    for turning in path.turnings(group, target) { paths.push(turning, is_heavier) }
   }
 
   rest = share.minus(total(chains.map(chain => chain.share)))
-  Breakdown { chains, rest, has_every_chain }
+  Breakdown { chains, rest, has_every_chain: paths.is_empty() }
 }
 
 // The companies that some of the target's profit passes through on its way to the parent, including
@@ -56,15 +48,49 @@ pub fn carriers_of(group: Group, parent: Size, target: Size) -> List<Size> {
 
 fn is_heavier(path: Path, other: Path) -> Bool { path.weight > other.weight }
 
-fn Path.end(self) -> Size { @companies[@companies.size - 1] }
+fn Path.start(self) -> Size { @companies[0] }
 
-fn Path.extensions(self, group: Group, carriers: [Size]) -> List<Path> {
-  carriers
-    .filter(next => group.held(@end(), next) > 0 and not @companies.has(next))
-    .map(next => Path {
-      companies: @companies + [next],
-      weight: @weight * F64(group.held(@end(), next)) / F64(group.companies[next].issued),
-    })
+fn path_along(group: Group, companies: [Size], shared: Size = 1) -> Path {
+  var weight = 1.0
+  for at in 1..companies.size {
+    held = group.held(companies[at - 1], companies[at])
+    weight *= F64(held) / F64(group.companies[companies[at]].issued)
+  }
+
+  Path { companies, weight, shared }
+}
+
+// Divides the other chains that this stands for by where they leave it, and for which company.
+fn Path.turnings(self, group: Group, target: Size) -> List<Path> {
+  var turnings = List<Path>()
+  for at in @shared..@companies.size {
+    kept = @companies[..at]
+    for rest in heaviest_paths(group, target, kept) {
+      if rest.start() != @companies[at] and group.held(kept[at - 1], rest.start()) > 0 {
+        turnings.push(path_along(group, kept + rest.companies, shared: at + 1))
+      }
+    }
+  }
+
+  turnings
+}
+
+// The heaviest path from each company that can reach the target without the avoided ones. No step
+// makes a path heavier, so the first that's taken from the heap for a company is its best.
+fn heaviest_paths(group: Group, target: Size, avoided: [Size]) -> List<Path> {
+  var found = List<Path>(), waiting = Heap<Path>(), closed = Set.of(avoided)
+  waiting.push(path_along(group, [target]), is_heavier)
+  while waiting.pop(is_heavier) is some(path) {
+    if closed.has(path.start()) { continue }
+    closed.add(path.start())
+    for owner in group.holders_of(path.start()) {
+      waiting.push(path_along(group, [owner] + path.companies[..]), is_heavier)
+    }
+
+    found.push(path)
+  }
+
+  found
 }
 
 fn chain_along(group: Group, companies: [Size]) -> Chain {
