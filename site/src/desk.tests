@@ -1,0 +1,30 @@
+// Nothing that a person makes in the page should be lost.
+import test_tabs { BrowserTab, css, open_tab }
+import ./page_helpers { figures, open_with }
+import ./rules/helpers { group_of }
+
+with test_tabs
+
+fn open_example(tab: BrowserTab, title: Str) {
+  tab.click("Examples")
+  tab.click(title)
+}
+
+test "a group of one's own isn't lost to an example, a new group or a file, without a yes" {
+  for way in ["example", "new", "file"] {
+    tab = open_with(group_of(2, [(0, 1, 60)]))
+    match way {
+      "example" => open_example(tab, "A pyramid")
+      "new" => tab.click("New group")
+      else => {
+        tab.add_file("other.csv", "text/csv", "Company,Issued,Profit\nX,1,1\nY,1,1".bytes)
+        tab.type(css("input[type=file]"), "other.csv")
+      }
+    }
+
+    tab.press("escape")
+    tab.reload()
+    expect figures(tab) == ["60%", "60%", "None"]
+    tab.close()
+  }
+}
