@@ -1,9 +1,13 @@
 // An ownership calculator. The arithmetic is in rules/, the state in desk.stet, and the rest of
 // the page in views/.
+import extra/undo
+import widgets/dialog
 import widgets/shortcuts { Command }
 import widgets/toasts
 import widgets/tooltips
 import ./desk
+import ./rules/examples
+import ./rules/study { Study }
 import ./views/answers { Answers }
 import ./views/companies { AddCompany, Companies }
 import ./views/diagram { Diagram }
@@ -13,6 +17,20 @@ import ./views/method { Method }
 import ./views/panel { Panel }
 import ./views/question { Question }
 import ./views/toolbar { Toolbar }
+
+// What's saved comes from the study that was open, by a change, a pick, Undo or Redo. Anything else
+// needs a yes, unless it takes the place of nobody's work.
+claim before desk.save(next) {
+  Study.after(_, _) returned next
+    or Study.with_parent(_, _) returned next
+    or Study.with_target(_, _) returned next
+    or undo.History<Study>.undo returned true
+    or undo.History<Study>.redo returned true
+    or examples.is_own_work returned false
+    or dialog.confirm returned true
+}
+
+claim never uses Storage.set except [desk.save]
 
 type Shortcut = undo | redo
 

@@ -20,6 +20,11 @@ pub fn Example.study(self) -> Study {
   }
 }
 
+// Whether the group is somebody's work, which the page couldn't make again.
+pub fn is_own_work(group: Group) -> Bool {
+  group.size() > 0 and not Example.all.any(example => example.study().group == group)
+}
+
 fn trading_house() -> Study {
   study_of(
     [
