@@ -19,7 +19,8 @@ only been tried in Chromium.
 - Click a percentage in the diagram to change that holding. The form shows the effect before you
   save. You can type shares, or a percentage, which is rounded down to whole shares.
 - **New** starts a group of your own. It's kept in the browser, and Undo reverses the last 200
-  changes, until you reload or another tab changes it.
+  changes, until you reload or another tab changes it. The browser keeps one group, so the page asks
+  before New, an example or a file takes the place of yours.
 - **Download** writes a CSV with a row for each company and a column for each owner, and
   **Open CSV** reads one, in UTF-8. Its first three headings have to be those that Download writes,
   or "Issued" and "Profit" for short.
@@ -68,6 +69,8 @@ The brief leaves these open, and this is how the page settles them.
 - Fractions are added, multiplied and compared exactly. An amount in yen is the share times the
   profit, the parent's total is the sum of those, and rounding gives the nearest million.
 - A percentage reads "0%", "50%" or "100%" just when it's exactly that.
+- Nothing is saved over a group of your own, except by a change, a pick, Undo or Redo, unless you've
+  said yes to a question. Telling your own group from an example is only tested.
 
 **Checked on every call,** by checks that are proved. If one failed, the page would show an error and
 no figure.

@@ -69,6 +69,7 @@ view Page() {
       }
     </main>
     <Forms/>
+    <dialog.ConfirmDialog/>
     <toasts.ToastList/>
     <tooltips.Tooltips/>
   </div>

@@ -122,6 +122,7 @@ test "a group is downloaded, cleared away and opened again" {
   text = "\u{feff}Company,Issued shares,Own profit (millions of yen),Held by A,Held by B\r\nA,100,1000,,\r\nB,100,1000,60,\r\n"
   expect tab.downloads().map(file => file.body.utf8_lossy()) == [text]
   tab.click("New group")
+  tab.click("Replace it")
   expect tab.is_visible("Start with the parent")
   open_file(tab, text)
   expect figures(tab) == ["60%", "60%", "None"]

@@ -1,9 +1,10 @@
 // The page's state: the study that's open, which is kept in the browser, and what follows from it.
 import storage
 import extra/undo
+import widgets/dialog
 import widgets/toasts
 import ./layout/layout { lay_out }
-import ./rules/examples { Example }
+import ./rules/examples { Example, is_own_work }
 import ./rules/report { Report }
 import ./rules/spotlight { Lens }
 import ./rules/study { Change, Study }
@@ -65,7 +66,19 @@ pub fn buy(purchases: [Purchase]) {
   announce("Bought {words.shares(shares_in(purchases))}.")
 }
 
-pub fn replace_with(next: Study, notice: Str) {
+pub action replace_with(next: Study, notice: Text) {
+  queue if running
+
+  if is_own_work(@group)
+      and not await dialog.confirm(
+        "Replace your group?",
+        detail: "The browser keeps one group at a time, and Undo lasts only until you close or reload this page. To keep yours, download it first.",
+        accept: "Replace it",
+        is_destructive: true,
+      ) {
+    return
+  }
+
   take_step(next)
   announce(notice)
 }

@@ -28,3 +28,18 @@ test "a group of one's own isn't lost to an example, a new group or a file, with
     tab.close()
   }
 }
+
+test "an example is replaced at once until it's been changed, and Undo still takes back a yes" {
+  tab = open_tab("/")
+  tab.type("Target", "Kita Mining")
+  open_example(tab, "A pyramid")
+  expect figures(tab)[0] == "13.27%"
+  tab.click("Edit Zao Electric")
+  tab.click("Remove")
+  open_example(tab, "A joint venture")
+  expect tab.has_text(css("dialog"), "Replace your group?")
+  tab.click("Replace it")
+  expect figures(tab)[0] == "46%"
+  tab.click("Undo")
+  expect tab.count(css(".companies tbody tr")) == 3
+}

@@ -1,3 +1,4 @@
+import ./study { Change }
 import ./control { trace }
 import ./effective
 
@@ -13,4 +14,23 @@ test "each example teaches what it says" {
   expect answers(:joint_venture) == (some("23/50"), false)
   expect answers(:keiretsu).0 is not none
   expect answers(:closed_circle) == (none, true)
+}
+
+test "an example is nobody's work, until any of its figures is changed" {
+  expect not is_own_work(Group())
+  for example in Example.all {
+    study = example.study()
+    first = study.group.companies[0]
+    expect not is_own_work(study.group)
+    for change in [
+      Change.add_company("Mine", 1, 0),
+      :amend_company(0, "Mine", first.issued, first.profit),
+      :amend_company(0, first.name, first.issued + 1, first.profit),
+      :amend_company(0, first.name, first.issued, first.profit + 1),
+      :remove_company(0),
+      :hold(0, 1, 1),
+    ] {
+      expect is_own_work(study.after(change).group)
+    }
+  }
 }
