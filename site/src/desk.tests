@@ -43,3 +43,15 @@ test "an example is replaced at once until it's been changed, and Undo still tak
   tab.click("Undo")
   expect tab.count(css(".companies tbody tr")) == 3
 }
+
+test "looking something up in another tab leaves a half-filled form and Undo alone" {
+  (first, second) = (open_tab("/"), open_tab("/"))
+  open_example(first, "A pyramid")
+  first.click(css(".companies header button"))
+  first.type("Name", "Half typed")
+  second.type("Target", "Asama Capital")
+  expect first.count(css("dialog")) == 1 and first.value("Name") == "Half typed"
+  first.press("escape")
+  first.click("Undo")
+  expect figures(first)[0] == "52.04%"
+}
