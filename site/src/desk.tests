@@ -55,3 +55,67 @@ test "looking something up in another tab leaves a half-filled form and Undo alo
   first.click("Undo")
   expect figures(first)[0] == "52.04%"
 }
+
+table Move | changes_the_group: Bool {
+  target   | false
+  parent   | false
+  swap     | false
+  card     | false
+  same     | false
+  company  | true
+  holding  | true
+  removal  | true
+  purchase | true
+  example  | true
+  undo     | true
+  redo     | true
+}
+
+// The trading house, with a step to undo and one to redo, and no dialog needed to replace it.
+fn tab_with_history() -> BrowserTab {
+  tab = open_tab("/")
+  for title in ["A pyramid", "A trading house", "A keiretsu"] { open_example(tab, title) }
+  tab.click("Undo")
+  tab
+}
+
+// These are all the ways in which the page saves.
+fn make(tab: BrowserTab, move: Move) {
+  match move {
+    :target => tab.type("Target", "Kita Mining")
+    :parent => tab.type("Parent", "Kita Mining")
+    :swap => tab.click("Swap the parent and the target")
+    :card => tab.click("Make Kita Mining the target")
+    :same | :company => {
+      tab.click("Edit Kita Mining")
+      if move == :company { tab.type("Name", "Minami Mining") }
+      tab.click("Save")
+    }
+    :holding => {
+      tab.click("Kaiyo Trading holds 46% of Minato Shipping")
+      tab.click("Remove")
+    }
+    :removal => {
+      tab.click("Edit Kita Mining")
+      tab.click("Remove")
+    }
+    :purchase => {
+      page_helpers.look_at(tab, "takeover")
+      tab.click("Buy these")
+    }
+    :example => open_example(tab, "A joint venture")
+    :undo => tab.click("Undo")
+    :redo => tab.click("Redo")
+  }
+}
+
+test "a tab gives up its form just when another changes the group" {
+  move = each(Move.all)
+  other = tab_with_history()
+  tab = open_tab("/")
+  tab.click("Edit Hokuto Steel")
+  tab.type("Name", "Half typed")
+  make(other, move)
+  expect (tab.count(css("dialog")) == 0) == move.changes_the_group
+  expect figures(tab) == figures(other)
+}
