@@ -19,7 +19,7 @@ only been tried in Chromium.
 - Click a percentage in the diagram to change that holding. The form shows the effect before you
   save. You can type shares, or a percentage, which is rounded down to whole shares.
 - **New** starts a group of your own. It's kept in the browser, and Undo reverses the last 200
-  changes, until you reload or another tab changes it. The browser keeps one group, so the page asks
+  changes, until you reload or another tab changes the group. The browser keeps one group, so the page asks
   before New, an example or a file takes the place of yours.
 - **Download** writes a CSV with a row for each company and a column for each owner, and
   **Open CSV** reads one, in UTF-8. Its first three headings have to be those that Download writes,

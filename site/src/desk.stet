@@ -5,6 +5,7 @@ import widgets/dialog
 import widgets/toasts
 import ./layout/layout { lay_out }
 import ./rules/examples { Example, is_own_work }
+import ./rules/group { Group }
 import ./rules/report { Report }
 import ./rules/spotlight { Lens }
 import ./rules/study { Change, Study }
@@ -13,7 +14,7 @@ import ./words
 
 pub type Form = new_company | company(Size) | new_holding | holding(owner: Size, company: Size)
 
-live saved = storage.slot("study", Example.trading_house.study(), on.outside_change: start_afresh())
+live saved = storage.slot("study", Example.trading_house.study(), on.outside_change: catch_up())
 
 var history = undo.History<Study>.new(max_steps: 200)
 
@@ -22,13 +23,16 @@ pub var lens = Lens.profit
 // The chain that the pointer or the focus is on, if any.
 pub var followed = List<Size>()
 
-// A form names companies by position, so it's closed whenever the study changes.
+// A form names companies by position, so it's closed whenever the group changes.
 pub var form: Form? = none
 
 pub live study = @saved.value
 pub live group = @study.group
 pub live layout = lay_out(@group)
 pub live report = Report.of(@study)
+
+// The group that the history and the form are about.
+var known: Group = @group
 
 pub live plan = if @study.has_question() {
   smallest_plan(@group, @study.parent, @study.target)
@@ -101,12 +105,14 @@ fn take_step(next: Study) {
 }
 
 fn save(next: Study) {
-  (@followed, @form) = ([], none)
+  (@followed, @form, @known) = ([], none, next.group)
   @saved.set(next)
 }
 
-// Another tab has changed the study, and undoing here would erase its work.
-fn start_afresh() {
+// If another tab has changed the group, and not just the question, undoing would erase its work.
+fn catch_up() {
+  @followed = []
+  if @group == @known { return }
   @history.clear()
-  (@followed, @form) = ([], none)
+  (@form, @known) = (none, @group)
 }
