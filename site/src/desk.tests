@@ -1,4 +1,5 @@
 // Nothing that a person makes in the page should be lost.
+import json
 import test_tabs { BrowserTab, css, open_tab }
 import ./page_helpers { figures, open_with }
 import ./rules/helpers { group_of }
@@ -118,4 +119,13 @@ test "a tab gives up its form just when another changes the group" {
   make(other, move)
   expect (tab.count(css("dialog")) == 0) == move.changes_the_group
   expect figures(tab) == figures(other)
+}
+
+test "a pick doesn't write over work that the tab hasn't heard of" {
+  tab = open_with(group_of(3, [(0, 1, 60)]))
+  newer = Study(group_of(3, [(0, 1, 60), (0, 2, 77)]), 0, 2)
+  tab.store(:local, "study", json.encode(newer), is_heard: false)
+  tab.type("Target", "B")
+  tab.reload()
+  expect tab.texts(css(".holdings tbody tr")) == ["A B 60 60%", "A C 77 77%"]
 }
