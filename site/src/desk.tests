@@ -129,3 +129,16 @@ test "a pick doesn't write over work that the tab hasn't heard of" {
   tab.reload()
   expect tab.texts(css(".holdings tbody tr")) == ["A B 60 60%", "A C 77 77%"]
 }
+
+test "nor does any other way of saving, and the tab catches up and says so" {
+  move = each(Move.all)
+  tab = tab_with_history()
+  newer = json.encode(Study(group_of(2, [(0, 1, 77)])))
+  tab.store(:local, "study", newer, is_heard: false)
+  make(tab, move)
+  expect tab.stored(:local, "study") == newer
+  expect figures(tab) == ["77%", "77%", "None"]
+  expect tab.is_disabled("Undo") and tab.is_disabled("Redo") and tab.count(css("dialog")) == 0
+  expect tab.has_text(css(".toast"), "Another tab had changed the group")
+  expect not tab.has_text(css(".toast"), "Removed") and not tab.has_text(css(".toast"), "Bought")
+}
