@@ -60,14 +60,12 @@ pub fn pick_target(company: Size) { save(@study.with_target(company)) }
 pub fn apply(change: Change) { take_step(@study.after(change)) }
 
 pub fn remove_company(company: Size) {
-  name = Text(@group.name(company))
-  apply(:remove_company(company))
-  announce("Removed {name} and its holdings.")
+  notice = "Removed {@group.name(company)} and its holdings."
+  take_step(@study.after(:remove_company(company)), notice: notice)
 }
 
 pub fn buy(purchases: [Purchase]) {
-  apply(:buy(purchases))
-  announce("Bought {words.shares(shares_in(purchases))}.")
+  take_step(@study.after(:buy(purchases)), notice: "Bought {words.shares(shares_in(purchases))}.")
 }
 
 pub action replace_with(next: Study, notice: Text) {
@@ -83,8 +81,7 @@ pub action replace_with(next: Study, notice: Text) {
     return
   }
 
-  take_step(next)
-  announce(notice)
+  take_step(next, notice: notice)
 }
 
 pub fn step_back() {
@@ -97,16 +94,30 @@ pub fn step_forward() {
   if @history.redo(edit next) { save(next) }
 }
 
-fn announce(notice: Str) { toasts.show("{notice} Undo takes that back.", duration: 3s) }
-
-fn take_step(next: Study) {
-  if next != @study { @history.record(@study) }
-  save(next)
+fn take_step(next: Study, notice: Text? = none) {
+  before = copy @study
+  if not save(next) { return }
+  if next != before { @history.record(before) }
+  if notice is some(done) { toasts.show("{done} Undo takes that back.", duration: 3s) }
 }
 
-fn save(next: Study) {
+// Returns false, and saves nothing, if another tab has changed the group and this one hadn't heard.
+fn save(next: Study) -> ignorable Bool {
+  shown = copy @group
+  is_saved = @saved.change(it => {
+    if it.group != shown { return false }
+    it = next
+    true
+  })
+
+  if not is_saved {
+    catch_up()
+    toasts.show("Another tab had changed the group, so that wasn’t done.", kind: :warning)
+    return false
+  }
+
   (@followed, @form, @known) = ([], none, next.group)
-  @saved.set(next)
+  true
 }
 
 // If another tab has changed the group, and not just the question, undoing would erase its work.

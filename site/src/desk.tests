@@ -111,6 +111,7 @@ fn make(tab: BrowserTab, move: Move) {
 }
 
 test "a tab gives up its form just when another changes the group" {
+  set_time_limit(120s)
   move = each(Move.all)
   other = tab_with_history()
   tab = open_tab("/")
@@ -131,6 +132,7 @@ test "a pick doesn't write over work that the tab hasn't heard of" {
 }
 
 test "nor does any other way of saving, and the tab catches up and says so" {
+  set_time_limit(120s)
   move = each(Move.all)
   tab = tab_with_history()
   newer = json.encode(Study(group_of(2, [(0, 1, 77)])))

@@ -57,4 +57,10 @@ test "the page goes on working if the browser won't save" {
   tab.click("Examples")
   tab.click("A pyramid")
   expect figures(tab)[0] == "13.27%"
+  tab.type("Target", "Nasu Industries")
+  expect figures(tab)[0] == "26.01%"
+  tab.set_storage_full(false)
+  tab.type("Target", "Asama Capital")
+  tab.reload()
+  expect figures(tab)[0] == "51%"
 }
