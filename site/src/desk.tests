@@ -144,3 +144,10 @@ test "nor does any other way of saving, and the tab catches up and says so" {
   expect tab.has_text(css(".toast"), "Another tab had changed the group")
   expect not tab.has_text(css(".toast"), "Removed") and not tab.has_text(css(".toast"), "Bought")
 }
+
+// A test can't kill its browser. Of Stet's areas, only this one is sure to outlast that.
+test "a change is saved where a crash can't take it" {
+  tab = open_tab("/")
+  open_example(tab, "A pyramid")
+  expect tab.stored(:unsent, "study") == json.encode(Example.pyramid.study())
+}
