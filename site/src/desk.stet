@@ -14,7 +14,10 @@ import ./words
 
 pub type Form = new_company | company(Size) | new_holding | holding(owner: Size, company: Size)
 
-live saved = storage.slot("study", Example.trading_house.study(), on.outside_change: catch_up())
+// Earlier releases saved here, where a crash can take the last minute. It's only read.
+live former = storage.slot("study", Example.trading_house.study(), on.outside_change: catch_up())
+
+live saved = storage.slot("study", @former.value, area: :unsent, on.outside_change: catch_up())
 
 var history = undo.History<Study>.new(max_steps: 200)
 

@@ -1,6 +1,6 @@
 // Nothing that a person makes in the page should be lost.
 import json
-import test_tabs { BrowserTab, css, open_tab }
+import test_tabs { BrowserTab, css, open_blank_tab, open_tab }
 import ./page_helpers { figures, open_with }
 import ./rules/helpers { group_of }
 
@@ -125,7 +125,7 @@ test "a tab gives up its form just when another changes the group" {
 test "a pick doesn't write over work that the tab hasn't heard of" {
   tab = open_with(group_of(3, [(0, 1, 60)]))
   newer = Study(group_of(3, [(0, 1, 60), (0, 2, 77)]), 0, 2)
-  tab.store(:local, "study", json.encode(newer), is_heard: false)
+  tab.store(:unsent, "study", json.encode(newer), is_heard: false)
   tab.type("Target", "B")
   tab.reload()
   expect tab.texts(css(".holdings tbody tr")) == ["A B 60 60%", "A C 77 77%"]
@@ -136,9 +136,9 @@ test "nor does any other way of saving, and the tab catches up and says so" {
   move = each(Move.all)
   tab = tab_with_history()
   newer = json.encode(Study(group_of(2, [(0, 1, 77)])))
-  tab.store(:local, "study", newer, is_heard: false)
+  tab.store(:unsent, "study", newer, is_heard: false)
   make(tab, move)
-  expect tab.stored(:local, "study") == newer
+  expect tab.stored(:unsent, "study") == newer
   expect figures(tab) == ["77%", "77%", "None"]
   expect tab.is_disabled("Undo") and tab.is_disabled("Redo") and tab.count(css("dialog")) == 0
   expect tab.has_text(css(".toast"), "Another tab had changed the group")
@@ -150,4 +150,14 @@ test "a change is saved where a crash can't take it" {
   tab = open_tab("/")
   open_example(tab, "A pyramid")
   expect tab.stored(:unsent, "study") == json.encode(Example.pyramid.study())
+}
+
+test "a study that an earlier release saved is opened, and can be worked on" {
+  tab = open_blank_tab()
+  tab.store(:local, "study", json.encode(Study(group_of(3, [(0, 1, 60), (0, 2, 7)]))))
+  tab.visit("/")
+  expect figures(tab) == ["60%", "60%", "None"]
+  tab.type("Target", "C")
+  tab.reload()
+  expect figures(tab) == ["7%", "7%", "44"]
 }

@@ -1,14 +1,14 @@
 // Steps and readings that the page's tests share.
 import json
-import test_tabs { BrowserTab, css, open_blank_tab }
+import test_tabs { BrowserTab, css, open_tab }
 import ./rules/group { Group }
 import ./rules/study { Study }
 
 // Opens the page with the first company as the parent, and the last as the target.
 pub fn open_with(group: Group) -> BrowserTab {
-  tab = open_blank_tab()
-  tab.store(:local, "study", json.encode(Study(group, 0, max(group.size() - 1, 0))))
-  tab.visit("/")
+  tab = open_tab("/")
+  tab.store(:unsent, "study", json.encode(Study(group, 0, max(group.size() - 1, 0))))
+  tab.reload()
   tab
 }
 

@@ -49,7 +49,7 @@ fn figures_for(study: Study) -> List<Text> {
 fn for_each_page(check: fn(BrowserTab, Study, Report)) {
   tab = open_tab("/")
   for study in studies() {
-    tab.store(:local, "study", json.encode(study))
+    tab.store(:unsent, "study", json.encode(study))
     check(tab, study, report_of(study))
   }
 }

@@ -45,8 +45,8 @@ test "no run of clicks and keys makes the page panic" {
 
 test "a saved study that breaks the rules is set aside" {
   tab = open_with(group_of(2, [(0, 1, 60)]))
-  saved = tab.stored(:local, "study") else panic("it was saved")
-  tab.store(:local, "study", saved.replace("[60,0]", "[160,0]"))
+  saved = tab.stored(:unsent, "study") else panic("it was saved")
+  tab.store(:unsent, "study", saved.replace("[60,0]", "[160,0]"))
   tab.reload()
   expect figures(tab)[0] == "52.04%"
 }
