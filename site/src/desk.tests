@@ -161,3 +161,22 @@ test "a study that an earlier release saved is opened, and can be worked on" {
   tab.reload()
   expect figures(tab) == ["7%", "7%", "44"]
 }
+
+test "a click beside a form doesn't throw away what's been typed" {
+  (button, field) = each(
+    (css(".companies header button"), "Name"),
+    ("Edit Kita Mining", "Name"),
+    (css(".holdings header button"), "Shares, or a percentage"),
+    ("Kaiyo Trading holds 46% of Minato Shipping", "Shares, or a percentage"),
+  )
+
+  tab = open_tab("/")
+  tab.click(button)
+  tab.type(field, "123")
+  tab.point_at(css("dialog"), -30.0, -30.0)
+  tab.pointer_down()
+  tab.pointer_up()
+  expect tab.count(css("dialog")) == 1 and tab.value(field) == "123"
+  tab.press("escape")
+  expect tab.count(css("dialog")) == 0
+}
