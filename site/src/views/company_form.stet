@@ -28,7 +28,7 @@ pub view CompanyForm(position: Size?, company: Company?) {
 
   title = if company is some(it) { "Edit {it.name}" } else { "Add a company" }
 
-  <dialog.Dialog aria-label={title} on.close={desk.close_form()}>
+  <dialog.AlertDialog aria-label={title} on.close={desk.close_form()}>
     <h2>{title}</h2>
     <form autocomplete="off" on.submit={submit()} on.input={@problem = none}>
       <label>"Name" <input autofocus value={edit @name}/></label>
@@ -53,5 +53,5 @@ pub view CompanyForm(position: Size?, company: Company?) {
         <button class="primary">"Save"</button>
       </footer>
     </form>
-  </dialog.Dialog>
+  </dialog.AlertDialog>
 }

@@ -44,7 +44,7 @@ pub view HoldingForm(first_owner: Size, first_company: Size, is_new: Bool) {
     "{desk.group.name(@owner)}’s holding in {desk.group.name(@company)}"
   }
 
-  <dialog.Dialog aria-label={title} on.close={desk.close_form()}>
+  <dialog.AlertDialog aria-label={title} on.close={desk.close_form()}>
     <h2>{title}</h2>
     <form autocomplete="off" on.submit={submit()}>
       if is_new {
@@ -98,7 +98,7 @@ pub view HoldingForm(first_owner: Size, first_company: Size, is_new: Bool) {
         <button class="primary">"Save"</button>
       </footer>
     </form>
-  </dialog.Dialog>
+  </dialog.AlertDialog>
 }
 
 fn outcome_of(owner: Size, company: Size, shares: Shares?) -> Outcome {
