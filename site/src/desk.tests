@@ -1,6 +1,6 @@
 // Nothing that a person makes in the page should be lost.
 import json
-import test_tabs { BrowserTab, css, open_blank_tab, open_tab }
+import test_tabs { BrowserTab, css, open_blank_tab, open_tab, wait }
 import ./page_helpers { figures, open_with }
 import ./rules/helpers { group_of }
 
@@ -179,4 +179,18 @@ test "a click beside a form doesn't throw away what's been typed" {
   expect tab.count(css("dialog")) == 1 and tab.value(field) == "123"
   tab.press("escape")
   expect tab.count(css("dialog")) == 0
+}
+
+test "a notice offers Undo just when Undo would take that step back" {
+  (first, second) = (each(Example.all), each(Example.all))
+  tab = open_tab("/")
+  open_example(tab, first.title)
+  wait(10s)
+  open_example(tab, second.title)
+  is_offered = tab.has_text(css(".toast"), "Undo takes that back")
+  expect is_offered == (first != second)
+  if is_offered {
+    tab.click("Undo")
+    expect tab.stored(:unsent, "study") == json.encode(first.study())
+  }
 }
