@@ -100,8 +100,11 @@ pub fn step_forward() {
 fn take_step(next: Study, notice: Text? = none) {
   before = copy @study
   if not save(next) { return }
-  if next != before { @history.record(before) }
-  if notice is some(done) { toasts.show("{done} Undo takes that back.", duration: 3s) }
+  is_step = next != before
+  if is_step { @history.record(before) }
+  if notice is some(done) {
+    toasts.show(if is_step { "{done} Undo takes that back." } else { done }, duration: 3s)
+  }
 }
 
 // Returns false, and saves nothing, if another tab has changed the group and this one hadn't heard.
