@@ -64,11 +64,12 @@ The brief leaves these open, and this is how the page settles them.
 - The number of the target's own shares to buy is exact. That many more give control, and any fewer
   don't. They're offered just when outsiders have that many.
 - No purchases give control with fewer shares than the plan, and "Out of reach" means that none give
-  it at all.
+  it at all. There's nothing to buy just when the parent has control already.
 - The share of profit that an offer promises is the one that's worked out once it's bought.
 - Fractions are added, multiplied and compared exactly. An amount in yen is the share times the
   profit, the parent's total is the sum of those, and rounding gives the nearest million.
-- A percentage reads "0%", "50%" or "100%" just when it's exactly that.
+- A percentage reads "0%", "50%" or "100%" just when it's exactly that. "<50%" is only ever shown
+  for less than half, and ">50%" for more.
 - Nothing is saved over a group of your own, except by a change, a pick, Undo or Redo, unless you've
   said yes to a question. Telling your own group from an example is only tested.
 

@@ -125,6 +125,10 @@ pub fn Fraction.percent(self) -> Text {
   claim (result == "50%") == @is_ratio(1, 2)
   claim (result == "100%") == @is_ratio(1, 1)
 
+  // A hair short of a majority is never shown as one, nor the other way round.
+  claim if result == "<50%" { 2 * @top() < @bottom() }
+  claim if result == ">50%" { 2 * @top() > @bottom() }
+
   scaled = @times_whole(10_000)
   hundredths = scaled.rounded()
   shown = Fraction(hundredths, 10_000)
@@ -145,6 +149,7 @@ fn percent_text(hundredths: Int) -> Text {
   claim (result == "0%") == (hundredths == 0)
   claim (result == "50%") == (hundredths == 5000)
   claim (result == "100%") == (hundredths == 10_000)
+  claim result != "<50%" and result != ">50%"
 
   (whole, rest) = (hundredths / 100, hundredths % 100)
   if rest == 0 { return "{whole}%" }

@@ -26,6 +26,8 @@ pub fn fewest_shares(group: Group, parent: Size, target: Size) -> List<Purchase>
     }
   }
 
+  claim if trace(group, parent) returns control and control.has(target) { result.is_empty() }
+
   var prospects = find_prospects(group, parent, target)
   if prospects.is_empty() { return [] }
   spec start = prospects

@@ -81,6 +81,9 @@ pub fn smallest_plan(group: Group, parent: Size, target: Size) -> List<Purchase>
     }
   }
 
+  // The page takes an empty plan to mean that the parent has control already.
+  claim if trace(group, parent) returns control { (result is some([])) == control.has(target) }
+
   claim if result is none {
     every purchases: List<Purchase> { not gives_control(group, parent, target, purchases) }
   }
