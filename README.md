@@ -12,6 +12,25 @@ only been tried in Chromium.
     stet prove
     stet release        # writes the site to site/dist
 
+## Questions for the owner
+
+The brief doesn't settle these. Each gives what the page does today, and then the alternative.
+
+- **Should a closed circle hide every share of profit?** It does, even if it has nothing to do with
+  the parent or the target. The page could name the circle and still answer for the rest.
+- **Should the headline count shares of different companies as equal?** It gives the fewest in all,
+  which may be few but dear shares of a holder. It could lead with the target's own shares.
+- **Should the votes of mutual holdings count?** They all do, though company law suspends some.
+- **Should profit that goes round through the parent count again?** It's counted once. Counting each
+  lap gives a larger figure, which can pass 100%.
+- **Should a CSV's percentage be refused if it isn't a whole number of shares?** It's rounded down
+  without a word, so 50.4% of 100 shares is exactly half, and 0.5% is no holding.
+- **Should picking the parent as the target swap the two?** It does, so arrow keys that pass over
+  the parent in the closed list change the parent. The list could leave that company out.
+- **Should the page say when a saved study can't be read?** It shows the first example, or an
+  earlier release's study, and keeps the text under "study.unread". It could offer that as a
+  download.
+
 ## Using it
 
 - Pick the two companies in the headline, or click a card in the diagram to make it the target.
@@ -19,8 +38,9 @@ only been tried in Chromium.
 - Click a percentage in the diagram to change that holding. The form shows the effect before you
   save. You can type shares, or a percentage, which is rounded down to whole shares.
 - **New** starts a group of your own. It's kept in the browser, and Undo reverses the last 200
-  changes, until you reload or another tab changes the group. The browser keeps one group, so the page asks
-  before New, an example or a file takes the place of yours.
+  changes, until you reload or another tab changes the group. The browser keeps one group, so the
+  page asks before New, an example or a file takes the place of yours.
+- Tabs share the group and the question. A form closes if another tab changes the group.
 - **Download** writes a CSV with a row for each company and a column for each owner, and
   **Open CSV** reads one, in UTF-8. Its first three headings have to be those that Download writes,
   or "Issued" and "Profit" for short.
@@ -70,8 +90,8 @@ The brief leaves these open, and this is how the page settles them.
   profit, the parent's total is the sum of those, and rounding gives the nearest million.
 - A percentage reads "0%", "50%" or "100%" just when it's exactly that. "<50%" is only ever shown
   for less than half, and ">50%" for more.
-- Nothing is saved over a group of your own, except by a change, a pick, Undo or Redo, unless you've
-  said yes to a question. Telling your own group from an example is only tested.
+- Each save follows a change, a pick, Undo, Redo, your yes, or a check that there's no work of yours
+  to lose. That check is only tested, and so is that each of these is about the group that's open.
 
 **Checked on every call,** by checks that are proved. If one failed, the page would show an error and
 no figure.
@@ -97,6 +117,7 @@ what a view draws, which words stand for a finding or a voter, or what a button 
   reading numbers and CSV, and the diagram's layout.
 - All that the page shows and does, including saving and Undo. Besides examples worked by hand, page
   tests compare its answers, cards, tables, voters, offers and previews with the rules on 90 groups.
+  Every way of saving is tried against another tab. No test kills the browser or runs Excel.
 
 ## The code
 

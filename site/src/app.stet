@@ -18,8 +18,8 @@ import ./views/panel { Panel }
 import ./views/question { Question }
 import ./views/toolbar { Toolbar }
 
-// What's saved comes from the study that was open, by a change, a pick, Undo or Redo. Anything else
-// needs a yes, unless it takes the place of nobody's work.
+// Any save but that of a change, a pick, Undo or Redo needs a yes, unless it takes the place of
+// nobody's work.
 claim before desk.save(next) {
   Study.after(_, _) returned next
     or Study.with_parent(_, _) returned next

@@ -72,7 +72,7 @@ table Move | changes_the_group: Bool {
   redo     | true
 }
 
-// The trading house, with a step to undo and one to redo, and no dialog needed to replace it.
+// The untouched trading house, with a step to undo and one to redo.
 fn tab_with_history() -> BrowserTab {
   tab = open_tab("/")
   for title in ["A pyramid", "A trading house", "A keiretsu"] { open_example(tab, title) }
