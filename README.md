@@ -12,25 +12,6 @@ only been tried in Chromium.
     stet prove
     stet release        # writes the site to site/dist
 
-## Questions for the owner
-
-The brief doesn't settle these. Each gives what the page does today, and then the alternative.
-
-- **Should a closed circle hide every share of profit?** It does, even if it has nothing to do with
-  the parent or the target. The page could name the circle and still answer for the rest.
-- **Should the headline count shares of different companies as equal?** It gives the fewest in all,
-  which may be few but dear shares of a holder. It could lead with the target's own shares.
-- **Should the votes of mutual holdings count?** They all do, though company law suspends some.
-- **Should profit that goes round through the parent count again?** It's counted once. Counting each
-  lap gives a larger figure, which can pass 100%.
-- **Should a CSV's percentage be refused if it isn't a whole number of shares?** It's rounded down
-  without a word, so 50.4% of 100 shares is exactly half, and 0.5% is no holding.
-- **Should picking the parent as the target swap the two?** It does, so arrow keys that pass over
-  the parent in the closed list change the parent. The list could leave that company out.
-- **Should the page say when a saved study can't be read?** It shows the first example, or an
-  earlier release's study, and keeps the text under "study.unread". It could offer that as a
-  download.
-
 ## Using it
 
 - Pick the two companies in the headline, or click a card in the diagram to make it the target.
@@ -50,18 +31,19 @@ company has up to a trillion shares, and its profit is in whole millions of yen.
 
 ## What the figures mean
 
-The brief leaves these open, and this is how the page settles them.
+The brief leaves these open, and this is how they're settled.
 
 - **The effective share** is the part of a company's own profit that reaches the parent, if every
   company passes on all that it gets. Profit is counted once, when it first reaches the parent. So a
   subsidiary's shares in the parent don't raise the figure, and it never passes 100%.
 - **Control** takes more than half of the issued shares. The parent casts its own votes and all
-  those of the companies that it controls. Each share has one vote. Share classes, treasury shares
-  and laws that suspend the votes of mutual holdings aren't modeled.
+  those of the companies that it controls. Each share has one vote, and the votes of mutual holdings
+  count, though company law suspends some. Share classes and treasury shares aren't modeled.
 - **The shares to buy** are given two ways: in the target alone, and the fewest in all, which may
-  mean winning one of its holders. Only outsiders sell, and prices aren't compared.
+  mean winning one of its holders. The headline gives the fewest in all. Only outsiders sell, and
+  prices aren't compared.
 - **A circle with no outside owner** makes the whole group unsolvable, even if it doesn't touch the
-  target. Votes are still traced.
+  target, since it's a slip in the figures that has to be put right. Votes are still traced.
 - **Percentages** are rounded to two decimals, but never to 0%, 50% or 100%. One vote over half
   shows as ">50%".
 
