@@ -135,6 +135,15 @@ test "a file that breaks a rule leaves the group as it was" {
   expect figures(tab)[0] == "52.04%" and tab.is_disabled("Undo")
 }
 
+test "a file's majority isn't opened as exactly half, nor its half as a majority" {
+  tab = open_tab("/")
+  open_file(tab, "Company,Issued,Profit,A\nA,100,0\nB,100,0,50.4%")
+  expect figures(tab)[0] == "52.04%" and tab.is_disabled("Undo")
+  expect tab.has_text(css(".toast"), "A’s holding in B: That’s between 50 and 51 shares")
+  open_file(tab, "Company,Issued,Profit,A\nA,100,0\nB,1000001,0,50%")
+  expect figures(tab) == ["<50%", "<50%", "1"]
+}
+
 test "the page fits a phone, even with the longest names and numbers" {
   var group =
     group_of(3, [(0, 1, 333_333_333_333), (1, 2, 400_000_000_001)], issued: 999_999_999_999)

@@ -39,6 +39,17 @@ test "a holding that would exceed the issued shares isn't saved" {
   expect listed(tab) == ["A C 30 30%", "B C 70 70%"]
 }
 
+test "nor is a hair over 100%" {
+  tab = open_with(group_of(2, [], issued: 200))
+  begin_holding(tab, "A", "B", "100.001%")
+  tab.click("Save")
+  expect problems(tab)
+    == ["That would exceed the issued shares. This holding can be 200 shares at most."]
+  tab.type(amount, "100%")
+  tab.click("Save")
+  expect listed(tab) == ["A B 200 100%"]
+}
+
 test "other mistakes are explained" {
   tab = open_with(group_of(2, []))
   begin_holding(tab, "A", "B", "some")

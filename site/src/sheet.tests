@@ -150,3 +150,39 @@ test "figures of any length outlast being saved by Excel" {
     expect read_group(saved_by_excel(write(group))) == group
   }
 }
+
+fn sheet_with(holding: Str, issued: Int) -> Text { "{header},A\nA,100,0\nB,{issued},0,{holding}" }
+
+test "a percentage that rounding would change is refused, with the whole shares on either side" {
+  for (percent, issued, sides) in [
+    ("50.4%", 100, "50 and 51"),
+    ("0.5%", 100, "0 and 1"),
+    ("33.33%", 300, "99 and 100"),
+    ("25.01%", 100, "25 and 26"),
+    ("50.00001%", 1_000_000, "500,000 and 500,001"),
+    ("0.001%", 100, "0 and 1"),
+  ] {
+    expect problem_with(sheet_with(percent, issued))
+      == "A’s holding in B: That’s between {sides} shares, and rounding down would change it. Give the number of shares."
+  }
+}
+
+test "a percentage that rounding hardly touches is opened" {
+  for (percent, issued, shares) in [
+    ("25.009%", 100, 25),
+    ("66.67%", 3, 2),
+    ("27.5%", 1_506_288_107, 414_229_229),
+    ("100%", 200, 200),
+    ("0%", 200, 0),
+    ("50%", 1_000_001, 500_000),
+  ] {
+    expect read_group(sheet_with(percent, issued)).held(0, 1) == shares
+  }
+}
+
+test "a hair over 100% isn't taken for all the shares" {
+  for percent in ["100.001%", "100.4%"] {
+    expect problem_with(sheet_with(percent, 200))
+      == "A’s holding in B: That would exceed the issued shares. This holding can be 200 shares at most."
+  }
+}
