@@ -1,3 +1,5 @@
+import ./rules/fraction { Fraction }
+import ./rules/group { Issued }
 import ./rules/helpers { Sketch, group_of }
 
 const header = "Company,Issued,Profit"
@@ -184,5 +186,40 @@ test "a hair over 100% isn't taken for all the shares" {
   for percent in ["100.001%", "100.4%"] {
     expect problem_with(sheet_with(percent, 200))
       == "A’s holding in B: That would exceed the issued shares. This holding can be 200 shares at most."
+  }
+}
+
+// Works in exact parts of the company, and so shares no arithmetic with the reader.
+fn expect_faithful(millionths: Int, issued: Issued) {
+  (stated, half) = (Fraction(millionths, 100_000_000), Fraction(1, 2))
+  nearest = stated.times_whole(issued).rounded()
+  below = if stated.is_less_than(Fraction(nearest, issued)) { nearest - 1 } else { nearest }
+  kept = Fraction(below, issued)
+  is_faithful = stated.minus(kept).is_less_than(Fraction(1, 10_000))
+    and half.is_less_than(stated) == half.is_less_than(kept)
+    and stated.is_zero() == kept.is_zero()
+
+  text = sheet_with("{millionths / 1_000_000}.{(millionths % 1_000_000).zero_pad(6)}%", issued)
+  if Fraction(1).is_less_than(stated) {
+    expect problem_with(text).starts_with("A’s holding in B: ")
+  } else if is_faithful {
+    expect read_group(text).held(0, 1) == below
+  } else {
+    expect problem_with(text).contains(" {below.with_commas()} and {(below + 1).with_commas()} ")
+  }
+}
+
+test "a percentage is opened just when whole shares say the same" (
+  large: Issued,
+  small: u8,
+  drawn: u32,
+) {
+  for issued in [large, Int(small) + 1] {
+    for shares in [0, 1, issued / 2, issued / 2 + 1, issued, Int(drawn) % issued] {
+      millionths = Fraction(shares, issued).times_whole(100_000_000).rounded()
+      for nudge in [-1, 0, 1, 9_999, 10_000, 10_001] {
+        expect_faithful(max(millionths + nudge, 0), issued)
+      }
+    }
   }
 }

@@ -20,12 +20,19 @@ pub fn read_profit(text: Str) -> Profit? {
 
 // Reads a number of shares, or a percentage of those issued, which is rounded down to whole shares.
 pub fn read_holding(text: Str, issued: Issued) -> Shares? {
+  // No more than the whole company passes for a holding that it has room for.
+  claim if percent_in(text) is some(percent) and result is some(shares) {
+    (shares > issued) == (percent > 100)
+  }
+
   typed = plain(text)
   number = typed.strip_suffix("%") else return Shares.of(try read_whole(typed))
   percent = try Percent.read(number.trim())
   if percent < 0 { return none }
   Shares.of(try percent.units.mul_div(issued, 100_000_000, :down))
 }
+
+fn percent_in(text: Str) -> Percent? { Percent.read((try plain(text).strip_suffix("%")).trim()) }
 
 fn plain(text: Str) -> Text { unicode.nfkc(text).trim() }
 
