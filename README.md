@@ -17,7 +17,8 @@ only been tried in Chromium.
 - Pick the two companies in the headline, or click a card in the diagram to make it the target.
 - Click an answer to see its working: the chains and equations, who casts the votes, or what to buy.
 - Click a percentage in the diagram to change that holding. The form shows the effect before you
-  save. You can type shares, or a percentage, which is rounded down to whole shares.
+  save. You can type shares, or a percentage, which is rounded down to whole shares. One over 100%
+  is refused.
 - **New** starts a group of your own. It's kept in the browser, and Undo reverses the last 200
   changes, until you reload or another tab changes the group. The browser keeps one group, so the
   page asks before New, an example or a file takes the place of yours.
@@ -25,6 +26,9 @@ only been tried in Chromium.
 - **Download** writes a CSV with a row for each company and a column for each owner, and
   **Open CSV** reads one, in UTF-8. Its first three headings have to be those that Download writes,
   or "Issued" and "Profit" for short.
+- A file's percentages are rounded down too. The file is refused if one of them is over 100%, or if
+  rounding it would lose 0.01 of a point or more, turn more than half into half or less, or turn a
+  holding into none.
 
 A group has up to 20 companies, since the search for the fewest shares can double with each one. A
 company has up to a trillion shares, and its profit is in whole millions of yen.
@@ -72,6 +76,10 @@ The brief leaves these open, and this is how they're settled.
   profit, the parent's total is the sum of those, and rounding gives the nearest million.
 - A percentage reads "0%", "50%" or "100%" just when it's exactly that. "<50%" is only ever shown
   for less than half, and ">50%" for more.
+- A percentage in a file's cell is refused for its rounding just in the three cases above. Otherwise
+  it gives more than half of the shares just when it's over 50%, and none just when it's 0%. In a
+  file or the form, one over 100% never gives a count that the company has room for. Reading the
+  percentage's digits, and which holding a cell stands for, are only tested.
 - Each save follows a change, a pick, Undo, Redo, your yes, or a check that there's no work of yours
   to lose. That check is only tested, and so is that each of these is about the group that's open.
 

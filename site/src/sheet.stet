@@ -110,8 +110,11 @@ fn add_holdings(edit group: Group, company: Size, owners: [Size?], cells: [Text]
     some(some(owner)) =
       owners.get(column) else fail about(name, "One of its holdings has no owner above it.")
     place = "{group.name(owner)}’s holding in {name}"
-    shares = entry.read_holding(cell, group.companies[company].issued)
-      else fail about(place, words.unreadable_holding)
+    found = entry.read_filed_holding(cell, group.companies[company].issued) catch between {
+      fail about(place, words.between_shares(between.below))
+    }
+
+    shares = found else fail about(place, words.unreadable_holding)
     if shares == 0 { continue }
     group.hold(owner, company, shares) catch refusal { fail about(place, words.refusal(refusal)) }
   }

@@ -34,6 +34,10 @@ pub const unreadable_profit =
 
 pub const unreadable_holding = "Type a whole number of shares, or a percentage such as 25%."
 
+pub fn between_shares(below: Int) -> Text {
+  "That’s between {below.with_commas()} and {(below + 1).with_commas()} shares, and rounding down would change it. Give the number of shares."
+}
+
 pub fn refusal(reason: Refusal) -> Text {
   match reason {
     :group_is_full => "A group can have {max_companies} companies at most."

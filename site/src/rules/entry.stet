@@ -4,6 +4,13 @@ import ./group { Issued, Profit, Shares }
 
 type Percent = Decimal(6)
 
+// These are in a Percent's units.
+const whole_company = 100_000_000
+const hundredth_of_a_point = 10_000
+
+// The percentage comes to more than `below` shares, and less than one more.
+pub data BetweenShares { below: Shares }
+
 pub fn read_issued(text: Str) -> Issued? { Issued.of(try read_whole(plain(text))) }
 
 // Japanese accounts mark a loss with a triangle. A blank is no profit.
@@ -19,17 +26,48 @@ pub fn read_profit(text: Str) -> Profit? {
 }
 
 // Reads a number of shares, or a percentage of those issued, which is rounded down to whole shares.
+// One over 100% is rounded up, so that it's refused like any other holding that's too large.
 pub fn read_holding(text: Str, issued: Issued) -> Shares? {
   // No more than the whole company passes for a holding that it has room for.
   claim if percent_in(text) is some(percent) and result is some(shares) {
     (shares > issued) == (percent > 100)
   }
 
-  typed = plain(text)
-  number = typed.strip_suffix("%") else return Shares.of(try read_whole(typed))
-  percent = try Percent.read(number.trim())
+  claim if percent_in(text) is some(percent) and 0 <= percent <= 100 {
+    result is some(shares) and shares == percent.units * issued / whole_company
+  }
+
+  percent = percent_in(text) else return Shares.of(try read_whole(plain(text)))
   if percent < 0 { return none }
-  Shares.of(try percent.units.mul_div(issued, 100_000_000, :down))
+  rounding: Round = if percent > 100 { :up } else { :down }
+  Shares.of(try percent.units.mul_div(issued, whole_company, rounding))
+}
+
+// Nobody sees a file's counts before they're saved, so this fails if rounding would matter.
+pub fn read_filed_holding(text: Str, issued: Issued) -> Shares? fails BetweenShares {
+  claim if succeeds { result == read_holding(text, issued) }
+  claim fails
+    == (percent_in(text) is some(percent)
+      and read_holding(text, issued) is some(shares)
+      and (percent.units * issued - shares * whole_company >= hundredth_of_a_point * issued
+        or (percent > 50 and 2 * shares <= issued)
+        or (percent > 0 and shares == 0)))
+
+  // It's more than half just when the file says so, and nothing just when the file says so.
+  claim if succeeds and result is some(shares) and percent_in(text) is some(percent) {
+    (2 * shares > issued) == (percent > 50) and (shares == 0) == (percent == 0)
+  }
+
+  shares = try read_holding(text, issued)
+  percent = percent_in(text) else return shares
+  lost = i128(percent.units) * issued - i128(shares) * whole_company
+  if lost >= hundredth_of_a_point * issued
+      or (percent > 50 and 2 * shares <= issued)
+      or (percent > 0 and shares == 0) {
+    fail BetweenShares { below: shares }
+  }
+
+  shares
 }
 
 fn percent_in(text: Str) -> Percent? { Percent.read((try plain(text).strip_suffix("%")).trim()) }
