@@ -1,5 +1,7 @@
 // The two lists in the headline.
 import test_tabs { BrowserTab, css, open_tab }
+import ./page_helpers { open_with }
+import ./rules/helpers { group_of, letter }
 
 with test_tabs
 
@@ -26,4 +28,27 @@ test "the arrow keys pass over the parent in the Target list" {
     == ["Kaiyo Trading", "Hokuto Steel", "Minato Shipping", "Kita Mining", "Tsubame Motors"]
   tab.click("Swap the parent and the target")
   expect picks(tab) == ("3", "1")
+}
+
+test "from any question, a list offers all but the other's pick, and never changes that pick" {
+  (list, other) = each(("Target", "Parent"), ("Parent", "Target"))
+  group = group_of(each(2, 4), [])
+  tab = open_with(group)
+  for fixed in group.positions() {
+    // The swap button reaches the one company that the other list doesn't offer.
+    if tab.value(list) == "{fixed}" { tab.click("Swap the parent and the target") }
+    tab.type(other, letter(fixed))
+    rest = group.positions().filter(company => company != fixed)
+    expect offered(tab, list) == rest.map(letter)
+    for company in rest {
+      tab.type(list, letter(company))
+      expect (tab.value(list), tab.value(other)) == ("{company}", "{fixed}")
+    }
+  }
+}
+
+test "the parent's card still swaps the two" {
+  tab = open_tab("/")
+  tab.click("Make Kaiyo Trading the target")
+  expect picks(tab) == ("5", "0")
 }
