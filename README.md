@@ -15,6 +15,7 @@ only been tried in Chromium.
 ## Using it
 
 - Pick the two companies in the headline, or click a card in the diagram to make it the target.
+  Neither list offers the other's pick. The swap button, or the parent's card, swaps the two.
 - Click an answer to see its working: the chains and equations, who casts the votes, or what to buy.
 - Click a percentage in the diagram to change that holding. The form shows the effect before you
   save. You can type shares, or a percentage, which is rounded down to whole shares. One over 100%

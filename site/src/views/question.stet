@@ -6,18 +6,20 @@ import ../words
 import ./company_options { CompanyOptions }
 
 pub view Question(report: Report) {
+  (parent, target) = (report.parent.position, report.target.position)
+
   <section class="question" aria-label="The question">
     <h2>
       "How much of "
-      <Pick label="Target" picked={report.target.position} on.pick={desk.pick_target(value)}/>
+      <Pick label="Target" picked={target} other={parent} on.pick={desk.pick_target(value)}/>
       " does "
-      <Pick label="Parent" picked={report.parent.position} on.pick={desk.pick_parent(value)}/>
+      <Pick label="Parent" picked={parent} other={target} on.pick={desk.pick_parent(value)}/>
       " own?"
       <button
         class="ghost icon"
         aria-label="Swap the parent and the target"
         data-tip="Swap the two"
-        on.click={desk.pick_parent(report.target.position)}
+        on.click={desk.pick_parent(target)}
       >
         <Icon name={icons.arrow_left_right}/>
       </button>
@@ -26,8 +28,9 @@ pub view Question(report: Report) {
   </section>
 }
 
-view Pick(label: Str, picked: Size, on.pick: Size) {
+// Picking the other list's company would swap the two, and the arrow keys pick all that they pass.
+view Pick(label: Str, picked: Size, other: Size, on.pick: Size) {
   <select aria-label={label} value={picked} on.change={on.pick(value)}>
-    <CompanyOptions/>
+    <CompanyOptions without={other}/>
   </select>
 }
