@@ -48,6 +48,19 @@ test "a share of a loss is a loss" {
   expect tab.is_visible("−¥450m of its own loss of −¥900m")
 }
 
+test "the sentence under the headline calls a loss a loss, and nothing else" {
+  (shares, profit, sentence) = each(
+    (60, -500, "A controls B, and bears 60% of its loss."),
+    (30, -500, "A bears 30% of the loss of B, and doesn’t control it."),
+    (60, 0, "A controls B, and earns 60% of its profit."),
+    (30, 0, "A earns 30% of the profit of B, and doesn’t control it."),
+  )
+
+  var group = group_of(2, [(0, 1, shares)])
+  group.amend(1, "B", 100, profit)
+  expect open_with(group).texts(css(".finding")) == [sentence]
+}
+
 test "a closed circle has no share of profit" {
   tab = open_with(group_of(3, [(1, 2, 100), (2, 1, 100)]))
   expect figures(tab) == ["Unsolvable", "0%", "Out of reach"]
