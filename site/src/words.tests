@@ -1,5 +1,5 @@
-import ./rules/group { Shares }
-import ./rules/helpers { group_of }
+import ./rules/group { Profit, Shares }
+import ./rules/helpers { group_of, web_of }
 import ./rules/study { Study }
 
 expect yen(-1200) == "−¥1,200m" and yen(0) == "¥0m"
@@ -7,8 +7,10 @@ expect shares(1) == "1 share" and votes(1000) == "1,000 votes"
 expect names(group_of(3, []), [1]) == "B"
 expect names(group_of(3, []), [0, 1, 2]) == "A, B and C"
 
-fn finding_for(holdings: [(Size, Size, Shares)]) -> Text {
-  finding(Report.of(Study(group_of(3, holdings), 0, 2)) else panic("there are three companies"))
+fn finding_for(holdings: [(Size, Size, Shares)], profit: Profit = 1000) -> Text {
+  var group = group_of(3, holdings)
+  group.amend(2, "C", 100, profit)
+  finding(Report.of(Study(group, 0, 2)) else panic("there are three companies"))
 }
 
 test "the finding fits the share and the votes" {
@@ -36,4 +38,21 @@ test "half of the profit is neither less than half nor most" {
 test "control is still found in an unsolvable group" {
   expect finding_for([(0, 2, 100), (2, 0, 100)])
     == "A controls C, but its share of the profit can’t be worked out."
+}
+
+test "for a loss, the parent bears it" {
+  expect finding_for([(0, 1, 51), (1, 2, 51)], profit: -1)
+    == "A controls C while bearing less than half of its loss."
+  expect finding_for([(0, 1, 50), (1, 2, 60), (0, 2, 40)], profit: -1)
+    == "A bears most of the loss of C, yet doesn’t control it."
+  expect finding_for([(0, 2, 100), (2, 0, 100)], profit: -1)
+    == "A controls C, but its share of the loss can’t be worked out."
+}
+
+test "no finding speaks of profit for a target with a loss, or of a loss for any other" {
+  for seed in 0..300 {
+    report = Report.of(Study(web_of(4, seed))) else panic("there are four companies")
+    wrong = if report.target.company.profit < 0 { ["earn", "profit"] } else { ["bear", "loss"] }
+    expect not wrong.any(word => finding(report).contains(word))
+  }
 }
