@@ -40,7 +40,8 @@ The brief leaves these open, and this is how they're settled.
 
 - **The effective share** is the part of a company's own profit that reaches the parent, if every
   company passes on all that it gets. Profit is counted once, when it first reaches the parent. So a
-  subsidiary's shares in the parent don't raise the figure, and it never passes 100%.
+  subsidiary's shares in the parent don't raise the figure, and it never passes 100%. A loss is
+  shared in the same way, and the sentence under the headline then says that the parent bears it.
 - **Control** takes more than half of the issued shares. The parent casts its own votes and all
   those of the companies that it controls. Each share has one vote, and the votes of mutual holdings
   count, though company law suspends some. Share classes and treasury shares aren't modeled.

@@ -52,24 +52,30 @@ pub fn refusal(reason: Refusal) -> Text {
   }
 }
 
-// One sentence that sets the parent's profit against its power.
+// One sentence that sets the parent's profit or loss against its power.
 pub fn finding(report: Report) -> Text {
   (parent, target) = (report.parent.name(), report.target.name())
+  (earns, earning, profit) = if report.target.company.profit < 0 {
+    ("bears", "bearing", "loss")
+  } else {
+    ("earns", "earning", "profit")
+  }
+
   match finding_of(report) {
     :unsolvable(is_controlled) => {
       verb = if is_controlled { "controls" } else { "doesn’t control" }
-      "{parent} {verb} {target}, but its share of the profit can’t be worked out."
+      "{parent} {verb} {target}, but its share of the {profit} can’t be worked out."
     }
     :control_on_less_than_half =>
-      "{parent} controls {target} while earning less than half of its profit."
-    :control(share) => "{parent} controls {target}, and earns {share.percent()} of its profit."
+      "{parent} controls {target} while {earning} less than half of its {profit}."
+    :control(share) => "{parent} controls {target}, and {earns} {share.percent()} of its {profit}."
     :half_of_the_votes =>
       "{parent} has exactly half of the votes in {target}, and half is not control."
     :most_without_control =>
-      "{parent} earns most of the profit of {target}, yet doesn’t control it."
+      "{parent} {earns} most of the {profit} of {target}, yet doesn’t control it."
     :no_part => "{parent} owns no part of {target}, by any chain."
     :part(share) =>
-      "{parent} earns {share.percent()} of the profit of {target}, and doesn’t control it."
+      "{parent} {earns} {share.percent()} of the {profit} of {target}, and doesn’t control it."
   }
 }
 
