@@ -1,5 +1,8 @@
 // A saved study that can't be read is never passed over in silence.
+import json
 import test_tabs { BrowserTab, TabStorageArea, css, open_tab, wait }
+import ./page_helpers { figures }
+import ./rules/examples { Example }
 
 with test_tabs
 
@@ -41,4 +44,125 @@ test "a first visit has no notice, and stores nothing" {
   tab.type("Target", "Kita Mining")
   tab.reload()
   expect not has_notice(tab)
+}
+
+fn is_kept(tab: BrowserTab, text: Str) -> Bool {
+  [(TabStorageArea.unsent, "study"), (:unsent, "study.unread"), (:local, "study")].any(
+    ((area, key)) => tab.stored(area, key) == text
+  )
+}
+
+// These are all the ways in which the page can meet such a text.
+type Arrival =
+  | at_opening
+  | over_an_older_study
+  | from_an_earlier_release
+  | set_aside_earlier
+  | heard
+  | unheard
+
+fn tab_that_met(text: Str, arrival: Arrival) -> BrowserTab {
+  match arrival {
+    :at_opening => open_after_storing(:unsent, "study", text)
+    :from_an_earlier_release => open_after_storing(:local, "study", text)
+    :set_aside_earlier => open_after_storing(:unsent, "study.unread", text)
+    :over_an_older_study => {
+      tab = open_after_storing(:local, "study", json.encode(Example.pyramid.study()))
+      tab.store(:unsent, "study", text, is_heard: false)
+      tab.reload()
+      tab
+    }
+    :heard | :unheard => {
+      tab = open_tab("/")
+      tab.store(:unsent, "study", text, is_heard: arrival == :heard)
+      if arrival == :unheard { tab.click("Swap the parent and the target") }
+      tab
+    }
+  }
+}
+
+test "however the text arrives, its notice lasts until it's dismissed, and the text lasts longer" {
+  set_time_limit(120s)
+  tab = tab_that_met(broken, each(Arrival.all))
+  dismissed_at = each(0, 2, 4)
+  for step in 0..=5 {
+    if step == dismissed_at { tab.click("Dismiss") }
+    match step {
+      1 => tab.click("Swap the parent and the target")
+      2 => tab.click("New group")
+      else => tab.reload()
+    }
+
+    expect on_offer(tab) == if step < dismissed_at { [broken] } else { [] }
+    expect is_kept(tab, broken)
+  }
+}
+
+test "any text that isn't a study is offered just as it was stored" {
+  saved = json.encode(Example.pyramid.study())
+  text = each(
+    "",
+    "null",
+    " \u{feff}海洋商事\r\n\t\\n\"\u{0}😀 ",
+    saved.first_bytes(200),
+    saved.replace("2040000", "4000001"),
+    saved.replace(`"target":3`, `"target":0`),
+  )
+
+  tab = open_after_storing(:unsent, "study", text)
+  tab.type("Target", "Kita Mining")
+  tab.reload()
+  expect on_offer(tab) == [text]
+}
+
+test "a second unreadable study doesn't push out the first" {
+  tab = open_after_storing(:unsent, "study", broken)
+  tab.type("Target", "Kita Mining")
+  tab.store(:unsent, "study", "[")
+  tab.type("Target", "Sakura Foods")
+  tab.reload()
+  expect on_offer(tab) == ["[", broken]
+  tab.click("Dismiss")
+  expect not has_notice(tab)
+}
+
+test "a dismissal doesn't cover the next study that's lost, even if it leaves the same text" {
+  tab = open_after_storing(:unsent, "study", broken)
+  tab.click("Dismiss")
+  tab.type("Target", "Kita Mining")
+  text = each(broken, "[")
+  tab.store(:unsent, "study", text, is_heard: false)
+  tab.reload()
+  expect on_offer(tab) == [text]
+}
+
+test "tabs share the notice and its dismissal" {
+  (first, second) = (open_tab("/"), open_tab("/"))
+  first.store(:unsent, "study", broken)
+  second.type("Target", "Kita Mining")
+  expect on_offer(first) == [broken] and has_notice(second)
+  first.click("Dismiss")
+  second.type("Target", "Sakura Foods")
+  expect not has_notice(first) and not has_notice(second)
+}
+
+test "an earlier release's text needs no notice behind a study that can be read" {
+  tab = open_tab("/")
+  tab.type("Target", "Kita Mining")
+  tab.store(:local, "study", broken)
+  tab.reload()
+  expect figures(tab)[0] == "28.6%" and not has_notice(tab)
+}
+
+test "the notice works even if the browser won't save" {
+  tab = open_tab("/")
+  tab.store(:unsent, "study", broken, is_heard: false)
+  tab.set_storage_full(true)
+  tab.reload()
+  tab.type("Target", "Kita Mining")
+  expect on_offer(tab) == [broken]
+  tab.reload()
+  expect on_offer(tab) == [broken]
+  tab.click("Dismiss")
+  expect not has_notice(tab) and is_kept(tab, broken)
 }
