@@ -24,6 +24,9 @@ only been tried in Chromium.
   changes, until you reload or another tab changes the group. The browser keeps one group, so the
   page asks before New, an example or a file takes the place of yours.
 - Tabs share the group and the question. A form closes if another tab changes the group.
+- If your saved study can't be read, a notice says so and offers its text, exactly as it was stored.
+  The notice stays, in every tab, until you dismiss it. The browser keeps the text even then, under
+  the key "unread". If another is lost meanwhile, the notice offers both.
 - **Download** writes a CSV with a row for each company and a column for each owner, and
   **Open CSV** reads one, in UTF-8. Its first three headings have to be those that Download writes,
   or "Issued" and "Profit" for short.
@@ -82,8 +85,11 @@ The brief leaves these open, and this is how they're settled.
   it gives more than half of the shares just when it's over 50%, and none just when it's 0%. In a
   file or the form, one over 100% never gives a count that the company has room for. Reading the
   percentage's digits, and which holding a cell stands for, are only tested.
-- Each save follows a change, a pick, Undo, Redo, your yes, or a check that there's no work of yours
-  to lose. That check is only tested, and so is that each of these is about the group that's open.
+- Once a text has been noted as unreadable, it's on offer until it's dismissed, and is kept after
+  that. Finding such texts, and storing the list of them, are only tested.
+- Each save of the study follows a change, a pick, Undo, Redo, your yes, or a check that there's no
+  work of yours to lose. That check is only tested, and so is that each of these is about the group
+  that's open. The only other code that stores anything is unread.stet, which keeps that list.
 
 **Checked on every call,** by checks that are proved. If one failed, the page would show an error and
 no figure.
@@ -117,7 +123,7 @@ what a view draws, which words stand for a finding or a voter, or what a button 
 |-|-|
 | rules/ | The group, fractions, control, effective shares and purchases, with their claims. The files named `_proof` never run |
 | layout/ | Where the diagram's cards, lines and labels go |
-| desk.stet | The state, its saving and Undo |
+| desk.stet, unread.stet | The state, its saving and Undo, and the saves that couldn't be read |
 | views/ | The parts of the page, each beside its own styles |
 | words.stet, sheet.stet, files.stet | Sentences, the CSV format, and opening and downloading |
 

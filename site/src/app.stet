@@ -8,6 +8,7 @@ import widgets/tooltips
 import ./desk
 import ./rules/examples
 import ./rules/study { Study }
+import ./unread
 import ./views/answers { Answers }
 import ./views/companies { AddCompany, Companies }
 import ./views/diagram { Diagram }
@@ -17,6 +18,7 @@ import ./views/method { Method }
 import ./views/panel { Panel }
 import ./views/question { Question }
 import ./views/toolbar { Toolbar }
+import ./views/unread_notice { UnreadNotice }
 
 // Any save but that of a change, a pick, Undo or Redo needs a yes, unless it takes the place of
 // nobody's work.
@@ -30,7 +32,7 @@ claim before desk.save(next) {
     or dialog.confirm returned true
 }
 
-claim never uses Storage.set except [desk.save]
+claim never uses Storage.set except [desk.save, unread.note, unread.dismiss]
 
 type Shortcut = undo | redo
 
@@ -53,6 +55,7 @@ view Page() {
   <div class="desk" on.keydown={press(event)}>
     <Toolbar/>
     <main>
+      <UnreadNotice/>
       if desk.report is some(report) {
         <Question report={report}/>
         <Answers report={report}/>

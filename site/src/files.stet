@@ -11,6 +11,10 @@ pub fn download() {
   Files.download(Files.from_bytes("ownership.csv", "text/csv", sheet.write(desk.group)))
 }
 
+pub fn download_unread(text: Str) {
+  Files.download(Files.from_bytes("unread-study.txt", "text/plain", text))
+}
+
 pub action open(file: File) {
   queue if running
 

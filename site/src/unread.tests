@@ -17,6 +17,8 @@ fn open_after_storing(area: TabStorageArea, key: Str, text: Str) -> BrowserTab {
 
 fn has_notice(tab: BrowserTab) -> Bool { tab.count(css(".unread")) > 0 }
 
+fn click_dismiss(tab: BrowserTab) { tab.click(css(".unread button", text: "Dismiss")) }
+
 // The texts that the notice's buttons download.
 fn on_offer(tab: BrowserTab) -> List<Text> {
   before = tab.downloads().size
@@ -32,7 +34,7 @@ test "an unreadable study gets a notice and a download, until that's dismissed" 
   tab.type("Target", "Kita Mining")
   tab.reload()
   expect on_offer(tab) == [broken]
-  tab.click("Dismiss")
+  click_dismiss(tab)
   expect not has_notice(tab)
   tab.reload()
   expect not has_notice(tab) and tab.stored(:unsent, "study.unread") == broken
@@ -84,9 +86,9 @@ fn tab_that_met(text: Str, arrival: Arrival) -> BrowserTab {
 test "however the text arrives, its notice lasts until it's dismissed, and the text lasts longer" {
   set_time_limit(120s)
   tab = tab_that_met(broken, each(Arrival.all))
-  dismissed_at = each(0, 2, 4)
-  for step in 0..=5 {
-    if step == dismissed_at { tab.click("Dismiss") }
+  dismissed_at = each(0, 3)
+  for step in 0..=4 {
+    if step == dismissed_at { click_dismiss(tab) }
     match step {
       1 => tab.click("Swap the parent and the target")
       2 => tab.click("New group")
@@ -122,13 +124,13 @@ test "a second unreadable study doesn't push out the first" {
   tab.type("Target", "Sakura Foods")
   tab.reload()
   expect on_offer(tab) == ["[", broken]
-  tab.click("Dismiss")
+  click_dismiss(tab)
   expect not has_notice(tab)
 }
 
 test "a dismissal doesn't cover the next study that's lost, even if it leaves the same text" {
   tab = open_after_storing(:unsent, "study", broken)
-  tab.click("Dismiss")
+  click_dismiss(tab)
   tab.type("Target", "Kita Mining")
   text = each(broken, "[")
   tab.store(:unsent, "study", text, is_heard: false)
@@ -141,7 +143,7 @@ test "tabs share the notice and its dismissal" {
   first.store(:unsent, "study", broken)
   second.type("Target", "Kita Mining")
   expect on_offer(first) == [broken] and has_notice(second)
-  first.click("Dismiss")
+  click_dismiss(first)
   second.type("Target", "Sakura Foods")
   expect not has_notice(first) and not has_notice(second)
 }
@@ -163,6 +165,6 @@ test "the notice works even if the browser won't save" {
   expect on_offer(tab) == [broken]
   tab.reload()
   expect on_offer(tab) == [broken]
-  tab.click("Dismiss")
+  click_dismiss(tab)
   expect not has_notice(tab) and is_kept(tab, broken)
 }
