@@ -48,3 +48,19 @@ pub fn web_of(size: Size, seed: Int) -> Group {
 
   group
 }
+
+// Twenty companies, from P to T. Besides P, only Retail, Foods and Bank have a chain to T that
+// avoids P.
+pub fn conglomerate() -> Group {
+  subsidiaries = List.filled_by(15, at => "S{at + 1}")
+  var group = Group()
+  for name in ["P"] + subsidiaries + ["Retail", "Foods", "Bank", "T"] { group.add(name, 100, 1000) }
+  for subsidiary in 1..=15 { group.hold(0, subsidiary, 60) }
+  for (owner, company, shares) in [
+    (0, 16, 50), (0, 17, 51), (16, 19, 34), (17, 19, 12), (18, 16, 10), (1, 0, 5), (19, 2, 10),
+  ] {
+    group.hold(owner, company, shares)
+  }
+
+  group
+}

@@ -1,0 +1,51 @@
+// Which companies the diagram draws, and whether they can be read.
+import test_tabs { BrowserTab, css }
+import ./page_helpers { arrows, figures, open_with }
+import ./rules/helpers { conglomerate }
+
+with test_tabs
+
+fn cards(tab: BrowserTab) -> List<Text> { tab.texts(css(".company .name")) }
+
+fn left_out(tab: BrowserTab) -> List<Text> { tab.texts(css(".left-out")) }
+
+test "a large group is drawn in part or whole, with the same answers and tables" {
+  set_time_limit(120s)
+  tab = open_with(conglomerate())
+  expect cards(tab) == ["P", "Retail", "Foods", "Bank", "T"]
+  expect arrows(tab, ".arrow") == ["50%", "51%", "34%", "12%", "10%"]
+  expect left_out(tab) == ["15 companies are left out"]
+  tables = tab.texts(css("tbody tr"))
+  expect tables.size == 20 + 22
+  for (card_count, arrow_count) in [(20, 22), (5, 5)] {
+    tab.click("Whole group")
+    expect (cards(tab).size, arrows(tab, ".arrow").size) == (card_count, arrow_count)
+    expect left_out(tab).is_empty() == (card_count == 20)
+    expect figures(tab) == ["23.12%", "12%", "6"] and tab.texts(css("tbody tr")) == tables
+    tab.click(css(".stake", text: "34%"))
+    expect tab.texts(css("dialog h2")) == ["Retail’s holding in T"]
+    tab.press("escape")
+  }
+}
+
+test "the part that's drawn follows the target" {
+  tab = open_with(conglomerate())
+  tab.click("Make Bank the target")
+  expect cards(tab) == ["P", "Bank"] and arrows(tab, ".arrow").is_empty()
+  tab.type("Target", "S3")
+  expect cards(tab) == ["P", "S3"] and arrows(tab, ".arrow") == ["60%"]
+  tab.type("Target", "S2")
+  expect cards(tab) == ["P", "S2", "Retail", "Foods", "Bank", "T"]
+  expect arrows(tab, ".arrow").size == 7 and figures(tab)[0] == "62.31%"
+}
+
+test "the companies that make the answer can be read on the first screen" {
+  tab = open_with(conglomerate())
+  tab.resize(1280, 800)
+  frame = tab.bounding_box(css(".frame"))
+  for card in tab.bounding_boxes(css(".face")) {
+    expect card.height >= 0.85 * 72.0
+    expect card.y + card.height <= min(frame.y + frame.height, 800.0)
+    expect frame.x <= card.x and card.x + card.width <= frame.x + frame.width
+  }
+}
