@@ -16,6 +16,10 @@ only been tried in Chromium.
 
 - Pick the two companies in the headline, or click a card in the diagram to make it the target.
   Neither list offers the other's pick. The swap button, or the parent's card, swaps the two.
+- In a group of more than eight, the diagram starts with the parent, the target, each company that
+  has a chain of holdings to the target that doesn't pass through the parent, and every holding among
+  those. It says how many are left out, and **Whole group** draws them too. That switch lasts until a
+  reload, and isn't a step for Undo. The figures and tables always cover the whole group.
 - Click an answer to see its working: the chains and equations, who casts the votes, or what to buy.
 - Click a percentage in the diagram to change that holding. The form shows the effect before you
   save. You can type shares, or a percentage, which is rounded down to whole shares. One over 100%
@@ -85,6 +89,7 @@ The brief leaves these open, and this is how they're settled.
   it gives more than half of the shares just when it's over 50%, and none just when it's 0%. In a
   file or the form, one over 100% never gives a count that the company has room for. Reading the
   percentage's digits, and which holding a cell stands for, are only tested.
+- The companies that are chosen for the diagram are just those given above.
 - Once a text has been noted as unreadable, it's on offer until it's dismissed, and is kept after
   that. Finding such texts, and storing the list of them, are only tested.
 - Each save of the study follows a change, a pick, Undo, Redo, your yes, or a check that there's no
@@ -113,6 +118,7 @@ what a view draws, which words stand for a finding or a voter, or what a button 
 - The chains that are listed match the eight largest of every chain, on groups of up to nine.
 - Which holdings are lit, that a fraction is in its lowest terms, the digits of other percentages,
   reading numbers and CSV, and the diagram's layout.
+- That no answer, working or table changes with the companies that are drawn.
 - All that the page shows and does, including saving and Undo. Besides examples worked by hand, page
   tests compare its answers, cards, tables, voters, offers and previews with the rules on 90 groups.
   Every way of saving is tried against another tab. No test kills the browser or runs Excel.

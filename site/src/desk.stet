@@ -6,6 +6,7 @@ import widgets/dialog
 import widgets/toasts
 import ./layout/layout { lay_out }
 import ./rules/examples { Example, is_own_work }
+import ./rules/focus { companies_to_draw }
 import ./rules/group { Group }
 import ./rules/report { Report }
 import ./rules/spotlight { Lens }
@@ -29,6 +30,8 @@ var history = undo.History<Study>.new(max_steps: 200)
 
 pub var lens = Lens.profit
 
+pub var draws_whole_group = false
+
 // The chain that the pointer or the focus is on, if any.
 pub var followed = List<Size>()
 
@@ -37,8 +40,16 @@ pub var form: Form? = none
 
 pub live study = @saved.value
 pub live group = @study.group
-pub live layout = lay_out(@group)
 pub live report = Report.of(@study)
+
+// Only the diagram follows these, and no figure does.
+pub live drawn = if @study.has_question() {
+  companies_to_draw(@group, @study.parent, @study.target, @draws_whole_group)
+} else {
+  @group.positions()
+}
+
+pub live layout = lay_out(@group, @drawn)
 
 // The group that the history and the form are about.
 var known: Group = @group
@@ -53,6 +64,8 @@ pub live can_undo = @history.can_undo()
 pub live can_redo = @history.can_redo()
 
 pub fn look_at(chosen: Lens) { (@lens, @followed) = (chosen, []) }
+
+pub fn draw_whole_group(is_whole: Bool) { @draws_whole_group = is_whole }
 
 pub fn follow(chain: [Size]) { @followed = chain }
 

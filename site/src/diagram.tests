@@ -1,7 +1,7 @@
 // Which companies the diagram draws, and whether they can be read.
 import test_tabs { BrowserTab, css }
-import ./page_helpers { arrows, figures, open_with }
-import ./rules/helpers { conglomerate }
+import ./page_helpers { arrows, figures, look_at, open_with }
+import ./rules/helpers { conglomerate, group_of }
 
 with test_tabs
 
@@ -37,6 +37,49 @@ test "the part that's drawn follows the target" {
   tab.type("Target", "S2")
   expect cards(tab) == ["P", "S2", "Retail", "Foods", "Bank", "T"]
   expect arrows(tab, ".arrow").size == 7 and figures(tab)[0] == "62.31%"
+}
+
+test "the switch keeps its setting through picks and changes, and isn't a step to undo" {
+  set_time_limit(120s)
+  tab = open_with(conglomerate())
+  tab.click("Whole group")
+  expect tab.is_disabled("Undo")
+  tab.click("Make S3 the target")
+  tab.click("Retail holds 34% of T")
+  tab.click("Remove")
+  expect tab.texts(css(".target .name")) == ["S3"] and arrows(tab, ".arrow").size == 21
+  tab.click("Undo")
+  expect tab.is_checked("Whole group") and arrows(tab, ".arrow").size == 22
+}
+
+test "eight companies are drawn whole, and nine in part" {
+  expect cards(open_with(group_of(8, []))).size == 8
+  expect open_with(group_of(8, [])).count(css("[role=switch]")) == 0
+
+  (holders, said) = each((0, "7 companies are left out"), (6, "1 company is left out"), (7, ""))
+  tab = open_with(group_of(9, List.filled_by(holders, at => (at + 1, 8, 1))))
+  expect cards(tab).size == 2 + holders and left_out(tab).join("") == said
+  expect tab.count(css("[role=switch]")) == 1
+}
+
+test "no answer or working depends on which companies are drawn" {
+  set_time_limit(120s)
+  tab = open_with(conglomerate())
+  for lens in ["profit", "votes", "takeover"] {
+    look_at(tab, lens)
+    shown = css(".question, .answer, .panel, .sum, .company.target")
+    before = tab.texts(shown)
+    tab.click("Whole group")
+    expect tab.texts(shown) == before
+  }
+}
+
+test "a closed circle that's left out still counts, and the panel says how to see it" {
+  hint = "Switch the diagram to the whole group to see them all."
+  tab = open_with(group_of(9, [(0, 8, 60), (1, 2, 100), (2, 1, 100)]))
+  expect figures(tab)[0] == "Unsolvable" and cards(tab) == ["A", "I"] and tab.is_visible(hint)
+  tab.click("Whole group")
+  expect arrows(tab, ".closed") == ["100%", "100%"] and not tab.is_visible(hint)
 }
 
 test "the companies that make the answer can be read on the first screen" {

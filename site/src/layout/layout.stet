@@ -17,34 +17,40 @@ pub data Point { x: F64, y: F64 }
 // The line runs from the owner to the company.
 pub data Link { holding: Holding, line: List<Point>, label: Point }
 
-// Cards and labels are given by their middles.
-pub data Layout { width: F64, height: F64, cards: List<Point>, links: List<Link> }
+// Cards and labels are given by their middles, and the cards are kept by their companies'
+// positions.
+pub data Layout { width: F64, height: F64, cards: Map<Size, Point>, links: List<Link> }
 
-// A holding's slots from the top down, including the two cards. A company's slot has its position.
-data Route { holding: Holding, slots: List<Size>, label: Size }
+// A holding's slots from the top down, including the two cards.
+data Route { holding: Holding, slots: List<Size>, label: Size, is_downward: Bool }
 
-pub fn lay_out(group: Group) -> Layout {
-  var grid = Grid(), routes = List<Route>()
-  for level in levels_of(group) { _ = grid.add(2 * level, card_width + card_spacing) }
-  for holding in group.holdings() { routes.push(add_route(edit grid, holding)) }
+// Places the companies in `drawn`, and every holding among them.
+pub fn lay_out(group: Group, drawn: [Size]) -> Layout {
+  var grid = Grid(), slots = Map<Size, Size>(), routes = List<Route>()
+  for at, level in levels_of(group, drawn) {
+    slots[drawn[at]] = grid.add(2 * level, card_width + card_spacing)
+  }
+
+  for holding in group.holdings() {
+    if slots.get(holding.owner) is some(owner) and slots.get(holding.company) is some(company) {
+      routes.push(add_route(edit grid, holding, owner, company))
+    }
+  }
+
   width = grid.arrange()
 
   Layout {
     width,
     height: middle_of(max(grid.row_count() - 1, 0)) + card_height / 2.0,
-    cards: group.positions().map(company => point_of(grid, company)),
+    cards: Map.of(drawn, company => (company, point_of(grid, slots[company]))),
     links: routes.map(route => link_along(grid, route)),
   }
 }
 
 // The label goes in the row next to the company that's held, since it's a part of that company.
-fn add_route(edit grid: Grid, holding: Holding) -> Route {
-  is_downward = grid.slots[holding.owner].row < grid.slots[holding.company].row
-  (upper, lower) = if is_downward {
-    (holding.owner, holding.company)
-  } else {
-    (holding.company, holding.owner)
-  }
+fn add_route(edit grid: Grid, holding: Holding, owner_slot: Size, company_slot: Size) -> Route {
+  is_downward = grid.slots[owner_slot].row < grid.slots[company_slot].row
+  (upper, lower) = if is_downward { (owner_slot, company_slot) } else { (company_slot, owner_slot) }
 
   (first_row, last_row) = (grid.slots[upper].row + 1, grid.slots[lower].row - 1)
   label_row = if is_downward { last_row } else { first_row }
@@ -56,7 +62,7 @@ fn add_route(edit grid: Grid, holding: Holding) -> Route {
 
   slots.push(lower)
   for at in 1..slots.size { grid.join(slots[at - 1], slots[at]) }
-  Route { holding, label: slots[1 + label_row - first_row], slots }
+  Route { holding, label: slots[1 + label_row - first_row], slots, is_downward }
 }
 
 fn link_along(grid: Grid, route: Route) -> Link {
@@ -81,7 +87,7 @@ fn link_along(grid: Grid, route: Route) -> Link {
     y: lower.y - card_height / 2.0,
   })
 
-  if slots[0] != route.holding.owner { line.reverse() }
+  if not route.is_downward { line.reverse() }
   Link { holding: route.holding, line, label: point_of(grid, route.label) }
 }
 

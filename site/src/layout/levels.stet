@@ -1,10 +1,10 @@
 // Decides how far down the diagram each company goes.
 import ../rules/group { Group }
 
-// Two companies with a holding between them never share a level, and the owner is the higher one
+// Gives a level for each company that's drawn. Two companies with a holding between them never share a level, and the owner is the higher one
 // unless a circle prevents that.
-pub fn levels_of(group: Group) -> List<Int> {
-  var levels = List.filled(group.size(), 0), placed = List<Size>(), waiting = group.positions()
+pub fn levels_of(group: Group, drawn: [Size]) -> List<Int> {
+  var levels = List.filled(group.size(), 0), placed = List<Size>(), waiting: List<Size> = drawn
 
   // Taking the least held company next cuts each circle at a small holding.
   while waiting.min_by(company => part_held(group, waiting, company)) is some(found) {
@@ -15,7 +15,7 @@ pub fn levels_of(group: Group) -> List<Int> {
     waiting.retain(company => company != next)
   }
 
-  levels
+  drawn.map(company => levels[company])
 }
 
 // This is in millionths of the company.

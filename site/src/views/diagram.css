@@ -1,6 +1,6 @@
 .diagram {
   display: grid;
-  grid-template-rows: minmax(0, 1fr) auto;
+  grid-template-rows: auto minmax(0, 1fr) auto;
   height: var(--stage-height);
   margin: 0;
   overflow: hidden;
@@ -11,10 +11,13 @@
 
 .key { display: flex; align-items: center; gap: 0.3rem; color: var(--votes) }
 .frame { position: relative; container-type: size }
-.canvas { display: flex; justify-content: center; width: 100cqw; height: 100cqh; padding: 1.6rem 0 0.5rem }
+.canvas { display: flex; justify-content: center; width: 100cqw; height: 100cqh; padding-bottom: 0.25rem }
 .canvas svg { width: 100%; height: 100% }
 
-.additions { position: absolute; inset: 0.4rem auto auto 0.4rem; display: flex }
+.tools { display: flex; flex-wrap: wrap; align-items: center; padding: 0.4rem 0.4rem 0 }
+.extent { display: flex; align-items: center; gap: 0.9rem; margin-inline-start: auto; padding: 0.2rem 0.6rem; white-space: nowrap }
+.extent, .extent label { margin-block: 0; font-size: 0.85rem }
+.left-out { color: var(--muted-foreground) }
 
 figcaption {
   display: flex;

@@ -4,6 +4,7 @@ import extra/zoomable { Zoomable }
 import ../desk
 import ../layout/curve { curve_through }
 import ../layout/layout { Link, Point, label_height, label_width }
+import ../rules/focus { most_drawn_whole }
 import ../rules/report { Report }
 import ../rules/spotlight { holdings_along, holdings_that_matter }
 import ../rules/takeover { Purchase }
@@ -18,13 +19,14 @@ const most_scale = 1.25
 
 pub view Diagram(report: Report) {
   <figure class="diagram" data-lens={desk.lens.name}>
+    <div class="tools">
+      <AddCompany class="ghost small"/> <AddHolding class="ghost small"/>
+      if report.group.size() > most_drawn_whole { <Extent/> }
+    </div>
     <div class="frame">
       <Zoomable label="Diagram of the group" fills>
         <div class="canvas"><Drawing report={report}/></div>
       </Zoomable>
-      <div class="additions">
-        <AddCompany class="ghost small"/> <AddHolding class="ghost small"/>
-      </div>
     </div>
     <figcaption>
       <span>
@@ -33,6 +35,20 @@ pub view Diagram(report: Report) {
       <span class="key"><Icon name={icons.circle_check}/>"Controlled"</span>
     </figcaption>
   </figure>
+}
+
+view Extent() {
+  left_out = desk.group.size() - desk.drawn.size
+
+  <div class="extent">
+    if left_out > 0 {
+      <span class="left-out">"{left_out.with_noun("company is", "companies are")} left out"</span>
+    }
+    <label>
+      <input type="checkbox" role="switch" checked={desk.draws_whole_group} on.change={desk.draw_whole_group(checked)}/>
+      "Whole group"
+    </label>
+  </div>
 }
 
 view Drawing(report: Report) {
@@ -55,9 +71,10 @@ view Drawing(report: Report) {
       <Arrow report={report} link={link} is_lit={@lit.has(link.holding)}/>
     }
     for standing in report.standings {
+      middle = desk.layout.cards.get(standing.position) else continue
       <Card
         standing={standing}
-        middle={desk.layout.cards[standing.position]}
+        middle={middle}
         to_buy={@purchases.first_where(it => it.company == standing.position)?.shares}
         is_target={standing.position == report.target.position}
       />

@@ -32,6 +32,9 @@ view Unsolvable(report: Report) {
   <p>
     "Profit that enters such a circle goes round for ever. Reduce one of the dashed holdings, so that an outsider has at least one share."
   </p>
+  if report.circles.any(circle => circle.any(company => not desk.drawn.has(company))) {
+    <p class="hint">"Switch the diagram to the whole group to see them all."</p>
+  }
 }
 
 view Chains(report: Report, share: Fraction) {
