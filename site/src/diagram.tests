@@ -1,5 +1,5 @@
 // Which companies the diagram draws, and whether they can be read.
-import test_tabs { BrowserTab, css }
+import test_tabs { BoundingBox, BrowserTab, css, open_tab, wait }
 import ./page_helpers { arrows, figures, look_at, open_with }
 import ./rules/helpers { conglomerate, group_of }
 
@@ -52,10 +52,12 @@ test "the switch keeps its setting through picks and changes, and isn't a step t
   expect tab.is_checked("Whole group") and arrows(tab, ".arrow").size == 22
 }
 
-test "eight companies are drawn whole, and nine in part" {
-  expect cards(open_with(group_of(8, []))).size == 8
-  expect open_with(group_of(8, [])).count(css("[role=switch]")) == 0
+test "eight companies are drawn whole" {
+  tab = open_with(group_of(8, []))
+  expect cards(tab).size == 8 and tab.count(css("[role=switch]")) == 0
+}
 
+test "nine are drawn in part, with the number that's left out" {
   (holders, said) = each((0, "7 companies are left out"), (6, "1 company is left out"), (7, ""))
   tab = open_with(group_of(9, List.filled_by(holders, at => (at + 1, 8, 1))))
   expect cards(tab).size == 2 + holders and left_out(tab).join("") == said
@@ -91,4 +93,47 @@ test "the companies that make the answer can be read on the first screen" {
     expect card.y + card.height <= min(frame.y + frame.height, 800.0)
     expect frame.x <= card.x and card.x + card.width <= frame.x + frame.width
   }
+}
+
+fn is_inside(box: BoundingBox, frame: BoundingBox) -> Bool {
+  frame.x <= box.x
+    and box.x + box.width <= frame.x + frame.width
+    and frame.y <= box.y
+    and box.y + box.height <= frame.y + frame.height
+}
+
+// The cards that can be seen whole, once the drawing has come to rest.
+fn in_frame(tab: BrowserTab, selector: Str = ".face") -> List<BoundingBox> {
+  wait(1s)
+  frame = tab.bounding_box(css(".frame"))
+  tab.bounding_boxes(css(selector)).filter(card => is_inside(card, frame))
+}
+
+fn starts_at_the_top(tab: BrowserTab) -> Bool {
+  seen = in_frame(tab)
+  top = tab.bounding_box(css(".frame")).y
+  seen.any(card => card.y - top <= 22.0)
+    and tab.bounding_boxes(css(".face")).all(card => card.y >= top)
+}
+
+fn is_readable(tab: BrowserTab) -> Bool { in_frame(tab).any(card => 71.0 <= card.height <= 91.0) }
+
+test "the whole group starts at the top of its frame" {
+  tab = open_with(conglomerate())
+  tab.click("Whole group")
+  expect starts_at_the_top(tab) and in_frame(tab).size == 20
+}
+
+test "on a phone, the first example starts at a readable size, and can be panned or shown whole" {
+  tab = open_tab("/")
+  tab.resize(390, 800)
+  tab.reload()
+  expect is_readable(tab) and in_frame(tab, "[data-grip=parent] .face").size == 1
+  expect in_frame(tab, ".target .face").is_empty()
+  tab.finger_down(css(".frame"), 20.0, 20.0)
+  tab.finger_move(css(".frame"), 140.0, 20.0)
+  tab.finger_up()
+  expect in_frame(tab, ".target .face").size == 1
+  tab.click("Show all")
+  expect in_frame(tab).size == 6
 }
