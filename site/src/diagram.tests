@@ -1,6 +1,7 @@
 // Which companies the diagram draws, and whether they can be read.
 import test_tabs { BoundingBox, BrowserTab, css, open_tab, wait }
 import ./page_helpers { arrows, figures, look_at, open_with }
+import ./rules/examples { Example }
 import ./rules/helpers { conglomerate, group_of }
 
 with test_tabs
@@ -136,4 +137,53 @@ test "on a phone, the first example starts at a readable size, and can be panned
   expect in_frame(tab, ".target .face").size == 1
   tab.click("Show all")
   expect in_frame(tab).size == 6
+}
+
+test "every new drawing starts at the top, however the last was zoomed, and is readable on a phone" {
+  set_time_limit(120s)
+  (width, height, is_phone) = each((1280, 800, false), (360, 740, true), (844, 390, true))
+  tab = open_with(conglomerate())
+  tab.resize(width, height)
+  for step in 0..4 + Example.all.size {
+    match step {
+      0 => tab.reload()
+      1 | 2 => tab.click("Whole group")
+      3 => tab.type("Target", "S3")
+      else => {
+        tab.click("Examples")
+        tab.click(Example.all[step - 4].title)
+        if step == 4 { tab.click("Replace it") }
+      }
+    }
+
+    expect starts_at_the_top(tab) and (is_readable(tab) or not is_phone)
+    expect not tab.overflows_horizontally(css("html"))
+    tab.press_in(css(".frame [aria-label='Zoom in']"), "enter")
+  }
+}
+
+test "zooming in on a wide drawing doesn't lose it above the frame" {
+  tab = open_with(conglomerate())
+  tab.click("Whole group")
+  for _ in 0..2 {
+    tab.click("Zoom in")
+    expect not in_frame(tab).is_empty()
+  }
+}
+
+test "a pick, a changed holding or a phone's toolbar doesn't move a drawing that's been zoomed" {
+  (width, height) = each((1280, 800), (390, 800))
+  tab = open_tab("/")
+  tab.resize(width, height)
+  tab.click("Zoom in")
+  wait(1s)
+  before = tab.bounding_box(css("[data-grip=parent] .face"))
+  tab.type("Target", "Kita Mining")
+  tab.click("Edit Kaiyo Trading’s holding in Hokuto Steel")
+  tab.type("Shares, or a percentage", "56%")
+  tab.click("Save")
+  if width < 400 { tab.resize(width, height - 60) }
+  wait(1s)
+  after = tab.bounding_box(css("[data-grip=parent] .face"))
+  expect (after.x - before.x).abs() < 1.0 and (after.width - before.width).abs() < 1.0
 }
