@@ -20,6 +20,8 @@ only been tried in Chromium.
   has a chain of holdings to the target that doesn't pass through the parent, and every holding among
   those. It says how many are left out, and **Whole group** draws them too. That switch lasts until a
   reload, and isn't a step for Undo. The figures and tables always cover the whole group.
+- A drawing starts at the top of its frame, and starts over when other companies are drawn. On a
+  phone it starts with its cards at full size, so drag it to see the rest, or press **Show all**.
 - Click an answer to see its working: the chains and equations, who casts the votes, or what to buy.
 - Click a percentage in the diagram to change that holding. The form shows the effect before you
   save. You can type shares, or a percentage, which is rounded down to whole shares. One over 100%
@@ -117,7 +119,7 @@ what a view draws, which words stand for a finding or a voter, or what a button 
 - The circles that are named match trying every set of companies, on groups of up to six.
 - The chains that are listed match the eight largest of every chain, on groups of up to nine.
 - Which holdings are lit, that a fraction is in its lowest terms, the digits of other percentages,
-  reading numbers and CSV, and the diagram's layout.
+  reading numbers and CSV, and the diagram's layout and zoom.
 - That no answer, working or table changes with the companies that are drawn.
 - All that the page shows and does, including saving and Undo. Besides examples worked by hand, page
   tests compare its answers, cards, tables, voters, offers and previews with the rules on 90 groups.
@@ -128,7 +130,7 @@ what a view draws, which words stand for a finding or a voter, or what a button 
 | In site/src | |
 |-|-|
 | rules/ | The group, fractions, control, effective shares and purchases, with their claims. The files named `_proof` never run |
-| layout/ | Where the diagram's cards, lines and labels go |
+| layout/ | Where the diagram's cards, lines and labels go, and how it sits in its frame |
 | desk.stet, unread.stet | The state, its saving and Undo, and the saves that couldn't be read |
 | views/ | The parts of the page, each beside its own styles |
 | words.stet, sheet.stet, files.stet | Sentences, the CSV format, and opening and downloading |

@@ -1,4 +1,4 @@
-import test_tabs { css, open_tab }
+import test_tabs { css, open_tab, wait }
 import ./page_helpers { figures, look_at, open_with }
 import ./rules/group { Group, max_companies }
 import ./rules/helpers { group_of }
@@ -36,6 +36,14 @@ test "the largest and most tangled group is worked out" {
   expect tab.count(css(".preview")) == 1
   tab.click("Save")
   expect tab.count(css(".holdings tbody tr")) == 25
+}
+
+test "on a phone, even that group starts at full size" {
+  set_time_limit(120s)
+  tab = open_with(tangle())
+  tab.resize(360, 740)
+  wait(1s)
+  expect (tab.bounding_box(css(".target .face")).height - 72.0).abs() < 2.0
 }
 
 test "no run of clicks and keys makes the page panic" {

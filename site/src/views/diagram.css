@@ -10,9 +10,7 @@
 }
 
 .key { display: flex; align-items: center; gap: 0.3rem; color: var(--votes) }
-.frame { position: relative; container-type: size }
-.canvas { display: flex; justify-content: center; width: 100cqw; height: 100cqh; padding-bottom: 0.25rem }
-.canvas svg { width: 100%; height: 100% }
+.drawing { width: 100%; height: 100% }
 
 .tools { display: flex; flex-wrap: wrap; align-items: center; padding: 0.4rem 0.4rem 0 }
 .extent { display: flex; align-items: center; gap: 0.9rem; margin-inline-start: auto; padding: 0.2rem 0.6rem; white-space: nowrap }
@@ -59,6 +57,7 @@ figcaption {
   to { stroke-dashoffset: var(--travel) }
 }
 
-@media (width < 46rem) {
-  .diagram { height: clamp(22rem, var(--drawing-height) * 0.6 + 8rem, 40rem) }
+/* A finger in the frame pans the drawing, so leave some of a phone's screen for scrolling. */
+@media (width < 46rem), (height < 30rem) {
+  .diagram { grid-template-rows: auto clamp(14rem, var(--drawing-height) + 5rem, 65svh) auto; height: auto }
 }

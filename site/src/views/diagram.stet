@@ -1,8 +1,8 @@
 // The drawing of the group, with a card for each company and an arrow for each holding.
 import icons { Icon }
-import extra/zoomable { Zoomable }
 import ../desk
 import ../layout/curve { curve_through }
+import ../layout/framing { area_of, margin, most_scale }
 import ../layout/layout { Link, Point, label_height, label_width }
 import ../rules/focus { most_drawn_whole }
 import ../rules/report { Report }
@@ -10,12 +10,8 @@ import ../rules/spotlight { holdings_along, holdings_that_matter }
 import ../rules/takeover { Purchase }
 import ./card { Card }
 import ./companies { AddCompany }
+import ./frame { Frame }
 import ./holdings { AddHolding }
-
-const margin = 16.0
-
-// This keeps a small group's cards from becoming huge.
-const most_scale = 1.25
 
 pub view Diagram(report: Report) {
   <figure class="diagram" data-lens={desk.lens.name}>
@@ -23,11 +19,7 @@ pub view Diagram(report: Report) {
       <AddCompany class="ghost small"/> <AddHolding class="ghost small"/>
       if report.group.size() > most_drawn_whole { <Extent/> }
     </div>
-    <div class="frame">
-      <Zoomable label="Diagram of the group" fills>
-        <div class="canvas"><Drawing report={report}/></div>
-      </Zoomable>
-    </div>
+    <Frame><Drawing report={report}/></Frame>
     <figcaption>
       <span>
         "Arrows point from owner to owned. Click a company to target it, or a percentage to change it."
@@ -52,8 +44,7 @@ view Extent() {
 }
 
 view Drawing(report: Report) {
-  live width = desk.layout.width + 2.0 * margin
-  live height = desk.layout.height + 2.0 * margin
+  live area = area_of(desk.layout)
   live purchases: List<Purchase> = if desk.lens == :takeover { desk.plan else [] } else { [] }
   live lit = if desk.followed.is_empty() {
     holdings_that_matter(report, desk.lens, desk.plan)
@@ -62,8 +53,10 @@ view Drawing(report: Report) {
   }
 
   <svg
-    viewBox="{-margin} {-margin} {@width} {@height}"
-    style.max-width="{@width * most_scale}px"
+    class="drawing"
+    viewBox="{-margin} {-margin} {@area.width} {@area.height}"
+    style.max-width="{@area.width * most_scale}px"
+    preserveAspectRatio="xMidYMin"
     role="group"
     aria-label="Companies and holdings"
   >
