@@ -17,9 +17,9 @@ only been tried in Chromium.
 - Pick the two companies in the headline, or click a card in the diagram to make it the target.
   Neither list offers the other's pick. The swap button, or the parent's card, swaps the two.
 - In a group of more than eight, the diagram starts with the parent, the target, each company that
-  has a chain of holdings to the target that doesn't pass through the parent, and every holding among
-  those. It says how many are left out, and **Whole group** draws them too. That switch lasts until a
-  reload, and isn't a step for Undo. The figures and tables always cover the whole group.
+  has a chain of holdings to the target that doesn't pass through the parent, and every holding
+  among those. It says how many are left out, and **Whole group** draws them too. That switch lasts
+  until a reload, and isn't a step for Undo. The figures and tables always cover the whole group.
 - A drawing starts at the top of its frame, and starts over when other companies are drawn. On a
   phone it starts with its cards at full size, so drag it to see the rest, or press **Show all**.
 - Click an answer to see its working: the chains and equations, who casts the votes, or what to buy.

@@ -1,8 +1,8 @@
 // Decides how far down the diagram each company goes.
 import ../rules/group { Group }
 
-// Gives a level for each company that's drawn. Two companies with a holding between them never share a level, and the owner is the higher one
-// unless a circle prevents that.
+// Gives a level for each company that's drawn. Two companies with a holding between them never
+// share a level, and the owner is the higher one unless a circle prevents that.
 pub fn levels_of(group: Group, drawn: [Size]) -> List<Int> {
   var levels = List.filled(group.size(), 0), placed = List<Size>(), waiting: List<Size> = drawn
 

@@ -19,16 +19,21 @@ fn behind_the_answer(group: Group, parent: Size, target: Size) -> List<Bool> {
   loop {
     decreases flags.count(is_flagged => not is_flagged)
 
-    wider = List.filled_by(
-      group.size(),
-      owner => flags[owner]
-        or group.positions()
-          .any(company => flags[company] and company != parent and group.held(owner, company) > 0),
-    )
-
+    wider = with_holders(group, parent, flags)
     if wider == flags { return flags }
     flags = wider
   }
+}
+
+fn with_holders(group: Group, parent: Size, flags: [Bool]) -> List<Bool> {
+  require flags.size == group.size()
+  claim is_within(flags, result)
+
+  held = group.positions().filter(company => flags[company] and company != parent)
+  List.filled_by(
+    group.size(),
+    owner => flags[owner] or held.any(company => group.held(owner, company) > 0),
+  )
 }
 
 // Besides the two picks, it flags each holder of a flagged company other than the parent.

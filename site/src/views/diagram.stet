@@ -37,7 +37,12 @@ view Extent() {
       <span class="left-out">"{left_out.with_noun("company is", "companies are")} left out"</span>
     }
     <label>
-      <input type="checkbox" role="switch" checked={desk.draws_whole_group} on.change={desk.draw_whole_group(checked)}/>
+      <input
+        type="checkbox"
+        role="switch"
+        checked={desk.draws_whole_group}
+        on.change={desk.draw_whole_group(checked)}
+      />
       "Whole group"
     </label>
   </div>
