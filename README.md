@@ -2,7 +2,7 @@
 
 An ownership calculator for companies that hold each other's shares. Pick a parent and a target, and
 it gives three answers: the parent's exact share of the target's profit, the votes that it commands
-there, and the outside shares that it has to buy for control.
+there, and what control would cost, in yen or else in outside shares.
 
 It's a web page with no server, written in Stet. Stet's pages are experimental, and this one has
 only been tried in Chromium.
@@ -26,6 +26,10 @@ only been tried in Chromium.
 - Click a percentage in the diagram to change that holding. The form shows the effect before you
   save. You can type shares, or a percentage, which is rounded down to whole shares. One over 100%
   is refused.
+- A company's form has two optional figures. A blank **share price** is unknown, and never free.
+  **Not for sale** counts the outside shares that can't be bought, and is typed as a holding is. A
+  change is refused if the holdings and those shares would exceed the issued shares. A removed
+  company's holdings become shares for sale.
 - **New** starts a group of your own. It's kept in the browser, and Undo reverses the last 200
   changes, until you reload or another tab changes the group. The browser keeps one group, so the
   page asks before New, an example or a file takes the place of yours.
@@ -35,13 +39,16 @@ only been tried in Chromium.
   the key "unread". If another is lost meanwhile, the notice offers both.
 - **Download** writes a CSV with a row for each company and a column for each owner, and
   **Open CSV** reads one, in UTF-8. Its first three headings have to be those that Download writes,
-  or "Issued" and "Profit" for short.
+  or "Issued" and "Profit" for short. "Share price (yen)" and "Not for sale" may be anywhere after
+  those, or left out. If a company has one of those two names and no "Held by" column, the column is
+  its holdings, as it was in older files.
 - A file's percentages are rounded down too. The file is refused if one of them is over 100%, or if
   rounding it would lose 0.01 of a point or more, turn more than half into half or less, or turn a
   holding into none.
 
 A group has up to 20 companies, since the search for the fewest shares can double with each one. A
-company has up to a trillion shares, and its profit is in whole millions of yen.
+company has up to a trillion shares, and its profit is in whole millions of yen. A price is from
+¥0.01 to ¥100,000,000, with two decimals at most.
 
 ## What the figures mean
 
@@ -54,9 +61,20 @@ The brief leaves these open, and this is how they're settled.
 - **Control** takes more than half of the issued shares. The parent casts its own votes and all
   those of the companies that it controls. Each share has one vote, and the votes of mutual holdings
   count, though company law suspends some. Share classes and treasury shares aren't modeled.
-- **The shares to buy** are given two ways: in the target alone, and the fewest in all, which may
-  mean winning one of its holders. The headline gives the fewest in all. Only outsiders sell, and
-  prices aren't compared.
+- **Only outsiders sell,** and no plan buys their shares that are not for sale. Those still count as
+  outsiders' for profit, votes and circles.
+- **There are up to three plans:** the cheapest, the fewest shares, and buying in the target alone.
+  The first two may mean winning one of its holders. The cheapest buys only in companies that have
+  a price, and on equal cost has the fewest shares. The third answer and the diagram give the
+  cheapest, or the fewest shares if there's none.
+- **A plan that's several of those is offered once.** If no plan has fewer shares than the cheapest,
+  then it's also the one with the fewest, and a dearer one with as many isn't offered in that place.
+- **An offer's costs** are exact, and it has no total if a price is missing. Its change in the
+  parent's total profit is worked out exactly and then rounded, with half a million going away from
+  zero. That's left out if the group is unsolvable before or after.
+- **A price is named as missing** if the company has shares for sale, and is the target or has a
+  chain of holdings to it, with neither the parent nor a controlled company anywhere on the chain.
+  "Cost of control" then says that it may be less. They're named even if control is out of reach.
 - **A circle with no outside owner** makes the whole group unsolvable, even if it doesn't touch the
   target, since it's a slip in the figures that has to be put right. Votes are still traced.
 - **Percentages** are rounded to two decimals, but never to 0%, 50% or 100%. One vote over half
