@@ -1,6 +1,7 @@
 import test_tabs { BrowserTab, css, open_tab }
 import ./page_helpers { arrows, figures, look_at, open_with }
 import ./rules/helpers { group_of }
+import ./rules/group { Terms }
 
 with test_tabs
 
@@ -57,7 +58,7 @@ test "the sentence under the headline calls a loss a loss, and nothing else" {
   )
 
   var group = group_of(2, [(0, 1, shares)])
-  group.amend(1, "B", 100, profit)
+  group.amend(1, "B", 100, profit, Terms {})
   expect open_with(group).texts(css(".finding")) == [sentence]
 }
 
@@ -161,7 +162,7 @@ test "the page fits a phone, even with the longest names and numbers" {
   var group =
     group_of(3, [(0, 1, 333_333_333_333), (1, 2, 400_000_000_001)], issued: 999_999_999_999)
   for at, letter in ["W", "M", "Q"] {
-    group.amend(at, letter.repeat(40), 999_999_999_999, -1_000_000_000)
+    group.amend(at, letter.repeat(40), 999_999_999_999, -1_000_000_000, Terms {})
   }
 
   tab = open_with(group)

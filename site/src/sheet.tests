@@ -1,5 +1,5 @@
 import ./rules/fraction { Fraction }
-import ./rules/group { Issued }
+import ./rules/group { Issued, Terms }
 import ./rules/helpers { Sketch, group_of }
 
 const header = "Company,Issued,Profit"
@@ -148,7 +148,7 @@ fn saved_by_excel(text: Str) -> Text {
 test "figures of any length outlast being saved by Excel" {
   for digits in 0..=12 {
     var group = group_of(2, [(0, 1, 10.pow(digits) - 1), (1, 0, 1)], issued: 10.pow(digits))
-    group.amend(0, "A", 10.pow(digits), -(10.pow(min(digits, 9))))
+    group.amend(0, "A", 10.pow(digits), -(10.pow(min(digits, 9))), Terms {})
     expect read_group(saved_by_excel(write(group))) == group
   }
 }

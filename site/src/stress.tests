@@ -1,6 +1,6 @@
 import test_tabs { css, open_tab, wait }
 import ./page_helpers { figures, look_at, open_with }
-import ./rules/group { Group, max_companies }
+import ./rules/group { Group, Terms, max_companies }
 import ./rules/helpers { group_of }
 
 with test_tabs
@@ -9,7 +9,7 @@ with test_tabs
 // for the search to try.
 fn tangle() -> Group {
   var group = group_of(max_companies, [], issued: 1_000_000)
-  group.amend(max_companies - 1, "Giant", 1_000_000_000_000, 1000)
+  group.amend(max_companies - 1, "Giant", 1_000_000_000_000, 1000, Terms {})
   for owner in group.positions() {
     for company in group.positions() {
       if owner != company {

@@ -44,11 +44,14 @@ pub fn refusal(reason: Refusal) -> Text {
     :name_is_blank => "Give the company a name."
     :name_is_too_long => "A name can have {max_name_length} characters at most."
     :name_is_taken => "Another company has that name."
-    :fewer_than_held(held) =>
+    :fewer_than_held(held, 0) =>
       "The group already holds {shares(held)}, so at least that many have to be issued."
+    :fewer_than_held(held, not_for_sale) => "With {shares(held)} held in the group and {not_for_sale.with_commas()} not for sale, at least {(held + not_for_sale).with_commas()} have to be issued."
+    :more_than_outside(held, most) => "At most {shares(most)} can be not for sale, since the group holds {held.with_commas()} of the {(held + most).with_commas()} issued."
     :holds_itself => "A company can’t hold itself. Leave treasury shares out of its issued shares."
-    :more_than_issued(most) =>
+    :more_than_issued(most, 0) =>
       "That would exceed the issued shares. This holding can be {shares(most)} at most."
+    :more_than_issued(most, not_for_sale) => "With {shares(not_for_sale)} not for sale, that would exceed the issued shares. This holding can be {shares(most)} at most."
   }
 }
 

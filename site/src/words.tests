@@ -1,4 +1,4 @@
-import ./rules/group { Profit, Shares }
+import ./rules/group { Profit, Shares, Terms }
 import ./rules/helpers { group_of, web_of }
 import ./rules/study { Study }
 
@@ -9,7 +9,7 @@ expect names(group_of(3, []), [0, 1, 2]) == "A, B and C"
 
 fn finding_for(holdings: [(Size, Size, Shares)], profit: Profit = 1000) -> Text {
   var group = group_of(3, holdings)
-  group.amend(2, "C", 100, profit)
+  group.amend(2, "C", 100, profit, Terms {})
   finding(Report.of(Study(group, 0, 2)) else panic("there are three companies"))
 }
 

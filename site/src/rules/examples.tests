@@ -1,3 +1,5 @@
+import ./helpers { with_terms }
+import ./group { Terms }
 import ./study { Change }
 import ./control { trace }
 import ./effective
@@ -23,14 +25,19 @@ test "an example is nobody's work, until any of its figures is changed" {
     first = study.group.companies[0]
     expect not is_own_work(study.group)
     for change in [
-      Change.add_company("Mine", 1, 0),
-      :amend_company(0, "Mine", first.issued, first.profit),
-      :amend_company(0, first.name, first.issued + 1, first.profit),
-      :amend_company(0, first.name, first.issued, first.profit + 1),
+      Change.add_company("Mine", 1, 0, Terms {}),
+      :amend_company(0, "Mine", first.issued, first.profit, first.terms),
+      :amend_company(0, first.name, first.issued + 1, first.profit, first.terms),
+      :amend_company(0, first.name, first.issued, first.profit + 1, first.terms),
+      :amend_company(0, first.name, first.issued, first.profit, Terms { ..first.terms, price: 7 }),
       :remove_company(0),
       :hold(0, 1, 1),
     ] {
       expect is_own_work(study.after(change).group)
     }
   }
+}
+
+test "shares that are not for sale are somebody's work too" {
+  expect is_own_work(with_terms(Example.pyramid.study().group, 0, none, 1))
 }

@@ -8,6 +8,7 @@ import ./fraction { Fraction }
 pub const max_companies = 20
 pub const max_shares = 1_000_000_000_000
 pub const max_profit = 1_000_000_000
+pub const max_price = 10_000_000_000
 pub const max_name_length = 40
 
 pub type Shares = Int where 0 <= it <= max_shares
@@ -16,6 +17,14 @@ pub type Issued = Int where 1 <= it <= max_shares
 // This is in millions of yen, and is negative for a loss.
 pub type Profit = Int where -max_profit <= it <= max_profit
 
+// This is for one share, in sen, which are hundredths of a yen.
+pub type Price = Int where 1 <= it <= max_price
+
+// The terms on which outsiders sell. No price means that it's unknown.
+pub data Terms { price: Price? = none, not_for_sale: Shares = 0 }
+
+pub Terms is Json
+
 // `held_by[owner]` is how many of its shares the company at that position holds. The rest belong to
 // outsiders. Each share has one vote, and an equal part of the profit.
 pub type Company {
@@ -23,8 +32,9 @@ pub type Company {
   pub readonly issued: Issued,
   pub readonly profit: Profit,
   pub readonly held_by: List<Shares>,
+  pub readonly terms: Terms = Terms {},
 }
-  claim @held_by.sum() <= @issued
+  claim @held_by.sum() + @terms.not_for_sale <= @issued
 
 pub Company is Json
 
@@ -43,14 +53,21 @@ pub type Refusal =
   | name_is_blank
   | name_is_too_long
   | name_is_taken
-  | fewer_than_held(held: Int)
+  | fewer_than_held(held: Int, not_for_sale: Int)
+  | more_than_outside(held: Int, most: Int)
   | holds_itself
-  | more_than_issued(most: Int)
+  | more_than_issued(most: Int, not_for_sale: Int)
 
 pub fn Company.outside_shares(self) -> Shares {
   claim result + @held_by.sum() == @issued
 
   @issued - @held_by.sum()
+}
+
+pub fn Company.shares_for_sale(self) -> Shares {
+  claim result + @terms.not_for_sale + @held_by.sum() == @issued
+
+  @outside_shares() - @terms.not_for_sale
 }
 
 pub fn Group.new() -> Group { Group {} }
@@ -69,9 +86,15 @@ pub fn Group.stake(self, owner: Size, company: Size) -> Fraction {
   Fraction(@held(owner, company), @companies[company].issued)
 }
 
-// The largest holding that `owner` could have, given what the other companies hold.
+// The largest holding that `owner` could have, given what the other companies hold and what isn't
+// for sale.
 pub fn Group.most_for(self, owner: Size, company: Size) -> Int {
-  @held(owner, company) + @companies[company].outside_shares()
+  @held(owner, company) + @companies[company].shares_for_sale()
+}
+
+// Why `owner` can't hold more than that.
+pub fn Group.refusal_of_more(self, owner: Size, company: Size) -> Refusal {
+  :more_than_issued(@most_for(owner, company), @companies[company].terms.not_for_sale)
 }
 
 pub fn Group.holdings(self) -> List<Holding> {
@@ -116,37 +139,54 @@ fn Group.check_name(self, name: Str, position: Size) {
 }
 
 // The new company goes last, and outsiders have all its shares.
-pub fn Group.add(edit self, name: Str, issued: Issued, profit: Profit) {
-  claim succeeds == (old self).can_add(name)
+pub fn Group.add(edit self, name: Str, issued: Issued, profit: Profit, terms: Terms = Terms {}) {
+  claim succeeds == (old self).can_add(name, issued, terms)
   claim if fails {
     identical(self, old self)
   } else {
-    @is_after_adding(old self, name, issued, profit)
+    @is_after_adding(old self, name, issued, profit, terms)
   }
 
   if @size() == max_companies { fail Refusal.group_is_full }
   @check_name(name, @size())
-  added = Company { name, issued, profit, held_by: List.filled(@size() + 1, 0) }
+  if terms.not_for_sale > issued { fail Refusal.more_than_outside(0, issued) }
+  added = Company { name, issued, profit, held_by: List.filled(@size() + 1, 0), terms }
   @companies =
     @companies.map(company => Company { ..company, held_by: company.held_by + [0] }) + [added]
 }
 
-pub fn Group.amend(edit self, company: Size, name: Str, issued: Issued, profit: Profit) {
+pub fn Group.amend(
+  edit self,
+  company: Size,
+  name: Str,
+  issued: Issued,
+  profit: Profit,
+  terms: Terms,
+) {
   require company < @size()
-  claim succeeds == (old self).can_amend(company, name, issued)
+  claim succeeds == (old self).can_amend(company, name, issued, terms)
   claim if fails {
     identical(self, old self)
   } else {
-    @is_after_amending(old self, company, name, issued, profit)
+    @is_after_amending(old self, company, name, issued, profit, terms)
   }
 
   @check_name(name, company)
   held_by = copy @companies[company].held_by
-  if issued < held_by.sum() { fail Refusal.fewer_than_held(held_by.sum()) }
-  @companies[company] = Company { name, issued, profit, held_by }
+  (held, not_for_sale) = (held_by.sum(), terms.not_for_sale)
+  if held + not_for_sale > issued {
+    // The refusal gives the limit of the figure that was changed.
+    if held <= issued and not_for_sale != @companies[company].terms.not_for_sale {
+      fail Refusal.more_than_outside(held, issued - held)
+    }
+
+    fail Refusal.fewer_than_held(held, not_for_sale)
+  }
+
+  @companies[company] = Company { name, issued, profit, held_by, terms }
 }
 
-// The shares that the company held go to outsiders.
+// The shares that the company held go to outsiders, and are for sale.
 pub fn Group.remove(edit self, company: Size) {
   require company < @size()
   claim @is_after_removing(old self, company)
@@ -175,25 +215,24 @@ pub fn Group.hold(edit self, owner: Size, company: Size, shares: Shares) {
   }
 
   if owner == company { fail Refusal.holds_itself }
-  most = @most_for(owner, company)
-  if shares > most { fail Refusal.more_than_issued(most) }
+  if shares > @most_for(owner, company) { fail @refusal_of_more(owner, company) }
   @companies[company].held_by[owner] = shares
 }
 
-pub spec fn Group.can_add(self, name: Str) -> Bool {
-  @size() < max_companies and @check_name(name, @size()) succeeds
+pub spec fn Group.can_add(self, name: Str, issued: Int, terms: Terms) -> Bool {
+  @size() < max_companies and terms.not_for_sale <= issued and @check_name(name, @size()) succeeds
 }
 
-pub spec fn Group.can_amend(self, company: Size, name: Str, issued: Int) -> Bool {
+pub spec fn Group.can_amend(self, company: Size, name: Str, issued: Int, terms: Terms) -> Bool {
   company < @size()
-    and issued >= @companies[company].held_by.sum()
+    and issued >= @companies[company].held_by.sum() + terms.not_for_sale
     and @check_name(name, company) succeeds
 }
 
 pub spec fn Group.can_hold(self, owner: Size, company: Size, shares: Int) -> Bool {
   if owner == company or max(owner, company) >= @size() { return false }
   held_by_others = @companies[company].held_by.sum() - @held(owner, company)
-  held_by_others + shares <= @companies[company].issued
+  held_by_others + shares + @companies[company].terms.not_for_sale <= @companies[company].issued
 }
 
 // What each change does. Each of these gives the whole group, so nothing else can have changed.
@@ -204,10 +243,11 @@ pub spec fn Group.is_after_adding(
   name: Str,
   issued: Int,
   profit: Int,
+  terms: Terms,
 ) -> Bool {
   last = before.size()
   @size() == last + 1
-    and @companies[last].has_details(name, issued, profit)
+    and @companies[last].has_details(name, issued, profit, terms)
     and (every at in 0..=last { @held(at, last) == 0 and @held(last, at) == 0 })
     and every at, company in before.companies {
       @companies[at].is_like(company)
@@ -222,11 +262,12 @@ pub spec fn Group.is_after_amending(
   name: Str,
   issued: Int,
   profit: Int,
+  terms: Terms,
 ) -> Bool {
   @size() == before.size() and every at, company in before.companies {
     @companies[at].held_by == company.held_by
       and if at == amended {
-        @companies[at].has_details(name, issued, profit)
+        @companies[at].has_details(name, issued, profit, terms)
       } else {
         @companies[at].is_like(company)
       }
@@ -268,9 +309,9 @@ pub spec fn Group.has_the_companies_of(self, other: Group) -> Bool {
 }
 
 pub spec fn Company.is_like(self, other: Company) -> Bool {
-  @has_details(other.name, other.issued, other.profit)
+  @has_details(other.name, other.issued, other.profit, other.terms)
 }
 
-pub spec fn Company.has_details(self, name: Str, issued: Int, profit: Int) -> Bool {
-  @name == name and @issued == issued and @profit == profit
+pub spec fn Company.has_details(self, name: Str, issued: Int, profit: Int, terms: Terms) -> Bool {
+  @name == name and @issued == issued and @profit == profit and @terms == terms
 }

@@ -1,9 +1,9 @@
 import json
-import ./helpers { Sketch, group_of }
+import ./helpers { Sketch, group_of, priced_group, with_drawn_terms, with_terms }
 
 test "holdings may add up to the issued shares, and no more" {
   var group = group_of(3, [(0, 2, 60)])
-  expect group.hold(1, 2, 41) fails Refusal.more_than_issued(40)
+  expect group.hold(1, 2, 41) fails Refusal.more_than_issued(40, 0)
   group.hold(1, 2, 40)
   expect group.companies[2].outside_shares() == 0
 }
@@ -23,8 +23,8 @@ test "a company can't hold itself" {
 
 test "issued shares can't fall below those that are held" {
   var group = group_of(3, [(0, 2, 60), (1, 2, 10)])
-  expect group.amend(2, "C", 69, 0) fails Refusal.fewer_than_held(70)
-  group.amend(2, "C", 70, -5)
+  expect group.amend(2, "C", 69, 0, Terms {}) fails Refusal.fewer_than_held(70, 0)
+  group.amend(2, "C", 70, -5, Terms {})
   expect group.companies[2] == Company { name: "C", issued: 70, profit: -5, held_by: [60, 10, 0] }
 }
 
@@ -33,8 +33,8 @@ test "each company has a name of its own" {
   expect group.add(" ", 1, 0) fails Refusal.name_is_blank
   expect group.add("x".repeat(41), 1, 0) fails Refusal.name_is_too_long
   expect group.add("a", 1, 0) fails Refusal.name_is_taken
-  expect group.amend(1, "Ａ", 100, 0) fails Refusal.name_is_taken
-  group.amend(1, "b", 100, 0)
+  expect group.amend(1, "Ａ", 100, 0, Terms {}) fails Refusal.name_is_taken
+  group.amend(1, "b", 100, 0, Terms {})
   group.add("商".repeat(40), 1, 0)
 }
 
@@ -58,5 +58,46 @@ test "a saved group that breaks the rules isn't read" {
   saved = json.encode(group_of(2, [(0, 1, 60)]))
   for damaged in ["[101,0]", "[60,1]", "[60]", "[-1,0]"] {
     expect json.try_decode<Group>(saved.replace("[60,0]", damaged)) is none
+  }
+}
+
+test "holdings and the shares not for sale may add up to those issued, and no more" {
+  var group = priced_group()
+  expect with_terms(group, 3, none, 3001) fails Refusal.more_than_outside(7000, 3000)
+  expect with_terms(group, 3, none, 3000).companies[3].shares_for_sale() == 0
+
+  group = with_terms(group, 3, none, 2500)
+  terms = copy group.companies[3].terms
+  expect group.amend(3, "T", 9499, 0, terms) fails Refusal.fewer_than_held(7000, 2500)
+  expect group.amend(3, "T", 6999, 0, Terms { not_for_sale: 1 }) fails Refusal.fewer_than_held(
+    7000,
+    1,
+  )
+  expect group.hold(0, 3, 3501) fails Refusal.more_than_issued(3500, 2500)
+  group.hold(0, 3, 3500)
+  group.hold(0, 3, 3000)
+  group.amend(3, "T", 9500, 0, terms)
+  expect group.add("New", 10, 0, Terms { not_for_sale: 11 }) fails Refusal.more_than_outside(0, 10)
+  group.add("New", 10, 0, Terms { not_for_sale: 10 })
+}
+
+test "a removed company's holdings are for sale" {
+  var group = with_terms(priced_group(), 3, none, 2500)
+  group.remove(2)
+  expect group.companies[2].shares_for_sale() == 2000
+}
+
+test "terms read back as they were saved" (sketch: Sketch, seed: u16) {
+  group = with_drawn_terms(sketch.group(), seed)
+  expect json.decode<Group>(json.encode(group)) == group
+}
+
+test "saved terms that break the rules aren't read" {
+  saved = json.encode(with_terms(group_of(2, [(0, 1, 60)]), 1, 777, 40))
+  expect json.try_decode<Group>(saved) is not none
+  for (good, damaged) in [
+    (":40", ":41"), (":40", ":-1"), (":777", ":0"), (":777", ":10000000001"),
+  ] {
+    expect json.try_decode<Group>(saved.replace(good, damaged)) is none
   }
 }

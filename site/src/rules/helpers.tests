@@ -1,6 +1,6 @@
 // Small groups for tests, whose companies are named A, B, C and so on.
 import random
-import ./group { Group, Issued, Shares }
+import ./group { Group, Issued, Price, Shares, Terms }
 
 pub fn letter(position: Size) -> Text { "{Char(u8(65 + position))}" }
 
@@ -9,6 +9,41 @@ pub fn group_of(size: Size, holdings: [(Size, Size, Shares)], issued: Issued = 1
   var group = Group()
   for position in 0..size { group.add(letter(position), issued, 1000) }
   for (owner, company, shares) in holdings { group.hold(owner, company, shares) }
+  group
+}
+
+pub fn with_terms(group: Group, at: Size, price: Price?, not_for_sale: Shares = 0) -> Group {
+  var changed = copy group
+  company = group.companies[at]
+  changed.amend(at, company.name, company.issued, company.profit, Terms { price, not_for_sale })
+  changed
+}
+
+// Most companies get a price, from so few that costs often tie, and some keep shares back.
+pub fn with_drawn_terms(group: Group, seed: Int) -> Group {
+  var dice = random.new(seed), changed = copy group
+  for at, company in group.companies {
+    not_for_sale = if dice.below(4) == 0 { dice.below(company.outside_shares() + 1) } else { 0 }
+    changed =
+      with_terms(changed, at, Price.of([0, 50, 50, 100, 150, 700][dice.below(6)]), not_for_sale)
+  }
+
+  changed
+}
+
+// P, H, K and T, in which the cheapest plan, the fewest shares and buying directly all differ.
+pub fn priced_group() -> Group {
+  var group = Group()
+  group.add("P", 1000, 100)
+  group.add("H", 1000, 200, Terms { price: 50_000_00 })
+  group.add("K", 100_000, -300, Terms { price: 20_00 })
+  group.add("T", 10_000, 5000, Terms { price: 1200_50 })
+  for (owner, company, shares) in [
+    (0, 1, 400), (0, 2, 45_000), (0, 3, 3000), (1, 3, 2500), (2, 3, 1500),
+  ] {
+    group.hold(owner, company, shares)
+  }
+
   group
 }
 

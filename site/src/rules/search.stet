@@ -12,7 +12,7 @@ const unreachable = 1 << 52
 
 // A company that isn't controlled yet. `held_by` has the shares of the other prospects, and `gap`
 // is how far the votes of the bloc, with the set that's being tried, are from a majority.
-data Prospect { company: Size, outside: Int, held_by: List<Int>, gap: Int }
+data Prospect { company: Size, for_sale: Int, held_by: List<Int>, gap: Int }
 
 // The cheapest way that's been found to win a set of prospects ends by buying `bought` of `last`.
 data Way { total: Int, last: Size = 0, bought: Int = 0 }
@@ -73,7 +73,7 @@ fn find_prospects(group: Group, parent: Size, target: Size) -> List<Prospect> {
     company = group.companies[at]
     Prospect {
       company: at,
-      outside: company.outside_shares(),
+      for_sale: company.shares_for_sale(),
       held_by: companies.map(owner => Int(company.held_by[owner])),
       gap: majority_of(company) - votes_in(company, control.bloc()),
     }
@@ -131,12 +131,14 @@ fn extend(edit ways: List<Way>, prospects: [Prospect], set: Int) {
   proved require 0 < prospects.size <= max_bits and ways.size == 2 * (1 << (prospects.size - 1))
   proved require 0 <= set < ways.size / 2 and can_be_followed(ways)
   claim can_be_followed(ways) and is_improved(old ways, ways, set)
-  claim every at, prospect in prospects { has_tried(ways, set, at, prospect.gap, prospect.outside) }
+  claim every at, prospect in prospects {
+    has_tried(ways, set, at, prospect.gap, prospect.for_sale)
+  }
 
   for at, prospect in prospects {
     proof adding_a_member(set, at, prospects.size - 1)
     larger = set | (1 << at)
-    if larger == set or prospect.gap > prospect.outside { continue }
+    if larger == set or prospect.gap > prospect.for_sale { continue }
     bought = max(prospect.gap, 0)
     total = ways[set].total + bought
     if total < ways[larger].total { ways[larger] = Way { total, last: at, bought } }

@@ -67,7 +67,7 @@ spec fn are_true_to(group: Group, target: Int, prospects: [Prospect]) -> Bool {
     and (every prospect in prospects { prospect.company < group.size() })
     and every prospect in prospects {
       company = group.companies[prospect.company]
-      prospect.outside == company.issued - company.held_by.sum()
+      prospect.for_sale == company.shares_for_sale()
         and prospect.held_by.size == prospects.size
         and every at, holder in prospects {
           prospect.held_by[at] == company.held_by[holder.company]
@@ -110,7 +110,7 @@ proof fn counting_up_moves_gaps(set: Int, start: [Prospect]) {
 // `prospects` are those of `start`, with the gaps that they have once the set is won.
 spec fn are_moved(prospects: [Prospect], start: [Prospect], set: Int) -> Bool {
   prospects.size == start.size and every at, first in start {
-    prospects[at].outside == first.outside
+    prospects[at].for_sale == first.for_sale
       and identical(prospects[at].held_by, first.held_by)
       and first.held_by.size == start.size
       and prospects[at].gap == gap_with(set, first)
@@ -118,9 +118,9 @@ spec fn are_moved(prospects: [Prospect], start: [Prospect], set: Int) -> Bool {
 }
 
 // The search has tried winning this set first, and then buying the gap in one more prospect.
-spec fn has_tried(ways: [Way], set: Int, at: Int, gap: Int, outside: Int) -> Bool {
+spec fn has_tried(ways: [Way], set: Int, at: Int, gap: Int, for_sale: Int) -> Bool {
   is_in(set, at)
-    or gap > outside
+    or gap > for_sale
     or 0 <= set
       and 0 <= at < max_bits
       and set + (1 << at) < ways.size
@@ -134,7 +134,7 @@ spec fn has_searched(ways: [Way], start: [Prospect], count: Int, least: Int) -> 
     and (every set in ways.size / 2..ways.size { ways[set].total >= least })
     and every set in 0..count {
       ways[set].total >= least or every at, prospect in start {
-        has_tried(ways, set, at, gap_with(set, prospect), prospect.outside)
+        has_tried(ways, set, at, gap_with(set, prospect), prospect.for_sale)
       }
     }
 }
@@ -262,7 +262,7 @@ proof fn follow(
 
   prove not won[next] and start[at].company == next
   adding_a_member(set, at, top)
-  prove gap_with(set, start[at]) <= bought_in(purchases, next) <= start[at].outside
+  prove gap_with(set, start[at]) <= bought_in(purchases, next) <= start[at].for_sale
   spec wider = won.with_item_at(next, true)
   prove still_to_buy(purchases, won) == still_to_buy(purchases, wider) + bought_in(purchases, next)
   prove still_to_buy(purchases, wider) >= 0 and bought_in(purchases, next) >= 0

@@ -1,6 +1,6 @@
 // A group, with the parent and the target that have been picked from it.
 import json { Json }
-import ./group { Group, Issued, Profit, Shares, max_companies, position_before }
+import ./group { Group, Issued, Profit, Shares, Terms, max_companies, position_before }
 import ./takeover { Purchase, after_buying, is_after_buying, is_for_sale }
 
 // Until there are two companies, the picks wait at the first two positions.
@@ -10,8 +10,8 @@ pub type Study { pub readonly group: Group, pub readonly parent: Size, pub reado
 pub Study is Json
 
 pub type Change =
-  | add_company(name: Text, issued: Issued, profit: Profit)
-  | amend_company(company: Size, name: Text, issued: Issued, profit: Profit)
+  | add_company(name: Text, issued: Issued, profit: Profit, terms: Terms)
+  | amend_company(company: Size, name: Text, issued: Issued, profit: Profit, terms: Terms)
   | remove_company(company: Size)
   | hold(owner: Size, company: Size, shares: Shares)
   | buy(List<Purchase>)
@@ -64,8 +64,9 @@ pub fn Study.after(self, change: Change) -> Study {
 
   var group = copy @group
   match change {
-    :add_company(name, issued, profit) => group.add(name, issued, profit)
-    :amend_company(company, name, issued, profit) => group.amend(company, name, issued, profit)
+    :add_company(name, issued, profit, terms) => group.add(name, issued, profit, terms)
+    :amend_company(company, name, issued, profit, terms) =>
+      group.amend(company, name, issued, profit, terms)
     :remove_company(company) => {
       group.remove(company)
       return Study(group, renumbered(@parent, company), renumbered(@target, company))
@@ -85,8 +86,9 @@ fn renumbered(position: Size, removed: Size) -> Size {
 
 spec fn Study.allows(self, change: Change) -> Bool {
   match change {
-    :add_company(name, _, _) => @group.can_add(name)
-    :amend_company(company, name, issued, _) => @group.can_amend(company, name, issued)
+    :add_company(name, issued, _, terms) => @group.can_add(name, issued, terms)
+    :amend_company(company, name, issued, _, terms) =>
+      @group.can_amend(company, name, issued, terms)
     :remove_company(_) => true
     :hold(owner, company, shares) => @group.can_hold(owner, company, shares)
     :buy(purchases) => is_for_sale(@group, @parent, purchases)
@@ -95,9 +97,10 @@ spec fn Study.allows(self, change: Change) -> Bool {
 
 spec fn Study.leads_to(self, after: Group, change: Change) -> Bool {
   match change {
-    :add_company(name, issued, profit) => after.is_after_adding(@group, name, issued, profit)
-    :amend_company(company, name, issued, profit) =>
-      after.is_after_amending(@group, company, name, issued, profit)
+    :add_company(name, issued, profit, terms) =>
+      after.is_after_adding(@group, name, issued, profit, terms)
+    :amend_company(company, name, issued, profit, terms) =>
+      after.is_after_amending(@group, company, name, issued, profit, terms)
     :remove_company(company) => after.is_after_removing(@group, company)
     :hold(owner, company, shares) => after.is_after_holding(@group, owner, company, shares)
     :buy(purchases) => is_after_buying(@group, after, @parent, purchases)

@@ -1,13 +1,13 @@
 // Works backward from control to the outside shares that a parent has to buy.
 import ./control { majority_of, trace, votes_in }
-import ./group { Group, Refusal, Shares }
+import ./group { Group, Shares }
 import ./search
 import ./takeover_proof { buying_is_traced, gives_control, more_never_hurts }
 
 pub data Purchase { company: Size, shares: Shares }
 
 // How many more of the target's own shares would give the parent control. There may not be that
-// many left outside.
+// many for sale.
 pub fn shortfall(group: Group, parent: Size, target: Size) -> Int {
   require parent < group.size() and target < group.size()
   claim result >= 0 and (result == 0) == trace(group, parent).has(target)
@@ -19,8 +19,7 @@ pub fn shortfall(group: Group, parent: Size, target: Size) -> Int {
   majority_of(company) - votes_in(company, control.bloc())
 }
 
-// The fewest of the target's own shares that give control. Returns none if the outsiders have too
-// few.
+// The fewest of the target's own shares that give control. Returns none if too few are for sale.
 pub fn direct_plan(group: Group, parent: Size, target: Size) -> List<Purchase>? {
   require parent < group.size() and target < group.size()
   claim if result is some(plan) {
@@ -37,11 +36,11 @@ pub fn direct_plan(group: Group, parent: Size, target: Size) -> List<Purchase>? 
 
   needed = shortfall(group, parent, target)
   if needed == 0 { return [] }
-  if needed > group.companies[target].outside_shares() { return none }
+  if needed > group.companies[target].shares_for_sale() { return none }
   [Purchase { company: target, shares: needed }]
 }
 
-// Fails if the outsiders don't have that many shares.
+// Fails if that many shares aren't for sale.
 pub fn after_buying(group: Group, parent: Size, purchases: [Purchase]) -> Group {
   require parent < group.size() and purchases.all(purchase => purchase.company < group.size())
   claim succeeds == is_for_sale(group, parent, purchases)
@@ -59,7 +58,7 @@ pub fn after_buying(group: Group, parent: Size, purchases: [Purchase]) -> Group 
     }
 
     shares = Shares.of(after.held(parent, purchase.company) + purchase.shares)
-      else fail Refusal.more_than_issued(after.most_for(parent, purchase.company))
+      else fail after.refusal_of_more(parent, purchase.company)
     after.hold(parent, purchase.company, shares)
   }
 
@@ -69,7 +68,7 @@ pub fn after_buying(group: Group, parent: Size, purchases: [Purchase]) -> Group 
 
 // The purchases that give control with the fewest shares in all, in the order in which they take
 // effect. Winning one of the target's holders brings its votes too, so they may be in any company.
-// Returns none if even every outside share wouldn't be enough.
+// Returns none if even every share that's for sale wouldn't be enough.
 pub fn smallest_plan(group: Group, parent: Size, target: Size) -> List<Purchase>? {
   require parent < group.size() and target < group.size()
   claim if result is some(plan) { gives_control(group, parent, target, plan) }
@@ -88,7 +87,7 @@ pub fn smallest_plan(group: Group, parent: Size, target: Size) -> List<Purchase>
     every purchases: List<Purchase> { not gives_control(group, parent, target, purchases) }
   }
 
-  everything = every_outside_share(group, parent)
+  everything = every_share_for_sale(group, parent)
 
   // If buying everything doesn't give control, then nothing does.
   proof more_never_hurts(group, parent, target, everything)
@@ -118,21 +117,21 @@ fn wins(group: Group, parent: Size, target: Size, plan: [Purchase]) -> Bool {
   trace(after, parent).has(target)
 }
 
-fn every_outside_share(group: Group, parent: Size) -> List<Purchase> {
+fn every_share_for_sale(group: Group, parent: Size) -> List<Purchase> {
   claim is_for_sale(group, parent, result)
   claim every at, company in group.companies {
-    at == parent or company.held_by.sum() + bought_in(result, at) == company.issued
+    at == parent or bought_in(result, at) == company.shares_for_sale()
   }
 
   var purchases = List<Purchase>()
   for next, company in group.companies {
     invariant every at, each in group.companies {
       bought_in(purchases, at)
-        == if at < next and at != parent { each.issued - each.held_by.sum() } else { 0 }
+        == if at < next and at != parent { each.shares_for_sale() } else { 0 }
     }
 
     if next != parent {
-      purchases.push(Purchase { company: next, shares: company.outside_shares() })
+      purchases.push(Purchase { company: next, shares: company.shares_for_sale() })
     }
   }
 
@@ -147,13 +146,14 @@ pub spec fn bought_in(purchases: [Purchase], company: Int) -> Int {
   purchases.sum(purchase => if purchase.company == company { purchase.shares } else { 0 })
 }
 
-// Only outsiders sell, and a company can't hold itself.
+// Only outsiders sell, and they keep the shares that are not for sale. A company can't hold itself.
 pub spec fn is_for_sale(group: Group, parent: Int, purchases: [Purchase]) -> Bool {
   (every purchase in purchases {
     purchase.company < group.size() and purchase.company != parent
   })
     and every at, company in group.companies {
-      company.held_by.sum() + bought_in(purchases, at) <= company.issued
+      company.held_by.sum() + bought_in(purchases, at) + company.terms.not_for_sale
+        <= company.issued
     }
 }
 

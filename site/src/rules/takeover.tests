@@ -1,5 +1,5 @@
-import ./group { max_companies, max_shares }
-import ./helpers { Position, Sketch, group_of, web_of }
+import ./group { Refusal, max_companies, max_shares }
+import ./helpers { Position, Sketch, group_of, web_of, with_drawn_terms, with_terms }
 
 fn plan_for(group: Group, target: Size) -> List<(Size, Shares)>? {
   smallest_plan(group, 0, target).map(plan => plan.map(it => (it.company, it.shares)))
@@ -16,10 +16,10 @@ test "purchases add to what the parent holds, up to the last outside share" {
   expect after_buying(group, 1, twice) == group_of(3, [(1, 2, 40), (0, 2, 60)])
   expect after_buying(group, 1, [
     Purchase { company: 2, shares: 31 },
-  ]) fails Refusal.more_than_issued(40)
+  ]) fails Refusal.more_than_issued(40, 0)
   expect after_buying(group, 1, [
     Purchase { company: 2, shares: max_shares },
-  ]) fails Refusal.more_than_issued(40)
+  ]) fails Refusal.more_than_issued(40, 0)
 }
 
 test "there's nothing to buy for a company that's controlled" {
@@ -42,6 +42,19 @@ test "a target with too few outside shares is won through its holder" {
 
 test "companies that hold half of each other can't be won" {
   expect plan_for(group_of(3, [(1, 2, 50), (2, 1, 50)]), 2) is none
+}
+
+test "no plan buys a share that isn't for sale" {
+  group = group_of(3, [(0, 1, 20), (0, 2, 50), (1, 2, 10)])
+  expect plan_for(with_terms(group, 2, none, 39), 2) == some([(2, 1)])
+
+  locked = with_terms(group, 2, none, 40)
+  expect direct_plan(locked, 0, 2) is none
+  expect after_buying(locked, 0, [
+    Purchase { company: 2, shares: 1 },
+  ]) fails Refusal.more_than_issued(50, 40)
+  expect plan_for(with_terms(locked, 1, none, 49), 2) == some([(1, 31)])
+  expect plan_for(with_terms(locked, 1, none, 50), 2) is none
 }
 
 test "the largest search ends, where the target needs most of eighteen holders" {
@@ -75,14 +88,15 @@ fn controlled_after(group: Group, parent: Size, bought: [Int]) -> List<Bool> {
   won
 }
 
-// Tries every number of outside shares in every other company, and gives the fewest for each
+// Tries every number of the shares for sale in every other company, and gives the fewest for each
 // target.
 fn fewest_by_trying_all(group: Group, parent: Size) -> List<Int?> {
   var fewest = List<Int?>.filled(group.size(), none), bought = List.filled(group.size(), 0)
   for_sale = List.filled_by(group.size(), at => if at == parent {
     0
   } else {
-    group.companies[at].issued - group.companies[at].held_by.sum()
+    company = group.companies[at]
+    company.issued - company.held_by.sum() - company.terms.not_for_sale
   })
 
   loop {
@@ -133,6 +147,14 @@ test "nor does one in a web of up to ten companies, whichever is the parent" {
   // These webs have to be hard enough to tell something.
   expect plans.count(plan => plan is none) >= 100
   expect plans.count(plan => (plan?.size else 0) >= 4) >= 100
+}
+
+test "nor does one where some shares aren't for sale" {
+  set_time_limit(120s)
+  for seed in 0..200 {
+    group = with_drawn_terms(web_of(2 + seed % 8, seed), seed)
+    for parent in group.positions() { _ = expect_fewest(group, parent) }
+  }
 }
 
 test "in the largest groups, the order of the companies makes no difference to the fewest" (

@@ -47,7 +47,7 @@ pub proof fn shortfall_is_exact(group: Group, parent: Size, target: Size, bought
   spec direct = [Purchase { company: target, shares: bought }]
   claim gives_control(group, parent, target, direct)
     == (target != parent
-      and shortfall(group, parent, target) <= bought <= group.companies[target].outside_shares())
+      and shortfall(group, parent, target) <= bought <= group.companies[target].shares_for_sale())
   claim if after_buying(group, parent, direct) returns after {
     trace(after, parent).has(target) == (bought >= shortfall(group, parent, target))
   }

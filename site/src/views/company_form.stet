@@ -2,7 +2,7 @@
 import widgets/dialog
 import ../desk
 import ../rules/entry
-import ../rules/group { Company }
+import ../rules/group { Company, Terms }
 import ../words
 
 // `position` and `company` are none for a new company.
@@ -18,9 +18,10 @@ pub view CompanyForm(position: Size?, company: Company?) {
     @problem = words.unreadable_profit
     own_profit = entry.read_profit(@profit) else return
 
+    terms = company?.terms else Terms {}
     desk.apply(match position {
-      some(at) => :amend_company(at, @name.trim(), issued_shares, own_profit)
-      none => :add_company(@name.trim(), issued_shares, own_profit)
+      some(at) => :amend_company(at, @name.trim(), issued_shares, own_profit, terms)
+      none => :add_company(@name.trim(), issued_shares, own_profit, terms)
     }) catch refusal {
       @problem = words.refusal(refusal)
     }
