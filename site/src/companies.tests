@@ -7,12 +7,12 @@ with test_tabs
 test "the table has each company's figures, and the parent's whole profit" {
   tab = open_tab("/")
   expect tab.texts(css(".companies tbody tr")) == [
-    "Kaiyo Trading 200,000,000 196,000,000 ¥48,000m ¥48,000m — — Parent",
-    "Hokuto Steel 40,000,000 18,000,000 ¥12,400m ¥6,820m 55% 55% Controlled",
-    "Minato Shipping 25,000,000 11,000,000 ¥8,600m ¥4,404m 51.2% 46% Minority",
-    "Sakura Foods 8,000,000 4,000,000 −¥900m −¥450m 50% 50% Exactly half",
-    "Kita Mining 10,000,000 4,800,000 ¥3,200m ¥915m 28.6% 52% Controlled",
-    "Tsubame Motors 60,000,000 10,200,000 ¥21,000m ¥10,929m 52.04% 38% Minority",
+    "Kaiyo Trading 200,000,000 196,000,000 0 — ¥48,000m ¥48,000m — — Parent",
+    "Hokuto Steel 40,000,000 18,000,000 0 — ¥12,400m ¥6,820m 55% 55% Controlled",
+    "Minato Shipping 25,000,000 11,000,000 0 — ¥8,600m ¥4,404m 51.2% 46% Minority",
+    "Sakura Foods 8,000,000 4,000,000 0 — −¥900m −¥450m 50% 50% Exactly half",
+    "Kita Mining 10,000,000 4,800,000 0 — ¥3,200m ¥915m 28.6% 52% Controlled",
+    "Tsubame Motors 60,000,000 10,200,000 0 — ¥21,000m ¥10,929m 52.04% 38% Minority",
   ]
   expect tab.texts(css(".sum b")) == ["¥70,618m"]
   expect tab.attribute(css("tr:nth-child(5) circle.profit"), "cx") == "45.76"

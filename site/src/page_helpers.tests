@@ -33,3 +33,17 @@ pub fn add_company(tab: BrowserTab, name: Str, issued: Str, profit: Str) {
 }
 
 pub fn problems(tab: BrowserTab) -> List<Text> { tab.texts(css("dialog .alert")) }
+
+pub fn edit_company(tab: BrowserTab, name: Str, field: Str, text: Str) {
+  tab.click("Edit {name}")
+  tab.type(field, text)
+  tab.click("Save")
+}
+
+pub fn set_price(tab: BrowserTab, name: Str, text: Str) {
+  edit_company(tab, name, "Share price, in yen", text)
+}
+
+pub fn set_not_for_sale(tab: BrowserTab, name: Str, text: Str) {
+  edit_company(tab, name, "Not for sale", text)
+}

@@ -85,9 +85,10 @@ test "the answers and the cards are those of the report" {
 fn row_for(report: Report, standing: Standing) -> Text {
   company = standing.company
   outside = company.issued - company.held_by.sum()
+  price = company.terms.price.map(sen => words.cost(sen)) else "—"
   earned =
     standing.share.map(share => words.yen(share.times(Fraction(company.profit)).rounded())) else "—"
-  start = "{company.name} {company.issued} {outside} {words.yen(company.profit)} {earned}"
+  start = "{company.name} {company.issued} {outside} {company.terms.not_for_sale} {price} {words.yen(company.profit)} {earned}"
   if standing.position == report.parent.position { return "{start} — — Parent" }
 
   grip = if has_majority(standing) {

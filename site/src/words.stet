@@ -1,11 +1,26 @@
 // How figures and findings are put into words.
 import ./rules/finding { finding_of }
 import ./rules/fraction { Fraction }
-import ./rules/group { Group, Refusal, max_companies, max_name_length }
+import ./rules/group { Company, Group, Refusal, max_companies, max_name_length }
 import ./rules/report { Report }
 
 pub fn yen(millions: Int) -> Text {
   if millions < 0 { "−¥{millions.abs().with_commas()}m" } else { "¥{millions.with_commas()}m" }
+}
+
+// An exact amount of yen, with two decimals only if it isn't whole.
+pub fn cost(sen: i128) -> Text { "¥{amount(sen)}" }
+
+pub fn amount(sen: i128) -> Text {
+  require sen >= 0
+
+  (whole, rest) = (with_commas(sen / 100), Int(sen % 100))
+  if rest == 0 { whole } else { "{whole}.{rest.zero_pad(2)}" }
+}
+
+fn with_commas(number: i128) -> Text {
+  if number < 1000 { return "{number}" }
+  "{with_commas(number / 1000)},{Int(number % 1000).zero_pad(3)}"
 }
 
 pub fn shares(count: Int) -> Text { counted(count, "share") }
@@ -16,7 +31,7 @@ fn counted(count: Int, noun: Str) -> Text {
   if count == 1 { "1 {noun}" } else { "{count.with_commas()} {noun}s" }
 }
 
-// Stands for a figure that an unsolvable group doesn't have.
+// Stands for a figure that an unsolvable group doesn't have, or a price that's unknown.
 pub const no_figure = "—"
 
 pub fn percent(share: Fraction?) -> Text { share?.percent() else no_figure }
@@ -27,10 +42,22 @@ pub fn names(group: Group, companies: [Size]) -> Text {
   "{listed[..listed.size - 1].join(", ")} and {last}"
 }
 
+// The count of a company's outside shares, and of those for sale if that's fewer.
+pub fn outside(company: Company) -> Text {
+  count = company.outside_shares().with_commas()
+  if company.terms.not_for_sale == 0 { return count }
+  "{count}, with {company.shares_for_sale().with_commas()} for sale"
+}
+
 pub const unreadable_issued = "Issued shares have to be a whole number, from 1 to a trillion."
 
 pub const unreadable_profit =
   "Profit has to be a whole number of millions, up to a billion of them."
+
+pub const unreadable_price = "A share price has to be from 0.01 to 100,000,000 yen, with two decimals at most. Leave it blank if it’s unknown."
+
+pub const unreadable_not_for_sale =
+  "Those not for sale have to be a whole number of shares, or a percentage up to 100%."
 
 pub const unreadable_holding = "Type a whole number of shares, or a percentage such as 25%."
 

@@ -1,8 +1,11 @@
-import ./rules/group { Profit, Shares, Terms }
+import ./rules/entry
+import ./rules/group { Price, Profit, Shares, Terms }
 import ./rules/helpers { group_of, web_of }
 import ./rules/study { Study }
 
 expect yen(-1200) == "−¥1,200m" and yen(0) == "¥0m"
+expect cost(1) == "¥0.01" and cost(100_020_00) == "¥100,020" and cost(701_470_50) == "¥701,470.50"
+expect cost(i128(500_000_000_001) * 99_999_999_99) == "¥49,999,999,995,099,999,999.99"
 expect shares(1) == "1 share" and votes(1000) == "1,000 votes"
 expect names(group_of(3, []), [1]) == "B"
 expect names(group_of(3, []), [0, 1, 2]) == "A, B and C"
@@ -55,4 +58,8 @@ test "no finding speaks of profit for a target with a loss, or of a loss for any
     wrong = if report.target.company.profit < 0 { ["earn", "profit"] } else { ["bear", "loss"] }
     expect not wrong.any(word => finding(report).contains(word))
   }
+}
+
+test "a price reads back as the form shows it" (price: Price) {
+  expect entry.read_price(amount(price)) == price
 }

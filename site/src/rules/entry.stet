@@ -1,6 +1,6 @@
 // Reads numbers as an analyst would type them, including from a Japanese keyboard.
 import unicode
-import ./group { Issued, Profit, Shares }
+import ./group { Issued, Price, Profit, Shares, max_price }
 
 type Percent = Decimal(6)
 
@@ -23,6 +23,15 @@ pub fn read_profit(text: Str) -> Profit? {
   }
 
   Profit.of(try read_whole(typed))
+}
+
+// Reads yen, with two decimals at most.
+pub fn read_price(text: Str) -> Price? {
+  typed = plain(text)
+  (before_point, after_point) = typed.cut('.')
+  (yen, decimals) = (try read_whole(before_point), after_point else "0")
+  if yen > max_price / 100 or decimals.size is not 1..=2 { return none }
+  Price.of(100 * yen + try decimals.pad_end(2, '0').parse_digits(10))
 }
 
 // Reads a number of shares, or a percentage of those issued, which is rounded down to whole shares.
@@ -69,6 +78,9 @@ pub fn read_filed_holding(text: Str, issued: Issued) -> Shares? fails BetweenSha
 
   shares
 }
+
+// A Japanese keyboard's wide space is a blank too.
+pub fn is_blank(text: Str) -> Bool { plain(text).is_empty() }
 
 fn percent_in(text: Str) -> Percent? { Percent.read((try plain(text).strip_suffix("%")).trim()) }
 

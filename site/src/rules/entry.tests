@@ -41,3 +41,21 @@ test "a percentage with too many decimals is refused, and isn't rounded up" {
   expect read_holding("49.999999%", 1_000_000_000) == 499_999_990
   expect read_holding("49.9999999%", 1_000_000_000) is none
 }
+
+test "a price is from a sen to a hundred million yen, with two decimals at most" {
+  for (text, sen) in [
+    ("0.01", 1), ("20", 20_00), ("1,200.5", 1200_50), (" １２００．０５ ", 1200_05),
+    ("100,000,000.00", 100_000_000_00),
+  ] {
+    expect read_price(text) == sen
+  }
+
+  for text in [
+    "", "0", "0.00", "-5", "−5", "1.234", "1.500", "100,000,000.01", "1,5", "1.", "1.-5", "1.2.3",
+    "5%",
+  ] {
+    expect read_price(text) is none
+  }
+
+  expect read_price("9".repeat(18)) is none
+}

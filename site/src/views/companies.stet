@@ -13,6 +13,8 @@ data Row {
   name: Text,
   issued: Int,
   outside: Int,
+  not_for_sale: Int,
+  price: Int?,
   profit: Int,
   share: F64?,
   votes: F64?,
@@ -25,6 +27,8 @@ live columns = [
   column("name", "Company"),
   column("issued", "Issued shares"),
   column("outside", "Held outside"),
+  column("not_for_sale", "Not for sale"),
+  column("price", "Share price"),
   column("profit", "Own profit"),
   column("earnings", "Parent’s part"),
   column("share", "Profit share"),
@@ -42,6 +46,8 @@ live rows = List.filled_by(desk.group.size(), position => {
     name: company.name,
     issued: company.issued,
     outside: company.outside_shares(),
+    not_for_sale: company.terms.not_for_sale,
+    price: company.terms.price,
     profit: company.profit,
     share: standing?.share?.to_float(),
     votes: standing?.vote_share().to_float(),
@@ -95,6 +101,8 @@ view Cell(row: Row, field: Str) {
     "name" => <b>{row.name}</b>
     "issued" => "{row.issued.with_commas()}"
     "outside" => "{row.outside.with_commas()}"
+    "not_for_sale" => "{row.not_for_sale.with_commas()}"
+    "price" => "{row.price.map(sen => words.cost(sen)) else words.no_figure}"
     "profit" => "{words.yen(row.profit)}"
     "earnings" => "{row.earnings.map(words.yen) else words.no_figure}"
     "share" => <b class="profit">{words.percent(standing?.share)}</b>

@@ -2,7 +2,7 @@
 import widgets/dialog
 import ../desk
 import ../rules/entry
-import ../rules/group { Company, Terms }
+import ../rules/group { Company, Shares, Terms }
 import ../words
 
 // `position` and `company` are none for a new company.
@@ -10,6 +10,8 @@ pub view CompanyForm(position: Size?, company: Company?) {
   var name: Text = company?.name else ""
   var issued = company?.issued.with_commas() else ""
   var profit = company?.profit.with_commas() else ""
+  var price = company?.terms.price.map(sen => words.amount(sen)) else ""
+  var not_for_sale = blank_if_none(company?.terms.not_for_sale else 0)
   var problem: Text? = none
 
   fn submit() {
@@ -17,8 +19,17 @@ pub view CompanyForm(position: Size?, company: Company?) {
     issued_shares = entry.read_issued(@issued) else return
     @problem = words.unreadable_profit
     own_profit = entry.read_profit(@profit) else return
+    var terms = Terms {}
+    if not entry.is_blank(@price) {
+      @problem = words.unreadable_price
+      terms.price = entry.read_price(@price) else return
+    }
 
-    terms = company?.terms else Terms {}
+    if not entry.is_blank(@not_for_sale) {
+      @problem = words.unreadable_not_for_sale
+      terms.not_for_sale = entry.read_holding(@not_for_sale, issued_shares) else return
+    }
+
     desk.apply(match position {
       some(at) => :amend_company(at, @name.trim(), issued_shares, own_profit, terms)
       none => :add_company(@name.trim(), issued_shares, own_profit, terms)
@@ -43,6 +54,26 @@ pub view CompanyForm(position: Size?, company: Company?) {
         <input aria-label="Own profit, in millions of yen" placeholder="0" value={edit @profit}/>
         <small>"Leave out what it earns from the others. A loss is negative."</small>
       </label>
+      <label>
+        "Share price, in yen"
+        <input
+          aria-label="Share price, in yen"
+          inputmode="decimal"
+          placeholder="Unknown"
+          value={edit @price}
+        />
+      </label>
+      <label>
+        "Not for sale"
+        <input aria-label="Not for sale" placeholder="None" value={edit @not_for_sale}/>
+        <small class="kept">
+          if count_of(@not_for_sale, @issued) is some(count) {
+            "That’s {words.shares(count)} that can’t be bought."
+          } else {
+            "Outside shares that can’t be bought: 1,500 or 25%."
+          }
+        </small>
+      </label>
       if @problem is some(message) { <p class="alert danger" role="alert">{message}</p> }
       <footer>
         if position is some(at) {
@@ -55,4 +86,13 @@ pub view CompanyForm(position: Size?, company: Company?) {
       </footer>
     </form>
   </dialog.AlertDialog>
+}
+
+fn blank_if_none(count: Int) -> Text {
+  if count == 0 { "" } else { count.with_commas() }
+}
+
+// A percentage is rounded down, so the form shows what it comes to.
+fn count_of(typed: Str, issued: Str) -> Shares? {
+  entry.read_holding(typed, try entry.read_issued(issued))
 }
