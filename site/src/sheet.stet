@@ -1,11 +1,13 @@
 // A group as a spreadsheet, with a row for each company and a column for each owner.
 import csv
 import ./rules/entry
-import ./rules/group { Group }
+import ./rules/group { Group, Issued, Shares, Terms }
 import ./words
 
 const headings: List<Text> = ["Company", "Issued shares", "Own profit (millions of yen)"]
 const short_headings: List<List<Text>> = [[], ["Issued"], ["Own profit", "Profit"]]
+const price_heading = "Share price (yen)"
+const not_for_sale_heading = "Not for sale"
 const owner_prefix = "Held by "
 
 // Excel needs this to read the file as UTF-8.
@@ -13,22 +15,34 @@ const byte_order_mark = "\u{feff}"
 
 pub data BadSheet { message: Text }
 
+// What a column after the first three holds.
+type Column = price | not_for_sale | held_by(owner: Size) | no_heading
+
 pub fn write(group: Group) -> Text {
   // As words, counts of 12 digits or more get a ' in front, without which Excel would round them.
-  formats: List<csv.ColumnFormat> = [:words, :words, :general]
+  formats: List<csv.ColumnFormat> = [:words, :words, :general, :general, :words]
   var out = csv.Writer.for_people(',', formats + List.filled(group.size(), csv.ColumnFormat.words))
-  out.write_row(headings + group.companies.map(company => "{owner_prefix}{company.name}"))
+  owners = group.companies.map(company => "{owner_prefix}{company.name}")
+  out.write_row(headings + [price_heading, not_for_sale_heading] + owners)
   for company in group.companies {
-    figures: List<Text> = [company.name, "{company.issued}", "{company.profit}"]
-    out.write_row(
-      figures + company.held_by.map(shares => if shares == 0 { "" } else { "{shares}" })
-    )
+    figures: List<Text> = [
+      company.name,
+      "{company.issued}",
+      "{company.profit}",
+      company.terms.price.map(sen => words.amount(sen).replace(",", "")) else "",
+      cell_for(company.terms.not_for_sale),
+    ]
+    out.write_row(figures + company.held_by.map(cell_for))
   }
 
   byte_order_mark + out.take_text()
 }
 
-// The owners' columns may be in any order, and a company that owns nothing needs none.
+fn cell_for(shares: Shares) -> Text {
+  if shares == 0 { "" } else { "{shares}" }
+}
+
+// The columns after the first three may be in any order, and one that would be blank isn't needed.
 pub fn read_group(text: Str) -> Group fails BadSheet {
   rows = rows_of(text)
   header = rows.first() else fail BadSheet { message: "It’s empty." }
@@ -40,9 +54,11 @@ pub fn read_group(text: Str) -> Group fails BadSheet {
 
   var group = Group()
   for row in rows[1..] { add_company(edit group, row) }
-  owners = owners_in(group, header[headings.size..])
+  columns = columns_in(group, header[headings.size..])
   for company, row in rows[1..] {
-    add_holdings(edit group, company, owners, row[headings.size..])
+    // The holdings go first, so that too many shares not for sale are blamed on their own cell.
+    add_holdings(edit group, company, columns, row[headings.size..])
+    add_terms(edit group, company, columns, row[headings.size..])
   }
 
   group
@@ -89,35 +105,77 @@ fn add_company(edit group: Group, row: [Text]) {
   group.add(name, issued, profit) catch refusal { fail about(name, words.refusal(refusal)) }
 }
 
-// A column with no heading has no owner.
-fn owners_in(group: Group, header: [Text]) -> List<Size?> {
-  var owners = List<Size?>()
+fn columns_in(group: Group, header: [Text]) -> List<Column> {
+  var columns = List<Column>()
   for heading in header {
-    name = Text(heading.strip_prefix(owner_prefix) else heading)
-    owner = group.find(name)
-    if owner is none and not heading.is_blank() { fail about(name, "It has a column, but no row.") }
-    if owner is not none and owners.has(owner) { fail about(name, "It has two columns.") }
-    owners.push(owner)
+    name = owner_name(heading)
+    column =
+      column_for(group, heading, header) else fail about(name, "It has a column, but no row.")
+    if column != :no_heading and columns.has(column) { fail about(name, "It has two columns.") }
+    columns.push(column)
   }
 
-  owners
+  columns
 }
 
-fn add_holdings(edit group: Group, company: Size, owners: [Size?], cells: [Text]) {
-  name = Text(group.name(company))
-  for column, cell in cells {
-    if cell.is_blank() { continue }
-    some(some(owner)) =
-      owners.get(column) else fail about(name, "One of its holdings has no owner above it.")
-    place = "{group.name(owner)}’s holding in {name}"
-    found = entry.read_filed_holding(cell, group.companies[company].issued) catch between {
-      fail about(place, words.between_shares(between.below))
-    }
+fn owner_name(heading: Str) -> Text { heading.strip_prefix(owner_prefix) else heading }
 
-    shares = found else fail about(place, words.unreadable_holding)
+fn column_for(group: Group, heading: Str, header: [Text]) -> Column? {
+  if heading.is_blank() { return :no_heading }
+  owner = group.find(owner_name(heading))
+
+  // An owner's name can be its whole heading, even if it's "Not for sale", unless it has another.
+  if owner is none
+      or header.any(it => it.starts_with(owner_prefix) and group.find(owner_name(it)) == owner) {
+    if heading.trim().equals_no_case_ascii(price_heading) { return :price }
+    if heading.trim().equals_no_case_ascii(not_for_sale_heading) { return :not_for_sale }
+  }
+
+  :held_by(try owner)
+}
+
+fn add_holdings(edit group: Group, company: Size, columns: [Column], cells: [Text]) {
+  name = Text(group.name(company))
+  for at, cell in cells {
+    column = columns.get(at) else Column.no_heading
+    if cell.is_blank() or column is :price | :not_for_sale { continue }
+    :held_by(owner) = column else fail about(name, "One of its holdings has no owner above it.")
+    place = "{group.name(owner)}’s holding in {name}"
+    shares = shares_in(cell, group.companies[company].issued, place)
     if shares == 0 { continue }
     group.hold(owner, company, shares) catch refusal { fail about(place, words.refusal(refusal)) }
   }
+}
+
+fn add_terms(edit group: Group, position: Size, columns: [Column], cells: [Text]) {
+  company = copy group.companies[position]
+  var terms = Terms {}
+  if filled_cell(:price, columns, cells) is some(cell) {
+    terms.price = entry.read_price(cell)
+      else fail about("{company.name}, {price_heading}", words.unreadable_price)
+  }
+
+  place = "{company.name}, {not_for_sale_heading}"
+  if filled_cell(:not_for_sale, columns, cells) is some(cell) {
+    terms.not_for_sale = shares_in(cell, company.issued, place)
+  }
+
+  group.amend(position, company.name, company.issued, company.profit, terms) catch refusal {
+    fail about(place, words.refusal(refusal))
+  }
+}
+
+fn filled_cell(column: Column, columns: [Column], cells: [Text]) -> Text? {
+  cell = try cells.get(try columns.find(column))
+  if entry.is_blank(cell) { none } else { cell }
+}
+
+fn shares_in(cell: Str, issued: Issued, place: Str) -> Shares {
+  found = entry.read_filed_holding(cell, issued) catch between {
+    fail about(place, words.between_shares(between.below))
+  }
+
+  found else fail about(place, words.unreadable_holding)
 }
 
 fn about(place: Str, problem: Str) -> BadSheet {

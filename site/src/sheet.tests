@@ -1,6 +1,6 @@
 import ./rules/fraction { Fraction }
-import ./rules/group { Issued, Terms }
-import ./rules/helpers { Sketch, group_of }
+import ./rules/group { Price }
+import ./rules/helpers { Sketch, group_of, priced_group, with_drawn_terms, with_terms }
 
 const header = "Company,Issued,Profit"
 
@@ -135,7 +135,7 @@ test "whichever columns a sheet has, in any order, each figure is read by its he
 fn saved_by_excel(text: Str) -> Text {
   var out = csv.Writer.for_programs(',')
   for row in csv.rows(text, ',') catch _ { panic("it isn't CSV") } {
-    out.write_row(row.map(cell => if cell.size > 11 and cell.to_int() is not none {
+    out.write_row(row.map(cell => if cell.size > 11 and cell.to_float() is not none {
       "{cell.first_bytes(1)}.{cell[1..6]}E+{cell.size - 1}"
     } else {
       cell
@@ -148,7 +148,8 @@ fn saved_by_excel(text: Str) -> Text {
 test "figures of any length outlast being saved by Excel" {
   for digits in 0..=12 {
     var group = group_of(2, [(0, 1, 10.pow(digits) - 1), (1, 0, 1)], issued: 10.pow(digits))
-    group.amend(0, "A", 10.pow(digits), -(10.pow(min(digits, 9))), Terms {})
+    terms = Terms { price: Price.of(10.pow(digits) - 1), not_for_sale: 10.pow(digits) - 1 }
+    group.amend(0, "A", 10.pow(digits), -(10.pow(min(digits, 9))), terms)
     expect read_group(saved_by_excel(write(group))) == group
   }
 }
@@ -222,4 +223,85 @@ test "a percentage is opened just when whole shares say the same" (
       }
     }
   }
+}
+
+test "prices and shares not for sale read back as they were written" (
+  sketch: Sketch,
+  seed: u16,
+  price: Price,
+) {
+  group = with_terms(with_drawn_terms(sketch.group(), seed), 0, price)
+  expect read_group(write(group)) == group
+}
+
+test "they're written after the first three columns" {
+  rows = csv.rows(write(with_terms(priced_group(), 3, 1200_50, 2499)), ',')
+  expect rows.map(row => row.join(",")) == [
+    "Company,Issued shares,Own profit (millions of yen),Share price (yen),Not for sale,Held by P,Held by H,Held by K,Held by T",
+    "P,1000,100,,,,,,",
+    "H,1000,200,50000,,400,,,",
+    "K,100000,-300,20,,45000,,,",
+    "T,10000,5000,1200.50,2499,3000,2500,1500,",
+  ]
+}
+
+test "either or both are read, anywhere after the first three" {
+  columns = [("Share price (yen)", "12.5"), (" not for SALE", "25%"), ("A", "60"), ("", "")]
+  for choice in 0..4.pow(4) {
+    picked = Set.of(List.filled_by(4, at => choice / 4.pow(at) % 4))
+    var top = Text(header), row = "B,100,1000"
+    for at in picked {
+      top.add(",{columns[at].0}")
+      row.add(",{columns[at].1}")
+    }
+
+    held = group_of(2, [(0, 1, if picked.has(2) { 60 } else { 0 })])
+    expect read_group("{top}\nA,100,1000\n{row}") == with_terms(
+      held,
+      1,
+      if picked.has(0) { 12_50 } else { none },
+      if picked.has(1) { 25 } else { 0 },
+    )
+  }
+}
+
+test "a bad price or count is refused by its company and column" {
+  start = "{header},Not for sale,Share price (yen),A\nA,100,0\nB,100,0"
+  for price in ["0", "−5", "-5", "1.234", "\"100,000,000.01\""] {
+    expect problem_with("{start},,{price}") == "B, Share price (yen): {words.unreadable_price}"
+  }
+
+  for (cells, problem) in [
+    (
+      "50.4%",
+      "That’s between 50 and 51 shares, and rounding down would change it. Give the number of shares.",
+    ),
+    ("some", "Type a whole number of shares, or a percentage such as 25%."),
+    (
+      "41,,60",
+      "At most 40 shares can be not for sale, since the group holds 60 of the 100 issued.",
+    ),
+    (
+      "100.001%",
+      "At most 100 shares can be not for sale, since the group holds 0 of the 100 issued.",
+    ),
+  ] {
+    expect problem_with("{start},{cells}") == "B, Not for sale: {problem}"
+  }
+
+  expect problem_with("{header},Not for sale,Not for sale\nA,1,1")
+    == "Not for sale: It has two columns."
+}
+
+test "a company with the name of a new column keeps its holdings, in a new file or an older one" {
+  var group = group_of(1, [])
+  group.add(each("Not for sale", "Share price (yen)"), 100, 1000)
+  group.hold(1, 0, 60)
+  name = group.name(1)
+  for heading in [Text(name), "Held by {name}"] {
+    expect read_group("{header},{heading}\nA,100,1000,60\n{name},100,1000") == group
+  }
+
+  priced = with_terms(group, 0, 5, 7)
+  expect read_group(write(priced)) == priced
 }

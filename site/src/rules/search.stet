@@ -1,34 +1,38 @@
-// Finds the fewest shares that give a parent control. What a company costs to win depends only on
-// the set of companies that were won before it, so this works out the cheapest way to each set.
+// Finds the cheapest purchases that give a parent control, at any given rates. What a company costs
+// to win depends only on the set of companies that were won before it, so this works out the
+// cheapest way to each set.
 import graph
 import ./control { cast_by, majority_of, trace, votes_in }
 import ./group { Group }
-import ./takeover { Purchase, bought_in, total_bought }
+import ./takeover { Purchase, bought_in }
 import ./takeover_proof { gives_control, is_complete_with }
 
 part search_proof
 
-const unreachable = 1 << 52
+const unreachable: i128 = 1 << 126
+
+// What one share of a company counts for. A company that has no rate can't be bought.
+pub type Rate = i128 where it >= 0
 
 // A company that isn't controlled yet. `held_by` has the shares of the other prospects, and `gap`
 // is how far the votes of the bloc, with the set that's being tried, are from a majority.
-data Prospect { company: Size, for_sale: Int, held_by: List<Int>, gap: Int }
+data Prospect { company: Size, for_sale: Int, rate: Rate, held_by: List<Int>, gap: Int }
 
 // The cheapest way that's been found to win a set of prospects ends by buying `bought` of `last`.
-data Way { total: Int, last: Size = 0, bought: Int = 0 }
+data Way { total: i128, last: Size = 0, bought: Int = 0 }
 
 // The caller has to know that control can be won.
-pub fn fewest_shares(group: Group, parent: Size, target: Size) -> List<Purchase> {
-  require parent < group.size() and target < group.size()
+pub fn cheapest(group: Group, parent: Size, target: Size, rates: [Rate?]) -> List<Purchase> {
+  require parent < group.size() and target < group.size() and rates.size == group.size()
   claim every purchases: List<Purchase> {
-    if gives_control(group, parent, target, purchases) {
-      total_bought(result) <= total_bought(purchases)
+    if gives_control(group, parent, target, purchases) and are_rated(purchases, rates) {
+      charge(result, rates) <= charge(purchases, rates)
     }
   }
 
   claim if trace(group, parent) returns control and control.has(target) { result.is_empty() }
 
-  var prospects = find_prospects(group, parent, target)
+  var prospects = find_prospects(group, parent, target, rates)
   if prospects.is_empty() { return [] }
   spec start = prospects
 
@@ -40,7 +44,7 @@ pub fn fewest_shares(group: Group, parent: Size, target: Size) -> List<Purchase>
   for set in 0..target_bit {
     invariant ways.size == 2 * target_bit
       and target_bit <= best < ways.size
-      and can_be_followed(ways)
+      and can_be_followed(ways, start)
     invariant are_moved(prospects, start, max(set - 1, 0))
     invariant has_searched(ways, start, set, ways[best].total)
 
@@ -55,15 +59,16 @@ pub fn fewest_shares(group: Group, parent: Size, target: Size) -> List<Purchase>
     if ways[set | target_bit].total < ways[best].total { best = set | target_bit }
   }
 
-  proof nothing_is_cheaper(group, parent, target, start, ways, ways[best].total)
+  proof nothing_is_cheaper(group, parent, target, rates, start, ways, ways[best].total)
   purchases_for(best, ways, prospects)
 }
 
 // Only the companies that have a chain of holdings to the target can help. The target comes last.
-fn find_prospects(group: Group, parent: Size, target: Size) -> List<Prospect> {
-  require parent < group.size() and target < group.size()
+fn find_prospects(group: Group, parent: Size, target: Size, rates: [Rate?]) -> List<Prospect> {
+  require parent < group.size() and target < group.size() and rates.size == group.size()
   claim result.is_empty() == trace(group, parent).has(target)
   claim result.is_empty() or are_prospects(group, trace(group, parent).bloc(), target, result)
+  claim are_on_offer(group, rates, result)
 
   control = trace(group, parent)
   if control.has(target) { return [] }
@@ -73,7 +78,8 @@ fn find_prospects(group: Group, parent: Size, target: Size) -> List<Prospect> {
     company = group.companies[at]
     Prospect {
       company: at,
-      for_sale: company.shares_for_sale(),
+      for_sale: if rates[at] is none { 0 } else { company.shares_for_sale() },
+      rate: rates[at] else 0,
       held_by: companies.map(owner => Int(company.held_by[owner])),
       gap: majority_of(company) - votes_in(company, control.bloc()),
     }
@@ -81,7 +87,7 @@ fn find_prospects(group: Group, parent: Size, target: Size) -> List<Prospect> {
 }
 
 // The companies outside the bloc that hold the target, or hold one that does, and then the target.
-fn behind(group: Group, bloc: [Bool], target: Size) -> List<Size> {
+pub fn behind(group: Group, bloc: [Bool], target: Size) -> List<Size> {
   require target < group.size() and bloc.size == group.size()
   claim result.last() == target
   claim every company in result {
@@ -129,29 +135,26 @@ fn move_votes(edit prospects: List<Prospect>, set: Int) {
 
 fn extend(edit ways: List<Way>, prospects: [Prospect], set: Int) {
   proved require 0 < prospects.size <= max_bits and ways.size == 2 * (1 << (prospects.size - 1))
-  proved require 0 <= set < ways.size / 2 and can_be_followed(ways)
-  claim can_be_followed(ways) and is_improved(old ways, ways, set)
-  claim every at, prospect in prospects {
-    has_tried(ways, set, at, prospect.gap, prospect.for_sale)
-  }
+  proved require 0 <= set < ways.size / 2 and can_be_followed(ways, prospects)
+  claim can_be_followed(ways, prospects) and is_improved(old ways, ways, set)
+  claim every at, prospect in prospects { has_tried(ways, set, at, prospect.gap, prospect) }
 
   for at, prospect in prospects {
     proof adding_a_member(set, at, prospects.size - 1)
     larger = set | (1 << at)
     if larger == set or prospect.gap > prospect.for_sale { continue }
     bought = max(prospect.gap, 0)
-    total = ways[set].total + bought
+    total = ways[set].total + prospect.rate * bought
     if total < ways[larger].total { ways[larger] = Way { total, last: at, bought } }
   }
 }
 
 fn purchases_for(won: Int, ways: [Way], prospects: [Prospect]) -> List<Purchase> {
-  proved require 0 <= won < ways.size and can_be_followed(ways)
-  claim total_bought(result) <= ways[won].total
+  proved require 0 <= won < ways.size and can_be_followed(ways, prospects)
 
   var purchases = List<Purchase>(), set = won
   while set > 0 {
-    invariant 0 <= set <= won and total_bought(purchases) + ways[set].total <= ways[won].total
+    invariant 0 <= set <= won
 
     way = ways[set]
     if way.total == unreachable { panic("control can't be won") }
@@ -163,4 +166,16 @@ fn purchases_for(won: Int, ways: [Way], prospects: [Prospect]) -> List<Purchase>
   }
 
   purchases.reversed()
+}
+
+pub spec fn are_rated(purchases: [Purchase], rates: [Rate?]) -> Bool {
+  every purchase in purchases { rates.get(purchase.company) is some(some(_)) }
+}
+
+pub spec fn charge(purchases: [Purchase], rates: [Rate?]) -> Int {
+  purchases.sum(purchase => purchase.shares * rate_in(rates, purchase.company))
+}
+
+pub spec fn rate_in(rates: [Rate?], company: Int) -> Int {
+  if rates.get(company) is some(some(rate)) { rate } else { 0 }
 }

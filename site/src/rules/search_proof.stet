@@ -67,12 +67,20 @@ spec fn are_true_to(group: Group, target: Int, prospects: [Prospect]) -> Bool {
     and (every prospect in prospects { prospect.company < group.size() })
     and every prospect in prospects {
       company = group.companies[prospect.company]
-      prospect.for_sale == company.shares_for_sale()
-        and prospect.held_by.size == prospects.size
-        and every at, holder in prospects {
-          prospect.held_by[at] == company.held_by[holder.company]
-        }
+      prospect.held_by.size == prospects.size and every at, holder in prospects {
+        prospect.held_by[at] == company.held_by[holder.company]
+      }
     }
+}
+
+spec fn are_on_offer(group: Group, rates: [Rate?], prospects: [Prospect]) -> Bool {
+  rates.size == group.size() and every prospect in prospects {
+    at = prospect.company
+    at < group.size()
+      and prospect.rate == rate_in(rates, at)
+      and prospect.for_sale
+        == if rates[at] is none { 0 } else { group.companies[at].shares_for_sale() }
+  }
 }
 
 // Each gap is counted from the bloc's votes, and each holder that isn't in the bloc is a prospect
@@ -110,7 +118,9 @@ proof fn counting_up_moves_gaps(set: Int, start: [Prospect]) {
 // `prospects` are those of `start`, with the gaps that they have once the set is won.
 spec fn are_moved(prospects: [Prospect], start: [Prospect], set: Int) -> Bool {
   prospects.size == start.size and every at, first in start {
-    prospects[at].for_sale == first.for_sale
+    prospects[at].company == first.company
+      and prospects[at].for_sale == first.for_sale
+      and prospects[at].rate == first.rate
       and identical(prospects[at].held_by, first.held_by)
       and first.held_by.size == start.size
       and prospects[at].gap == gap_with(set, first)
@@ -118,13 +128,13 @@ spec fn are_moved(prospects: [Prospect], start: [Prospect], set: Int) -> Bool {
 }
 
 // The search has tried winning this set first, and then buying the gap in one more prospect.
-spec fn has_tried(ways: [Way], set: Int, at: Int, gap: Int, for_sale: Int) -> Bool {
+spec fn has_tried(ways: [Way], set: Int, at: Int, gap: Int, prospect: Prospect) -> Bool {
   is_in(set, at)
-    or gap > for_sale
+    or gap > prospect.for_sale
     or 0 <= set
       and 0 <= at < max_bits
       and set + (1 << at) < ways.size
-      and ways[set + (1 << at)].total <= ways[set].total + max(gap, 0)
+      and ways[set + (1 << at)].total <= ways[set].total + prospect.rate * max(gap, 0)
 }
 
 // Each of the first `count` sets has been extended, unless it costs `least` already. No set that
@@ -134,7 +144,7 @@ spec fn has_searched(ways: [Way], start: [Prospect], count: Int, least: Int) -> 
     and (every set in ways.size / 2..ways.size { ways[set].total >= least })
     and every set in 0..count {
       ways[set].total >= least or every at, prospect in start {
-        has_tried(ways, set, at, gap_with(set, prospect), prospect.for_sale)
+        has_tried(ways, set, at, gap_with(set, prospect), prospect)
       }
     }
 }
@@ -149,15 +159,16 @@ spec fn is_improved(before: [Way], after: [Way], set: Int) -> Bool {
   }
 }
 
-// Following a way back to the empty set buys no more than its total.
-spec fn can_be_followed(ways: [Way]) -> Bool {
+// Following a way back to the empty set costs no more than its total.
+spec fn can_be_followed(ways: [Way], prospects: [Prospect]) -> Bool {
   ways.size > 0 and ways[0].total == 0 and every set in 1..ways.size {
     way = ways[set]
     way.total == unreachable
       or way.last < max_bits
+        and way.last < prospects.size
         and way.bought >= 0
         and 1 << way.last <= set
-        and ways[set - (1 << way.last)].total + way.bought <= way.total
+        and ways[set - (1 << way.last)].total + prospects[way.last].rate * way.bought <= way.total
   }
 }
 
@@ -167,6 +178,7 @@ proof fn nothing_is_cheaper(
   group: Group,
   parent: Size,
   target: Size,
+  rates: [Rate?],
   start: [Prospect],
   ways: [Way],
   least: Int,
@@ -176,14 +188,28 @@ proof fn nothing_is_cheaper(
   spec bloc = trace(group, parent).bloc()
 
   require are_prospects(group, bloc, target, start) and not bloc[target]
+  require are_on_offer(group, rates, start)
   require start.size <= max_bits and ways.size == 2 * (1 << (start.size - 1)) and ways[0].total == 0
   require has_searched(ways, start, ways.size / 2, least)
 
   claim every purchases: List<Purchase> {
-    if gives_control(group, parent, target, purchases) { total_bought(purchases) >= least }
+    if gives_control(group, parent, target, purchases) and are_rated(purchases, rates) {
+      charge(purchases, rates) >= least
+    }
   } by {
     starts_in_step(group, bloc, target, start)
-    follow(group, parent, target, purchases, start, ways, least, 0, won_at_first(bloc, start))
+    follow(
+      group,
+      parent,
+      target,
+      purchases,
+      rates,
+      start,
+      ways,
+      least,
+      0,
+      won_at_first(bloc, start),
+    )
   }
 }
 
@@ -202,8 +228,12 @@ proof fn starts_in_step(group: Group, bloc: [Bool], target: Size, start: [Prospe
   prove every prospect in start { votes_of(0, prospect.held_by) == 0 }
 }
 
-spec fn still_to_buy(purchases: [Purchase], won: [Bool]) -> Int {
-  purchases.sum(purchase => if won.get(purchase.company) == true { 0 } else { purchase.shares })
+spec fn still_to_pay(purchases: [Purchase], rates: [Rate?], won: [Bool]) -> Int {
+  purchases.sum(purchase => if won.get(purchase.company) == true {
+    0
+  } else {
+    purchase.shares * rate_in(rates, purchase.company)
+  })
 }
 
 // The purchases have won the companies in `won`, and the search has those that matter in `set`.
@@ -227,21 +257,22 @@ proof fn follow(
   parent: Size,
   target: Size,
   purchases: [Purchase],
+  rates: [Rate?],
   start: [Prospect],
   ways: [Way],
   least: Int,
   set: Int,
   won: [Bool],
 ) {
-  require gives_control(group, parent, target, purchases)
-  require are_true_to(group, target, start)
+  require gives_control(group, parent, target, purchases) and are_rated(purchases, rates)
+  require are_true_to(group, target, start) and are_on_offer(group, rates, start)
   require start.size <= max_bits and ways.size == 2 * (1 << (start.size - 1))
   require has_searched(ways, start, ways.size / 2, least)
   require 0 <= set < ways.size / 2
     and is_in_step(group, start, set, won)
     and won[parent]
     and not won[target]
-  claim ways[set].total + still_to_buy(purchases, won) >= least
+  claim ways[set].total + still_to_pay(purchases, rates, won) >= least
   decreases ways.size - set
 
   prove not is_complete_with(group, purchases, won)
@@ -264,11 +295,12 @@ proof fn follow(
   adding_a_member(set, at, top)
   prove gap_with(set, start[at]) <= bought_in(purchases, next) <= start[at].for_sale
   spec wider = won.with_item_at(next, true)
-  prove still_to_buy(purchases, won) == still_to_buy(purchases, wider) + bought_in(purchases, next)
-  prove still_to_buy(purchases, wider) >= 0 and bought_in(purchases, next) >= 0
+  prove still_to_pay(purchases, rates, won)
+    == still_to_pay(purchases, rates, wider) + start[at].rate * bought_in(purchases, next)
+  prove still_to_pay(purchases, rates, wider) >= 0 and bought_in(purchases, next) >= 0
   if ways[set].total < least and next != target {
     stays_in_step(group, target, start, set, won, at)
-    follow(group, parent, target, purchases, start, ways, least, set + (1 << at), wider)
+    follow(group, parent, target, purchases, rates, start, ways, least, set + (1 << at), wider)
   }
 }
 

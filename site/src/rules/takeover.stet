@@ -1,8 +1,11 @@
 // Works backward from control to the outside shares that a parent has to buy.
 import ./control { majority_of, trace, votes_in }
-import ./group { Group, Shares }
-import ./search
+import ./group { Group, Shares, max_companies, max_shares }
+import ./search { Rate, are_rated, charge }
 import ./takeover_proof { buying_is_traced, gives_control, more_never_hurts }
+
+// No plan has this many shares, so a sen outweighs any difference in their number.
+const sen_in_shares = max_companies * max_shares + 1
 
 pub data Purchase { company: Size, shares: Shares }
 
@@ -87,16 +90,81 @@ pub fn smallest_plan(group: Group, parent: Size, target: Size) -> List<Purchase>
     every purchases: List<Purchase> { not gives_control(group, parent, target, purchases) }
   }
 
-  everything = every_share_for_sale(group, parent)
+  plan_at(group, parent, target, List.filled(group.size(), some(Rate(1))))
+}
+
+// The purchases that give control for the fewest yen, and on equal cost with the fewest shares.
+// Returns none if the companies that have a price don't have enough for sale.
+pub fn cheapest_plan(group: Group, parent: Size, target: Size) -> List<Purchase>? {
+  require parent < group.size() and target < group.size()
+  claim if result is some(plan) {
+    gives_control(group, parent, target, plan) and are_priced(group, plan)
+  }
+
+  claim if result is some(plan) {
+    every purchases: List<Purchase> {
+      if gives_control(group, parent, target, purchases) and are_priced(group, purchases) {
+        total_cost(group, plan) < total_cost(group, purchases)
+          or total_cost(group, plan) == total_cost(group, purchases)
+            and total_bought(plan) <= total_bought(purchases)
+      }
+    }
+  }
+
+  claim if trace(group, parent) returns control { (result is some([])) == control.has(target) }
+  claim if result is none {
+    every purchases: List<Purchase> {
+      not (gives_control(group, parent, target, purchases) and are_priced(group, purchases))
+    }
+  }
+
+  rates = group.companies.map(
+    company => company.terms.price.map(price => Rate(i128(price) * sen_in_shares + 1))
+  )
+  plan_at(group, parent, target, rates)
+}
+
+// The purchases that give control for the least, at these rates.
+fn plan_at(group: Group, parent: Size, target: Size, rates: [Rate?]) -> List<Purchase>? {
+  require parent < group.size() and target < group.size() and rates.size == group.size()
+  claim if result is some(plan) {
+    gives_control(group, parent, target, plan) and are_rated(plan, rates)
+  }
+
+  claim every purchases: List<Purchase> {
+    if gives_control(group, parent, target, purchases) and are_rated(purchases, rates) {
+      result is some(plan) and charge(plan, rates) <= charge(purchases, rates)
+    }
+  }
+
+  claim if trace(group, parent) returns control { (result is some([])) == control.has(target) }
+
+  everything = every_share_for_sale(group, parent, rates)
 
   // If buying everything doesn't give control, then nothing does.
   proof more_never_hurts(group, parent, target, everything)
   if not wins(group, parent, target, everything) { return none }
 
-  // The search is proved not to buy too many. That it buys enough is tried out.
-  plan = search.fewest_shares(group, parent, target)
+  // The search is proved not to pay too much. That it buys enough, and only what it may, is tried
+  // out.
+  plan = search.cheapest(group, parent, target, rates)
   if not wins(group, parent, target, plan) { panic("the plan doesn't give control") }
+  if plan.any(purchase => rates[purchase.company] is none) { panic("the plan has no price") }
   plan
+}
+
+// This is in sen, and is none if a price is missing.
+pub fn cost_of(group: Group, plan: [Purchase]) -> i128? {
+  require plan.all(purchase => purchase.company < group.size())
+  claim (result is not none) == are_priced(group, plan)
+  claim if result is some(cost) { cost == total_cost(group, plan) }
+
+  var cost: i128 = 0
+  for purchase in plan {
+    cost += i128(purchase.shares) * try group.companies[purchase.company].terms.price
+  }
+
+  cost
 }
 
 pub fn shares_in(plan: [Purchase]) -> Int {
@@ -117,20 +185,25 @@ fn wins(group: Group, parent: Size, target: Size, plan: [Purchase]) -> Bool {
   trace(after, parent).has(target)
 }
 
-fn every_share_for_sale(group: Group, parent: Size) -> List<Purchase> {
-  claim is_for_sale(group, parent, result)
+fn every_share_for_sale(group: Group, parent: Size, rates: [Rate?]) -> List<Purchase> {
+  require rates.size == group.size()
+  claim is_for_sale(group, parent, result) and are_rated(result, rates)
   claim every at, company in group.companies {
-    at == parent or bought_in(result, at) == company.shares_for_sale()
+    at == parent or rates[at] is none or bought_in(result, at) == company.shares_for_sale()
   }
 
   var purchases = List<Purchase>()
   for next, company in group.companies {
     invariant every at, each in group.companies {
       bought_in(purchases, at)
-        == if at < next and at != parent { each.shares_for_sale() } else { 0 }
+        == if at < next and at != parent and rates[at] is not none {
+          each.shares_for_sale()
+        } else {
+          0
+        }
     }
 
-    if next != parent {
+    if next != parent and rates[next] is not none {
       purchases.push(Purchase { company: next, shares: company.shares_for_sale() })
     }
   }
@@ -140,6 +213,18 @@ fn every_share_for_sale(group: Group, parent: Size) -> List<Purchase> {
 
 pub spec fn total_bought(purchases: [Purchase]) -> Int {
   purchases.sum(purchase => purchase.shares)
+}
+
+pub spec fn total_cost(group: Group, purchases: [Purchase]) -> Int {
+  purchases.sum(purchase => purchase.shares * (price_in(group, purchase.company) else 0))
+}
+
+pub spec fn are_priced(group: Group, purchases: [Purchase]) -> Bool {
+  every purchase in purchases { price_in(group, purchase.company) is not none }
+}
+
+pub spec fn price_in(group: Group, company: Int) -> Int? {
+  group.companies.get(company)?.terms.price
 }
 
 pub spec fn bought_in(purchases: [Purchase], company: Int) -> Int {

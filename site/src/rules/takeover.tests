@@ -1,5 +1,5 @@
 import ./group { Refusal, max_companies, max_shares }
-import ./helpers { Position, Sketch, group_of, web_of, with_drawn_terms, with_terms }
+import ./helpers { Position, Sketch, group_of, priced_group, web_of, with_drawn_terms, with_terms }
 
 fn plan_for(group: Group, target: Size) -> List<(Size, Shares)>? {
   smallest_plan(group, 0, target).map(plan => plan.map(it => (it.company, it.shares)))
@@ -88,34 +88,57 @@ fn controlled_after(group: Group, parent: Size, bought: [Int]) -> List<Bool> {
   won
 }
 
-// Tries every number of the shares for sale in every other company, and gives the fewest for each
-// target.
-fn fewest_by_trying_all(group: Group, parent: Size) -> List<Int?> {
-  var fewest = List<Int?>.filled(group.size(), none), bought = List.filled(group.size(), 0)
-  for_sale = List.filled_by(group.size(), at => if at == parent {
-    0
-  } else {
-    company = group.companies[at]
-    company.issued - company.held_by.sum() - company.terms.not_for_sale
-  })
-
-  loop {
-    for target, is_won in controlled_after(group, parent, bought) {
-      if is_won {
-        fewest[target] = min(bought.sum(), fewest[target] else bought.sum())
-      }
+// Every number of the shares for sale, in every other company that may be bought.
+fn every_way_to_buy(group: Group, parent: Size, needs_price: Bool) -> List<List<Int>> {
+  var ways: List<List<Int>> = [[]]
+  for at, company in group.companies {
+    is_barred = at == parent or needs_price and company.terms.price is none
+    most = if is_barred {
+      0
+    } else {
+      company.issued - company.held_by.sum() - company.terms.not_for_sale
     }
 
-    next = group.positions().first_where(at => bought[at] < for_sale[at]) else return fewest
-    bought[..next].fill(0)
-    bought[next] += 1
+    ways = ways.flat_map(way => List.filled_by(most + 1, shares => way + [shares]))
   }
+
+  ways
+}
+
+// Gives the least cost in sen and then the fewest shares, for each target. Without prices, every
+// share is free.
+fn best_by_trying_all(group: Group, parent: Size, has_prices: Bool) -> List<(Int, Int)?> {
+  var best = List<(Int, Int)?>.filled(group.size(), none)
+  for bought in every_way_to_buy(group, parent, has_prices) {
+    cost = group.positions().sum(at => bought[at] * (group.companies[at].terms.price else 0))
+    score = (if has_prices { cost } else { 0 }, bought.sum())
+    for target, is_won in controlled_after(group, parent, bought) {
+      if is_won and score <= (best[target] else score) { best[target] = score }
+    }
+  }
+
+  best
 }
 
 // Returns the plans for every target.
 fn expect_fewest(group: Group, parent: Size) -> List<List<Purchase>?> {
   plans = group.positions().map(target => smallest_plan(group, parent, target))
-  expect plans.map(plan => plan.map(it => shares_in(it))) == fewest_by_trying_all(group, parent)
+  expect plans.map(plan => plan.map(it => (0, shares_in(it))))
+    == best_by_trying_all(group, parent, false)
+  expect_in_order(group, parent, plans)
+  plans
+}
+
+fn expect_cheapest(group: Group, parent: Size) -> List<List<Purchase>?> {
+  plans = group.positions().map(target => cheapest_plan(group, parent, target))
+  expect plans.map(
+    plan => plan.map(it => (Int(cost_of(group, it) else panic("it has no total")), shares_in(it)))
+  ) == best_by_trying_all(group, parent, true)
+  expect_in_order(group, parent, plans)
+  plans
+}
+
+fn expect_in_order(group: Group, parent: Size, plans: [List<Purchase>?]) {
   for target, found in plans {
     plan = found else continue
     var bought = List.filled(group.size(), 0)
@@ -128,8 +151,6 @@ fn expect_fewest(group: Group, parent: Size) -> List<List<Purchase>?> {
 
     expect controlled_after(group, parent, bought)[target]
   }
-
-  plans
 }
 
 test "no way to control takes fewer shares than the plan" (sketch: Sketch) {
@@ -171,4 +192,54 @@ test "in the largest groups, the order of the companies makes no difference to t
   parent = Int(seed) % last
   expect smallest_plan(group, parent, last).map(it => shares_in(it))
     == smallest_plan(mirrored, last - parent, 0).map(it => shares_in(it))
+}
+
+fn cheapest_for(group: Group) -> (List<(Size, Shares)>, i128?)? {
+  plan = try cheapest_plan(group, 0, group.size() - 1)
+  (plan.map(it => (it.company, it.shares)), cost_of(group, plan))
+}
+
+test "the cheapest plan may take more shares, and goes round what can't be bought" {
+  group = priced_group()
+  expect cheapest_for(group) == some(([(2, 5001), (3, 501)], 701_470_50))
+  expect cheapest_for(with_terms(group, 3, 1200_50, 2499)) == cheapest_for(group)
+  expect cheapest_for(with_terms(group, 3, 1200_50, 2500)) == some(([(1, 101)], 5_050_000_00))
+  expect cheapest_for(with_terms(group, 2, none)) == some(([(3, 2001)], 2_402_200_50))
+  expect cheapest_for(with_terms(with_terms(group, 1, none), 3, none)) is none
+}
+
+test "on equal cost it has the fewest shares, but a sen outweighs any number of them" {
+  group = with_terms(with_terms(priced_group(), 2, none), 3, 101_00)
+  expect cheapest_for(with_terms(group, 1, 2001_00)) == some(([(1, 101)], 202_101_00))
+  expect cheapest_for(with_terms(group, 1, 2001_01)) == some(([(3, 2001)], 202_101_00))
+
+  // Fifty shares of B cost one sen more than nearly half a trillion of C.
+  var vast =
+    group_of(3, [(0, 1, 499_999_999_951), (1, 2, 499_999_999_999), (0, 2, 2)], issued: max_shares)
+  vast = with_terms(with_terms(vast, 1, 100_000_000_00), 2, 1)
+  expect cheapest_for(vast) == some(([(2, 499_999_999_999)], 499_999_999_999))
+}
+
+test "no way to control costs less than the cheapest plan" (sketch: Sketch, seed: u16) {
+  for parent in 0..5 {
+    _ = expect_cheapest(with_drawn_terms(sketch.group(), seed), parent)
+  }
+}
+
+test "nor does one in a priced web of up to ten companies" {
+  set_time_limit(120s)
+  var differ = 0, unpriced = 0
+  for seed in 0..450 {
+    group = with_drawn_terms(web_of(2 + seed % 9, seed), seed)
+    for parent in group.positions() {
+      for target, plan in expect_cheapest(group, parent) {
+        fewest = smallest_plan(group, parent, target) else continue
+        if plan is none { unpriced += 1 }
+        if plan is some(it) and shares_in(it) > shares_in(fewest) { differ += 1 }
+      }
+    }
+  }
+
+  // The prices have to matter often enough to tell something.
+  expect differ >= 100 and unpriced >= 100
 }
