@@ -5,7 +5,7 @@ import ./effective
 import ./fraction { Fraction, total }
 import ./group { Company, Group }
 import ./study { Study }
-import ./takeover { Purchase, after_buying }
+import ./takeover { Purchase }
 
 pub table Grip | label: Str {
   parent       | "Parent"
@@ -136,16 +136,30 @@ pub fn Report.earnings(self) -> Fraction? {
   total(@standings.filter_map(standing => standing.earnings()))
 }
 
-// The parent's share of the target once it has made these purchases, which have to be for sale.
-pub fn Report.share_after(self, purchases: [Purchase]) -> Fraction? {
-  // It's the figure that the page will show if they're made.
+// How things would stand once the parent had made these purchases, which have to be for sale.
+pub fn Report.after(self, purchases: [Purchase]) -> Report {
+  // It's what the page will show if they're made.
   claim if Study(@group, @parent.position, @target.position).after(:buy(purchases)) returns study {
-    if Report.of(study) returns shown { shown is some(report) and result == report.target.share }
+    if Report.of(study) returns shown { shown is some(report) and identical(result, report) }
   }
 
-  after = after_buying(@group, @parent.position, purchases) catch _ {
+  study = Study(@group, @parent.position, @target.position).after(:buy(purchases)) catch _ {
     panic("those shares aren't for sale")
   }
 
-  effective.solve(after, @parent.position)?.share_of(@target.position)
+  Report.of(study) else panic("a purchase removes no company")
+}
+
+// How much more the parent's total profit is than it was, to the nearest million.
+pub fn Report.gain_since(self, before: Report) -> Int? {
+  claim (result is none) == (@parent.share is none or before.parent.share is none)
+
+  // It's the exact difference that's rounded, and not the two totals.
+  claim if result is some(gain) and @earnings() is some(now) and before.earnings() is some(then) {
+    spec bottom = now.bottom() * then.bottom()
+    spec top = now.top() * then.bottom() - then.top() * now.bottom()
+    -bottom <= 2 * (gain * bottom - top) <= bottom
+  }
+
+  (try @earnings()).minus(try before.earnings()).rounded()
 }

@@ -70,7 +70,7 @@ view Direct(report: Report, needed: Int) {
 view Offer(report: Report, purchases: List<Purchase>, label: Str) {
   <div class="offer">
     <span>
-      if report.share_after(purchases) is some(share) {
+      if report.after(purchases).target.share is some(share) {
         "The share of profit would be " <b>{share.percent()}</b> "."
       } else {
         "There would be a circle with no outside owner."
