@@ -8,10 +8,11 @@ import ./layout/layout { lay_out }
 import ./rules/examples { Example, is_own_work }
 import ./rules/focus { companies_to_draw }
 import ./rules/group { Group }
+import ./rules/offers { Offer, missing_prices, offers_for }
 import ./rules/report { Report }
 import ./rules/spotlight { Lens }
 import ./rules/study { Change, Study }
-import ./rules/takeover { Purchase, shares_in, smallest_plan }
+import ./rules/takeover { Purchase, shares_in }
 import ./unread
 import ./words
 
@@ -54,10 +55,19 @@ pub live layout = lay_out(@group, @drawn)
 // The group that the history and the form are about.
 var known: Group = @group
 
-pub live plan = if @study.has_question() {
-  smallest_plan(@group, @study.parent, @study.target)
+pub live offers: List<Offer> = if @study.has_question() {
+  offers_for(@group, @study.parent, @study.target)
 } else {
-  none
+  []
+}
+
+// The purchases that the third answer gives, and the diagram marks.
+pub live plan = @offers.first()?.purchases
+
+pub live unpriced: List<Size> = if @study.has_question() {
+  missing_prices(@group, @study.parent, @study.target)
+} else {
+  []
 }
 
 pub live can_undo = @history.can_undo()

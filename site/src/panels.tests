@@ -75,7 +75,8 @@ test "a holder's votes don't count at exactly half, and do at one vote more" {
 test "the fewest shares are bought in a holder, and give control" {
   tab = open_tab("/")
   look_at(tab, "takeover")
-  expect tab.texts(css(".plan li")) == ["Minato Shipping Outsiders have 11,000,000 1,000,001"]
+  expect tab.texts(css(".plan li"))
+    == ["Minato Shipping Outsiders have 11,000,000 1,000,001 No price"]
   expect tab.texts(css(".company:has(.to-buy) .name")) == ["Minato Shipping"]
   expect tab.texts(css(".to-buy")) == ["Buy 1,000,001"]
   expect tab.texts(css(".offer b")) == ["53.93%", "64.61%"]

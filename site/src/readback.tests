@@ -175,7 +175,7 @@ test "each offer gives control and the share that it promised, and Undo takes it
     expect tab.texts(css(".direct .total b")) == if gap > 0 { ["{gap}"] } else { [] }
     expect labels.has("Buy directly") == (0 < gap <= company.issued - company.held_by.sum())
     expect labels.is_empty() == (before[2] is "None" | "Out of reach")
-    for at, promise in tab.texts(css(".offer > span")) {
+    for at, promise in tab.texts(css(".offer .promise")) {
       tab.click(labels[at])
       after = figures(tab)
       expect after[2] == "None" and tab.is_visible(css(".answer .seal"))

@@ -42,11 +42,18 @@ pub fn names(group: Group, companies: [Size]) -> Text {
   "{listed[..listed.size - 1].join(", ")} and {last}"
 }
 
-// The count of a company's outside shares, and of those for sale if that's fewer.
-pub fn outside(company: Company) -> Text {
-  count = company.outside_shares().with_commas()
-  if company.terms.not_for_sale == 0 { return count }
-  "{count}, with {company.shares_for_sale().with_commas()} for sale"
+// This follows the count of a company's outside shares, and is empty if they're all for sale.
+pub fn with_for_sale(company: Company) -> Text {
+  if company.terms.not_for_sale == 0 { return "" }
+  ", with {company.shares_for_sale().with_commas()} for sale"
+}
+
+pub fn gain(parent: Str, millions: Int) -> Text {
+  if millions == 0 {
+    return "{parent}’s total profit would be the same, to the nearest million."
+  }
+
+  "{parent}’s total profit would go {if millions > 0 { "up" } else { "down" }} {yen(millions.abs())}."
 }
 
 pub const unreadable_issued = "Issued shares have to be a whole number, from 1 to a trillion."

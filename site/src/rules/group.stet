@@ -78,6 +78,10 @@ pub fn Group.name(self, company: Size) -> Str { @companies[company].name }
 
 pub fn Group.held(self, owner: Size, company: Size) -> Shares { @companies[company].held_by[owner] }
 
+pub fn Group.is_all_for_sale(self) -> Bool {
+  @companies.all(company => company.terms.not_for_sale == 0)
+}
+
 // The part of the company's issued shares that `owner` holds itself.
 pub fn Group.stake(self, owner: Size, company: Size) -> Fraction {
   require owner < @size() and company < @size()

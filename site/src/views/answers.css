@@ -20,6 +20,8 @@
 }
 
 .answer {
+  --figure-size: 2.2rem;
+  container-type: inline-size;
   display: grid;
   align-content: start;
   height: 100%;
@@ -40,7 +42,14 @@
 
 .title { color: var(--foreground); font-size: 0.85rem; font-weight: 600 }
 .line { display: flex; flex-wrap: wrap; align-items: baseline; column-gap: 0.75rem }
-.figure { color: var(--tone); font: 700 2.2rem/1.2 var(--font-heading) }
+
+/* A long cost shrinks to fit its line. */
+.figure {
+  color: var(--tone);
+  font: 700 min(var(--figure-size), 170cqi / var(--length))/1.2 var(--font-heading);
+  overflow-wrap: anywhere;
+}
+
 .aside, .note { color: var(--muted-foreground); font-size: 0.875rem; overflow-wrap: anywhere }
 
 .seal {
@@ -57,6 +66,5 @@
 
 @media (width < 46rem) {
   .answers { grid-template-columns: minmax(0, 1fr); gap: 0.5rem }
-  .answer { padding: 0.5rem 0.9rem }
-  .figure { font-size: 1.6rem }
+  .answer { --figure-size: 1.6rem; padding: 0.5rem 0.9rem }
 }

@@ -3,7 +3,7 @@ import widgets/tabs
 import ../desk
 import ../rules/report { Report, Standing }
 import ../rules/spotlight { Lens }
-import ../rules/takeover { Purchase, direct_plan, is_direct, shares_in }
+import ../rules/takeover { Purchase, cost_of, direct_plan, is_direct, shares_in }
 import ../words
 
 pub view Answers(report: Report) {
@@ -28,7 +28,9 @@ pub view Answers(report: Report) {
 view Answer(lens: Lens, title: Str, figure: Str, note: Str, children: view()) {
   <span class="answer" data-lens={lens.name}>
     <span class="title">{title}</span>
-    <span class="line"><strong class="figure">{figure}</strong> children()</span>
+    <span class="line">
+      <strong class="figure" style.--length="{figure.char_count()}">{figure}</strong> children()
+    </span>
     <span class="note">{note}</span>
   </span>
 }
@@ -75,22 +77,39 @@ view VotesAnswer(target: Standing) {
 view TakeoverAnswer(report: Report) {
   title = "Shares to buy for control"
 
-  match desk.plan {
+  match desk.offers.first() {
     none => <Answer
       lens={:takeover}
       title={title}
       figure="Out of reach"
-      note="Every outside share wouldn’t be enough"
+      note="Every {if report.group.is_all_for_sale() { "outside share" } else { "share for sale" }} wouldn’t be enough"
     />
-    some([]) => <Answer lens={:takeover} title={title} figure="None" note="It has control already"/>
-    some(plan) => {
+    some(offer) if offer.purchases.is_empty() => <Answer
+      lens={:takeover}
+      title={title}
+      figure="None"
+      note="It has control already"
+    />
+    some(offer) => {
+      plan = offer.purchases
       companies = words.names(report.group, plan.map(purchase => purchase.company))
-      <Answer
-        lens={:takeover}
-        title={title}
-        figure={shares_in(plan).with_commas()}
-        note="in {companies}{direct_instead(report, plan)}"
-      />
+      if offer.is_cheapest and cost_of(report.group, plan) is some(cost) {
+        <Answer
+          lens={:takeover}
+          title="Cost of control"
+          figure={words.cost(cost)}
+          note="{words.shares(shares_in(plan))} in {companies}"
+        >
+          if not desk.unpriced.is_empty() { <span class="aside">"may be less"</span> }
+        </Answer>
+      } else {
+        <Answer
+          lens={:takeover}
+          title={title}
+          figure={shares_in(plan).with_commas()}
+          note="in {companies}{direct_instead(report, plan)}"
+        />
+      }
     }
   }
 }

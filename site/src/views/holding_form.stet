@@ -111,7 +111,9 @@ fn outcome_of(owner: Size, company: Size, shares: Shares?) -> Outcome {
 
 fn room_for(owner: Size, company: Size, shares: Shares?) -> Text {
   (issued, held) = (desk.group.companies[company].issued, desk.group.held(owner, company))
-  room = "It holds {held.with_commas()} now, and outsiders have {words.outside(desk.group.companies[company])}."
+  outside = desk.group.companies[company].outside_shares().with_commas()
+    + words.with_for_sale(desk.group.companies[company])
+  room = "It holds {held.with_commas()} now, and outsiders have {outside}."
   if shares is some(count) and count <= issued {
     "That’s {words.shares(count)}, or {Fraction(count, issued).percent()}. {room}"
   } else {

@@ -13,7 +13,7 @@ pub view Method() {
       </dd>
       <dt data-lens="takeover">"Only outsiders sell"</dt>
       <dd>
-        "Shares that no company here holds belong to outsiders. Those are the ones that the parent can buy, in the target or in the companies that hold it."
+        "Shares that no company here holds belong to outsiders. The parent can buy those that are for sale, in the target or in the companies that hold it. The cheapest plan buys only where there’s a price, and takes that price for any number of shares."
       </dd>
       <dt>"What’s left out"</dt>
       <dd>

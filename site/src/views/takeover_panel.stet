@@ -1,8 +1,10 @@
 // Works back from a majority to the shares that have to be bought, and offers to buy them.
 import ../desk
 import ../rules/control { majority_of }
+import ../rules/group { Group }
+import ../rules/offers { Offer }
 import ../rules/report { Report }
-import ../rules/takeover { Purchase, direct_plan, is_direct, shortfall }
+import ../rules/takeover { Purchase, cost_of, shortfall }
 import ../words
 
 pub view TakeoverPanel(report: Report) {
@@ -17,37 +19,82 @@ pub view TakeoverPanel(report: Report) {
     return
   }
 
-  if desk.plan is some(plan) and not is_direct(plan, target.position) {
-    <Roundabout report={report} plan={plan}/>
+  if not desk.unpriced.is_empty() { <MissingPrices group={report.group}/> }
+  for at, offer in desk.offers key at {
+    if offer.is_direct {
+      <Direct report={report} needed={needed} offer={offer}/>
+    } else {
+      <Roundabout report={report} offer={offer}/>
+    }
   }
-  <Direct report={report} needed={needed}/>
-  if desk.plan is none {
-    <p>"Buying into its holders wouldn’t help. A company in the group would have to sell."</p>
+  if not desk.offers.any(offer => offer.is_direct) {
+    <Direct report={report} needed={needed} offer={none}/>
+  }
+  if desk.offers.is_empty() {
+    <p>
+      "Buying into its holders wouldn’t help. A company in the group would have to sell"
+      if report.group.is_all_for_sale() { "." } else { ", or more shares be put up for sale." }
+    </p>
   }
 }
 
-view Roundabout(report: Report, plan: List<Purchase>) {
-  <h3>"The fewest shares"</h3>
-  <p class="hint">"A holder that’s won brings all its votes with it. Prices aren’t compared."</p>
+view MissingPrices(group: Group) {
+  <p class="missing">
+    if desk.unpriced.size == 1 { "A price is missing: " } else { "Prices are missing: " }
+    for at, company in desk.unpriced key company {
+      if at > 0 { ", " }
+      <button class="link" on.click={desk.open_form(:company(company))}>
+        {group.name(company)}
+      </button>
+    }
+  </p>
+}
+
+view Roundabout(report: Report, offer: Offer) {
+  if offer.is_cheapest {
+    <h3>"The cheapest plan"</h3>
+    if offer.is_fewest { <p class="also">"This also takes the fewest shares."</p> }
+  } else {
+    <h3>"The fewest shares"</h3>
+  }
+  <p class="hint">"A holder that’s won brings all its votes with it."</p>
   <ul class="ledger plan">
-    for purchase in plan key purchase.company {
+    for purchase in offer.purchases key purchase.company {
       company = report.group.companies[purchase.company]
       <li>
         <span>
-          {company.name} <small>"Outsiders have {company.outside_shares().with_commas()}"</small>
+          {company.name}
+          <small>
+            "Outsiders have {company.outside_shares().with_commas()}{words.with_for_sale(company)}"
+          </small>
         </span>
         <b>{purchase.shares.with_commas()}</b>
+        <Cost group={report.group} purchase={purchase}/>
       </li>
     }
   </ul>
-  <Offer report={report} purchases={plan} label="Buy these"/>
+  <Outcome
+    report={report}
+    purchases={offer.purchases}
+    label={if offer.is_cheapest { "Buy the cheapest" } else { "Buy these" }}
+  />
 }
 
-view Direct(report: Report, needed: Int) {
+// There's no offer if too few shares are for sale.
+view Direct(report: Report, needed: Int, offer: Offer?) {
   company = report.target.company
-  outside = company.outside_shares()
+  outsiders =
+    "Outsiders have {words.shares(company.outside_shares())}{words.with_for_sale(company)}"
 
   <h3>"Buying {company.name} directly"</h3>
+  match (offer?.is_cheapest else false, offer?.is_fewest else false) {
+    (true, true) => <p class="also">
+      "This is also the cheapest plan, and takes the fewest shares."
+    </p>
+    (true, false) => <p class="also">"This is also the cheapest plan."</p>
+    (false, true) => <p class="also">"This also takes the fewest shares."</p>
+    (false, false) => {}
+  }
   <ul class="ledger direct">
     <li>
       <span>"A majority of {words.votes(company.issued)}"</span> {
@@ -57,25 +104,49 @@ view Direct(report: Report, needed: Int) {
     <li><span>"Less those commanded"</span> {report.target.votes.with_commas()}</li>
     <li class="total"><span>"Shares to buy"</span> <b>{needed.with_commas()}</b></li>
   </ul>
-  if direct_plan(report.group, report.parent.position, report.target.position) is some(plan) {
-    <p class="hint">"Outsiders have {words.shares(outside)}."</p>
-    <Offer report={report} purchases={plan} label="Buy directly"/>
+  if offer is some(it) {
+    for purchase in it.purchases key purchase.company {
+      <Cost group={report.group} purchase={purchase}/>
+    }
+    <p class="hint">"{outsiders}."</p>
+    <Outcome report={report} purchases={it.purchases} label="Buy directly"/>
   } else {
     <p class="alert warning">
-      "Outsiders have {words.shares(outside)}, which is {(needed - outside).with_commas()} too few."
+      "{outsiders}, which is {(needed - company.shares_for_sale()).with_commas()} too few."
     </p>
   }
 }
 
-view Offer(report: Report, purchases: List<Purchase>, label: Str) {
+view Cost(group: Group, purchase: Purchase) {
+  <div class="cost">
+    if group.companies[purchase.company].terms.price is some(price)
+        and cost_of(group, [purchase]) is some(cost) {
+      <div>"At {words.cost(price)} a share"</div> <div>{words.cost(cost)}</div>
+    } else {
+      "No price"
+    }
+  </div>
+}
+
+view Outcome(report: Report, purchases: List<Purchase>, label: Str) {
+  after = report.after(purchases)
+
   <div class="offer">
-    <span>
-      if report.after(purchases).target.share is some(share) {
-        "The share of profit would be " <b>{share.percent()}</b> "."
-      } else {
-        "There would be a circle with no outside owner."
+    if cost_of(report.group, purchases) is some(cost) {
+      <div class="bill">"Total " <strong>{words.cost(cost)}</strong></div>
+    }
+    <div class="effects">
+      <div class="promise">
+        if after.target.share is some(share) {
+          "The share of profit would be " <b>{share.percent()}</b> "."
+        } else {
+          "There would be a circle with no outside owner."
+        }
+      </div>
+      if after.gain_since(report) is some(gain) {
+        <div class="gain">{words.gain(report.parent.name(), gain)}</div>
       }
-    </span>
+    </div>
     <button class="small" on.click={desk.buy(purchases)}>{label}</button>
   </div>
 }

@@ -1,0 +1,156 @@
+// What control costs, in the third answer, its panel and the diagram.
+import test_tabs { BrowserTab, css }
+import ./page_helpers { figures, look_at, open_with, set_not_for_sale, set_price }
+import ./rules/group { Group, Terms, max_shares }
+import ./rules/helpers { group_of, priced_group, with_terms }
+
+with test_tabs
+
+fn open_panel(group: Group) -> BrowserTab {
+  tab = open_with(group)
+  look_at(tab, "takeover")
+  tab
+}
+
+fn answer(tab: BrowserTab) -> List<Text> {
+  tab.texts(css(".answer[data-lens=takeover] :is(.title, .figure, .aside, .note)"))
+}
+
+fn headings(tab: BrowserTab) -> List<Text> { tab.texts(css(".panel :is(h3, .also)")) }
+
+fn totals(tab: BrowserTab) -> List<Text> { tab.texts(css(".bill strong")) }
+
+fn named(tab: BrowserTab) -> List<Text> { tab.texts(css(".missing button")) }
+
+const through_k: List<Text> = ["Cost of control", "¥701,470.50", "5,502 shares in K and T"]
+
+test "three plans are offered, with their costs and what they'd do to the profit" {
+  tab = open_panel(priced_group())
+  expect answer(tab) == through_k and tab.count(css(".missing")) == 0
+  expect headings(tab) == ["The cheapest plan", "The fewest shares", "Buying T directly"]
+  expect tab.texts(css(".plan b, .direct .total b")) == ["5,001", "501", "101", "2,001"]
+  expect tab.texts(css(".cost")) == [
+    "At ¥20 a share ¥100,020",
+    "At ¥1,200.50 a share ¥601,450.50",
+    "At ¥50,000 a share ¥5,050,000",
+    "At ¥1,200.50 a share ¥2,402,200.50",
+  ]
+  expect totals(tab) == ["¥701,470.50", "¥5,050,000", "¥2,402,200.50"]
+  expect tab.texts(css(".promise b")) == ["52.51%", "49.28%", "66.76%"]
+  expect tab.texts(css(".gain")) == [
+    "P’s total profit would go up ¥273m.",
+    "P’s total profit would go up ¥146m.",
+    "P’s total profit would go up ¥1,001m.",
+  ]
+  expect tab.texts(css(".company:has(.to-buy) .name")) == ["K", "T"]
+  expect tab.texts(css(".to-buy")) == ["Buy 5,001", "Buy 501"]
+}
+
+test "buying the cheapest gives control, leaves what's not for sale, and is one step to undo" {
+  (not_for_sale, row) = each((0, "T 10,000 2,499 0 "), (2499, "T 10,000 2,499 2,499 "))
+  tab = open_panel(with_terms(priced_group(), 3, 1200_50, not_for_sale))
+  expect answer(tab) == through_k and figures(tab)[..2] == ["46.75%", "30%"]
+  tab.click("Buy the cheapest")
+  holdings = tab.texts(css(".holdings tbody tr"))
+  expect holdings.has("P K 50,001 >50%") and holdings.has("P T 3,501 35.01%")
+  expect tab.texts(css(".companies tbody tr"))[3].starts_with(row)
+  expect answer(tab) == ["Shares to buy for control", "None", "It has control already"]
+  expect headings(tab) == ["Nothing to buy"]
+  tab.click("Undo")
+  expect answer(tab) == through_k and tab.is_disabled("Undo")
+}
+
+test "shares that are not for sale close one way after another" {
+  tab = open_panel(priced_group())
+  set_not_for_sale(tab, "T", "2,500")
+  expect answer(tab) == ["Cost of control", "¥5,050,000", "101 shares in H"]
+  expect headings(tab)
+    == ["The cheapest plan", "This also takes the fewest shares.", "Buying T directly"]
+  expect tab.count(css(".offer")) == 1 and figures(tab)[..2] == ["46.75%", "30%"]
+  expect tab.is_visible("Outsiders have 3,000 shares, with 500 for sale, which is 1,501 too few.")
+  set_not_for_sale(tab, "H", "50%")
+  expect figures(tab) == ["46.75%", "30%", "Out of reach"] and tab.count(css(".offer")) == 0
+  expect answer(tab)[2] == "Every share for sale wouldn’t be enough"
+}
+
+test "a missing price is named, and its name opens its form" {
+  tab = open_panel(with_terms(priced_group(), 2, none))
+  expect answer(tab) == ["Cost of control", "¥2,402,200.50", "may be less", "2,001 shares in T"]
+  expect headings(tab)
+    == ["Buying T directly", "This is also the cheapest plan.", "The fewest shares"]
+  expect named(tab) == ["K"]
+  tab.click(css(".missing button"))
+  expect tab.value("Name") == "K"
+  tab.type("Share price, in yen", "20")
+  tab.click("Save")
+  expect answer(tab) == through_k and named(tab).is_empty()
+}
+
+test "an offer has no total without its prices, and with no cheapest plan the answer is in shares" {
+  tab = open_panel(with_terms(priced_group(), 1, none))
+  expect answer(tab) == ["Cost of control", "¥701,470.50", "may be less", "5,502 shares in K and T"]
+  expect named(tab) == ["H"] and tab.count(css(".offer")) == 3
+  expect totals(tab) == ["¥701,470.50", "¥2,402,200.50"]
+    and tab.texts(css(".cost"))[2] == "No price"
+  set_price(tab, "T", "")
+  expect answer(tab) == ["Shares to buy for control", "101", "in H, or 2,001 directly"]
+  expect named(tab) == ["H", "T"] and totals(tab).is_empty()
+  expect tab.texts(css(".to-buy")) == ["Buy 101"]
+}
+
+test "on equal cost, the cheapest plan is the one with fewer shares" {
+  tab = open_panel(with_terms(with_terms(priced_group(), 2, none), 3, 101_00))
+  set_price(tab, "H", "2,001")
+  expect totals(tab) == ["¥202,101", "¥202,101"] and answer(tab)[3] == "101 shares in H"
+  set_price(tab, "H", "2,001.01")
+  expect totals(tab) == ["¥202,101", "¥202,102.01"] and answer(tab)[3] == "2,001 shares in T"
+}
+
+test "a company with no price and nothing for sale is won by votes, and isn't named" {
+  var group = priced_group()
+  group.add("M", 100, 0)
+  for (owner, company, shares) in [(2, 4, 100), (2, 3, 0), (4, 3, 1500)] {
+    group.hold(owner, company, shares)
+  }
+
+  tab = open_panel(group)
+  tab.type("Target", "T")
+  expect answer(tab) == through_k and named(tab).is_empty()
+}
+
+test "a purchase that closes a circle has a cost, and no change in profit" {
+  var group = group_of(2, [(1, 0, 100), (0, 1, 1)])
+  group.amend(1, "B", 2, 1000, Terms { price: 500_00 })
+  tab = open_panel(group)
+  expect answer(tab) == ["Cost of control", "¥500", "1 share in B"]
+  expect headings(tab)
+    == ["Buying B directly", "This is also the cheapest plan, and takes the fewest shares."]
+  expect tab.texts(css(".effects")) == ["There would be a circle with no outside owner."]
+  set_not_for_sale(tab, "B", "1")
+  expect figures(tab) == ["50%", "50%", "Out of reach"]
+}
+
+test "buying a loss takes the total profit down" {
+  (profit, change) =
+    each((-1000, "would go down ¥510m."), (0, "would be the same, to the nearest million."))
+  var group = group_of(2, [])
+  group.amend(1, "B", 100, profit, Terms {})
+  expect open_panel(group).texts(css(".gain")) == ["A’s total profit {change}"]
+}
+
+test "the largest cost is exact, and is on one line and whole at any width" {
+  var group = group_of(2, [(1, 0, 100)])
+  group.amend(1, "B", max_shares, 1000, Terms { price: 99_999_999_99 })
+  tab = open_panel(group)
+  expect answer(tab)
+    == ["Cost of control", "¥49,999,999,995,099,999,999.99", "500,000,000,001 shares in B"]
+  for width in [320, 360, 760, 1280] {
+    tab.resize(width, 740)
+    card = tab.bounding_box(css(".answer[data-lens=takeover]"))
+    figure = tab.bounding_box(css(".answer[data-lens=takeover] .figure"))
+    expect figure.x + figure.width <= card.x + card.width and figure.height < 30.0
+    for part in ["html", ".panel", ".answer[data-lens=takeover]"] {
+      expect not tab.overflows_horizontally(css(part))
+    }
+  }
+}
