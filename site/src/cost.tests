@@ -1,5 +1,5 @@
 // What control costs, in the third answer, its panel and the diagram.
-import test_tabs { BrowserTab, css }
+import test_tabs { BrowserTab, css, open_tab }
 import ./page_helpers { figures, look_at, open_with, set_not_for_sale, set_price }
 import ./rules/group { Group, Terms, max_shares }
 import ./rules/helpers { group_of, priced_group, with_terms }
@@ -153,4 +153,21 @@ test "the largest cost is exact, and is on one line and whole at any width" {
       expect not tab.overflows_horizontally(css(part))
     }
   }
+}
+
+test "an example has three plans that all differ" {
+  tab = open_tab("/")
+  tab.click("Examples")
+  tab.click("A takeover bid")
+  look_at(tab, "takeover")
+
+  // The cheapest is 3,200,001 at ¥310.50 and 1,200,001 at ¥1,240.
+  expect answer(tab) == [
+    "Cost of control",
+    "¥2,481,601,550.50",
+    "4,400,002 shares in Tenryu Logistics and Hida Chemical",
+  ]
+  expect tab.texts(css(".plan b, .direct .total b"))
+    == ["3,200,001", "1,200,001", "160,001", "4,800,001"]
+  expect totals(tab) == ["¥2,481,601,550.50", "¥7,680,048,000", "¥5,952,001,240"]
 }

@@ -1,5 +1,5 @@
 // Groups to start from. Every company in them is made up.
-import ./group { Group, Issued, Profit }
+import ./group { Group, Issued, Profit, Terms }
 import ./study { Study }
 
 pub table Example | title: Str        | lesson: Str {
@@ -8,6 +8,7 @@ pub table Example | title: Str        | lesson: Str {
   joint_venture   | "A joint venture" | "Exactly half of the votes"
   keiretsu        | "A keiretsu"      | "Mutual holdings all round"
   closed_circle   | "A closed circle" | "No outside owner, and so no answer"
+  takeover_bid    | "A takeover bid"  | "The fewest shares aren’t the cheapest"
 }
 
 pub fn Example.study(self) -> Study {
@@ -17,6 +18,7 @@ pub fn Example.study(self) -> Study {
     :joint_venture => joint_venture()
     :keiretsu => keiretsu()
     :closed_circle => closed_circle()
+    :takeover_bid => takeover_bid()
   }
 }
 
@@ -93,12 +95,40 @@ fn closed_circle() -> Study {
   )
 }
 
+// One share of Oi Energy would be enough, but its other owner won't sell.
+fn takeover_bid() -> Study {
+  study_of(
+    [
+      ("Shinano Trading", 150_000_000, 42_000),
+      ("Kiso Precision", 2_000_000, 5_600),
+      ("Tenryu Logistics", 80_000_000, 1_900),
+      ("Oi Energy", 1_000_000, 2_400),
+      ("Hida Chemical", 30_000_000, 3_800),
+    ],
+    [(0, 1, 42), (0, 2, 46), (0, 3, 50), (0, 4, 34), (1, 4, 18), (2, 4, 12), (3, 4, 17)],
+    terms: [
+      Terms {},
+      Terms { price: 48_000_00 },
+      Terms { price: 310_50 },
+      Terms { not_for_sale: 500_000 },
+      Terms { price: 1_240_00 },
+    ],
+  )
+}
+
 // A holding is its owner, its company and a percentage. The first company is the parent, and the
 // last is the target.
-fn study_of(companies: [(Str, Issued, Profit)], holdings: [(Size, Size, Int)]) -> Study {
+fn study_of(
+  companies: [(Str, Issued, Profit)],
+  holdings: [(Size, Size, Int)],
+  terms: [Terms] = [],
+) -> Study {
   var group = Group()
   {
-    for (name, issued, profit) in companies { group.add(name, issued, profit) }
+    for at, (name, issued, profit) in companies {
+      group.add(name, issued, profit, terms.get(at) else Terms {})
+    }
+
     for (owner, company, percent) in holdings {
       group.hold(owner, company, group.companies[company].issued * percent / 100)
     }

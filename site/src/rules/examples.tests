@@ -1,5 +1,4 @@
 import ./helpers { with_terms }
-import ./group { Terms }
 import ./study { Change }
 import ./control { trace }
 import ./effective
