@@ -1,5 +1,6 @@
 import test_tabs { css, open_tab }
 import ./page_helpers { add_company, figures, fill_company, open_with, problems }
+import ./rules/group { Terms, max_price, max_profit, max_shares }
 import ./rules/helpers { group_of }
 
 with test_tabs
@@ -80,4 +81,19 @@ test "a form closes if another tab changes the group under it" {
 
 test "a full group takes no more" {
   expect open_with(group_of(20, [])).is_disabled(css(".companies header button"))
+}
+
+test "the table fits at 1280 wide, with its edit buttons in sight" {
+  (name, issued, profit, price) = each(
+    ("Mitsuba Chemical Logistics", 1_506_288_107, 480_000, 12_345_50),
+    ("W".repeat(40), max_shares, -max_profit, max_price - 1),
+  )
+
+  var group = group_of(3, [(0, 1, issued / 2), (0, 2, issued - 1)], issued: issued)
+  group.amend(0, name, issued, profit, Terms { price, not_for_sale: issued })
+  tab = open_with(group)
+  tab.resize(1280, 800)
+  (frame, button) = (tab.bounding_box(css(".companies .sheet")), tab.bounding_box("Edit {name}"))
+  expect button.x + button.width <= frame.x + frame.width
+  expect not tab.overflows_horizontally(css(".companies .sheet"))
 }

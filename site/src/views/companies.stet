@@ -24,7 +24,7 @@ data Row {
 Row is fields.Fields
 
 live columns = [
-  column("name", "Company"),
+  column("name", "Company", cell_class: "wrap"),
   column("issued", "Issued shares"),
   column("outside", "Held outside"),
   column("not_for_sale", "Not for sale"),
@@ -98,7 +98,7 @@ view Cell(row: Row, field: Str) {
   standing = investee_at(row.position)
 
   match field {
-    "name" => <b>{row.name}</b>
+    "name" => <b class="company-name">{row.name}</b>
     "issued" => "{row.issued.with_commas()}"
     "outside" => "{row.outside.with_commas()}"
     "not_for_sale" => "{row.not_for_sale.with_commas()}"

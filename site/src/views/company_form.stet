@@ -54,26 +54,28 @@ pub view CompanyForm(position: Size?, company: Company?) {
         <input aria-label="Own profit, in millions of yen" placeholder="0" value={edit @profit}/>
         <small>"Leave out what it earns from the others. A loss is negative."</small>
       </label>
-      <label>
-        "Share price, in yen"
-        <input
-          aria-label="Share price, in yen"
-          inputmode="decimal"
-          placeholder="Unknown"
-          value={edit @price}
-        />
-      </label>
-      <label>
-        "Not for sale"
-        <input aria-label="Not for sale" placeholder="None" value={edit @not_for_sale}/>
-        <small class="kept">
+      <div class="terms">
+        <label>
+          "Share price, in yen"
+          <input
+            aria-label="Share price, in yen"
+            inputmode="decimal"
+            placeholder="Unknown"
+            value={edit @price}
+          />
+        </label>
+        <label>
+          "Not for sale"
+          <input aria-label="Not for sale" placeholder="None" value={edit @not_for_sale}/>
+        </label>
+        <small class="kept muted">
           if count_of(@not_for_sale, @issued) is some(count) {
             "That’s {words.shares(count)} that can’t be bought."
           } else {
-            "Outside shares that can’t be bought: 1,500 or 25%."
+            "Outside shares that are not for sale can be a count or a percentage."
           }
         </small>
-      </label>
+      </div>
       if @problem is some(message) { <p class="alert danger" role="alert">{message}</p> }
       <footer>
         if position is some(at) {
