@@ -4,20 +4,23 @@ import json
 import test_tabs { BrowserTab, css, open_tab }
 import ./page_helpers { figures, look_at }
 import ./rules/fraction { Fraction }
-import ./rules/helpers { web_of }
+import ./rules/helpers { web_of, with_drawn_terms }
+import ./rules/offers { missing_prices, offers_for }
 import ./rules/report { Report, Standing }
 import ./rules/study { Study }
-import ./rules/takeover { shares_in, smallest_plan }
+import ./rules/takeover { cheapest_plan, cost_of, shares_in, smallest_plan }
 import ./words
 
 with test_tabs
 
 // Every company of a group of three, four or five takes its turn as the parent and as the target.
+// The last sixty have prices, and shares that are not for sale.
 fn studies() -> List<Study> {
-  List.filled_by(90, seed => {
+  List.filled_by(150, seed => {
     size = 3 + seed % 3
     parent = seed / 3 % size
-    Study(web_of(size, seed), parent, (parent + 1 + seed / 15 % (size - 1)) % size)
+    group = if seed < 90 { web_of(size, seed) } else { with_drawn_terms(web_of(size, seed), seed) }
+    Study(group, parent, (parent + 1 + seed / 15 % (size - 1)) % size)
   })
 }
 
@@ -37,11 +40,14 @@ fn others(report: Report) -> List<Standing> {
 
 fn figures_for(study: Study) -> List<Text> {
   target = report_of(study).target
-  to_buy = smallest_plan(study.group, study.parent, study.target).map(plan => shares_in(plan))
+  to_buy = smallest_plan(study.group, study.parent, study.target)
+    .map(plan => shares_in(plan).with_commas())
+  cost = cheapest_plan(study.group, study.parent, study.target)
+    .map(plan => words.cost(cost_of(study.group, plan) else panic("it has prices")))
   [
     target.share?.percent() else "Unsolvable",
     part_of(target, target.votes),
-    if has_majority(target) { "None" } else { to_buy?.with_commas() else "Out of reach" },
+    if has_majority(target) { "None" } else { cost else to_buy else "Out of reach" },
   ]
 }
 
@@ -60,6 +66,7 @@ test "the studies have each case that could be mistaken for another" {
   expect reports.count(it => has_majority(it.target)) >= 3
   expect reports.count(it => it.target.share is none) >= 1
   expect studies().count(it => figures_for(it)[2] == "Out of reach") >= 3
+  expect studies().count(it => figures_for(it)[2].starts_with("¥")) >= 10
   expect reports.count(
     it => others(it)
       .any(holder => has_half(holder) and it.target.company.held_by[holder.position] > 0)
@@ -173,7 +180,8 @@ test "each offer gives control and the share that it promised, and Undo takes it
     gap = company.issued / 2 + 1 - report.target.votes
     labels = tab.texts(css(".offer button"))
     expect tab.texts(css(".direct .total b")) == if gap > 0 { ["{gap}"] } else { [] }
-    expect labels.has("Buy directly") == (0 < gap <= company.issued - company.held_by.sum())
+    expect labels.has("Buy directly")
+      == (0 < gap <= company.issued - company.held_by.sum() - company.terms.not_for_sale)
     expect labels.is_empty() == (before[2] is "None" | "Out of reach")
     for at, promise in tab.texts(css(".offer .promise")) {
       tab.click(labels[at])
@@ -194,6 +202,28 @@ test "each offer gives control and the share that it promised, and Undo takes it
   })
 
   expect taken >= 20
+}
+
+test "the offers' totals and gains, the marks and the missing prices are those of the rules" {
+  set_time_limit(120s)
+  for_each_page((tab, study, report) => {
+    look_at(tab, "takeover")
+    (group, parent, target) = (study.group, study.parent, study.target)
+    plans =
+      offers_for(group, parent, target).map(it => it.purchases).filter(it => not it.is_empty())
+    expect tab.texts(css(".bill strong"))
+      == plans.filter_map(plan => cost_of(group, plan)).map(words.cost)
+    expect tab.texts(css(".gain"))
+      == plans
+        .filter_map(plan => report.after(plan).gain_since(report))
+        .map(gain => words.gain(report.parent.name(), gain))
+    expect tab.texts(css(".to-buy"))
+      == (plans.first() else []).sorted_by(it => it.company).map(it => "Buy {it.shares}")
+    missing = missing_prices(group, parent, target)
+    expect tab.texts(css(".missing button")) == missing.map(at => Text(group.name(at)))
+    expect tab.is_visible("may be less")
+      == (figures(tab)[2].starts_with("¥") and not missing.is_empty())
+  })
 }
 
 test "a preview shows what saving the holding then does" {

@@ -1,7 +1,7 @@
 import test_tabs { css, open_tab, wait }
 import ./page_helpers { figures, look_at, open_with }
-import ./rules/group { Group, Terms, max_companies }
-import ./rules/helpers { group_of }
+import ./rules/group { Group, Terms, max_companies, max_price }
+import ./rules/helpers { group_of, with_terms }
 
 with test_tabs
 
@@ -36,6 +36,17 @@ test "the largest and most tangled group is worked out" {
   expect tab.count(css(".preview")) == 1
   tab.click("Save")
   expect tab.count(css(".holdings tbody tr")) == 25
+}
+
+test "so is its cost, at the highest price" {
+  set_time_limit(120s)
+  var group = tangle()
+  for at in group.positions() { group = with_terms(group, at, max_price) }
+  tab = open_with(group)
+  look_at(tab, "takeover")
+  expect figures(tab)[2] == "¥12,000,558,001,900,000,000"
+  expect tab.texts(css(".bill strong"))
+    == ["¥12,000,558,001,900,000,000", "¥48,000,000,000,100,000,000"]
 }
 
 test "on a phone, even that group starts at full size" {
