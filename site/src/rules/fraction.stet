@@ -193,3 +193,16 @@ proof fn adds_alike(first: Fraction, top: Int, bottom: Int, second: Fraction, su
 
   claim sum.is_ratio(written_top, bottom * second.bottom())
 }
+
+pub spec fn is_nearest(whole: Int, top: Int, bottom: Int) -> Bool {
+  -bottom <= 2 * (whole * bottom - top) <= bottom
+}
+
+// A fraction has the same nearest whole number, however it's written.
+pub proof fn rounds_alike(fraction: Fraction, top: Int, bottom: Int, whole: Int) {
+  require fraction.is_ratio(top, bottom) and is_nearest(whole, fraction.top(), fraction.bottom())
+  claim is_nearest(whole, top, bottom)
+
+  compares_alike(fraction, top, bottom, 2 * whole - 1, 2)
+  compares_alike(fraction, top, bottom, 2 * whole + 1, 2)
+}

@@ -1,8 +1,10 @@
 // The plans that the page offers, and the prices that it would need to be sure of the cheapest.
 import ./control { trace }
 import ./group { Group }
-import ./search { behind }
-import ./takeover { Purchase, cheapest_plan, direct_plan, shares_in, smallest_plan, total_bought }
+import ./search { behind, has_free_holders }
+import ./takeover {
+  Purchase, cheapest_plan, direct_plan, on_sale, shares_in, smallest_plan, total_bought,
+}
 import ./takeover_proof { gives_control }
 
 pub data Offer { purchases: List<Purchase>, is_cheapest: Bool, is_fewest: Bool, is_direct: Bool }
@@ -40,6 +42,12 @@ pub fn offers_for(group: Group, parent: Size, target: Size) -> List<Offer> {
       }
   }
 
+  // None of the three is left out.
+  claim result.is_empty() or result.any(offer => offer.is_fewest)
+  claim if direct_plan(group, parent, target) returns some(_) {
+    result.any(offer => offer.is_direct)
+  }
+
   var fewest = smallest_plan(group, parent, target) else return []
   (cheapest, direct) = (cheapest_plan(group, parent, target), direct_plan(group, parent, target))
 
@@ -61,13 +69,30 @@ pub fn offers_for(group: Group, parent: Size, target: Size) -> List<Offer> {
 // The companies that have shares for sale and no price, and whose votes could help win the target.
 pub fn missing_prices(group: Group, parent: Size, target: Size) -> List<Size> {
   require parent < group.size() and target < group.size()
+  claim every at: Size {
+    result.has(at)
+      == (at < group.size()
+        and group.companies[at].terms.price is none
+        and on_sale(group.companies[at]) > 0
+        and has_free_chain(group, trace(group, parent).bloc(), at, target))
+  }
 
   control = trace(group, parent)
   if control.has(target) { return [] }
 
   helpful = behind(group, control.bloc(), target)
+  spec flags = range_list(0, group.size()).map(at => helpful.has(at))
+  prove has_free_holders(group, control.bloc(), flags) and flags[target]
   group.positions().filter(at => {
     company = group.companies[at]
     helpful.has(at) and company.terms.price is none and company.shares_for_sale() > 0
   })
+}
+
+// The company is the target or has a chain of holdings to it, and nothing on the chain is in the
+// bloc. That's so just when no set can have the target and its free holders, and leave it out.
+spec fn has_free_chain(group: Group, bloc: [Bool], company: Size, target: Size) -> Bool {
+  bloc.get(target) == false and every flags: List<Bool> {
+    if has_free_holders(group, bloc, flags) and flags[target] { flags.get(company) == true }
+  }
 }

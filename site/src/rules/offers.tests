@@ -59,7 +59,7 @@ fn webs() -> List<Group> {
 }
 
 // Tries every chain that doesn't go back through `passed`.
-fn has_free_chain(
+fn reaches_freely(
   group: Group,
   bloc: [Bool],
   from: Size,
@@ -69,7 +69,7 @@ fn has_free_chain(
   if bloc[from] or passed.has(from) { return false }
   from == target
     or group.investees_of(from)
-      .any(next => has_free_chain(group, bloc, next, target, passed + [from]))
+      .any(next => reaches_freely(group, bloc, next, target, passed + [from]))
 }
 
 test "the prices that are named as missing match trying every chain" {
@@ -80,7 +80,7 @@ test "the prices that are named as missing match trying every chain" {
         company = group.companies[at]
         company.terms.price is none
           and company.held_by.sum() + company.terms.not_for_sale < company.issued
-          and has_free_chain(group, bloc, at, target, [])
+          and reaches_freely(group, bloc, at, target, [])
       })
     }
   }

@@ -2,7 +2,7 @@
 import ./circles { closed_circles }
 import ./control { Control, cast_by, majority_of, trace, votes_in }
 import ./effective
-import ./fraction { Fraction, total }
+import ./fraction { Fraction, is_nearest, rounds_alike, total }
 import ./group { Company, Group }
 import ./study { Study }
 import ./takeover { Purchase }
@@ -156,10 +156,20 @@ pub fn Report.gain_since(self, before: Report) -> Int? {
 
   // It's the exact difference that's rounded, and not the two totals.
   claim if result is some(gain) and @earnings() is some(now) and before.earnings() is some(then) {
-    spec bottom = now.bottom() * then.bottom()
-    spec top = now.top() * then.bottom() - then.top() * now.bottom()
-    -bottom <= 2 * (gain * bottom - top) <= bottom
+    is_nearest(
+      gain,
+      now.top() * then.bottom() - then.top() * now.bottom(),
+      now.bottom() * then.bottom(),
+    )
   }
 
-  (try @earnings()).minus(try before.earnings()).rounded()
+  (after, earlier) = (try @earnings(), try before.earnings())
+  difference = after.minus(earlier)
+  proof rounds_alike(
+    difference,
+    after.top() * earlier.bottom() - earlier.top() * after.bottom(),
+    after.bottom() * earlier.bottom(),
+    difference.rounded(),
+  )
+  difference.rounded()
 }

@@ -4,7 +4,7 @@
 import graph
 import ./control { cast_by, majority_of, trace, votes_in }
 import ./group { Group }
-import ./takeover { Purchase, bought_in }
+import ./takeover { Purchase, bought_in, on_sale }
 import ./takeover_proof { gives_control, is_complete_with }
 
 part search_proof
@@ -16,7 +16,7 @@ pub type Rate = i128 where it >= 0
 
 // A company that isn't controlled yet. `held_by` has the shares of the other prospects, and `gap`
 // is how far the votes of the bloc, with the set that's being tried, are from a majority.
-data Prospect { company: Size, for_sale: Int, rate: Rate, held_by: List<Int>, gap: Int }
+data Prospect { company: Size, for_sale: Int, rate: i128, held_by: List<Int>, gap: Int }
 
 // The cheapest way that's been found to win a set of prospects ends by buying `bought` of `last`.
 data Way { total: i128, last: Size = 0, bought: Int = 0 }
@@ -60,6 +60,7 @@ pub fn cheapest(group: Group, parent: Size, target: Size, rates: [Rate?]) -> Lis
   }
 
   proof nothing_is_cheaper(group, parent, target, rates, start, ways, ways[best].total)
+  prove have_rates(prospects, rates)
   purchases_for(best, ways, prospects)
 }
 
@@ -96,6 +97,13 @@ pub fn behind(group: Group, bloc: [Bool], target: Size) -> List<Size> {
     }
   }
 
+  // There's nothing else in it, since no smaller set would do.
+  claim every flags: List<Bool> {
+    if has_free_holders(group, bloc, flags) and flags[target] {
+      every company in result { flags[company] }
+    }
+  }
+
   holders = List.filled_by(
     group.size(),
     company => group.holders_of(company).filter(holder => not bloc[holder]),
@@ -113,6 +121,16 @@ pub fn behind(group: Group, bloc: [Bool], target: Size) -> List<Size> {
   prove every company in found { company < group.size() }
   prove every company in found {
     every owner in holders[company] { found.has(owner) }
+  }
+
+  prove every flags: List<Bool> {
+    if has_free_holders(group, bloc, flags) and flags[target] {
+      every company in found { flags[company] }
+    }
+  } by {
+    if has_free_holders(group, bloc, flags) and flags[target] {
+      stays_within(found, holders, target, flags, found.size)
+    }
   }
 
   found.reversed()
@@ -151,10 +169,17 @@ fn extend(edit ways: List<Way>, prospects: [Prospect], set: Int) {
 
 fn purchases_for(won: Int, ways: [Way], prospects: [Prospect]) -> List<Purchase> {
   proved require 0 <= won < ways.size and can_be_followed(ways, prospects)
+  claim every rates: List<Rate?> {
+    if have_rates(prospects, rates) { charge(result, rates) <= ways[won].total }
+  }
 
   var purchases = List<Purchase>(), set = won
   while set > 0 {
-    invariant 0 <= set <= won
+    invariant 0 <= set <= won and every rates: List<Rate?> {
+      if have_rates(prospects, rates) {
+        charge(purchases, rates) + ways[set].total <= ways[won].total
+      }
+    }
 
     way = ways[set]
     if way.total == unreachable { panic("control can't be won") }
@@ -166,6 +191,17 @@ fn purchases_for(won: Int, ways: [Way], prospects: [Prospect]) -> List<Purchase>
   }
 
   purchases.reversed()
+}
+
+// With each company that it flags, it flags every holder that's outside the bloc.
+pub spec fn has_free_holders(group: Group, bloc: [Bool], flags: [Bool]) -> Bool {
+  flags.size == group.size()
+    and bloc.size == group.size()
+    and every at, company in group.companies {
+      every owner, shares in company.held_by {
+        if flags[at] and shares > 0 and not bloc[owner] { flags[owner] }
+      }
+    }
 }
 
 pub spec fn are_rated(purchases: [Purchase], rates: [Rate?]) -> Bool {

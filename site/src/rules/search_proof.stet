@@ -57,6 +57,33 @@ proof fn counting_up_moves_votes(set: Int, held_by: [Int]) {
 
 // What the search knows.
 
+// Each company that was found is the target, or holds one that was found before it.
+proof fn stays_within(
+  found: [Size],
+  holders: [List<Size>],
+  target: Size,
+  flags: [Bool],
+  count: Size,
+) {
+  require count <= found.size
+    and flags.size == holders.size
+    and target < flags.size
+    and flags[target]
+  require every company in found { company < flags.size }
+  require every at, listed in holders {
+    every owner in listed { owner < flags.size and (flags[owner] or not flags[at]) }
+  }
+
+  require every at, company in found {
+    company == target or any earlier in 0..at { holders[found[earlier]].has(company) }
+  }
+
+  claim every at in 0..count { flags[found[at]] }
+  decreases count
+
+  if count > 0 { stays_within(found, holders, target, flags, count - 1) }
+}
+
 spec fn is_prospect(prospects: [Prospect], company: Int) -> Bool {
   any prospect in prospects { prospect.company == company }
 }
@@ -73,13 +100,16 @@ spec fn are_true_to(group: Group, target: Int, prospects: [Prospect]) -> Bool {
     }
 }
 
+spec fn have_rates(prospects: [Prospect], rates: [Rate?]) -> Bool {
+  every prospect in prospects { prospect.rate == rate_in(rates, prospect.company) }
+}
+
+// Nothing is for sale in a company that has no rate.
 spec fn are_on_offer(group: Group, rates: [Rate?], prospects: [Prospect]) -> Bool {
-  rates.size == group.size() and every prospect in prospects {
+  rates.size == group.size() and have_rates(prospects, rates) and every prospect in prospects {
     at = prospect.company
     at < group.size()
-      and prospect.rate == rate_in(rates, at)
-      and prospect.for_sale
-        == if rates[at] is none { 0 } else { group.companies[at].shares_for_sale() }
+      and prospect.for_sale == if rates[at] is none { 0 } else { on_sale(group.companies[at]) }
   }
 }
 
@@ -236,6 +266,19 @@ spec fn still_to_pay(purchases: [Purchase], rates: [Rate?], won: [Bool]) -> Int 
   })
 }
 
+proof fn winning_pays(purchases: [Purchase], rates: [Rate?], won: [Bool], company: Size) {
+  require company < won.size and not won[company]
+
+  spec wider = won.with_item_at(company, true)
+  claim still_to_pay(purchases, rates, won)
+    == still_to_pay(purchases, rates, wider)
+      + rate_in(rates, company) * bought_in(purchases, company)
+
+  if purchases.size > 0 {
+    winning_pays(purchases[..purchases.size - 1], rates, won, company)
+  }
+}
+
 // The purchases have won the companies in `won`, and the search has those that matter in `set`.
 spec fn is_in_step(group: Group, start: [Prospect], set: Int, won: [Bool]) -> Bool {
   won.size == group.size()
@@ -293,8 +336,12 @@ proof fn follow(
 
   prove not won[next] and start[at].company == next
   adding_a_member(set, at, top)
+  if rates[next] is none { prove bought_in(purchases, next) == 0 }
   prove gap_with(set, start[at]) <= bought_in(purchases, next) <= start[at].for_sale
+  prove start[at].rate * max(gap_with(set, start[at]), 0)
+    <= start[at].rate * bought_in(purchases, next)
   spec wider = won.with_item_at(next, true)
+  winning_pays(purchases, rates, won, next)
   prove still_to_pay(purchases, rates, won)
     == still_to_pay(purchases, rates, wider) + start[at].rate * bought_in(purchases, next)
   prove still_to_pay(purchases, rates, wider) >= 0 and bought_in(purchases, next) >= 0

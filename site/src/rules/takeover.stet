@@ -1,11 +1,11 @@
 // Works backward from control to the outside shares that a parent has to buy.
 import ./control { majority_of, trace, votes_in }
-import ./group { Group, Shares, max_companies, max_shares }
+import ./group { Company, Group, Shares, max_companies, max_shares }
 import ./search { Rate, are_rated, charge }
-import ./takeover_proof { buying_is_traced, gives_control, more_never_hurts }
+import ./takeover_proof { buying_is_traced, cost_comes_first, gives_control, more_never_hurts }
 
 // No plan has this many shares, so a sen outweighs any difference in their number.
-const sen_in_shares = max_companies * max_shares + 1
+pub const sen_in_shares = max_companies * max_shares + 1
 
 pub data Purchase { company: Size, shares: Shares }
 
@@ -121,6 +121,7 @@ pub fn cheapest_plan(group: Group, parent: Size, target: Size) -> List<Purchase>
   rates = group.companies.map(
     company => company.terms.price.map(price => Rate(i128(price) * sen_in_shares + 1))
   )
+  proof cost_comes_first(group, parent, rates)
   plan_at(group, parent, target, rates)
 }
 
@@ -143,6 +144,16 @@ fn plan_at(group: Group, parent: Size, target: Size, rates: [Rate?]) -> List<Pur
 
   // If buying everything doesn't give control, then nothing does.
   proof more_never_hurts(group, parent, target, everything)
+  prove every purchases: List<Purchase> {
+    every at in 0..group.size() {
+      if is_for_sale(group, parent, purchases) and are_rated(purchases, rates) {
+        bought_in(purchases, at) <= bought_in(everything, at)
+      }
+    }
+  } by {
+    if at == parent or rates[at] is none { prove bought_in(purchases, at) == 0 }
+  }
+
   if not wins(group, parent, target, everything) { return none }
 
   // The search is proved not to pay too much. That it buys enough, and only what it may, is tried
@@ -189,18 +200,14 @@ fn every_share_for_sale(group: Group, parent: Size, rates: [Rate?]) -> List<Purc
   require rates.size == group.size()
   claim is_for_sale(group, parent, result) and are_rated(result, rates)
   claim every at, company in group.companies {
-    at == parent or rates[at] is none or bought_in(result, at) == company.shares_for_sale()
+    at == parent or rates[at] is none or bought_in(result, at) == on_sale(company)
   }
 
   var purchases = List<Purchase>()
   for next, company in group.companies {
     invariant every at, each in group.companies {
       bought_in(purchases, at)
-        == if at < next and at != parent and rates[at] is not none {
-          each.shares_for_sale()
-        } else {
-          0
-        }
+        == if at < next and at != parent and rates[at] is not none { on_sale(each) } else { 0 }
     }
 
     if next != parent and rates[next] is not none {
@@ -229,6 +236,10 @@ pub spec fn price_in(group: Group, company: Int) -> Int? {
 
 pub spec fn bought_in(purchases: [Purchase], company: Int) -> Int {
   purchases.sum(purchase => if purchase.company == company { purchase.shares } else { 0 })
+}
+
+pub spec fn on_sale(company: Company) -> Int {
+  company.issued - company.held_by.sum() - company.terms.not_for_sale
 }
 
 // Only outsiders sell, and they keep the shares that are not for sale. A company can't hold itself.

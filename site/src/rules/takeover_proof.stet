@@ -1,8 +1,10 @@
 // What it means for purchases to give control, and the proofs about that. None of this runs.
 import ./control { Bloc, cast_by, is_complete, trace }
-import ./group { Group, Shares }
+import ./group { Group, Shares, max_shares }
+import ./search { Rate, are_rated, charge, rate_in }
 import ./takeover {
-  Purchase, after_buying, bought_in, has_more, is_after_buying, is_for_sale, shortfall,
+  Purchase, are_priced, price_in, sen_in_shares, total_bought, total_cost, after_buying, bought_in,
+  has_more, is_after_buying, is_for_sale, shortfall,
 }
 
 // The shares are for sale, and with their votes the parent's bloc can't stop short of the target.
@@ -76,6 +78,57 @@ pub proof fn more_never_hurts(group: Group, parent: Size, target: Size, more: [P
         and every at in 0..group.size() { bought_in(fewer, at) <= bought_in(more, at) } {
       gives_control(group, parent, target, more)
     }
+  }
+}
+
+// At these rates, a charge is the cost and then the shares, like the two digits of a number.
+pub proof fn cost_comes_first(group: Group, parent: Size, rates: [Rate?]) {
+  require are_price_rates(group, rates)
+  claim every purchases: List<Purchase> {
+    are_rated(purchases, rates) == are_priced(group, purchases)
+      and if is_for_sale(group, parent, purchases) and are_priced(group, purchases) {
+        0 <= total_bought(purchases) < sen_in_shares
+          and charge(purchases, rates)
+            == sen_in_shares * total_cost(group, purchases) + total_bought(purchases)
+      }
+  } by {
+    if is_for_sale(group, parent, purchases) and are_priced(group, purchases) {
+      few_are_for_sale(group, parent, purchases, group.size())
+      charge_has_two_parts(group, rates, purchases)
+    }
+  }
+}
+
+pub spec fn are_price_rates(group: Group, rates: [Rate?]) -> Bool {
+  rates.size == group.size() and every at, company in group.companies {
+    (rates[at] is none) == (company.terms.price is none)
+      and if company.terms.price is some(price) { rate_in(rates, at) == price * sen_in_shares + 1 }
+  }
+}
+
+proof fn charge_has_two_parts(group: Group, rates: [Rate?], purchases: [Purchase]) {
+  require are_price_rates(group, rates) and are_priced(group, purchases)
+  claim charge(purchases, rates)
+    == sen_in_shares * total_cost(group, purchases) + total_bought(purchases)
+
+  if purchases.size > 0 {
+    charge_has_two_parts(group, rates, purchases[..purchases.size - 1])
+  }
+}
+
+spec fn bought_below(purchases: [Purchase], count: Int) -> Int {
+  purchases.sum(purchase => if purchase.company < count { purchase.shares } else { 0 })
+}
+
+proof fn few_are_for_sale(group: Group, parent: Size, purchases: [Purchase], count: Size) {
+  require is_for_sale(group, parent, purchases) and count <= group.size()
+  claim bought_below(purchases, count) <= count * max_shares
+  decreases count
+
+  if count > 0 {
+    few_are_for_sale(group, parent, purchases, count - 1)
+    prove bought_below(purchases, count)
+      == bought_below(purchases, count - 1) + bought_in(purchases, count - 1)
   }
 }
 
