@@ -60,7 +60,6 @@ pub fn cheapest(group: Group, parent: Size, target: Size, rates: [Rate?]) -> Lis
   }
 
   proof nothing_is_cheaper(group, parent, target, rates, start, ways, ways[best].total)
-  prove have_rates(prospects, rates)
   purchases_for(best, ways, prospects)
 }
 

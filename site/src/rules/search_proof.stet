@@ -342,8 +342,6 @@ proof fn follow(
     <= start[at].rate * bought_in(purchases, next)
   spec wider = won.with_item_at(next, true)
   winning_pays(purchases, rates, won, next)
-  prove still_to_pay(purchases, rates, won)
-    == still_to_pay(purchases, rates, wider) + start[at].rate * bought_in(purchases, next)
   prove still_to_pay(purchases, rates, wider) >= 0 and bought_in(purchases, next) >= 0
   if ways[set].total < least and next != target {
     stays_in_step(group, target, start, set, won, at)

@@ -144,16 +144,6 @@ fn plan_at(group: Group, parent: Size, target: Size, rates: [Rate?]) -> List<Pur
 
   // If buying everything doesn't give control, then nothing does.
   proof more_never_hurts(group, parent, target, everything)
-  prove every purchases: List<Purchase> {
-    every at in 0..group.size() {
-      if is_for_sale(group, parent, purchases) and are_rated(purchases, rates) {
-        bought_in(purchases, at) <= bought_in(everything, at)
-      }
-    }
-  } by {
-    if at == parent or rates[at] is none { prove bought_in(purchases, at) == 0 }
-  }
-
   if not wins(group, parent, target, everything) { return none }
 
   // The search is proved not to pay too much. That it buys enough, and only what it may, is tried

@@ -55,6 +55,8 @@ pub proof fn shortfall_is_exact(group: Group, parent: Size, target: Size, bought
   }
 
   old_bloc = trace(group, parent).bloc()
+
+  // Only the target gains votes.
   prove every at in 0..group.size() {
     bought_in(direct, at) == if at == target { bought } else { 0 }
   }
@@ -94,7 +96,6 @@ pub proof fn cost_comes_first(group: Group, parent: Size, rates: [Rate?]) {
   } by {
     if is_for_sale(group, parent, purchases) and are_priced(group, purchases) {
       few_are_for_sale(group, parent, purchases, group.size())
-      charge_has_two_parts(group, rates, purchases)
     }
   }
 }
@@ -103,16 +104,6 @@ pub spec fn are_price_rates(group: Group, rates: [Rate?]) -> Bool {
   rates.size == group.size() and every at, company in group.companies {
     (rates[at] is none) == (company.terms.price is none)
       and if company.terms.price is some(price) { rate_in(rates, at) == price * sen_in_shares + 1 }
-  }
-}
-
-proof fn charge_has_two_parts(group: Group, rates: [Rate?], purchases: [Purchase]) {
-  require are_price_rates(group, rates) and are_priced(group, purchases)
-  claim charge(purchases, rates)
-    == sen_in_shares * total_cost(group, purchases) + total_bought(purchases)
-
-  if purchases.size > 0 {
-    charge_has_two_parts(group, rates, purchases[..purchases.size - 1])
   }
 }
 

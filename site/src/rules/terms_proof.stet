@@ -20,8 +20,6 @@ pub proof fn terms_change_no_votes(group: Group, other: Group, parent: Size) {
   claim every at, company in group.companies {
     cast_by(bloc, company.held_by) == cast_by(other_bloc, other.companies[at].held_by)
   }
-
-  prove is_complete(group, other_bloc) and is_complete(other, bloc)
 }
 
 pub proof fn terms_change_no_profit(group: Group, other: Group, parent: Size) {
