@@ -42,13 +42,13 @@ only been tried in Chromium.
   or "Issued" and "Profit" for short. "Share price (yen)" and "Not for sale" may be anywhere after
   those, or left out. If a company has one of those two names and no "Held by" column, the column is
   its holdings, as it was in older files.
-- A file's percentages are rounded down too. The file is refused if one of them is over 100%, or if
-  rounding it would lose 0.01 of a point or more, turn more than half into half or less, or turn a
-  holding into none.
+- A file's percentages, held or not for sale, are rounded down too. The file is refused if one of
+  them is over 100%, or if rounding it would lose 0.01 of a point or more, turn more than half into
+  half or less, or turn some shares into none.
 
-A group has up to 20 companies, since the search for the fewest shares can double with each one. A
-company has up to a trillion shares, and its profit is in whole millions of yen. A price is from
-¥0.01 to ¥100,000,000, with two decimals at most.
+A group has up to 20 companies, since the search for a plan can double with each one. A company has up
+to a trillion shares, and its profit is in whole millions of yen. A price is from ¥0.01 to
+¥100,000,000, with two decimals at most, and holds for any number of shares.
 
 ## What the figures mean
 
@@ -84,8 +84,9 @@ The brief leaves these open, and this is how they're settled.
 
 **Proved, for every group, parent and target:**
 
-- Holdings in a company never exceed its issued shares. A holding is refused just when it would, or
-  when a company would hold itself.
+- A company's holdings and its shares not for sale never exceed its issued shares. A holding is
+  refused just when they would, or when a company would hold itself. The limit that a refusal gives
+  is only tested.
 - Adding, amending or removing a company, setting a holding and buying shares each change just what
   they say. Every other holding stays with its owner, a refused change changes nothing, and the
   parent and the target stay the same unless one is removed. Which names are refused is only tested.
@@ -97,10 +98,20 @@ The brief leaves these open, and this is how they're settled.
 - A group is unsolvable just when some of its companies hold every share in each other. Naming the
   members of that circle is only tested.
 - The number of the target's own shares to buy is exact. That many more give control, and any fewer
-  don't. They're offered just when outsiders have that many.
-- No purchases give control with fewer shares than the plan, and "Out of reach" means that none give
-  it at all. There's nothing to buy just when the parent has control already.
-- The share of profit that an offer promises is the one that's worked out once it's bought.
+  don't. They're offered just when that many are for sale.
+- No purchases at the given prices give control for less than the cheapest plan, or for as much with
+  fewer shares. If there's no cheapest plan, then no purchases that have prices give control.
+- No purchases give control with fewer shares than the plan that's called the fewest, and "Out of
+  reach" means that none give it at all. There's nothing to buy just when the parent has control.
+- Buying is refused just when it would take a share that isn't for sale, or one of the parent's own.
+- The first offer is the cheapest plan if there is one, and otherwise has the fewest shares. None of
+  the three is left out, listed twice or called what it isn't. The order of the rest is only tested.
+- A cost is exactly the shares times their prices, and there's a total just when no price is
+  missing. Reading a price, and writing a cost's digits, are only tested.
+- The companies whose prices are named as missing are just those given above.
+- Neither a price nor the shares not for sale change any share of profit, any votes, or control.
+- The share of profit that an offer promises is the one that's worked out once it's bought. Its
+  change in profit is the nearest million to the exact difference between the two totals.
 - Fractions are added, multiplied and compared exactly. An amount in yen is the share times the
   profit, the parent's total is the sum of those, and rounding gives the nearest million.
 - A percentage reads "0%", "50%" or "100%" just when it's exactly that. "<50%" is only ever shown
@@ -121,7 +132,8 @@ no figure.
 
 - Effective shares are exact fractions from 0 to 1 that satisfy every company's ownership equation.
   The solver that finds them isn't proved.
-- The plan with the fewest shares is for sale, and does give control.
+- The cheapest plan and the one with the fewest shares buy only shares that are for sale, and do give
+  control. The cheapest buys only where there's a price.
 
 A saved study is checked as it's read, and is set aside if its holdings or picks break these rules.
 
@@ -134,20 +146,24 @@ what a view draws, which words stand for a finding or a voter, or what a button 
 - The solver's answers match paying the profit round and round, on groups of up to 20 companies.
 - A plan lists its purchases in the order in which they take effect. Plans are also compared with
   trying every purchase, for every parent and target, on groups of up to ten companies.
+- A price that isn't named as missing couldn't lower the cost, on 200 groups.
 - The circles that are named match trying every set of companies, on groups of up to six.
 - The chains that are listed match the eight largest of every chain, on groups of up to nine.
 - Which holdings are lit, that a fraction is in its lowest terms, the digits of other percentages,
   reading numbers and CSV, and the diagram's layout and zoom.
 - That no answer, working or table changes with the companies that are drawn.
 - All that the page shows and does, including saving and Undo. Besides examples worked by hand, page
-  tests compare its answers, cards, tables, voters, offers and previews with the rules on 90 groups.
+  tests compare its answers, cards, tables, voters, offers and previews with the rules on 150 groups.
   Every way of saving is tried against another tab. No test kills the browser or runs Excel.
+
+Speed is measured by hand. With 20 priced companies all holding each other, the slowest pick that
+was found took 0.8 s in Chromium, and 1.6 s while the machine was busy.
 
 ## The code
 
 | In site/src | |
 |-|-|
-| rules/ | The group, fractions, control, effective shares and purchases, with their claims. The files named `_proof` never run |
+| rules/ | The group, fractions, control, effective shares, purchases and offers, with their claims. The files named `_proof` never run |
 | layout/ | Where the diagram's cards, lines and labels go, and how it sits in its frame |
 | desk.stet, unread.stet | The state, its saving and Undo, and the saves that couldn't be read |
 | views/ | The parts of the page, each beside its own styles |
