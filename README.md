@@ -26,10 +26,11 @@ only been tried in Chromium.
 - Click a percentage in the diagram to change that holding. The form shows the effect before you
   save. You can type shares, or a percentage, which is rounded down to whole shares. One over 100%
   is refused.
-- A company's form has two optional figures. A blank **share price** is unknown, and never free.
+- A company's form has three optional figures. A blank **share price** is unknown, and never free.
   **Not for sale** counts the outside shares that can't be bought, and is typed as a holding is. A
   change is refused if the holdings and those shares would exceed the issued shares. A removed
-  company's holdings become shares for sale.
+  company's holdings become shares for sale. **Lot size** is a whole number from 1 to 1,000, and
+  blank means 1.
 - **New** starts a group of your own. It's kept in the browser, and Undo reverses the last 200
   changes, until you reload or another tab changes the group. The browser keeps one group, so the
   page asks before New, an example or a file takes the place of yours.
@@ -39,9 +40,9 @@ only been tried in Chromium.
   the key "unread". If another is lost meanwhile, the notice offers both.
 - **Download** writes a CSV with a row for each company and a column for each owner, and
   **Open CSV** reads one, in UTF-8. Its first three headings have to be those that Download writes,
-  or "Issued" and "Profit" for short. "Share price (yen)" and "Not for sale" may be anywhere after
-  those, or left out. If a company has one of those two names and no "Held by" column, the column is
-  its holdings, as it was in older files.
+  or "Issued" and "Profit" for short. "Share price (yen)", "Not for sale" and "Lot size" may be
+  anywhere after those, or left out. If a company has one of those three names and no "Held by"
+  column, the column is its holdings, as it was in older files.
 - A file's percentages, held or not for sale, are rounded down too. The file is refused if one of
   them is over 100%, or if rounding it would lose 0.01 of a point or more, turn more than half into
   half or less, or turn some shares into none.
@@ -63,6 +64,12 @@ The brief leaves these open, and this is how they're settled.
   count, though company law suspends some. Share classes and treasury shares aren't modeled.
 - **Only outsiders sell,** and no plan buys their shares that are not for sale. Those still count as
   outsiders' for profit, votes and circles.
+- **Every purchase is in whole lots,** though the holding that it leaves needn't be, nor any count
+  that you type. Plans are compared by what they buy once it's rounded up, so a lot size can change
+  which is the cheapest or has the fewest shares. Shares for sale that don't fill a lot can't be
+  bought, even if that puts control out of reach.
+- **Lots are shown only where a lot is more than one share.** There the working for buying directly
+  also gives the votes that are short, which otherwise are just the shares to buy.
 - **There are up to three plans:** the cheapest, the fewest shares, and buying in the target alone.
   The first two may mean winning one of its holders. The cheapest buys only in companies that have
   a price, and on equal cost has the fewest shares. The third answer and the diagram give the
@@ -74,7 +81,8 @@ The brief leaves these open, and this is how they're settled.
   zero. That's left out if the group is unsolvable before or after.
 - **A price is named as missing** if the company has shares for sale, and is the target or has a
   chain of holdings to it, with neither the parent nor a controlled company anywhere on the chain.
-  "Cost of control" then says that it may be less. They're named even if control is out of reach.
+  "Cost of control" then says that it may be less. They're named even if control is out of reach,
+  or if the company's shares for sale don't fill a lot.
 - **A circle with no outside owner** makes the whole group unsolvable, even if it doesn't touch the
   target, since it's a slip in the figures that has to be put right. Votes are still traced.
 - **Percentages** are rounded to two decimals, but never to 0%, 50% or 100%. One vote over half
