@@ -47,3 +47,15 @@ pub fn set_price(tab: BrowserTab, name: Str, text: Str) {
 pub fn set_not_for_sale(tab: BrowserTab, name: Str, text: Str) {
   edit_company(tab, name, "Not for sale", text)
 }
+
+pub fn set_lot_size(tab: BrowserTab, name: Str, text: Str) {
+  edit_company(tab, name, "Lot size", text)
+}
+
+// What the company's form shows.
+pub fn lot_size_of(tab: BrowserTab, name: Str) -> Text {
+  tab.click("Edit {name}")
+  shown = tab.value("Lot size")
+  tab.click("Cancel")
+  shown
+}

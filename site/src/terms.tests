@@ -1,9 +1,10 @@
-// Entering a company's price, and its shares that are not for sale.
+// Entering a company's price, its shares that are not for sale, and its lot size.
 import test_tabs { BrowserTab, css, open_tab }
 import ./page_helpers {
-  edit_company, figures, fill_company, open_with, problems, set_not_for_sale, set_price,
+  edit_company, figures, fill_company, lot_size_of, open_with, problems, set_lot_size,
+  set_not_for_sale, set_price,
 }
-import ./rules/helpers { group_of, priced_group, with_terms }
+import ./rules/helpers { group_of, listed_group, priced_group, with_terms }
 
 with test_tabs
 
@@ -106,4 +107,51 @@ test "the issued shares have to cover those not for sale" {
   ]
   fill_company(tab, "T", "9,500", "5,000")
   expect last_terms(tab) == ["2,500", "2,500", "—"]
+}
+
+test "a lot size is entered, kept by other edits, and blank when it's 1" {
+  tab = open_with(group_of(1, []))
+  tab.click(css(".welcome button"))
+  expect tab.value("Lot size") == ""
+  tab.type("Lot size", "1000")
+  fill_company(tab, "B", "10,001", "")
+  set_price(tab, "B", "7")
+  expect lot_size_of(tab, "B") == "1,000"
+  set_lot_size(tab, "B", each("1", "", "\u{3000}"))
+  expect problems(tab).is_empty() and lot_size_of(tab, "B") == ""
+}
+
+test "it's saved, undone and shared between tabs, and counts as one's own work" {
+  (first, second) = (open_tab("/"), open_tab("/"))
+  set_lot_size(first, "Tsubame Motors", "100")
+  expect lot_size_of(second, "Tsubame Motors") == "100"
+  first.click("Undo")
+  expect lot_size_of(second, "Tsubame Motors") == ""
+  first.click("Redo")
+  first.reload()
+  expect lot_size_of(first, "Tsubame Motors") == "100"
+  first.click("New group")
+  expect first.has_text(css("dialog"), "Replace your group?")
+}
+
+test "any other lot size is refused, with the range" {
+  tab = open_with(listed_group())
+  for typed in ["0", "−100", "2.5", "50%", "1,001"] {
+    set_lot_size(tab, "T", typed)
+    expect problems(tab)
+      == ["A lot size has to be a whole number, from 1 to 1,000. Leave it blank for 1."]
+    tab.click("Cancel")
+  }
+
+  expect tab.is_disabled("Undo") and lot_size_of(tab, "T") == "100"
+}
+
+const saved_before_lots = `{"group":{"companies":[{"name":"P","issued":1000,"profit":100,"held_by":[0,0,0,0],"terms":{"not_for_sale":0}},{"name":"H","issued":1000,"profit":200,"held_by":[400,0,0,0],"terms":{"price":5000000,"not_for_sale":0}},{"name":"K","issued":100000,"profit":-300,"held_by":[45000,0,0,0],"terms":{"price":2000,"not_for_sale":0}},{"name":"T","issued":10000,"profit":5000,"held_by":[3000,2500,1500,0],"terms":{"price":120050,"not_for_sale":0}}]},"parent":0,"target":3}`
+
+test "a study that was saved before lots opens with no notice, and with every lot 1" {
+  tab = open_tab("/")
+  tab.store(:unsent, "study", saved_before_lots)
+  tab.reload()
+  expect figures(tab) == ["46.75%", "30%", "¥701,470.50"] and tab.count(css(".unread")) == 0
+  for name in ["P", "H", "K", "T"] { expect lot_size_of(tab, name) == "" }
 }

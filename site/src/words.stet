@@ -66,6 +66,9 @@ pub const unreadable_price = "A share price has to be from 0.01 to 100,000,000 y
 pub const unreadable_not_for_sale =
   "Those not for sale have to be a whole number of shares, or a percentage up to 100%."
 
+pub const unreadable_lot_size =
+  "A lot size has to be a whole number, from 1 to 1,000. Leave it blank for 1."
+
 pub const unreadable_holding = "Type a whole number of shares, or a percentage such as 25%."
 
 pub fn between_shares(below: Int) -> Text {

@@ -1,6 +1,6 @@
 // Reads numbers as an analyst would type them, including from a Japanese keyboard.
 import unicode
-import ./group { Issued, Price, Profit, Shares, max_price }
+import ./group { Issued, LotSize, Price, Profit, Shares, max_price }
 
 type Percent = Decimal(6)
 
@@ -33,6 +33,8 @@ pub fn read_price(text: Str) -> Price? {
   if yen > max_price / 100 or decimals.size is not 1..=2 { return none }
   Price.of(100 * yen + try decimals.pad_end(2, '0').parse_digits(10))
 }
+
+pub fn read_lot_size(text: Str) -> LotSize? { LotSize.of(try read_whole(plain(text))) }
 
 // Reads a number of shares, or a percentage of those issued, which is rounded down to whole shares.
 // One over 100% is rounded up, so that it's refused like any other holding that's too large.

@@ -59,3 +59,13 @@ test "a price is from a sen to a hundred million yen, with two decimals at most"
 
   expect read_price("9".repeat(18)) is none
 }
+
+test "a lot size is a whole number from 1 to 1,000" {
+  for (text, size) in [("1", 1), (" １００ ", 100), ("1000", 1000), ("1,000", 1000)] {
+    expect read_lot_size(text) == size
+  }
+
+  for text in ["", "0", "-100", "−100", "2.5", "50%", "1,001", "1,00", "9".repeat(30)] {
+    expect read_lot_size(text) is none
+  }
+}

@@ -9,6 +9,7 @@ pub const max_companies = 20
 pub const max_shares = 1_000_000_000_000
 pub const max_profit = 1_000_000_000
 pub const max_price = 10_000_000_000
+pub const max_lot_size = 1000
 pub const max_name_length = 40
 
 pub type Shares = Int where 0 <= it <= max_shares
@@ -20,8 +21,11 @@ pub type Profit = Int where -max_profit <= it <= max_profit
 // This is for one share, in sen, which are hundredths of a yen.
 pub type Price = Int where 1 <= it <= max_price
 
-// The terms on which outsiders sell. No price means that it's unknown.
-pub data Terms { price: Price? = none, not_for_sale: Shares = 0 }
+pub type LotSize = Int where 1 <= it <= max_lot_size
+
+// The terms on which outsiders sell. No price means that it's unknown. A purchase has to be a
+// multiple of the lot size, but a holding can be any number.
+pub data Terms { price: Price? = none, not_for_sale: Shares = 0, lot_size: LotSize = 1 }
 
 pub Terms is Json
 

@@ -1,6 +1,6 @@
 // Small groups for tests, whose companies are named A, B, C and so on.
 import random
-import ./group { Group, Issued, Price, Shares, Terms }
+import ./group { Group, Issued, LotSize, Price, Shares, Terms }
 
 pub fn letter(position: Size) -> Text { "{Char(u8(65 + position))}" }
 
@@ -15,7 +15,19 @@ pub fn group_of(size: Size, holdings: [(Size, Size, Shares)], issued: Issued = 1
 pub fn with_terms(group: Group, at: Size, price: Price?, not_for_sale: Shares = 0) -> Group {
   var changed = copy group
   company = group.companies[at]
-  changed.amend(at, company.name, company.issued, company.profit, Terms { price, not_for_sale })
+  terms = Terms { ..company.terms, price, not_for_sale }
+  changed.amend(at, company.name, company.issued, company.profit, terms)
+  changed
+}
+
+// There's a lot size for each company.
+pub fn with_lots(group: Group, sizes: [LotSize]) -> Group {
+  var changed = copy group
+  for at, company in group.companies {
+    terms = Terms { ..company.terms, lot_size: sizes[at] }
+    changed.amend(at, company.name, company.issued, company.profit, terms)
+  }
+
   changed
 }
 
@@ -46,6 +58,9 @@ pub fn priced_group() -> Group {
 
   group
 }
+
+// The same, with every company but P in lots of 100.
+pub fn listed_group() -> Group { with_lots(priced_group(), [1, 100, 100, 100]) }
 
 pub type Position = Int where 0 <= it < 5
 pub type FewShares = Int where 1 <= it <= 6

@@ -11,7 +11,8 @@ pub view CompanyForm(position: Size?, company: Company?) {
   var issued = company?.issued.with_commas() else ""
   var profit = company?.profit.with_commas() else ""
   var price = company?.terms.price.map(sen => words.amount(sen)) else ""
-  var not_for_sale = blank_if_none(company?.terms.not_for_sale else 0)
+  var not_for_sale = blank_if(0, company?.terms.not_for_sale)
+  var lot_size = blank_if(1, company?.terms.lot_size)
   var problem: Text? = none
 
   fn submit() {
@@ -28,6 +29,11 @@ pub view CompanyForm(position: Size?, company: Company?) {
     if not entry.is_blank(@not_for_sale) {
       @problem = words.unreadable_not_for_sale
       terms.not_for_sale = entry.read_holding(@not_for_sale, issued_shares) else return
+    }
+
+    if not entry.is_blank(@lot_size) {
+      @problem = words.unreadable_lot_size
+      terms.lot_size = entry.read_lot_size(@lot_size) else return
     }
 
     desk.apply(match position {
@@ -75,6 +81,11 @@ pub view CompanyForm(position: Size?, company: Company?) {
             "Outside shares that are not for sale can be a count or a percentage."
           }
         </small>
+        <label>
+          "Lot size"
+          <input aria-label="Lot size" inputmode="numeric" placeholder="1" value={edit @lot_size}/>
+        </label>
+        <small class="muted">"Purchases are rounded up to whole lots."</small>
       </div>
       if @problem is some(message) { <p class="alert danger" role="alert">{message}</p> }
       <footer>
@@ -90,8 +101,8 @@ pub view CompanyForm(position: Size?, company: Company?) {
   </dialog.AlertDialog>
 }
 
-fn blank_if_none(count: Int) -> Text {
-  if count == 0 { "" } else { count.with_commas() }
+fn blank_if(usual: Int, count: Int?) -> Text {
+  if count is some(it) and it != usual { it.with_commas() } else { "" }
 }
 
 // A percentage is rounded down, so the form shows what it comes to.
