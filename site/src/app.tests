@@ -1,6 +1,6 @@
 import test_tabs { BrowserTab, css, open_tab }
 import ./page_helpers { arrows, figures, look_at, open_with }
-import ./rules/helpers { group_of, priced_group, with_terms }
+import ./rules/helpers { group_of, listed_group, priced_group, with_terms }
 import ./rules/group { Terms }
 
 with test_tabs
@@ -133,7 +133,7 @@ fn open_file(tab: BrowserTab, text: Str) {
 test "a group is downloaded, cleared away and opened again" {
   tab = open_with(group_of(2, [(0, 1, 60)]))
   tab.click("Download as CSV")
-  text = "\u{feff}Company,Issued shares,Own profit (millions of yen),Share price (yen),Not for sale,Held by A,Held by B\r\nA,100,1000,,,,\r\nB,100,1000,,,60,\r\n"
+  text = "\u{feff}Company,Issued shares,Own profit (millions of yen),Share price (yen),Not for sale,Lot size,Held by A,Held by B\r\nA,100,1000,,,,,\r\nB,100,1000,,,,60,\r\n"
   expect tab.downloads().map(file => file.body.utf8_lossy()) == [text]
   tab.click("New group")
   tab.click("Replace it")
@@ -142,8 +142,8 @@ test "a group is downloaded, cleared away and opened again" {
   expect figures(tab) == ["60%", "60%", "None"]
 }
 
-test "so is one with prices and shares not for sale" {
-  tab = open_with(with_terms(priced_group(), 3, 1200_50, 2499))
+test "so is one with prices, shares not for sale and lots" {
+  tab = open_with(with_terms(each(priced_group(), listed_group()), 3, 1200_50, 2499))
   saved = tab.stored(:unsent, "study")
   tab.click("Download as CSV")
   tab.click("New group")
@@ -159,6 +159,15 @@ test "a file from before prices opens with the same answers" {
     "\u{feff}Company,Issued shares,Own profit (millions of yen),Held by P,Held by H,Held by K,Held by T\r\nP,1000,100,,,,\r\nH,1000,200,400,,,\r\nK,100000,-300,45000,,,\r\nT,10000,5000,3000,2500,1500,\r\n",
   )
   expect figures(tab) == ["46.75%", "30%", "101"] and tab.count(css(".unread")) == 0
+}
+
+test "so does one from before lots, with the same cost" {
+  tab = open_tab("/")
+  open_file(
+    tab,
+    "\u{feff}Company,Issued shares,Own profit (millions of yen),Share price (yen),Not for sale,Held by P,Held by H,Held by K,Held by T\r\nP,1000,100,,,,,,\r\nH,1000,200,50000,,400,,,\r\nK,100000,-300,20,,45000,,,\r\nT,10000,5000,1200.50,,3000,2500,1500,\r\n",
+  )
+  expect figures(tab) == ["46.75%", "30%", "¥701,470.50"] and tab.count(css(".unread")) == 0
 }
 
 test "a file that breaks a rule leaves the group as it was" {

@@ -8,6 +8,7 @@ const headings: List<Text> = ["Company", "Issued shares", "Own profit (millions 
 const short_headings: List<List<Text>> = [[], ["Issued"], ["Own profit", "Profit"]]
 const price_heading = "Share price (yen)"
 const not_for_sale_heading = "Not for sale"
+const lot_size_heading = "Lot size"
 const owner_prefix = "Held by "
 
 // Excel needs this to read the file as UTF-8.
@@ -16,14 +17,14 @@ const byte_order_mark = "\u{feff}"
 pub data BadSheet { message: Text }
 
 // What a column after the first three holds.
-type Column = price | not_for_sale | held_by(owner: Size) | no_heading
+type Column = price | not_for_sale | lot_size | held_by(owner: Size) | no_heading
 
 pub fn write(group: Group) -> Text {
   // As words, counts of 12 digits or more get a ' in front, without which Excel would round them.
-  formats: List<csv.ColumnFormat> = [:words, :words, :general, :general, :words]
+  formats: List<csv.ColumnFormat> = [:words, :words, :general, :general, :words, :general]
   var out = csv.Writer.for_people(',', formats + List.filled(group.size(), csv.ColumnFormat.words))
   owners = group.companies.map(company => "{owner_prefix}{company.name}")
-  out.write_row(headings + [price_heading, not_for_sale_heading] + owners)
+  out.write_row(headings + [price_heading, not_for_sale_heading, lot_size_heading] + owners)
   for company in group.companies {
     figures: List<Text> = [
       company.name,
@@ -31,6 +32,7 @@ pub fn write(group: Group) -> Text {
       "{company.profit}",
       company.terms.price.map(sen => words.amount(sen).replace(",", "")) else "",
       cell_for(company.terms.not_for_sale),
+      if company.terms.lot_size == 1 { "" } else { "{company.terms.lot_size}" },
     ]
     out.write_row(figures + company.held_by.map(cell_for))
   }
@@ -129,6 +131,7 @@ fn column_for(group: Group, heading: Str, header: [Text]) -> Column? {
       or header.any(it => it.starts_with(owner_prefix) and group.find(owner_name(it)) == owner) {
     if heading.trim().equals_no_case_ascii(price_heading) { return :price }
     if heading.trim().equals_no_case_ascii(not_for_sale_heading) { return :not_for_sale }
+    if heading.trim().equals_no_case_ascii(lot_size_heading) { return :lot_size }
   }
 
   :held_by(try owner)
@@ -138,7 +141,7 @@ fn add_holdings(edit group: Group, company: Size, columns: [Column], cells: [Tex
   name = Text(group.name(company))
   for at, cell in cells {
     column = columns.get(at) else Column.no_heading
-    if cell.is_blank() or column is :price | :not_for_sale { continue }
+    if cell.is_blank() or column is :price | :not_for_sale | :lot_size { continue }
     :held_by(owner) = column else fail about(name, "One of its holdings has no owner above it.")
     place = "{group.name(owner)}’s holding in {name}"
     shares = shares_in(cell, group.companies[company].issued, place)
@@ -153,6 +156,11 @@ fn add_terms(edit group: Group, position: Size, columns: [Column], cells: [Text]
   if filled_cell(:price, columns, cells) is some(cell) {
     terms.price = entry.read_price(cell)
       else fail about("{company.name}, {price_heading}", words.unreadable_price)
+  }
+
+  if filled_cell(:lot_size, columns, cells) is some(cell) {
+    terms.lot_size = entry.read_lot_size(cell)
+      else fail about("{company.name}, {lot_size_heading}", words.unreadable_lot_size)
   }
 
   place = "{company.name}, {not_for_sale_heading}"

@@ -1,6 +1,6 @@
 import ./rules/fraction { Fraction }
-import ./rules/group { Price }
-import ./rules/helpers { Sketch, group_of, priced_group, with_drawn_terms, with_terms }
+import ./rules/group { LotSize, Price }
+import ./rules/helpers { Sketch, group_of, listed_group, with_drawn_terms, with_lots, with_terms }
 
 const header = "Company,Issued,Profit"
 
@@ -225,30 +225,34 @@ test "a percentage is opened just when whole shares say the same" (
   }
 }
 
-test "prices and shares not for sale read back as they were written" (
+test "prices, shares not for sale and lot sizes read back as they were written" (
   sketch: Sketch,
   seed: u16,
   price: Price,
+  lot_sizes: [LotSize; 5],
 ) {
-  group = with_terms(with_drawn_terms(sketch.group(), seed), 0, price)
-  expect read_group(write(group)) == group
+  priced = with_terms(with_drawn_terms(sketch.group(), seed), 0, price)
+  for group in [priced, with_lots(priced, lot_sizes)] { expect read_group(write(group)) == group }
 }
 
 test "they're written after the first three columns" {
-  rows = csv.rows(write(with_terms(priced_group(), 3, 1200_50, 2499)), ',')
+  rows = csv.rows(write(with_terms(listed_group(), 3, 1200_50, 2499)), ',')
   expect rows.map(row => row.join(",")) == [
-    "Company,Issued shares,Own profit (millions of yen),Share price (yen),Not for sale,Held by P,Held by H,Held by K,Held by T",
-    "P,1000,100,,,,,,",
-    "H,1000,200,50000,,400,,,",
-    "K,100000,-300,20,,45000,,,",
-    "T,10000,5000,1200.50,2499,3000,2500,1500,",
+    "Company,Issued shares,Own profit (millions of yen),Share price (yen),Not for sale,Lot size,Held by P,Held by H,Held by K,Held by T",
+    "P,1000,100,,,,,,,",
+    "H,1000,200,50000,,100,400,,,",
+    "K,100000,-300,20,,100,45000,,,",
+    "T,10000,5000,1200.50,2499,100,3000,2500,1500,",
   ]
 }
 
-test "either or both are read, anywhere after the first three" {
-  columns = [("Share price (yen)", "12.5"), (" not for SALE", "25%"), ("A", "60"), ("", "")]
-  for choice in 0..4.pow(4) {
-    picked = Set.of(List.filled_by(4, at => choice / 4.pow(at) % 4))
+test "any of them is read, anywhere after the first three" {
+  columns = [
+    ("Share price (yen)", "12.5"), (" not for SALE", "25%"), ("A", "60"), ("", ""),
+    ("lot SIZE ", "10"),
+  ]
+  for choice in 0..5.pow(5) {
+    picked = Set.of(List.filled_by(5, at => choice / 5.pow(at) % 5))
     var top = Text(header), row = "B,100,1000"
     for at in picked {
       top.add(",{columns[at].0}")
@@ -257,7 +261,7 @@ test "either or both are read, anywhere after the first three" {
 
     held = group_of(2, [(0, 1, if picked.has(2) { 60 } else { 0 })])
     expect read_group("{top}\nA,100,1000\n{row}") == with_terms(
-      held,
+      with_lots(held, [1, if picked.has(4) { 10 } else { 1 }]),
       1,
       if picked.has(0) { 12_50 } else { none },
       if picked.has(1) { 25 } else { 0 },
@@ -293,15 +297,28 @@ test "a bad price or count is refused by its company and column" {
     == "Not for sale: It has two columns."
 }
 
+test "so is a lot size that isn't a whole number from 1 to 1,000" {
+  start = "{header},A,Lot size\nA,100,1000\nB,100,1000,60"
+  for cell in ["0", "−100", "-100", "2.5", "50%", "1001", "\"1,001\""] {
+    expect problem_with("{start},{cell}") == "B, Lot size: {words.unreadable_lot_size}"
+  }
+
+  for (cell, size) in [("", 1), ("\u{3000}", 1), ("1", 1), ("1000", 1000), ("\"1,000\"", 1000)] {
+    expect read_group("{start},{cell}") == with_lots(group_of(2, [(0, 1, 60)]), [1, size])
+  }
+
+  expect problem_with("{header},Lot size,Lot size\nA,1,1") == "Lot size: It has two columns."
+}
+
 test "a company with the name of a new column keeps its holdings, in a new file or an older one" {
   var group = group_of(1, [])
-  group.add(each("Not for sale", "Share price (yen)"), 100, 1000)
+  group.add(each("Not for sale", "Share price (yen)", "Lot size"), 100, 1000)
   group.hold(1, 0, 60)
   name = group.name(1)
   for heading in [Text(name), "Held by {name}"] {
     expect read_group("{header},{heading}\nA,100,1000,60\n{name},100,1000") == group
   }
 
-  priced = with_terms(group, 0, 5, 7)
+  priced = with_lots(with_terms(group, 0, 5, 7), [10, 1])
   expect read_group(write(priced)) == priced
 }
