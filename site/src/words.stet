@@ -89,6 +89,7 @@ pub fn refusal(reason: Refusal) -> Text {
     :more_than_issued(most, 0) =>
       "That would exceed the issued shares. This holding can be {shares(most)} at most."
     :more_than_issued(most, not_for_sale) => "With {shares(not_for_sale)} not for sale, that would exceed the issued shares. This holding can be {shares(most)} at most."
+    :part_of_a_lot(lot_size) => "Those shares are sold only in lots of {lot_size.with_commas()}."
   }
 }
 

@@ -61,6 +61,7 @@ pub type Refusal =
   | more_than_outside(held: Int, most: Int)
   | holds_itself
   | more_than_issued(most: Int, not_for_sale: Int)
+  | part_of_a_lot(lot_size: Int)
 
 pub fn Company.outside_shares(self) -> Shares {
   claim result + @held_by.sum() == @issued

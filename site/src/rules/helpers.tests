@@ -43,6 +43,12 @@ pub fn with_drawn_terms(group: Group, seed: Int) -> Group {
   changed
 }
 
+// The lots are as small as the test groups' counts, so they often overshoot or can't be filled.
+pub fn with_drawn_lots(group: Group, seed: Int) -> Group {
+  var dice = random.new(-1 - seed)
+  with_lots(group, List.filled_by(group.size(), _ => [1, 1, 2, 2, 3][dice.below(5)]))
+}
+
 // P, H, K and T, in which the cheapest plan, the fewest shares and buying directly all differ.
 pub fn priced_group() -> Group {
   var group = Group()

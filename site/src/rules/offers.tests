@@ -1,5 +1,7 @@
 import ./group { Terms }
-import ./helpers { group_of, priced_group, web_of, with_drawn_terms, with_terms }
+import ./helpers {
+  group_of, listed_group, priced_group, web_of, with_drawn_lots, with_drawn_terms, with_terms,
+}
 import ./report { Report }
 import ./study { Study }
 import ./takeover { cost_of }
@@ -26,6 +28,11 @@ test "the plans are offered in order, and one that's several of them only once" 
     == ["101 H fewest", "2001 T direct"]
   expect listed(with_terms(group_of(2, []), 1, 1)) == ["51 B cheapest fewest direct"]
   expect listed(with_terms(with_terms(group, 1, 1, 500), 3, 1, 2500)).is_empty()
+}
+
+test "all three are rounded up to whole lots" {
+  expect listed(listed_group()) == ["5100 K, 600 T cheapest", "200 H fewest", "2100 T direct"]
+  expect gains(listed_group()) == [some(323), 290, 1050]
 }
 
 test "of two holders that take as many shares, only the cheaper is offered" {
@@ -103,9 +110,12 @@ test "a price that isn't named couldn't lower the cost, even if it were one sen"
   }
 }
 
-test "neither figure changes a share of profit, the votes or the circles" (seed: u16) {
+test "no price, shares not for sale or lot size changes a share of profit, the votes or the circles" (
+  seed: u16,
+) {
   plain = web_of(2 + seed % 6, seed)
-  (before, after) = (report_of(plain, 0, 1), report_of(with_drawn_terms(plain, seed), 0, 1))
+  (before, after) =
+    (report_of(plain, 0, 1), report_of(with_drawn_lots(with_drawn_terms(plain, seed), seed), 0, 1))
   expect after.standings.map(it => (it.share, it.votes, it.grip))
     == before.standings.map(it => (it.share, it.votes, it.grip))
   expect after.circles == before.circles

@@ -3,7 +3,8 @@
 // cheapest way to each set.
 import graph
 import ./control { cast_by, majority_of, trace, votes_in }
-import ./group { Group }
+import ./group { Group, LotSize }
+import ./lots { rounded_up }
 import ./takeover { Purchase, bought_in, on_sale }
 import ./takeover_proof { gives_control, is_complete_with }
 
@@ -16,7 +17,7 @@ pub type Rate = i128 where it >= 0
 
 // A company that isn't controlled yet. `held_by` has the shares of the other prospects, and `gap`
 // is how far the votes of the bloc, with the set that's being tried, are from a majority.
-data Prospect { company: Size, for_sale: Int, rate: i128, held_by: List<Int>, gap: Int }
+data Prospect { company: Size, for_sale: Int, lot_size: LotSize, rate: i128, held_by: List<Int>, gap: Int }
 
 // The cheapest way that's been found to win a set of prospects ends by buying `bought` of `last`.
 data Way { total: i128, last: Size = 0, bought: Int = 0 }
@@ -79,6 +80,7 @@ fn find_prospects(group: Group, parent: Size, target: Size, rates: [Rate?]) -> L
     Prospect {
       company: at,
       for_sale: if rates[at] is none { 0 } else { company.shares_for_sale() },
+      lot_size: company.terms.lot_size,
       rate: rates[at] else 0,
       held_by: companies.map(owner => Int(company.held_by[owner])),
       gap: majority_of(company) - votes_in(company, control.bloc()),
@@ -159,8 +161,9 @@ fn extend(edit ways: List<Way>, prospects: [Prospect], set: Int) {
   for at, prospect in prospects {
     proof adding_a_member(set, at, prospects.size - 1)
     larger = set | (1 << at)
-    if larger == set or prospect.gap > prospect.for_sale { continue }
-    bought = max(prospect.gap, 0)
+    if larger == set { continue }
+    bought = rounded_up(max(prospect.gap, 0), prospect.lot_size)
+    if bought > prospect.for_sale { continue }
     total = ways[set].total + prospect.rate * bought
     if total < ways[larger].total { ways[larger] = Way { total, last: at, bought } }
   }

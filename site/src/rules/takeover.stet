@@ -1,6 +1,7 @@
 // Works backward from control to the outside shares that a parent has to buy.
 import ./control { majority_of, trace, votes_in }
-import ./group { Company, Group, Shares, max_companies, max_shares }
+import ./group { Company, Group, Refusal, Shares, max_companies, max_shares }
+import ./lots { rounded_down, rounded_up }
 import ./search { Rate, are_rated, charge }
 import ./takeover_proof { buying_is_traced, cost_comes_first, gives_control, more_never_hurts }
 
@@ -9,8 +10,7 @@ pub const sen_in_shares = max_companies * max_shares + 1
 
 pub data Purchase { company: Size, shares: Shares }
 
-// How many more of the target's own shares would give the parent control. There may not be that
-// many for sale.
+// How many more votes in the target would give the parent control.
 pub fn shortfall(group: Group, parent: Size, target: Size) -> Int {
   require parent < group.size() and target < group.size()
   claim result >= 0 and (result == 0) == trace(group, parent).has(target)
@@ -22,13 +22,23 @@ pub fn shortfall(group: Group, parent: Size, target: Size) -> Int {
   majority_of(company) - votes_in(company, control.bloc())
 }
 
+// How many of the target's own shares would make that up, in whole lots. There may not be that many
+// for sale.
+pub fn shares_needed(group: Group, parent: Size, target: Size) -> Int {
+  require parent < group.size() and target < group.size()
+  claim result % lot_in(group, target) == 0
+  claim 0 <= result - shortfall(group, parent, target) < lot_in(group, target)
+
+  rounded_up(shortfall(group, parent, target), group.companies[target].terms.lot_size)
+}
+
 // The fewest of the target's own shares that give control. Returns none if too few are for sale.
 pub fn direct_plan(group: Group, parent: Size, target: Size) -> List<Purchase>? {
   require parent < group.size() and target < group.size()
   claim if result is some(plan) {
     gives_control(group, parent, target, plan)
       and is_direct(plan, target)
-      and bought_in(plan, target) == shortfall(group, parent, target)
+      and bought_in(plan, target) == shares_needed(group, parent, target)
   }
 
   claim if result is none {
@@ -37,13 +47,13 @@ pub fn direct_plan(group: Group, parent: Size, target: Size) -> List<Purchase>? 
     }
   }
 
-  needed = shortfall(group, parent, target)
+  needed = shares_needed(group, parent, target)
   if needed == 0 { return [] }
   if needed > group.companies[target].shares_for_sale() { return none }
   [Purchase { company: target, shares: needed }]
 }
 
-// Fails if that many shares aren't for sale.
+// Fails if that many shares aren't for sale, or if a purchase isn't in whole lots.
 pub fn after_buying(group: Group, parent: Size, purchases: [Purchase]) -> Group {
   require parent < group.size() and purchases.all(purchase => purchase.company < group.size())
   claim succeeds == is_for_sale(group, parent, purchases)
@@ -60,6 +70,8 @@ pub fn after_buying(group: Group, parent: Size, purchases: [Purchase]) -> Group 
       after.companies[at].held_by.sum() == company.held_by.sum() + bought_in(purchases[..done], at)
     }
 
+    lot_size = group.companies[purchase.company].terms.lot_size
+    if purchase.shares % lot_size != 0 { fail Refusal.part_of_a_lot(lot_size) }
     shares = Shares.of(after.held(parent, purchase.company) + purchase.shares)
       else fail after.refusal_of_more(parent, purchase.company)
     after.hold(parent, purchase.company, shares)
@@ -71,7 +83,7 @@ pub fn after_buying(group: Group, parent: Size, purchases: [Purchase]) -> Group 
 
 // The purchases that give control with the fewest shares in all, in the order in which they take
 // effect. Winning one of the target's holders brings its votes too, so they may be in any company.
-// Returns none if even every share that's for sale wouldn't be enough.
+// Returns none if even every lot that's for sale wouldn't be enough.
 pub fn smallest_plan(group: Group, parent: Size, target: Size) -> List<Purchase>? {
   require parent < group.size() and target < group.size()
   claim if result is some(plan) { gives_control(group, parent, target, plan) }
@@ -140,7 +152,7 @@ fn plan_at(group: Group, parent: Size, target: Size, rates: [Rate?]) -> List<Pur
 
   claim if trace(group, parent) returns control { (result is some([])) == control.has(target) }
 
-  everything = every_share_for_sale(group, parent, rates)
+  everything = every_lot_for_sale(group, parent, rates)
 
   // If buying everything doesn't give control, then nothing does.
   proof more_never_hurts(group, parent, target, everything)
@@ -186,22 +198,27 @@ fn wins(group: Group, parent: Size, target: Size, plan: [Purchase]) -> Bool {
   trace(after, parent).has(target)
 }
 
-fn every_share_for_sale(group: Group, parent: Size, rates: [Rate?]) -> List<Purchase> {
+fn every_lot_for_sale(group: Group, parent: Size, rates: [Rate?]) -> List<Purchase> {
   require rates.size == group.size()
   claim is_for_sale(group, parent, result) and are_rated(result, rates)
   claim every at, company in group.companies {
-    at == parent or rates[at] is none or bought_in(result, at) == on_sale(company)
+    at == parent or rates[at] is none or bought_in(result, at) == on_sale_in_lots(company)
   }
 
   var purchases = List<Purchase>()
   for next, company in group.companies {
     invariant every at, each in group.companies {
       bought_in(purchases, at)
-        == if at < next and at != parent and rates[at] is not none { on_sale(each) } else { 0 }
+        == if at < next and at != parent and rates[at] is not none {
+          on_sale_in_lots(each)
+        } else {
+          0
+        }
     }
 
     if next != parent and rates[next] is not none {
-      purchases.push(Purchase { company: next, shares: company.shares_for_sale() })
+      shares = rounded_down(company.shares_for_sale(), company.terms.lot_size)
+      purchases.push(Purchase { company: next, shares })
     }
   }
 
@@ -232,11 +249,25 @@ pub spec fn on_sale(company: Company) -> Int {
   company.issued - company.held_by.sum() - company.terms.not_for_sale
 }
 
-// Only outsiders sell, and they keep the shares that are not for sale. A company can't hold itself.
+pub spec fn on_sale_in_lots(company: Company) -> Int {
+  on_sale(company) - on_sale(company) % company.terms.lot_size
+}
+
+pub spec fn lot_in(group: Group, company: Int) -> Int {
+  group.companies.get(company)?.terms.lot_size else 1
+}
+
+pub spec fn are_whole_lots(group: Group, purchases: [Purchase]) -> Bool {
+  every purchase in purchases { purchase.shares % lot_in(group, purchase.company) == 0 }
+}
+
+// Only outsiders sell, in whole lots, and they keep the shares that are not for sale. A company
+// can't hold itself.
 pub spec fn is_for_sale(group: Group, parent: Int, purchases: [Purchase]) -> Bool {
   (every purchase in purchases {
     purchase.company < group.size() and purchase.company != parent
   })
+    and are_whole_lots(group, purchases)
     and every at, company in group.companies {
       company.held_by.sum() + bought_in(purchases, at) + company.terms.not_for_sale
         <= company.issued

@@ -1,5 +1,8 @@
 import ./group { Refusal, max_companies, max_shares }
-import ./helpers { Position, Sketch, group_of, priced_group, web_of, with_drawn_terms, with_terms }
+import ./helpers {
+  Position, Sketch, group_of, listed_group, priced_group, web_of, with_drawn_lots, with_drawn_terms,
+  with_lots, with_terms,
+}
 
 fn plan_for(group: Group, target: Size) -> List<(Size, Shares)>? {
   smallest_plan(group, 0, target).map(plan => plan.map(it => (it.company, it.shares)))
@@ -88,7 +91,8 @@ fn controlled_after(group: Group, parent: Size, bought: [Int]) -> List<Bool> {
   won
 }
 
-// Every number of the shares for sale, in every other company that may be bought.
+// Every number of the shares for sale that makes whole lots, in every other company that may be
+// bought.
 fn every_way_to_buy(group: Group, parent: Size, needs_price: Bool) -> List<List<Int>> {
   var ways: List<List<Int>> = [[]]
   for at, company in group.companies {
@@ -99,7 +103,9 @@ fn every_way_to_buy(group: Group, parent: Size, needs_price: Bool) -> List<List<
       company.issued - company.held_by.sum() - company.terms.not_for_sale
     }
 
-    ways = ways.flat_map(way => List.filled_by(most + 1, shares => way + [shares]))
+    counts =
+      List.filled_by(most + 1, shares => shares).filter(it => it % company.terms.lot_size == 0)
+    ways = ways.flat_map(way => counts.map(shares => way + [shares]))
   }
 
   ways
@@ -143,6 +149,8 @@ fn expect_in_order(group: Group, parent: Size, plans: [List<Purchase>?]) {
     plan = found else continue
     var bought = List.filled(group.size(), 0)
     for purchase in plan {
+      expect purchase.shares % group.companies[purchase.company].terms.lot_size == 0
+
       // The purchases come in the order in which they take effect, and each wins its company.
       expect not controlled_after(group, parent, bought)[purchase.company]
       bought[purchase.company] = purchase.shares
@@ -242,4 +250,71 @@ test "nor does one in a priced web of up to ten companies" {
 
   // The prices have to matter often enough to tell something.
   expect differ >= 100 and unpriced >= 100
+}
+
+test "each purchase has to be in whole lots, though the holding that it leaves needn't be" {
+  group = with_lots(group_of(2, [(0, 1, 7)]), [1, 10])
+  expect after_buying(group, 0, [Purchase { company: 1, shares: 20 }]).held(0, 1) == 27
+  for counts in [List.filled(1, 3), List.filled(2, 5)] {
+    purchases = counts.map(shares => Purchase { company: 1, shares })
+    expect after_buying(group, 0, purchases) fails Refusal.part_of_a_lot(10)
+  }
+}
+
+test "the cheapest plan is chosen once its purchases are rounded up, and not before" {
+  expect cheapest_for(listed_group()) == some(([(2, 5100), (3, 600)], 822_300_00))
+  expect cheapest_for(with_lots(priced_group(), [1, 1, 1000, 1]))
+    == some(([(2, 6000), (3, 501)], 721_450_50))
+
+  // Through K, 1,000 of T would be needed and not 501, which makes H the cheaper way.
+  group = with_terms(priced_group(), 1, 10_000_00)
+  expect cheapest_for(group) == some(([(2, 5001), (3, 501)], 701_470_50))
+  expect cheapest_for(with_lots(group, [1, 1, 1, 1000])) == some(([(1, 101)], 1_010_000_00))
+}
+
+test "so is the plan with the fewest shares" {
+  group = group_of(3, [(0, 1, 50), (0, 2, 45), (1, 2, 10)])
+  expect plan_for(group, 2) == some([(1, 1)])
+  expect plan_for(with_lots(group, [1, 10, 1]), 2) == some([(2, 6)])
+}
+
+test "shares for sale that don't fill a lot can't be bought" {
+  group = with_lots(group_of(2, [(0, 1, 40)]), [1, 10])
+  expect plan_for(with_terms(group, 1, 1, 40), 1) == some([(1, 20)])
+  expect direct_plan(with_terms(group, 1, 1, 40), 0, 1)
+    == some([Purchase { company: 1, shares: 20 }])
+  for short in [with_terms(group, 1, 1, 41), with_lots(group, [1, 1000])] {
+    expect direct_plan(short, 0, 1) is none and plan_for(short, 1) is none
+    expect cheapest_for(short) is none
+  }
+}
+
+test "no way to control in whole lots beats either plan" (sketch: Sketch, seed: u16) {
+  group = with_drawn_lots(with_drawn_terms(sketch.group(), seed), seed)
+  for parent in 0..5 {
+    _ = (expect_fewest(group, parent), expect_cheapest(group, parent))
+  }
+}
+
+fn companies_in(plan: List<Purchase>?) -> List<Size>? {
+  plan.map(purchases => purchases.map(it => it.company).sorted())
+}
+
+test "nor does one in a web of up to ten companies that have lots" {
+  set_time_limit(120s)
+  var rerouted = 0, lost = 0
+  for seed in 0..450 {
+    singly = with_drawn_terms(web_of(2 + seed % 9, seed), seed)
+    group = with_drawn_lots(singly, seed)
+    for parent in group.positions() {
+      _ = expect_fewest(group, parent)
+      for target, plan in expect_cheapest(group, parent) {
+        if companies_in(plan) == companies_in(cheapest_plan(singly, parent, target)) { continue }
+        if plan is none { lost += 1 } else { rerouted += 1 }
+      }
+    }
+  }
+
+  // Rounding up the old plan has to be wrong often enough to tell something.
+  expect rerouted >= 100 and lost >= 100
 }
