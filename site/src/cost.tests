@@ -1,8 +1,10 @@
 // What control costs, in the third answer, its panel and the diagram.
 import test_tabs { BrowserTab, css, open_tab }
-import ./page_helpers { figures, look_at, open_with, set_not_for_sale, set_price }
+import ./page_helpers {
+  figures, look_at, lot_size_of, open_with, set_lot_size, set_not_for_sale, set_price,
+}
 import ./rules/group { Group, Terms, max_shares }
-import ./rules/helpers { group_of, priced_group, with_terms }
+import ./rules/helpers { group_of, listed_group, priced_group, with_lots, with_terms }
 
 with test_tabs
 
@@ -170,4 +172,95 @@ test "an example has three plans that all differ" {
   expect tab.texts(css(".plan b, .direct .total b"))
     == ["3,200,001", "1,200,001", "160,001", "4,800,001"]
   expect totals(tab) == ["¥2,481,601,550.50", "¥7,680,048,000", "¥5,952,001,240"]
+}
+
+fn lots(tab: BrowserTab) -> List<Text> { tab.texts(css(".panel .lots")) }
+
+// What follows the majority and the votes commanded.
+fn working(tab: BrowserTab) -> List<Text> { tab.texts(css(".direct li"))[2..] }
+
+const in_lots: List<Text> = ["Cost of control", "¥822,300", "5,700 shares in K and T"]
+
+test "every offer is rounded up to whole lots, and so are its costs, effects and marks" {
+  tab = open_panel(listed_group())
+  expect answer(tab) == in_lots and figures(tab)[..2] == ["46.75%", "30%"]
+  expect tab.texts(css(".company:has(.to-buy) .name")) == ["K", "T"]
+  expect tab.texts(css(".to-buy")) == ["Buy 5,100", "Buy 600"]
+  expect headings(tab) == ["The cheapest plan", "The fewest shares", "Buying T directly"]
+  expect tab.texts(css(".count b")) == ["5,100", "600", "200", "2,100"]
+  expect lots(tab) == ["51 lots of 100", "6 lots of 100", "2 lots of 100", "21 lots of 100"]
+  expect working(tab) == ["Votes short 2,001", "Shares to buy 2,100 21 lots of 100"]
+  expect tab.texts(css(".cost > :last-child"))
+    == ["¥102,000", "¥720,300", "¥10,000,000", "¥2,521,050"]
+  expect totals(tab) == ["¥822,300", "¥10,000,000", "¥2,521,050"]
+  expect tab.texts(css(".promise b")) == ["53.52%", "51.75%", "67.75%"]
+  expect tab.texts(css(".gain"))
+    == ["323", "290", "1,050"].map(gain => "P’s total profit would go up ¥{gain}m.")
+}
+
+test "the button buys the rounded counts, keeps the lot sizes, and is one step to undo" {
+  tab = open_panel(listed_group())
+  tab.click("Buy the cheapest")
+  holdings = tab.texts(css(".holdings tbody tr"))
+  expect holdings.has("P K 50,100 50.1%") and holdings.has("P T 3,600 36%")
+  expect figures(tab) == ["53.52%", "51%", "None"] and headings(tab) == ["Nothing to buy"]
+  for name in ["H", "K", "T"] { expect lot_size_of(tab, name) == "100" }
+  tab.click("Undo")
+  expect answer(tab) == in_lots and tab.is_disabled("Undo")
+}
+
+test "it's the purchase that's in whole lots, and not the holding" {
+  (typed, short, row) =
+    each(("3,001", "2,000", "P T 5,001 50.01%"), ("3,030", "1,971", "P T 5,030 50.3%"))
+  tab = open_panel(listed_group())
+  tab.click("Edit P’s holding in T")
+  tab.type("Shares, or a percentage", typed)
+  tab.click("Save")
+  expect working(tab) == ["Votes short {short}", "Shares to buy 2,000 20 lots of 100"]
+  expect totals(tab)[2] == "¥2,401,000"
+  tab.click("Buy directly")
+  expect tab.texts(css(".holdings tbody tr")).has(row)
+}
+
+test "an offer gives the lots only where a lot is more than one share" {
+  tab = open_panel(listed_group())
+  for (name, size) in [("K", "1,000"), ("H", ""), ("T", "")] {
+    set_lot_size(tab, name, size)
+    expect figures(tab)[..2] == ["46.75%", "30%"]
+  }
+
+  expect answer(tab) == ["Cost of control", "¥721,450.50", "6,501 shares in K and T"]
+  expect tab.texts(css(".count")) == ["6,000 6 lots of 1,000", "501", "101", "2,001"]
+  expect working(tab) == ["Shares to buy 2,001"] and tab.has_text(css(".panel"), "lot")
+  set_lot_size(tab, "K", "")
+  expect answer(tab) == through_k and figures(tab)[..2] == ["46.75%", "30%"]
+  expect not tab.has_text(css(".panel"), "lot")
+}
+
+test "with prices missing, the answers are still in whole lots" {
+  tab = open_panel(with_terms(with_terms(listed_group(), 1, none), 2, none))
+  expect answer(tab) == ["Cost of control", "¥2,521,050", "may be less", "2,100 shares in T"]
+  expect named(tab) == ["H", "K"]
+  set_price(tab, "T", "")
+  expect answer(tab) == ["Shares to buy for control", "200", "in H, or 2,100 directly"]
+  expect lots(tab) == ["2 lots of 100", "21 lots of 100"]
+}
+
+test "enough shares for sale are too few if they don't fill the last lot" {
+  tab = open_panel(listed_group())
+  set_not_for_sale(tab, "T", "900")
+  expect tab.is_visible("Buy directly")
+  set_not_for_sale(tab, "T", "901")
+  expect not tab.is_visible("Buy directly") and answer(tab) == in_lots
+  expect tab.texts(css(".panel .alert"))
+    == ["Outsiders have 3,000 shares, with 2,099 for sale, which is 1 too few for 21 lots of 100."]
+}
+
+test "if that puts control out of reach, the page doesn't say that every share would be too few" {
+  tab = open_panel(with_lots(group_of(2, [(0, 1, 40)]), [1, 100]))
+  expect answer(tab)[1..] == ["Out of reach", "Every whole lot for sale wouldn’t be enough"]
+  expect tab.texts(css(".panel .alert"))
+    == ["Outsiders have 60 shares, which is 40 too few for 1 lot of 100."]
+  expect tab.has_text(css(".panel"), "would have to sell, or the lots be smaller.")
+  expect tab.count(css(".offer")) == 0
 }

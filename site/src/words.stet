@@ -1,7 +1,7 @@
 // How figures and findings are put into words.
 import ./rules/finding { finding_of }
 import ./rules/fraction { Fraction }
-import ./rules/group { Company, Group, Refusal, max_companies, max_name_length }
+import ./rules/group { Company, Group, LotSize, Refusal, max_companies, max_name_length }
 import ./rules/report { Report }
 
 pub fn yen(millions: Int) -> Text {
@@ -26,6 +26,12 @@ fn with_commas(number: i128) -> Text {
 pub fn shares(count: Int) -> Text { counted(count, "share") }
 
 pub fn votes(count: Int) -> Text { counted(count, "vote") }
+
+pub fn lots(count: Int, lot_size: LotSize) -> Text {
+  require count % lot_size == 0
+
+  "{counted(count / lot_size, "lot")} of {lot_size.with_commas()}"
+}
 
 fn counted(count: Int, noun: Str) -> Text {
   if count == 1 { "1 {noun}" } else { "{count.with_commas()} {noun}s" }

@@ -87,6 +87,11 @@ pub fn Group.is_all_for_sale(self) -> Bool {
   @companies.all(company => company.terms.not_for_sale == 0)
 }
 
+// Whether any shares for sale are left over from the last whole lot.
+pub fn Group.has_odd_lots(self) -> Bool {
+  @companies.any(company => company.shares_for_sale() % company.terms.lot_size != 0)
+}
+
 // The part of the company's issued shares that `owner` holds itself.
 pub fn Group.stake(self, owner: Size, company: Size) -> Fraction {
   require owner < @size() and company < @size()

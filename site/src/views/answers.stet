@@ -1,6 +1,7 @@
 // The three answers, each of which is also the tab for its own explanation.
 import widgets/tabs
 import ../desk
+import ../rules/group { Group }
 import ../rules/report { Report, Standing }
 import ../rules/spotlight { Lens }
 import ../rules/takeover { Purchase, cost_of, direct_plan, is_direct, shares_in }
@@ -82,7 +83,7 @@ view TakeoverAnswer(report: Report) {
       lens={:takeover}
       title={title}
       figure="Out of reach"
-      note="Every {if report.group.is_all_for_sale() { "outside share" } else { "share for sale" }} wouldn’t be enough"
+      note="Every {what_is_sold(report.group)} wouldn’t be enough"
     />
     some(offer) if offer.purchases.is_empty() => <Answer
       lens={:takeover}
@@ -112,6 +113,11 @@ view TakeoverAnswer(report: Report) {
       }
     }
   }
+}
+
+fn what_is_sold(group: Group) -> Str {
+  if group.has_odd_lots() { return "whole lot for sale" }
+  if group.is_all_for_sale() { "outside share" } else { "share for sale" }
 }
 
 // Mentions the target's own shares, if the plan goes another way though there are enough of them.

@@ -13,7 +13,7 @@ pub view Method() {
       </dd>
       <dt data-lens="takeover">"Only outsiders sell"</dt>
       <dd>
-        "Shares that no company here holds belong to outsiders. The parent can buy those that are for sale, in the target or in the companies that hold it. The cheapest plan buys only where there’s a price, and takes that price for any number of shares."
+        "Shares that no company here holds belong to outsiders. The parent can buy those that are for sale, in the target or in the companies that hold it, and in whole lots if there’s a lot size. The cheapest plan buys only where there’s a price, and takes that price for any number of shares."
       </dd>
       <dt>"What’s left out"</dt>
       <dd>

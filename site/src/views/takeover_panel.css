@@ -22,6 +22,8 @@
 .cost > :last-child { margin-inline-start: auto; color: var(--foreground) }
 
 .plan li { flex-wrap: wrap; row-gap: 0.1rem }
+.count { text-align: end }
+.lots { font-weight: 400 }
 .also { color: var(--buy); font-weight: 600 }
 
 .missing { font-size: 0.85rem }

@@ -1,17 +1,17 @@
 // Works back from a majority to the shares that have to be bought, and offers to buy them.
 import ../desk
 import ../rules/control { majority_of }
-import ../rules/group { Group }
+import ../rules/group { Group, LotSize }
 import ../rules/offers { Offer }
 import ../rules/report { Report }
-import ../rules/takeover { Purchase, cost_of, shortfall }
+import ../rules/takeover { Purchase, cost_of, shares_needed, shortfall }
 import ../words
 
 pub view TakeoverPanel(report: Report) {
   target = report.target
-  needed = shortfall(report.group, report.parent.position, target.position)
+  votes_short = shortfall(report.group, report.parent.position, target.position)
 
-  if needed == 0 {
+  if votes_short == 0 {
     <h3>"Nothing to buy"</h3>
     <p>
       "{report.parent.name()} already commands {words.votes(target.votes)} in {target.name()}, and a majority is {majority_of(target.company).with_commas()}."
@@ -22,18 +22,20 @@ pub view TakeoverPanel(report: Report) {
   if not desk.unpriced.is_empty() { <MissingPrices group={report.group}/> }
   for at, offer in desk.offers key at {
     if offer.is_direct {
-      <Direct report={report} needed={needed} offer={offer}/>
+      <Direct report={report} votes_short={votes_short} offer={offer}/>
     } else {
       <Roundabout report={report} offer={offer}/>
     }
   }
   if not desk.offers.any(offer => offer.is_direct) {
-    <Direct report={report} needed={needed} offer={none}/>
+    <Direct report={report} votes_short={votes_short} offer={none}/>
   }
   if desk.offers.is_empty() {
     <p>
       "Buying into its holders wouldn’t help. A company in the group would have to sell"
-      if report.group.is_all_for_sale() { "." } else { ", or more shares be put up for sale." }
+      if not report.group.is_all_for_sale() { ", or more shares be put up for sale" }
+      if report.group.has_odd_lots() { ", or the lots be smaller" }
+      "."
     </p>
   }
 }
@@ -68,7 +70,7 @@ view Roundabout(report: Report, offer: Offer) {
             "Outsiders have {company.outside_shares().with_commas()}{words.with_for_sale(company)}"
           </small>
         </span>
-        <b>{purchase.shares.with_commas()}</b>
+        <Count shares={purchase.shares} lot_size={company.terms.lot_size}/>
         <Cost group={report.group} purchase={purchase}/>
       </li>
     }
@@ -81,8 +83,10 @@ view Roundabout(report: Report, offer: Offer) {
 }
 
 // There's no offer if too few shares are for sale.
-view Direct(report: Report, needed: Int, offer: Offer?) {
+view Direct(report: Report, votes_short: Int, offer: Offer?) {
   company = report.target.company
+  lot_size = company.terms.lot_size
+  needed = shares_needed(report.group, report.parent.position, report.target.position)
   outsiders =
     "Outsiders have {words.shares(company.outside_shares())}{words.with_for_sale(company)}"
 
@@ -102,7 +106,8 @@ view Direct(report: Report, needed: Int, offer: Offer?) {
       }
     </li>
     <li><span>"Less those commanded"</span> {report.target.votes.with_commas()}</li>
-    <li class="total"><span>"Shares to buy"</span> <b>{needed.with_commas()}</b></li>
+    if lot_size > 1 { <li><span>"Votes short"</span> {votes_short.with_commas()}</li> }
+    <li class="total"><span>"Shares to buy"</span> <Count shares={needed} lot_size={lot_size}/></li>
   </ul>
   if offer is some(it) {
     for purchase in it.purchases key purchase.company {
@@ -112,9 +117,18 @@ view Direct(report: Report, needed: Int, offer: Offer?) {
     <Outcome report={report} purchases={it.purchases} label="Buy directly"/>
   } else {
     <p class="alert warning">
-      "{outsiders}, which is {(needed - company.shares_for_sale()).with_commas()} too few."
+      "{outsiders}, which is {(needed - company.shares_for_sale()).with_commas()} too few"
+      if lot_size > 1 { " for {words.lots(needed, lot_size)}" }
+      "."
     </p>
   }
+}
+
+view Count(shares: Int, lot_size: LotSize) {
+  <div class="count">
+    <b>{shares.with_commas()}</b>
+    if lot_size > 1 { <small class="lots">{words.lots(shares, lot_size)}</small> }
+  </div>
 }
 
 view Cost(group: Group, purchase: Purchase) {
