@@ -4,7 +4,7 @@ import json
 import test_tabs { BrowserTab, css, open_tab }
 import ./page_helpers { figures, look_at }
 import ./rules/fraction { Fraction }
-import ./rules/helpers { web_of, with_drawn_terms }
+import ./rules/helpers { web_of, with_drawn_lots, with_drawn_terms }
 import ./rules/offers { missing_prices, offers_for }
 import ./rules/report { Report, Standing }
 import ./rules/study { Study }
@@ -14,14 +14,22 @@ import ./words
 with test_tabs
 
 // Every company of a group of three, four or five takes its turn as the parent and as the target.
-// The last sixty have prices, and shares that are not for sale.
+// From 90 on they have prices and shares that are not for sale, and from 150 on they have lots too.
+fn study_for(seed: Int) -> Study {
+  size = 3 + seed % 3
+  parent = seed / 3 % size
+  var group = web_of(size, seed)
+  if seed >= 90 { group = with_drawn_terms(group, seed) }
+  if seed >= 150 { group = with_drawn_lots(group, seed) }
+  Study(group, parent, (parent + 1 + seed / 15 % (size - 1)) % size)
+}
+
+// Few of those with lots have an offer that goes through a holder, so twenty are picked that do.
 fn studies() -> List<Study> {
-  List.filled_by(150, seed => {
-    size = 3 + seed % 3
-    parent = seed / 3 % size
-    group = if seed < 90 { web_of(size, seed) } else { with_drawn_terms(web_of(size, seed), seed) }
-    Study(group, parent, (parent + 1 + seed / 15 % (size - 1)) % size)
-  })
+  roundabout = List
+    .filled_by(400, at => study_for(170 + at))
+    .filter(it => offers_for(it.group, it.parent, it.target).any(offer => not offer.is_direct))
+  List.filled_by(170, study_for) + roundabout[..20]
 }
 
 fn report_of(study: Study) -> Report { Report.of(study) else panic("it has two companies") }
@@ -177,11 +185,12 @@ test "each offer gives control and the share that it promised, and Undo takes it
   for_each_page((tab, study, report) => {
     look_at(tab, "takeover")
     (before, company) = (figures(tab), report.target.company)
-    gap = company.issued / 2 + 1 - report.target.votes
+    var needed = company.issued / 2 + 1 - report.target.votes
+    while needed > 0 and needed % company.terms.lot_size != 0 { needed += 1 }
     labels = tab.texts(css(".offer button"))
-    expect tab.texts(css(".direct .total b")) == if gap > 0 { ["{gap}"] } else { [] }
+    expect tab.texts(css(".direct .total b")) == if needed > 0 { ["{needed}"] } else { [] }
     expect labels.has("Buy directly")
-      == (0 < gap <= company.issued - company.held_by.sum() - company.terms.not_for_sale)
+      == (0 < needed <= company.issued - company.held_by.sum() - company.terms.not_for_sale)
     expect labels.is_empty() == (before[2] is "None" | "Out of reach")
     for at, promise in tab.texts(css(".offer .promise")) {
       tab.click(labels[at])
@@ -224,6 +233,31 @@ test "the offers' totals and gains, the marks and the missing prices are those o
     expect tab.is_visible("may be less")
       == (figures(tab)[2].starts_with("¥") and not missing.is_empty())
   })
+}
+
+test "every count in an offer is a whole number of its company's lots, and says how many" {
+  set_time_limit(120s)
+  var in_lots = 0
+  for_each_page((tab, study, _) => {
+    look_at(tab, "takeover")
+    var counts = List<Text>()
+    for offer in offers_for(study.group, study.parent, study.target) {
+      if offer.is_direct { continue }
+      for purchase in offer.purchases {
+        size = study.group.companies[purchase.company].terms.lot_size
+        lots = (purchase.shares / size).with_noun("lot", "lots")
+        expect purchase.shares % size == 0
+        counts.push(
+          if size == 1 { "{purchase.shares}" } else { "{purchase.shares} {lots} of {size}" }
+        )
+        if size > 1 { in_lots += 1 }
+      }
+    }
+
+    expect tab.texts(css(".plan .count")) == counts
+  })
+
+  expect in_lots >= 10
 }
 
 test "a preview shows what saving the holding then does" {

@@ -1,7 +1,7 @@
 import test_tabs { css, open_tab, wait }
 import ./page_helpers { figures, look_at, open_with }
-import ./rules/group { Group, Terms, max_companies, max_price }
-import ./rules/helpers { group_of, with_terms }
+import ./rules/group { Group, LotSize, Terms, max_companies, max_lot_size, max_price }
+import ./rules/helpers { group_of, with_lots, with_terms }
 
 with test_tabs
 
@@ -47,6 +47,21 @@ test "so is its cost, at the highest price" {
   expect figures(tab)[2] == "¥12,000,558,001,900,000,000"
   expect tab.texts(css(".bill strong"))
     == ["¥12,000,558,001,900,000,000", "¥48,000,000,000,100,000,000"]
+}
+
+test "so is its cost in the largest lots, which fit a phone" {
+  set_time_limit(120s)
+  var group = with_lots(tangle(), List.filled(max_companies, LotSize(max_lot_size)))
+  for at in group.positions() { group = with_terms(group, at, max_price) }
+  tab = open_with(group)
+  look_at(tab, "takeover")
+
+  // Each of the nineteen purchases takes a whole lot to pass half, in place of one share.
+  expect tab.texts(css(".bill strong"))
+    == ["¥12,000,559,900,000,000,000", "¥48,000,000,100,000,000,000"]
+  expect tab.texts(css(".lots"))[18..] == ["120,000,001 lots of 1,000", "480,000,001 lots of 1,000"]
+  tab.resize(320, 740)
+  for part in ["html", ".panel"] { expect not tab.overflows_horizontally(css(part)) }
 }
 
 test "on a phone, even that group starts at full size" {
