@@ -14,6 +14,14 @@ pub data Offer { purchases: List<Purchase>, is_cheapest: Bool, is_fewest: Bool, 
 pub fn offers_for(group: Group, parent: Size, target: Size) -> List<Offer> {
   require parent < group.size() and target < group.size()
   claim every offer in result { gives_control(group, parent, target, offer.purchases) }
+
+  // A broker would take every order.
+  claim every offer in result {
+    every purchase in offer.purchases {
+      purchase.shares % group.companies[purchase.company].terms.lot_size == 0
+    }
+  }
+
   claim if result.is_empty() {
     every purchases: List<Purchase> { not gives_control(group, parent, target, purchases) }
   }

@@ -4,9 +4,9 @@
 import graph
 import ./control { cast_by, majority_of, trace, votes_in }
 import ./group { Group, LotSize }
-import ./lots { rounded_up }
-import ./takeover { Purchase, bought_in, on_sale }
-import ./takeover_proof { gives_control, is_complete_with }
+import ./lots { in_whole_lots, rounded_up, rounding_up_is_least }
+import ./takeover { Purchase, are_whole_lots, bought_in, on_sale }
+import ./takeover_proof { gives_control, is_complete_with, lots_add_up }
 
 part search_proof
 
@@ -17,7 +17,14 @@ pub type Rate = i128 where it >= 0
 
 // A company that isn't controlled yet. `held_by` has the shares of the other prospects, and `gap`
 // is how far the votes of the bloc, with the set that's being tried, are from a majority.
-data Prospect { company: Size, for_sale: Int, lot_size: LotSize, rate: i128, held_by: List<Int>, gap: Int }
+data Prospect {
+  company: Size,
+  for_sale: Int,
+  lot_size: LotSize,
+  rate: i128,
+  held_by: List<Int>,
+  gap: Int,
+}
 
 // The cheapest way that's been found to win a set of prospects ends by buying `bought` of `last`.
 data Way { total: i128, last: Size = 0, bought: Int = 0 }
@@ -31,6 +38,7 @@ pub fn cheapest(group: Group, parent: Size, target: Size, rates: [Rate?]) -> Lis
     }
   }
 
+  claim are_whole_lots(group, result)
   claim if trace(group, parent) returns control and control.has(target) { result.is_empty() }
 
   var prospects = find_prospects(group, parent, target, rates)
@@ -175,8 +183,11 @@ fn purchases_for(won: Int, ways: [Way], prospects: [Prospect]) -> List<Purchase>
     if have_rates(prospects, rates) { charge(result, rates) <= ways[won].total }
   }
 
+  claim every purchase in result { is_in_lots(purchase, prospects) }
+
   var purchases = List<Purchase>(), set = won
   while set > 0 {
+    invariant every purchase in purchases { is_in_lots(purchase, prospects) }
     invariant 0 <= set <= won and every rates: List<Rate?> {
       if have_rates(prospects, rates) {
         charge(purchases, rates) + ways[set].total <= ways[won].total

@@ -1,7 +1,8 @@
 // Proves that the search misses no cheaper way to control. None of this runs.
 //
 // Take any purchases that give control. They win the prospects in some order, and pay at least each
-// one's gap as they go. The search tried each of those steps, so its best way costs no more.
+// one's gap, in whole lots, as they go. The search tried each of those steps, so its best way costs
+// no more.
 part of search
 
 // Sets of prospects.
@@ -109,6 +110,7 @@ spec fn are_on_offer(group: Group, rates: [Rate?], prospects: [Prospect]) -> Boo
   rates.size == group.size() and have_rates(prospects, rates) and every prospect in prospects {
     at = prospect.company
     at < group.size()
+      and prospect.lot_size == group.companies[at].terms.lot_size
       and prospect.for_sale == if rates[at] is none { 0 } else { on_sale(group.companies[at]) }
   }
 }
@@ -150,6 +152,7 @@ spec fn are_moved(prospects: [Prospect], start: [Prospect], set: Int) -> Bool {
   prospects.size == start.size and every at, first in start {
     prospects[at].company == first.company
       and prospects[at].for_sale == first.for_sale
+      and prospects[at].lot_size == first.lot_size
       and prospects[at].rate == first.rate
       and identical(prospects[at].held_by, first.held_by)
       and first.held_by.size == start.size
@@ -159,12 +162,13 @@ spec fn are_moved(prospects: [Prospect], start: [Prospect], set: Int) -> Bool {
 
 // The search has tried winning this set first, and then buying the gap in one more prospect.
 spec fn has_tried(ways: [Way], set: Int, at: Int, gap: Int, prospect: Prospect) -> Bool {
+  bought = in_whole_lots(gap, prospect.lot_size)
   is_in(set, at)
-    or gap > prospect.for_sale
+    or bought > prospect.for_sale
     or 0 <= set
       and 0 <= at < max_bits
       and set + (1 << at) < ways.size
-      and ways[set + (1 << at)].total <= ways[set].total + prospect.rate * max(gap, 0)
+      and ways[set + (1 << at)].total <= ways[set].total + prospect.rate * bought
 }
 
 // Each of the first `count` sets has been extended, unless it costs `least` already. No set that
@@ -189,7 +193,7 @@ spec fn is_improved(before: [Way], after: [Way], set: Int) -> Bool {
   }
 }
 
-// Following a way back to the empty set costs no more than its total.
+// Following a way back to the empty set buys whole lots, and costs no more than its total.
 spec fn can_be_followed(ways: [Way], prospects: [Prospect]) -> Bool {
   ways.size > 0 and ways[0].total == 0 and every set in 1..ways.size {
     way = ways[set]
@@ -197,8 +201,15 @@ spec fn can_be_followed(ways: [Way], prospects: [Prospect]) -> Bool {
       or way.last < max_bits
         and way.last < prospects.size
         and way.bought >= 0
+        and way.bought % prospects[way.last].lot_size == 0
         and 1 << way.last <= set
         and ways[set - (1 << way.last)].total + prospects[way.last].rate * way.bought <= way.total
+  }
+}
+
+spec fn is_in_lots(purchase: Purchase, prospects: [Prospect]) -> Bool {
+  any prospect in prospects {
+    prospect.company == purchase.company and purchase.shares % prospect.lot_size == 0
   }
 }
 
@@ -338,7 +349,9 @@ proof fn follow(
   adding_a_member(set, at, top)
   if rates[next] is none { prove bought_in(purchases, next) == 0 }
   prove gap_with(set, start[at]) <= bought_in(purchases, next) <= start[at].for_sale
-  prove start[at].rate * max(gap_with(set, start[at]), 0)
+  lots_add_up(group, purchases, next)
+  rounding_up_is_least(gap_with(set, start[at]), bought_in(purchases, next), start[at].lot_size)
+  prove start[at].rate * in_whole_lots(gap_with(set, start[at]), start[at].lot_size)
     <= start[at].rate * bought_in(purchases, next)
   spec wider = won.with_item_at(next, true)
   winning_pays(purchases, rates, won, next)

@@ -3,7 +3,9 @@ import ./control { majority_of, trace, votes_in }
 import ./group { Company, Group, Refusal, Shares, max_companies, max_shares }
 import ./lots { rounded_down, rounded_up }
 import ./search { Rate, are_rated, charge }
-import ./takeover_proof { buying_is_traced, cost_comes_first, gives_control, more_never_hurts }
+import ./takeover_proof {
+  buying_is_traced, cost_comes_first, gives_control, more_never_hurts, odd_shares_are_left,
+}
 
 // No plan has this many shares, so a sen outweighs any difference in their number.
 pub const sen_in_shares = max_companies * max_shares + 1
@@ -155,6 +157,7 @@ fn plan_at(group: Group, parent: Size, target: Size, rates: [Rate?]) -> List<Pur
   everything = every_lot_for_sale(group, parent, rates)
 
   // If buying everything doesn't give control, then nothing does.
+  proof odd_shares_are_left(group, parent)
   proof more_never_hurts(group, parent, target, everything)
   if not wins(group, parent, target, everything) { return none }
 

@@ -4,10 +4,12 @@ import ./group { Group, Shares, max_shares }
 import ./search { Rate, are_rated, charge, rate_in }
 import ./takeover {
   Purchase, are_priced, price_in, sen_in_shares, total_bought, total_cost, after_buying, bought_in,
-  has_more, is_after_buying, is_for_sale, shortfall,
+  has_more, is_after_buying, is_for_sale, shortfall, are_whole_lots, lot_in, on_sale_in_lots,
+  shares_needed,
 }
 
-// The shares are for sale, and with their votes the parent's bloc can't stop short of the target.
+// The shares are for sale in those lots, and with their votes the parent's bloc can't stop short of
+// the target.
 pub spec fn gives_control(group: Group, parent: Int, target: Int, purchases: [Purchase]) -> Bool {
   0 <= parent < group.size()
     and 0 <= target < group.size()
@@ -42,16 +44,21 @@ pub proof fn buying_is_traced(before: Group, after: Group, parent: Size, purchas
   }
 }
 
-// Buying the shortfall gives control, and buying any less doesn't.
+// Buying whole lots that make up the shortfall gives control, and buying any less doesn't.
 pub proof fn shortfall_is_exact(group: Group, parent: Size, target: Size, bought: Shares) {
   require parent < group.size() and target < group.size()
 
   spec direct = [Purchase { company: target, shares: bought }]
   claim gives_control(group, parent, target, direct)
     == (target != parent
+      and bought % lot_in(group, target) == 0
       and shortfall(group, parent, target) <= bought <= group.companies[target].shares_for_sale())
   claim if after_buying(group, parent, direct) returns after {
     trace(after, parent).has(target) == (bought >= shortfall(group, parent, target))
+  }
+
+  claim if gives_control(group, parent, target, direct) {
+    bought >= shares_needed(group, parent, target)
   }
 
   old_bloc = trace(group, parent).bloc()
@@ -69,6 +76,27 @@ pub proof fn shortfall_is_exact(group: Group, parent: Size, target: Size, bought
   if bought < shortfall(group, parent, target) {
     // Too few shares win nothing new, so the old bloc is still complete.
     prove is_complete_with(group, direct, old_bloc)
+  }
+}
+
+// Purchases of whole lots come to whole lots in each company.
+pub proof fn lots_add_up(group: Group, purchases: [Purchase], company: Size) {
+  require are_whole_lots(group, purchases)
+  claim bought_in(purchases, company) % lot_in(group, company) == 0
+
+  if purchases.size > 0 { lots_add_up(group, purchases[..purchases.size - 1], company) }
+}
+
+// So they leave the shares that don't fill a lot.
+pub proof fn odd_shares_are_left(group: Group, parent: Size) {
+  claim every purchases: List<Purchase> {
+    every at, company in group.companies {
+      if is_for_sale(group, parent, purchases) {
+        bought_in(purchases, at) <= on_sale_in_lots(company)
+      }
+    }
+  } by {
+    if is_for_sale(group, parent, purchases) { lots_add_up(group, purchases, at) }
   }
 }
 

@@ -1,10 +1,11 @@
-// Proves that prices and shares not for sale change no share of profit or votes. None of this runs.
+// Proves that prices, shares not for sale and lot sizes change no share of profit or votes. None of
+// this runs.
 import ./circles { is_closed }
 import ./control { Bloc, cast_by, is_complete, trace }
 import ./effective
 import ./group { Group }
 
-// The same shares are issued and held in both. Their prices and shares not for sale may differ.
+// The same shares are issued and held in both. Their terms may differ.
 pub spec fn have_the_same_shares(group: Group, other: Group) -> Bool {
   group.size() == other.size() and every at, company in group.companies {
     other.companies[at].issued == company.issued

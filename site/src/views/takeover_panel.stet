@@ -106,7 +106,9 @@ view Direct(report: Report, votes_short: Int, offer: Offer?) {
       }
     </li>
     <li><span>"Less those commanded"</span> {report.target.votes.with_commas()}</li>
-    if lot_size > 1 { <li><span>"Votes short"</span> {votes_short.with_commas()}</li> }
+    if lot_size > 1 {
+      <li><span>"Votes short"</span> {votes_short.with_commas()}</li>
+    }
     <li class="total"><span>"Shares to buy"</span> <Count shares={needed} lot_size={lot_size}/></li>
   </ul>
   if offer is some(it) {
