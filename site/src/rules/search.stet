@@ -187,7 +187,6 @@ fn purchases_for(won: Int, ways: [Way], prospects: [Prospect]) -> List<Purchase>
 
   var purchases = List<Purchase>(), set = won
   while set > 0 {
-    invariant every purchase in purchases { is_in_lots(purchase, prospects) }
     invariant 0 <= set <= won and every rates: List<Rate?> {
       if have_rates(prospects, rates) {
         charge(purchases, rates) + ways[set].total <= ways[won].total

@@ -156,8 +156,10 @@ fn plan_at(group: Group, parent: Size, target: Size, rates: [Rate?]) -> List<Pur
 
   everything = every_lot_for_sale(group, parent, rates)
 
-  // If buying everything doesn't give control, then nothing does.
+  // Nothing more can be bought, since the rest doesn't fill a lot.
   proof odd_shares_are_left(group, parent)
+
+  // If buying everything doesn't give control, then nothing does.
   proof more_never_hurts(group, parent, target, everything)
   if not wins(group, parent, target, everything) { return none }
 
