@@ -105,19 +105,24 @@ The brief leaves these open, and this is how they're settled.
   the choice of the sentence under the headline.
 - A group is unsolvable just when some of its companies hold every share in each other. Naming the
   members of that circle is only tested.
-- The number of the target's own shares to buy is exact. That many more give control, and any fewer
-  don't. They're offered just when that many are for sale.
-- No purchases at the given prices give control for less than the cheapest plan, or for as much with
-  fewer shares. If there's no cheapest plan, then no purchases that have prices give control.
-- No purchases give control with fewer shares than the plan that's called the fewest, and "Out of
-  reach" means that none give it at all. There's nothing to buy just when the parent has control.
-- Buying is refused just when it would take a share that isn't for sale, or one of the parent's own.
+- Every purchase that's offered is a whole number of its company's lots. Reading a lot size, and
+  writing "6 lots of 100", are only tested.
+- The votes that are short are exact, and the target's own shares to buy are the fewest whole lots
+  that cover them. Those give control, and fewer lots don't. They're offered just when that many
+  shares are for sale.
+- No purchases in whole lots at the given prices give control for less than the cheapest plan, or for
+  as much with fewer shares. If there's no cheapest plan, then none that have prices give control.
+- No purchases in whole lots give control with fewer shares than the plan that's called the fewest,
+  and "Out of reach" means that none give it at all. There's nothing to buy just when the parent has
+  control.
+- Buying is refused just when it would take part of a lot, a share that isn't for sale, or one of the
+  parent's own.
 - The first offer is the cheapest plan if there is one, and otherwise has the fewest shares. None of
   the three is left out, listed twice or called what it isn't. The order of the rest is only tested.
 - A cost is exactly the shares times their prices, and there's a total just when no price is
   missing. Reading a price, and writing a cost's digits, are only tested.
 - The companies whose prices are named as missing are just those given above.
-- Neither a price nor the shares not for sale change any share of profit, any votes, or control.
+- Prices, shares not for sale and lot sizes change no share of profit, no votes and no control.
 - The share of profit that an offer promises is the one that's worked out once it's bought. Its
   change in profit is the nearest million to the exact difference between the two totals.
 - Fractions are added, multiplied and compared exactly. An amount in yen is the share times the
@@ -153,7 +158,8 @@ what a view draws, which words stand for a finding or a voter, or what a button 
 
 - The solver's answers match paying the profit round and round, on groups of up to 20 companies.
 - A plan lists its purchases in the order in which they take effect. Plans are also compared with
-  trying every purchase, for every parent and target, on groups of up to ten companies.
+  trying every purchase, for every parent and target, on groups of up to ten companies, with
+  lots and without.
 - A price that isn't named as missing couldn't lower the cost, on 200 groups.
 - The circles that are named match trying every set of companies, on groups of up to six.
 - The chains that are listed match the eight largest of every chain, on groups of up to nine.
@@ -161,17 +167,17 @@ what a view draws, which words stand for a finding or a voter, or what a button 
   reading numbers and CSV, and the diagram's layout and zoom.
 - That no answer, working or table changes with the companies that are drawn.
 - All that the page shows and does, including saving and Undo. Besides examples worked by hand, page
-  tests compare its answers, cards, tables, voters, offers and previews with the rules on 150 groups.
+  tests compare its answers, cards, tables, voters, offers and previews with the rules on 190 groups.
   Every way of saving is tried against another tab. No test kills the browser or runs Excel.
 
 Speed is measured by hand. With 20 priced companies all holding each other, the slowest pick that
-was found took 0.8 s in Chromium, and 1.6 s while the machine was busy.
+was found took 1.1 s in Chromium, and lots made it no slower. A busy machine has taken 1.6 s.
 
 ## The code
 
 | In site/src | |
 |-|-|
-| rules/ | The group, fractions, control, effective shares, purchases and offers, with their claims. The files named `_proof` never run |
+| rules/ | The group, fractions, control, effective shares, lots, purchases and offers, with their claims. The files named `_proof` never run |
 | layout/ | Where the diagram's cards, lines and labels go, and how it sits in its frame |
 | desk.stet, unread.stet | The state, its saving and Undo, and the saves that couldn't be read |
 | views/ | The parts of the page, each beside its own styles |
