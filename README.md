@@ -90,58 +90,77 @@ The brief leaves these open, and this is how they're settled.
 
 ## The rules, and how they're kept
 
-**Proved, for every group, parent and target:**
+### Proved, for every group, parent and target
+
+The proofs are about the figures that the page is given to show. What it then draws and says, and
+what each button asks for, are only tested. So are reading the numbers in a form or a file, and
+writing out digits. No proof says that the page never stops with an error.
+
+**Changing the group**
 
 - A company's holdings and its shares not for sale never exceed its issued shares. A holding is
   refused just when they would, or when a company would hold itself. The limit that a refusal gives
   is only tested.
-- Adding, amending or removing a company, setting a holding and buying shares each change just what
-  they say. Every other holding stays with its owner, a refused change changes nothing, and the
-  parent and the target stay the same unless one is removed. Which names are refused is only tested.
-- A company is controlled just when the parent's side has more votes in it than everyone else
-  together, so exactly half is never control. Companies in a circle can't vote each other in.
-- Each company's votes and standing, from "Controlled" and "Exactly half" to "No votes", agree with
-  that rule. So do the preview's verdict, the side that each of the target's voters is put on, and
-  the choice of the sentence under the headline.
-- A group is unsolvable just when some of its companies hold every share in each other. Naming the
-  members of that circle is only tested.
-- Every purchase that's offered is a whole number of its company's lots. Reading a lot size, and
-  writing "6 lots of 100", are only tested.
-- The votes that are short are exact, and the target's own shares to buy are the fewest whole lots
-  that cover them. Those give control, and fewer lots don't. They're offered just when that many
-  shares are for sale.
-- No purchases in whole lots at the given prices give control for less than the cheapest plan, or for
-  as much with fewer shares. If there's no cheapest plan, then none that have prices give control.
-- No purchases in whole lots give control with fewer shares than the plan that's called the fewest,
-  and "Out of reach" means that none give it at all. There's nothing to buy just when the parent has
-  control.
+- Adding, editing or removing a company, setting a holding and buying shares each do just that and
+  nothing else. A refused change changes nothing. The parent and the target stay the same unless one
+  is removed. Which names are refused is only tested.
 - Buying is refused just when it would take part of a lot, a share that isn't for sale, or one of the
   parent's own.
-- The first offer is the cheapest plan if there is one, and otherwise has the fewest shares. None of
-  the three is left out, listed twice or called what it isn't. The order of the rest is only tested.
-- A cost is exactly the shares times their prices, and there's a total just when no price is
-  missing. Reading a price, and writing a cost's digits, are only tested.
-- The companies whose prices are named as missing are just those given above.
 - Prices, shares not for sale and lot sizes change no share of profit, no votes and no control.
-- The share of profit that an offer promises is the one that's worked out once it's bought. Its
-  change in profit is the nearest million to the exact difference between the two totals.
-- Fractions are added, multiplied and compared exactly. An amount in yen is the share times the
-  profit, the parent's total is the sum of those, and rounding gives the nearest million.
+
+**Votes and profit**
+
+- A company is controlled just when the parent's side has more votes in it than everyone else
+  together, so exactly half is never control. Companies in a circle can't vote each other in.
+- That same rule decides each company's votes and standing, the verdict in a holding's preview, the
+  side that each of the target's voters is on, and which sentence goes under the headline.
+- A group is unsolvable just when some of its companies hold every share in each other. Naming the
+  members of that circle is only tested.
+- Fractions are added, multiplied and compared exactly. The parent's part of a company's profit is
+  its share times that profit, and its total is the exact sum of those parts. Rounding one of these
+  gives the nearest million.
 - A percentage reads "0%", "50%" or "100%" just when it's exactly that. "<50%" is only ever shown
   for less than half, and ">50%" for more.
-- A percentage in a file's cell is refused for its rounding just in the three cases above. Otherwise
-  it gives more than half of the shares just when it's over 50%, and none just when it's 0%. In a
-  file or the form, one over 100% never gives a count that the company has room for. Reading the
-  percentage's digits, and which holding a cell stands for, are only tested.
-- The companies that are chosen for the diagram are just those given above.
-- Once a text has been noted as unreadable, it's on offer until it's dismissed, and is kept after
-  that. Finding such texts, and storing the list of them, are only tested.
-- Each save of the study follows a change, a pick, Undo, Redo, your yes, or a check that there's no
-  work of yours to lose. That check is only tested, and so is that each of these is about the group
-  that's open. The only other code that stores anything is unread.stet, which keeps that list.
 
-**Checked on every call,** by checks that are proved. If one failed, the page would show an error and
-no figure.
+**What to buy,** where every plan is in whole lots of shares that are for sale
+
+- Every purchase that's offered is a whole number of its company's lots.
+- Buying directly takes the fewest lots that cover the votes that are short. Those give control, and
+  fewer lots don't. It's offered just when that many shares are for sale.
+- Among plans that buy only where there's a price, none gives control for less than the cheapest, or
+  for as much with fewer shares. If there's no cheapest plan, then none of them gives control.
+- No plan gives control with fewer shares than the one that's called the fewest. Another may have
+  just as few, and cost less.
+- "Out of reach" means that no plan gives control. There's nothing to buy just when the parent has
+  control.
+- The first offer is the cheapest plan if there is one, and otherwise has the fewest shares. None of
+  the three is left out, listed twice or called what it isn't. The order of the rest is only tested.
+- A cost is exactly the shares times their prices. An offer has a total just when all that it buys
+  has a price.
+- The prices that are named as missing are just those that "What the figures mean" describes.
+- The share of profit that an offer promises is the one that you get by buying it. Its change in the
+  parent's total profit is the exact difference, to the nearest million.
+
+**Files, the diagram and saving**
+
+- A percentage in a file is refused for its rounding just in the three cases under "Using it".
+  Otherwise it gives more than half of the shares just when it's over 50%, and none just when it's
+  0%. That holds for each cell alone. Several rounded cells can together lose a narrow majority, or
+  leave a share outside a closed circle, which then isn't reported as unsolvable. Which holding a
+  cell stands for is only tested.
+- A percentage over 100% is never taken for a count that fits, in a file or a form.
+- The companies that are chosen for the diagram are just those that "Using it" describes.
+- Once a saved study is found to be unreadable, its text is on offer until you dismiss it, and is
+  kept after that. Finding such a study, and storing its text, are only tested.
+- The page saves over your study only after a change, a pick, Undo, Redo or your yes, or after
+  finding that none of it is your own work. Telling your work from an example is only tested, and so
+  is keeping tabs from saving over each other. A yes replaces the group as it is when you answer,
+  even if another tab has changed it since you were asked.
+
+### Checked on every call
+
+The checks are proved to be right, but not to pass. If one failed, the page would show an error in
+place of the figure.
 
 - Effective shares are exact fractions from 0 to 1 that satisfy every company's ownership equation.
   The solver that finds them isn't proved.
@@ -150,11 +169,7 @@ no figure.
 
 A saved study is checked as it's read, and is set aside if its holdings or picks break these rules.
 
-**Where the proofs stop.** They're about calls that return, so they don't say that nothing panics, or
-that those two checks always pass. They end at the values that the rules give the page. No claim says
-what a view draws, which words stand for a finding or a voter, or what a button passes to a rule.
-
-**Only tested:**
+### Only tested
 
 - The solver's answers match paying the profit round and round, on groups of up to 20 companies.
 - A plan lists its purchases in the order in which they take effect. Plans are also compared with
