@@ -67,3 +67,71 @@ would have closed. Should the question close too?
 **5. "Out of reach" can suggest smaller lots where no lot size would help.** P has 1,050 shares in
 lots of 100. It holds 400 of T's 1,000, and X holds the other 600. None of X's shares is for sale.
 The advice ends "or the lots be smaller", though the only lots are the parent's own.
+
+## 2027-01-09, second review, at 246b0de
+
+**One bug found,** which needs an unusual input. Four more gaps are below it, for the owner to decide.
+
+### What was tried
+
+All of it was on the released site, in Chromium, and where the first review hadn't looked.
+
+- Four sessions of 700 random steps: adding, editing and removing companies, holdings, picks, buying,
+  sorting, Undo, Redo and reloads. After each step, the picks, the first two answers, both tables and
+  the arrows agreed with a separate model in exact fractions. So did the chains and the printed
+  equations whenever they showed, and each of the 100 offers that were bought kept its promise.
+- The browser killed from 0 to 2 seconds after a save, Back to a page whose group another tab had
+  changed, and a tab left open on the release before lots. No saved work was lost. With storage
+  blocked or full, the page said that it couldn't save.
+- 770 awkward names, typed in the form, downloaded and opened again. All came back the same.
+- Odd numbers in forms and files, a row of totals, and files in Shift JIS and UTF-16, which are refused.
+- Japanese composition, a held Enter, the slider by keys, dragging from a card, taps on a phone, and
+  double clicks on the percentages, including one that lay just where the form's Remove appears.
+- The pages of the Holdings table, and typing a holding with 380 of them (about 0.4 s a key).
+
+Excel and other browsers still haven't been tried.
+
+### The bug
+
+**A footnote mark after a figure is read as one more digit, without a word.** A figure that's copied
+from a report can carry one. Open this file:
+
+    Company,Issued,Profit,P
+    P,1000,0
+    T,10000,500,600¹
+
+P holds 600 of 10,000 shares. So the right answer is 6%, no control and 4,401 shares to buy, or else
+a refusal of the cell, like that of `600*`. Nobody who writes 600¹ means 6,001.
+
+The page says "Opened", gives P 6,001 shares, and says "P controls T, and earns 60.01% of its
+profit", with nothing to buy. `600①` does the same.
+
+The company form does it too. It saves a profit of `5000¹` as 50,001, issued shares of `10000¹` as
+100,001, a price of `1200²` as ¥12,002 and a lot size of `10²` as 102. The holding form also reads
+`600¹` as 6,001, but shows that count before you save.
+
+### For the owner to decide, worst first
+
+These are numbered on from the first review's, which are still open.
+
+**6. Undo also takes back any picks that were made since the change.** In "A trading house", set
+Kaiyo Trading's holding in Hokuto Steel to 40%, and then pick Kita Mining as the target, which gives
+20.8%. Press Undo to compare. The figure becomes 52.04%, because the target has gone back to Tsubame
+Motors, and only the changed names say so. Kita Mining's is 28.6%. Should Undo keep the question?
+
+**7. Gap 1 reaches "Not for sale" too, and can bring back the offer of one share of a joint venture.**
+T has 1,000,001 shares, and P holds 50%. Type 50% for "Not for sale" in T's form. Both are rounded
+down, which leaves one share for sale, and the third answer is to buy it. The form gives the count
+that's not for sale, but not the share that's left over. Should it?
+
+**8. A sheet's row of totals opens as a company.** It becomes the target, which is easy to notice.
+But it's also counted in P's total profit, which is ¥580m here in place of ¥400m. Should it be refused?
+
+    Company,Issued,Profit,P
+    P,1000,100
+    T,1000,500,600
+    Total,2000,600,600
+
+**9. A percentage with more than six decimals is refused, and the reason isn't given.** For
+`33.3333333%`, in a form or a file, the page says "Type a whole number of shares, or a percentage such
+as 25%." README.md doesn't give that limit either. Should it be rounded, or the limit be named?
