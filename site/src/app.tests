@@ -1,5 +1,5 @@
 import test_tabs { BrowserTab, css, open_tab }
-import ./page_helpers { arrows, figures, look_at, open_with }
+import ./page_helpers { arrows, figures, look_at, open_file, open_with }
 import ./rules/helpers { group_of, listed_group, priced_group, with_terms }
 import ./rules/group { Terms }
 
@@ -123,11 +123,6 @@ test "two tabs show the same study, and neither can undo the other's work" {
   second.click("Examples")
   second.click("A joint venture")
   expect figures(first) == ["46%", "50%", "1"] and first.is_disabled("Undo")
-}
-
-fn open_file(tab: BrowserTab, text: Str) {
-  tab.add_file("group.csv", "text/csv", text.bytes)
-  tab.type(css("input[type=file]"), "group.csv")
 }
 
 test "a group is downloaded, cleared away and opened again" {

@@ -1,7 +1,8 @@
 import test_tabs { css, open_tab }
-import ./page_helpers { add_company, figures, fill_company, open_with, problems }
+import ./page_helpers { add_company, edit_company, figures, fill_company, open_with, problems }
 import ./rules/group { Terms, max_price, max_profit, max_shares }
 import ./rules/helpers { group_of }
+import ./words
 
 with test_tabs
 
@@ -96,4 +97,24 @@ test "the table fits at 1280 wide, with its edit buttons in sight" {
   (frame, button) = (tab.bounding_box(css(".companies .sheet")), tab.bounding_box("Edit {name}"))
   expect button.x + button.width <= frame.x + frame.width
   expect not tab.overflows_horizontally(css(".companies .sheet"))
+}
+
+test "a figure with a footnote mark is refused, in any field" {
+  (field, typed, problem) = each(
+    ("Issued shares", "10000¹", words.unreadable_issued),
+    ("Own profit, in millions of yen", "5000¹", words.unreadable_profit),
+    ("Share price, in yen", "1200²", words.unreadable_price),
+    ("Not for sale", "100¹", words.unreadable_not_for_sale),
+    ("Lot size", "10²", words.unreadable_lot_size),
+  )
+
+  tab = open_with(group_of(2, [(0, 1, 600)], issued: 10_000))
+  edit_company(tab, "B", field, typed)
+  expect problems(tab) == [problem] and tab.is_disabled("Undo")
+}
+
+test "a loss can be typed in full-width digits" {
+  tab = open_with(group_of(2, [(0, 1, 600)], issued: 10_000))
+  edit_company(tab, "B", "Own profit, in millions of yen", "▲５，０００")
+  expect tab.is_visible("−¥300m of its own loss of −¥5,000m")
 }

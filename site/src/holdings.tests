@@ -129,3 +129,11 @@ test "the slider keeps each step, however many shares are issued" {
     tab.close()
   }
 }
+
+test "a holding with a footnote mark isn't saved" {
+  tab = open_with(group_of(2, [], issued: 10_000))
+  begin_holding(tab, "A", "B", "600¹")
+  tab.click("Save")
+  expect problems(tab) == ["Type a whole number of shares, or a percentage such as 25%."]
+  expect tab.is_disabled("Undo")
+}

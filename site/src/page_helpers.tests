@@ -12,6 +12,11 @@ pub fn open_with(group: Group) -> BrowserTab {
   tab
 }
 
+pub fn open_file(tab: BrowserTab, text: Str) {
+  tab.add_file("group.csv", "text/csv", text.bytes)
+  tab.type(css("input[type=file]"), "group.csv")
+}
+
 // The share of profit, the votes and the shares to buy.
 pub fn figures(tab: BrowserTab) -> List<Text> { tab.texts(css(".answer .figure")) }
 
