@@ -1,3 +1,5 @@
+import unicode
+
 expect read_issued(" 1,200,000 ") == 1_200_000
 expect read_issued("１２，０００") == 12_000
 expect read_profit("") == 0
@@ -68,4 +70,48 @@ test "a lot size is a whole number from 1 to 1,000" {
   for text in ["", "0", "-100", "−100", "2.5", "50%", "1,001", "1,00", "9".repeat(30)] {
     expect read_lot_size(text) is none
   }
+}
+
+// What each kind of field makes of a whole number, leaving out those that refuse it. With 100
+// shares issued, a percentage comes to as many shares.
+fn readings_of(text: Str) -> List<Int> {
+  readings: List<Int?> = [
+    read_issued(text),
+    read_profit(text)?.abs(),
+    read_price("{text}.00").map(sen => sen / 100),
+    read_lot_size(text),
+    read_holding(text, 100),
+    read_holding("{text}.0%", 100),
+  ]
+  readings.filter_map(it => it)
+}
+
+fn is_read_as_written(mark: Char) -> Bool {
+  (before, after) = (readings_of("{mark}6"), readings_of("6{mark}"))
+  if "0123456789０１２３４５６７８９".chars.list().find(mark) is some(at) {
+    return before == List.filled(6, at % 10 * 10 + 6) and after == List.filled(6, 60 + at % 10)
+  }
+
+  // Any other numeral is refused, even after the point, and alone it doesn't pass for a blank.
+  if unicode.category(mark) is :decimal_number | :letter_number | :other_number {
+    return before + after + readings_of("{mark}") == []
+      and read_price("6.5{mark}") is none
+      and read_holding("6.5{mark}%", 1000) is none
+      and not is_blank("{mark}")
+  }
+
+  // A space or a sign may be passed over.
+  (before + after).all(it => it == 6)
+}
+
+test "of all the characters, only ordinary and full-width digits are read as digits" {
+  set_time_limit(120s)
+  var misread = ""
+  for code in 0..=0x10ffff {
+    mark = Char.of(u32(code)) else continue
+    if unicode.category(mark) is :unassigned | :private_use { continue }
+    if not is_read_as_written(mark) { misread.push_char(mark) }
+  }
+
+  expect misread == ""
 }
