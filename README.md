@@ -26,6 +26,8 @@ only been tried in Chromium.
 - Click a percentage in the diagram to change that holding. The form shows the effect before you
   save. You can type shares, or a percentage, which is rounded down to whole shares. One over 100%
   is refused.
+- In a form or a file, only ordinary and full-width digits are digits. A figure with a raised,
+  lowered or circled one, such as a footnote mark, is refused.
 - A company's form has three optional figures. A blank **share price** is unknown, and never free.
   **Not for sale** counts the outside shares that can't be bought, and is typed as a holding is. A
   change is refused if the holdings and those shares would exceed the issued shares. A removed
@@ -178,6 +180,7 @@ A saved study is checked as it's read, and is set aside if its holdings or picks
 - A price that isn't named as missing couldn't lower the cost, on 200 groups.
 - The circles that are named match trying every set of companies, on groups of up to six.
 - The chains that are listed match the eight largest of every chain, on groups of up to nine.
+- No other character is read as a digit. Each one in Unicode is tried in each kind of field.
 - Which holdings are lit, that a fraction is in its lowest terms, the digits of other percentages,
   reading numbers and CSV, and the diagram's layout and zoom.
 - That no answer, working or table changes with the companies that are drawn.

@@ -17,7 +17,7 @@ fn refusal_of(text: Str) -> Text {
   tab = open_tab("/")
   open_file(tab, text)
   expect figures(tab) == ["52.04%", "38%", "1,000,001"] and tab.is_disabled("Undo")
-  notice = tab.texts(css(".toast")).join("")
+  notice = tab.texts(css(".toast")).join("").replace(" ×", "")
   notice.cut_text("group.csv wasn’t opened. ").1 else notice
 }
 

@@ -86,7 +86,16 @@ pub fn is_blank(text: Str) -> Bool { plain(text).is_empty() }
 
 fn percent_in(text: Str) -> Percent? { Percent.read((try plain(text).strip_suffix("%")).trim()) }
 
-fn plain(text: Str) -> Text { unicode.nfkc(text).trim() }
+// NFKC narrows wide digits and signs, but would also turn 600¹ into 6001. So a figure with such a
+// numeral is left as it is, for its reader to refuse.
+fn plain(text: Str) -> Text {
+  if text.chars.any(is_other_numeral) { text } else { unicode.nfkc(text).trim() }
+}
+
+fn is_other_numeral(letter: Char) -> Bool {
+  letter is not '0'..='9' | '０'..='９'
+    and unicode.category(letter) is :decimal_number | :other_number
+}
 
 // Commas have to come between thousands, so that "1,5" isn't taken for fifteen.
 fn read_whole(text: Str) -> Int? {
