@@ -31,3 +31,61 @@ test "a holding with a footnote mark is refused" {
 test "one in full-width digits is opened" {
   expect figures(opened(file_with(each("６００", "６％")))) == ["6%", "6%", "4,401"]
 }
+
+fn circle(issued: Int, rest: Str) -> Text {
+  "Company,Issued,Profit,A,B,C\nA,{issued},100,,60%,{rest}\nB,{issued},100,60%,,{rest}\nC,{issued},100,60%,{rest},\n"
+}
+
+test "a circle isn't given an outside owner by rounding" {
+  expect refusal_of(circle(1_000_001, "40%"))
+    == "A: As written, none of its shares is held outside, but rounding down would leave some. Give counts of shares in place of its percentages."
+}
+
+test "one that rounding leaves closed, or that was written open, is opened" {
+  (issued, rest, answers) =
+    each((1_000_000, "40%", "Unsolvable 100%"), (1_000_001, "39%", "98.36% 99%"))
+
+  expect figures(opened(circle(issued, rest)))[..2].join(" ") == answers
+}
+
+const narrow_majority =
+  "Company,Issued,Profit,P,S\nP,1000,0\nS,1000,0,100%\nT,9999,100,30.01%,20%\n"
+
+test "a majority that several holders make up isn't lost by rounding, whoever is the parent" {
+  text = narrow_majority.replace(
+    "P,1000,0\nS,1000,0,100%",
+    each("P,1000,0\nS,1000,0,100%", "S,1000,0,100%\nP,1000,0"),
+  )
+  expect refusal_of(text)
+    == "T: As written, P controls it, but rounding down would lose that majority. Give counts of shares in place of its percentages."
+}
+
+test "one that rounding keeps, or that nobody has, is opened" {
+  (from, to, answers) = each(
+    ("9999", "10000", "50.01% 50.01% None"),
+    ("30.01%", "31%", "50.99% 50.99% None"),
+    ("100%", "40%", "38% 30% 102"),
+  )
+
+  expect figures(opened(narrow_majority.replace(from, to))).join(" ") == answers
+}
+
+fn joint_venture(not_for_sale: Str) -> Text {
+  "Company,Issued,Profit,Not for sale,P\nP,1000,0\nT,1000001,100,{not_for_sale},50%\n"
+}
+
+test "a share isn't put up for sale by rounding" {
+  expect refusal_of(joint_venture("50%"))
+    == "T: As written, none of its shares is for sale, but rounding down would leave some. Give counts of shares in place of its percentages."
+}
+
+test "the form rounds down, and says what that leaves for sale" {
+  tab = opened(joint_venture("500001"))
+  expect figures(tab)[2] == "Out of reach"
+  tab.click("Edit T")
+  tab.type("Not for sale", "50%")
+  expect tab.texts(css(".kept"))
+    == ["That’s 500,000 shares that can’t be bought, and 1 is left for sale."]
+  tab.click("Save")
+  expect figures(tab)[2] == "1"
+}
