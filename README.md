@@ -48,6 +48,13 @@ only been tried in Chromium.
 - A file's percentages, held or not for sale, are rounded down too. The file is refused if one of
   them is over 100%, or if rounding it would lose 0.01 of a point or more, turn more than half into
   half or less, or turn some shares into none.
+- It's also refused if rounding would change what they add up to. The notice names the company whose
+  shares are at fault, and asks for counts. There are three cases:
+  - A company's holdings, alone or with its shares not for sale, come to all its shares or more as
+    written, but to fewer once rounded.
+  - Any company controls another as written, but doesn't once rounded.
+  - The group is unsolvable as written, but isn't once rounded. The first case covers this, unless a
+    company's holdings are written as more than all its shares.
 
 A group has up to 20 companies, since the search for a plan can double with each one. A company has up
 to a trillion shares, and its profit is in whole millions of yen. A price is from ¥0.01 to
@@ -145,11 +152,12 @@ writing out digits. No proof says that the page never stops with an error.
 
 **Files, the diagram and saving**
 
-- A percentage in a file is refused for its rounding just in the three cases under "Using it".
-  Otherwise it gives more than half of the shares just when it's over 50%, and none just when it's
-  0%. That holds for each cell alone. Several rounded cells can together lose a narrow majority, or
-  leave a share outside a closed circle, which then isn't reported as unsolvable. Which holding a
-  cell stands for is only tested.
+- A percentage in a file, taken alone, is refused for its rounding just as "Using it" says. Otherwise
+  it gives more than half of the shares just when it's over 50%, and none just when it's 0%.
+- What's rounded off each percentage is known exactly. Given that, the check on their sums refuses a
+  group just in the three cases under "Using it". So in one that passes, every company controls the
+  same companies as written, and the group is unsolvable just if it was as written. Which holding a
+  cell stands for, that every file gets that check, and the name in the notice are only tested.
 - A percentage over 100% is never taken for a count that fits, in a file or a form.
 - The companies that are chosen for the diagram are just those that "Using it" describes.
 - Once a saved study is found to be unreadable, its text is on offer until you dismiss it, and is
@@ -180,7 +188,8 @@ A saved study is checked as it's read, and is set aside if its holdings or picks
 - A price that isn't named as missing couldn't lower the cost, on 200 groups.
 - The circles that are named match trying every set of companies, on groups of up to six.
 - The chains that are listed match the eight largest of every chain, on groups of up to nine.
-- No other character is read as a digit. Each one in Unicode is tried in each kind of field.
+- Files of percentages open just when a model that doesn't round agrees with them, on 20,000 files.
+- Only ordinary and full-width digits are read as digits. Each character in Unicode is tried in each kind of field.
 - Which holdings are lit, that a fraction is in its lowest terms, the digits of other percentages,
   reading numbers and CSV, and the diagram's layout and zoom.
 - That no answer, working or table changes with the companies that are drawn.

@@ -2,6 +2,7 @@
 import csv
 import ./rules/entry
 import ./rules/group { Group, Issued, Shares, Terms }
+import ./rules/rounding { Sliver, Slivers }
 import ./words
 
 const headings: List<Text> = ["Company", "Issued shares", "Own profit (millions of yen)"]
@@ -57,10 +58,16 @@ pub fn read_group(text: Str) -> Group fails BadSheet {
   var group = Group()
   for row in rows[1..] { add_company(edit group, row) }
   columns = columns_in(group, header[headings.size..])
+  var slivers = List<Slivers>()
   for company, row in rows[1..] {
     // The holdings go first, so that too many shares not for sale are blamed on their own cell.
     add_holdings(edit group, company, columns, row[headings.size..])
     add_terms(edit group, company, columns, row[headings.size..])
+    slivers.push(slivers_in(group, company, columns, row[headings.size..]))
+  }
+
+  rounding.check(group, slivers) catch distortion {
+    fail about(group.name(distortion.company), words.distortion(group, distortion.effect))
   }
 
   group
@@ -171,6 +178,18 @@ fn add_terms(edit group: Group, position: Size, columns: [Column], cells: [Text]
   group.amend(position, company.name, company.issued, company.profit, terms) catch refusal {
     fail about(place, words.refusal(refusal))
   }
+}
+
+fn slivers_in(group: Group, company: Size, columns: [Column], cells: [Text]) -> Slivers {
+  issued = group.companies[company].issued
+  Slivers {
+    held_by: group.positions().map(owner => sliver_in(:held_by(owner), columns, cells, issued)),
+    not_for_sale: sliver_in(:not_for_sale, columns, cells, issued),
+  }
+}
+
+fn sliver_in(column: Column, columns: [Column], cells: [Text], issued: Issued) -> Sliver {
+  entry.sliver_of(filled_cell(column, columns, cells) else return 0, issued)
 }
 
 fn filled_cell(column: Column, columns: [Column], cells: [Text]) -> Text? {

@@ -322,3 +322,15 @@ test "a company with the name of a new column keeps its holdings, in a new file 
   priced = with_lots(with_terms(group, 0, 5, 7), [10, 1])
   expect read_group(write(priced)) == priced
 }
+
+test "the company that's named is the one whose majority was lost, and not one that it controls" {
+  text = "{header},P,S,T\nP,1000,0\nS,1000,0,100%\nU,10001,0,,,60%\nT,9999,0,30.01%,20%\n"
+  expect problem_with(text).starts_with("T: As written, P controls it")
+}
+
+test "a share that's written twice over doesn't open a closed circle" {
+  // The share that rounding frees in A is also X's, so none is left outside.
+  text = "{header},A,B,C,X\nX,10,0\nA,1000001,0,,60%,40%,1\nB,10,0,10\nC,10,0,10\n"
+  expect problem_with(text).starts_with("A: As written, a closed circle holds all its shares")
+  expect problem_with(text.replace("C,10,0,10", "C,10,0,9")) == "none"
+}

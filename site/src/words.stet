@@ -3,6 +3,7 @@ import ./rules/finding { finding_of }
 import ./rules/fraction { Fraction }
 import ./rules/group { Company, Group, LotSize, Refusal, max_companies, max_name_length }
 import ./rules/report { Report }
+import ./rules/rounding { Effect }
 
 pub fn yen(millions: Int) -> Text {
   if millions < 0 { "−¥{millions.abs().with_commas()}m" } else { "¥{millions.with_commas()}m" }
@@ -79,6 +80,17 @@ pub const unreadable_holding = "Type a whole number of shares, or a percentage s
 
 pub fn between_shares(below: Int) -> Text {
   "That’s between {below.with_commas()} and {(below + 1).with_commas()} shares, and rounding down would change it. Give the number of shares."
+}
+
+pub fn distortion(group: Group, effect: Effect) -> Text {
+  change: Text = match effect {
+    :outside_shares => "none of its shares is held outside, but rounding down would leave some"
+    :shares_for_sale => "none of its shares is for sale, but rounding down would leave some"
+    :lost_majority(parent) => "{group.name(parent)} controls it, but rounding down would lose that majority"
+    :opened_circle => "a closed circle holds all its shares, but rounding down would change that"
+  }
+
+  "As written, {change}. Give counts of shares in place of its percentages."
 }
 
 pub fn refusal(reason: Refusal) -> Text {

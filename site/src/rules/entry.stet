@@ -1,6 +1,7 @@
 // Reads numbers as an analyst would type them, including from a Japanese keyboard.
 import unicode
 import ./group { Issued, LotSize, Price, Profit, Shares, max_price }
+import ./rounding { Sliver, parts_per_share }
 
 type Percent = Decimal(6)
 
@@ -79,6 +80,17 @@ pub fn read_filed_holding(text: Str, issued: Issued) -> Shares? fails BetweenSha
   }
 
   shares
+}
+
+// What `read_holding` loses by rounding down.
+pub fn sliver_of(text: Str, issued: Issued) -> Sliver {
+  claim if percent_in(text) is none { result == 0 }
+  claim if percent_in(text) is some(percent) and percent <= 100 and read_holding(text, issued) is some(shares) {
+    (shares * parts_per_share + result) * whole_company == percent.units * issued * parts_per_share
+  }
+
+  percent = percent_in(text) else return 0
+  Sliver((i128(percent.units) * issued).floor_mod(whole_company))
 }
 
 // A Japanese keyboard's wide space is a blank too.

@@ -1,0 +1,215 @@
+// Whether a file's group is still the one that was written, once its percentages have been rounded
+// down to whole shares.
+import ./circles { is_closed, ownerless }
+import ./control { Bloc, cast_by, is_complete, is_within, trace, votes_in }
+import ./group { Company, Group }
+
+// Any percentage of a company is a whole number of these.
+pub const parts_per_share = 100_000_000
+
+// The parts of a share that rounding took from one figure.
+pub type Sliver = Int where 0 <= it < parts_per_share
+
+// What it took from each of a company's figures.
+pub data Slivers { held_by: List<Sliver>, not_for_sale: Sliver }
+
+pub type Effect = outside_shares | shares_for_sale | lost_majority(parent: Size) | opened_circle
+
+// It's the shares of `company` that are at fault.
+pub data Distortion { company: Size, effect: Effect }
+
+// There are slivers for each company, and in those for each owner.
+pub fn check(group: Group, slivers: [Slivers]) fails Distortion {
+  require slivers.size == group.size() and slivers.all(it => it.held_by.size == group.size())
+  claim succeeds
+    == (keeps_totals(group, slivers)
+      and keeps_control(group, slivers)
+      and keeps_solvability(group, slivers))
+
+  check_totals(group, slivers)
+  check_control(group, slivers)
+  check_circles(group, slivers)
+}
+
+fn check_totals(group: Group, slivers: [Slivers]) fails Distortion {
+  require slivers.size == group.size()
+  claim succeeds == keeps_totals(group, slivers)
+
+  for at, company in group.companies {
+    held = slivers[at].held_by.sum(sliver => Int(sliver))
+    if 0 < company.outside_shares() <= held / parts_per_share {
+      fail Distortion { company: at, effect: :outside_shares }
+    }
+
+    if 0 < company.shares_for_sale() <= (held + slivers[at].not_for_sale) / parts_per_share {
+      fail Distortion { company: at, effect: :shares_for_sale }
+    }
+  }
+}
+
+fn check_control(group: Group, slivers: [Slivers]) fails Distortion {
+  require slivers.size == group.size() and slivers.all(it => it.held_by.size == group.size())
+  claim succeeds == keeps_control(group, slivers)
+
+  for parent in 0..group.size() {
+    if lost_majority(group, slivers, parent) is some(company) {
+      fail Distortion { company, effect: :lost_majority(parent) }
+    }
+  }
+}
+
+// Only the first majority that's lost is at fault, and not those that it would have led to. So this
+// counts the votes of the companies that are still controlled.
+fn lost_majority(group: Group, slivers: [Slivers], parent: Size) -> Size? {
+  require slivers.size == group.size() and slivers.all(it => it.held_by.size == group.size())
+  require parent < group.size()
+  claim (result is none) == keeps_control_by(group, slivers, parent)
+  claim if result is some(company) {
+    controls_as_written(group, slivers, parent, company) and not trace(group, parent).has(company)
+  }
+
+  control = trace(group, parent)
+  for at, company in group.companies {
+    votes = written_votes(company, slivers[at], control.bloc())
+    if not control.has(at) and 2 * votes > i128(company.issued) * parts_per_share {
+      proof majority_gives_control(group, slivers, parent, at)
+      return at
+    }
+  }
+
+  prove is_complete_as_written(group, slivers, control.bloc())
+  none
+}
+
+// The totals miss a circle if the share that rounding frees is one that the file also gives to
+// another company.
+fn check_circles(group: Group, slivers: [Slivers]) fails Distortion {
+  require slivers.size == group.size() and slivers.all(it => it.held_by.size == group.size())
+  claim succeeds == keeps_solvability(group, slivers)
+
+  if ownerless(group).has(true) { return }
+  bloc = ownerless_as_written(group, slivers)
+  for at, company in group.companies {
+    if bloc[at] and votes_in(company, bloc) < company.issued {
+      fail Distortion { company: at, effect: :opened_circle }
+    }
+  }
+
+  prove is_closed(group, bloc)
+}
+
+fn ownerless_as_written(group: Group, slivers: [Slivers]) -> Bloc {
+  require slivers.size == group.size() and slivers.all(it => it.held_by.size == group.size())
+  claim terminates
+  claim is_closed_as_written(group, slivers, result)
+  claim every other: Bloc {
+    if is_closed_as_written(group, slivers, other) { is_within(other, result) }
+  }
+
+  var bloc = List.filled(group.size(), true)
+  loop {
+    decreases bloc.count(is_member => is_member)
+
+    narrower = List.filled_by(group.size(), at => {
+      company = group.companies[at]
+      bloc[at]
+        and written_votes(company, slivers[at], bloc) >= i128(company.issued) * parts_per_share
+    })
+
+    if narrower == bloc { return bloc }
+    bloc = narrower
+  }
+}
+
+// This is in parts of a share.
+fn written_votes(company: Company, slivers: Slivers, bloc: [Bool]) -> i128 {
+  require bloc.size == company.held_by.size and bloc.size == slivers.held_by.size
+  claim result == cast_as_written(bloc, company, slivers)
+
+  var lost = 0
+  for owner, sliver in slivers.held_by {
+    if bloc[owner] { lost += sliver }
+  }
+
+  i128(votes_in(company, bloc)) * parts_per_share + lost
+}
+
+proof fn majority_gives_control(group: Group, slivers: [Slivers], parent: Size, at: Size) {
+  require slivers.size == group.size() and slivers.all(it => it.held_by.size == group.size())
+  require parent < group.size() and at < group.size()
+
+  spec (side, company) = (trace(group, parent).bloc(), group.companies[at])
+
+  require 2 * cast_as_written(side, company, slivers[at]) > company.issued * parts_per_share
+
+  claim controls_as_written(group, slivers, parent, at)
+
+  prove every bloc: Bloc {
+    if is_complete_as_written(group, slivers, bloc) and bloc[parent] { bloc[at] }
+  } by {
+    if is_complete_as_written(group, slivers, bloc) and bloc[parent] {
+      prove is_complete(group, bloc)
+      prove is_within(side, bloc)
+      prove cast_by(side, company.held_by) <= cast_by(bloc, company.held_by)
+      prove cast_by(side, slivers[at].held_by) <= cast_by(bloc, slivers[at].held_by)
+    }
+  }
+}
+
+spec fn cast_as_written(bloc: [Bool], company: Company, slivers: Slivers) -> Int {
+  cast_by(bloc, company.held_by) * parts_per_share + cast_by(bloc, slivers.held_by)
+}
+
+// Figures that come to all of a company's shares as written still do.
+spec fn keeps_totals(group: Group, slivers: [Slivers]) -> Bool {
+  every at, company in group.companies {
+    (held, lost) = (company.held_by.sum(), slivers[at].held_by.sum())
+    stays_full(company.issued, held, lost)
+      and stays_full(
+        company.issued,
+        held + company.terms.not_for_sale,
+        lost + slivers[at].not_for_sale,
+      )
+  }
+}
+
+spec fn stays_full(issued: Int, shares: Int, lost: Int) -> Bool {
+  (shares * parts_per_share + lost >= issued * parts_per_share) == (shares >= issued)
+}
+
+spec fn keeps_control(group: Group, slivers: [Slivers]) -> Bool {
+  every parent in 0..group.size() { keeps_control_by(group, slivers, parent) }
+}
+
+spec fn keeps_control_by(group: Group, slivers: [Slivers], parent: Size) -> Bool {
+  every at in 0..group.size() {
+    trace(group, parent).has(at) == controls_as_written(group, slivers, parent, at)
+  }
+}
+
+// The company is in every bloc round the parent that has all the companies in which it has a
+// majority.
+spec fn controls_as_written(group: Group, slivers: [Slivers], parent: Int, company: Int) -> Bool {
+  every bloc: Bloc {
+    if is_complete_as_written(group, slivers, bloc) and bloc[parent] { bloc[company] }
+  }
+}
+
+spec fn is_complete_as_written(group: Group, slivers: [Slivers], bloc: [Bool]) -> Bool {
+  bloc.size == group.size() and every at, company in group.companies {
+    bloc[at] or 2 * cast_as_written(bloc, company, slivers[at]) <= company.issued * parts_per_share
+  }
+}
+
+spec fn keeps_solvability(group: Group, slivers: [Slivers]) -> Bool {
+  ownerless(group).has(true) == any bloc: Bloc {
+    is_closed_as_written(group, slivers, bloc) and bloc.has(true)
+  }
+}
+
+// As written, its members hold all the shares in each other, or more.
+spec fn is_closed_as_written(group: Group, slivers: [Slivers], bloc: [Bool]) -> Bool {
+  bloc.size == group.size() and every at, company in group.companies {
+    not bloc[at] or cast_as_written(bloc, company, slivers[at]) >= company.issued * parts_per_share
+  }
+}
