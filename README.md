@@ -29,10 +29,10 @@ only been tried in Chromium.
 - In a form or a file, only ordinary and full-width digits are digits. A figure with a raised,
   lowered or circled one, such as a footnote mark, is refused.
 - A company's form has three optional figures. A blank **share price** is unknown, and never free.
-  **Not for sale** counts the outside shares that can't be bought, and is typed as a holding is. A
-  change is refused if the holdings and those shares would exceed the issued shares. A removed
-  company's holdings become shares for sale. **Lot size** is a whole number from 1 to 1,000, and
-  blank means 1.
+  **Not for sale** counts the outside shares that can't be bought, and is typed as a holding is. The
+  form says how many that leaves for sale. A change is refused if the holdings and those shares would
+  exceed the issued shares. A removed company's holdings become shares for sale. **Lot size** is a
+  whole number from 1 to 1,000, and blank means 1.
 - **New** starts a group of your own. It's kept in the browser, and Undo reverses the last 200
   changes, until you reload or another tab changes the group. The browser keeps one group, so the
   page asks before New, an example or a file takes the place of yours.

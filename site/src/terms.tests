@@ -19,7 +19,8 @@ test "both figures are entered, shown, kept by other edits, and cleared" {
   tab.type("Share price, in yen", "1200.5")
   tab.type("Issued shares", "10,001")
   tab.type("Not for sale", "25%")
-  expect tab.texts(css(".kept")) == ["That’s 2,500 shares that can’t be bought."]
+  expect tab.texts(css(".kept"))
+    == ["That’s 2,500 shares that can’t be bought, and 7,501 are left for sale."]
   fill_company(tab, "B", "10,001", "")
   expect last_terms(tab) == ["10,001", "2,500", "¥1,200.50"]
 
@@ -82,6 +83,21 @@ test "only outside shares can be not for sale" {
   set_not_for_sale(tab, "T", "3,000")
   expect last_terms(tab) == ["3,000", "3,000", "¥1,200.50"]
   expect figures(tab)[..2] == ["46.75%", "30%"]
+}
+
+test "what's left for sale follows the holdings, and the issued shares as they're typed" {
+  tab = open_with(priced_group())
+  tab.click("Edit T")
+  for (issued, typed, said) in [
+    ("10,000", "500", "500 shares that can’t be bought, and 2,500 are left for sale"),
+    ("10,000", "30%", "3,000 shares that can’t be bought, and 0 are left for sale"),
+    ("10,001", "30%", "3,000 shares that can’t be bought, and 1 is left for sale"),
+    ("10,000", "3,001", "3,001 shares that can’t be bought, which is more than outsiders have"),
+  ] {
+    tab.type("Issued shares", issued)
+    tab.type("Not for sale", typed)
+    expect tab.texts(css(".kept")) == ["That’s {said}."]
+  }
 }
 
 test "a holding can't take shares that are not for sale, and its slider stops short of them" {

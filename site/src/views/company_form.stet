@@ -2,7 +2,7 @@
 import widgets/dialog
 import ../desk
 import ../rules/entry
-import ../rules/group { Company, Shares, Terms }
+import ../rules/group { Company, Terms }
 import ../words
 
 // `position` and `company` are none for a new company.
@@ -75,11 +75,8 @@ pub view CompanyForm(position: Size?, company: Company?) {
           <input aria-label="Not for sale" placeholder="None" value={edit @not_for_sale}/>
         </label>
         <small class="kept muted">
-          if count_of(@not_for_sale, @issued) is some(count) {
-            "That’s {words.shares(count)} that can’t be bought."
-          } else {
-            "Outside shares that are not for sale can be a count or a percentage."
-          }
+          {split_of(@not_for_sale, @issued, company?.held_by.sum() else 0)
+            else "Outside shares that are not for sale can be a count or a percentage."}
         </small>
         <label>
           "Lot size"
@@ -105,7 +102,16 @@ fn blank_if(usual: Int, count: Int?) -> Text {
   if count is some(it) and it != usual { it.with_commas() } else { "" }
 }
 
-// A percentage is rounded down, so the form shows what it comes to.
-fn count_of(typed: Str, issued: Str) -> Shares? {
-  entry.read_holding(typed, try entry.read_issued(issued))
+// A percentage is rounded down, so the form shows what it comes to, and what that leaves.
+fn split_of(not_for_sale: Str, issued: Str, held: Int) -> Text? {
+  issued_shares = try entry.read_issued(issued)
+  kept = try entry.read_holding(not_for_sale, issued_shares)
+  left = issued_shares - held - kept
+  rest: Text = match left {
+    ..0 => "which is more than outsiders have"
+    1 => "and 1 is left for sale"
+    else => "and {left.with_commas()} are left for sale"
+  }
+
+  "That’s {words.shares(kept)} that can’t be bought, {rest}."
 }
