@@ -1,15 +1,10 @@
 // Nothing that a person makes in the page should be lost.
 import json
 import test_tabs { BrowserTab, css, open_blank_tab, open_tab, wait }
-import ./page_helpers { figures, open_with }
+import ./page_helpers { figures, open_example, open_with }
 import ./rules/helpers { group_of }
 
 with test_tabs
-
-fn open_example(tab: BrowserTab, title: Str) {
-  tab.click("Examples")
-  tab.click(title)
-}
 
 test "a group of one's own isn't lost to an example, a new group or a file, without a yes" {
   for way in ["example", "new", "file"] {

@@ -17,6 +17,11 @@ pub fn open_file(tab: BrowserTab, text: Str) {
   tab.type(css("input[type=file]"), "group.csv")
 }
 
+pub fn open_example(tab: BrowserTab, title: Str) {
+  tab.click("Examples")
+  tab.click(title)
+}
+
 // The share of profit, the votes and the shares to buy.
 pub fn figures(tab: BrowserTab) -> List<Text> { tab.texts(css(".answer .figure")) }
 
