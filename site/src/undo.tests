@@ -1,6 +1,14 @@
 // What Undo and Redo do to the question.
+import json
+import random
 import test_tabs { BrowserTab, css, open_tab }
-import ./page_helpers { figures, fill_company, open_example }
+import ./page_helpers {
+  edit_company, figures, fill_company, look_at, open_example, open_file, open_with,
+}
+import ./rules/group { Group }
+import ./rules/helpers { group_of }
+import ./rules/study { Study }
+import ./sheet
 
 with test_tabs
 
@@ -64,4 +72,101 @@ test "a group that was replaced comes back with its own question" {
   tab.type("Target", "Asama Capital")
   tab.click("Undo")
   expect question(tab) == "Kaiyo Trading in Tsubame Motors"
+}
+
+// The model gives each company a number that no other ever has, whatever its name or position.
+data Scene { group: Group, numbers: List<Int>, picked: List<Int> }
+
+fn scene_in(tab: BrowserTab, numbers: [Int]) -> Scene {
+  study = json.decode<Study>(tab.stored(:unsent, "study") else panic("it was saved"))
+  expect study.group.size() == numbers.size
+  if study.has_question() {
+    expect question(tab) == "{study.group.name(study.parent)} in {study.group.name(study.target)}"
+  }
+
+  Scene {
+    group: study.group,
+    numbers,
+    picked: [study.parent, study.target].filter_map(at => numbers.get(at)),
+  }
+}
+
+// Expects what Undo or Redo should make of `now`, given how things stood on the step's other side.
+fn expect_return(tab: BrowserTab, now: Scene, then: Scene) -> Scene {
+  is_gone = now.picked.any(it => not then.numbers.has(it))
+  comes_back = then.picked.any(it => not now.numbers.has(it))
+  shown = scene_in(tab, then.numbers)
+  expect shown.group == then.group
+  expect shown.picked == if is_gone or comes_back { then.picked } else { now.picked }
+  shown
+}
+
+type Move = add | remove | rename | hold | buy | replace
+
+// Returns the companies' numbers afterwards. A move that can't be made does nothing.
+fn make(tab: BrowserTab, move: Move, now: Scene, at: Size, fresh: Int) -> List<Int> {
+  var numbers = copy now.numbers
+  match move {
+    :add => {
+      add(tab, "N{fresh}")
+      numbers.push(fresh)
+    }
+    :remove if at < numbers.size => {
+      remove(tab, now.group.name(at))
+      _ = numbers.remove(at)
+    }
+    :rename if at < numbers.size => edit_company(tab, now.group.name(at), "Name", "N{fresh}")
+    :hold if numbers.size >= 2 => {
+      tab.click(css(".holdings header button"))
+      tab.type("Shares, or a percentage", "{at}")
+      tab.click("Save")
+    }
+    :buy if tab.is_visible("Buy these") => tab.click("Buy these")
+    :replace => {
+      // It has the names that the group began with, which aren't the same companies for all that.
+      open_file(tab, sheet.write(group_of(4, [], issued: 100 + fresh)))
+      if tab.is_visible("Replace it") { tab.click("Replace it") }
+      numbers = List.filled_by(4, position => fresh + position)
+    }
+    else => {}
+  }
+
+  numbers
+}
+
+test "after any changes and picks, Undo and Redo keep the same two companies unless they can't" {
+  set_time_limit(120s)
+  var dice = random.new(each(0..12))
+  tab = open_with(group_of(4, []))
+  look_at(tab, "takeover")
+  var now = scene_in(tab, [0, 1, 2, 3]), past = List<Scene>(), future = List<Scene>()
+  for turn in 1..=50 {
+    at = dice.below(max(now.numbers.size, 1))
+    match dice.below(4) {
+      0 => if past.pop() is some(then) {
+        tab.click("Undo")
+        future.push(now)
+        now = expect_return(tab, now, then)
+      }
+      1 if future.pop() is some(then) => {
+        tab.click("Redo")
+        past.push(now)
+        now = expect_return(tab, now, then)
+      }
+      2 if now.numbers.size >= 2 => {
+        if tab.value("Parent") != "{at}" { tab.type("Target", now.group.name(at)) }
+        if dice.below(2) == 0 { tab.click("Swap the parent and the target") }
+        now = scene_in(tab, now.numbers)
+      }
+      else => {
+        next = scene_in(tab, make(tab, Move.all[dice.below(Move.all.size)], now, at, 10 * turn))
+        if next.group != now.group {
+          past.push(now)
+          future.clear()
+        }
+
+        now = next
+      }
+    }
+  }
 }
