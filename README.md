@@ -36,6 +36,9 @@ only been tried in Chromium.
 - **New** starts a group of your own. It's kept in the browser, and Undo reverses the last 200
   changes, until you reload or another tab changes the group. The browser keeps one group, so the
   page asks before New, an example or a file takes the place of yours.
+- Undo and Redo keep the two companies that are picked. They bring back the step's own picks only
+  when the whole group is replaced, a picked company would be gone, or the company that comes back
+  was picked when it went. For Redo, those are the picks as they were when you pressed Undo.
 - Tabs share the group and the question. A form closes if another tab changes the group.
 - If your saved study can't be read, a notice says so and offers its text, exactly as it was stored.
   The notice stays, in every tab, until you dismiss it. The browser keeps the text even then, under
@@ -113,6 +116,10 @@ writing out digits. No proof says that the page never stops with an error.
 - Adding, editing or removing a company, setting a holding and buying shares each do just that and
   nothing else. A refused change changes nothing. The parent and the target stay the same unless one
   is removed. Which names are refused is only tested.
+- Undoing or redoing a holding, a purchase or an edit to a company never changes the parent or the
+  target. Nor does undoing or redoing an addition or a removal, unless the company that goes is
+  picked, or the one that comes back was. Which step is undone, and which company it
+  added or removed, are only tested.
 - Buying is refused just when it would take part of a lot, a share that isn't for sale, or one of the
   parent's own.
 - Prices, shares not for sale and lot sizes change no share of profit, no votes and no control.

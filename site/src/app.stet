@@ -26,8 +26,8 @@ claim before desk.save(next) {
   Study.after(_, _) returned next
     or Study.with_parent(_, _) returned next
     or Study.with_target(_, _) returned next
-    or undo.History<Study>.undo returned true
-    or undo.History<Study>.redo returned true
+    or undo.History<desk.Version>.undo returned true
+    or undo.History<desk.Version>.redo returned true
     or examples.is_own_work returned false
     or dialog.confirm returned true
 }

@@ -11,7 +11,7 @@ import ./rules/group { Group }
 import ./rules/offers { Offer, missing_prices, offers_for }
 import ./rules/report { Report }
 import ./rules/spotlight { Lens }
-import ./rules/study { Change, Study }
+import ./rules/study { Change, Step, Study }
 import ./rules/takeover { Purchase, shares_in }
 import ./unread
 import ./words
@@ -27,7 +27,13 @@ live other_tabs = storage.watch("study", on.outside_change: look_for_unread())
 
 task look_on_opening { look_for_unread() }
 
-var history = undo.History<Study>.new(max_steps: 200)
+// What Undo or Redo can go back to.
+pub data Version { study: Study, made_by: Step }
+
+var history = undo.History<Version>.new(max_steps: 200)
+
+// The step that led to the group that's open, and so the one that Undo would take back.
+var last_step = Step.replaced_group
 
 pub var lens = Lens.profit
 
@@ -89,15 +95,16 @@ pub fn pick_parent(company: Size) { save(@study.with_parent(company)) }
 pub fn pick_target(company: Size) { save(@study.with_target(company)) }
 
 // Fails with the group's Refusal, and then changes nothing.
-pub fn apply(change: Change) { take_step(@study.after(change)) }
+pub fn apply(change: Change, notice: Text? = none) {
+  take_step(@study.after(change), @study.step_for(change), notice)
+}
 
 pub fn remove_company(company: Size) {
-  notice = "Removed {@group.name(company)} and its holdings."
-  take_step(@study.after(:remove_company(company)), notice: notice)
+  apply(:remove_company(company), notice: "Removed {@group.name(company)} and its holdings.")
 }
 
 pub fn buy(purchases: [Purchase]) {
-  take_step(@study.after(:buy(purchases)), notice: "Bought {words.shares(shares_in(purchases))}.")
+  apply(:buy(purchases), notice: "Bought {words.shares(shares_in(purchases))}.")
 }
 
 pub action replace_with(next: Study, notice: Text) {
@@ -113,24 +120,32 @@ pub action replace_with(next: Study, notice: Text) {
     return
   }
 
-  take_step(next, notice: notice)
+  take_step(next, :replaced_group, notice)
 }
 
 pub fn step_back() {
-  var next = copy @study
-  if @history.undo(edit next) { save(next) }
+  var version = Version { study: @study, made_by: @last_step }
+  if not @history.undo(edit version) { return }
+  save(@study.back_to(version.study, @last_step))
+  @last_step = version.made_by
 }
 
 pub fn step_forward() {
-  var next = copy @study
-  if @history.redo(edit next) { save(next) }
+  var version = Version { study: @study, made_by: @last_step }
+  if not @history.redo(edit version) { return }
+  save(@study.back_to(version.study, version.made_by))
+  @last_step = version.made_by
 }
 
-fn take_step(next: Study, notice: Text? = none) {
+fn take_step(next: Study, step: Step, notice: Text?) {
   before = copy @study
   if not save(next) { return }
   is_step = next != before
-  if is_step { @history.record(before) }
+  if is_step {
+    @history.record(Version { study: before, made_by: @last_step })
+    @last_step = step
+  }
+
   if notice is some(done) {
     toasts.show(if is_step { "{done} Undo takes that back." } else { done }, duration: 3s)
   }

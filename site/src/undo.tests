@@ -24,7 +24,9 @@ fn remove(tab: BrowserTab, name: Str) {
 }
 
 fn add(tab: BrowserTab, name: Str) {
-  tab.click(css(".welcome button, .companies header button"))
+  tab.click(
+    css(if tab.count(css(".welcome")) > 0 { ".welcome button" } else { ".companies header button" })
+  )
   fill_company(tab, name, "100", "")
 }
 

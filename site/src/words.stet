@@ -86,7 +86,8 @@ pub fn distortion(group: Group, effect: Effect) -> Text {
   change: Text = match effect {
     :outside_shares => "none of its shares is held outside, but rounding down would leave some"
     :shares_for_sale => "none of its shares is for sale, but rounding down would leave some"
-    :lost_majority(parent) => "{group.name(parent)} controls it, but rounding down would lose that majority"
+    :lost_majority(parent) =>
+      "{group.name(parent)} controls it, but rounding down would lose that majority"
     :opened_circle => "a closed circle holds all its shares, but rounding down would change that"
   }
 

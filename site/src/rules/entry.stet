@@ -85,7 +85,9 @@ pub fn read_filed_holding(text: Str, issued: Issued) -> Shares? fails BetweenSha
 // What `read_holding` loses by rounding down.
 pub fn sliver_of(text: Str, issued: Issued) -> Sliver {
   claim if percent_in(text) is none { result == 0 }
-  claim if percent_in(text) is some(percent) and percent <= 100 and read_holding(text, issued) is some(shares) {
+  claim if percent_in(text) is some(percent)
+      and percent <= 100
+      and read_holding(text, issued) is some(shares) {
     (shares * parts_per_share + result) * whole_company == percent.units * issued * parts_per_share
   }
 

@@ -16,6 +16,9 @@ pub type Change =
   | hold(owner: Size, company: Size, shares: Shares)
   | buy(List<Purchase>)
 
+// What a step did to the list of companies. This reads the same forwards and backwards.
+pub type Step = same_companies | added_or_removed(company: Size) | replaced_group
+
 // A pick that isn't possible is replaced by the first that is.
 pub fn Study.new(group: Group, parent: Size = 0, target: Size = 1) -> Study {
   claim identical(result.group, group)
@@ -78,6 +81,71 @@ pub fn Study.after(self, change: Change) -> Study {
   Study(group, @parent, @target)
 }
 
+pub fn Study.step_for(self, change: Change) -> Step {
+  match change {
+    :add_company(_, _, _, _) => :added_or_removed(@group.size())
+    :remove_company(company) => :added_or_removed(company)
+    :amend_company(_, _, _, _, _) | :hold(_, _, _) | :buy(_) => :same_companies
+  }
+}
+
+// Undoes or redoes a step. `other` is the study as it was last seen on the step's other side.
+pub fn Study.back_to(self, other: Study, step: Step) -> Study {
+  claim identical(result.group, other.group)
+  claim if step == :replaced_group { identical(result, other) }
+
+  // The same two companies stay picked, unless the one that comes or goes is among the picks.
+  claim if step is :added_or_removed(company)
+      and other.group.size() == @group.size() - 1
+      and company < @group.size() {
+    if company == @parent or company == @target {
+      identical(result, other)
+    } else {
+      @asks_the_same_without(company, result)
+    }
+  }
+
+  claim if step is :added_or_removed(company)
+      and other.group.size() == @group.size() + 1
+      and company < other.group.size() {
+    if company == other.parent or company == other.target {
+      identical(result, other)
+    } else {
+      result.asks_the_same_without(company, self)
+    }
+  }
+
+  match step {
+    :same_companies => Study(other.group, @parent, @target)
+    :added_or_removed(company) if other.group.size() < @group.size() => {
+      if @has_picked(company) { return other }
+      Study(other.group, renumbered(@parent, company), renumbered(@target, company))
+    }
+    :added_or_removed(company) => {
+      if other.has_picked(company) { return other }
+      Study(other.group, making_room(@parent, company), making_room(@target, company))
+    }
+    :replaced_group => other
+  }
+}
+
+// Whatever has been picked since, undoing or redoing a holding, a purchase or an edit keeps it.
+pub proof fn undoing_keeps_the_question(before: Study, change: Change, now: Study, other: Study) {
+  require now.has_question() and change is :hold(_, _, _) | :buy(_) | :amend_company(_, _, _, _, _)
+  claim if before.after(change) returns after
+      and ((identical(now.group, after.group) and identical(other.group, before.group))
+        or (identical(now.group, before.group) and identical(other.group, after.group))) {
+    shown = now.back_to(other, before.step_for(change))
+    shown.parent == now.parent and shown.target == now.target
+  }
+}
+
+fn Study.has_picked(self, company: Size) -> Bool { company == @parent or company == @target }
+
+fn making_room(position: Size, added: Size) -> Size {
+  if position >= added { position + 1 } else { position }
+}
+
 // The removed company gets a position that no group has.
 fn renumbered(position: Size, removed: Size) -> Size {
   if position == removed { return max_companies }
@@ -105,6 +173,12 @@ spec fn Study.leads_to(self, after: Group, change: Change) -> Bool {
     :hold(owner, company, shares) => after.is_after_holding(@group, owner, company, shares)
     :buy(purchases) => is_after_buying(@group, after, @parent, purchases)
   }
+}
+
+spec fn Study.asks_the_same_without(self, company: Size, smaller: Study) -> Bool {
+  not smaller.has_question()
+    or (@parent == position_before(smaller.parent, company)
+      and @target == position_before(smaller.target, company))
 }
 
 spec fn keeps_pick(before: Int, after: Int, change: Change) -> Bool {

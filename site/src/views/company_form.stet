@@ -75,8 +75,10 @@ pub view CompanyForm(position: Size?, company: Company?) {
           <input aria-label="Not for sale" placeholder="None" value={edit @not_for_sale}/>
         </label>
         <small class="kept muted">
-          {split_of(@not_for_sale, @issued, company?.held_by.sum() else 0)
-            else "Outside shares that are not for sale can be a count or a percentage."}
+          {
+            split_of(@not_for_sale, @issued, company?.held_by.sum() else 0)
+              else "Outside shares that are not for sale can be a count or a percentage."
+          }
         </small>
         <label>
           "Lot size"
