@@ -89,3 +89,20 @@ test "the form rounds down, and says what that leaves for sale" {
   tab.click("Save")
   expect figures(tab)[2] == "1"
 }
+
+const all_but_the_end = "Company,Issued,Profit,P,S,T\nP,1000,0\nS,1000,0,600\nT,10000,500,"
+
+test "a file that's cut short in its last row is refused" {
+  expect refusal_of("{all_but_the_end}3000,25")
+    == "It seems to be cut short, since its last row has fewer cells than there are headings. If it’s whole, a line break at the end will open it."
+}
+
+test "a full last row needs no line break, and a short one opens with it" {
+  (end, answers) = each(
+    ("3000,2500,", "45% 55% None"),
+    ("3000,2500,\n", "45% 55% None"),
+    ("3000,25\n", "30.15% 30.25% 1,976"),
+  )
+
+  expect figures(opened("{all_but_the_end}{end}")).join(" ") == answers
+}
