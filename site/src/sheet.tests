@@ -334,3 +334,25 @@ test "a share that's written twice over doesn't open a closed circle" {
   expect problem_with(text).starts_with("A: As written, a closed circle holds all its shares")
   expect problem_with(text.replace("C,10,0,10", "C,10,0,9")) == "none"
 }
+
+test "a download that's cut anywhere after its headings is refused, or opens as the same group" (
+  sketch: Sketch,
+  seed: u16,
+  last_name: Piece,
+) {
+  var named = listed_group()
+  named.add("Z{last_name.text}商", 1000, -5, Terms {
+    price: 1200_50,
+    not_for_sale: 10,
+    lot_size: 100,
+  })
+
+  named.hold(3, 4, 250)
+  for group in [with_drawn_terms(sketch.group(), seed), named] {
+    whole = write(group)
+    for size in (whole.find('\r') else panic("it has a row of headings"))..=whole.size {
+      opened = read_group(whole.first_bytes(size)) catch _ { continue }
+      expect opened == group
+    }
+  }
+}
