@@ -48,6 +48,15 @@ only been tried in Chromium.
   or "Issued" and "Profit" for short. "Share price (yen)", "Not for sale" and "Lot size" may be
   anywhere after those, or left out. If a company has one of those three names and no "Held by"
   column, the column is its holdings, as it was in older files.
+- A file is refused as cut short if its last row has fewer cells than its row of headings, and no
+  line break after it. If it's whole, a line break at the end opens it. Other short rows are filled
+  out with blanks, and blank rows don't count. A file from Download that's cut anywhere after its
+  headings is refused, or opens as the same group. These cuts can't be noticed:
+  - One in the last column, as when `2500` there becomes `25` or a blank. A download's last cell is
+    always blank.
+  - One between rows, if no company that was lost has a column. In a download, every company has one.
+  - One in the row of headings, before any owner's column. That may open as an empty group.
+  - One in the last row, once an editor or a spreadsheet has added a line break after it.
 - A file's percentages, held or not for sale, are rounded down too. The file is refused if one of
   them is over 100%, or if rounding it would lose 0.01 of a point or more, turn more than half into
   half or less, or turn some shares into none.
@@ -196,6 +205,7 @@ A saved study is checked as it's read, and is set aside if its holdings or picks
 - The circles that are named match trying every set of companies, on groups of up to six.
 - The chains that are listed match the eight largest of every chain, on groups of up to nine.
 - Files of percentages open just when a model that doesn't round agrees with them, on 20,000 files.
+- A download that's cut short never opens as another group. Drawn ones are cut at every place.
 - Only ordinary and full-width digits are read as digits. Each character in Unicode is tried in each kind of field.
 - Which holdings are lit, that a fraction is in its lowest terms, the digits of other percentages,
   reading numbers and CSV, and the diagram's layout and zoom.

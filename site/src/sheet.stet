@@ -47,11 +47,18 @@ fn cell_for(shares: Shares) -> Text {
 
 // The columns after the first three may be in any order, and one that would be blank isn't needed.
 pub fn read_group(text: Str) -> Group fails BadSheet {
-  rows = rows_of(text)
+  written = rows_of(text)
+  rows = written.filter(has_content).map(tidied)
   header = rows.first() else fail BadSheet { message: "It’s empty." }
   if not begins_with_headings(header) {
     fail BadSheet {
       message: "Its columns have to begin with {headings.join(", ")}. Download a group to see one.",
+    }
+  }
+
+  if is_cut_short(text, written[written.size - 1], header) {
+    fail BadSheet {
+      message: "It seems to be cut short, since its last row has fewer cells than there are headings. If it’s whole, a line break at the end will open it.",
     }
   }
 
@@ -92,19 +99,26 @@ fn separator_of(text: Str) -> csv.Separator {
   ','
 }
 
-// Blank rows are dropped, and short ones are filled out with blank cells.
 fn rows_of(text: Str) -> List<List<Text>> {
-  var rows = csv.rows(text, separator_of(text)) catch error {
+  csv.rows(text, separator_of(text)) catch error {
     fail BadSheet { message: "Line {error.line} isn’t valid CSV." }
   }
+}
 
-  rows.retain(row => row.any(cell => not cell.is_blank()))
-  for edit row in rows {
-    row = row.map(cell => csv.unescape_formula(cell))
-    row.grow_by(max(headings.size - row.size, 0), "")
-  }
+fn has_content(row: [Text]) -> Bool { row.any(cell => not cell.is_blank()) }
 
-  rows
+// A short row is filled out with blank cells.
+fn tidied(row: [Text]) -> List<Text> {
+  var cells = row.map(cell => csv.unescape_formula(cell))
+  cells.grow_by(max(headings.size - cells.size, 0), "")
+  cells
+}
+
+// Sheets that are made by hand have short rows too, so only the missing line break tells.
+fn is_cut_short(text: Str, last_row: [Text], header: [Text]) -> Bool {
+  has_content(last_row)
+    and last_row.size < header.size
+    and not (text.ends_with("\n") or text.ends_with("\r"))
 }
 
 fn add_company(edit group: Group, row: [Text]) {

@@ -77,17 +77,19 @@ test "a sheet may have any usual separator, quotes and blank rows at the top" {
 test "a sheet that breaks a rule says where" {
   expect problem_with("{header},A,B\nA,100,0\nB,100,0\nC,100,0,60,41")
     == "B’s holding in C: That would exceed the issued shares. This holding can be 40 shares at most."
-  expect problem_with("{header},Z\nA,100,0") == "Z: It has a column, but no row."
-  expect problem_with("{header},A,a\nA,100,0") == "a: It has two columns."
+  expect problem_with("{header},Z\nA,100,0\n") == "Z: It has a column, but no row."
+  expect problem_with("{header},A,a\nA,100,0\n") == "a: It has two columns."
   expect problem_with("{header}\nA,100,0\nA,5,0") == "A: Another company has that name."
   expect problem_with("{header}\nA,100,0,5") == "A: One of its holdings has no owner above it."
-  expect problem_with("{header}\nA").starts_with("A: Issued shares")
+  expect problem_with("{header}\nA\n").starts_with("A: Issued shares")
   expect problem_with("{header}\n\"A") == "Line 2 isn’t valid CSV."
   expect problem_with("A,100,0").starts_with("Its columns have to begin with Company")
   expect problem_with("") == "It’s empty."
 }
 
-test "no text makes the reader panic" (text: Text) { _ = problem_with("{header},A\nA,1,1\n{text}") }
+test "no text makes the reader panic" (text: Text) {
+  for end in ["", "\n"] { _ = problem_with("{header},A\nA,1,1\n{text}{end}") }
+}
 
 test "a sheet whose figures are under other headings is refused, and isn't misread" {
   for text in [
@@ -272,7 +274,7 @@ test "any of them is read, anywhere after the first three" {
 test "a bad price or count is refused by its company and column" {
   start = "{header},Not for sale,Share price (yen),A\nA,100,0\nB,100,0"
   for price in ["0", "−5", "-5", "1.234", "\"100,000,000.01\""] {
-    expect problem_with("{start},,{price}") == "B, Share price (yen): {words.unreadable_price}"
+    expect problem_with("{start},,{price}\n") == "B, Share price (yen): {words.unreadable_price}"
   }
 
   for (cells, problem) in [
@@ -290,10 +292,10 @@ test "a bad price or count is refused by its company and column" {
       "At most 100 shares can be not for sale, since the group holds 0 of the 100 issued.",
     ),
   ] {
-    expect problem_with("{start},{cells}") == "B, Not for sale: {problem}"
+    expect problem_with("{start},{cells}\n") == "B, Not for sale: {problem}"
   }
 
-  expect problem_with("{header},Not for sale,Not for sale\nA,1,1")
+  expect problem_with("{header},Not for sale,Not for sale\nA,1,1\n")
     == "Not for sale: It has two columns."
 }
 
@@ -307,7 +309,7 @@ test "so is a lot size that isn't a whole number from 1 to 1,000" {
     expect read_group("{start},{cell}") == with_lots(group_of(2, [(0, 1, 60)]), [1, size])
   }
 
-  expect problem_with("{header},Lot size,Lot size\nA,1,1") == "Lot size: It has two columns."
+  expect problem_with("{header},Lot size,Lot size\nA,1,1\n") == "Lot size: It has two columns."
 }
 
 test "a company with the name of a new column keeps its holdings, in a new file or an older one" {
@@ -316,7 +318,7 @@ test "a company with the name of a new column keeps its holdings, in a new file 
   group.hold(1, 0, 60)
   name = group.name(1)
   for heading in [Text(name), "Held by {name}"] {
-    expect read_group("{header},{heading}\nA,100,1000,60\n{name},100,1000") == group
+    expect read_group("{header},{heading}\nA,100,1000,60\n{name},100,1000\n") == group
   }
 
   priced = with_lots(with_terms(group, 0, 5, 7), [10, 1])
@@ -333,6 +335,19 @@ test "a share that's written twice over doesn't open a closed circle" {
   text = "{header},A,B,C,X\nX,10,0\nA,1000001,0,,60%,40%,1\nB,10,0,10\nC,10,0,10\n"
   expect problem_with(text).starts_with("A: As written, a closed circle holds all its shares")
   expect problem_with(text.replace("C,10,0,10", "C,10,0,9")) == "none"
+}
+
+test "a short row is taken for a cut only if it's the last, and no line break follows it" {
+  start = "{header},A,B\nA,100,1000\nB,100,1000,60"
+  for end in ["\n", "\r\n", "\r", ",", "\n  ", "\n,,"] {
+    expect read_group("{start}{end}") == group_of(2, [(0, 1, 60)])
+  }
+
+  for text in [start, "{start} ", "{header}\nA,100", "{header}\n\"A\n\"", "{header},\nA,100,10"] {
+    expect problem_with(text).starts_with("It seems to be cut short")
+  }
+
+  expect read_group(header) == Group()
 }
 
 test "a download that's cut anywhere after its headings is refused, or opens as the same group" (
