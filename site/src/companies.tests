@@ -118,3 +118,33 @@ test "a loss can be typed in full-width digits" {
   edit_company(tab, "B", "Own profit, in millions of yen", "▲５，０００")
   expect tab.is_visible("−¥300m of its own loss of −¥5,000m")
 }
+
+test "a name that looks the same as another is taken, and one that can't be seen is blank" {
+  tab = open_with(group_of(0, []))
+  add_company(tab, "Aoba Bank", "100", "")
+  tab.click(css(".welcome button"))
+  for (name, problem) in [
+    ("Aoba  Bank", "Another company has that name."),
+    ("Aoba Ba\u{200b}nk", "Another company has that name."),
+    ("\u{200b}", "Give the company a name."),
+  ] {
+    fill_company(tab, name, "100", "")
+    expect problems(tab) == [problem]
+  }
+
+  fill_company(tab, "AobaBank", "100", "")
+  expect tab.is_visible("Aoba Bank owns no part of AobaBank, by any chain.")
+}
+
+const saved_with_twins = `{"group":{"companies":[{"name":"Aoba Bank","issued":100,"profit":5,"held_by":[0,0,0]},{"name":"\u200b","issued":100,"profit":0,"held_by":[0,0,0]},{"name":"Aoba  Bank","issued":100,"profit":5,"held_by":[60,0,0]}]},"parent":0,"target":2}`
+
+test "a study that was saved with such names opens with no notice, and they can be put right" {
+  tab = open_tab("/")
+  tab.store(:unsent, "study", saved_with_twins)
+  tab.reload()
+  expect figures(tab) == ["60%", "60%", "None"] and tab.count(css(".unread, .toast")) == 0
+  expect tab.count(css(".companies tbody tr")) == 3
+  tab.click(css(".companies tbody tr:last-child button"))
+  fill_company(tab, "Aoba Trust", "100", "5")
+  expect tab.is_visible("Aoba Bank controls Aoba Trust, and earns 60% of its profit.")
+}

@@ -106,3 +106,20 @@ test "a full last row needs no line break, and a short one opens with it" {
 
   expect figures(opened("{all_but_the_end}{end}")).join(" ") == answers
 }
+
+test "a row whose name looks the same as another's is refused, and so is one that can't be seen" {
+  start = "Company,Issued,Profit\nAoba Bank,100,5\n"
+  (name, problem) = each(
+    ("Aoba  Bank", "Another company has that name."),
+    ("Aoba Ba\u{200b}nk", "Another company has that name."),
+    ("\u{200b}", "Give the company a name."),
+  )
+
+  expect refusal_of("{start}{name},100,5\n").ends_with(problem)
+}
+
+test "a column belongs to the company whose name looks the same" {
+  heading = each("Aoba  Bank", "Held by Aoba  Bank", "Aoba Ba\u{200b}nk")
+  tab = opened("Company,Issued,Profit,{heading}\nAoba Bank,100,5\nAobaBank,100,5,60\n")
+  expect tab.is_visible("Aoba Bank controls AobaBank, and earns 60% of its profit.")
+}
