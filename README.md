@@ -28,6 +28,12 @@ only been tried in Chromium.
   is refused.
 - In a form or a file, only ordinary and full-width digits are digits. A figure with a raised,
   lowered or circled one, such as a footnote mark, is refused.
+- No two companies have the same name. When names are compared, in a form or in a file's rows and
+  headings, a run of spaces counts as one, characters with no width count as nothing, and neither
+  case nor full width matters. A name that has nothing else is blank, and is refused. Accents count,
+  and letters that merely look alike, such as a Latin and a Cyrillic "a", are left alone.
+- A study that was saved with such names still opens. A blank name, or the later of two that are the
+  same, has to be changed before that company's form will save or a download of the group will open.
 - A company's form has three optional figures. A blank **share price** is unknown, and never free.
   **Not for sale** counts the outside shares that can't be bought, and is typed as a holding is. The
   form says how many that leaves for sale. A change is refused if the holdings and those shares would
@@ -205,6 +211,7 @@ A saved study is checked as it's read, and is set aside if its holdings or picks
 - The circles that are named match trying every set of companies, on groups of up to six.
 - The chains that are listed match the eight largest of every chain, on groups of up to nine.
 - Files of percentages open just when a model that doesn't round agrees with them, on 20,000 files.
+- Which names are blank or the same, on every name of four out of fifteen kinds of character.
 - A download that's cut short never opens as another group. Drawn ones are cut at every place.
 - Only ordinary and full-width digits are read as digits. Each character in Unicode is tried in each kind of field.
 - Which holdings are lit, that a fraction is in its lowest terms, the digits of other percentages,

@@ -1,7 +1,7 @@
 // A group as a spreadsheet, with a row for each company and a column for each owner.
 import csv
 import ./rules/entry
-import ./rules/group { Group, Issued, Shares, Terms }
+import ./rules/group { Group, Issued, Shares, Terms, is_blank_name }
 import ./rules/rounding { Sliver, Slivers }
 import ./words
 
@@ -144,7 +144,7 @@ fn columns_in(group: Group, header: [Text]) -> List<Column> {
 fn owner_name(heading: Str) -> Text { heading.strip_prefix(owner_prefix) else heading }
 
 fn column_for(group: Group, heading: Str, header: [Text]) -> Column? {
-  if heading.is_blank() { return :no_heading }
+  if is_blank_name(heading) { return :no_heading }
   owner = group.find(owner_name(heading))
 
   // An owner's name can be its whole heading, even if it's "Not for sale", unless it has another.
@@ -221,6 +221,6 @@ fn shares_in(cell: Str, issued: Issued, place: Str) -> Shares {
 
 fn about(place: Str, problem: Str) -> BadSheet {
   BadSheet {
-    message: if place.is_blank() { problem } else { "{place.first_bytes(300)}: {problem}" },
+    message: if is_blank_name(place) { problem } else { "{place.first_bytes(300)}: {problem}" },
   }
 }

@@ -337,6 +337,12 @@ test "a share that's written twice over doesn't open a closed circle" {
   expect problem_with(text.replace("C,10,0,10", "C,10,0,9")) == "none"
 }
 
+test "a name or a heading that can't be seen is blank" {
+  unseen = each("\u{200b}", "\u{200e} \u{ad}")
+  expect problem_with("{header}\n{unseen},100,0\n") == "Give the company a name."
+  expect read_group("{header},{unseen}\nA,100,1000,\n") == group_of(1, [])
+}
+
 test "a short row is taken for a cut only if it's the last, and no line break follows it" {
   start = "{header},A,B\nA,100,1000\nB,100,1000,60"
   for end in ["\n", "\r\n", "\r", ",", "\n  ", "\n,,"] {

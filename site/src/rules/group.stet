@@ -138,8 +138,24 @@ pub fn Group.investees_of(self, owner: Size) -> List<Size> {
   @positions().filter(company => @held(owner, company) > 0)
 }
 
-// Names that differ only by their case or the width of their letters count as the same.
-fn name_key(name: Str) -> Text { unicode.name_key(unicode.nfkc(name)) }
+// Names count as the same if they differ only by their case, the width of their letters, the length
+// of a run of spaces, or characters that can't be seen.
+fn name_key(name: Str) -> Text {
+  var seen = ""
+  for letter in name.chars {
+    if not has_no_width(letter) { seen.push_char(letter) }
+  }
+
+  unicode.name_key(unicode.words(unicode.nfkc(seen)).join(" "))
+}
+
+// An accent takes no room either, but it can be seen.
+fn has_no_width(letter: Char) -> Bool {
+  unicode.is_default_ignorable(letter)
+    or (unicode.category(letter) is :control | :format and not letter.is_space())
+}
+
+pub fn is_blank_name(name: Str) -> Bool { name_key(name).is_empty() }
 
 pub fn Group.find(self, name: Str) -> Size? {
   wanted = name_key(name)
@@ -147,7 +163,7 @@ pub fn Group.find(self, name: Str) -> Size? {
 }
 
 fn Group.check_name(self, name: Str, position: Size) {
-  if name_key(name).is_empty() { fail Refusal.name_is_blank }
+  if is_blank_name(name) { fail Refusal.name_is_blank }
   if name.char_count() > max_name_length { fail Refusal.name_is_too_long }
   if @find(name) is some(other) and other != position { fail Refusal.name_is_taken }
 }
