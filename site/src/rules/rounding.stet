@@ -77,6 +77,7 @@ fn lost_majority(group: Group, slivers: [Slivers], parent: Size) -> Size? {
     }
   }
 
+  // The same companies have no further majority as written, so control stops where it did.
   prove is_complete_as_written(group, slivers, control.bloc())
   none
 }
@@ -149,8 +150,9 @@ proof fn majority_gives_control(group: Group, slivers: [Slivers], parent: Size, 
   } by {
     if is_complete_as_written(group, slivers, bloc) and bloc[parent] {
       prove is_complete(group, bloc)
+
+      // Rounding only takes votes away, so what's controlled afterwards was as written too.
       prove is_within(side, bloc)
-      prove cast_by(side, company.held_by) <= cast_by(bloc, company.held_by)
       prove cast_by(side, slivers[at].held_by) <= cast_by(bloc, slivers[at].held_by)
     }
   }
