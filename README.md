@@ -28,12 +28,12 @@ only been tried in Chromium.
   is refused.
 - In a form or a file, only ordinary and full-width digits are digits. A figure with a raised,
   lowered or circled one, such as a footnote mark, is refused.
-- No two companies have the same name. When names are compared, in a form or in a file's rows and
-  headings, a run of spaces counts as one, characters with no width count as nothing, and neither
-  case nor full width matters. A name that has nothing else is blank, and is refused. Accents count,
-  and letters that merely look alike, such as a Latin and a Cyrillic "a", are left alone.
-- A study that was saved with such names still opens. A blank name, or the later of two that are the
-  same, has to be changed before that company's form will save or a download of the group will open.
+- A name is refused if it's blank, or is another company's. When names are compared, in a form or in
+  a file's rows and headings, a run of spaces counts as one, characters with no width count as
+  nothing, and neither case nor full width matters. A name that has nothing else is blank. Accents
+  count, and letters that merely look alike, such as a Latin and a Cyrillic "a", are left alone.
+- A study that was saved with such names still opens. But until they're put right, its download is
+  refused, and so is the form of a company whose name is blank or is an earlier company's.
 - A company's form has three optional figures. A blank **share price** is unknown, and never free.
   **Not for sale** counts the outside shares that can't be bought, and is typed as a holding is. The
   form says how many that leaves for sale. A change is refused if the holdings and those shares would
@@ -133,8 +133,8 @@ writing out digits. No proof says that the page never stops with an error.
   is removed. Which names are refused is only tested.
 - Undoing or redoing a holding, a purchase or an edit to a company never changes the parent or the
   target. Nor does undoing or redoing an addition or a removal, unless the company that goes is
-  picked, or the one that comes back was. Which step is undone, and which company it
-  added or removed, are only tested.
+  picked, or the one that comes back was. Which step is undone, and which company it added or
+  removed, are only tested.
 - Buying is refused just when it would take part of a lot, a share that isn't for sale, or one of the
   parent's own.
 - Prices, shares not for sale and lot sizes change no share of profit, no votes and no control.
@@ -210,10 +210,12 @@ A saved study is checked as it's read, and is set aside if its holdings or picks
 - A price that isn't named as missing couldn't lower the cost, on 200 groups.
 - The circles that are named match trying every set of companies, on groups of up to six.
 - The chains that are listed match the eight largest of every chain, on groups of up to nine.
-- Files of percentages open just when a model that doesn't round agrees with them, on 20,000 files.
-- Which names are blank or the same, on every name of four out of fifteen kinds of character.
-- A download that's cut short never opens as another group. Drawn ones are cut at every place.
-- Only ordinary and full-width digits are read as digits. Each character in Unicode is tried in each kind of field.
+- Which files of percentages open matches a model that doesn't round, on 20,000 files.
+- Which names are blank or the same, on every run of four from fifteen letters, spaces and marks.
+- A download that's cut short never opens as another group. Random ones are cut at every place.
+- Only ordinary and full-width digits are read as digits. Each character that Unicode assigns is
+  tried in each kind of field.
+- The picks after Undo and Redo match a model, over 600 random changes, picks, Undos and Redos.
 - Which holdings are lit, that a fraction is in its lowest terms, the digits of other percentages,
   reading numbers and CSV, and the diagram's layout and zoom.
 - That no answer, working or table changes with the companies that are drawn.
