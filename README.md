@@ -78,6 +78,17 @@ A group has up to 20 companies, since the search for a plan can double with each
 to a trillion shares, and its profit is in whole millions of yen. A price is from ¥0.01 to
 ¥100,000,000, with two decimals at most, and holds for any number of shares.
 
+A comma in a figure only ever separates thousands, so `0,600` is 600. A file has at most 1,000,000
+bytes.
+
+## Limits
+
+- Of plans that tie for the fewest shares, a dearer one may be offered.
+- A yes to "Replace your group?" also covers another tab's later changes.
+- "Out of reach" may advise smaller lots where none would help.
+- A sheet's row of totals opens as a company.
+- A percentage has six decimals at most.
+
 ## What the figures mean
 
 The brief leaves these open, and this is how they're settled.
