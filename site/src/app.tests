@@ -1,5 +1,5 @@
 import test_tabs { BrowserTab, css, open_tab }
-import ./page_helpers { arrows, figures, look_at, open_file, open_with }
+import ./page_helpers { arrows, figures, look_at, open_example, open_file, open_with }
 import ./rules/helpers { group_of, listed_group, priced_group, with_terms }
 import ./rules/group { Terms }
 
@@ -105,8 +105,7 @@ test "a click or a key on a company makes it the target" {
 test "an example replaces the group, and Undo and Redo go back and forth" {
   tab = open_tab("/")
   expect tab.is_disabled("Undo")
-  tab.click("Examples")
-  tab.click("A pyramid")
+  open_example(tab, "A pyramid")
   expect figures(tab) == ["13.27%", "51%", "None"]
   tab.click("Undo")
   expect figures(tab)[0] == "52.04%"
@@ -118,10 +117,8 @@ test "an example replaces the group, and Undo and Redo go back and forth" {
 
 test "two tabs show the same study, and neither can undo the other's work" {
   (first, second) = (open_tab("/"), open_tab("/"))
-  first.click("Examples")
-  first.click("A pyramid")
-  second.click("Examples")
-  second.click("A joint venture")
+  open_example(first, "A pyramid")
+  open_example(second, "A joint venture")
   expect figures(first) == ["46%", "50%", "1"] and first.is_disabled("Undo")
 }
 

@@ -1,5 +1,5 @@
 import test_tabs { css, open_tab }
-import ./page_helpers { add_company, edit_company, figures, fill_company, open_with, problems }
+import ./page_helpers { add_company, edit_company, figures, fill_company, open_with, problems, remove_company }
 import ./rules/group { Terms, max_price, max_profit, max_shares }
 import ./rules/helpers { group_of }
 import ./words
@@ -65,8 +65,7 @@ test "a form that's left half filled, or saved as it was, changes nothing" {
 
 test "a removed company takes its holdings with it, until Undo" {
   tab = open_tab("/")
-  tab.click("Edit Hokuto Steel")
-  tab.click("Remove")
+  remove_company(tab, "Hokuto Steel")
   expect figures(tab) == ["40.52%", "18%", "1,000,001"]
   tab.click("Undo")
   expect figures(tab)[0] == "52.04%"
@@ -75,8 +74,7 @@ test "a removed company takes its holdings with it, until Undo" {
 test "a form closes if another tab changes the group under it" {
   (first, second) = (open_tab("/"), open_tab("/"))
   first.click("Edit Tsubame Motors")
-  second.click("Edit Hokuto Steel")
-  second.click("Remove")
+  remove_company(second, "Hokuto Steel")
   expect first.count(css("dialog")) == 0 and figures(first)[0] == "40.52%"
 }
 

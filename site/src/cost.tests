@@ -1,8 +1,6 @@
 // What control costs, in the third answer, its panel and the diagram.
 import test_tabs { BrowserTab, css, open_tab }
-import ./page_helpers {
-  figures, look_at, lot_size_of, open_with, set_lot_size, set_not_for_sale, set_price,
-}
+import ./page_helpers { figures, look_at, lot_size_of, open_example, open_with, set_lot_size, set_not_for_sale, set_price }
 import ./rules/group { Group, Terms, max_shares }
 import ./rules/helpers { group_of, listed_group, priced_group, with_lots, with_terms }
 
@@ -159,8 +157,7 @@ test "the largest cost is exact, and is on one line and whole at any width" {
 
 test "an example has three plans that all differ" {
   tab = open_tab("/")
-  tab.click("Examples")
-  tab.click("A takeover bid")
+  open_example(tab, "A takeover bid")
   look_at(tab, "takeover")
 
   // The cheapest is 3,200,001 at ¥310.50 and 1,200,001 at ¥1,240.

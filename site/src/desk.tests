@@ -30,8 +30,7 @@ test "an example is replaced at once until it's been changed, and Undo still tak
   tab.type("Target", "Kita Mining")
   open_example(tab, "A pyramid")
   expect figures(tab)[0] == "13.27%"
-  tab.click("Edit Zao Electric")
-  tab.click("Remove")
+  page_helpers.remove_company(tab, "Zao Electric")
   open_example(tab, "A joint venture")
   expect tab.has_text(css("dialog"), "Replace your group?")
   tab.click("Replace it")
@@ -91,10 +90,7 @@ fn make(tab: BrowserTab, move: Move) {
       tab.click("Kaiyo Trading holds 46% of Minato Shipping")
       tab.click("Remove")
     }
-    :removal => {
-      tab.click("Edit Kita Mining")
-      tab.click("Remove")
-    }
+    :removal => { page_helpers.remove_company(tab, "Kita Mining") }
     :purchase => {
       page_helpers.look_at(tab, "takeover")
       tab.click("Buy these")

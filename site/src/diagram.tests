@@ -1,6 +1,6 @@
 // Which companies the diagram draws, and whether they can be read.
 import test_tabs { BoundingBox, BrowserTab, css, open_tab, wait }
-import ./page_helpers { arrows, figures, look_at, open_with }
+import ./page_helpers { arrows, figures, look_at, open_example, open_with }
 import ./rules/examples { Example }
 import ./rules/helpers { conglomerate, group_of }
 
@@ -150,8 +150,7 @@ test "every new drawing starts at the top, however the last was zoomed, and is r
       1 | 2 => tab.click("Whole group")
       3 => tab.type("Target", "S3")
       else => {
-        tab.click("Examples")
-        tab.click(Example.all[step - 4].title)
+        open_example(tab, Example.all[step - 4].title)
         if step == 4 { tab.click("Replace it") }
       }
     }

@@ -38,8 +38,14 @@ pub fn fill_company(tab: BrowserTab, name: Str, issued: Str, profit: Str) {
 }
 
 pub fn add_company(tab: BrowserTab, name: Str, issued: Str, profit: Str) {
-  tab.click(css(".welcome button"))
+  is_welcomed = tab.count(css(".welcome")) > 0
+  tab.click(css(if is_welcomed { ".welcome button" } else { ".companies header button" }))
   fill_company(tab, name, issued, profit)
+}
+
+pub fn remove_company(tab: BrowserTab, name: Str) {
+  tab.click("Edit {name}")
+  tab.click("Remove")
 }
 
 pub fn problems(tab: BrowserTab) -> List<Text> { tab.texts(css("dialog .alert")) }

@@ -4,7 +4,7 @@ import json
 import test_tabs { BrowserTab, css, open_tab }
 import ./page_helpers { figures, look_at }
 import ./rules/fraction { Fraction }
-import ./rules/helpers { web_of, with_drawn_lots, with_drawn_terms }
+import ./rules/helpers { report_of, web_of, with_drawn_lots, with_drawn_terms }
 import ./rules/offers { missing_prices, offers_for }
 import ./rules/report { Report, Standing }
 import ./rules/study { Study }
@@ -31,8 +31,6 @@ fn studies() -> List<Study> {
     .filter(it => offers_for(it.group, it.parent, it.target).any(offer => not offer.is_direct))
   List.filled_by(170, study_for) + roundabout[..20]
 }
-
-fn report_of(study: Study) -> Report { Report.of(study) else panic("it has two companies") }
 
 fn has_majority(standing: Standing) -> Bool { 2 * standing.votes > standing.company.issued }
 

@@ -1,7 +1,7 @@
 import test_tabs { css, open_tab, wait }
-import ./page_helpers { figures, look_at, open_with }
+import ./page_helpers { figures, look_at, open_example, open_with }
 import ./rules/group { Group, LotSize, Terms, max_companies, max_lot_size, max_price }
-import ./rules/helpers { group_of, with_lots, with_terms }
+import ./rules/helpers { group_of, with_lots, with_mutual_holdings, with_terms }
 
 with test_tabs
 
@@ -10,15 +10,7 @@ with test_tabs
 fn tangle() -> Group {
   var group = group_of(max_companies, [], issued: 1_000_000)
   group.amend(max_companies - 1, "Giant", 1_000_000_000_000, 1000, Terms {})
-  for owner in group.positions() {
-    for company in group.positions() {
-      if owner != company {
-        group.hold(owner, company, group.companies[company].issued / 50)
-      }
-    }
-  }
-
-  group
+  with_mutual_holdings(group, max_companies, (_, company) => group.companies[company].issued / 50)
 }
 
 test "the largest and most tangled group is worked out" {
@@ -88,8 +80,7 @@ test "a saved study that breaks the rules is set aside" {
 test "the page goes on working if the browser won't save" {
   tab = open_tab("/")
   tab.set_storage_full(true)
-  tab.click("Examples")
-  tab.click("A pyramid")
+  open_example(tab, "A pyramid")
   expect figures(tab)[0] == "13.27%"
   tab.type("Target", "Nasu Industries")
   expect figures(tab)[0] == "26.01%"

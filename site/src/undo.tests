@@ -3,7 +3,7 @@ import json
 import random
 import test_tabs { BrowserTab, css, open_tab }
 import ./page_helpers {
-  edit_company, figures, fill_company, look_at, open_example, open_file, open_with,
+  add_company, edit_company, figures, look_at, open_example, open_file, open_with, remove_company,
 }
 import ./rules/group { Group }
 import ./rules/helpers { group_of }
@@ -16,18 +16,6 @@ fn question(tab: BrowserTab) -> Text {
   tab.texts(css("[data-grip=parent] .name")).join("")
     + " in "
     + tab.texts(css(".target .name")).join("")
-}
-
-fn remove(tab: BrowserTab, name: Str) {
-  tab.click("Edit {name}")
-  tab.click("Remove")
-}
-
-fn add(tab: BrowserTab, name: Str) {
-  tab.click(
-    css(if tab.count(css(".welcome")) > 0 { ".welcome button" } else { ".companies header button" })
-  )
-  fill_company(tab, name, "100", "")
 }
 
 test "Undo and Redo of a holding keep a target that was picked since" {
@@ -46,7 +34,7 @@ test "Undo and Redo of a holding keep a target that was picked since" {
 
 test "so does bringing back a company that's listed before it" {
   tab = open_tab("/")
-  remove(tab, "Sakura Foods")
+  remove_company(tab, "Sakura Foods")
   tab.type("Target", "Kita Mining")
   tab.click("Undo")
   expect tab.is_visible("Edit Sakura Foods")
@@ -55,14 +43,14 @@ test "so does bringing back a company that's listed before it" {
 
 test "a target that was removed comes back as the target" {
   tab = open_tab("/")
-  remove(tab, "Tsubame Motors")
+  remove_company(tab, "Tsubame Motors")
   tab.click("Undo")
   expect question(tab) == "Kaiyo Trading in Tsubame Motors" and figures(tab)[0] == "52.04%"
 }
 
 test "if Undo takes the target away, the step's own comes back" {
   tab = open_tab("/")
-  add(tab, "Mori")
+  add_company(tab, "Mori", "100", "")
   tab.type("Target", "Mori")
   tab.click("Undo")
   expect question(tab) == "Kaiyo Trading in Tsubame Motors"
@@ -110,11 +98,11 @@ fn make(tab: BrowserTab, move: Move, now: Scene, at: Size, fresh: Int) -> List<I
   var numbers = copy now.numbers
   match move {
     :add => {
-      add(tab, "N{fresh}")
+      add_company(tab, "N{fresh}", "100", "")
       numbers.push(fresh)
     }
     :remove if at < numbers.size => {
-      remove(tab, now.group.name(at))
+      remove_company(tab, now.group.name(at))
       _ = numbers.remove(at)
     }
     :rename if at < numbers.size => edit_company(tab, now.group.name(at), "Name", "N{fresh}")

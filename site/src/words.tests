@@ -1,6 +1,6 @@
 import ./rules/entry
 import ./rules/group { Price, Profit, Shares, Terms }
-import ./rules/helpers { group_of, web_of }
+import ./rules/helpers { group_of, report_of, web_of }
 import ./rules/study { Study }
 
 expect yen(-1200) == "−¥1,200m" and yen(0) == "¥0m"
@@ -13,7 +13,7 @@ expect names(group_of(3, []), [0, 1, 2]) == "A, B and C"
 fn finding_for(holdings: [(Size, Size, Shares)], profit: Profit = 1000) -> Text {
   var group = group_of(3, holdings)
   group.amend(2, "C", 100, profit, Terms {})
-  finding(Report.of(Study(group, 0, 2)) else panic("there are three companies"))
+  finding(report_of(Study(group, 0, 2)))
 }
 
 test "the finding fits the share and the votes" {
@@ -54,7 +54,7 @@ test "for a loss, the parent bears it" {
 
 test "no finding speaks of profit for a target with a loss, or of a loss for any other" {
   for seed in 0..300 {
-    report = Report.of(Study(web_of(4, seed))) else panic("there are four companies")
+    report = report_of(Study(web_of(4, seed)))
     wrong = if report.target.company.profit < 0 { ["earn", "profit"] } else { ["bear", "loss"] }
     expect not wrong.any(word => finding(report).contains(word))
   }

@@ -1,5 +1,5 @@
 import ../rules/group { max_companies }
-import ../rules/helpers { Position, Sketch, group_of }
+import ../rules/helpers { Position, Sketch, group_of, with_mutual_holdings }
 
 data Area { middle: Point, width: F64, height: F64 }
 
@@ -71,12 +71,6 @@ test "each line runs from its owner's card, through its label, to its company's"
 }
 
 test "the most tangled group is still tidy" {
-  var group = group_of(max_companies, [])
-  for owner in 0..max_companies {
-    for company in 0..max_companies {
-      if owner != company { group.hold(owner, company, 4) }
-    }
-  }
-
+  group = with_mutual_holdings(group_of(max_companies, []), max_companies, (_, _) => 4)
   expect_tidy(lay_out(group, group.positions()))
 }

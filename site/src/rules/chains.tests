@@ -1,6 +1,6 @@
 import random
 import ./effective
-import ./helpers { Position, Sketch, group_of, web_of }
+import ./helpers { Position, Sketch, group_of, web_of, with_mutual_holdings }
 
 fn breakdown_of(group: Group, target: Size, parent: Size = 0) -> Breakdown? {
   break_down(group, parent, target, (try effective.solve(group, parent)).share_of(target))
@@ -31,26 +31,15 @@ test "a company that only holds the parent, or is only held, carries nothing" {
 }
 
 test "a tangled group lists only its largest chains" {
-  var group = group_of(20, [])
-  for owner in 0..20 {
-    for company in 0..20 {
-      if owner != company { group.hold(owner, company, 4) }
-    }
-  }
-
+  group = with_mutual_holdings(group_of(20, []), 20, (_, _) => 4)
   breakdown = breakdown_of(group, 1) else panic("it has outside owners")
   expect breakdown.chains.map(chain => chain.companies.size) == [2, 3, 3, 3, 3, 3, 3, 3]
   expect not breakdown.has_every_chain
 }
 
 test "the chains to a small holding are found behind a tangle of larger ones" {
-  var group = group_of(17, [(1, 14, 10), (14, 15, 10), (15, 16, 2)])
-  for owner in 0..14 {
-    for company in 0..14 {
-      if owner != company { group.hold(owner, company, 7) }
-    }
-  }
-
+  small_chain = group_of(17, [(1, 14, 10), (14, 15, 10), (15, 16, 2)])
+  group = with_mutual_holdings(small_chain, 14, (_, _) => 7)
   breakdown = breakdown_of(group, 16) else panic("it has outside owners")
   expect breakdown.chains.first()?.companies == [0, 1, 14, 15, 16]
   expect breakdown.chains.size == max_chains
@@ -115,14 +104,7 @@ test "and so they are where all hold each other, however little of the target th
   for seed in 0..12 {
     var dice = random.new(seed), group = group_of(4 + seed % 6, [], issued: 1_000_000_000)
     target = group.size() - 1
-    for owner in 0..target {
-      for company in 0..target {
-        if owner != company {
-          group.hold(owner, company, 50_000_000 + dice.below(50_000_000))
-        }
-      }
-    }
-
+    group = with_mutual_holdings(group, target, (_, _) => 50_000_000 + dice.below(50_000_000))
     group.hold(1, target, if seed < 6 { 1 } else { 400_000_000 })
     group.hold(2, target, 1)
     expect_largest_chains(group, 0, target)

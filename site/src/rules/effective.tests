@@ -1,5 +1,5 @@
 import ./group { max_companies, max_shares }
-import ./helpers { Position, Sketch, group_of, web_of }
+import ./helpers { Position, Sketch, group_of, web_of, with_mutual_holdings }
 
 fn shares_of(group: Group, parent: Size) -> List<Text> {
   stakes = solve(group, parent) else panic("it's unsolvable")
@@ -31,14 +31,11 @@ test "a circle with no outside owner is unsolvable for every parent" {
 }
 
 test "the largest group is solved, with a holding between every pair" {
-  var group = group_of(max_companies, [], issued: max_shares)
-  for owner in 0..max_companies {
-    for company in 0..max_companies {
-      if owner != company {
-        group.hold(owner, company, 52_000_000_001 + owner * company * 7919)
-      }
-    }
-  }
+  group = with_mutual_holdings(
+    group_of(max_companies, [], issued: max_shares),
+    max_companies,
+    (owner, company) => 52_000_000_001 + owner * company * 7919,
+  )
 
   expect shares_of(group, 0)[1].size > 300
 }

@@ -1,6 +1,8 @@
 // Small groups for tests, whose companies are named A, B, C and so on.
 import random
 import ./group { Group, Issued, LotSize, Price, Shares, Terms }
+import ./report { Report }
+import ./study { Study }
 
 pub fn letter(position: Size) -> Text { "{Char(u8(65 + position))}" }
 
@@ -11,6 +13,20 @@ pub fn group_of(size: Size, holdings: [(Size, Size, Shares)], issued: Issued = 1
   for (owner, company, shares) in holdings { group.hold(owner, company, shares) }
   group
 }
+
+// Each of the first `count` companies holds every other, with `shares_for(owner, company)` shares.
+pub fn with_mutual_holdings(group: Group, count: Size, shares_for: fn(Size, Size) -> Shares) -> Group {
+  var changed = copy group
+  for owner in 0..count {
+    for company in 0..count {
+      if owner != company { changed.hold(owner, company, shares_for(owner, company)) }
+    }
+  }
+
+  changed
+}
+
+pub fn report_of(study: Study) -> Report { Report.of(study) else panic("it has two companies") }
 
 pub fn with_terms(group: Group, at: Size, price: Price?, not_for_sale: Shares = 0) -> Group {
   var changed = copy group

@@ -1,8 +1,7 @@
 import ./group { Terms }
 import ./helpers {
-  group_of, listed_group, priced_group, web_of, with_drawn_lots, with_drawn_terms, with_terms,
+  group_of, listed_group, priced_group, report_of, web_of, with_drawn_lots, with_drawn_terms, with_terms,
 }
-import ./report { Report }
 import ./study { Study }
 import ./takeover { cost_of }
 
@@ -41,12 +40,8 @@ test "of two holders that take as many shares, only the cheaper is offered" {
   expect listed(with_terms(with_terms(group, 1, 6), 2, 5)) == ["1 C cheapest fewest"]
 }
 
-fn report_of(group: Group, parent: Size, target: Size) -> Report {
-  Report.of(Study(group, parent, target)) else panic("it has two companies")
-}
-
 fn gains(group: Group) -> List<Int?> {
-  now = report_of(group, 0, group.size() - 1)
+  now = report_of(Study(group, 0, group.size() - 1))
   offers_for(group, 0, group.size() - 1).map(offer => now.after(offer.purchases).gain_since(now))
 }
 
@@ -114,8 +109,8 @@ test "no price, shares not for sale or lot size changes a share of profit, the v
   seed: u16,
 ) {
   plain = web_of(2 + seed % 6, seed)
-  (before, after) =
-    (report_of(plain, 0, 1), report_of(with_drawn_lots(with_drawn_terms(plain, seed), seed), 0, 1))
+  with_all = with_drawn_lots(with_drawn_terms(plain, seed), seed)
+  (before, after) = (report_of(Study(plain)), report_of(Study(with_all)))
   expect after.standings.map(it => (it.share, it.votes, it.grip))
     == before.standings.map(it => (it.share, it.votes, it.grip))
   expect after.circles == before.circles

@@ -1,8 +1,6 @@
-import ./helpers { Position, Sketch, group_of }
+import ./helpers { Position, Sketch, group_of, report_of }
 import ./study { Study }
 import ./takeover { smallest_plan }
-
-fn report_of(study: Study) -> Report { Report.of(study) else panic("it has two companies") }
 
 fn lit(study: Study, lens: Lens) -> List<(Size, Size)> {
   plan = smallest_plan(study.group, study.parent, study.target)
