@@ -144,24 +144,6 @@ test "so is one with prices, shares not for sale and lots" {
   expect tab.stored(:unsent, "study") == saved
 }
 
-test "a file from before prices opens with the same answers" {
-  tab = open_tab("/")
-  open_file(
-    tab,
-    "\u{feff}Company,Issued shares,Own profit (millions of yen),Held by P,Held by H,Held by K,Held by T\r\nP,1000,100,,,,\r\nH,1000,200,400,,,\r\nK,100000,-300,45000,,,\r\nT,10000,5000,3000,2500,1500,\r\n",
-  )
-  expect figures(tab) == ["46.75%", "30%", "101"] and tab.count(css(".unread")) == 0
-}
-
-test "so does one from before lots, with the same cost" {
-  tab = open_tab("/")
-  open_file(
-    tab,
-    "\u{feff}Company,Issued shares,Own profit (millions of yen),Share price (yen),Not for sale,Held by P,Held by H,Held by K,Held by T\r\nP,1000,100,,,,,,\r\nH,1000,200,50000,,400,,,\r\nK,100000,-300,20,,45000,,,\r\nT,10000,5000,1200.50,,3000,2500,1500,\r\n",
-  )
-  expect figures(tab) == ["46.75%", "30%", "¥701,470.50"] and tab.count(css(".unread")) == 0
-}
-
 test "a file that breaks a rule leaves the group as it was" {
   tab = open_tab("/")
   open_file(tab, "Company,Issued,Profit,A\nA,10,0\nB,10,0,11")

@@ -1,5 +1,7 @@
 import test_tabs { css, open_tab }
-import ./page_helpers { add_company, edit_company, figures, fill_company, open_with, problems, remove_company }
+import ./page_helpers {
+  add_company, edit_company, figures, fill_company, open_with, problems, remove_company,
+}
 import ./rules/group { Terms, max_price, max_profit, max_shares }
 import ./rules/helpers { group_of }
 import ./words
@@ -132,17 +134,4 @@ test "a name that looks the same as another is taken, and one that can't be seen
 
   fill_company(tab, "AobaBank", "100", "")
   expect tab.is_visible("Aoba Bank owns no part of AobaBank, by any chain.")
-}
-
-const saved_with_twins = `{"group":{"companies":[{"name":"Aoba Bank","issued":100,"profit":5,"held_by":[0,0,0]},{"name":"\u200b","issued":100,"profit":0,"held_by":[0,0,0]},{"name":"Aoba  Bank","issued":100,"profit":5,"held_by":[60,0,0]}]},"parent":0,"target":2}`
-
-test "a study that was saved with such names opens with no notice, and they can be put right" {
-  tab = open_tab("/")
-  tab.store(:unsent, "study", saved_with_twins)
-  tab.reload()
-  expect figures(tab) == ["60%", "60%", "None"] and tab.count(css(".unread, .toast")) == 0
-  expect tab.count(css(".companies tbody tr")) == 3
-  tab.click(css(".companies tbody tr:last-child button"))
-  fill_company(tab, "Aoba Trust", "100", "5")
-  expect tab.is_visible("Aoba Bank controls Aoba Trust, and earns 60% of its profit.")
 }

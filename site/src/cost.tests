@@ -1,6 +1,8 @@
 // What control costs, in the third answer, its panel and the diagram.
 import test_tabs { BrowserTab, css, open_tab }
-import ./page_helpers { figures, look_at, lot_size_of, open_example, open_with, set_lot_size, set_not_for_sale, set_price }
+import ./page_helpers {
+  figures, look_at, lot_size_of, open_example, open_with, set_lot_size, set_not_for_sale, set_price,
+}
 import ./rules/group { Group, Terms, max_shares }
 import ./rules/helpers { group_of, listed_group, priced_group, with_lots, with_terms }
 

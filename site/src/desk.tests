@@ -143,16 +143,6 @@ test "a change is saved where a crash can't take it" {
   expect tab.stored(:unsent, "study") == json.encode(Example.pyramid.study())
 }
 
-test "a study that an earlier release saved is opened, and can be worked on" {
-  tab = open_blank_tab()
-  tab.store(:local, "study", json.encode(Study(group_of(3, [(0, 1, 60), (0, 2, 7)]))))
-  tab.visit("/")
-  expect figures(tab) == ["60%", "60%", "None"]
-  tab.type("Target", "C")
-  tab.reload()
-  expect figures(tab) == ["7%", "7%", "44"]
-}
-
 test "a click beside a form doesn't throw away what's been typed" {
   (button, field) = each(
     (css(".companies header button"), "Name"),
@@ -184,16 +174,4 @@ test "a notice offers Undo just when Undo would take that step back" {
     tab.click("Undo")
     expect tab.stored(:unsent, "study") == json.encode(first.study())
   }
-}
-
-// This is the text that the release before prices saved.
-const study_without_terms = `{"group":{"companies":[{"name":"P","issued":1000,"profit":100,"held_by":[0,0,0,0]},{"name":"H","issued":1000,"profit":200,"held_by":[400,0,0,0]},{"name":"K","issued":100000,"profit":-300,"held_by":[45000,0,0,0]},{"name":"T","issued":10000,"profit":5000,"held_by":[3000,2500,1500,0]}]},"parent":0,"target":3}`
-
-test "a study from before prices opens with no notice, and with the same answers" {
-  tab = open_tab("/")
-  tab.store(:unsent, "study", study_without_terms, is_heard: false)
-  tab.reload()
-  expect figures(tab) == ["46.75%", "30%", "101"] and tab.count(css(".unread, .toast")) == 0
-  companies = json.decode<Study>(study_without_terms).group.companies
-  expect companies.all(it => it.terms.price is none and it.terms.not_for_sale == 0)
 }

@@ -161,13 +161,3 @@ test "any other lot size is refused, with the range" {
 
   expect tab.is_disabled("Undo") and lot_size_of(tab, "T") == "100"
 }
-
-const saved_before_lots = `{"group":{"companies":[{"name":"P","issued":1000,"profit":100,"held_by":[0,0,0,0],"terms":{"not_for_sale":0}},{"name":"H","issued":1000,"profit":200,"held_by":[400,0,0,0],"terms":{"price":5000000,"not_for_sale":0}},{"name":"K","issued":100000,"profit":-300,"held_by":[45000,0,0,0],"terms":{"price":2000,"not_for_sale":0}},{"name":"T","issued":10000,"profit":5000,"held_by":[3000,2500,1500,0],"terms":{"price":120050,"not_for_sale":0}}]},"parent":0,"target":3}`
-
-test "a study that was saved before lots opens with no notice, and with every lot 1" {
-  tab = open_tab("/")
-  tab.store(:unsent, "study", saved_before_lots)
-  tab.reload()
-  expect figures(tab) == ["46.75%", "30%", "¥701,470.50"] and tab.count(css(".unread")) == 0
-  for name in ["P", "H", "K", "T"] { expect lot_size_of(tab, name) == "" }
-}

@@ -15,7 +15,11 @@ pub fn group_of(size: Size, holdings: [(Size, Size, Shares)], issued: Issued = 1
 }
 
 // Each of the first `count` companies holds every other, with `shares_for(owner, company)` shares.
-pub fn with_mutual_holdings(group: Group, count: Size, shares_for: fn(Size, Size) -> Shares) -> Group {
+pub fn with_mutual_holdings(
+  group: Group,
+  count: Size,
+  shares_for: fn(Size, Size) -> Shares,
+) -> Group {
   var changed = copy group
   for owner in 0..count {
     for company in 0..count {

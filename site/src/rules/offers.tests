@@ -1,6 +1,7 @@
 import ./group { Terms }
 import ./helpers {
-  group_of, listed_group, priced_group, report_of, web_of, with_drawn_lots, with_drawn_terms, with_terms,
+  group_of, listed_group, priced_group, report_of, web_of, with_drawn_lots, with_drawn_terms,
+  with_terms,
 }
 import ./study { Study }
 import ./takeover { cost_of }
