@@ -1,4 +1,4 @@
-// What control costs, in the third answer, its panel and the diagram.
+// What to buy for control and what it costs, in the third answer, its panel and the diagram.
 import test_tabs { BrowserTab, css, open_tab }
 import ./page_helpers {
   figures, look_at, lot_size_of, open_example, open_with, set_lot_size, set_not_for_sale, set_price,
@@ -23,6 +23,74 @@ fn headings(tab: BrowserTab) -> List<Text> { tab.texts(css(".panel :is(h3, .also
 fn totals(tab: BrowserTab) -> List<Text> { tab.texts(css(".bill strong")) }
 
 fn named(tab: BrowserTab) -> List<Text> { tab.texts(css(".missing button")) }
+
+test "the fewest shares are bought in a holder, and give control" {
+  tab = open_tab("/")
+  look_at(tab, "takeover")
+  expect tab.texts(css(".plan li"))
+    == ["Minato Shipping Outsiders have 11,000,000 1,000,001 No price"]
+  expect tab.texts(css(".company:has(.to-buy) .name")) == ["Minato Shipping"]
+  expect tab.texts(css(".to-buy")) == ["Buy 1,000,001"]
+  expect tab.texts(css(".offer b")) == ["53.93%", "64.61%"]
+  tab.click("Buy these")
+  expect figures(tab) == ["53.93%", "83%", "None"]
+  expect tab.texts(css(".panel h3")) == ["Nothing to buy"]
+}
+
+test "buying directly takes just enough to pass half" {
+  tab = open_tab("/")
+  look_at(tab, "takeover")
+  expect tab.texts(css(".direct li")) == [
+    "A majority of 60,000,000 votes 30,000,001",
+    "Less those commanded 22,800,000",
+    "Shares to buy 7,200,001",
+  ]
+  tab.click("Buy directly")
+
+  // Tsubame's own 10% then tips Minato, whose 45% of Tsubame comes round to the parent as well.
+  expect figures(tab) == ["64.61%", "95%", "None"]
+  look_at(tab, "votes")
+  expect tab.texts(css(".spread b")) == ["55%", "52%", ">50%", "56%"]
+}
+
+test "too few outside shares can't be bought directly" {
+  tab = open_panel(group_of(3, [(1, 2, 50)]))
+  expect tab.is_visible("Outsiders have 50 shares, which is 1 too few.")
+  expect tab.texts(css(".answer .note"))[2] == "in B and C"
+  expect figures(tab)[2] == "52" and tab.texts(css(".offer button")) == ["Buy these"]
+}
+
+test "a target that's out of reach offers nothing to buy" {
+  tab = open_panel(group_of(3, [(1, 2, 50), (2, 1, 50)]))
+  expect tab.count(css(".offer")) == 0
+  expect tab.has_text(css(".panel"), "A company in the group would have to sell.")
+}
+
+test "a purchase that would close a circle says so first" {
+  tab = open_panel(group_of(2, [(0, 1, 1), (1, 0, 2)], issued: 2))
+  expect tab.is_visible("There would be a circle with no outside owner.")
+}
+
+test "the parent that's picked is the one that buys, down to the last outside share" {
+  tab = open_with(group_of(3, [(0, 2, 49), (1, 0, 45)]))
+  tab.type("Parent", "B")
+  expect tab.texts(css(".answer .note"))[2] == "in A and C, or 51 directly"
+  look_at(tab, "takeover")
+  tab.click("Buy directly")
+  expect tab.texts(css(".holdings tbody tr")) == ["A C 49 49%", "B A 45 45%", "B C 51 51%"]
+}
+
+test "an offer gives the share that the picked parent would have, and then has" {
+  tab = open_with(group_of(3, [(0, 2, 30), (1, 0, 45), (1, 2, 10)]))
+  tab.type("Parent", "B")
+  look_at(tab, "takeover")
+
+  // That's 51% × 30% + 21% through A, or 45% × 30% + 51% directly.
+  expect tab.texts(css(".offer b")) == ["36.3%", "64.5%"]
+  tab.click("Buy these")
+  expect figures(tab) == ["36.3%", "51%", "None"]
+  expect tab.has_text(css(".toast"), "Bought 17 shares.")
+}
 
 const through_k: List<Text> = ["Cost of control", "¥701,470.50", "5,502 shares in K and T"]
 
