@@ -1,6 +1,6 @@
 // Nothing that a person makes in the page should be lost.
 import json
-import test_tabs { BrowserTab, css, open_blank_tab, open_tab, wait }
+import test_tabs { BrowserTab, css, open_tab }
 import ./page_helpers { figures, open_example, open_with }
 import ./rules/helpers { group_of }
 
@@ -141,37 +141,4 @@ test "a change is saved where a crash can't take it" {
   tab = open_tab("/")
   open_example(tab, "A pyramid")
   expect tab.stored(:unsent, "study") == json.encode(Example.pyramid.study())
-}
-
-test "a click beside a form doesn't throw away what's been typed" {
-  (button, field) = each(
-    (css(".companies header button"), "Name"),
-    ("Edit Kita Mining", "Name"),
-    (css(".holdings header button"), "Shares, or a percentage"),
-    ("Kaiyo Trading holds 46% of Minato Shipping", "Shares, or a percentage"),
-  )
-
-  tab = open_tab("/")
-  tab.click(button)
-  tab.type(field, "123")
-  tab.point_at(css("dialog"), -30.0, -30.0)
-  tab.pointer_down()
-  tab.pointer_up()
-  expect tab.count(css("dialog")) == 1 and tab.value(field) == "123"
-  tab.press("escape")
-  expect tab.count(css("dialog")) == 0
-}
-
-test "a notice offers Undo just when Undo would take that step back" {
-  (first, second) = (each(Example.all), each(Example.all))
-  tab = open_tab("/")
-  open_example(tab, first.title)
-  wait(10s)
-  open_example(tab, second.title)
-  is_offered = tab.has_text(css(".toast"), "Undo takes that back")
-  expect is_offered == (first != second)
-  if is_offered {
-    tab.click("Undo")
-    expect tab.stored(:unsent, "study") == json.encode(first.study())
-  }
 }

@@ -1,4 +1,4 @@
-// Which companies the diagram draws, and whether they can be read.
+// What the diagram draws and lights, and whether it can be read.
 import test_tabs { BoundingBox, BrowserTab, css, open_tab, wait }
 import ./page_helpers { arrows, figures, look_at, open_example, open_with }
 import ./rules/examples { Example }
@@ -9,6 +9,47 @@ with test_tabs
 fn cards(tab: BrowserTab) -> List<Text> { tab.texts(css(".company .name")) }
 
 fn left_out(tab: BrowserTab) -> List<Text> { tab.texts(css(".left-out")) }
+
+test "the diagram has every holding, and each company's profit and votes" {
+  tab = open_tab("/")
+  expect arrows(tab, ".arrow") == ["55%", "46%", "50%", "18%", "52%", "20%", "45%", "2%", "10%"]
+  expect tab.texts(css(".bar.profit .amount")) == ["55%", "51.2%", "50%", "28.6%", "52.04%"]
+  expect tab.texts(css(".bar.votes .amount")) == ["55%", "46%", "50%", "52%", "38%"]
+  expect tab.texts(css(".company:has(.seal) .name")) == ["Hokuto Steel", "Kita Mining"]
+  expect tab.attribute(css(".target .votes .filled"), "width") == "25.84"
+}
+
+test "each answer lights the holdings that it rests on" {
+  tab = open_tab("/")
+  expect arrows(tab, ".lit") == ["55%", "46%", "18%", "20%", "45%", "10%"]
+  look_at(tab, "votes")
+  expect arrows(tab, ".lit") == ["55%", "46%", "50%", "18%", "52%", "20%"]
+  look_at(tab, "takeover")
+  expect arrows(tab, ".lit") == ["55%", "46%", "18%", "20%", "45%"]
+}
+
+test "the diagram marks the holdings of a closed circle" {
+  tab = open_with(group_of(3, [(0, 1, 100), (1, 0, 100), (1, 2, 30)]))
+  expect arrows(tab, ".closed") == ["100%", "100%"]
+  expect tab.texts(css(".bar.profit .amount")) == ["—", "—"]
+}
+
+test "an arrow's head points into the company that's held, from above or from below" {
+  tab = open_with(group_of(2, [(0, 1, 60), (1, 0, 5)]))
+  expect tab.attribute(css(".arrow.lit .head"), "d")?.ends_with(" 150 l -5.5 -9 h 11 z") == true
+  expect tab.attribute(css(".arrow:not(.lit) .head"), "d")?.ends_with(" 72 l -5.5 9 h 11 z") == true
+}
+
+test "a click or a key on a company makes it the target" {
+  tab = open_tab("/")
+
+  // Measuring moves the test to Chromium, where the frame could swallow the click.
+  expect tab.bounding_box("Make Kita Mining the target").width > 100.0
+  tab.click("Make Kita Mining the target")
+  expect tab.texts(css(".target .name")) == ["Kita Mining"]
+  tab.press_in("Make Sakura Foods the target", "enter")
+  expect figures(tab) == ["50%", "50%", "1"]
+}
 
 test "a large group is drawn in part or whole, with the same answers and tables" {
   set_time_limit(120s)

@@ -1,6 +1,8 @@
-// A file opens with the figures that were written in it, or else is refused.
+// Downloading and opening. A file opens with the figures that were written in it, or else is
+// refused.
 import test_tabs { BrowserTab, css, open_tab }
-import ./page_helpers { figures, open_file }
+import ./page_helpers { figures, open_file, open_with }
+import ./rules/helpers { group_of, listed_group, priced_group, with_terms }
 import ./words
 
 with test_tabs
@@ -21,6 +23,35 @@ fn refusal_of(text: Str) -> Text {
   notice.cut_text("group.csv wasn’t opened. ").1 else notice
 }
 
+test "a group is downloaded, cleared away and opened again" {
+  tab = open_with(group_of(2, [(0, 1, 60)]))
+  tab.click("Download as CSV")
+  text = "\u{feff}Company,Issued shares,Own profit (millions of yen),Share price (yen),Not for sale,Lot size,Held by A,Held by B\r\nA,100,1000,,,,,\r\nB,100,1000,,,,60,\r\n"
+  expect tab.downloads().map(file => file.body.utf8_lossy()) == [text]
+  tab.click("New group")
+  tab.click("Replace it")
+  expect tab.is_visible("Start with the parent")
+  open_file(tab, text)
+  expect figures(tab) == ["60%", "60%", "None"]
+}
+
+test "so is one with prices, shares not for sale and lots" {
+  tab = open_with(with_terms(each(priced_group(), listed_group()), 3, 1200_50, 2499))
+  saved = tab.stored(:unsent, "study")
+  tab.click("Download as CSV")
+  tab.click("New group")
+  tab.click("Replace it")
+  open_file(tab, tab.downloads()[0].text())
+  expect tab.stored(:unsent, "study") == saved
+}
+
+test "a file that breaks a rule leaves the group as it was" {
+  tab = open_tab("/")
+  open_file(tab, "Company,Issued,Profit,A\nA,10,0\nB,10,0,11")
+  expect tab.has_text(css(".toast"), "group.csv wasn’t opened. A’s holding in B: That would exceed")
+  expect figures(tab)[0] == "52.04%" and tab.is_disabled("Undo")
+}
+
 fn file_with(holding: Str) -> Text { "Company,Issued,Profit,P\nP,1000,0\nT,10000,500,{holding}\n" }
 
 test "a holding with a footnote mark is refused" {
@@ -30,6 +61,15 @@ test "a holding with a footnote mark is refused" {
 
 test "one in full-width digits is opened" {
   expect figures(opened(file_with(each("６００", "６％")))) == ["6%", "6%", "4,401"]
+}
+
+test "a file's majority isn't opened as exactly half, nor its half as a majority" {
+  tab = open_tab("/")
+  open_file(tab, "Company,Issued,Profit,A\nA,100,0\nB,100,0,50.4%")
+  expect figures(tab)[0] == "52.04%" and tab.is_disabled("Undo")
+  expect tab.has_text(css(".toast"), "A’s holding in B: That’s between 50 and 51 shares")
+  open_file(tab, "Company,Issued,Profit,A\nA,100,0\nB,1000001,0,50%")
+  expect figures(tab) == ["<50%", "<50%", "1"]
 }
 
 fn circle(issued: Int, rest: Str) -> Text {

@@ -1,6 +1,6 @@
 // The working for the share of profit: its chains, its equations and any closed circle.
 import test_tabs { css, open_tab }
-import ./page_helpers { arrows, figures, look_at, open_with }
+import ./page_helpers { arrows, look_at, open_with }
 import ./rules/helpers { group_of }
 
 with test_tabs

@@ -1,6 +1,6 @@
-// The two lists in the headline.
+// Picking the parent and the target.
 import test_tabs { BrowserTab, css, open_tab }
-import ./page_helpers { open_with }
+import ./page_helpers { figures, open_with }
 import ./rules/helpers { group_of, letter }
 
 with test_tabs
@@ -11,6 +11,22 @@ fn offered(tab: BrowserTab, list: Str) -> List<Text> {
 
 // The parent's position and the target's, as the lists have them.
 fn picks(tab: BrowserTab) -> (Text, Text) { (tab.value("Parent"), tab.value("Target")) }
+
+test "another target or parent gets its own answers, which outlast a reload" {
+  tab = open_tab("/")
+  tab.type("Target", "Kita Mining")
+  expect figures(tab) == ["28.6%", "52%", "None"]
+  expect tab.texts(css(".answer .aside")) == ["exactly 143/500", "Control"]
+  tab.type("Parent", "Hokuto Steel")
+  tab.reload()
+  expect figures(tab) == ["52%", "52%", "None"]
+}
+
+test "swapping asks the question the other way round" {
+  tab = open_with(group_of(2, [(0, 1, 60), (1, 0, 5)]))
+  tab.click("Swap the parent and the target")
+  expect figures(tab) == ["5%", "5%", "46"]
+}
 
 test "the arrow keys pass over the parent in the Target list" {
   tab = open_tab("/")

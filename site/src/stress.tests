@@ -1,3 +1,4 @@
+// The largest and most tangled group that the page allows.
 import test_tabs { css, open_tab, wait }
 import ./page_helpers { figures, look_at, open_example, open_with }
 import ./rules/group { Group, LotSize, Terms, max_companies, max_lot_size, max_price }
@@ -62,19 +63,6 @@ test "on a phone, even that group starts at full size" {
   tab.resize(360, 740)
   wait(1s)
   expect (tab.bounding_box(css(".target .face")).height - 72.0).abs() < 2.0
-}
-
-test "no run of clicks and keys makes the page panic" {
-  set_time_limit(120s)
-  open_tab("/").run_random_steps(100)
-}
-
-test "a saved study that breaks the rules is set aside" {
-  tab = open_with(group_of(2, [(0, 1, 60)]))
-  saved = tab.stored(:unsent, "study") else panic("it was saved")
-  tab.store(:unsent, "study", saved.replace("[60,0]", "[160,0]"))
-  tab.reload()
-  expect figures(tab)[0] == "52.04%"
 }
 
 test "the page goes on working if the browser won't save" {

@@ -1,10 +1,11 @@
-// What Undo and Redo do to the question.
+// What Undo and Redo do to the group and to the question.
 import json
 import random
-import test_tabs { BrowserTab, css, open_tab }
+import test_tabs { BrowserTab, css, open_tab, wait }
 import ./page_helpers {
   add_company, edit_company, figures, look_at, open_example, open_file, open_with, remove_company,
 }
+import ./rules/examples { Example }
 import ./rules/group { Group }
 import ./rules/helpers { group_of }
 import ./rules/study { Study }
@@ -16,6 +17,33 @@ fn question(tab: BrowserTab) -> Text {
   tab.texts(css("[data-grip=parent] .name")).join("")
     + " in "
     + tab.texts(css(".target .name")).join("")
+}
+
+test "an example replaces the group, and Undo and Redo go back and forth" {
+  tab = open_tab("/")
+  expect tab.is_disabled("Undo")
+  open_example(tab, "A pyramid")
+  expect figures(tab) == ["13.27%", "51%", "None"]
+  tab.click("Undo")
+  expect figures(tab)[0] == "52.04%"
+  tab.press("ctrl+shift+z")
+  expect figures(tab)[0] == "13.27%" and tab.is_disabled("Redo")
+  tab.press("ctrl+z")
+  expect figures(tab)[0] == "52.04%"
+}
+
+test "a notice offers Undo just when Undo would take that step back" {
+  (first, second) = (each(Example.all), each(Example.all))
+  tab = open_tab("/")
+  open_example(tab, first.title)
+  wait(10s)
+  open_example(tab, second.title)
+  is_offered = tab.has_text(css(".toast"), "Undo takes that back")
+  expect is_offered == (first != second)
+  if is_offered {
+    tab.click("Undo")
+    expect tab.stored(:unsent, "study") == json.encode(first.study())
+  }
 }
 
 test "Undo and Redo of a holding keep a target that was picked since" {

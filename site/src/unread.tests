@@ -1,8 +1,9 @@
 // A saved study that can't be read is never passed over in silence.
 import json
 import test_tabs { BrowserTab, TabStorageArea, css, open_tab, wait }
-import ./page_helpers { figures }
+import ./page_helpers { figures, open_with }
 import ./rules/examples { Example }
+import ./rules/helpers { group_of }
 
 with test_tabs
 
@@ -38,6 +39,14 @@ test "an unreadable study gets a notice and a download, until that's dismissed" 
   expect not has_notice(tab)
   tab.reload()
   expect not has_notice(tab) and tab.stored(:unsent, "study.unread") == broken
+}
+
+test "a saved study that breaks the rules is set aside" {
+  tab = open_with(group_of(2, [(0, 1, 60)]))
+  saved = tab.stored(:unsent, "study") else panic("it was saved")
+  tab.store(:unsent, "study", saved.replace("[60,0]", "[160,0]"))
+  tab.reload()
+  expect figures(tab)[0] == "52.04%"
 }
 
 test "a first visit has no notice, and stores nothing" {

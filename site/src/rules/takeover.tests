@@ -1,8 +1,5 @@
 import ./group { Refusal, max_companies, max_shares }
-import ./helpers {
-  Position, Sketch, group_of, listed_group, priced_group, web_of, with_drawn_lots, with_drawn_terms,
-  with_lots, with_terms,
-}
+import ./helpers { Sketch, group_of, listed_group, priced_group, web_of, with_drawn_lots, with_drawn_terms, with_lots, with_terms }
 
 fn plan_for(group: Group, target: Size) -> List<(Size, Shares)>? {
   smallest_plan(group, 0, target).map(plan => plan.map(it => (it.company, it.shares)))

@@ -1,7 +1,7 @@
 // Proves that prices, shares not for sale and lot sizes change no share of profit or votes. None of
 // this runs.
 import ./circles { is_closed }
-import ./control { Bloc, cast_by, is_complete, trace }
+import ./control { Bloc, cast_by, trace }
 import ./effective
 import ./group { Group }
 
