@@ -1,17 +1,10 @@
 // What holds for the page as a whole. Each of its subjects has a file of its own.
 import test_tabs { css, open_tab }
-import ./page_helpers { figures, look_at, open_example, open_with }
+import ./page_helpers { look_at, open_with }
 import ./rules/helpers { group_of }
 import ./rules/group { Terms }
 
 with test_tabs
-
-test "two tabs show the same study, and neither can undo the other's work" {
-  (first, second) = (open_tab("/"), open_tab("/"))
-  open_example(first, "A pyramid")
-  open_example(second, "A joint venture")
-  expect figures(first) == ["46%", "50%", "1"] and first.is_disabled("Undo")
-}
 
 test "the page fits a phone, even with the longest names and numbers" {
   var group =

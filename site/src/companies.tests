@@ -73,13 +73,6 @@ test "a removed company takes its holdings with it, until Undo" {
   expect figures(tab)[0] == "52.04%"
 }
 
-test "a form closes if another tab changes the group under it" {
-  (first, second) = (open_tab("/"), open_tab("/"))
-  first.click("Edit Tsubame Motors")
-  remove_company(second, "Hokuto Steel")
-  expect first.count(css("dialog")) == 0 and figures(first)[0] == "40.52%"
-}
-
 test "a full group takes no more" {
   expect open_with(group_of(20, [])).is_disabled(css(".companies header button"))
 }

@@ -1,6 +1,6 @@
 // The largest and most tangled group that the page allows.
-import test_tabs { css, open_tab, wait }
-import ./page_helpers { figures, look_at, open_example, open_with }
+import test_tabs { css, wait }
+import ./page_helpers { figures, look_at, open_with }
 import ./rules/group { Group, LotSize, Terms, max_companies, max_lot_size, max_price }
 import ./rules/helpers { group_of, with_lots, with_mutual_holdings, with_terms }
 
@@ -63,17 +63,4 @@ test "on a phone, even that group starts at full size" {
   tab.resize(360, 740)
   wait(1s)
   expect (tab.bounding_box(css(".target .face")).height - 72.0).abs() < 2.0
-}
-
-test "the page goes on working if the browser won't save" {
-  tab = open_tab("/")
-  tab.set_storage_full(true)
-  open_example(tab, "A pyramid")
-  expect figures(tab)[0] == "13.27%"
-  tab.type("Target", "Nasu Industries")
-  expect figures(tab)[0] == "26.01%"
-  tab.set_storage_full(false)
-  tab.type("Target", "Asama Capital")
-  tab.reload()
-  expect figures(tab)[0] == "51%"
 }

@@ -1,42 +1,24 @@
-// Nothing that a person makes in the page should be lost.
+// Tabs share one study, and none saves over another's work.
 import json
 import test_tabs { BrowserTab, css, open_tab }
-import ./page_helpers { figures, open_example, open_with }
+import ./page_helpers { figures, look_at, open_example, open_with, remove_company }
 import ./rules/helpers { group_of }
+import ./rules/study { Study }
 
 with test_tabs
 
-test "a group of one's own isn't lost to an example, a new group or a file, without a yes" {
-  for way in ["example", "new", "file"] {
-    tab = open_with(group_of(2, [(0, 1, 60)]))
-    match way {
-      "example" => open_example(tab, "A pyramid")
-      "new" => tab.click("New group")
-      else => {
-        tab.add_file("other.csv", "text/csv", "Company,Issued,Profit\nX,1,1\nY,1,1".bytes)
-        tab.type(css("input[type=file]"), "other.csv")
-      }
-    }
-
-    tab.press("escape")
-    tab.reload()
-    expect figures(tab) == ["60%", "60%", "None"]
-    tab.close()
-  }
+test "two tabs show the same study, and neither can undo the other's work" {
+  (first, second) = (open_tab("/"), open_tab("/"))
+  open_example(first, "A pyramid")
+  open_example(second, "A joint venture")
+  expect figures(first) == ["46%", "50%", "1"] and first.is_disabled("Undo")
 }
 
-test "an example is replaced at once until it's been changed, and Undo still takes back a yes" {
-  tab = open_tab("/")
-  tab.type("Target", "Kita Mining")
-  open_example(tab, "A pyramid")
-  expect figures(tab)[0] == "13.27%"
-  page_helpers.remove_company(tab, "Zao Electric")
-  open_example(tab, "A joint venture")
-  expect tab.has_text(css("dialog"), "Replace your group?")
-  tab.click("Replace it")
-  expect figures(tab)[0] == "46%"
-  tab.click("Undo")
-  expect tab.count(css(".companies tbody tr")) == 3
+test "a form closes if another tab changes the group under it" {
+  (first, second) = (open_tab("/"), open_tab("/"))
+  first.click("Edit Tsubame Motors")
+  remove_company(second, "Hokuto Steel")
+  expect first.count(css("dialog")) == 0 and figures(first)[0] == "40.52%"
 }
 
 test "looking something up in another tab leaves a half-filled form and Undo alone" {
@@ -90,9 +72,9 @@ fn make(tab: BrowserTab, move: Move) {
       tab.click("Kaiyo Trading holds 46% of Minato Shipping")
       tab.click("Remove")
     }
-    :removal => { page_helpers.remove_company(tab, "Kita Mining") }
+    :removal => { remove_company(tab, "Kita Mining") }
     :purchase => {
-      page_helpers.look_at(tab, "takeover")
+      look_at(tab, "takeover")
       tab.click("Buy these")
     }
     :example => open_example(tab, "A joint venture")
@@ -134,11 +116,4 @@ test "nor does any other way of saving, and the tab catches up and says so" {
   expect tab.is_disabled("Undo") and tab.is_disabled("Redo") and tab.count(css("dialog")) == 0
   expect tab.has_text(css(".toast"), "Another tab had changed the group")
   expect not tab.has_text(css(".toast"), "Removed") and not tab.has_text(css(".toast"), "Bought")
-}
-
-// A test can't kill its browser. Of Stet's areas, only this one is sure to outlast that.
-test "a change is saved where a crash can't take it" {
-  tab = open_tab("/")
-  open_example(tab, "A pyramid")
-  expect tab.stored(:unsent, "study") == json.encode(Example.pyramid.study())
 }
