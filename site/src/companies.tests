@@ -1,3 +1,4 @@
+// The table of companies, and a company's form. Its terms are in terms.tests.
 import test_tabs { css, open_tab }
 import ./page_helpers {
   add_company, edit_company, figures, fill_company, open_with, problems, remove_company,
@@ -37,7 +38,7 @@ test "a group is begun from nothing" {
   expect figures(tab) == ["0%", "0%", "201"]
 }
 
-test "a mistake is explained, and the form keeps what was typed" {
+test "a mistake in a company's form is explained, and the form keeps what was typed" {
   tab = open_with(group_of(2, [(0, 1, 60)]))
   tab.click("Edit B")
   fill_company(tab, "B", "59", "7")
@@ -73,7 +74,7 @@ test "a removed company takes its holdings with it, until Undo" {
   expect figures(tab)[0] == "52.04%"
 }
 
-test "a full group takes no more" {
+test "a full group takes no more companies" {
   expect open_with(group_of(20, [])).is_disabled(css(".companies header button"))
 }
 

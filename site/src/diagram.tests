@@ -81,7 +81,7 @@ test "the part that's drawn follows the target" {
   expect arrows(tab, ".arrow").size == 7 and figures(tab)[0] == "62.31%"
 }
 
-test "the switch keeps its setting through picks and changes, and isn't a step to undo" {
+test "the Whole group switch keeps its setting through picks and changes, and isn't a step to undo" {
   set_time_limit(120s)
   tab = open_with(conglomerate())
   tab.click("Whole group")
@@ -99,7 +99,7 @@ test "eight companies are drawn whole" {
   expect cards(tab).size == 8 and tab.count(css("[role=switch]")) == 0
 }
 
-test "nine are drawn in part, with the number that's left out" {
+test "nine companies are drawn in part, with the number that's left out" {
   (holders, said) = each((0, "7 companies are left out"), (6, "1 company is left out"), (7, ""))
   tab = open_with(group_of(9, List.filled_by(holders, at => (at + 1, 8, 1))))
   expect cards(tab).size == 2 + holders and left_out(tab).join("") == said

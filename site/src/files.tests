@@ -35,7 +35,7 @@ test "a group is downloaded, cleared away and opened again" {
   expect figures(tab) == ["60%", "60%", "None"]
 }
 
-test "so is one with prices, shares not for sale and lots" {
+test "a download with prices, shares not for sale and lots opens as the same study" {
   tab = open_with(with_terms(each(priced_group(), listed_group()), 3, 1200_50, 2499))
   saved = tab.stored(:unsent, "study")
   tab.click("Download as CSV")
@@ -59,7 +59,7 @@ test "a holding with a footnote mark is refused" {
     == "P’s holding in T: {words.unreadable_holding}"
 }
 
-test "one in full-width digits is opened" {
+test "a holding in full-width digits is opened" {
   expect figures(opened(file_with(each("６００", "６％")))) == ["6%", "6%", "4,401"]
 }
 
@@ -81,7 +81,7 @@ test "a circle isn't given an outside owner by rounding" {
     == "A: As written, none of its shares is held outside, but rounding down would leave some. Give counts of shares in place of its percentages."
 }
 
-test "one that rounding leaves closed, or that was written open, is opened" {
+test "a circle that rounding leaves closed, or that was written open, is opened" {
   (issued, rest, answers) =
     each((1_000_000, "40%", "Unsolvable 100%"), (1_000_001, "39%", "98.36% 99%"))
 
@@ -100,7 +100,7 @@ test "a majority that several holders make up isn't lost by rounding, whoever is
     == "T: As written, P controls it, but rounding down would lose that majority. Give counts of shares in place of its percentages."
 }
 
-test "one that rounding keeps, or that nobody has, is opened" {
+test "a file opens if rounding keeps its majority, or if nobody has one" {
   (from, to, answers) = each(
     ("9999", "10000", "50.01% 50.01% None"),
     ("30.01%", "31%", "50.99% 50.99% None"),
@@ -110,24 +110,9 @@ test "one that rounding keeps, or that nobody has, is opened" {
   expect figures(opened(narrow_majority.replace(from, to))).join(" ") == answers
 }
 
-fn joint_venture(not_for_sale: Str) -> Text {
-  "Company,Issued,Profit,Not for sale,P\nP,1000,0\nT,1000001,100,{not_for_sale},50%\n"
-}
-
 test "a share isn't put up for sale by rounding" {
-  expect refusal_of(joint_venture("50%"))
+  expect refusal_of("Company,Issued,Profit,Not for sale,P\nP,1000,0\nT,1000001,100,50%,50%\n")
     == "T: As written, none of its shares is for sale, but rounding down would leave some. Give counts of shares in place of its percentages."
-}
-
-test "the form rounds down, and says what that leaves for sale" {
-  tab = opened(joint_venture("500001"))
-  expect figures(tab)[2] == "Out of reach"
-  tab.click("Edit T")
-  tab.type("Not for sale", "50%")
-  expect tab.texts(css(".kept"))
-    == ["That’s 500,000 shares that can’t be bought, and 1 is left for sale."]
-  tab.click("Save")
-  expect figures(tab)[2] == "1"
 }
 
 const all_but_the_end = "Company,Issued,Profit,P,S,T\nP,1000,0\nS,1000,0,600\nT,10000,500,"
@@ -137,7 +122,7 @@ test "a file that's cut short in its last row is refused" {
     == "It seems to be cut short, since its last row has fewer cells than there are headings. If it’s whole, a line break at the end will open it."
 }
 
-test "a full last row needs no line break, and a short one opens with it" {
+test "a full last row needs no line break, and a short one opens with a line break" {
   (end, answers) = each(
     ("3000,2500,", "45% 55% None"),
     ("3000,2500,\n", "45% 55% None"),

@@ -1,3 +1,4 @@
+// The table of holdings, and a holding's form.
 import test_tabs { BrowserTab, css, open_tab }
 import ./page_helpers { figures, open_with, problems }
 import ./rules/helpers { group_of }
@@ -39,7 +40,7 @@ test "a holding that would exceed the issued shares isn't saved" {
   expect listed(tab) == ["A C 30 30%", "B C 70 70%"]
 }
 
-test "nor is a hair over 100%" {
+test "a holding of a hair over 100% isn't saved" {
   tab = open_with(group_of(2, [], issued: 200))
   begin_holding(tab, "A", "B", "100.001%")
   tab.click("Save")
@@ -50,7 +51,7 @@ test "nor is a hair over 100%" {
   expect listed(tab) == ["A B 200 100%"]
 }
 
-test "other mistakes are explained" {
+test "a holding that isn't a number, or is in the owner itself, is refused with the reason" {
   tab = open_with(group_of(2, []))
   begin_holding(tab, "A", "B", "some")
   expect problems(tab).is_empty()

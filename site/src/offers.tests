@@ -225,7 +225,7 @@ test "the largest cost is exact, and is on one line and whole at any width" {
   }
 }
 
-test "an example has three plans that all differ" {
+test "the takeover bid example has three plans that all differ" {
   tab = open_tab("/")
   open_example(tab, "A takeover bid")
   look_at(tab, "takeover")
@@ -265,7 +265,7 @@ test "every offer is rounded up to whole lots, and so are its costs, effects and
     == ["323", "290", "1,050"].map(gain => "P’s total profit would go up ¥{gain}m.")
 }
 
-test "the button buys the rounded counts, keeps the lot sizes, and is one step to undo" {
+test "buying the cheapest takes the rounded counts, keeps the lot sizes, and is one step to undo" {
   tab = open_panel(listed_group())
   tab.click("Buy the cheapest")
   holdings = tab.texts(css(".holdings tbody tr"))
@@ -323,7 +323,7 @@ test "enough shares for sale are too few if they don't fill the last lot" {
     == ["Outsiders have 3,000 shares, with 2,099 for sale, which is 1 too few for 21 lots of 100."]
 }
 
-test "if that puts control out of reach, the page doesn't say that every share would be too few" {
+test "if lots put control out of reach, the page doesn't say that every share would be too few" {
   tab = open_panel(with_lots(group_of(2, [(0, 1, 40)]), [1, 100]))
   expect answer(tab)[1..] == ["Out of reach", "Every whole lot for sale wouldn’t be enough"]
   expect tab.texts(css(".panel .alert"))

@@ -104,7 +104,7 @@ test "a pick doesn't write over work that the tab hasn't heard of" {
   expect tab.texts(css(".holdings tbody tr")) == ["A B 60 60%", "A C 77 77%"]
 }
 
-test "nor does any other way of saving, and the tab catches up and says so" {
+test "no way of saving writes over unheard work, and the tab catches up and says so" {
   set_time_limit(120s)
   move = each(Move.all)
   tab = tab_with_history()

@@ -63,7 +63,7 @@ test "from any question, a list offers all but the other's pick, and never chang
   }
 }
 
-test "the parent's card still swaps the two" {
+test "the parent's card swaps the parent and the target" {
   tab = open_tab("/")
   tab.click("Make Kaiyo Trading the target")
   expect picks(tab) == ("5", "0")

@@ -66,7 +66,7 @@ fn for_each_page(check: fn(BrowserTab, Study, Report)) {
   }
 }
 
-test "the studies have each case that could be mistaken for another" {
+test "the studies that are read back have each case that could be mistaken for another" {
   reports = studies().map(report_of)
   expect reports.count(it => has_half(it.target)) >= 3
   expect reports.count(it => has_majority(it.target)) >= 3
@@ -117,7 +117,7 @@ fn row_for(report: Report, standing: Standing) -> Text {
   "{start} {words.percent(standing.share)} {part_of(standing, standing.votes)} {grip}"
 }
 
-test "so are the tables" {
+test "the tables of companies and holdings are those of the report" {
   set_time_limit(120s)
   for_each_page((tab, study, report) => {
     expect tab.texts(css(".companies tbody tr")) == report.standings.map(it => row_for(report, it))

@@ -13,7 +13,7 @@ test "a group reads back as it was written" (sketch: Sketch) {
   expect read_group(write(sketch.group())) == sketch.group()
 }
 
-test "so do awkward names, and a loss" {
+test "awkward names and a loss read back as they were written" {
   var group = Group()
   for name in ["=1+1", "Mori, \"Ltd\"", "海洋商事", "007", "Held by A", "'Tis", "A, -B", "a;b;c"] {
     group.add(name, 10, -3)
@@ -41,7 +41,7 @@ table Piece  | text: Str {
   mark       | "\u{feff}"
 }
 
-test "so does any name that's made of three awkward pieces" {
+test "any name that's made of three awkward pieces reads back as it was written" {
   for first in Piece.all {
     for second in Piece.all {
       for third in Piece.all {
@@ -237,7 +237,7 @@ test "prices, shares not for sale and lot sizes read back as they were written" 
   for group in [priced, with_lots(priced, lot_sizes)] { expect read_group(write(group)) == group }
 }
 
-test "they're written after the first three columns" {
+test "the price, the shares not for sale and the lot size are written after the first three columns" {
   rows = csv.rows(write(with_terms(listed_group(), 3, 1200_50, 2499)), ',')
   expect rows.map(row => row.join(",")) == [
     "Company,Issued shares,Own profit (millions of yen),Share price (yen),Not for sale,Lot size,Held by P,Held by H,Held by K,Held by T",
@@ -248,7 +248,7 @@ test "they're written after the first three columns" {
   ]
 }
 
-test "any of them is read, anywhere after the first three" {
+test "a column of terms is read anywhere after the first three" {
   columns = [
     ("Share price (yen)", "12.5"), (" not for SALE", "25%"), ("A", "60"), ("", ""),
     ("lot SIZE ", "10"),
@@ -299,7 +299,7 @@ test "a bad price or count is refused by its company and column" {
     == "Not for sale: It has two columns."
 }
 
-test "so is a lot size that isn't a whole number from 1 to 1,000" {
+test "a lot size that isn't a whole number from 1 to 1,000 is refused by its company and column" {
   start = "{header},A,Lot size\nA,100,1000\nB,100,1000,60"
   for cell in ["0", "−100", "-100", "2.5", "50%", "1001", "\"1,001\""] {
     expect problem_with("{start},{cell}") == "B, Lot size: {words.unreadable_lot_size}"
@@ -312,7 +312,7 @@ test "so is a lot size that isn't a whole number from 1 to 1,000" {
   expect problem_with("{header},Lot size,Lot size\nA,1,1\n") == "Lot size: It has two columns."
 }
 
-test "a company with the name of a new column keeps its holdings, in a new file or an older one" {
+test "a company that's named like a column of terms keeps its holdings, in a new file or an older one" {
   var group = group_of(1, [])
   group.add(each("Not for sale", "Share price (yen)", "Lot size"), 100, 1000)
   group.hold(1, 0, 60)
@@ -325,7 +325,7 @@ test "a company with the name of a new column keeps its holdings, in a new file 
   expect read_group(write(priced)) == priced
 }
 
-test "the company that's named is the one whose majority was lost, and not one that it controls" {
+test "a refusal for rounding names the company whose majority was lost, and not one that it controls" {
   text = "{header},P,S,T\nP,1000,0\nS,1000,0,100%\nU,10001,0,,,60%\nT,9999,0,30.01%,20%\n"
   expect problem_with(text).starts_with("T: As written, P controls it")
 }

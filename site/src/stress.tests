@@ -31,7 +31,7 @@ test "the largest and most tangled group is worked out" {
   expect tab.count(css(".holdings tbody tr")) == 25
 }
 
-test "so is its cost, at the highest price" {
+test "the largest group's cost is worked out at the highest price" {
   set_time_limit(120s)
   var group = tangle()
   for at in group.positions() { group = with_terms(group, at, max_price) }
@@ -42,7 +42,7 @@ test "so is its cost, at the highest price" {
     == ["¥12,000,558,001,900,000,000", "¥48,000,000,000,100,000,000"]
 }
 
-test "so is its cost in the largest lots, which fit a phone" {
+test "the largest group's cost is worked out in the largest lots, and fits a phone" {
   set_time_limit(120s)
   var group = with_lots(tangle(), List.filled(max_companies, LotSize(max_lot_size)))
   for at in group.positions() { group = with_terms(group, at, max_price) }
@@ -57,7 +57,7 @@ test "so is its cost in the largest lots, which fit a phone" {
   for part in ["html", ".panel"] { expect not tab.overflows_horizontally(css(part)) }
 }
 
-test "on a phone, even that group starts at full size" {
+test "on a phone, even the largest group starts at full size" {
   set_time_limit(120s)
   tab = open_with(tangle())
   tab.resize(360, 740)

@@ -1,7 +1,7 @@
 // Entering a company's price, its shares that are not for sale, and its lot size.
 import test_tabs { BrowserTab, css, open_tab }
 import ./page_helpers {
-  edit_company, figures, fill_company, lot_size_of, open_with, problems, set_lot_size,
+  edit_company, figures, fill_company, lot_size_of, open_file, open_with, problems, set_lot_size,
   set_not_for_sale, set_price,
 }
 import ./rules/helpers { group_of, listed_group, priced_group, with_terms }
@@ -13,7 +13,7 @@ fn last_terms(tab: BrowserTab) -> List<Text> {
   tab.texts(css(".companies tbody tr:last-child > *"))[2..5]
 }
 
-test "both figures are entered, shown, kept by other edits, and cleared" {
+test "a price and the shares not for sale are entered, shown, kept by other edits, and cleared" {
   tab = open_with(group_of(1, []))
   tab.click(css(".welcome button"))
   tab.type("Share price, in yen", "1200.5")
@@ -33,7 +33,7 @@ test "both figures are entered, shown, kept by other edits, and cleared" {
   expect last_terms(tab) == ["20,000", "0", "—"]
 }
 
-test "they're saved, undone and shared between tabs, and count as one's own work" {
+test "a price and the shares not for sale are saved, undone and shared between tabs, and count as one's own work" {
   (first, second) = (open_tab("/"), open_tab("/"))
   is_price = each(true, false)
   if is_price {
@@ -100,6 +100,19 @@ test "what's left for sale follows the holdings, and the issued shares as they'r
   }
 }
 
+test "the form rounds a percentage not for sale down, and says what that leaves for sale" {
+  tab = open_tab("/")
+  open_file(tab, "Company,Issued,Profit,Not for sale,P\nP,1000,0\nT,1000001,100,500001,50%\n")
+  expect tab.has_text(css(".toast"), "Opened group.csv.")
+  expect figures(tab)[2] == "Out of reach"
+  tab.click("Edit T")
+  tab.type("Not for sale", "50%")
+  expect tab.texts(css(".kept"))
+    == ["That’s 500,000 shares that can’t be bought, and 1 is left for sale."]
+  tab.click("Save")
+  expect figures(tab)[2] == "1"
+}
+
 test "a holding can't take shares that are not for sale, and its slider stops short of them" {
   tab = open_with(with_terms(priced_group(), 3, none, 2500))
   tab.click("Edit P’s holding in T")
@@ -137,7 +150,7 @@ test "a lot size is entered, kept by other edits, and blank when it's 1" {
   expect problems(tab).is_empty() and lot_size_of(tab, "B") == ""
 }
 
-test "it's saved, undone and shared between tabs, and counts as one's own work" {
+test "a lot size is saved, undone and shared between tabs, and counts as one's own work" {
   (first, second) = (open_tab("/"), open_tab("/"))
   set_lot_size(first, "Tsubame Motors", "100")
   expect lot_size_of(second, "Tsubame Motors") == "100"
@@ -150,7 +163,7 @@ test "it's saved, undone and shared between tabs, and counts as one's own work" 
   expect first.has_text(css("dialog"), "Replace your group?")
 }
 
-test "any other lot size is refused, with the range" {
+test "a lot size that isn't a whole number from 1 to 1,000 is refused, with that range" {
   tab = open_with(listed_group())
   for typed in ["0", "−100", "2.5", "50%", "1,001"] {
     set_lot_size(tab, "T", typed)

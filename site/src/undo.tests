@@ -60,7 +60,7 @@ test "Undo and Redo of a holding keep a target that was picked since" {
   expect question(tab) == "Kaiyo Trading in Kita Mining" and figures(tab)[0] == "20.8%"
 }
 
-test "so does bringing back a company that's listed before it" {
+test "a target that was picked since is kept when Undo brings back a company before it" {
   tab = open_tab("/")
   remove_company(tab, "Sakura Foods")
   tab.type("Target", "Kita Mining")

@@ -92,7 +92,7 @@ fn tab_that_met(text: Str, arrival: Arrival) -> BrowserTab {
   }
 }
 
-test "however the text arrives, its notice lasts until it's dismissed, and the text lasts longer" {
+test "however an unreadable text arrives, its notice lasts until it's dismissed, and the text lasts longer" {
   set_time_limit(120s)
   tab = tab_that_met(broken, each(Arrival.all))
   dismissed_at = each(0, 3)
@@ -147,7 +147,7 @@ test "a dismissal doesn't cover the next study that's lost, even if it leaves th
   expect on_offer(tab) == [text]
 }
 
-test "tabs share the notice and its dismissal" {
+test "tabs share the notice of an unreadable study, and its dismissal" {
   (first, second) = (open_tab("/"), open_tab("/"))
   first.store(:unsent, "study", broken)
   second.type("Target", "Kita Mining")
@@ -165,7 +165,7 @@ test "an earlier release's text needs no notice behind a study that can be read"
   expect figures(tab)[0] == "28.6%" and not has_notice(tab)
 }
 
-test "the notice works even if the browser won't save" {
+test "the notice of an unreadable study works even if the browser won't save" {
   tab = open_tab("/")
   tab.store(:unsent, "study", broken, is_heard: false)
   tab.set_storage_full(true)

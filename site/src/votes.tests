@@ -30,7 +30,7 @@ test "a holder's votes don't count at exactly half, and do at one vote more" {
   expect tab.texts(css(".voters b.ours")) == ["40%"]
 }
 
-test "a step names only the votes that came in time for it" {
+test "a step of control names only the votes that came in time for it" {
   tab = open_with(group_of(3, [(0, 1, 51), (0, 2, 51), (1, 2, 20)]))
   look_at(tab, "votes")
   expect tab.texts(css(".spread li"))[1] == "C Step 1, by the votes of A 51%"

@@ -43,7 +43,7 @@ test "control is still found in an unsolvable group" {
     == "A controls C, but its share of the profit can’t be worked out."
 }
 
-test "for a loss, the parent bears it" {
+test "the finding says that the parent bears a loss" {
   expect finding_for([(0, 1, 51), (1, 2, 51)], profit: -1)
     == "A controls C while bearing less than half of its loss."
   expect finding_for([(0, 1, 50), (1, 2, 60), (0, 2, 40)], profit: -1)

@@ -99,7 +99,7 @@ test "the chains that are listed are the largest of all, for every parent and ta
   }
 }
 
-test "and so they are where all hold each other, however little of the target they hold" {
+test "the largest chains are listed where all hold each other, however little of the target" {
   set_time_limit(120s)
   for seed in 0..12 {
     var dice = random.new(seed), group = group_of(4 + seed % 6, [], issued: 1_000_000_000)

@@ -8,7 +8,7 @@ test "one outside share opens a circle" {
   expect closed_circles(group_of(2, [(0, 1, 100), (1, 0, 99)])).is_empty()
 }
 
-test "so does one share that's held by a company with outside owners" {
+test "a circle is opened by one share that's held by a company with outside owners" {
   expect closed_circles(group_of(3, [(0, 1, 100), (1, 0, 99), (2, 0, 1)])).is_empty()
 }
 
@@ -56,6 +56,6 @@ test "the circles that are named are the smallest sets that hold all of each oth
   expect found >= 30
 }
 
-test "and so they are in a sketch" (sketch: Sketch) {
+test "the circles that are named in a sketch match trying every set" (sketch: Sketch) {
   expect closed_circles(sketch.group()) == circles_by_trying_all(sketch.group())
 }

@@ -64,7 +64,7 @@ test "a share is what paying the profit round would give" (
   expect (stakes.share_of(target).to_float() - paid_to_parent(group, parent, target)).abs() < 1e-9
 }
 
-test "so is every share in a web of any size" {
+test "every share in a web of any size is what paying the profit round would give" {
   for seed in 0..57 {
     group = web_of(2 + seed % 19, seed)
     parent = seed / 3 % group.size()

@@ -37,6 +37,6 @@ test "an example is nobody's work, until any of its figures is changed" {
   }
 }
 
-test "shares that are not for sale are somebody's work too" {
+test "shares that are not for sale make an example somebody's work" {
   expect is_own_work(with_terms(Example.pyramid.study().group, 0, none, 1))
 }

@@ -30,7 +30,7 @@ test "the plans are offered in order, and one that's several of them only once" 
   expect listed(with_terms(with_terms(group, 1, 1, 500), 3, 1, 2500)).is_empty()
 }
 
-test "all three are rounded up to whole lots" {
+test "all three plans are rounded up to whole lots" {
   expect listed(listed_group()) == ["5100 K, 600 T cheapest", "200 H fewest", "2100 T direct"]
   expect gains(listed_group()) == [some(323), 290, 1050]
 }

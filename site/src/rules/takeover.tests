@@ -1,5 +1,8 @@
 import ./group { Refusal, max_companies, max_shares }
-import ./helpers { Sketch, group_of, listed_group, priced_group, web_of, with_drawn_lots, with_drawn_terms, with_lots, with_terms }
+import ./helpers {
+  Sketch, group_of, listed_group, priced_group, web_of, with_drawn_lots, with_drawn_terms,
+  with_lots, with_terms,
+}
 
 fn plan_for(group: Group, target: Size) -> List<(Size, Shares)>? {
   smallest_plan(group, 0, target).map(plan => plan.map(it => (it.company, it.shares)))
@@ -158,11 +161,11 @@ fn expect_in_order(group: Group, parent: Size, plans: [List<Purchase>?]) {
   }
 }
 
-test "no way to control takes fewer shares than the plan" (sketch: Sketch) {
+test "no way to control takes fewer shares than the fewest" (sketch: Sketch) {
   for parent in 0..5 { _ = expect_fewest(sketch.group(), parent) }
 }
 
-test "nor does one in a web of up to ten companies, whichever is the parent" {
+test "no plan beats the fewest shares in a web of up to ten companies, whichever is the parent" {
   set_time_limit(120s)
   var plans = List<List<Purchase>?>()
   for seed in 0..450 {
@@ -175,7 +178,7 @@ test "nor does one in a web of up to ten companies, whichever is the parent" {
   expect plans.count(plan => (plan?.size else 0) >= 4) >= 100
 }
 
-test "nor does one where some shares aren't for sale" {
+test "no plan beats the fewest shares where some shares aren't for sale" {
   set_time_limit(120s)
   for seed in 0..200 {
     group = with_drawn_terms(web_of(2 + seed % 8, seed), seed)
@@ -213,7 +216,7 @@ test "the cheapest plan may take more shares, and goes round what can't be bough
   expect cheapest_for(with_terms(with_terms(group, 1, none), 3, none)) is none
 }
 
-test "on equal cost it has the fewest shares, but a sen outweighs any number of them" {
+test "the cheapest plan has the fewest shares on equal cost, but a sen outweighs any number of them" {
   group = with_terms(with_terms(priced_group(), 2, none), 3, 101_00)
   expect cheapest_for(with_terms(group, 1, 2001_00)) == some(([(1, 101)], 202_101_00))
   expect cheapest_for(with_terms(group, 1, 2001_01)) == some(([(3, 2001)], 202_101_00))
@@ -231,7 +234,7 @@ test "no way to control costs less than the cheapest plan" (sketch: Sketch, seed
   }
 }
 
-test "nor does one in a priced web of up to ten companies" {
+test "no plan costs less than the cheapest in a priced web of up to ten companies" {
   set_time_limit(120s)
   var differ = 0, unpriced = 0
   for seed in 0..450 {
@@ -269,7 +272,7 @@ test "the cheapest plan is chosen once its purchases are rounded up, and not bef
   expect cheapest_for(with_lots(group, [1, 1, 1, 1000])) == some(([(1, 101)], 1_010_000_00))
 }
 
-test "so is the plan with the fewest shares" {
+test "the plan with the fewest shares is chosen once its purchases are rounded up" {
   group = group_of(3, [(0, 1, 50), (0, 2, 45), (1, 2, 10)])
   expect plan_for(group, 2) == some([(1, 1)])
   expect plan_for(with_lots(group, [1, 10, 1]), 2) == some([(2, 6)])
@@ -286,7 +289,10 @@ test "shares for sale that don't fill a lot can't be bought" {
   }
 }
 
-test "no way to control in whole lots beats either plan" (sketch: Sketch, seed: u16) {
+test "no way to control in whole lots beats the cheapest plan or the fewest shares" (
+  sketch: Sketch,
+  seed: u16,
+) {
   group = with_drawn_lots(with_drawn_terms(sketch.group(), seed), seed)
   for parent in 0..5 {
     _ = (expect_fewest(group, parent), expect_cheapest(group, parent))
@@ -297,7 +303,7 @@ fn companies_in(plan: List<Purchase>?) -> List<Size>? {
   plan.map(purchases => purchases.map(it => it.company).sorted())
 }
 
-test "nor does one in a web of up to ten companies that have lots" {
+test "no plan beats the cheapest or the fewest shares in a web of up to ten companies with lots" {
   set_time_limit(120s)
   var rerouted = 0, lost = 0
   for seed in 0..450 {

@@ -2,7 +2,10 @@
 import ./control { Bloc, cast_by, is_complete, trace }
 import ./group { Group, Shares, max_shares }
 import ./search { Rate, are_rated, charge, rate_in }
-import ./takeover { Purchase, are_priced, sen_in_shares, total_bought, total_cost, after_buying, bought_in, has_more, is_after_buying, is_for_sale, shortfall, are_whole_lots, lot_in, on_sale_in_lots, shares_needed }
+import ./takeover {
+  Purchase, are_priced, sen_in_shares, total_bought, total_cost, after_buying, bought_in, has_more,
+  is_after_buying, is_for_sale, shortfall, are_whole_lots, lot_in, on_sale_in_lots, shares_needed,
+}
 
 // The shares are for sale in those lots, and with their votes the parent's bloc can't stop short of
 // the target.
