@@ -24,6 +24,21 @@ test "the table has each company's figures, and the parent's whole profit" {
   expect tab.attribute(css("tr:nth-child(5) circle.votes"), "cx") == "83.2"
 }
 
+test "a sorted table's buttons follow their companies, and it keeps its order after a removal" {
+  tab = open_tab("/")
+  tab.click(css(".companies th button", text: "Profit share"))
+  by_share: List<Text> = [
+    "Kita Mining", "Sakura Foods", "Minato Shipping", "Tsubame Motors", "Hokuto Steel",
+    "Kaiyo Trading",
+  ]
+  expect tab.texts(css(".company-name")) == by_share
+  tab.click(css(".companies tbody tr:first-child button"))
+  expect tab.texts(css("dialog h2")) == ["Edit Kita Mining"]
+  tab.click("Remove")
+  expect tab.texts(css(".company-name")) == by_share[1..]
+  expect figures(tab) == ["52.04%", "38%", "1,000,001"]
+}
+
 test "an unsolvable group has no total" {
   expect open_with(group_of(2, [(0, 1, 100), (1, 0, 100)])).count(css(".sum")) == 0
 }
@@ -53,6 +68,26 @@ test "a mistake in a company's form is explained, and the form keeps what was ty
   expect problems(tab) == ["Profit has to be a whole number of millions, up to a billion of them."]
   fill_company(tab, "B", "120", "7")
   expect figures(tab) == ["50%", "50%", "1"] and tab.count(css("dialog")) == 0
+}
+
+test "a company's form refuses its mistakes one at a time, and the name last" {
+  tab = open_tab("/")
+  tab.click("Edit Kita Mining")
+  fields = [
+    ("Share price, in yen", "0", words.unreadable_price, "7"),
+    ("Not for sale", "some", words.unreadable_not_for_sale, "40"),
+    ("Lot size", "0", words.unreadable_lot_size, "10"),
+    ("Name", "Sakura Foods", "Another company has that name.", "Kita Mining"),
+  ]
+  for (field, mistake, _, _) in fields { tab.type(field, mistake) }
+  for (field, _, problem, correction) in fields {
+    tab.click("Save")
+    expect problems(tab) == [problem]
+    tab.type(field, correction)
+  }
+
+  tab.click("Save")
+  expect tab.count(css("dialog")) == 0
 }
 
 test "a form that's left half filled, or saved as it was, changes nothing" {

@@ -1,6 +1,6 @@
 // What the diagram draws and lights, and whether it can be read.
 import test_tabs { BoundingBox, BrowserTab, css, open_tab, wait }
-import ./page_helpers { arrows, figures, look_at, open_example, open_with }
+import ./page_helpers { arrows, figures, look_at, open_example, open_with, opened }
 import ./rules/examples { Example }
 import ./rules/helpers { conglomerate, group_of }
 
@@ -68,6 +68,28 @@ test "a large group is drawn in part or whole, with the same answers and tables"
     expect tab.texts(css("dialog h2")) == ["Retail’s holding in T"]
     tab.press("escape")
   }
+}
+
+test "a holder of a subsidiary is drawn, though it carries no profit and needs no price" {
+  tab = opened("""
+    Company,Issued,Profit,Share price (yen),P,S,X
+    P,100,0
+    S,100,0,,60,,20
+    X,100,0
+    U1,100,0
+    U2,100,0
+    U3,100,0
+    U4,100,0
+    U5,100,0
+    T,100,0,10,,30
+
+    """)
+
+  expect figures(tab) == ["18%", "30%", "¥210"]
+  expect cards(tab) == ["P", "S", "X", "T"] and left_out(tab) == ["5 companies are left out"]
+  expect tab.texts(css(".equations li")) == ["S = 3/5", "T = 3/10 × S = 9/50"]
+  look_at(tab, "takeover")
+  expect tab.count(css(".missing")) == 0 and not tab.is_visible("may be less")
 }
 
 test "the part that's drawn follows the target" {

@@ -1,23 +1,16 @@
 // Downloading and opening. A file opens with the figures that were written in it, or else is
 // refused.
-import test_tabs { BrowserTab, css, open_tab }
-import ./page_helpers { figures, open_file, open_with }
+import test_tabs { css, open_tab }
+import ./page_helpers { figures, open_file, open_with, opened }
 import ./rules/helpers { group_of, listed_group, priced_group, with_terms }
 import ./words
 
 with test_tabs
 
-fn opened(text: Str) -> BrowserTab {
-  tab = open_tab("/")
-  open_file(tab, text)
-  expect tab.has_text(css(".toast"), "Opened group.csv.")
-  tab
-}
-
 // Expects that the file changes nothing, and returns the reason that's given.
-fn refusal_of(text: Str) -> Text {
+fn refusal_of(content: [u8]) -> Text {
   tab = open_tab("/")
-  open_file(tab, text)
+  open_file(tab, content)
   expect figures(tab) == ["52.04%", "38%", "1,000,001"] and tab.is_disabled("Undo")
   notice = tab.texts(css(".toast")).join("").replace(" ×", "")
   notice.cut_text("group.csv wasn’t opened. ").1 else notice
@@ -50,6 +43,57 @@ test "a file that breaks a rule leaves the group as it was" {
   open_file(tab, "Company,Issued,Profit,A\nA,10,0\nB,10,0,11")
   expect tab.has_text(css(".toast"), "group.csv wasn’t opened. A’s holding in B: That would exceed")
   expect figures(tab)[0] == "52.04%" and tab.is_disabled("Undo")
+}
+
+fn file_with_terms(cells: Str) -> Text {
+  "Company,Issued,Profit,Not for sale,Lot size,Share price (yen),P\nP,1000,0\nT,100,5,{cells}\n"
+}
+
+test "a row is refused for its holdings, then its price, its lot size and its shares not for sale" {
+  (cells, place) = each(
+    ("some,0,0,101", "P’s holding in T: "),
+    ("some,0,0,60", "T, Share price (yen): "),
+    ("some,0,7,60", "T, Lot size: "),
+    ("some,10,7,60", "T, Not for sale: "),
+  )
+
+  expect refusal_of(file_with_terms(cells)).starts_with(place)
+}
+
+test "a row with a holding and all three terms is opened" {
+  expect figures(opened(file_with_terms("40,10,7,60"))) == ["60%", "60%", "None"]
+}
+
+const priced_file =
+  "Company,Issued,Profit,Share price (yen),P\nP,1000,0\nT,10000,500,\"0,600\",600\n"
+
+test "a comma in a figure separates thousands, even after a 0" {
+  expect figures(opened(priced_file)) == ["6%", "6%", "¥2,640,600"]
+}
+
+test "a zero-width space is blank as a holding" {
+  expect figures(opened(priced_file.replace(",600\n", ",\u{200b}\n")))[..2] == ["0%", "0%"]
+}
+
+test "a zero-width space is refused as a price" {
+  expect refusal_of(priced_file.replace("0,600", "\u{200b}"))
+    == "T, Share price (yen): {words.unreadable_price}"
+}
+
+fn filled_out(text: Str, size: Size) -> Text { text + "\n".repeat(size - text.size) }
+
+test "a file of 1,000,000 bytes is opened" {
+  set_time_limit(120s)
+  expect figures(opened(filled_out(priced_file, 1_000_000))) == ["6%", "6%", "¥2,640,600"]
+}
+
+test "a file of one byte more is refused" {
+  expect refusal_of(filled_out(priced_file, 1_000_001)) == "It’s too large to be a group."
+}
+
+test "a file in Shift JIS is refused" {
+  name: [u8; 2] = [0x8a, 0x43]
+  expect refusal_of(priced_file.bytes.replace("T", name)) == "Save it as CSV in UTF-8."
 }
 
 fn file_with(holding: Str) -> Text { "Company,Issued,Profit,P\nP,1000,0\nT,10000,500,{holding}\n" }

@@ -1,7 +1,7 @@
 // The table of holdings, and a holding's form.
 import test_tabs { BrowserTab, css, open_tab }
 import ./page_helpers { figures, open_with, problems }
-import ./rules/helpers { group_of }
+import ./rules/helpers { group_of, with_mutual_holdings }
 
 with test_tabs
 
@@ -102,6 +102,15 @@ test "a holding is changed and removed from its row" {
   tab.click("Edit A’s holding in C")
   tab.click("Remove")
   expect listed(tab) == ["C B 25 25%"]
+}
+
+test "the table has 25 holdings to a page, and the next page's buttons open its own" {
+  tab = open_with(with_mutual_holdings(group_of(6, []), 6, (_, _) => 10))
+  expect listed(tab).size == 25
+  tab.click("Next page")
+  expect listed(tab) == ["A", "B", "C", "D", "E"].map(company => "F {company} 10 10%")
+  tab.click(css(".holdings tbody tr:first-child button"))
+  expect tab.texts(css("dialog h2")) == ["F’s holding in A"]
 }
 
 test "adding a holding that's there already says so, and replaces it" {

@@ -1,7 +1,7 @@
 // Studies and files that earlier releases wrote still open.
 import json
 import test_tabs { css, open_blank_tab, open_tab }
-import ./page_helpers { figures, fill_company, lot_size_of, open_file }
+import ./page_helpers { figures, fill_company, lot_size_of, open_file, problems }
 import ./rules/helpers { group_of }
 import ./rules/study { Study }
 
@@ -50,6 +50,24 @@ test "a study that was saved with blank or look-alike names opens with no notice
   tab.click(css(".companies tbody tr:last-child button"))
   fill_company(tab, "Aoba Trust", "100", "5")
   expect tab.is_visible("Aoba Bank controls Aoba Trust, and earns 60% of its profit.")
+}
+
+const saved_with_two_banks = `{"group":{"companies":[{"name":"Aoba Bank","issued":100,"profit":5,"held_by":[0,0]},{"name":"Aoba  Bank","issued":100,"profit":5,"held_by":[60,0]}]},"parent":0,"target":1}`
+
+test "of two saved names that look alike, the later one's form is refused, and so is the download" {
+  tab = open_tab("/")
+  tab.store(:unsent, "study", saved_with_two_banks)
+  tab.reload()
+  tab.click(css(".companies tbody tr:first-child button"))
+  tab.click("Save")
+  expect tab.count(css("dialog")) == 0
+  tab.click(css(".companies tbody tr:last-child button"))
+  tab.click("Save")
+  expect problems(tab) == ["Another company has that name."]
+  tab.click("Cancel")
+  tab.click("Download as CSV")
+  open_file(tab, tab.downloads()[0].text())
+  expect tab.has_text(css(".toast"), "wasn’t opened. Aoba Bank: Another company has that name.")
 }
 
 test "a file from before prices opens with the same answers" {

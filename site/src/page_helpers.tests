@@ -12,9 +12,17 @@ pub fn open_with(group: Group) -> BrowserTab {
   tab
 }
 
-pub fn open_file(tab: BrowserTab, text: Str) {
-  tab.add_file("group.csv", "text/csv", text.bytes)
+pub fn open_file(tab: BrowserTab, content: [u8]) {
+  tab.add_file("group.csv", "text/csv", content)
   tab.type(css("input[type=file]"), "group.csv")
+}
+
+// Opens the page and then the file, which has to be accepted.
+pub fn opened(text: Str) -> BrowserTab {
+  tab = open_tab("/")
+  open_file(tab, text)
+  expect tab.has_text(css(".toast"), "Opened group.csv.")
+  tab
 }
 
 pub fn open_example(tab: BrowserTab, title: Str) {

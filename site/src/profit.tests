@@ -1,7 +1,7 @@
 // The working for the share of profit: its chains, its equations and any closed circle.
 import test_tabs { css, open_tab }
-import ./page_helpers { arrows, look_at, open_with }
-import ./rules/helpers { group_of }
+import ./page_helpers { arrows, figures, look_at, open_with }
+import ./rules/helpers { group_of, with_mutual_holdings }
 
 with test_tabs
 
@@ -14,6 +14,13 @@ test "the chains and the circle add up to the effective share" {
     "Round the circles Every further lap, added up 2.34%",
     "Effective share 52.04%",
   ]
+}
+
+test "the working lists eight chains, and then the rest" {
+  tab = open_with(with_mutual_holdings(group_of(6, []), 6, (_, _) => 10))
+  expect figures(tab) == ["16.67%", "10%", "41"] and tab.count(css(".chain")) == 8
+  expect tab.texts(css(".chains li"))[8..]
+    == ["The rest Smaller chains, and any laps of a circle 2.37%", "Effective share 16.67%"]
 }
 
 test "the working gives each equation and its exact answer" {

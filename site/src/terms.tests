@@ -1,7 +1,7 @@
 // Entering a company's price, its shares that are not for sale, and its lot size.
 import test_tabs { BrowserTab, css, open_tab }
 import ./page_helpers {
-  edit_company, figures, fill_company, lot_size_of, open_file, open_with, problems, set_lot_size,
+  edit_company, figures, fill_company, lot_size_of, open_with, opened, problems, set_lot_size,
   set_not_for_sale, set_price,
 }
 import ./rules/helpers { group_of, listed_group, priced_group, with_terms }
@@ -101,9 +101,7 @@ test "what's left for sale follows the holdings, and the issued shares as they'r
 }
 
 test "the form rounds a percentage not for sale down, and says what that leaves for sale" {
-  tab = open_tab("/")
-  open_file(tab, "Company,Issued,Profit,Not for sale,P\nP,1000,0\nT,1000001,100,500001,50%\n")
-  expect tab.has_text(css(".toast"), "Opened group.csv.")
+  tab = opened("Company,Issued,Profit,Not for sale,P\nP,1000,0\nT,1000001,100,500001,50%\n")
   expect figures(tab)[2] == "Out of reach"
   tab.click("Edit T")
   tab.type("Not for sale", "50%")

@@ -3,7 +3,8 @@ import json
 import random
 import test_tabs { BrowserTab, css, open_tab, wait }
 import ./page_helpers {
-  add_company, edit_company, figures, look_at, open_example, open_file, open_with, remove_company,
+  add_company, edit_company, figures, look_at, open_example, open_file, open_with, opened,
+  remove_company,
 }
 import ./rules/examples { Example }
 import ./rules/group { Group }
@@ -44,6 +45,30 @@ test "a notice offers Undo just when Undo would take that step back" {
     tab.click("Undo")
     expect tab.stored(:unsent, "study") == json.encode(first.study())
   }
+}
+
+// Returns how many times the button could be pressed.
+fn press_to_the_end(tab: BrowserTab, button: Str) -> Int {
+  var presses = 0
+  while not tab.is_disabled(button) {
+    tab.click(button)
+    presses += 1
+  }
+
+  presses
+}
+
+test "Undo and Redo go through the last 200 changes" {
+  set_time_limit(300s)
+  tab = opened("Company,Issued,Profit\nP,1000,0\nT,1000,0\n")
+  for shares in 1..=201 {
+    tab.click(css(".holdings header button"))
+    tab.type("Shares, or a percentage", "{shares}")
+    tab.click("Save")
+  }
+
+  expect press_to_the_end(tab, "Undo") == 200 and figures(tab) == ["0.1%", "0.1%", "500"]
+  expect press_to_the_end(tab, "Redo") == 200 and figures(tab) == ["20.1%", "20.1%", "300"]
 }
 
 test "Undo and Redo of a holding keep a target that was picked since" {
