@@ -1,7 +1,8 @@
 // A group as a spreadsheet, with a row for each company and a column for each owner.
 import csv
 import ./rules/entry
-import ./rules/group { Group, Issued, Shares, Terms, is_blank_name }
+import ./rules/group { Group, Issued, Shares, Terms }
+import ./rules/names { is_blank_name }
 import ./rules/rounding { Sliver, Slivers }
 import ./words
 

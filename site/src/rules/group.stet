@@ -1,8 +1,8 @@
 // A group of companies, and the shares that they hold in each other. A company is known by its
 // position in the group.
 import json { Json }
-import unicode
 import ./fraction { Fraction }
+import ./names { is_blank_name, name_key }
 
 // The search for the smallest purchase can take twice as long with each company that's added.
 pub const max_companies = 20
@@ -137,25 +137,6 @@ pub fn Group.holders_of(self, company: Size) -> List<Size> {
 pub fn Group.investees_of(self, owner: Size) -> List<Size> {
   @positions().filter(company => @held(owner, company) > 0)
 }
-
-// Names count as the same if they differ only by their case, the width of their letters, the length
-// of a run of spaces, or characters that can't be seen.
-fn name_key(name: Str) -> Text {
-  var seen = ""
-  for letter in name.chars {
-    if not has_no_width(letter) { seen.push_char(letter) }
-  }
-
-  unicode.name_key(unicode.words(unicode.nfkc(seen)).join(" "))
-}
-
-// An accent takes no room either, but it can be seen.
-fn has_no_width(letter: Char) -> Bool {
-  unicode.is_default_ignorable(letter)
-    or (unicode.category(letter) is :control | :format and not letter.is_space())
-}
-
-pub fn is_blank_name(name: Str) -> Bool { name_key(name).is_empty() }
 
 pub fn Group.find(self, name: Str) -> Size? {
   wanted = name_key(name)
