@@ -1,7 +1,7 @@
 // The three answers, and the sentence under the headline.
 import test_tabs { css, open_tab }
 import ./page_helpers { figures, open_with }
-import ./rules/group { Terms }
+import ./rules/group { Details }
 import ./rules/helpers { group_of }
 
 with test_tabs
@@ -43,7 +43,7 @@ test "the sentence under the headline calls a loss a loss, and nothing else" {
   )
 
   var group = group_of(2, [(0, 1, shares)])
-  group.amend(1, "B", 100, profit, Terms {})
+  group.amend(1, Details { name: "B", issued: 100, profit })
   expect open_with(group).texts(css(".finding")) == [sentence]
 }
 

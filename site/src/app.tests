@@ -2,7 +2,7 @@
 import test_tabs { css, open_tab }
 import ./page_helpers { look_at, open_with }
 import ./rules/helpers { group_of }
-import ./rules/group { Terms }
+import ./rules/group { Details }
 
 with test_tabs
 
@@ -10,7 +10,11 @@ test "the page fits a phone, even with the longest names and numbers" {
   var group =
     group_of(3, [(0, 1, 333_333_333_333), (1, 2, 400_000_000_001)], issued: 999_999_999_999)
   for at, letter in ["W", "M", "Q"] {
-    group.amend(at, letter.repeat(40), 999_999_999_999, -1_000_000_000, Terms {})
+    group.amend(at, Details {
+      name: letter.repeat(40),
+      issued: 999_999_999_999,
+      profit: -1_000_000_000,
+    })
   }
 
   tab = open_with(group)

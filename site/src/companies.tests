@@ -3,7 +3,7 @@ import test_tabs { css, open_tab }
 import ./page_helpers {
   add_company, edit_company, figures, fill_company, open_with, problems, remove_company,
 }
-import ./rules/group { Terms, max_price, max_profit, max_shares }
+import ./rules/group { Details, Terms, max_price, max_profit, max_shares }
 import ./rules/helpers { group_of }
 import ./words
 
@@ -120,7 +120,7 @@ test "the table fits at 1280 wide, with its edit buttons in sight" {
   )
 
   var group = group_of(3, [(0, 1, issued / 2), (0, 2, issued - 1)], issued: issued)
-  group.amend(0, name, issued, profit, Terms { price, not_for_sale: issued })
+  group.amend(0, Details { name, issued, profit, terms: Terms { price, not_for_sale: issued } })
   tab = open_with(group)
   tab.resize(1280, 800)
   (frame, button) = (tab.bounding_box(css(".companies .sheet")), tab.bounding_box("Edit {name}"))

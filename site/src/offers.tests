@@ -3,7 +3,7 @@ import test_tabs { BrowserTab, css, open_tab }
 import ./page_helpers {
   figures, look_at, lot_size_of, open_example, open_with, set_lot_size, set_not_for_sale, set_price,
 }
-import ./rules/group { Group, Terms, max_shares }
+import ./rules/group { Details, Group, Terms, max_shares }
 import ./rules/helpers { group_of, listed_group, priced_group, with_lots, with_terms }
 
 with test_tabs
@@ -178,7 +178,7 @@ test "on equal cost, the cheapest plan is the one with fewer shares" {
 
 test "a company with no price and nothing for sale is won by votes, and isn't named" {
   var group = priced_group()
-  group.add("M", 100, 0)
+  group.add(Details { name: "M", issued: 100 })
   for (owner, company, shares) in [(2, 4, 100), (2, 3, 0), (4, 3, 1500)] {
     group.hold(owner, company, shares)
   }
@@ -190,7 +190,7 @@ test "a company with no price and nothing for sale is won by votes, and isn't na
 
 test "a purchase that closes a circle has a cost, and no change in profit" {
   var group = group_of(2, [(1, 0, 100), (0, 1, 1)])
-  group.amend(1, "B", 2, 1000, Terms { price: 500_00 })
+  group.amend(1, Details { name: "B", issued: 2, profit: 1000, terms: Terms { price: 500_00 } })
   tab = open_panel(group)
   expect answer(tab) == ["Cost of control", "¥500", "1 share in B"]
   expect headings(tab)
@@ -204,13 +204,19 @@ test "buying a loss takes the total profit down" {
   (profit, change) =
     each((-1000, "would go down ¥510m."), (0, "would be the same, to the nearest million."))
   var group = group_of(2, [])
-  group.amend(1, "B", 100, profit, Terms {})
+  group.amend(1, Details { name: "B", issued: 100, profit })
   expect open_panel(group).texts(css(".gain")) == ["A’s total profit {change}"]
 }
 
 test "the largest cost is exact, and is on one line and whole at any width" {
   var group = group_of(2, [(1, 0, 100)])
-  group.amend(1, "B", max_shares, 1000, Terms { price: 99_999_999_99 })
+  group.amend(1, Details {
+    name: "B",
+    issued: max_shares,
+    profit: 1000,
+    terms: Terms { price: 99_999_999_99 },
+  })
+
   tab = open_panel(group)
   expect answer(tab)
     == ["Cost of control", "¥49,999,999,995,099,999,999.99", "500,000,000,001 shares in B"]

@@ -1,7 +1,7 @@
 // A group as a spreadsheet, with a row for each company and a column for each owner.
 import csv
 import ./rules/entry
-import ./rules/group { Group, Issued, Shares, Terms }
+import ./rules/group { Details, Group, Issued, Shares, Terms }
 import ./rules/names { is_blank_name }
 import ./rules/rounding { Sliver, Slivers }
 import ./words
@@ -126,7 +126,9 @@ fn add_company(edit group: Group, row: [Text]) {
   name = Text(row[0].trim())
   issued = entry.read_issued(row[1]) else fail about(name, words.unreadable_issued)
   profit = entry.read_profit(row[2]) else fail about(name, words.unreadable_profit)
-  group.add(name, issued, profit) catch refusal { fail about(name, words.refusal(refusal)) }
+  group.add(Details { name, issued, profit }) catch refusal {
+    fail about(name, words.refusal(refusal))
+  }
 }
 
 fn columns_in(group: Group, header: [Text]) -> List<Column> {
@@ -190,7 +192,7 @@ fn add_terms(edit group: Group, position: Size, columns: [Column], cells: [Text]
     terms.not_for_sale = shares_in(cell, company.issued, place)
   }
 
-  group.amend(position, company.name, company.issued, company.profit, terms) catch refusal {
+  group.amend(position, Details { ..company.details(), terms }) catch refusal {
     fail about(place, words.refusal(refusal))
   }
 }

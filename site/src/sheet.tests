@@ -16,7 +16,7 @@ test "a group reads back as it was written" (sketch: Sketch) {
 test "awkward names and a loss read back as they were written" {
   var group = Group()
   for name in ["=1+1", "Mori, \"Ltd\"", "海洋商事", "007", "Held by A", "'Tis", "A, -B", "a;b;c"] {
-    group.add(name, 10, -3)
+    group.add(Details { name, issued: 10, profit: -3 })
   }
 
   for owner in 1..group.size() { group.hold(owner, 0, 1) }
@@ -46,7 +46,8 @@ test "any name that's made of three awkward pieces reads back as it was written"
     for second in Piece.all {
       for third in Piece.all {
         var group = group_of(1, [])
-        group.add("{first.text}{second.text}{third.text}".trim(), 10, -3) catch _ { continue }
+        name = "{first.text}{second.text}{third.text}"
+        group.add(Details { name: name.trim(), issued: 10, profit: -3 }) catch _ { continue }
         group.hold(1, 0, 60)
         expect read_group(write(group)) == group
       }
@@ -57,7 +58,10 @@ test "any name that's made of three awkward pieces reads back as it was written"
 test "names that are full of another separator don't hide the commas" {
   for separator in [";", "|", "\t"] {
     var group = Group()
-    for name in ["A B C D", "E F G H"] { group.add(name.replace(" ", separator), 10, 0) }
+    for name in ["A B C D", "E F G H"] {
+      group.add(Details { name: name.replace(" ", separator), issued: 10 })
+    }
+
     expect read_group(write(group)) == group
   }
 }
@@ -149,9 +153,10 @@ fn saved_by_excel(text: Str) -> Text {
 
 test "figures of any length outlast being saved by Excel" {
   for digits in 0..=12 {
-    var group = group_of(2, [(0, 1, 10.pow(digits) - 1), (1, 0, 1)], issued: 10.pow(digits))
-    terms = Terms { price: Price.of(10.pow(digits) - 1), not_for_sale: 10.pow(digits) - 1 }
-    group.amend(0, "A", 10.pow(digits), -(10.pow(min(digits, 9))), terms)
+    (issued, profit) = (10.pow(digits), -(10.pow(min(digits, 9))))
+    var group = group_of(2, [(0, 1, issued - 1), (1, 0, 1)], issued: issued)
+    terms = Terms { price: Price.of(issued - 1), not_for_sale: issued - 1 }
+    group.amend(0, Details { name: "A", issued, profit, terms })
     expect read_group(saved_by_excel(write(group))) == group
   }
 }
@@ -313,10 +318,10 @@ test "a lot size that isn't a whole number from 1 to 1,000 is refused by its com
 }
 
 test "a company that's named like a column of terms keeps its holdings, in a new file or an older one" {
+  name = each("Not for sale", "Share price (yen)", "Lot size")
   var group = group_of(1, [])
-  group.add(each("Not for sale", "Share price (yen)", "Lot size"), 100, 1000)
+  group.add(Details { name, issued: 100, profit: 1000 })
   group.hold(1, 0, 60)
-  name = group.name(1)
   for heading in [Text(name), "Held by {name}"] {
     expect read_group("{header},{heading}\nA,100,1000,60\n{name},100,1000\n") == group
   }
@@ -362,10 +367,11 @@ test "a download that's cut anywhere after its headings is refused, or opens as 
   last_name: Piece,
 ) {
   var named = listed_group()
-  named.add("Z{last_name.text}商", 1000, -5, Terms {
-    price: 1200_50,
-    not_for_sale: 10,
-    lot_size: 100,
+  named.add(Details {
+    name: "Z{last_name.text}商",
+    issued: 1000,
+    profit: -5,
+    terms: Terms { price: 1200_50, not_for_sale: 10, lot_size: 100 },
   })
 
   named.hold(3, 4, 250)

@@ -1,7 +1,7 @@
 // The largest and most tangled group that the page allows.
 import test_tabs { css, wait }
 import ./page_helpers { figures, look_at, open_with }
-import ./rules/group { Group, LotSize, Terms, max_companies, max_lot_size, max_price }
+import ./rules/group { Details, Group, LotSize, max_companies, max_lot_size, max_price }
 import ./rules/helpers { group_of, with_lots, with_mutual_holdings, with_terms }
 
 with test_tabs
@@ -10,7 +10,7 @@ with test_tabs
 // for the search to try.
 fn tangle() -> Group {
   var group = group_of(max_companies, [], issued: 1_000_000)
-  group.amend(max_companies - 1, "Giant", 1_000_000_000_000, 1000, Terms {})
+  group.amend(max_companies - 1, Details { name: "Giant", issued: 1_000_000_000_000, profit: 1000 })
   with_mutual_holdings(group, max_companies, (_, company) => group.companies[company].issued / 50)
 }
 

@@ -1,5 +1,5 @@
 import ./rules/entry
-import ./rules/group { Price, Profit, Shares, Terms }
+import ./rules/group { Details, Price, Profit, Shares }
 import ./rules/helpers { group_of, report_of, web_of }
 import ./rules/study { Study }
 
@@ -12,7 +12,7 @@ expect names(group_of(3, []), [0, 1, 2]) == "A, B and C"
 
 fn finding_for(holdings: [(Size, Size, Shares)], profit: Profit = 1000) -> Text {
   var group = group_of(3, holdings)
-  group.amend(2, "C", 100, profit, Terms {})
+  group.amend(2, Details { name: "C", issued: 100, profit })
   finding(report_of(Study(group, 0, 2)))
 }
 

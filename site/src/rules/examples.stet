@@ -1,5 +1,5 @@
 // Groups to start from. Every company in them is made up.
-import ./group { Group, Issued, Profit, Terms }
+import ./group { Details, Group, Issued, Profit, Terms }
 import ./study { Study }
 
 pub table Example | title: Str        | lesson: Str {
@@ -126,7 +126,7 @@ fn study_of(
   var group = Group()
   {
     for at, (name, issued, profit) in companies {
-      group.add(name, issued, profit, terms.get(at) else Terms {})
+      group.add(Details { name, issued, profit, terms: terms.get(at) else Terms {} })
     }
 
     for (owner, company, percent) in holdings {

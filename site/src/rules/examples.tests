@@ -21,14 +21,14 @@ test "an example is nobody's work, until any of its figures is changed" {
   expect not is_own_work(Group())
   for example in Example.all {
     study = example.study()
-    first = study.group.companies[0]
+    first = study.group.companies[0].details()
     expect not is_own_work(study.group)
     for change in [
-      Change.add_company("Mine", 1, 0, Terms {}),
-      :amend_company(0, "Mine", first.issued, first.profit, first.terms),
-      :amend_company(0, first.name, first.issued + 1, first.profit, first.terms),
-      :amend_company(0, first.name, first.issued, first.profit + 1, first.terms),
-      :amend_company(0, first.name, first.issued, first.profit, Terms { ..first.terms, price: 7 }),
+      Change.add_company(Details { name: "Mine", issued: 1 }),
+      :amend_company(0, Details { ..first, name: "Mine" }),
+      :amend_company(0, Details { ..first, issued: first.issued + 1 }),
+      :amend_company(0, Details { ..first, profit: first.profit + 1 }),
+      :amend_company(0, Details { ..first, terms: Terms { ..first.terms, price: 7 } }),
       :remove_company(0),
       :hold(0, 1, 1),
     ] {

@@ -29,8 +29,12 @@ pub data Terms { price: Price? = none, not_for_sale: Shares = 0, lot_size: LotSi
 
 pub Terms is Json
 
+// All that's entered about a company, apart from who holds it.
+pub data Details { name: Text, issued: Issued, profit: Profit = 0, terms: Terms = Terms {} }
+
 // `held_by[owner]` is how many of its shares the company at that position holds. The rest belong to
-// outsiders. Each share has one vote, and an equal part of the profit.
+// outsiders. Each share has one vote, and an equal part of the profit. The details are fields of
+// its own, since saved studies have them so.
 pub type Company {
   pub readonly name: Text,
   pub readonly issued: Issued,
@@ -62,6 +66,19 @@ pub type Refusal =
   | holds_itself
   | more_than_issued(most: Int, not_for_sale: Int)
   | part_of_a_lot(lot_size: Int)
+
+fn Company.of(details: Details, held_by: [Shares]) -> Company {
+  require held_by.sum() + details.terms.not_for_sale <= details.issued
+
+  Details { name, issued, profit, terms } = details
+  Company { name, issued, profit, held_by, terms }
+}
+
+pub fn Company.details(self) -> Details {
+  claim @has_details(result)
+
+  Details { name: @name, issued: @issued, profit: @profit, terms: @terms }
+}
 
 pub fn Company.outside_shares(self) -> Shares {
   claim result + @held_by.sum() == @issued
@@ -150,41 +167,33 @@ fn Group.check_name(self, name: Str, position: Size) {
 }
 
 // The new company goes last, and outsiders have all its shares.
-pub fn Group.add(edit self, name: Str, issued: Issued, profit: Profit, terms: Terms = Terms {}) {
-  claim succeeds == (old self).can_add(name, issued, terms)
-  claim if fails {
-    identical(self, old self)
-  } else {
-    @is_after_adding(old self, name, issued, profit, terms)
-  }
+pub fn Group.add(edit self, details: Details) {
+  claim succeeds == (old self).can_add(details)
+  claim if fails { identical(self, old self) } else { @is_after_adding(old self, details) }
 
   if @size() == max_companies { fail Refusal.group_is_full }
-  @check_name(name, @size())
-  if terms.not_for_sale > issued { fail Refusal.more_than_outside(0, issued) }
-  added = Company { name, issued, profit, held_by: List.filled(@size() + 1, 0), terms }
+  @check_name(details.name, @size())
+  if details.terms.not_for_sale > details.issued {
+    fail Refusal.more_than_outside(0, details.issued)
+  }
+
+  added = Company.of(details, List.filled(@size() + 1, 0))
   @companies =
     @companies.map(company => Company { ..company, held_by: company.held_by + [0] }) + [added]
 }
 
-pub fn Group.amend(
-  edit self,
-  company: Size,
-  name: Str,
-  issued: Issued,
-  profit: Profit,
-  terms: Terms,
-) {
+pub fn Group.amend(edit self, company: Size, details: Details) {
   require company < @size()
-  claim succeeds == (old self).can_amend(company, name, issued, terms)
+  claim succeeds == (old self).can_amend(company, details)
   claim if fails {
     identical(self, old self)
   } else {
-    @is_after_amending(old self, company, name, issued, profit, terms)
+    @is_after_amending(old self, company, details)
   }
 
-  @check_name(name, company)
+  @check_name(details.name, company)
   held_by = copy @companies[company].held_by
-  (held, not_for_sale) = (held_by.sum(), terms.not_for_sale)
+  (issued, held, not_for_sale) = (details.issued, held_by.sum(), details.terms.not_for_sale)
   if held + not_for_sale > issued {
     // The refusal gives the limit of the figure that was changed.
     if held <= issued and not_for_sale != @companies[company].terms.not_for_sale {
@@ -194,7 +203,7 @@ pub fn Group.amend(
     fail Refusal.fewer_than_held(held, not_for_sale)
   }
 
-  @companies[company] = Company { name, issued, profit, held_by, terms }
+  @companies[company] = Company.of(details, held_by)
 }
 
 // The shares that the company held go to outsiders, and are for sale.
@@ -230,14 +239,16 @@ pub fn Group.hold(edit self, owner: Size, company: Size, shares: Shares) {
   @companies[company].held_by[owner] = shares
 }
 
-pub spec fn Group.can_add(self, name: Str, issued: Int, terms: Terms) -> Bool {
-  @size() < max_companies and terms.not_for_sale <= issued and @check_name(name, @size()) succeeds
+pub spec fn Group.can_add(self, details: Details) -> Bool {
+  @size() < max_companies
+    and details.terms.not_for_sale <= details.issued
+    and @check_name(details.name, @size()) succeeds
 }
 
-pub spec fn Group.can_amend(self, company: Size, name: Str, issued: Int, terms: Terms) -> Bool {
+pub spec fn Group.can_amend(self, company: Size, details: Details) -> Bool {
   company < @size()
-    and issued >= @companies[company].held_by.sum() + terms.not_for_sale
-    and @check_name(name, company) succeeds
+    and details.issued >= @companies[company].held_by.sum() + details.terms.not_for_sale
+    and @check_name(details.name, company) succeeds
 }
 
 pub spec fn Group.can_hold(self, owner: Size, company: Size, shares: Int) -> Bool {
@@ -248,17 +259,10 @@ pub spec fn Group.can_hold(self, owner: Size, company: Size, shares: Int) -> Boo
 
 // What each change does. Each of these gives the whole group, so nothing else can have changed.
 
-pub spec fn Group.is_after_adding(
-  self,
-  before: Group,
-  name: Str,
-  issued: Int,
-  profit: Int,
-  terms: Terms,
-) -> Bool {
+pub spec fn Group.is_after_adding(self, before: Group, details: Details) -> Bool {
   last = before.size()
   @size() == last + 1
-    and @companies[last].has_details(name, issued, profit, terms)
+    and @companies[last].has_details(details)
     and (every at in 0..=last { @held(at, last) == 0 and @held(last, at) == 0 })
     and every at, company in before.companies {
       @companies[at].is_like(company)
@@ -266,19 +270,11 @@ pub spec fn Group.is_after_adding(
     }
 }
 
-pub spec fn Group.is_after_amending(
-  self,
-  before: Group,
-  amended: Int,
-  name: Str,
-  issued: Int,
-  profit: Int,
-  terms: Terms,
-) -> Bool {
+pub spec fn Group.is_after_amending(self, before: Group, amended: Int, details: Details) -> Bool {
   @size() == before.size() and every at, company in before.companies {
     @companies[at].held_by == company.held_by
       and if at == amended {
-        @companies[at].has_details(name, issued, profit, terms)
+        @companies[at].has_details(details)
       } else {
         @companies[at].is_like(company)
       }
@@ -319,10 +315,11 @@ pub spec fn Group.has_the_companies_of(self, other: Group) -> Bool {
     and every at, company in other.companies { @companies[at].is_like(company) }
 }
 
-pub spec fn Company.is_like(self, other: Company) -> Bool {
-  @has_details(other.name, other.issued, other.profit, other.terms)
-}
+pub spec fn Company.is_like(self, other: Company) -> Bool { @has_details(other.details()) }
 
-pub spec fn Company.has_details(self, name: Str, issued: Int, profit: Int, terms: Terms) -> Bool {
-  @name == name and @issued == issued and @profit == profit and @terms == terms
+pub spec fn Company.has_details(self, details: Details) -> Bool {
+  @name == details.name
+    and @issued == details.issued
+    and @profit == details.profit
+    and @terms == details.terms
 }

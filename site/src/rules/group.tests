@@ -23,24 +23,24 @@ test "a company can't hold itself" {
 
 test "issued shares can't fall below those that are held" {
   var group = group_of(3, [(0, 2, 60), (1, 2, 10)])
-  expect group.amend(2, "C", 69, 0, Terms {}) fails Refusal.fewer_than_held(70, 0)
-  group.amend(2, "C", 70, -5, Terms {})
+  expect group.amend(2, Details { name: "C", issued: 69 }) fails Refusal.fewer_than_held(70, 0)
+  group.amend(2, Details { name: "C", issued: 70, profit: -5 })
   expect group.companies[2] == Company { name: "C", issued: 70, profit: -5, held_by: [60, 10, 0] }
 }
 
 test "each company has a name of its own" {
   var group = group_of(2, [])
-  expect group.add(" ", 1, 0) fails Refusal.name_is_blank
-  expect group.add("x".repeat(41), 1, 0) fails Refusal.name_is_too_long
-  expect group.add("a", 1, 0) fails Refusal.name_is_taken
-  expect group.amend(1, "Ａ", 100, 0, Terms {}) fails Refusal.name_is_taken
-  group.amend(1, "b", 100, 0, Terms {})
-  group.add("商".repeat(40), 1, 0)
+  expect group.add(Details { name: " ", issued: 1 }) fails Refusal.name_is_blank
+  expect group.add(Details { name: "x".repeat(41), issued: 1 }) fails Refusal.name_is_too_long
+  expect group.add(Details { name: "a", issued: 1 }) fails Refusal.name_is_taken
+  expect group.amend(1, Details { name: "Ａ", issued: 100 }) fails Refusal.name_is_taken
+  group.amend(1, Details { name: "b", issued: 100 })
+  group.add(Details { name: "商".repeat(40), issued: 1 })
 }
 
 test "a group has room for twenty companies" {
   var group = group_of(20, [])
-  expect group.add("One more", 1, 0) fails Refusal.group_is_full
+  expect group.add(Details { name: "One more", issued: 1 }) fails Refusal.group_is_full
 }
 
 test "removing a company leaves the other holdings with their owners" {
@@ -67,18 +67,21 @@ test "holdings and the shares not for sale may add up to those issued, and no mo
   expect with_terms(group, 3, none, 3000).companies[3].shares_for_sale() == 0
 
   group = with_terms(group, 3, none, 2500)
-  terms = copy group.companies[3].terms
-  expect group.amend(3, "T", 9499, 0, terms) fails Refusal.fewer_than_held(7000, 2500)
-  expect group.amend(3, "T", 6999, 0, Terms { not_for_sale: 1 }) fails Refusal.fewer_than_held(
+  target = group.companies[3].details()
+  expect group.amend(3, Details { ..target, issued: 9499 }) fails Refusal.fewer_than_held(
     7000,
-    1,
+    2500,
   )
+  below_the_holdings = Details { ..target, issued: 6999, terms: Terms { not_for_sale: 1 } }
+  expect group.amend(3, below_the_holdings) fails Refusal.fewer_than_held(7000, 1)
   expect group.hold(0, 3, 3501) fails Refusal.more_than_issued(3500, 2500)
   group.hold(0, 3, 3500)
   group.hold(0, 3, 3000)
-  group.amend(3, "T", 9500, 0, terms)
-  expect group.add("New", 10, 0, Terms { not_for_sale: 11 }) fails Refusal.more_than_outside(0, 10)
-  group.add("New", 10, 0, Terms { not_for_sale: 10 })
+  group.amend(3, Details { ..target, issued: 9500 })
+
+  added = Details { name: "New", issued: 10, terms: Terms { not_for_sale: 11 } }
+  expect group.add(added) fails Refusal.more_than_outside(0, 10)
+  group.add(Details { ..added, terms: Terms { not_for_sale: 10 } })
 }
 
 test "a removed company's holdings are for sale" {

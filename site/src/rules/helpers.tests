@@ -1,6 +1,6 @@
 // Small groups for tests, whose companies are named A, B, C and so on.
 import random
-import ./group { Group, Issued, LotSize, Price, Shares, Terms }
+import ./group { Details, Group, Issued, LotSize, Price, Shares, Terms }
 import ./report { Report }
 import ./study { Study }
 
@@ -9,7 +9,10 @@ pub fn letter(position: Size) -> Text { "{Char(u8(65 + position))}" }
 // Every company has `issued` shares. A holding is its owner, its company and its shares.
 pub fn group_of(size: Size, holdings: [(Size, Size, Shares)], issued: Issued = 100) -> Group {
   var group = Group()
-  for position in 0..size { group.add(letter(position), issued, 1000) }
+  for position in 0..size {
+    group.add(Details { name: letter(position), issued, profit: 1000 })
+  }
+
   for (owner, company, shares) in holdings { group.hold(owner, company, shares) }
   group
 }
@@ -36,7 +39,7 @@ pub fn with_terms(group: Group, at: Size, price: Price?, not_for_sale: Shares = 
   var changed = copy group
   company = group.companies[at]
   terms = Terms { ..company.terms, price, not_for_sale }
-  changed.amend(at, company.name, company.issued, company.profit, terms)
+  changed.amend(at, Details { ..company.details(), terms })
   changed
 }
 
@@ -45,7 +48,7 @@ pub fn with_lots(group: Group, sizes: [LotSize]) -> Group {
   var changed = copy group
   for at, company in group.companies {
     terms = Terms { ..company.terms, lot_size: sizes[at] }
-    changed.amend(at, company.name, company.issued, company.profit, terms)
+    changed.amend(at, Details { ..company.details(), terms })
   }
 
   changed
@@ -72,10 +75,10 @@ pub fn with_drawn_lots(group: Group, seed: Int) -> Group {
 // P, H, K and T, in which the cheapest plan, the fewest shares and buying directly all differ.
 pub fn priced_group() -> Group {
   var group = Group()
-  group.add("P", 1000, 100)
-  group.add("H", 1000, 200, Terms { price: 50_000_00 })
-  group.add("K", 100_000, -300, Terms { price: 20_00 })
-  group.add("T", 10_000, 5000, Terms { price: 1200_50 })
+  group.add(Details { name: "P", issued: 1000, profit: 100 })
+  group.add(Details { name: "H", issued: 1000, profit: 200, terms: Terms { price: 50_000_00 } })
+  group.add(Details { name: "K", issued: 100_000, profit: -300, terms: Terms { price: 20_00 } })
+  group.add(Details { name: "T", issued: 10_000, profit: 5000, terms: Terms { price: 1200_50 } })
   for (owner, company, shares) in [
     (0, 1, 400), (0, 2, 45_000), (0, 3, 3000), (1, 3, 2500), (2, 3, 1500),
   ] {
@@ -96,7 +99,10 @@ pub data Sketch { issued: [FewShares; 5], holdings: List<(Position, Position, Fe
 
 pub fn Sketch.group(self) -> Group {
   var group = Group()
-  for position, issued in @issued { group.add(letter(position), issued, 1000) }
+  for position, issued in @issued {
+    group.add(Details { name: letter(position), issued, profit: 1000 })
+  }
+
   for (owner, company, shares) in @holdings {
     if owner != company {
       group.hold(owner, company, min(shares, group.most_for(owner, company)))
@@ -111,7 +117,11 @@ pub fn Sketch.group(self) -> Group {
 pub fn web_of(size: Size, seed: Int) -> Group {
   var dice = random.new(seed), group = Group()
   for position in 0..size {
-    group.add(letter(position), 1 + dice.below(8), dice.below(9000) - 2000)
+    group.add(Details {
+      name: letter(position),
+      issued: 1 + dice.below(8),
+      profit: dice.below(9000) - 2000,
+    })
   }
 
   for company in 0..size {
@@ -130,7 +140,10 @@ pub fn web_of(size: Size, seed: Int) -> Group {
 pub fn conglomerate() -> Group {
   subsidiaries = List.filled_by(15, at => "S{at + 1}")
   var group = Group()
-  for name in ["P"] + subsidiaries + ["Retail", "Foods", "Bank", "T"] { group.add(name, 100, 1000) }
+  for name in ["P"] + subsidiaries + ["Retail", "Foods", "Bank", "T"] {
+    group.add(Details { name, issued: 100, profit: 1000 })
+  }
+
   for subsidiary in 1..=15 { group.hold(0, subsidiary, 60) }
   for (owner, company, shares) in [
     (0, 16, 50), (0, 17, 51), (16, 19, 34), (17, 19, 12), (18, 16, 10), (1, 0, 5), (19, 2, 10),

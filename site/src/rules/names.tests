@@ -1,4 +1,4 @@
-import ./group { Group, Refusal }
+import ./group { Details, Group, Refusal }
 
 table Glyph          | text: Str   | looks: Str {
   letter             | "a"         | "a"
@@ -22,7 +22,9 @@ test "a name of any four glyphs is taken or blank just when it looks so" {
   set_time_limit(120s)
   known: List<Text> = ["a", "aa", "a a", "a aa", "a'"]
   var group = Group()
-  for name in known { group.add(name.replace("a'", "á"), 1, 0) }
+  for name in known {
+    group.add(Details { name: name.replace("a'", "á"), issued: 1 })
+  }
 
   count = Glyph.all.size
   for choice in 0..count.pow(4) {
@@ -33,11 +35,11 @@ test "a name of any four glyphs is taken or blank just when it looks so" {
 
     var larger = copy group
     if looks == "" {
-      expect larger.add(name, 1, 0) fails Refusal.name_is_blank
+      expect larger.add(Details { name, issued: 1 }) fails Refusal.name_is_blank
     } else if known.has(looks) {
-      expect larger.add(name, 1, 0) fails Refusal.name_is_taken
+      expect larger.add(Details { name, issued: 1 }) fails Refusal.name_is_taken
     } else {
-      expect larger.add(name, 1, 0) succeeds
+      expect larger.add(Details { name, issued: 1 }) succeeds
     }
   }
 }

@@ -1,4 +1,4 @@
-import ./group { Terms }
+import ./group { Details }
 import ./helpers {
   group_of, listed_group, priced_group, report_of, web_of, with_drawn_lots, with_drawn_terms,
   with_terms,
@@ -51,7 +51,7 @@ test "the change in profit is rounded only once, and needs a group that's solvab
 
   // The total goes from 1,000.4 to 1,000.6, or from 999.6 to 999.4.
   var group = group_of(2, [(0, 1, 2)], issued: 5)
-  group.amend(1, "B", 5, each(1, -1), Terms {})
+  group.amend(1, Details { name: "B", issued: 5, profit: each(1, -1) })
   expect gains(group) == [some(0)]
   expect gains(group_of(2, [(0, 1, 1), (1, 0, 2)], issued: 2)) == [none]
   expect gains(group_of(4, [(1, 2, 100), (2, 1, 100)])) == [none]

@@ -1,6 +1,6 @@
 // A group, with the parent and the target that have been picked from it.
 import json { Json }
-import ./group { Group, Issued, Profit, Shares, Terms, max_companies, position_before }
+import ./group { Details, Group, Shares, max_companies, position_before }
 import ./takeover { Purchase, after_buying, is_after_buying, is_for_sale }
 
 // Until there are two companies, the picks wait at the first two positions.
@@ -10,8 +10,8 @@ pub type Study { pub readonly group: Group, pub readonly parent: Size, pub reado
 pub Study is Json
 
 pub type Change =
-  | add_company(name: Text, issued: Issued, profit: Profit, terms: Terms)
-  | amend_company(company: Size, name: Text, issued: Issued, profit: Profit, terms: Terms)
+  | add_company(Details)
+  | amend_company(company: Size, details: Details)
   | remove_company(company: Size)
   | hold(owner: Size, company: Size, shares: Shares)
   | buy(List<Purchase>)
@@ -67,9 +67,8 @@ pub fn Study.after(self, change: Change) -> Study {
 
   var group = copy @group
   match change {
-    :add_company(name, issued, profit, terms) => group.add(name, issued, profit, terms)
-    :amend_company(company, name, issued, profit, terms) =>
-      group.amend(company, name, issued, profit, terms)
+    :add_company(details) => group.add(details)
+    :amend_company(company, details) => group.amend(company, details)
     :remove_company(company) => {
       group.remove(company)
       return Study(group, renumbered(@parent, company), renumbered(@target, company))
@@ -83,9 +82,9 @@ pub fn Study.after(self, change: Change) -> Study {
 
 pub fn Study.step_for(self, change: Change) -> Step {
   match change {
-    :add_company(_, _, _, _) => :added_or_removed(@group.size())
+    :add_company(_) => :added_or_removed(@group.size())
     :remove_company(company) => :added_or_removed(company)
-    :amend_company(_, _, _, _, _) | :hold(_, _, _) | :buy(_) => :same_companies
+    :amend_company(_, _) | :hold(_, _, _) | :buy(_) => :same_companies
   }
 }
 
@@ -131,7 +130,7 @@ pub fn Study.back_to(self, other: Study, step: Step) -> Study {
 
 // Whatever has been picked since, undoing or redoing a holding, a purchase or an edit keeps it.
 pub proof fn undoing_keeps_the_question(before: Study, change: Change, now: Study, other: Study) {
-  require now.has_question() and change is :hold(_, _, _) | :buy(_) | :amend_company(_, _, _, _, _)
+  require now.has_question() and change is :hold(_, _, _) | :buy(_) | :amend_company(_, _)
   claim if before.after(change) returns after
       and ((identical(now.group, after.group) and identical(other.group, before.group))
         or (identical(now.group, before.group) and identical(other.group, after.group))) {
@@ -154,9 +153,8 @@ fn renumbered(position: Size, removed: Size) -> Size {
 
 spec fn Study.allows(self, change: Change) -> Bool {
   match change {
-    :add_company(name, issued, _, terms) => @group.can_add(name, issued, terms)
-    :amend_company(company, name, issued, _, terms) =>
-      @group.can_amend(company, name, issued, terms)
+    :add_company(details) => @group.can_add(details)
+    :amend_company(company, details) => @group.can_amend(company, details)
     :remove_company(_) => true
     :hold(owner, company, shares) => @group.can_hold(owner, company, shares)
     :buy(purchases) => is_for_sale(@group, @parent, purchases)
@@ -165,10 +163,8 @@ spec fn Study.allows(self, change: Change) -> Bool {
 
 spec fn Study.leads_to(self, after: Group, change: Change) -> Bool {
   match change {
-    :add_company(name, issued, profit, terms) =>
-      after.is_after_adding(@group, name, issued, profit, terms)
-    :amend_company(company, name, issued, profit, terms) =>
-      after.is_after_amending(@group, company, name, issued, profit, terms)
+    :add_company(details) => after.is_after_adding(@group, details)
+    :amend_company(company, details) => after.is_after_amending(@group, company, details)
     :remove_company(company) => after.is_after_removing(@group, company)
     :hold(owner, company, shares) => after.is_after_holding(@group, owner, company, shares)
     :buy(purchases) => is_after_buying(@group, after, @parent, purchases)

@@ -29,7 +29,10 @@ test "a group can be emptied and filled again" {
   var study = Study(group_of(2, []), 1, 0)
   for _ in 0..2 { study = study.after(:remove_company(0)) }
   expect not study.has_question()
-  for name in ["X", "Y"] { study = study.after(:add_company(name, 1, 0, Terms {})) }
+  for name in ["X", "Y"] {
+    study = study.after(:add_company(Details { name, issued: 1 }))
+  }
+
   expect picks(study) == "XY"
 }
 

@@ -192,9 +192,7 @@ test "in the largest groups, the order of the companies makes no difference to t
   group = web_of(max_companies, seed)
   last = max_companies - 1
   var mirrored = Group()
-  for company in group.companies.reversed() {
-    mirrored.add(company.name, company.issued, company.profit)
-  }
+  for company in group.companies.reversed() { mirrored.add(company.details()) }
 
   for it in group.holdings() { mirrored.hold(last - it.owner, last - it.company, it.shares) }
   parent = Int(seed) % last

@@ -2,7 +2,7 @@
 import widgets/dialog
 import ../desk
 import ../rules/entry
-import ../rules/group { Company, Terms }
+import ../rules/group { Company, Details, Terms }
 import ../words
 
 // `position` and `company` are none for a new company.
@@ -36,9 +36,10 @@ pub view CompanyForm(position: Size?, company: Company?) {
       terms.lot_size = entry.read_lot_size(@lot_size) else return
     }
 
+    details = Details { name: @name.trim(), issued: issued_shares, profit: own_profit, terms }
     desk.apply(match position {
-      some(at) => :amend_company(at, @name.trim(), issued_shares, own_profit, terms)
-      none => :add_company(@name.trim(), issued_shares, own_profit, terms)
+      some(at) => :amend_company(at, details)
+      none => :add_company(details)
     }) catch refusal {
       @problem = words.refusal(refusal)
     }
