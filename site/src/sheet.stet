@@ -1,5 +1,6 @@
 // A group as a spreadsheet, with a row for each company and a column for each owner.
 import csv
+import ./reading
 import ./rules/entry
 import ./rules/group { Details, Group, Issued, Shares, Terms }
 import ./rules/names { is_blank_name }
@@ -124,8 +125,8 @@ fn is_cut_short(text: Str, last_row: [Text], header: [Text]) -> Bool {
 
 fn add_company(edit group: Group, row: [Text]) {
   name = Text(row[0].trim())
-  issued = entry.read_issued(row[1]) else fail about(name, words.unreadable_issued)
-  profit = entry.read_profit(row[2]) else fail about(name, words.unreadable_profit)
+  issued = reading.issued(row[1]) catch bad { fail about(name, bad.message) }
+  profit = reading.profit(row[2]) catch bad { fail about(name, bad.message) }
   group.add(Details { name, issued, profit }) catch refusal {
     fail about(name, words.refusal(refusal))
   }
@@ -178,13 +179,15 @@ fn add_terms(edit group: Group, position: Size, columns: [Column], cells: [Text]
   company = copy group.companies[position]
   var terms = Terms {}
   if filled_cell(:price, columns, cells) is some(cell) {
-    terms.price = entry.read_price(cell)
-      else fail about("{company.name}, {price_heading}", words.unreadable_price)
+    terms.price = reading.price(cell) catch bad {
+      fail about("{company.name}, {price_heading}", bad.message)
+    }
   }
 
   if filled_cell(:lot_size, columns, cells) is some(cell) {
-    terms.lot_size = entry.read_lot_size(cell)
-      else fail about("{company.name}, {lot_size_heading}", words.unreadable_lot_size)
+    terms.lot_size = reading.lot_size(cell) catch bad {
+      fail about("{company.name}, {lot_size_heading}", bad.message)
+    }
   }
 
   place = "{company.name}, {not_for_sale_heading}"

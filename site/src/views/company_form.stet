@@ -1,6 +1,7 @@
 // The dialog that adds a company, or changes or removes one.
 import widgets/dialog
 import ../desk
+import ../reading
 import ../rules/entry
 import ../rules/group { Company, Details, Terms }
 import ../words
@@ -15,28 +16,27 @@ pub view CompanyForm(position: Size?, company: Company?) {
   var lot_size = blank_if(1, company?.terms.lot_size)
   var problem: Text? = none
 
+  // This fails at the first mistake, in the order of the fields. The group checks the name later.
+  fn typed_details() -> Details {
+    issued_shares = reading.issued(@issued)
+    Details {
+      name: @name.trim(),
+      issued: issued_shares,
+      profit: reading.profit(@profit),
+      terms: Terms {
+        price: reading.price(@price),
+        not_for_sale: reading.not_for_sale(@not_for_sale, issued_shares),
+        lot_size: reading.lot_size(@lot_size),
+      },
+    }
+  }
+
   fn submit() {
-    @problem = words.unreadable_issued
-    issued_shares = entry.read_issued(@issued) else return
-    @problem = words.unreadable_profit
-    own_profit = entry.read_profit(@profit) else return
-    var terms = Terms {}
-    if not entry.is_blank(@price) {
-      @problem = words.unreadable_price
-      terms.price = entry.read_price(@price) else return
+    details = typed_details() catch unreadable {
+      @problem = unreadable.message
+      return
     }
 
-    if not entry.is_blank(@not_for_sale) {
-      @problem = words.unreadable_not_for_sale
-      terms.not_for_sale = entry.read_holding(@not_for_sale, issued_shares) else return
-    }
-
-    if not entry.is_blank(@lot_size) {
-      @problem = words.unreadable_lot_size
-      terms.lot_size = entry.read_lot_size(@lot_size) else return
-    }
-
-    details = Details { name: @name.trim(), issued: issued_shares, profit: own_profit, terms }
     desk.apply(match position {
       some(at) => :amend_company(at, details)
       none => :add_company(details)
