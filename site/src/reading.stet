@@ -1,7 +1,7 @@
 // Reads a company's figures, for its form and for a file's row. Each reader knows what a blank
 // means, and fails with the sentence to show. The caller chooses the order, and so which of several
 // mistakes is refused first.
-import ./rules/entry
+import ./rules/entry { Amount }
 import ./rules/group { Issued, LotSize, Price, Profit, Shares }
 import ./words
 
@@ -29,4 +29,13 @@ pub fn lot_size(text: Str) -> LotSize fails Unreadable {
 pub fn not_for_sale(text: Str, issued_shares: Issued) -> Shares fails Unreadable {
   if entry.is_blank(text) { return 0 }
   entry.read_holding(text, issued_shares) else fail Unreadable { message: words.unreadable_not_for_sale }
+}
+
+// A file's holding, or its shares not for sale.
+pub fn filed_amount(text: Str, issued_shares: Issued) -> Amount fails Unreadable {
+  found = entry.read_filed_holding(text, issued_shares) catch between {
+    fail Unreadable { message: words.between_shares(between.below) }
+  }
+
+  found else fail Unreadable { message: words.unreadable_holding }
 }

@@ -1,10 +1,10 @@
 // A group as a spreadsheet, with a row for each company and a column for each owner.
 import csv
 import ./reading
-import ./rules/entry
-import ./rules/group { Details, Group, Issued, Shares, Terms }
+import ./rules/entry { Amount }
+import ./rules/group { Details, Group, Issued, Shares }
 import ./rules/names { is_blank_name }
-import ./rules/rounding { Sliver, Slivers }
+import ./rules/rounding { WrittenGroup }
 import ./words
 
 const headings: List<Text> = ["Company", "Issued shares", "Own profit (millions of yen)"]
@@ -21,6 +21,9 @@ pub data BadSheet { message: Text }
 
 // What a column after the first three holds.
 type Column = price | not_for_sale | lot_size | held_by(owner: Size) | no_heading
+
+// A row's terms, before they're read. One that has no cell is blank.
+data TermCells { price: Text = "", not_for_sale: Text = "", lot_size: Text = "" }
 
 pub fn write(group: Group) -> Text {
   // As words, counts of 12 digits or more get a ' in front, without which Excel would round them.
@@ -49,8 +52,8 @@ fn cell_for(shares: Shares) -> Text {
 
 // The columns after the first three may be in any order, and one that would be blank isn't needed.
 pub fn read_group(text: Str) -> Group fails BadSheet {
-  written = rows_of(text)
-  rows = written.filter(has_content).map(tidied)
+  all_rows = rows_of(text)
+  rows = all_rows.filter(has_content).map(tidied)
   header = rows.first() else fail BadSheet { message: "It’s empty." }
   if not begins_with_headings(header) {
     fail BadSheet {
@@ -58,28 +61,26 @@ pub fn read_group(text: Str) -> Group fails BadSheet {
     }
   }
 
-  if is_cut_short(text, written[written.size - 1], header) {
+  if is_cut_short(text, all_rows[all_rows.size - 1], header) {
     fail BadSheet {
       message: "It seems to be cut short, since its last row has fewer cells than there are headings. If it’s whole, a line break at the end will open it.",
     }
   }
 
+  // A heading may name any row's company, so the companies are added before the rest is read.
   var group = Group()
   for row in rows[1..] { add_company(edit group, row) }
   columns = columns_in(group, header[headings.size..])
-  var slivers = List<Slivers>()
+  var written = WrittenGroup.of(group)
   for company, row in rows[1..] {
-    // The holdings go first, so that too many shares not for sale are blamed on their own cell.
-    add_holdings(edit group, company, columns, row[headings.size..])
-    add_terms(edit group, company, columns, row[headings.size..])
-    slivers.push(slivers_in(group, company, columns, row[headings.size..]))
+    read_cells(edit written, company, columns, row[headings.size..])
   }
 
-  rounding.check(group, slivers) catch distortion {
+  written.check() catch distortion {
     fail about(group.name(distortion.company), words.distortion(group, distortion.effect))
   }
 
-  group
+  written.group
 }
 
 // The figures are read by position, and any column of numbers could pass for another.
@@ -162,67 +163,57 @@ fn column_for(group: Group, heading: Str, header: [Text]) -> Column? {
   :held_by(try owner)
 }
 
-fn add_holdings(edit group: Group, company: Size, columns: [Column], cells: [Text]) {
-  name = Text(group.name(company))
+// The terms wait for the holdings, so that too many shares not for sale are blamed on their own
+// cell.
+fn read_cells(edit written: WrittenGroup, company: Size, columns: [Column], cells: [Text]) {
+  var terms = TermCells {}
   for at, cell in cells {
-    column = columns.get(at) else Column.no_heading
-    if cell.is_blank() or column is :price | :not_for_sale | :lot_size { continue }
-    :held_by(owner) = column else fail about(name, "One of its holdings has no owner above it.")
-    place = "{group.name(owner)}’s holding in {name}"
-    shares = shares_in(cell, group.companies[company].issued, place)
-    if shares == 0 { continue }
-    group.hold(owner, company, shares) catch refusal { fail about(place, words.refusal(refusal)) }
+    match columns.get(at) else Column.no_heading {
+      :price => terms.price = cell
+      :not_for_sale => terms.not_for_sale = cell
+      :lot_size => terms.lot_size = cell
+
+      // A zero-width space is a blank here. In a term it's a mistake, as it is in the form.
+      :held_by(_) | :no_heading if cell.is_blank() => {}
+      :held_by(owner) => add_holding(edit written, owner, company, cell)
+      :no_heading =>
+        fail about(written.group.name(company), "One of its holdings has no owner above it.")
+    }
   }
+
+  add_terms(edit written, company, terms)
 }
 
-fn add_terms(edit group: Group, position: Size, columns: [Column], cells: [Text]) {
-  company = copy group.companies[position]
-  var terms = Terms {}
-  if filled_cell(:price, columns, cells) is some(cell) {
-    terms.price = reading.price(cell) catch bad {
-      fail about("{company.name}, {price_heading}", bad.message)
-    }
+fn add_holding(edit written: WrittenGroup, owner: Size, company: Size, cell: Str) {
+  place = "{written.group.name(owner)}’s holding in {written.group.name(company)}"
+  issued = written.group.companies[company].issued
+  amount = reading.filed_amount(cell, issued) catch bad { fail about(place, bad.message) }
+
+  // A sheet may have a 0 where a company's row meets its own column.
+  if amount.shares == 0 { return }
+  written.hold(owner, company, amount) catch refusal { fail about(place, words.refusal(refusal)) }
+}
+
+fn add_terms(edit written: WrittenGroup, company: Size, cells: TermCells) {
+  Details { name, issued, .. } = written.group.companies[company].details()
+  price = reading.price(cells.price) catch bad {
+    fail about("{name}, {price_heading}", bad.message)
   }
 
-  if filled_cell(:lot_size, columns, cells) is some(cell) {
-    terms.lot_size = reading.lot_size(cell) catch bad {
-      fail about("{company.name}, {lot_size_heading}", bad.message)
-    }
+  lot_size = reading.lot_size(cells.lot_size) catch bad {
+    fail about("{name}, {lot_size_heading}", bad.message)
   }
 
-  place = "{company.name}, {not_for_sale_heading}"
-  if filled_cell(:not_for_sale, columns, cells) is some(cell) {
-    terms.not_for_sale = shares_in(cell, company.issued, place)
+  place = "{name}, {not_for_sale_heading}"
+  not_for_sale = if entry.is_blank(cells.not_for_sale) {
+    Amount {}
+  } else {
+    reading.filed_amount(cells.not_for_sale, issued) catch bad { fail about(place, bad.message) }
   }
 
-  group.amend(position, Details { ..company.details(), terms }) catch refusal {
+  written.set_terms(company, price, not_for_sale, lot_size) catch refusal {
     fail about(place, words.refusal(refusal))
   }
-}
-
-fn slivers_in(group: Group, company: Size, columns: [Column], cells: [Text]) -> Slivers {
-  issued = group.companies[company].issued
-  Slivers {
-    held_by: group.positions().map(owner => sliver_in(:held_by(owner), columns, cells, issued)),
-    not_for_sale: sliver_in(:not_for_sale, columns, cells, issued),
-  }
-}
-
-fn sliver_in(column: Column, columns: [Column], cells: [Text], issued: Issued) -> Sliver {
-  entry.sliver_of(filled_cell(column, columns, cells) else return 0, issued)
-}
-
-fn filled_cell(column: Column, columns: [Column], cells: [Text]) -> Text? {
-  cell = try cells.get(try columns.find(column))
-  if entry.is_blank(cell) { none } else { cell }
-}
-
-fn shares_in(cell: Str, issued: Issued, place: Str) -> Shares {
-  found = entry.read_filed_holding(cell, issued) catch between {
-    fail about(place, words.between_shares(between.below))
-  }
-
-  found else fail about(place, words.unreadable_holding)
 }
 
 fn about(place: Str, problem: Str) -> BadSheet {

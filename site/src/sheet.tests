@@ -1,5 +1,5 @@
 import ./rules/fraction { Fraction }
-import ./rules/group { LotSize, Price }
+import ./rules/group { LotSize, Price, Terms }
 import ./rules/helpers { Sketch, group_of, listed_group, with_drawn_terms, with_lots, with_terms }
 
 const header = "Company,Issued,Profit"

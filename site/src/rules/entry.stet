@@ -1,13 +1,22 @@
 // Reads numbers as an analyst would type them, including from a Japanese keyboard.
 import unicode
 import ./group { Issued, LotSize, Price, Profit, Shares, max_price }
-import ./rounding { Sliver, parts_per_share }
 
 type Percent = Decimal(6)
 
 // These are in a Percent's units.
 const whole_company = 100_000_000
 const hundredth_of_a_point = 10_000
+
+// A Percent's unit is one of `whole_company` equal parts of every share. So if a share is cut into
+// just that many parts, a percentage's units times the issued shares is its exact size in parts.
+pub const parts_per_share = whole_company
+
+// The parts of a share that rounding took from one figure.
+pub type Sliver = Int where 0 <= it < parts_per_share
+
+// A figure in a file, exactly as it was written.
+pub data Amount { shares: Shares = 0, sliver: Sliver = 0 }
 
 // The percentage comes to more than `below` shares, and less than one more.
 pub data BetweenShares { below: Shares }
@@ -49,15 +58,12 @@ pub fn read_holding(text: Str, issued: Issued) -> Shares? {
     result is some(shares) and shares == percent.units * issued / whole_company
   }
 
-  percent = percent_in(text) else return Shares.of(try read_whole(plain(text)))
-  if percent < 0 { return none }
-  rounding: Round = if percent > 100 { :up } else { :down }
-  Shares.of(try percent.units.mul_div(issued, whole_company, rounding))
+  whole_shares(percent_in(text) else return read_count(text), issued)
 }
 
 // Nobody sees a file's counts before they're saved, so this fails if rounding would matter.
-pub fn read_filed_holding(text: Str, issued: Issued) -> Shares? fails BetweenShares {
-  claim if succeeds { result == read_holding(text, issued) }
+pub fn read_filed_holding(text: Str, issued: Issued) -> Amount? fails BetweenShares {
+  claim if succeeds { result?.shares == read_holding(text, issued) }
   claim fails
     == (percent_in(text) is some(percent)
       and read_holding(text, issued) is some(shares)
@@ -66,33 +72,38 @@ pub fn read_filed_holding(text: Str, issued: Issued) -> Shares? fails BetweenSha
         or (percent > 0 and shares == 0)))
 
   // It's more than half just when the file says so, and nothing just when the file says so.
-  claim if succeeds and result is some(shares) and percent_in(text) is some(percent) {
+  claim if succeeds and result?.shares is some(shares) and percent_in(text) is some(percent) {
     (2 * shares > issued) == (percent > 50) and (shares == 0) == (percent == 0)
   }
 
-  shares = try read_holding(text, issued)
-  percent = percent_in(text) else return shares
-  lost = i128(percent.units) * issued - i128(shares) * whole_company
-  if lost >= hundredth_of_a_point * issued
+  // The sliver is exactly what was rounded off.
+  claim if succeeds and result is some(amount) and percent_in(text) is none { amount.sliver == 0 }
+  claim if succeeds
+      and result is some(amount)
+      and percent_in(text) is some(percent)
+      and percent <= 100 {
+    (amount.shares * parts_per_share + amount.sliver) * whole_company
+      == percent.units * issued * parts_per_share
+  }
+
+  percent = percent_in(text) else return Amount { shares: try read_count(text) }
+  shares = try whole_shares(percent, issued)
+  parts = i128(percent.units) * issued
+  if parts - i128(shares) * parts_per_share >= hundredth_of_a_point * issued
       or (percent > 50 and 2 * shares <= issued)
       or (percent > 0 and shares == 0) {
     fail BetweenShares { below: shares }
   }
 
-  shares
+  Amount { shares, sliver: Sliver(parts.floor_mod(parts_per_share)) }
 }
 
-// What `read_holding` loses by rounding down.
-pub fn sliver_of(text: Str, issued: Issued) -> Sliver {
-  claim if percent_in(text) is none { result == 0 }
-  claim if percent_in(text) is some(percent)
-      and percent <= 100
-      and read_holding(text, issued) is some(shares) {
-    (shares * parts_per_share + result) * whole_company == percent.units * issued * parts_per_share
-  }
+fn read_count(text: Str) -> Shares? { Shares.of(try read_whole(plain(text))) }
 
-  percent = percent_in(text) else return 0
-  Sliver((i128(percent.units) * issued).floor_mod(whole_company))
+fn whole_shares(percent: Percent, issued: Issued) -> Shares? {
+  if percent < 0 { return none }
+  rounding: Round = if percent > 100 { :up } else { :down }
+  Shares.of(try percent.units.mul_div(issued, whole_company, rounding))
 }
 
 // A Japanese keyboard's wide space is a blank too.

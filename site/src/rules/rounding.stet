@@ -2,57 +2,67 @@
 // down to whole shares.
 import ./circles { is_closed, ownerless }
 import ./control { Bloc, cast_by, is_complete, is_within, trace, votes_in }
-import ./group { Company, Group }
+import ./entry { Amount, Sliver, parts_per_share }
+import ./group { Company, Details, Group, LotSize, Price, Terms }
 
-// Any percentage of a company is a whole number of these.
-pub const parts_per_share = 100_000_000
+// What rounding took from each of a company's figures.
+data Slivers { held_by: List<Sliver>, not_for_sale: Sliver = 0 }
 
-// The parts of a share that rounding took from one figure.
-pub type Sliver = Int where 0 <= it < parts_per_share
-
-// What it took from each of a company's figures.
-pub data Slivers { held_by: List<Sliver>, not_for_sale: Sliver }
+// A group exactly as a file gives it, which is its whole shares and what was rounded off them.
+pub type WrittenGroup { pub readonly group: Group, slivers: List<Slivers> }
+  claim @slivers.size == @group.size()
+  claim every lost in @slivers { lost.held_by.size == @group.size() }
 
 pub type Effect = outside_shares | shares_for_sale | lost_majority(parent: Size) | opened_circle
 
 // It's the shares of `company` that are at fault.
 pub data Distortion { company: Size, effect: Effect }
 
-// There are slivers for each company, and in those for each owner.
-pub fn check(group: Group, slivers: [Slivers]) fails Distortion {
-  require slivers.size == group.size() and slivers.all(it => it.held_by.size == group.size())
-  claim succeeds
-    == (keeps_totals(group, slivers)
-      and keeps_control(group, slivers)
-      and keeps_solvability(group, slivers))
-
-  check_totals(group, slivers)
-  check_control(group, slivers)
-  check_circles(group, slivers)
+// Nothing has been rounded off it yet.
+pub fn WrittenGroup.of(group: Group) -> WrittenGroup {
+  none_lost = Slivers { held_by: List.filled(group.size(), 0) }
+  WrittenGroup { group, slivers: List.filled(group.size(), none_lost) }
 }
 
-fn check_totals(group: Group, slivers: [Slivers]) fails Distortion {
-  require slivers.size == group.size()
-  claim succeeds == keeps_totals(group, slivers)
+pub fn WrittenGroup.hold(edit self, owner: Size, company: Size, amount: Amount) {
+  @group.hold(owner, company, amount.shares)
+  @slivers[company].held_by[owner] = amount.sliver
+}
 
-  for at, company in group.companies {
-    held = slivers[at].held_by.sum(sliver => Int(sliver))
+pub fn WrittenGroup.set_terms(edit self, company: Size, price: Price?, not_for_sale: Amount, lot_size: LotSize) {
+  terms = Terms { price, not_for_sale: not_for_sale.shares, lot_size }
+  @group.amend(company, Details { ..@group.companies[company].details(), terms })
+  @slivers[company].not_for_sale = not_for_sale.sliver
+}
+
+pub fn WrittenGroup.check(self) fails Distortion {
+  claim succeeds == (@keeps_totals() and @keeps_control() and @keeps_solvability())
+
+  @check_totals()
+  @check_control()
+  @check_circles()
+}
+
+fn WrittenGroup.check_totals(self) fails Distortion {
+  claim succeeds == @keeps_totals()
+
+  for at, company in @group.companies {
+    held = @slivers[at].held_by.sum(sliver => Int(sliver))
     if 0 < company.outside_shares() <= held / parts_per_share {
       fail Distortion { company: at, effect: :outside_shares }
     }
 
-    if 0 < company.shares_for_sale() <= (held + slivers[at].not_for_sale) / parts_per_share {
+    if 0 < company.shares_for_sale() <= (held + @slivers[at].not_for_sale) / parts_per_share {
       fail Distortion { company: at, effect: :shares_for_sale }
     }
   }
 }
 
-fn check_control(group: Group, slivers: [Slivers]) fails Distortion {
-  require slivers.size == group.size() and slivers.all(it => it.held_by.size == group.size())
-  claim succeeds == keeps_control(group, slivers)
+fn WrittenGroup.check_control(self) fails Distortion {
+  claim succeeds == @keeps_control()
 
-  for parent in 0..group.size() {
-    if lost_majority(group, slivers, parent) is some(company) {
+  for parent in 0..@group.size() {
+    if @lost_majority(parent) is some(company) {
       fail Distortion { company, effect: :lost_majority(parent) }
     }
   }
@@ -60,61 +70,58 @@ fn check_control(group: Group, slivers: [Slivers]) fails Distortion {
 
 // Only the first majority that's lost is at fault, and not those that it would have led to. So this
 // counts the votes of the companies that are still controlled.
-fn lost_majority(group: Group, slivers: [Slivers], parent: Size) -> Size? {
-  require slivers.size == group.size() and slivers.all(it => it.held_by.size == group.size())
-  require parent < group.size()
-  claim (result is none) == keeps_control_by(group, slivers, parent)
+fn WrittenGroup.lost_majority(self, parent: Size) -> Size? {
+  require parent < @group.size()
+  claim (result is none) == @keeps_control_by(parent)
   claim if result is some(company) {
-    controls_as_written(group, slivers, parent, company) and not trace(group, parent).has(company)
+    @controls_as_written(parent, company) and not trace(@group, parent).has(company)
   }
 
-  control = trace(group, parent)
-  for at, company in group.companies {
-    votes = written_votes(company, slivers[at], control.bloc())
+  control = trace(@group, parent)
+  for at, company in @group.companies {
+    votes = written_votes(company, @slivers[at], control.bloc())
     if not control.has(at) and 2 * votes > i128(company.issued) * parts_per_share {
-      proof majority_gives_control(group, slivers, parent, at)
+      proof @majority_gives_control(parent, at)
       return at
     }
   }
 
   // The same companies have no further majority as written, so control stops where it did.
-  prove is_complete_as_written(group, slivers, control.bloc())
+  prove @is_complete_as_written(control.bloc())
   none
 }
 
 // The totals miss a circle if the share that rounding frees is one that the file also gives to
 // another company.
-fn check_circles(group: Group, slivers: [Slivers]) fails Distortion {
-  require slivers.size == group.size() and slivers.all(it => it.held_by.size == group.size())
-  claim succeeds == keeps_solvability(group, slivers)
+fn WrittenGroup.check_circles(self) fails Distortion {
+  claim succeeds == @keeps_solvability()
 
-  if ownerless(group).has(true) { return }
-  bloc = ownerless_as_written(group, slivers)
-  for at, company in group.companies {
+  if ownerless(@group).has(true) { return }
+  bloc = @ownerless_as_written()
+  for at, company in @group.companies {
     if bloc[at] and votes_in(company, bloc) < company.issued {
       fail Distortion { company: at, effect: :opened_circle }
     }
   }
 
-  prove is_closed(group, bloc)
+  prove is_closed(@group, bloc)
 }
 
-fn ownerless_as_written(group: Group, slivers: [Slivers]) -> Bloc {
-  require slivers.size == group.size() and slivers.all(it => it.held_by.size == group.size())
+fn WrittenGroup.ownerless_as_written(self) -> Bloc {
   claim terminates
-  claim is_closed_as_written(group, slivers, result)
+  claim @is_closed_as_written(result)
   claim every other: Bloc {
-    if is_closed_as_written(group, slivers, other) { is_within(other, result) }
+    if @is_closed_as_written(other) { is_within(other, result) }
   }
 
-  var bloc = List.filled(group.size(), true)
+  var bloc = List.filled(@group.size(), true)
   loop {
     decreases bloc.count(is_member => is_member)
 
-    narrower = List.filled_by(group.size(), at => {
-      company = group.companies[at]
+    narrower = List.filled_by(@group.size(), at => {
+      company = @group.companies[at]
       bloc[at]
-        and written_votes(company, slivers[at], bloc) >= i128(company.issued) * parts_per_share
+        and written_votes(company, @slivers[at], bloc) >= i128(company.issued) * parts_per_share
     })
 
     if narrower == bloc { return bloc }
@@ -135,25 +142,24 @@ fn written_votes(company: Company, slivers: Slivers, bloc: [Bool]) -> i128 {
   i128(votes_in(company, bloc)) * parts_per_share + lost
 }
 
-proof fn majority_gives_control(group: Group, slivers: [Slivers], parent: Size, at: Size) {
-  require slivers.size == group.size() and slivers.all(it => it.held_by.size == group.size())
-  require parent < group.size() and at < group.size()
+proof fn WrittenGroup.majority_gives_control(self, parent: Size, at: Size) {
+  require parent < @group.size() and at < @group.size()
 
-  spec (side, company) = (trace(group, parent).bloc(), group.companies[at])
+  spec (side, company) = (trace(@group, parent).bloc(), @group.companies[at])
 
-  require 2 * cast_as_written(side, company, slivers[at]) > company.issued * parts_per_share
+  require 2 * cast_as_written(side, company, @slivers[at]) > company.issued * parts_per_share
 
-  claim controls_as_written(group, slivers, parent, at)
+  claim @controls_as_written(parent, at)
 
   prove every bloc: Bloc {
-    if is_complete_as_written(group, slivers, bloc) and bloc[parent] { bloc[at] }
+    if @is_complete_as_written(bloc) and bloc[parent] { bloc[at] }
   } by {
-    if is_complete_as_written(group, slivers, bloc) and bloc[parent] {
-      prove is_complete(group, bloc)
+    if @is_complete_as_written(bloc) and bloc[parent] {
+      prove is_complete(@group, bloc)
 
       // Rounding only takes votes away, so what's controlled afterwards was as written too.
       prove is_within(side, bloc)
-      prove cast_by(side, slivers[at].held_by) <= cast_by(bloc, slivers[at].held_by)
+      prove cast_by(side, @slivers[at].held_by) <= cast_by(bloc, @slivers[at].held_by)
     }
   }
 }
@@ -163,14 +169,14 @@ spec fn cast_as_written(bloc: [Bool], company: Company, slivers: Slivers) -> Int
 }
 
 // Figures that come to all of a company's shares as written still do.
-spec fn keeps_totals(group: Group, slivers: [Slivers]) -> Bool {
-  every at, company in group.companies {
-    (held, lost) = (company.held_by.sum(), slivers[at].held_by.sum())
+spec fn WrittenGroup.keeps_totals(self) -> Bool {
+  every at, company in @group.companies {
+    (held, lost) = (company.held_by.sum(), @slivers[at].held_by.sum())
     stays_full(company.issued, held, lost)
       and stays_full(
         company.issued,
         held + company.terms.not_for_sale,
-        lost + slivers[at].not_for_sale,
+        lost + @slivers[at].not_for_sale,
       )
   }
 }
@@ -179,39 +185,39 @@ spec fn stays_full(issued: Int, shares: Int, lost: Int) -> Bool {
   (shares * parts_per_share + lost >= issued * parts_per_share) == (shares >= issued)
 }
 
-spec fn keeps_control(group: Group, slivers: [Slivers]) -> Bool {
-  every parent in 0..group.size() { keeps_control_by(group, slivers, parent) }
+spec fn WrittenGroup.keeps_control(self) -> Bool {
+  every parent in 0..@group.size() { @keeps_control_by(parent) }
 }
 
-spec fn keeps_control_by(group: Group, slivers: [Slivers], parent: Size) -> Bool {
-  every at in 0..group.size() {
-    trace(group, parent).has(at) == controls_as_written(group, slivers, parent, at)
+spec fn WrittenGroup.keeps_control_by(self, parent: Size) -> Bool {
+  every at in 0..@group.size() {
+    trace(@group, parent).has(at) == @controls_as_written(parent, at)
   }
 }
 
 // The company is in every bloc round the parent that has all the companies in which it has a
 // majority.
-spec fn controls_as_written(group: Group, slivers: [Slivers], parent: Int, company: Int) -> Bool {
+spec fn WrittenGroup.controls_as_written(self, parent: Int, company: Int) -> Bool {
   every bloc: Bloc {
-    if is_complete_as_written(group, slivers, bloc) and bloc[parent] { bloc[company] }
+    if @is_complete_as_written(bloc) and bloc[parent] { bloc[company] }
   }
 }
 
-spec fn is_complete_as_written(group: Group, slivers: [Slivers], bloc: [Bool]) -> Bool {
-  bloc.size == group.size() and every at, company in group.companies {
-    bloc[at] or 2 * cast_as_written(bloc, company, slivers[at]) <= company.issued * parts_per_share
+spec fn WrittenGroup.is_complete_as_written(self, bloc: [Bool]) -> Bool {
+  bloc.size == @group.size() and every at, company in @group.companies {
+    bloc[at] or 2 * cast_as_written(bloc, company, @slivers[at]) <= company.issued * parts_per_share
   }
 }
 
-spec fn keeps_solvability(group: Group, slivers: [Slivers]) -> Bool {
-  ownerless(group).has(true) == any bloc: Bloc {
-    is_closed_as_written(group, slivers, bloc) and bloc.has(true)
+spec fn WrittenGroup.keeps_solvability(self) -> Bool {
+  ownerless(@group).has(true) == any bloc: Bloc {
+    @is_closed_as_written(bloc) and bloc.has(true)
   }
 }
 
 // As written, its members hold all the shares in each other, or more.
-spec fn is_closed_as_written(group: Group, slivers: [Slivers], bloc: [Bool]) -> Bool {
-  bloc.size == group.size() and every at, company in group.companies {
-    not bloc[at] or cast_as_written(bloc, company, slivers[at]) >= company.issued * parts_per_share
+spec fn WrittenGroup.is_closed_as_written(self, bloc: [Bool]) -> Bool {
+  bloc.size == @group.size() and every at, company in @group.companies {
+    not bloc[at] or cast_as_written(bloc, company, @slivers[at]) >= company.issued * parts_per_share
   }
 }
