@@ -1,6 +1,6 @@
 // A group, with the parent and the target that have been picked from it.
 import json { Json }
-import ./group { Details, Group, Shares, max_companies, position_before }
+import ./group { Details, Group, Shares, position_before }
 import ./takeover { Purchase, after_buying, is_after_buying, is_for_sale }
 
 // Until there are two companies, the picks wait at the first two positions.
@@ -30,8 +30,8 @@ pub fn Study.new(group: Group, parent: Size = 0, target: Size = 1) -> Study {
   count = group.size()
   if count < 2 { return Study { group, parent: 0, target: 1 } }
 
-  first = if parent < count { parent } else if target == 0 { 1 } else { 0 }
-  second = if target < count and target != first { target } else if first == 0 { 1 } else { 0 }
+  first = if parent < count { parent } else { first_other_than(target) }
+  second = if target < count and target != first { target } else { first_other_than(first) }
   Study { group, parent: first, target: second }
 }
 
@@ -71,7 +71,7 @@ pub fn Study.after(self, change: Change) -> Study {
     :amend_company(company, details) => group.amend(company, details)
     :remove_company(company) => {
       group.remove(company)
-      return Study(group, renumbered(@parent, company), renumbered(@target, company))
+      return @after_removal(company, group)
     }
     :hold(owner, company, shares) => group.hold(owner, company, shares)
     :buy(purchases) => group = after_buying(group, @parent, purchases)
@@ -118,7 +118,7 @@ pub fn Study.back_to(self, other: Study, step: Step) -> Study {
     :same_companies => Study(other.group, @parent, @target)
     :added_or_removed(company) if other.group.size() < @group.size() => {
       if @has_picked(company) { return other }
-      Study(other.group, renumbered(@parent, company), renumbered(@target, company))
+      @after_removal(company, other.group)
     }
     :added_or_removed(company) => {
       if other.has_picked(company) { return other }
@@ -145,10 +145,21 @@ fn making_room(position: Size, added: Size) -> Size {
   if position >= added { position + 1 } else { position }
 }
 
-// The removed company gets a position that no group has.
-fn renumbered(position: Size, removed: Size) -> Size {
-  if position == removed { return max_companies }
+// Asks the same question of `rest`, which is the group without that company. If it was picked, the
+// first company that's free takes its place.
+fn Study.after_removal(self, removed: Size, rest: Group) -> Study {
+  (parent, target) = (renumbered(@parent, removed), renumbered(@target, removed))
+  Study(rest, parent else first_other_than(target), target else first_other_than(parent))
+}
+
+// It's none for the company that was removed.
+fn renumbered(position: Size, removed: Size) -> Size? {
+  if position == removed { return none }
   if position > removed { position - 1 } else { position }
+}
+
+fn first_other_than(pick: Size?) -> Size {
+  if pick == 0 { 1 } else { 0 }
 }
 
 spec fn Study.allows(self, change: Change) -> Bool {
