@@ -1,5 +1,4 @@
 // The page's state: the study that's open, which is kept in the browser, and what follows from it.
-import json
 import storage
 import extra/undo
 import widgets/dialog
@@ -22,10 +21,6 @@ pub type Form = new_company | company(Size) | new_holding | holding(owner: Size,
 live former = storage.slot("study", Example.trading_house.study(), on.outside_change: catch_up())
 
 live saved = storage.slot("study", @former.value, area: :unsent, on.outside_change: catch_up())
-
-live other_tabs = storage.watch("study", on.outside_change: look_for_unread())
-
-task look_on_opening { look_for_unread() }
 
 // What Undo or Redo can go back to.
 pub data Version { study: Study, made_by: Step }
@@ -160,7 +155,7 @@ fn save(next: Study) -> ignorable Bool {
     true
   })
 
-  look_for_unread()
+  unread.look()
   if not is_saved {
     catch_up()
     toasts.show("Another tab had changed the group, so that wasn’t done.", kind: :warning)
@@ -177,17 +172,4 @@ fn catch_up() {
   if @group == @known { return }
   @history.clear()
   (@form, @known) = (none, @group)
-}
-
-// A slot doesn't give out a text that it can't read, and moves it to "study.unread" when it saves.
-// An earlier release's study only counts until there's a newer one.
-fn look_for_unread() {
-  stored = Storage.get(:unsent, "study") else Storage.get(:local, "study")
-  in_place = if stored is some(text) and json.try_decode<Study>(text) is none {
-    stored
-  } else {
-    none
-  }
-
-  unread.note(in_place, Storage.get(:unsent, "study.unread"))
 }
