@@ -6,6 +6,7 @@ import widgets/shortcuts { Command }
 import widgets/toasts
 import widgets/tooltips
 import ./desk
+import ./history { Direction }
 import ./rules/examples
 import ./rules/study { Study }
 import ./unread
@@ -26,31 +27,23 @@ claim before desk.save(next) {
   Study.after(_, _) returned next
     or Study.with_parent(_, _) returned next
     or Study.with_target(_, _) returned next
-    or undo.History<desk.Version>.undo returned true
-    or undo.History<desk.Version>.redo returned true
+    or undo.History<history.Version>.undo returned true
+    or undo.History<history.Version>.redo returned true
     or examples.is_own_work returned false
     or dialog.confirm returned true
 }
 
 claim never uses Storage.set except [desk.save, unread.note, unread.dismiss]
 
-type Shortcut = undo | redo
-
 const commands = [
-  Command { id: Shortcut.undo, label: "Undo", keys: "mod+z" },
-  Command { id: Shortcut.redo, label: "Redo", keys: "mod+shift+z" },
+  Command { id: Direction.undo, label: "Undo", keys: "mod+z" },
+  Command { id: Direction.redo, label: "Redo", keys: "mod+shift+z" },
 ]
 
 view Page() {
   var listener = shortcuts.Listener()
 
-  fn press(key: KeyEvent) {
-    shortcut = @listener.press(key, commands) else return
-    match shortcut {
-      :undo => desk.step_back()
-      :redo => desk.step_forward()
-    }
-  }
+  fn press(key: KeyEvent) { desk.retrace(@listener.press(key, commands) else return) }
 
   <div class="desk" on.keydown={press(event)}>
     <Toolbar/>

@@ -1,8 +1,8 @@
 // The page's state: the study that's open, which is kept in the browser, and what follows from it.
 import storage
-import extra/undo
 import widgets/dialog
 import widgets/toasts
+import ./history { Direction, History }
 import ./layout/layout { lay_out }
 import ./rules/examples { Example, is_own_work }
 import ./rules/focus { companies_to_draw }
@@ -22,13 +22,7 @@ live former = storage.slot("study", Example.trading_house.study(), on.outside_ch
 
 live saved = storage.slot("study", @former.value, area: :unsent, on.outside_change: catch_up())
 
-// What Undo or Redo can go back to.
-pub data Version { study: Study, made_by: Step }
-
-var history = undo.History<Version>.new(max_steps: 200)
-
-// The step that led to the group that's open, and so the one that Undo would take back.
-var last_step = Step.replaced_group
+var history = History()
 
 pub var lens = Lens.profit
 
@@ -118,29 +112,13 @@ pub action replace_with(next: Study, notice: Text) {
   take_step(next, :replaced_group, notice)
 }
 
-pub fn step_back() {
-  var version = Version { study: @study, made_by: @last_step }
-  if not @history.undo(edit version) { return }
-  save(@study.back_to(version.study, @last_step))
-  @last_step = version.made_by
-}
-
-pub fn step_forward() {
-  var version = Version { study: @study, made_by: @last_step }
-  if not @history.redo(edit version) { return }
-  save(@study.back_to(version.study, version.made_by))
-  @last_step = version.made_by
-}
+pub fn retrace(direction: Direction) { save(@history.retrace(@study, direction) else return) }
 
 fn take_step(next: Study, step: Step, notice: Text?) {
   before = copy @study
   if not save(next) { return }
   is_step = next != before
-  if is_step {
-    @history.record(Version { study: before, made_by: @last_step })
-    @last_step = step
-  }
-
+  if is_step { @history.record(before, step) }
   if notice is some(done) {
     toasts.show(if is_step { "{done} Undo takes that back." } else { done }, duration: 3s)
   }
@@ -170,6 +148,6 @@ fn save(next: Study) -> ignorable Bool {
 fn catch_up() {
   @followed = []
   if @group == @known { return }
-  @history.clear()
+  @history = History()
   (@form, @known) = (none, @group)
 }

@@ -46,7 +46,7 @@ pub view Toolbar() {
       aria-label="Undo"
       data-tip="Undo"
       disabled={not desk.can_undo}
-      on.click={desk.step_back()}
+      on.click={desk.retrace(:undo)}
     >
       <Icon name={icons.undo_2}/>
     </button>
@@ -55,7 +55,7 @@ pub view Toolbar() {
       aria-label="Redo"
       data-tip="Redo"
       disabled={not desk.can_redo}
-      on.click={desk.step_forward()}
+      on.click={desk.retrace(:redo)}
     >
       <Icon name={icons.redo_2}/>
     </button>
