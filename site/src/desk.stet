@@ -1,26 +1,22 @@
-// The page's state: the study that's open, which is kept in the browser, and what follows from it.
-import storage
+// What's on show, and what the views can do to it. The study is kept by saving.stet, and its steps
+// by history.stet.
 import widgets/dialog
 import widgets/toasts
 import ./history { Direction, History }
 import ./layout/layout { lay_out }
-import ./rules/examples { Example, is_own_work }
+import ./rules/examples { is_own_work }
 import ./rules/focus { companies_to_draw }
-import ./rules/group { Group }
 import ./rules/offers { Offer, missing_prices, offers_for }
 import ./rules/report { Report }
 import ./rules/spotlight { Lens }
 import ./rules/study { Change, Step, Study }
 import ./rules/takeover { Purchase, shares_in }
-import ./unread
+import ./saving { News, saved_study }
 import ./words
 
 pub type Form = new_company | company(Size) | new_holding | holding(owner: Size, company: Size)
 
-// Earlier releases saved here, where a crash can take the last minute. It's only read.
-live former = storage.slot("study", Example.trading_house.study(), on.outside_change: catch_up())
-
-live saved = storage.slot("study", @former.value, area: :unsent, on.outside_change: catch_up())
+live saved = saved_study(on.news: catch_up(value))
 
 var history = History()
 
@@ -34,7 +30,7 @@ pub var followed = List<Size>()
 // A form names companies by position, so it's closed whenever the group changes.
 pub var form: Form? = none
 
-pub live study = @saved.value
+pub live study = @saved.study
 pub live group = @study.group
 pub live report = Report.of(@study)
 
@@ -46,9 +42,6 @@ pub live drawn = if @study.has_question() {
 }
 
 pub live layout = lay_out(@group, @drawn)
-
-// The group that the history and the form are about.
-var known: Group = @group
 
 pub live offers: List<Offer> = if @study.has_question() {
   offers_for(@group, @study.parent, @study.target)
@@ -124,30 +117,18 @@ fn take_step(next: Study, step: Step, notice: Text?) {
   }
 }
 
-// Returns false, and saves nothing, if another tab has changed the group and this one hadn't heard.
 fn save(next: Study) -> ignorable Bool {
-  shown = copy @group
-  is_saved = @saved.change(it => {
-    if it.group != shown { return false }
-    it = next
-    true
-  })
-
-  unread.look()
-  if not is_saved {
-    catch_up()
+  if not @saved.replace_with(next) {
     toasts.show("Another tab had changed the group, so that wasn’t done.", kind: :warning)
     return false
   }
 
-  (@followed, @form, @known) = ([], none, next.group)
+  (@followed, @form) = ([], none)
   true
 }
 
 // If another tab has changed the group, and not just the question, undoing would erase its work.
-fn catch_up() {
+fn catch_up(news: News) {
   @followed = []
-  if @group == @known { return }
-  @history = History()
-  (@form, @known) = (none, @group)
+  if news == :new_group { (@history, @form) = (History(), none) }
 }

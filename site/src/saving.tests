@@ -2,7 +2,6 @@
 import json
 import test_tabs { css, open_tab }
 import ./page_helpers { figures, open_example, open_with, remove_company }
-import ./rules/examples { Example }
 import ./rules/helpers { group_of }
 
 with test_tabs
