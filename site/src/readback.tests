@@ -8,7 +8,7 @@ import ./rules/helpers { report_of, web_of, with_drawn_lots, with_drawn_terms }
 import ./rules/offers { missing_prices, offers_for }
 import ./rules/report { Report, Standing }
 import ./rules/study { Study }
-import ./rules/takeover { cheapest_plan, cost_of, shares_in, smallest_plan }
+import ./rules/takeover { cheapest_plan, cost_of, fewest_plan, shares_in }
 import ./words
 
 with test_tabs
@@ -46,7 +46,7 @@ fn others(report: Report) -> List<Standing> {
 
 fn figures_for(study: Study) -> List<Text> {
   target = report_of(study).target
-  to_buy = smallest_plan(study.group, study.parent, study.target)
+  to_buy = fewest_plan(study.group, study.parent, study.target)
     .map(plan => shares_in(plan).with_commas())
   cost = cheapest_plan(study.group, study.parent, study.target)
     .map(plan => words.cost(cost_of(study.group, plan) else panic("it has prices")))

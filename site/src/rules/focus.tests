@@ -1,6 +1,6 @@
 import ./chains { carriers_of }
 import ./helpers { web_of }
-import ./takeover { smallest_plan }
+import ./takeover { fewest_plan }
 
 // Tries every chain that goes on from this one, and visits no company twice.
 fn leads_on(group: Group, chain: [Size], parent: Size, target: Size) -> Bool {
@@ -31,6 +31,6 @@ test "no company that carries profit, or that the plan buys into, is left out" {
     group = web_of(10, seed)
     drawn = companies_to_draw(group, 0, 1, false)
     expect carriers_of(group, 0, 1).all(company => drawn.has(company))
-    expect (smallest_plan(group, 0, 1) else []).all(purchase => drawn.has(purchase.company))
+    expect (fewest_plan(group, 0, 1) else []).all(purchase => drawn.has(purchase.company))
   }
 }

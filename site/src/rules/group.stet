@@ -4,7 +4,7 @@ import json { Json }
 import ./fraction { Fraction }
 import ./names { is_blank_name, name_key }
 
-// The search for the smallest purchase can take twice as long with each company that's added.
+// The search for a plan can take twice as long with each company that's added.
 pub const max_companies = 20
 pub const max_shares = 1_000_000_000_000
 pub const max_profit = 1_000_000_000

@@ -3,7 +3,7 @@ import ./control { trace }
 import ./group { Group }
 import ./search { behind, has_free_holders }
 import ./takeover {
-  Purchase, cheapest_plan, direct_plan, on_sale, shares_in, smallest_plan, total_bought,
+  Purchase, cheapest_plan, direct_plan, fewest_plan, on_sale, shares_in, total_bought,
 }
 import ./takeover_proof { gives_control }
 
@@ -56,7 +56,7 @@ pub fn offers_for(group: Group, parent: Size, target: Size) -> List<Offer> {
     result.any(offer => offer.is_direct)
   }
 
-  var fewest = smallest_plan(group, parent, target) else return []
+  var fewest = fewest_plan(group, parent, target) else return []
   (cheapest, direct) = (cheapest_plan(group, parent, target), direct_plan(group, parent, target))
 
   // Nobody would want a dearer plan that has just as many shares.

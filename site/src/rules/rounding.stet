@@ -29,7 +29,13 @@ pub fn WrittenGroup.hold(edit self, owner: Size, company: Size, amount: Amount) 
   @slivers[company].held_by[owner] = amount.sliver
 }
 
-pub fn WrittenGroup.set_terms(edit self, company: Size, price: Price?, not_for_sale: Amount, lot_size: LotSize) {
+pub fn WrittenGroup.set_terms(
+  edit self,
+  company: Size,
+  price: Price?,
+  not_for_sale: Amount,
+  lot_size: LotSize,
+) {
   terms = Terms { price, not_for_sale: not_for_sale.shares, lot_size }
   @group.amend(company, Details { ..@group.companies[company].details(), terms })
   @slivers[company].not_for_sale = not_for_sale.sliver
@@ -210,9 +216,7 @@ spec fn WrittenGroup.is_complete_as_written(self, bloc: [Bool]) -> Bool {
 }
 
 spec fn WrittenGroup.keeps_solvability(self) -> Bool {
-  ownerless(@group).has(true) == any bloc: Bloc {
-    @is_closed_as_written(bloc) and bloc.has(true)
-  }
+  ownerless(@group).has(true) == any bloc: Bloc { @is_closed_as_written(bloc) and bloc.has(true) }
 }
 
 // As written, its members hold all the shares in each other, or more.

@@ -1,6 +1,7 @@
-// Finds the cheapest purchases that give a parent control, at any given rates. What a company costs
-// to win depends only on the set of companies that were won before it, so this works out the
-// cheapest way to each set.
+// Finds the purchases that give a parent control for the least charge, at any given rates. With
+// prices as the rates that's the cheapest plan, and with every rate 1 it has the fewest shares.
+// What a company takes to win depends only on the set of companies that were won before it, so this
+// works out the best way to each set.
 import graph
 import ./control { cast_by, majority_of, trace, votes_in }
 import ./group { Group, LotSize }
@@ -26,11 +27,11 @@ data Prospect {
   gap: Int,
 }
 
-// The cheapest way that's been found to win a set of prospects ends by buying `bought` of `last`.
+// The best way that's been found to win a set of prospects ends by buying `bought` of `last`.
 data Way { total: i128, last: Size = 0, bought: Int = 0 }
 
 // The caller has to know that control can be won.
-pub fn cheapest(group: Group, parent: Size, target: Size, rates: [Rate?]) -> List<Purchase> {
+pub fn best_at_rates(group: Group, parent: Size, target: Size, rates: [Rate?]) -> List<Purchase> {
   require parent < group.size() and target < group.size() and rates.size == group.size()
   claim every purchases: List<Purchase> {
     if gives_control(group, parent, target, purchases) and are_rated(purchases, rates) {
@@ -68,7 +69,7 @@ pub fn cheapest(group: Group, parent: Size, target: Size, rates: [Rate?]) -> Lis
     if ways[set | target_bit].total < ways[best].total { best = set | target_bit }
   }
 
-  proof nothing_is_cheaper(group, parent, target, rates, start, ways, ways[best].total)
+  proof nothing_is_better(group, parent, target, rates, start, ways, ways[best].total)
   purchases_for(best, ways, prospects)
 }
 

@@ -1,4 +1,4 @@
-// Proves that the search misses no cheaper way to control. None of this runs.
+// Proves that the search misses no better way to control. None of this runs.
 //
 // Take any purchases that give control. They win the prospects in some order, and pay at least each
 // one's gap, in whole lots, as they go. The search tried each of those steps, so its best way costs
@@ -215,7 +215,7 @@ spec fn is_in_lots(purchase: Purchase, prospects: [Prospect]) -> Bool {
 
 // Why that's enough.
 
-proof fn nothing_is_cheaper(
+proof fn nothing_is_better(
   group: Group,
   parent: Size,
   target: Size,

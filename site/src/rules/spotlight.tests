@@ -1,9 +1,9 @@
 import ./helpers { Position, Sketch, group_of, report_of }
 import ./study { Study }
-import ./takeover { smallest_plan }
+import ./takeover { fewest_plan }
 
 fn lit(study: Study, lens: Lens) -> List<(Size, Size)> {
-  plan = smallest_plan(study.group, study.parent, study.target)
+  plan = fewest_plan(study.group, study.parent, study.target)
   holdings_that_matter(report_of(study), lens, plan).map(it => (it.owner, it.company))
 }
 

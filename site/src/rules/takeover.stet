@@ -86,7 +86,7 @@ pub fn after_buying(group: Group, parent: Size, purchases: [Purchase]) -> Group 
 // The purchases that give control with the fewest shares in all, in the order in which they take
 // effect. Winning one of the target's holders brings its votes too, so they may be in any company.
 // Returns none if even every lot that's for sale wouldn't be enough.
-pub fn smallest_plan(group: Group, parent: Size, target: Size) -> List<Purchase>? {
+pub fn fewest_plan(group: Group, parent: Size, target: Size) -> List<Purchase>? {
   require parent < group.size() and target < group.size()
   claim if result is some(plan) { gives_control(group, parent, target, plan) }
   claim if result is some(plan) {
@@ -165,7 +165,7 @@ fn plan_at(group: Group, parent: Size, target: Size, rates: [Rate?]) -> List<Pur
 
   // The search is proved not to pay too much. That it buys enough, and only what it may, is tried
   // out.
-  plan = search.cheapest(group, parent, target, rates)
+  plan = search.best_at_rates(group, parent, target, rates)
   if not wins(group, parent, target, plan) { panic("the plan doesn't give control") }
   if plan.any(purchase => rates[purchase.company] is none) { panic("the plan has no price") }
   plan

@@ -5,7 +5,7 @@ import ./helpers {
 }
 
 fn plan_for(group: Group, target: Size) -> List<(Size, Shares)>? {
-  smallest_plan(group, 0, target).map(plan => plan.map(it => (it.company, it.shares)))
+  fewest_plan(group, 0, target).map(plan => plan.map(it => (it.company, it.shares)))
 }
 
 expect shortfall(group_of(2, [(0, 1, 50)]), 0, 1) == 1
@@ -128,7 +128,7 @@ fn best_by_trying_all(group: Group, parent: Size, has_prices: Bool) -> List<(Int
 
 // Returns the plans for every target.
 fn expect_fewest(group: Group, parent: Size) -> List<List<Purchase>?> {
-  plans = group.positions().map(target => smallest_plan(group, parent, target))
+  plans = group.positions().map(target => fewest_plan(group, parent, target))
   expect plans.map(plan => plan.map(it => (0, shares_in(it))))
     == best_by_trying_all(group, parent, false)
   expect_in_order(group, parent, plans)
@@ -196,8 +196,8 @@ test "in the largest groups, the order of the companies makes no difference to t
 
   for it in group.holdings() { mirrored.hold(last - it.owner, last - it.company, it.shares) }
   parent = Int(seed) % last
-  expect smallest_plan(group, parent, last).map(it => shares_in(it))
-    == smallest_plan(mirrored, last - parent, 0).map(it => shares_in(it))
+  expect fewest_plan(group, parent, last).map(it => shares_in(it))
+    == fewest_plan(mirrored, last - parent, 0).map(it => shares_in(it))
 }
 
 fn cheapest_for(group: Group) -> (List<(Size, Shares)>, i128?)? {
@@ -239,7 +239,7 @@ test "no plan costs less than the cheapest in a priced web of up to ten companie
     group = with_drawn_terms(web_of(2 + seed % 9, seed), seed)
     for parent in group.positions() {
       for target, plan in expect_cheapest(group, parent) {
-        fewest = smallest_plan(group, parent, target) else continue
+        fewest = fewest_plan(group, parent, target) else continue
         if plan is none { unpriced += 1 }
         if plan is some(it) and shares_in(it) > shares_in(fewest) { differ += 1 }
       }
