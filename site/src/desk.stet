@@ -6,7 +6,8 @@ import ./history { Direction, History }
 import ./layout/layout { lay_out }
 import ./rules/examples { is_own_work }
 import ./rules/focus { companies_to_draw }
-import ./rules/offers { Offer, missing_prices, offers_for }
+import ./rules/offers { missing_prices }
+import ./rules/outlook { Outlook, outlook_for }
 import ./rules/report { Report }
 import ./rules/spotlight { Lens }
 import ./rules/study { Change, Step, Study }
@@ -43,14 +44,13 @@ pub live drawn = if @study.has_question() {
 
 pub live layout = lay_out(@group, @drawn)
 
-pub live offers: List<Offer> = if @study.has_question() {
-  offers_for(@group, @study.parent, @study.target)
+pub live outlook: Outlook? = if @study.has_question() {
+  outlook_for(@group, @study.parent, @study.target)
 } else {
-  []
+  none
 }
 
-// The purchases that the third answer gives, and the diagram marks.
-pub live plan = @offers.first()?.purchases
+pub live plan = @outlook?.plan()
 
 pub live unpriced: List<Size> = if @study.has_question() {
   missing_prices(@group, @study.parent, @study.target)

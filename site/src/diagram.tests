@@ -28,6 +28,13 @@ test "each answer lights the holdings that it rests on" {
   expect arrows(tab, ".lit") == ["55%", "46%", "18%", "20%", "45%"]
 }
 
+test "with nothing to buy, the third answer lights the holdings that give control" {
+  tab = open_tab("/")
+  tab.type("Target", "Kita Mining")
+  look_at(tab, "takeover")
+  expect arrows(tab, ".lit") == ["55%", "52%"] and tab.count(css(".to-buy")) == 0
+}
+
 test "the diagram marks the holdings of a closed circle" {
   tab = open_with(group_of(3, [(0, 1, 100), (1, 0, 100), (1, 2, 30)]))
   expect arrows(tab, ".closed") == ["100%", "100%"]

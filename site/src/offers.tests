@@ -329,6 +329,22 @@ test "enough shares for sale are too few if they don't fill the last lot" {
     == ["Outsiders have 3,000 shares, with 2,099 for sale, which is 1 too few for 21 lots of 100."]
 }
 
+test "the answer and its panel agree on what puts control out of reach" {
+  (not_for_sale, lot_size, sold, advice) = each(
+    (0, 1, "outside share", ""),
+    (10, 1, "share for sale", ", or more shares be put up for sale"),
+    (0, 7, "whole lot for sale", ", or the lots be smaller"),
+    (10, 7, "whole lot for sale", ", or more shares be put up for sale, or the lots be smaller"),
+  )
+
+  locked = group_of(3, [(1, 2, 50), (2, 1, 50)])
+  tab = open_panel(with_lots(with_terms(locked, 2, none, not_for_sale), [1, 1, lot_size]))
+  expect answer(tab)[1..] == ["Out of reach", "Every {sold} wouldn’t be enough"]
+  expect tab.is_visible(
+    "Buying into its holders wouldn’t help. A company in the group would have to sell{advice}."
+  )
+}
+
 test "if lots put control out of reach, the page doesn't say that every share would be too few" {
   tab = open_panel(with_lots(group_of(2, [(0, 1, 40)]), [1, 100]))
   expect answer(tab)[1..] == ["Out of reach", "Every whole lot for sale wouldn’t be enough"]

@@ -46,8 +46,8 @@ fn others(report: Report) -> List<Standing> {
 
 fn figures_for(study: Study) -> List<Text> {
   target = report_of(study).target
-  to_buy = fewest_plan(study.group, study.parent, study.target)
-    .map(plan => shares_in(plan).with_commas())
+  to_buy =
+    fewest_plan(study.group, study.parent, study.target).map(plan => shares_in(plan).with_commas())
   cost = cheapest_plan(study.group, study.parent, study.target)
     .map(plan => words.cost(cost_of(study.group, plan) else panic("it has prices")))
   [

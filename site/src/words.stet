@@ -2,6 +2,8 @@
 import ./rules/finding { finding_of }
 import ./rules/fraction { Fraction }
 import ./rules/group { Company, Group, LotSize, Refusal, max_companies, max_name_length }
+import ./rules/offers { Offer }
+import ./rules/outlook { Obstacles }
 import ./rules/report { Report }
 import ./rules/rounding { Effect }
 
@@ -61,6 +63,30 @@ pub fn gain(parent: Str, millions: Int) -> Text {
   }
 
   "{parent}’s total profit would go {if millions > 0 { "up" } else { "down" }} {yen(millions.abs())}."
+}
+
+// An offer is headed as direct, or else as the cheapest, or else as the fewest shares. This says
+// which others it is.
+pub fn what_else(offer: Offer) -> Str? {
+  match (offer.is_direct, offer.is_cheapest, offer.is_fewest) {
+    (true, true, true) => "This is also the cheapest plan, and takes the fewest shares."
+    (true, true, false) => "This is also the cheapest plan."
+    (true, false, true) | (false, true, true) => "This also takes the fewest shares."
+    else => none
+  }
+}
+
+pub fn out_of_reach(obstacles: Obstacles) -> Str {
+  if obstacles.has_odd_lots { return "Every whole lot for sale wouldn’t be enough" }
+  if obstacles.has_shares_not_for_sale { return "Every share for sale wouldn’t be enough" }
+  "Every outside share wouldn’t be enough"
+}
+
+pub fn way_to_reach(obstacles: Obstacles) -> Text {
+  var advice = "Buying into its holders wouldn’t help. A company in the group would have to sell"
+  if obstacles.has_shares_not_for_sale { advice.add(", or more shares be put up for sale") }
+  if obstacles.has_odd_lots { advice.add(", or the lots be smaller") }
+  advice + "."
 }
 
 pub const unreadable_issued = "Issued shares have to be a whole number, from 1 to a trillion."

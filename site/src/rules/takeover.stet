@@ -97,7 +97,7 @@ pub fn fewest_plan(group: Group, parent: Size, target: Size) -> List<Purchase>? 
     }
   }
 
-  // The page takes an empty plan to mean that the parent has control already.
+  // The plan is empty just when the parent has control already.
   claim if trace(group, parent) returns control { (result is some([])) == control.has(target) }
 
   claim if result is none {
@@ -191,10 +191,6 @@ pub fn shares_in(plan: [Purchase]) -> Int {
   plan.sum(purchase => Int(purchase.shares))
 }
 
-pub fn is_direct(plan: [Purchase], target: Size) -> Bool {
-  plan.all(purchase => purchase.company == target)
-}
-
 fn wins(group: Group, parent: Size, target: Size, plan: [Purchase]) -> Bool {
   require parent < group.size() and target < group.size()
   claim result == gives_control(group, parent, target, plan)
@@ -228,6 +224,10 @@ fn every_lot_for_sale(group: Group, parent: Size, rates: [Rate?]) -> List<Purcha
   }
 
   purchases
+}
+
+spec fn is_direct(plan: [Purchase], target: Size) -> Bool {
+  plan.all(purchase => purchase.company == target)
 }
 
 pub spec fn total_bought(purchases: [Purchase]) -> Int {

@@ -2,9 +2,10 @@
 import widgets/tabs
 import ../desk
 import ../rules/group { Group }
+import ../rules/offers { Offer }
 import ../rules/report { Report, Standing }
 import ../rules/spotlight { Lens }
-import ../rules/takeover { Purchase, cost_of, direct_plan, is_direct, shares_in }
+import ../rules/takeover { cost_of, shares_in }
 import ../words
 
 pub view Answers(report: Report) {
@@ -20,7 +21,7 @@ pub view Answers(report: Report) {
       match lens {
         :profit => <ProfitAnswer target={report.target}/>
         :votes => <VotesAnswer target={report.target}/>
-        :takeover => <TakeoverAnswer report={report}/>
+        :takeover => <TakeoverAnswer group={report.group}/>
       }
     }
   </tabs.Tabs>
@@ -75,26 +76,22 @@ view VotesAnswer(target: Standing) {
   </Answer>
 }
 
-view TakeoverAnswer(report: Report) {
+view TakeoverAnswer(group: Group) {
+  outlook = desk.outlook else return
   title = "Shares to buy for control"
 
-  match desk.offers.first() {
-    none => <Answer
+  match outlook {
+    :has_control => <Answer lens={:takeover} title={title} figure="None" note="It has control already"/>
+    :out_of_reach(_, obstacles) => <Answer
       lens={:takeover}
       title={title}
       figure="Out of reach"
-      note="Every {what_is_sold(report.group)} wouldn’t be enough"
+      note={words.out_of_reach(obstacles)}
     />
-    some(offer) if offer.purchases.is_empty() => <Answer
-      lens={:takeover}
-      title={title}
-      figure="None"
-      note="It has control already"
-    />
-    some(offer) => {
-      plan = offer.purchases
-      companies = words.names(report.group, plan.map(purchase => purchase.company))
-      if offer.is_cheapest and cost_of(report.group, plan) is some(cost) {
+    :within_reach(_, offers) => {
+      plan = offers[0].purchases
+      companies = words.names(group, plan.map(purchase => purchase.company))
+      if offers[0].is_cheapest and cost_of(group, plan) is some(cost) {
         <Answer
           lens={:takeover}
           title="Cost of control"
@@ -108,21 +105,15 @@ view TakeoverAnswer(report: Report) {
           lens={:takeover}
           title={title}
           figure={shares_in(plan).with_commas()}
-          note="in {companies}{direct_instead(report, plan)}"
+          note="in {companies}{direct_instead(offers[1..])}"
         />
       }
     }
   }
 }
 
-fn what_is_sold(group: Group) -> Str {
-  if group.has_odd_lots() { return "whole lot for sale" }
-  if group.is_all_for_sale() { "outside share" } else { "share for sale" }
-}
-
-// Mentions the target's own shares, if the plan goes another way though there are enough of them.
-fn direct_instead(report: Report, plan: [Purchase]) -> Text {
-  if is_direct(plan, report.target.position) { return "" }
-  direct = direct_plan(report.group, report.parent.position, report.target.position) else return ""
-  ", or {shares_in(direct).with_commas()} directly"
+// Mentions the target's own shares, if they're among the other offers.
+fn direct_instead(others: [Offer]) -> Text {
+  direct = others.first_where(offer => offer.is_direct) else return ""
+  ", or {shares_in(direct.purchases).with_commas()} directly"
 }

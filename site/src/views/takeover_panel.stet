@@ -3,40 +3,39 @@ import ../desk
 import ../rules/control { majority_of }
 import ../rules/group { Group, LotSize }
 import ../rules/offers { Offer }
+import ../rules/outlook { Gap }
 import ../rules/report { Report }
-import ../rules/takeover { Purchase, cost_of, shares_needed, shortfall }
+import ../rules/takeover { Purchase, cost_of }
 import ../words
 
 pub view TakeoverPanel(report: Report) {
+  outlook = desk.outlook else return
   target = report.target
-  votes_short = shortfall(report.group, report.parent.position, target.position)
-
-  if votes_short == 0 {
-    <h3>"Nothing to buy"</h3>
-    <p>
-      "{report.parent.name()} already commands {words.votes(target.votes)} in {target.name()}, and a majority is {majority_of(target.company).with_commas()}."
-    </p>
-    return
-  }
 
   if not desk.unpriced.is_empty() { <MissingPrices group={report.group}/> }
-  for at, offer in desk.offers key at {
-    if offer.is_direct {
-      <Direct report={report} votes_short={votes_short} offer={offer}/>
-    } else {
-      <Roundabout report={report} offer={offer}/>
+  match outlook {
+    :has_control => {
+      <h3>"Nothing to buy"</h3>
+      <p>
+        "{report.parent.name()} already commands {words.votes(target.votes)} in {target.name()}, and a majority is {majority_of(target.company).with_commas()}."
+      </p>
     }
-  }
-  if not desk.offers.any(offer => offer.is_direct) {
-    <Direct report={report} votes_short={votes_short} offer={none}/>
-  }
-  if desk.offers.is_empty() {
-    <p>
-      "Buying into its holders wouldn’t help. A company in the group would have to sell"
-      if not report.group.is_all_for_sale() { ", or more shares be put up for sale" }
-      if report.group.has_odd_lots() { ", or the lots be smaller" }
-      "."
-    </p>
+    :within_reach(gap, offers) => {
+      for at, offer in offers key at {
+        if offer.is_direct {
+          <Direct report={report} gap={gap} offer={offer}/>
+        } else {
+          <Roundabout report={report} offer={offer}/>
+        }
+      }
+      if not offers.any(offer => offer.is_direct) {
+        <Direct report={report} gap={gap} offer={none}/>
+      }
+    }
+    :out_of_reach(gap, obstacles) => {
+      <Direct report={report} gap={gap} offer={none}/>
+      <p>{words.way_to_reach(obstacles)}</p>
+    }
   }
 }
 
@@ -53,12 +52,10 @@ view MissingPrices(group: Group) {
 }
 
 view Roundabout(report: Report, offer: Offer) {
-  if offer.is_cheapest {
-    <h3>"The cheapest plan"</h3>
-    if offer.is_fewest { <p class="also">"This also takes the fewest shares."</p> }
-  } else {
-    <h3>"The fewest shares"</h3>
-  }
+  <h3>
+    if offer.is_cheapest { "The cheapest plan" } else { "The fewest shares" }
+  </h3>
+  <Also offer={offer}/>
   <p class="hint">"A holder that’s won brings all its votes with it."</p>
   <ul class="ledger plan">
     for purchase in offer.purchases key purchase.company {
@@ -83,22 +80,14 @@ view Roundabout(report: Report, offer: Offer) {
 }
 
 // There's no offer if too few shares are for sale.
-view Direct(report: Report, votes_short: Int, offer: Offer?) {
+view Direct(report: Report, gap: Gap, offer: Offer?) {
   company = report.target.company
   lot_size = company.terms.lot_size
-  needed = shares_needed(report.group, report.parent.position, report.target.position)
   outsiders =
     "Outsiders have {words.shares(company.outside_shares())}{words.with_for_sale(company)}"
 
   <h3>"Buying {company.name} directly"</h3>
-  match (offer?.is_cheapest else false, offer?.is_fewest else false) {
-    (true, true) => <p class="also">
-      "This is also the cheapest plan, and takes the fewest shares."
-    </p>
-    (true, false) => <p class="also">"This is also the cheapest plan."</p>
-    (false, true) => <p class="also">"This also takes the fewest shares."</p>
-    (false, false) => {}
-  }
+  if offer is some(it) { <Also offer={it}/> }
   <ul class="ledger direct">
     <li>
       <span>"A majority of {words.votes(company.issued)}"</span> {
@@ -107,9 +96,9 @@ view Direct(report: Report, votes_short: Int, offer: Offer?) {
     </li>
     <li><span>"Less those commanded"</span> {report.target.votes.with_commas()}</li>
     if lot_size > 1 {
-      <li><span>"Votes short"</span> {votes_short.with_commas()}</li>
+      <li><span>"Votes short"</span> {gap.votes.with_commas()}</li>
     }
-    <li class="total"><span>"Shares to buy"</span> <Count shares={needed} lot_size={lot_size}/></li>
+    <li class="total"><span>"Shares to buy"</span> <Count shares={gap.shares} lot_size={lot_size}/></li>
   </ul>
   if offer is some(it) {
     for purchase in it.purchases key purchase.company {
@@ -119,11 +108,15 @@ view Direct(report: Report, votes_short: Int, offer: Offer?) {
     <Outcome report={report} purchases={it.purchases} label="Buy directly"/>
   } else {
     <p class="alert warning">
-      "{outsiders}, which is {(needed - company.shares_for_sale()).with_commas()} too few"
-      if lot_size > 1 { " for {words.lots(needed, lot_size)}" }
+      "{outsiders}, which is {(gap.shares - company.shares_for_sale()).with_commas()} too few"
+      if lot_size > 1 { " for {words.lots(gap.shares, lot_size)}" }
       "."
     </p>
   }
+}
+
+view Also(offer: Offer) {
+  if words.what_else(offer) is some(sentence) { <p class="also">{sentence}</p> }
 }
 
 view Count(shares: Int, lot_size: LotSize) {
