@@ -28,7 +28,8 @@ pub fn lot_size(text: Str) -> LotSize fails Unreadable {
 // This is for the form, which shows what a percentage is rounded down to. A file is stricter.
 pub fn not_for_sale(text: Str, issued_shares: Issued) -> Shares fails Unreadable {
   if entry.is_blank(text) { return 0 }
-  entry.read_holding(text, issued_shares) else fail Unreadable { message: words.unreadable_not_for_sale }
+  entry.read_holding(text, issued_shares)
+    else fail Unreadable { message: words.unreadable_not_for_sale }
 }
 
 // A file's holding, or its shares not for sale.

@@ -2,6 +2,7 @@
 import graph
 import ./fraction { Fraction, total }
 import ./group { Group }
+import ./upstream { upstream_avoiding_parent }
 
 pub const max_chains = 8
 
@@ -37,13 +38,11 @@ pub fn break_down(group: Group, parent: Size, target: Size, share: Fraction) -> 
 // both of those. It's empty if none arrives.
 pub fn carriers_of(group: Group, parent: Size, target: Size) -> List<Size> {
   owned = graph.reachable([parent], company => group.investees_of(company))
-  paid = graph.reachable([target], company => if company == parent {
-    []
-  } else {
-    group.holders_of(company)
-  })
+  if not owned.has(target) { return [] }
 
-  group.positions().filter(company => owned.has(company) and paid.has(company))
+  paid = upstream_avoiding_parent(group, parent, target)
+  group.positions()
+    .filter(company => company == parent or (owned.has(company) and paid.has(company)))
 }
 
 fn is_heavier(path: Path, other: Path) -> Bool { path.weight > other.weight }

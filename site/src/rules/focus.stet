@@ -1,11 +1,12 @@
 // Picks the companies that the diagram starts with.
 import ./control { is_within }
 import ./group { Group }
+import ./upstream { has_free_holders, upstream_avoiding_parent }
 
 pub const most_drawn_whole = 8
 
 // Flags the parent, the target, and each company with a chain to the target that avoids the parent.
-fn behind_the_answer(group: Group, parent: Size, target: Size) -> List<Bool> {
+fn parent_and_upstream(group: Group, parent: Size, target: Size) -> List<Bool> {
   require parent < group.size() and target < group.size()
   claim terminates
   claim has_every_holder(group, parent, target, result)
@@ -15,25 +16,21 @@ fn behind_the_answer(group: Group, parent: Size, target: Size) -> List<Bool> {
     if has_every_holder(group, parent, target, other) { is_within(result, other) }
   }
 
-  var flags = List.filled_by(group.size(), at => at == parent or at == target)
-  loop {
-    decreases flags.count(is_flagged => not is_flagged)
+  upstream = upstream_avoiding_parent(group, parent, target)
 
-    wider = with_holders(group, parent, flags)
-    if wider == flags { return flags }
-    flags = wider
+  // Without the parent, any such set is one of those that the walk stays within.
+  spec alone = range_list(0, group.size()).map(at => at == parent)
+  prove every other: List<Bool> {
+    if has_every_holder(group, parent, target, other) {
+      every company in upstream { other[company] }
+    }
+  } by {
+    if has_every_holder(group, parent, target, other) {
+      prove has_free_holders(group, alone, other.with_item_at(parent, false))
+    }
   }
-}
 
-fn with_holders(group: Group, parent: Size, flags: [Bool]) -> List<Bool> {
-  require flags.size == group.size()
-  claim is_within(flags, result)
-
-  held = group.positions().filter(company => flags[company] and company != parent)
-  List.filled_by(
-    group.size(),
-    owner => flags[owner] or held.any(company => group.held(owner, company) > 0),
-  )
+  List.filled_by(group.size(), at => at == parent or upstream.has(at))
 }
 
 // Besides the two picks, it flags each holder of a flagged company other than the parent.
@@ -52,10 +49,10 @@ pub fn companies_to_draw(group: Group, parent: Size, target: Size, is_whole: Boo
   claim every company: Size {
     result.has(company)
       == (company < group.size()
-        and (is_whole or group.size() <= 8 or behind_the_answer(group, parent, target)[company]))
+        and (is_whole or group.size() <= 8 or parent_and_upstream(group, parent, target)[company]))
   }
 
   if is_whole or group.size() <= most_drawn_whole { return group.positions() }
-  flags = behind_the_answer(group, parent, target)
+  flags = parent_and_upstream(group, parent, target)
   group.positions().filter(company => flags[company])
 }

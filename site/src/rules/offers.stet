@@ -1,11 +1,11 @@
 // The plans that the page offers, and the prices that it would need to be sure of the cheapest.
 import ./control { trace }
 import ./group { Group }
-import ./search { behind, has_free_holders }
 import ./takeover {
   Purchase, cheapest_plan, direct_plan, fewest_plan, on_sale, shares_in, total_bought,
 }
 import ./takeover_proof { gives_control }
+import ./upstream { has_free_holders, upstream_avoiding_bloc }
 
 pub data Offer { purchases: List<Purchase>, is_cheapest: Bool, is_fewest: Bool, is_direct: Bool }
 
@@ -88,7 +88,7 @@ pub fn missing_prices(group: Group, parent: Size, target: Size) -> List<Size> {
   control = trace(group, parent)
   if control.has(target) { return [] }
 
-  helpful = behind(group, control.bloc(), target)
+  helpful = upstream_avoiding_bloc(group, control.bloc(), target)
   spec flags = range_list(0, group.size()).map(at => helpful.has(at))
   prove has_free_holders(group, control.bloc(), flags) and flags[target]
   group.positions().filter(at => {

@@ -29,7 +29,8 @@ pub fn outlook_for(group: Group, parent: Size, target: Size) -> Outlook {
   }
 
   claim if result is :within_reach(gap, _) | :out_of_reach(gap, _) {
-    gap.votes == shortfall(group, parent, target) and gap.shares == shares_needed(group, parent, target)
+    gap.votes == shortfall(group, parent, target)
+      and gap.shares == shares_needed(group, parent, target)
   }
 
   votes = shortfall(group, parent, target)

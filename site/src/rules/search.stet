@@ -2,12 +2,12 @@
 // prices as the rates that's the cheapest plan, and with every rate 1 it has the fewest shares.
 // What a company takes to win depends only on the set of companies that were won before it, so this
 // works out the best way to each set.
-import graph
 import ./control { cast_by, majority_of, trace, votes_in }
 import ./group { Group, LotSize }
 import ./lots { in_whole_lots, rounded_up, rounding_up_is_least }
 import ./takeover { Purchase, are_whole_lots, bought_in, on_sale }
 import ./takeover_proof { gives_control, is_complete_with, lots_add_up }
+import ./upstream { upstream_avoiding_bloc }
 
 part search_proof
 
@@ -83,7 +83,7 @@ fn find_prospects(group: Group, parent: Size, target: Size, rates: [Rate?]) -> L
   control = trace(group, parent)
   if control.has(target) { return [] }
 
-  companies = behind(group, control.bloc(), target)
+  companies = upstream_avoiding_bloc(group, control.bloc(), target)
   companies.map(at => {
     company = group.companies[at]
     Prospect {
@@ -95,55 +95,6 @@ fn find_prospects(group: Group, parent: Size, target: Size, rates: [Rate?]) -> L
       gap: majority_of(company) - votes_in(company, control.bloc()),
     }
   })
-}
-
-// The companies outside the bloc that hold the target, or hold one that does, and then the target.
-pub fn behind(group: Group, bloc: [Bool], target: Size) -> List<Size> {
-  require target < group.size() and bloc.size == group.size()
-  claim result.last() == target
-  claim every company in result {
-    company < group.size() and every owner, shares in group.companies[company].held_by {
-      shares == 0 or bloc[owner] or result.has(owner)
-    }
-  }
-
-  // There's nothing else in it, since no smaller set would do.
-  claim every flags: List<Bool> {
-    if has_free_holders(group, bloc, flags) and flags[target] {
-      every company in result { flags[company] }
-    }
-  }
-
-  holders = List.filled_by(
-    group.size(),
-    company => group.holders_of(company).filter(holder => not bloc[holder]),
-  )
-  prove every company, listed in holders {
-    every owner: Size {
-      listed.has(owner)
-        == (owner < group.size() and group.held(owner, company) > 0 and not bloc[owner])
-    }
-  }
-
-  // The proof of `reachable` needs a function that can't panic. The next step shows that every
-  // index is in range.
-  found = graph.reachable([target], company => holders.get(company) else []).keys()
-  prove every company in found { company < group.size() }
-  prove every company in found {
-    every owner in holders[company] { found.has(owner) }
-  }
-
-  prove every flags: List<Bool> {
-    if has_free_holders(group, bloc, flags) and flags[target] {
-      every company in found { flags[company] }
-    }
-  } by {
-    if has_free_holders(group, bloc, flags) and flags[target] {
-      stays_within(found, holders, target, flags, found.size)
-    }
-  }
-
-  found.reversed()
 }
 
 // Changes the gaps from those of `set - 1` to those of `set`, whose lowest bit has just been set.
@@ -204,17 +155,6 @@ fn purchases_for(won: Int, ways: [Way], prospects: [Prospect]) -> List<Purchase>
   }
 
   purchases.reversed()
-}
-
-// With each company that it flags, it flags every holder that's outside the bloc.
-pub spec fn has_free_holders(group: Group, bloc: [Bool], flags: [Bool]) -> Bool {
-  flags.size == group.size()
-    and bloc.size == group.size()
-    and every at, company in group.companies {
-      every owner, shares in company.held_by {
-        if flags[at] and shares > 0 and not bloc[owner] { flags[owner] }
-      }
-    }
 }
 
 pub spec fn are_rated(purchases: [Purchase], rates: [Rate?]) -> Bool {

@@ -58,33 +58,6 @@ proof fn counting_up_moves_votes(set: Int, held_by: [Int]) {
 
 // What the search knows.
 
-// Each company that was found is the target, or holds one that was found before it.
-proof fn stays_within(
-  found: [Size],
-  holders: [List<Size>],
-  target: Size,
-  flags: [Bool],
-  count: Size,
-) {
-  require count <= found.size
-    and flags.size == holders.size
-    and target < flags.size
-    and flags[target]
-  require every company in found { company < flags.size }
-  require every at, listed in holders {
-    every owner in listed { owner < flags.size and (flags[owner] or not flags[at]) }
-  }
-
-  require every at, company in found {
-    company == target or any earlier in 0..at { holders[found[earlier]].has(company) }
-  }
-
-  claim every at in 0..count { flags[found[at]] }
-  decreases count
-
-  if count > 0 { stays_within(found, holders, target, flags, count - 1) }
-}
-
 spec fn is_prospect(prospects: [Prospect], company: Int) -> Bool {
   any prospect in prospects { prospect.company == company }
 }

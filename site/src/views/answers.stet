@@ -81,7 +81,12 @@ view TakeoverAnswer(group: Group) {
   title = "Shares to buy for control"
 
   match outlook {
-    :has_control => <Answer lens={:takeover} title={title} figure="None" note="It has control already"/>
+    :has_control => <Answer
+      lens={:takeover}
+      title={title}
+      figure="None"
+      note="It has control already"
+    />
     :out_of_reach(_, obstacles) => <Answer
       lens={:takeover}
       title={title}

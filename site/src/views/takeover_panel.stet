@@ -98,7 +98,9 @@ view Direct(report: Report, gap: Gap, offer: Offer?) {
     if lot_size > 1 {
       <li><span>"Votes short"</span> {gap.votes.with_commas()}</li>
     }
-    <li class="total"><span>"Shares to buy"</span> <Count shares={gap.shares} lot_size={lot_size}/></li>
+    <li class="total">
+      <span>"Shares to buy"</span> <Count shares={gap.shares} lot_size={lot_size}/>
+    </li>
   </ul>
   if offer is some(it) {
     for purchase in it.purchases key purchase.company {
