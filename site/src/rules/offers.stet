@@ -91,6 +91,10 @@ pub fn missing_prices(group: Group, parent: Size, target: Size) -> List<Size> {
   helpful = upstream_avoiding_bloc(group, control.bloc(), target)
   spec flags = range_list(0, group.size()).map(at => helpful.has(at))
   prove has_free_holders(group, control.bloc(), flags) and flags[target]
+  prove every at: Size {
+    helpful.has(at) == has_free_chain(group, control.bloc(), at, target)
+  }
+
   group.positions().filter(at => {
     company = group.companies[at]
     helpful.has(at) and company.terms.price is none and company.shares_for_sale() > 0

@@ -33,19 +33,11 @@ pub fn upstream_avoiding_bloc(group: Group, bloc: [Bool], target: Size) -> List<
       and found.first() == target
       and flags_just(group, found, is_found)
     invariant every at in 0..walked { has_holders_of(group, bloc, found[at], is_found) }
-    invariant are_all_needed(group, bloc, target, is_found)
 
     company = copy found[walked]
-    spec (before, flagged_before) = (found, is_found)
+    spec most = found.size + is_found.count(it => not it)
     for owner, shares in group.companies[company].held_by {
-      invariant flags_just(group, found, is_found) and is_within(flagged_before, is_found)
-      invariant before.size <= found.size and every at, earlier in before { found[at] == earlier }
-      invariant found.size + is_found.count(it => not it)
-        == before.size + flagged_before.count(it => not it)
-      invariant every holder in 0..owner {
-        group.held(holder, company) == 0 or bloc[holder] or is_found[holder]
-      }
-
+      invariant found.size + is_found.count(it => not it) == most
       invariant are_all_needed(group, bloc, target, is_found)
 
       if shares > 0 and not bloc[owner] and not is_found[owner] {
