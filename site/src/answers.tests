@@ -1,6 +1,6 @@
 // The three answers, and the sentence under the headline.
 import test_tabs { css, open_tab }
-import ./page_helpers { figures, open_with }
+import ./page_helpers { figures, look_at, open_with, opened }
 import ./rules/group { Details }
 import ./rules/helpers { group_of }
 
@@ -18,6 +18,26 @@ test "the first screen answers a question about the trading house" {
   expect tab.is_visible(
     "Kaiyo Trading earns most of the profit of Tsubame Motors, yet doesn’t control it."
   )
+}
+
+test "the README's example gives the answers that it shows" {
+  tab = opened("""
+    Company,Issued,Profit,Share price (yen),Kaiyo,Minato,Tsubame
+    Kaiyo,1000,100,,,,
+    Minato,1000,200,500,450,,200
+    Tsubame,1000,900,800,300,400,
+    """)
+
+  expect figures(tab) == ["52.17%", "30%", "¥25,500"]
+  expect tab.texts(css(".answer .aside")) == ["exactly 12/23", "no control"]
+  expect tab.texts(css(".answer .note"))
+    == ["¥470m of its own profit of ¥900m", "300 of 1,000 votes", "51 shares in Minato"]
+  expect tab.texts(css(".chains b")) == ["30%", "18%", "4.17%", "52.17%"]
+  look_at(tab, "takeover")
+  expect tab.texts(css(".count b")) == ["51", "201"]
+  expect tab.texts(css(".bill strong")) == ["¥25,500", "¥160,800"]
+  tab.click("Buy the cheapest")
+  expect figures(tab)[1..] == ["70%", "None"]
 }
 
 test "exactly half is shown as no control, and a hair more as control" {
