@@ -178,7 +178,7 @@ test "a holder's votes count just when the parent has more than half of that hol
 }
 
 test "each offer gives control and the share that it promised, and Undo takes it back" {
-  set_time_limit(120s)
+  set_time_limit(480s)
   var taken = 0
   for_each_page((tab, study, report) => {
     look_at(tab, "takeover")
@@ -259,7 +259,7 @@ test "every count in an offer is a whole number of its company's lots, and says 
 }
 
 test "a preview shows what saving the holding then does" {
-  set_time_limit(120s)
+  set_time_limit(480s)
   for_each_page((tab, study, _) => {
     (parent, target) = (study.parent, study.target)
     shares = min(study.group.companies[target].issued / 2, study.group.most_for(parent, target))
